@@ -1,0 +1,30 @@
+// Rectangles of pixels. Columns count eastward and rows count southward.
+
+// The left column and the top row are inside it, and the right column and the bottom row aren't.
+pub data Rect { left: Int, top: Int, right: Int, bottom: Int }
+
+// Returns the part of one row from `left` up to, but not including, `right`.
+pub fn Rect.run(row: Int, left: Int, right: Int) -> Rect {
+  Rect { left, top: row, right, bottom: row + 1 }
+}
+
+pub fn Rect.width(self) -> Int { @right - @left }
+
+pub fn Rect.height(self) -> Int { @bottom - @top }
+
+pub fn Rect.is_empty(self) -> Bool { @left >= @right or @top >= @bottom }
+
+pub fn Rect.has(self, x: Int, y: Int) -> Bool { @left <= x < @right and @top <= y < @bottom }
+
+pub fn Rect.grown(self, margin: Int) -> Rect {
+  Rect {
+    left: @left - margin,
+    top: @top - margin,
+    right: @right + margin,
+    bottom: @bottom + margin,
+  }
+}
+
+expect Rect.run(5, 1, 3).grown(1) == Rect { left: 0, top: 4, right: 4, bottom: 7 }
+expect Rect.run(5, 1, 3).has(2, 5) and not Rect.run(5, 1, 3).has(3, 5)
+expect Rect.run(5, 3, 3).is_empty()
