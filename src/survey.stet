@@ -1,0 +1,134 @@
+// A survey, and the text that it's read from. README.md describes the format.
+import vectors { Vec2, Vec3, vec3 }
+
+// In meters. It's more than any map grid needs, even with a zone's number in front of an easting,
+// and it keeps a float's error far below a pixel.
+const max_coordinate = 100_000_000.0
+
+// Meters east, meters north and, for a Point, the height in meters.
+pub type Place = Vec2<F64>
+pub type Point = Vec3<F64>
+
+// Each edge has points in at least two places.
+pub data Slope { name: Text, crest: List<Point>, toe: List<Point> }
+
+// The corners of a polygon, in order. The last one is joined to the first.
+pub type Outline = List<Place>
+
+pub data Survey { slopes: List<Slope> = [], ramps: List<Outline> = [], labels: List<Outline> = [] }
+
+pub table Problem | message: LogLine {
+  not_utf8        | "the line isn't UTF-8"
+  bad_number      | "expected a keyword, or numbers from -100000000 to 100000000"
+  bad_point       | "a point of an edge needs an easting, a northing and a height"
+  bad_corner      | "a corner needs an easting and a northing, and may have a height"
+  stray_point     | "a point has to follow crest, toe, ramp or label"
+  stray_edge      | "a slope has one crest and one toe, which have to follow it"
+  text_after_edge | "crest and toe have to be on a line of their own"
+  short_crest     | "this slope needs a crest with points in at least two places"
+  short_toe       | "this slope needs a toe with points in at least two places"
+  few_corners     | "this outline needs at least three corners"
+}
+
+pub data Invalid { line: Int, problem: Problem }
+
+type Keyword = slope | crest | toe | ramp | label
+
+// A line that begins with a keyword, and the points that follow it.
+data Block { line: Int, keyword: Keyword, name: Text, points: List<Point> = [] }
+
+pub fn parse(text: [u8]) -> Survey fails Invalid {
+  blocks = read_blocks(text)
+  var survey = Survey {}, at = 0
+  while at < blocks.size {
+    block = blocks[at]
+    at += 1
+    match block.keyword {
+      :slope => {
+        edge_count = blocks[at..].find_where(next => not next.is_edge()) else (blocks.size - at)
+        survey.slopes.push(to_slope(block, blocks[at..at + edge_count], survey.slopes.size + 1))
+        at += edge_count
+      }
+      :ramp => survey.ramps.push(to_outline(block))
+      :label => survey.labels.push(to_outline(block))
+      :crest | :toe => fail Invalid { line: block.line, problem: :stray_edge }
+    }
+  }
+
+  survey
+}
+
+// Reads a number of meters, to the nearest millimeter.
+pub fn parse_meters(word: Str) -> F64? {
+  meters = try word.to_float()
+  if meters.abs() <= max_coordinate { (meters * 1000.0).round() / 1000.0 } else { none }
+}
+
+fn Block.is_edge(self) -> Bool { @keyword is :crest | :toe }
+
+fn read_blocks(text: [u8]) -> List<Block> {
+  var blocks = List<Block>(), line = 0
+  for bytes in (text.strip_prefix("\u{feff}") else text).split('\n') {
+    line += 1
+    read_line(edit blocks, line, bytes.cut('#').0.trim()) catch problem {
+      fail Invalid { line, problem }
+    }
+  }
+
+  blocks
+}
+
+fn read_line(edit blocks: List<Block>, line: Int, bytes: [u8]) {
+  text = bytes.utf8() else fail Problem.not_utf8
+  first_word = text.words().first() else return
+  if Keyword.from_name(first_word) is some(keyword) {
+    block = Block { line, keyword, name: text[first_word.size..].trim() }
+    if block.is_edge() and not block.name.is_empty() { fail Problem.text_after_edge }
+    blocks.push(block)
+    return
+  }
+
+  var numbers = [0.0; 3], count = 0
+  for word in text.words() {
+    number = parse_meters(word) else fail Problem.bad_number
+    if count < numbers.size { numbers[count] = number }
+    count += 1
+  }
+
+  edit block = blocks.last() else fail Problem.stray_point
+  match block.keyword {
+    :slope => fail Problem.stray_point
+    :crest | :toe => if count != 3 { fail Problem.bad_point }
+    :ramp | :label => if count is not 2..=3 { fail Problem.bad_corner }
+  }
+
+  block.points.push(vec3(numbers[0], numbers[1], numbers[2]))
+}
+
+// A slope that has no name is known by its number in the file.
+fn to_slope(heading: Block, edges: [Block], number: Int) -> Slope {
+  for at, edge in edges {
+    if edges[..at].any(earlier => earlier.keyword == edge.keyword) {
+      fail Invalid { line: edge.line, problem: :stray_edge }
+    }
+  }
+
+  line = heading.line
+  Slope {
+    name: if heading.name.is_empty() { "{number}" } else { heading.name },
+    crest: edge_points(edges, :crest) else fail Invalid { line, problem: :short_crest },
+    toe: edge_points(edges, :toe) else fail Invalid { line, problem: :short_toe },
+  }
+}
+
+// Returns none if the edge is missing, or has no length.
+fn edge_points(edges: [Block], keyword: Keyword) -> List<Point>? {
+  edge = try edges.first_where(block => block.keyword == keyword)
+  first = try edge.points.first()
+  if edge.points.any(point => point.xy() != first.xy()) { edge.points } else { none }
+}
+
+fn to_outline(block: Block) -> Outline {
+  if block.points.size < 3 { fail Invalid { line: block.line, problem: :few_corners } }
+  block.points.map(point => point.xy())
+}
