@@ -25,6 +25,31 @@ pub fn Rect.grown(self, margin: Int) -> Rect {
   }
 }
 
+// The result is empty if the two don't overlap.
+pub fn Rect.within(self, other: Rect) -> Rect {
+  Rect {
+    left: max(@left, other.left),
+    top: max(@top, other.top),
+    right: min(@right, other.right),
+    bottom: min(@bottom, other.bottom),
+  }
+}
+
+pub fn Rect.overlaps(self, other: Rect) -> Bool { not @within(other).is_empty() }
+
+// Returns the smallest rectangle that holds both.
+pub fn Rect.joined(self, other: Rect) -> Rect {
+  Rect {
+    left: min(@left, other.left),
+    top: min(@top, other.top),
+    right: max(@right, other.right),
+    bottom: max(@bottom, other.bottom),
+  }
+}
+
 expect Rect.run(5, 1, 3).grown(1) == Rect { left: 0, top: 4, right: 4, bottom: 7 }
 expect Rect.run(5, 1, 3).has(2, 5) and not Rect.run(5, 1, 3).has(3, 5)
 expect Rect.run(5, 3, 3).is_empty()
+expect Rect.run(5, 1, 4).within(Rect.run(5, 3, 9)) == Rect.run(5, 3, 4)
+expect not Rect.run(5, 1, 3).overlaps(Rect.run(5, 3, 9))
+expect Rect.run(5, 1, 3).joined(Rect.run(7, 0, 2)) == Rect { left: 0, top: 5, right: 3, bottom: 8 }
