@@ -1,0 +1,66 @@
+// How the ground maps to pixels. There's one grid for each scale and resolution, with a corner at
+// easting 0 and northing 0, and a sheet is only a window on it.
+import vectors { Vec2, vec2 }
+import ./raster { Vertex, subpixels }
+import ./rect { Rect }
+import ./survey { Place }
+
+// With a survey's largest coordinates, these keep a position in subpixels below 2^54.
+pub type Scale = Int where 1 <= it <= 1_000_000_000
+pub type Dpi = Int where 1 <= it <= 10_000
+
+const millimeters_per_inch = 25.4
+
+// Pixels that are coarser than this are too large to draw a tick at its true size.
+const coarsest_pen_dpi = 150
+
+pub data Paper { scale: Scale, dpi: Dpi }
+
+// A position or a distance in pixels. Its y counts southward.
+pub type Pixels = Vec2<F64>
+
+pub fn Paper.pixels_per_meter(self) -> F64 {
+  F64(@dpi) * 1000.0 / (millimeters_per_inch * F64(@scale))
+}
+
+// Returns the pixels in a size that the drawing's style gives in millimeters of paper.
+pub fn Paper.pen(self, millimeters: F64) -> F64 {
+  millimeters * F64(max(@dpi, coarsest_pen_dpi)) / millimeters_per_inch
+}
+
+pub fn Paper.to_pixels(self, place: Place) -> Pixels {
+  vec2(place.x, -place.y) * @pixels_per_meter()
+}
+
+pub fn Paper.to_vertex(self, place: Place) -> Vertex {
+  position = @to_pixels(place) * F64(subpixels)
+  Vertex { x: floor(position.x + 0.5), y: floor(position.y + 0.5) }
+}
+
+// Returns the pixels that a rectangle of ground is on. There's always at least one.
+pub fn Paper.window(self, south_west: Place, north_east: Place) -> Rect {
+  (low, high) = (@to_vertex(south_west), @to_vertex(north_east))
+  (left, top) = (low.x.floor_div(subpixels), high.y.floor_div(subpixels))
+  Rect {
+    left,
+    top,
+    right: max(high.x.ceil_div(subpixels), left + 1),
+    bottom: max(low.y.ceil_div(subpixels), top + 1),
+  }
+}
+
+pub fn floor(x: F64) -> Int {
+  x.floor().to_int() else panic("a position on the paper is in range")
+}
+
+test "a window holds every pixel that its ground is on" {
+  paper = Paper { scale: 1000, dpi: 254 }  // A pixel is 10 cm.
+  expect paper.window(vec2(1.0, 2.0), vec2(3.0, 5.0))
+    == Rect { left: 10, top: -50, right: 30, bottom: -20 }
+  expect paper.window(vec2(-1.01, -2.01), vec2(0.01, 0.01))
+    == Rect { left: -11, top: -1, right: 1, bottom: 21 }
+}
+
+test "the finest pixels reach the largest coordinates" {
+  expect Paper { scale: 1, dpi: 10_000 }.to_vertex(vec2(1e8, 1e8)).x < 1 << 54
+}

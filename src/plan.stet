@@ -1,0 +1,44 @@
+// Draws a survey.
+import ./bitmap { Bitmap }
+import ./paper { Paper, floor }
+import ./raster
+import ./rect { Rect }
+import ./survey { Place, Survey }
+
+// In millimeters of paper.
+const crest_line_width = 0.25
+const thin_line_width = 0.1
+
+// The result is only complete inside the window.
+pub fn draw(survey: Survey, paper: Paper, window: Rect) -> Bitmap {
+  var ink = Bitmap.new()
+  draw_lines(edit ink, survey, paper, window)
+  ink
+}
+
+fn draw_lines(edit ink: Bitmap, survey: Survey, paper: Paper, window: Rect) {
+  for slope in survey.slopes {
+    draw_line(edit ink, slope.crest.map(point => point.xy()), crest_line_width, paper, window)
+    draw_line(edit ink, slope.toe.map(point => point.xy()), thin_line_width, paper, window)
+  }
+
+  for ramp in survey.ramps {
+    draw_line(edit ink, ramp + ramp[..1], thin_line_width, paper, window)
+  }
+
+  for label in survey.labels {
+    raster.each_covered_run(to_ring(label, paper), window, run => ink.erase(run))
+  }
+}
+
+fn draw_line(edit ink: Bitmap, places: [Place], width: F64, paper: Paper, window: Rect) {
+  radius = floor(paper.pen(width) / 2.0)
+  for at in 1..places.size {
+    (from, to) = (paper.to_vertex(places[at - 1]), paper.to_vertex(places[at]))
+    raster.each_line_run(from, to, window.grown(radius), run => ink.fill(run.grown(radius)))
+  }
+}
+
+fn to_ring(places: [Place], paper: Paper) -> raster.Ring {
+  places.map(place => paper.to_vertex(place))
+}
