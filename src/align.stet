@@ -1,0 +1,65 @@
+// Matches up two rows of evenly spaced places, by dynamic time warping.
+//
+// Picture one walker on each row. At each step, exactly one of them moves on to its next place. The
+// best walk has the least sum of distances between the two. A walk is given as the first walker's
+// index after each number of steps, and the second's index is the rest of that number.
+import ./survey { Place }
+
+// How many indexes are tried at each step. It's the bits in a u32.
+const band = 32
+
+// The time is linear, because it only looks near the best walk for every second place.
+pub fn best_walk(first: [Place], second: [Place]) -> List<Int> {
+  require first.size >= 2, second.size >= 2
+
+  steps = first.size + second.size - 2
+  if steps < band {
+    return walk_in_band(first, second, List.filled(steps + 1, 0))
+  }
+
+  rough = best_walk(halved(first), halved(second))
+  band_starts =
+    List.filled_by(steps + 1, step => rough[step / 2] + rough[(step + 1) / 2] - band / 2)
+  walk_in_band(first, second, band_starts)
+}
+
+// Keeps every second place, and the last.
+fn halved(places: [Place]) -> List<Place> {
+  List.filled_by(places.size / 2 + 1, at => places[min(at * 2, places.size - 1)])
+}
+
+// The band has to hold both ends of the walk, and move on by 0 or 1 at each step.
+fn walk_in_band(first: [Place], second: [Place], band_starts: [Int]) -> List<Int> {
+  // Lane k's cost is at k + 1, so that the lanes on either side of the band can be read too.
+  var costs = [F64.infinity(); band + 2]
+  costs[1 - band_starts[0]] = 0.0
+
+  // For each step, this has a bit for each lane that's best reached by moving the first walker.
+  var first_moved = List.filled(band_starts.size, u32(0))
+  for step in 1..band_starts.size {
+    start = band_starts[step]
+    shift = start - band_starts[step - 1]
+    var next = [F64.infinity(); band + 2], moved = u32(0)
+    for at in max(start, max(0, step - second.size + 1))..min(
+      start + band,
+      min(first.size, step + 1),
+    ) {
+      lane = at - start
+      (by_first, by_second) = (costs[lane + shift], costs[lane + shift + 1])
+      moved |= u32(Int(by_first < by_second)) << lane
+      cheaper = if by_first < by_second { by_first } else { by_second }
+      next[lane + 1] = cheaper + (first[at] - second[step - at]).length()
+    }
+
+    costs = next
+    first_moved[step] = moved
+  }
+
+  var walk = List.filled(band_starts.size, 0), at = first.size - 1
+  for step in reverse 1..band_starts.size {
+    walk[step] = at
+    at -= Int((first_moved[step] >> (at - band_starts[step])) & 1)
+  }
+
+  walk
+}
