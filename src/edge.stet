@@ -1,0 +1,68 @@
+// A surveyed line, measured along its length. A station is a distance from its start, in plan.
+import ./survey { Place, Point }
+
+pub type Edge { pub readonly points: List<Point>, pub readonly stations: List<F64> }
+
+pub fn Edge.new(take points: List<Point>) -> Edge {
+  require points.size >= 2
+
+  var stations: List<F64> = [0.0]
+  for at in 1..points.size {
+    stations.push(stations[at - 1] + (points[at].xy() - points[at - 1].xy()).length())
+  }
+
+  Edge { points, stations }
+}
+
+pub fn Edge.segment_count(self) -> Int { @points.size - 1 }
+
+pub fn Edge.length(self) -> F64 { @stations[@segment_count()] }
+
+pub fn Edge.is_closed(self) -> Bool { @points[0].xy() == @points[@segment_count()].xy() }
+
+pub fn Edge.reversed(self) -> Edge { Edge.new(@points.reversed()) }
+
+// A segment has no length if two heights were taken in one place. This gives its end.
+pub fn Edge.point_on(self, segment: Int, station: F64) -> Point {
+  (start, end) = (@stations[segment], @stations[segment + 1])
+  if station >= end { return @points[segment + 1] }
+  if station <= start { return @points[segment] }
+  @points[segment].mix(@points[segment + 1], (station - start) / (end - start))
+}
+
+// Returns the places that divide the edge into equal parts, and both of its ends.
+pub fn Edge.divided(self, parts: Int) -> List<Place> {
+  var segment = 0
+  List.filled_by(parts + 1, at => {
+    station = @length() * (F64(at) / F64(parts))
+    while @stations[segment + 1] < station { segment += 1 }
+    @point_on(segment, station).xy()
+  })
+}
+
+// Returns the same closed line, starting halfway along its longest segment.
+pub fn Edge.started_on_a_straight(self) -> Edge {
+  segment = @least_segment(at => @stations[at] - @stations[at + 1])
+  @started_at(segment, @points[segment].mix(@points[segment + 1], 0.5))
+}
+
+// Returns the same closed line, starting as near to the place as it comes.
+pub fn Edge.started_near(self, place: Place) -> Edge {
+  segment = @least_segment(at => (@nearest_on(at, place).xy() - place).length())
+  @started_at(segment, @nearest_on(segment, place))
+}
+
+fn Edge.started_at(self, segment: Int, start: Point) -> Edge {
+  Edge.new([start] + @points[segment + 1..] + @points[..segment + 1] + [start])
+}
+
+fn Edge.least_segment(self, cost: fn(Int) -> F64) -> Int {
+  costs = List.filled_by(@segment_count(), cost)
+  costs.find_min_by(each => each) else panic("an edge has a segment")
+}
+
+fn Edge.nearest_on(self, segment: Int, place: Place) -> Point {
+  start = @points[segment].xy()
+  direction = (@points[segment + 1].xy() - start).normalize_or_zero()
+  @point_on(segment, @stations[segment] + direction.dot(place - start))
+}

@@ -1,0 +1,169 @@
+// Pairs positions along a slope's two edges, like the rungs of a ladder. It works on the ground, so
+// the pairs are the same at every scale.
+import ./align
+import ./edge { Edge }
+import ./survey { Place, Point, Slope }
+
+// The edges are sampled this many times in the slope's average width. The other two limits keep a
+// slope with hardly any width, or a huge one with few points, from needing millions of samples.
+const samples_per_width = 4.0
+const finest_step = 0.1
+const max_samples_per_point = 1000.0
+
+// Positions between samples are whole numbers of these parts, so that averaging them is exact.
+const sample_parts = 1024
+
+pub data Rung { crest: Point, toe: Point }
+
+pub data Ladder {
+  // These never go back along either edge. There's one at every surveyed point, so both edges are
+  // straight from each rung to the next.
+  rungs: List<Rung>,
+  is_ring: Bool,
+  is_toe_backward: Bool,  // The toe was surveyed in the opposite direction to the crest.
+}
+
+pub fn Rung.mix(self, next: Rung, fraction: F64) -> Rung {
+  Rung { crest: @crest.mix(next.crest, fraction), toe: @toe.mix(next.toe, fraction) }
+}
+
+pub fn pair(slope: Slope) -> Ladder {
+  var crest = Edge.new(slope.crest), toe = Edge.new(slope.toe)
+  is_ring = crest.is_closed() and toe.is_closed()
+  if is_ring {
+    // The first rung is fixed, so it's put where no fan needs to move it.
+    crest = crest.started_on_a_straight()
+    toe = toe.started_near(crest.points[0].xy())
+  }
+
+  is_toe_backward = separation(crest, toe.reversed()) < separation(crest, toe)
+  if is_toe_backward { toe = toe.reversed() }
+  Ladder { rungs: rungs_at(crest, toe, paired_stations(crest, toe)), is_ring, is_toe_backward }
+}
+
+// Measures how far apart two edges are, at equal fractions of their lengths.
+fn separation(crest: Edge, toe: Edge) -> F64 {
+  toe_places = toe.divided(64)
+  var total = 0.0
+  for at, place in crest.divided(64) { total += (place - toe_places[at]).length() }
+  total
+}
+
+// Returns pairs of stations, on the crest and on the toe, from their starts to their ends.
+fn paired_stations(crest: Edge, toe: Edge) -> List<(F64, F64)> {
+  step = sampling_step(crest, toe)
+  (crest_parts, toe_parts) = (count_of(crest.length() / step), count_of(toe.length() / step))
+  (first, second) = (crest.divided(crest_parts), toe.divided(toe_parts))
+  walk = align.best_walk(first, second)
+
+  // The shortest rungs all meet in a bend's inner corner. Averaging over about the slope's width
+  // spreads them into a fan, and doing it twice eases into that.
+  widths = List.filled_by(walk.size, at => (first[walk[at]] - second[at - walk[at]]).length())
+  radii = gentle_radii(widths.map(width => count_of(width / step)))
+  positions = averaged(averaged(refined(walk, first, second), radii), radii)
+  List.filled_by(
+    positions.size,
+    at => (
+      crest.length() * (F64(positions[at]) / F64(crest_parts * sample_parts)),
+      toe.length() * (F64(at * sample_parts - positions[at]) / F64(toe_parts * sample_parts)),
+    ),
+  )
+}
+
+fn sampling_step(crest: Edge, toe: Edge) -> F64 {
+  outline = (crest.points + toe.points.reversed()).map(point => (point - crest.points[0]).xy())
+  var double_area = 0.0
+  for at in 1..outline.size { double_area += outline[at - 1].cross(outline[at]) }
+  both_lengths = crest.length() + toe.length()
+  width = double_area.abs() / both_lengths
+  (width / samples_per_width)
+    .max_ignoring_nan(both_lengths / F64(outline.size) / max_samples_per_point)
+    .max_ignoring_nan(finest_step)
+}
+
+fn count_of(amount: F64) -> Int {
+  amount.ceil().to_int() else panic("a survey's distances are finite")
+}
+
+// A walk only knows whole samples, which would tilt the rungs by several degrees. This slides each
+// rung's ends in opposite directions, by up to a sample, to where it's shortest.
+fn refined(walk: [Int], first: [Place], second: [Place]) -> List<Int> {
+  var positions = List<Int>()
+  for step, at in walk {
+    span = first[at] - second[step - at]
+    var position = at * sample_parts, shortest = span.length_squared()
+    for direction in [-1, 1] {
+      neighbor = at + direction
+      if not (0 <= neighbor < first.size and 0 <= step - neighbor < second.size) { continue }
+      change = first[neighbor] - second[step - neighbor] - span
+      if change.dot(span) >= 0.0 { continue }
+      fraction = (-change.dot(span) / change.length_squared()).clamp(0.0, 1.0)
+      slid = (span + change * fraction).length_squared()
+      if slid < shortest {
+        shortest = slid
+        position = at * sample_parts + direction * count_of(fraction * F64(sample_parts))
+      }
+    }
+
+    // Neither edge may go backward.
+    previous = positions.last() else 0
+    positions.push(position.clamp(previous, previous + sample_parts))
+  }
+
+  positions
+}
+
+// Lowers the radii until they're 0 at both ends, and neighbors differ by at most 1. Then no window
+// starts or ends before the last one did, so averaging keeps the positions in order.
+fn gentle_radii(take radii: List<Int>) -> List<Int> {
+  radii[0] = 0
+  radii[radii.size - 1] = 0
+  for at in 1..radii.size { radii[at] = min(radii[at], radii[at - 1] + 1) }
+  for at in reverse 1..radii.size { radii[at - 1] = min(radii[at - 1], radii[at] + 1) }
+  radii
+}
+
+fn averaged(positions: [Int], radii: [Int]) -> List<Int> {
+  var sums: List<Int> = [0]
+  for at, position in positions { sums.push(sums[at] + position) }
+  List.filled_by(positions.size, at => {
+    (sums[at + radii[at] + 1] - sums[at - radii[at]]) / (2 * radii[at] + 1)
+  })
+}
+
+// Returns a rung at each pair of stations, and at each surveyed point between them.
+fn rungs_at(crest: Edge, toe: Edge, stations: [(F64, F64)]) -> List<Rung> {
+  var rungs: List<Rung> = [Rung { crest: crest.points[0], toe: toe.points[0] }]
+  var crest_segment = 0, toe_segment = 0
+  for at in 1..stations.size {
+    ((crest_from, toe_from), (crest_to, toe_to)) = (stations[at - 1], stations[at])
+    loop {
+      crest_turn = fraction_to_turn(crest, crest_segment, crest_from, crest_to)
+      toe_turn = fraction_to_turn(toe, toe_segment, toe_from, toe_to)
+      if crest_turn is some(fraction) and fraction <= (toe_turn else 1.0) {
+        crest_segment += 1
+        opposite = toe.point_on(toe_segment, toe_from + (toe_to - toe_from) * fraction)
+        rungs.push(Rung { crest: crest.points[crest_segment], toe: opposite })
+      } else {
+        fraction = toe_turn else break
+        toe_segment += 1
+        opposite = crest.point_on(crest_segment, crest_from + (crest_to - crest_from) * fraction)
+        rungs.push(Rung { crest: opposite, toe: toe.points[toe_segment] })
+      }
+    }
+
+    rungs.push(Rung {
+      crest: crest.point_on(crest_segment, crest_to),
+      toe: toe.point_on(toe_segment, toe_to),
+    })
+  }
+
+  rungs
+}
+
+// Returns how far between two stations the next segment starts, or none if it isn't between them.
+fn fraction_to_turn(edge: Edge, segment: Int, from: F64, to: F64) -> F64? {
+  station = edge.stations[segment + 1]
+  if segment + 1 == edge.segment_count() or station > to { return none }
+  if station > from { (station - from) / (to - from) } else { 0.0 }
+}
