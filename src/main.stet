@@ -1,12 +1,14 @@
 // slope-ticks SURVEY --scale N --out PLAN
 import cli
 import io
+import ./pairing
 import ./paper { Dpi, Paper, Scale }
 import ./plan
+import ./reversals
 import ./sheet { Sheet, write_pbm }
 import ./survey { Invalid, Survey, parse }
 
-// Draws a survey's slopes as a one-bit plan.
+// Draws a survey's slopes as a one-bit plan, and lists the places where it seems reversed.
 data Options {
   survey: cli.FileOrDash,
   out: cli.File,   // where to write the plan, as a PBM picture
@@ -37,8 +39,12 @@ fn run(options: Options) {
   paper = Paper { scale: options.scale, dpi: options.dpi }
   window = (options.sheet else whole_sheet(survey, paper)).window(paper)
   ink = plan.draw(survey, paper, window)
-  io.save_or_print(options.out.path(), add => write_pbm(ink, window, paper, add)) catch e {
+  io.save_with(options.out.path(), add => write_pbm(ink, window, paper, add)) catch e {
     fail Failure.unwritable(e)
+  }
+
+  for slope in survey.slopes {
+    for line in reversals.report(slope.name, pairing.pair(slope)) { Console.print(line) }
   }
 }
 

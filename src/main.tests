@@ -34,6 +34,19 @@ test "without a sheet, the plan shows the whole survey and a margin" with scenar
   })
 }
 
+test "reversed places are listed, even if they're off the sheet" with scenarios {
+  survey = "{dike}slope\ncrest\n0 50 0\n40 50 0\ntoe\n40 58 2\n0 58 2\n"
+  with_tool(() => {
+    expect run_command("dike -s 5000 -o plan").stdout == ""
+    listed = run_command("- -s 5000 --sheet 0,0,9,9 -o plan", input: survey)
+    expect listed.exit_code == 0
+    expect listed.stdout.lines() == [
+      "slope 2: the toe runs against the crest, which starts at 0.00 50.00",
+      "slope 2: the toe is up to 2.00 m above the crest from 0.00 50.00 to 40.00 50.00",
+    ]
+  })
+}
+
 test "each refusal has its code, and writes no plan" with scenarios {
   with_tool(() => {
     expect run_command("- -s 500 -o plan", input: "slope\ncrest\n1 2\n")

@@ -27,6 +27,9 @@ pub fn Rung.mix(self, next: Rung, fraction: F64) -> Rung {
   Rung { crest: @crest.mix(next.crest, fraction), toe: @toe.mix(next.toe, fraction) }
 }
 
+// This is negative if the toe is higher.
+pub fn Rung.fall(self) -> F64 { @crest.z - @toe.z }
+
 pub fn pair(slope: Slope) -> Ladder {
   var crest = Edge.new(slope.crest), toe = Edge.new(slope.toe)
   is_ring = crest.is_closed() and toe.is_closed()
