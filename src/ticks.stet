@@ -1,0 +1,76 @@
+// Decides where a slope's ticks would go if nothing were in their way.
+import ./pairing { Ladder, Rung }
+import ./paper { Paper, Pixels, floor }
+import ./reversals { level_tolerance }
+import ./survey { Point }
+
+// These are in millimeters of paper.
+const steepest_spacing = 1.0
+const flattest_spacing = 4.0
+const closest_heads = 0.9    // A fan is no tighter than this where its ticks start.
+const tip_gap = 0.3          // A long tick stops this far short of the lower edge.
+const widest_slope = 1000.0  // One mistyped point can make a slope look kilometers wide.
+
+// The direction has a length of 1, and the tick's length is in pixels.
+pub data Tick { start: Pixels, direction: Pixels, length: F64 }
+
+// Returns the ticks in order along the slope. Those at even indexes are the long ones.
+pub fn along(ladder: Ladder, paper: Paper) -> List<Tick> {
+  rungs = ladder.rungs
+  var totals: List<F64> = [0.0]
+  for at in 1..rungs.size {
+    totals.push(totals[at - 1] + spacings_between(rungs[at - 1], rungs[at], paper))
+  }
+
+  // The spacing is stretched a little to fit. A ring needs an even count to keep alternating.
+  total = totals[rungs.size - 1]
+  if total == 0.0 { return [] }
+  count = max(1, if ladder.is_ring { 2 * floor(total / 2.0 + 0.5) } else { floor(total + 0.5) })
+  var ticks = List<Tick>(), at = 1
+  for number in 0..count {
+    position = (F64(number) + 0.5) / F64(count) * total
+    while totals[at] < position { at += 1 }
+    fraction = (position - totals[at - 1]) / (totals[at] - totals[at - 1])
+    rung = rungs[at - 1].mix(rungs[at], fraction)
+    if tick_on(rung, ticks.size % 2 == 0, paper) is some(tick) { ticks.push(tick) }
+  }
+
+  ticks
+}
+
+// Returns none where the slope is level, or has no width.
+fn tick_on(rung: Rung, is_long: Bool, paper: Paper) -> Tick? {
+  (high, low) = try high_and_low(rung)
+  start = paper.to_pixels(high.xy())
+  span = paper.to_pixels((low - high).xy())
+  width = span.length().min_ignoring_nan(paper.pen(widest_slope))
+  long = width - paper.pen(tip_gap).min_ignoring_nan(width / 10.0)
+  Tick { start, direction: try span.normalize(), length: if is_long { long } else { width / 2.0 } }
+}
+
+fn high_and_low(rung: Rung) -> (Point, Point)? {
+  if rung.fall() > level_tolerance { return (rung.crest, rung.toe) }
+  if rung.fall() < -level_tolerance { return (rung.toe, rung.crest) }
+  none
+}
+
+// Returns how many ticks belong between two rungs, as a fraction. Distances are measured square to
+// the ticks, on the higher edge, or halfway down where a fan opens out.
+fn spacings_between(from: Rung, to: Rung, paper: Paper) -> F64 {
+  middle = from.mix(to, 0.5)
+  span = (middle.toe - middle.crest).xy()
+  across = span.normalize_or_zero().perpendicular() * paper.pixels_per_meter()
+  on_crest = across.dot((to.crest - from.crest).xy()).abs()
+  on_toe = across.dot((to.toe - from.toe).xy()).abs()
+  on_top = if middle.fall() >= 0.0 { on_crest } else { on_toe }
+  widest = on_top.max_ignoring_nan((on_crest + on_toe) / 2.0)
+  (widest / paper.pen(spacing(middle.fall().abs(), span.length()))).min_ignoring_nan(
+    on_top / paper.pen(closest_heads)
+  )
+}
+
+// A slope of 1 in n has ticks (n + 1) / 2 millimeters apart, within the limits.
+fn spacing(rise: F64, run: F64) -> F64 {
+  if rise == 0.0 { return flattest_spacing }
+  ((run / rise + 1.0) / 2.0).clamp(steepest_spacing, flattest_spacing)
+}

@@ -1,0 +1,76 @@
+import random
+import vectors { vec2 }
+import ./pairing
+import ./samples { distance_to_line, slope_of, tangled_slope }
+
+// A meter of ground is a millimeter of paper, and ten pixels.
+const tenths = Paper { scale: 1000, dpi: 254 }
+
+fn ticks_of(crest: Str, toe: Str) -> List<Tick> {
+  along(pairing.pair(slope_of(crest, toe)), tenths)
+}
+
+test "long and short ticks alternate, evenly spaced, straight downhill" {
+  ticks = ticks_of("0 0 4, 40 0 4", "0 -12 0, 40 -12 0")
+  expect ticks.size == 20
+  for at, tick in ticks {
+    expect (tick.start - vec2(10.0 + 20.0 * F64(at), 0.0)).length() < 0.01
+    expect (tick.direction - vec2(0.0, 1.0)).length() < 0.001
+    expect tick.length.is_near(if at % 2 == 0 { 117.0 } else { 60.0 }, 0.01)
+  }
+}
+
+fn count_with_fall(meters: F64) -> Int {
+  ticks_of("0 0 {meters}, 60 0 {meters}", "0 6 0, 60 6 0").size
+}
+
+test count_with_fall {
+  30.0  => 60
+  6.0   => 60
+  3.0   => 40
+  2.0   => 30
+  -2.0  => 30
+  0.01  => 15
+  0.004 => 0
+  0.0   => 0
+}
+
+test "ticks change edges where the heights cross" {
+  ticks = ticks_of("0 0 4, 80 0 -4", "0 -8 0, 80 -8 0")
+  expect ticks.size > 20
+  for tick in ticks {
+    (start, direction) = if tick.start.x < 400.0 { (0.0, 1.0) } else { (80.0, -1.0) }
+    expect tick.start.y.is_near(start, 0.01) and tick.direction.y.is_near(direction, 0.01)
+  }
+}
+
+test "a ring has as many short ticks as long ones" {
+  side = each(20..30)
+  crest = "0 0 3, {side} 0 3, {side} 20 3, 0 20 3, 0 0 3"
+  expect ticks_of(crest, "-5 -5 0, 35 -5 0, 35 25 0, -5 25 0, -5 -5 0").size % 2 == 0
+}
+
+test "every tick starts on the higher edge, whichever that is" (seed: u32, is_crest_higher: Bool) {
+  var rng = random.new(seed)
+  var slope = tangled_slope(edit rng)
+  for edit point in slope.crest {
+    point.z += if is_crest_higher { 5.0 } else { -5.0 }
+  }
+
+  (higher, lower) = if is_crest_higher {
+    (slope.crest, slope.toe)
+  } else {
+    (slope.toe, slope.crest)
+  }
+
+  for at, tick in along(pairing.pair(slope), tenths) {
+    expect distance_to_line(vec2(tick.start.x, -tick.start.y) / 10.0, higher) < 1e-6
+    if at % 2 == 1 {
+      foot = tick.start + tick.direction * (2.0 * tick.length)
+      expect distance_to_line(vec2(foot.x, -foot.y) / 10.0, lower) < 1e-6
+    }
+  }
+}
+
+expect ticks_of("0 0 1, 9 0 1", "0 0 0, 9 0 0") == []
+expect ticks_of("0 0 1, 9 0 1", "0 9e6 0, 9 9e6 0").all(tick => tick.length < 10_000.0)
