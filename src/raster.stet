@@ -56,13 +56,13 @@ pub fn Interior.new(rings: [Ring], window: Rect) -> Interior {
   interior
 }
 
-// Returns the leftmost part of a run that's inside.
-pub fn Interior.clip(self, run: Rect) -> Rect? {
+// Returns the leftmost of the interior's runs that overlaps the given one.
+pub fn Interior.run_through(self, run: Rect) -> Rect? {
   row = run.top - @top
   if not (0 <= row < @row_starts.size - 1) { return none }
   runs = @runs[@row_starts[row]..@row_starts[row + 1]]
   first = try runs.get(runs.partition_point(inside => inside.right <= run.left))
-  if first.overlaps(run) { first.within(run) } else { none }
+  if first.overlaps(run) { first } else { none }
 }
 
 // Visits every pixel in the window that any part of the polygon is on, some of them twice.

@@ -42,7 +42,7 @@ fn plain_has_center(ring: Ring, column: Int, row: Int) -> Bool {
   is_inside
 }
 
-fn Interior.has(self, x: Int, y: Int) -> Bool { @clip(Rect.run(y, x, x + 1)) is not none }
+fn Interior.has(self, x: Int, y: Int) -> Bool { @run_through(Rect.run(y, x, x + 1)) is not none }
 
 // A pixel whose border alone is on a side may count as either inside or outside.
 test "the interior is the pixels that are wholly inside" (outer: Corners, hole: Corners) {
@@ -97,5 +97,5 @@ test "a huge polygon costs no more than its window" {
   far = 1 << 54
   ring: Ring = [Vertex { x: -far, y: -far }, Vertex { x: far, y: far }, Vertex { x: -far, y: far }]
   interior = Interior.new([ring], everywhere)
-  expect interior.clip(Rect.run(5, -20, 20)) == Rect.run(5, -12, 5)
+  expect interior.run_through(Rect.run(5, 0, 20)) == Rect.run(5, -12, 5)
 }
