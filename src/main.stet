@@ -11,10 +11,11 @@ import ./survey { Invalid, Survey, parse }
 // Draws a survey's slopes as a one-bit plan, and lists the places where it seems reversed.
 data Options {
   survey: cli.FileOrDash,
-  out: cli.File,   // where to write the plan, as a PBM picture
-  scale: Scale,    // draw at 1:N
-  dpi: Dpi = 300,  // pixels in an inch of paper
-  sheet: Sheet?,   // the ground to show, as WEST,SOUTH,EAST,NORTH, if it isn't the whole survey
+  out: cli.File,     // where to write the plan, as a PBM picture
+  scale: Scale,      // draw at 1:N
+  dpi: Dpi = 300,    // pixels in an inch of paper
+  sheet: Sheet?,     // the ground to show, as WEST,SOUTH,EAST,NORTH, if it isn't the whole survey
+  ticks_only: Bool,  // leave out the edges and the ramps' outlines
 }
 
 Options is cli.Cli {
@@ -38,13 +39,20 @@ fn run(options: Options) {
 
   paper = Paper { scale: options.scale, dpi: options.dpi }
   window = (options.sheet else whole_sheet(survey, paper)).window(paper)
-  ink = plan.draw(survey, paper, window)
+  ladders = survey.slopes.map(pairing.pair)
+  ink = plan.draw(
+    survey,
+    ladders,
+    paper,
+    window,
+    if options.ticks_only { :ticks_only } else { :everything },
+  )
   io.save_with(options.out.path(), add => write_pbm(ink, window, paper, add)) catch e {
     fail Failure.unwritable(e)
   }
 
-  for slope in survey.slopes {
-    for line in reversals.report(slope.name, pairing.pair(slope)) { Console.print(line) }
+  for index, slope in survey.slopes {
+    for line in reversals.report(slope.name, ladders[index]) { Console.print(line) }
   }
 }
 

@@ -11,6 +11,14 @@ fn refusal(exit_code: u8, message: Str) -> CommandResult {
   CommandResult { exit_code, stderr: "slope-ticks: {message}\n" }
 }
 
+// Shows the plan that was saved, whose width has to be a multiple of 8.
+fn picture(width: Int, height: Int) -> Text {
+  pixels = (read_file_bytes("plan") else []).last_items(width * height / 8)
+    .map(byte => byte.to_radix(2, 8))
+  rows = pixels.chunks(width / 8).map(row => row.join(""))
+  rows.join("\n").replace("0", ".").replace("1", "#")
+}
+
 test "a tiny plan, byte for byte" with scenarios {
   // A pixel is 1 m. The label hides three pixels of the ramp's top side.
   survey = "ramp\n0.5 0.5\n9.5 0.5\n9.5 2.5\n0.5 2.5\nlabel\n2.5 2.2\n4.5 2.2\n4.5 9\n"
@@ -22,6 +30,32 @@ test "a tiny plan, byte for byte" with scenarios {
     ]
     expect read_file_bytes("plan")
       == concat(["P4\n# scale 1:10000 dpi 254 left -1 top -4\n12 4\n", rows])
+  })
+}
+
+test "a small slope's ticks, pixel for pixel" with scenarios {
+  survey = "slope\ncrest\n0.1 -0.1 4\n4.7 -0.1 4\ntoe\n0.1 -2.7 0\n4.7 -2.7 0\n"
+  with_tool(() => {
+    options = "- -s 1000 --dpi 127 --sheet 0,-2.8,4.8,0 -o plan"
+    expect run_command(options, input: survey) == CommandResult {}
+    expect picture(24, 14) == """
+      ########################
+      ..###...##....##....##..
+      ..##....##....##....##..
+      ..##....##....##....#...
+      ..##....##....##....#...
+      ..##.....#....##....#...
+      ...#.....#....##....#...
+      ...#..........##........
+      ...#..........##........
+      ...#..........##........
+      ...#..........#.........
+      ...#..........#.........
+      ........................
+      ########################
+      """
+    expect run_command("{options} --ticks-only", input: survey) == CommandResult {}
+    expect picture(24, 14).lines()[0] == ".".repeat(24)
   })
 }
 

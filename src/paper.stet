@@ -1,7 +1,7 @@
 // How the ground maps to pixels. There's one grid for each scale and resolution, with a corner at
 // easting 0 and northing 0, and a sheet is only a window on it.
 import vectors { Vec2, vec2 }
-import ./raster { Vertex, subpixels }
+import ./raster { Ring, Vertex, subpixels }
 import ./rect { Rect }
 import ./survey { Place }
 
@@ -36,6 +36,8 @@ pub fn Paper.to_vertex(self, place: Place) -> Vertex {
   position = @to_pixels(place) * F64(subpixels)
   Vertex { x: floor(position.x + 0.5), y: floor(position.y + 0.5) }
 }
+
+pub fn Paper.to_ring(self, places: [Place]) -> Ring { places.map(place => @to_vertex(place)) }
 
 // Returns the pixels that a rectangle of ground is on. There's always at least one.
 pub fn Paper.window(self, south_west: Place, north_east: Place) -> Rect {

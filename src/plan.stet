@@ -1,5 +1,7 @@
 // Draws a survey.
 import ./bitmap { Bitmap }
+import ./layout
+import ./pairing { Ladder }
 import ./paper { Paper, floor }
 import ./raster
 import ./rect { Rect }
@@ -9,10 +11,22 @@ import ./survey { Place, Survey }
 const crest_line_width = 0.25
 const thin_line_width = 0.1
 
+pub type Content = everything | ticks_only
+
 // The result is only complete inside the window.
-pub fn draw(survey: Survey, paper: Paper, window: Rect) -> Bitmap {
+pub fn draw(
+  survey: Survey,
+  ladders: [Ladder],
+  paper: Paper,
+  window: Rect,
+  content: Content,
+) -> Bitmap {
   var ink = Bitmap.new()
-  draw_lines(edit ink, survey, paper, window)
+  if content is :everything { draw_lines(edit ink, survey, paper, window) }
+  layout.place_ticks(survey, ladders, paper, (_, _, runs) => {
+    for run in runs { ink.fill(run) }
+  })
+
   ink
 }
 
@@ -27,7 +41,7 @@ fn draw_lines(edit ink: Bitmap, survey: Survey, paper: Paper, window: Rect) {
   }
 
   for label in survey.labels {
-    raster.each_covered_run(to_ring(label, paper), window, run => ink.erase(run))
+    raster.each_covered_run(paper.to_ring(label), window, run => ink.erase(run))
   }
 }
 
@@ -37,8 +51,4 @@ fn draw_line(edit ink: Bitmap, places: [Place], width: F64, paper: Paper, window
     (from, to) = (paper.to_vertex(places[at - 1]), paper.to_vertex(places[at]))
     raster.each_line_run(from, to, window.grown(radius), run => ink.fill(run.grown(radius)))
   }
-}
-
-fn to_ring(places: [Place], paper: Paper) -> raster.Ring {
-  places.map(place => paper.to_vertex(place))
 }

@@ -1,7 +1,7 @@
 // Slopes and measurements that several modules' tests share.
 import random
 import vectors { vec2, vec3 }
-import ./survey { Place, Point, Slope, parse }
+import ./survey { Place, Point, Slope, Survey, parse }
 
 // Takes each edge as in "0 0 4, 40 0 4".
 pub fn slope_of(crest: Str, toe: Str) -> Slope {
@@ -34,4 +34,18 @@ pub fn distance_to_line(place: Place, line: [Point]) -> F64 {
   }
 
   least
+}
+
+// Two tangled slopes, a ramp and a label, all on top of each other.
+pub fn tangled_survey(seed: u32) -> Survey {
+  var rng = random.new(seed)
+  first = tangled_slope(edit rng)
+  second = tangled_slope(edit rng)
+  ramp = small_outline(edit rng)
+  Survey { slopes: [first, second], ramps: [ramp], labels: [small_outline(edit rng)] }
+}
+
+fn small_outline(edit rng: random.Rng) -> List<Place> {
+  corner = vec2(rng.float(), rng.float()) * 22.0
+  List.filled_by(4, _ => corner + vec2(rng.float(), rng.float()) * 8.0)
 }

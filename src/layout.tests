@@ -1,0 +1,156 @@
+// These tests judge the pixels by plain geometry on the ground.
+import vectors { vec2, vec3 }
+import ./pairing
+import ./paper { Dpi }
+import ./samples { distance_to_line, slope_of, tangled_survey }
+import ./survey { Place, Point }
+
+// A meter of ground is a millimeter of paper, and five pixels.
+const coarse = Paper { scale: 1000, dpi: 127 }
+const pixel_size = 0.2
+
+data Drawn { slope: Int, tick: Tick, pixels: List<(Int, Int)> }
+
+fn drawn(survey: Survey, paper: Paper = coarse) -> List<Drawn> {
+  var found = List<Drawn>()
+  place_ticks(survey, survey.slopes.map(pairing.pair), paper, (slope, tick, runs) => {
+    pixels = runs.flat_map(run => List.filled_by(run.width(), i => (run.left + i, run.top)))
+    found.push(Drawn { slope, tick, pixels })
+  })
+
+  found
+}
+
+fn center_of(pixel: (Int, Int)) -> Place {
+  vec2(F64(pixel.0) + 0.5, -F64(pixel.1) - 0.5) * pixel_size
+}
+
+fn is_inside(place: Place, closed_line: [Point]) -> Bool {
+  var crossings = 0
+  for at in 1..closed_line.size {
+    (a, b) = (closed_line[at - 1], closed_line[at])
+    if (a.y < place.y) != (b.y < place.y)
+        and place.x < a.x + (b.x - a.x) * (place.y - a.y) / (b.y - a.y) {
+      crossings += 1
+    }
+  }
+
+  crossings % 2 == 1
+}
+
+fn closed(outline: [Place]) -> List<Point> {
+  (outline + outline[..1]).map(place => vec3(place.x, place.y, 0.0))
+}
+
+fn borders_of(slope: Slope) -> List<List<Point>> {
+  ladder = pairing.pair(slope)
+  if ladder.is_ring { return [slope.crest, slope.toe] }
+  toe = if ladder.is_toe_backward { slope.toe } else { slope.toe.reversed() }
+  [slope.crest + toe + [slope.crest[0]]]
+}
+
+test "every pixel of a tick is inside its slope" (seed: u32) {
+  survey = tangled_survey(seed)
+  borders = survey.slopes.map(borders_of)
+  for one in drawn(survey) {
+    for place in one.pixels.map(center_of) {
+      expect borders[one.slope].count(border => is_inside(place, border)) == 1
+      expect borders[one.slope].all(border => distance_to_line(place, border) > 0.49 * pixel_size)
+    }
+  }
+}
+
+test "no tick touches another, a ramp or a label" (seed: u32) {
+  survey = tangled_survey(seed)
+  obstacles = (survey.ramps + survey.labels).map(outline => closed(outline))
+  var owners = Map<(Int, Int), Int>()
+  for number, one in drawn(survey) {
+    for (x, y) in one.pixels {
+      expect 9.all_below(i => (owners.get((x + i % 3 - 1, y + i / 3 - 1)) else number) == number)
+      owners[(x, y)] = number
+      place = center_of((x, y))
+      for obstacle in obstacles {
+        expect not is_inside(place, obstacle)
+          and distance_to_line(place, obstacle) > 1.49 * pixel_size
+      }
+    }
+  }
+}
+
+test "a tick's ink begins at the higher edge" (seed: u32, is_crest_higher: Bool) {
+  var survey = tangled_survey(seed)
+  for edit slope in survey.slopes {
+    for edit point in slope.crest {
+      point.z += if is_crest_higher { 5.0 } else { -5.0 }
+    }
+  }
+
+  for one in drawn(survey) {
+    slope = survey.slopes[one.slope]
+    higher = if is_crest_higher { slope.crest } else { slope.toe }
+    expect one.pixels.any(pixel => distance_to_line(center_of(pixel), higher) < 4.8 * pixel_size)
+  }
+}
+
+fn Drawn.reach(self) -> F64 {
+  offsets = @pixels.map(((x, y)) => vec2(F64(x) + 0.5, F64(y) + 0.5) - @tick.start)
+  offsets.map(offset => offset.dot(@tick.direction)).max_by(along => along) else 0.0
+}
+
+// A length is rounded down to whole pixels, and the last pixel is within a diagonal of the tip.
+fn Drawn.is_whole(self) -> Bool { @reach() > @tick.length.floor() - 1.42 }
+
+type Degrees = Int where 0 <= it < 360
+
+test "on the steepest straight slope, no tick is shortened or dropped" (degrees: Degrees) {
+  along = vec2(F64(degrees).to_radians().cos(), F64(degrees).to_radians().sin()) * 20.0
+  down = along.perpendicular() / 5.0
+  slope = slope_of(
+    "0 0 9, {along.x} {along.y} 9",
+    "{down.x} {down.y} 0, {along.x + down.x} {along.y + down.y} 0",
+  )
+  resolutions: [Dpi; 2] = [150, 300]
+  for dpi in resolutions {
+    found = drawn(Survey { slopes: [slope] }, Paper { scale: 1000, dpi })
+    expect found.size == 20 and found.all(one => one.is_whole())
+  }
+}
+
+test "a label shortens the ticks above it, and only drops those that it leaves no room" {
+  // At this resolution the ticks are 2.36 mm apart, so there are 17.
+  top = each(-6.0, -3.0, -1.3, -0.5)
+  label: List<Place> = [vec2(10.0, top), vec2(30.0, top), vec2(30.0, -9.0), vec2(10.0, -9.0)]
+  found =
+    drawn(Survey { slopes: [slope_of("0 0 4, 40 0 4", "0 -12 0, 40 -12 0")], labels: [label] })
+  (above, clear) = (
+    found.filter(one => 50.0 < one.tick.start.x < 150.0),
+    found.filter(one => not (50.0 < one.tick.start.x < 150.0)),
+  )
+  expect clear.size == 8 and clear.all(one => one.is_whole())
+  expect above.size == if top < -1.0 { 9 } else { 0 }
+  expect above.all(one => one.reach() > -top / pixel_size - 4.0)
+}
+
+test "ticks that meet in a pit are shortened, and none is dropped" {
+  pit = slope_of("-9 -9 4, 9 -9 4, 9 9 4, -9 9 4, -9 -9 4", "0 0 0, 0.2 0 0, 0 0.2 0, 0 0 0")
+  found = drawn(Survey { slopes: [pit] })
+  expect found.size == ticks.along(pairing.pair(pit), coarse).size
+  expect found.count(one => not one.is_whole()) > 5
+}
+
+test "two slopes that share a ridge both keep their ticks" {
+  north = slope_of("0 0 4, 30 30 4", "-5 5 0, 25 35 0")
+  south = slope_of("0 0 4, 30 30 4", "5 -5 0, 35 25 0")
+  expect drawn(Survey { slopes: [north, south] }).size == 2 * drawn(Survey { slopes: [north] }).size
+}
+
+test "ruler order has every tick once, with the long ones first" {
+  row = List.filled_by(7, at => Tick {
+    start: vec2(0.0, 0.0),
+    direction: vec2(1.0, 0.0),
+    length: F64(at),
+  })
+
+  expect in_ruler_order(row).map(tick => tick.length) == [0.0, 4.0, 2.0, 6.0, 1.0, 5.0, 3.0]
+  expect in_ruler_order([]) == []
+}
