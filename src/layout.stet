@@ -8,25 +8,57 @@ import ./stroke { Nib }
 import ./survey { Slope, Survey }
 import ./ticks { Tick }
 
-// Visits each tick that's drawn, with its slope's index and its pixels. There's a ladder for each
-// slope. Where slopes overlap, the earlier one goes first.
-pub fn place_ticks(survey: Survey, ladders: [Ladder], paper: Paper, visit: fn(Int, Tick, [Rect])) {
+// Visits the ticks that are drawn in the window, and some beyond it, with each one's slope and
+// pixels. There's a ladder for each slope. Where slopes overlap, the earlier one goes first.
+pub fn place_ticks(
+  survey: Survey,
+  ladders: [Ladder],
+  paper: Paper,
+  window: Rect,
+  visit: fn(Int, Tick, [Rect]),
+) {
   require ladders.size == survey.slopes.size
 
   var placer = Placer.new(paper)
-  queues = ladders.map(ladder => in_ruler_order(ticks.along(ladder, paper)))
-  reach = placer.bounds(queues.flat_map(queue => queue)) else return
+  (queues, reach) = ticks_that_matter(ladders, paper, window)
   for outline in survey.ramps + survey.labels {
     raster.each_covered_run(paper.to_ring(outline), reach, run => placer.occupancy.reserve(run))
   }
 
-  for index, queue in queues {
-    area = placer.bounds(queue) else continue
-    slope = Interior.new(rings_of(survey.slopes[index], ladders[index], paper), area)
-    for tick in queue {
-      if placer.place(tick, slope) { visit(index, tick, placer.runs) }
+  for queue in queues {
+    slope =
+      Interior.new(rings_of(survey.slopes[queue.slope], ladders[queue.slope], paper), queue.bounds)
+    for tick in queue.ticks {
+      if placer.place(tick, slope) { visit(queue.slope, tick, placer.runs) }
     }
   }
+}
+
+// Ticks of one slope, in the order that they're placed, and all that's looked at to place them.
+data Queue { slope: Int, ticks: List<Tick>, bounds: Rect }
+
+// A tick in the window may be shortened by an earlier one outside it, which may have been shortened
+// by another. So this goes from the last tick to the first, keeps each one that comes near the
+// window or near a tick that it has kept, and returns them with a rectangle around them all. That
+// makes every window agree with a plan of the whole survey. Ruler order keeps the chains short.
+fn ticks_that_matter(ladders: [Ladder], paper: Paper, window: Rect) -> (List<Queue>, Rect) {
+  wide_nib = Nib.with_clearance(paper)
+  var queues = List<Queue>(), reach = window
+  for slope, ladder in reverse ladders {
+    var kept = List<Tick>(), kept_bounds: Rect? = none
+    for tick in reverse in_ruler_order(ticks.along(ladder, paper)) {
+      bounds = wide_nib.bounds(tick).grown(1)
+      if not bounds.overlaps(reach) { continue }
+      kept.push(tick)
+      kept_bounds = bounds.joined(kept_bounds else bounds)
+      reach = reach.joined(bounds)
+    }
+
+    if kept_bounds is some(bounds) { queues.push(Queue { slope, ticks: kept.reversed(), bounds }) }
+  }
+
+  queues.reverse()
+  (queues, reach)
 }
 
 // Sorts by index, with its bits reversed. That puts the long ticks before the short ones, and every
@@ -55,13 +87,6 @@ data Placer { nib: Nib, wide_nib: Nib, occupancy: Occupancy, runs: List<Rect> = 
 
 fn Placer.new(paper: Paper) -> Placer {
   Placer { nib: Nib.new(paper), wide_nib: Nib.with_clearance(paper), occupancy: Occupancy.new() }
-}
-
-// Returns a rectangle that holds every pixel that's looked at to place the ticks.
-fn Placer.bounds(self, queue: [Tick]) -> Rect? {
-  var bounds = @wide_nib.bounds(try queue.first())
-  for tick in queue { bounds = bounds.joined(@wide_nib.bounds(tick)) }
-  bounds.grown(1)
 }
 
 // Returns false if the tick is dropped.

@@ -11,9 +11,11 @@ const pixel_size = 0.2
 
 data Drawn { slope: Int, tick: Tick, pixels: List<(Int, Int)> }
 
-fn drawn(survey: Survey, paper: Paper = coarse) -> List<Drawn> {
+const everywhere = Rect { left: -99_999, top: -99_999, right: 99_999, bottom: 99_999 }
+
+fn drawn(survey: Survey, paper: Paper = coarse, window: Rect = everywhere) -> List<Drawn> {
   var found = List<Drawn>()
-  place_ticks(survey, survey.slopes.map(pairing.pair), paper, (slope, tick, runs) => {
+  place_ticks(survey, survey.slopes.map(pairing.pair), paper, window, (slope, tick, runs) => {
     pixels = runs.flat_map(run => List.filled_by(run.width(), i => (run.left + i, run.top)))
     found.push(Drawn { slope, tick, pixels })
   })
@@ -142,6 +144,12 @@ test "two slopes that share a ridge both keep their ticks" {
   north = slope_of("0 0 4, 30 30 4", "-5 5 0, 25 35 0")
   south = slope_of("0 0 4, 30 30 4", "5 -5 0, 35 25 0")
   expect drawn(Survey { slopes: [north, south] }).size == 2 * drawn(Survey { slopes: [north] }).size
+}
+
+test "a small window on a long dike needs few of its ticks" {
+  dike = slope_of("0 0 9, 9000 9000 9", "9 -9 0, 9009 8991 0")
+  window = Rect { left: 20_000, top: -20_050, right: 20_050, bottom: -20_000 }
+  expect 0 < drawn(Survey { slopes: [dike] }, coarse, window).size < 100
 }
 
 test "ruler order has every tick once, with the long ones first" {

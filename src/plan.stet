@@ -23,7 +23,7 @@ pub fn draw(
 ) -> Bitmap {
   var ink = Bitmap.new()
   if content is :everything { draw_lines(edit ink, survey, paper, window) }
-  layout.place_ticks(survey, ladders, paper, (_, _, runs) => {
+  layout.place_ticks(survey, ladders, paper, window, (_, _, runs) => {
     for run in runs { ink.fill(run) }
   })
 
