@@ -8,6 +8,8 @@ import ./stroke { Nib }
 import ./survey { Slope, Survey }
 import ./ticks { Tick }
 
+const block_size = 64
+
 // Visits the ticks that are drawn in the window, and some beyond it, with each one's slope and
 // pixels. There's a ladder for each slope. Where slopes overlap, the earlier one goes first.
 pub fn place_ticks(
@@ -61,18 +63,25 @@ fn ticks_that_matter(ladders: [Ladder], paper: Paper, window: Rect) -> (List<Que
   (queues, reach)
 }
 
-// Sorts by index, with its bits reversed. That puts the long ticks before the short ones, and every
-// second long one before those between, so a crowded fan thins out like the marks on a ruler.
+// Puts each short tick after the long ones beside it, and every second long one before those
+// between, so that a crowded fan thins out like the marks on a ruler. Once the first tick of every
+// block is in, it finishes a block at a time, which keeps that stretch's pixels in the cache.
 fn in_ruler_order(row: [Tick]) -> List<Tick> {
-  bits = row.size.bit_width()
-  var ordered = List<Tick>()
-  for turn in 0..1 << bits {
-    if row.get(Int((u64(turn).reverse_bits() >> 1) >> (63 - bits))) is some(tick) {
-      ordered.push(tick)
+  starts = ruler_indexes(row.size.ceil_div(block_size)).map(block => block * block_size)
+  offsets = ruler_indexes(block_size)
+  var ordered = starts.map(start => row[start])
+  for start in starts {
+    for offset in offsets[1..] {
+      if row.get(start + offset) is some(tick) { ordered.push(tick) }
     }
   }
 
   ordered
+}
+
+// Returns the numbers below `count`, sorted as if their bits were reversed.
+fn ruler_indexes(count: Size) -> List<Int> {
+  List.filled_by(count, index => index).sorted_by(index => u64(index).reverse_bits())
 }
 
 fn rings_of(slope: Slope, ladder: Ladder, paper: Paper) -> List<Ring> {

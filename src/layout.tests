@@ -152,13 +152,18 @@ test "a small window on a long dike needs few of its ticks" {
   expect 0 < drawn(Survey { slopes: [dike] }, coarse, window).size < 100
 }
 
-test "ruler order has every tick once, with the long ones first" {
-  row = List.filled_by(7, at => Tick {
-    start: vec2(0.0, 0.0),
-    direction: vec2(1.0, 0.0),
-    length: F64(at),
-  })
+fn ruler_order_of(count: Int) -> List<F64> {
+  (start, direction) = (vec2(0.0, 0.0), vec2(1.0, 0.0))
+  in_ruler_order(List.filled_by(count, at => Tick { start, direction, length: F64(at) }))
+    .map(tick => tick.length)
+}
 
-  expect in_ruler_order(row).map(tick => tick.length) == [0.0, 4.0, 2.0, 6.0, 1.0, 5.0, 3.0]
-  expect in_ruler_order([]) == []
+expect ruler_order_of(7) == [0.0, 4.0, 2.0, 6.0, 1.0, 5.0, 3.0]
+
+test "ruler order has every tick once, and each short one after the long ones beside it" {
+  count = each(0, 1, 63, 64, 65, 300)
+  order = ruler_order_of(count)
+  turns = List.filled_by(count, at => order.find(F64(at)) else panic("tick {at} is missing"))
+  expect order.size == count
+  for at in 1..count { expect (turns[at] > turns[at - 1]) == (at % 2 == 1) }
 }

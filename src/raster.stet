@@ -56,12 +56,18 @@ pub fn Interior.new(rings: [Ring], window: Rect) -> Interior {
   interior
 }
 
-// Returns the leftmost of the interior's runs that overlaps the given one.
-pub fn Interior.run_through(self, run: Rect) -> Rect? {
+// Returns the leftmost of the interior's runs that overlaps the given one. `guess` is its likely
+// index in its row, which only affects the speed. It's left as a good guess for the next row.
+pub fn Interior.run_through(self, run: Rect, edit guess: Size) -> Rect? {
   row = run.top - @top
   if not (0 <= row < @row_starts.size - 1) { return none }
   runs = @runs[@row_starts[row]..@row_starts[row + 1]]
-  first = try runs.get(runs.partition_point(inside => inside.right <= run.left))
+  is_good = guess < runs.size and runs[guess].left <= run.left < runs[guess].right
+  if not is_good {
+    guess = runs.partition_point(inside => inside.right <= run.left)
+  }
+
+  first = try runs.get(guess)
   if first.overlaps(run) { first } else { none }
 }
 

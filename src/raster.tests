@@ -42,7 +42,10 @@ fn plain_has_center(ring: Ring, column: Int, row: Int) -> Bool {
   is_inside
 }
 
-fn Interior.has(self, x: Int, y: Int) -> Bool { @run_through(Rect.run(y, x, x + 1)) is not none }
+fn Interior.has(self, x: Int, y: Int) -> Bool {
+  var guess: Size = (x + y).floor_mod(3)
+  @run_through(Rect.run(y, x, x + 1), edit guess) is not none
+}
 
 // A pixel whose border alone is on a side may count as either inside or outside.
 test "the interior is the pixels that are wholly inside" (outer: Corners, hole: Corners) {
@@ -97,5 +100,6 @@ test "a huge polygon costs no more than its window" {
   far = 1 << 54
   ring: Ring = [Vertex { x: -far, y: -far }, Vertex { x: far, y: far }, Vertex { x: -far, y: far }]
   interior = Interior.new([ring], everywhere)
-  expect interior.run_through(Rect.run(5, 0, 20)) == Rect.run(5, -12, 5)
+  var guess: Size = 0
+  expect interior.run_through(Rect.run(5, 0, 20), edit guess) == Rect.run(5, -12, 5)
 }

@@ -53,8 +53,8 @@ pub fn Nib.bounds(self, tick: Tick) -> Rect {
 // can't jump across a narrow crown to another part of the slope.
 pub fn Nib.trace(self, tick: Tick, length: Size, slope: Interior, edit runs: List<Rect>) -> Bool {
   runs.clear()
-  wedge = Wedge.new(self, tick, F64(length))
-  root = root_run(wedge, tick, slope) else return false
+  var wedge = Wedge.new(self, tick, F64(length))
+  root = root_run(edit wedge, tick, slope) else return false
   runs.push(root)
   for step in [-1, 1] {
     var last = root
@@ -68,7 +68,7 @@ pub fn Nib.trace(self, tick: Tick, length: Size, slope: Interior, edit runs: Lis
   true
 }
 
-fn root_run(wedge: Wedge, tick: Tick, slope: Interior) -> Rect? {
+fn root_run(edit wedge: Wedge, tick: Tick, slope: Interior) -> Rect? {
   for halves in 0..=root_search {
     pixel = pixel_at(tick.start + tick.direction * (F64(halves) / 2.0))
     if wedge.run_through(pixel, slope) is some(run) { return run }
@@ -87,7 +87,7 @@ data Border { x: F64, slant: F64 }
 
 // A shape with four straight sides. Its floats are measured from the middle of the origin, which is
 // the pixel that the tick starts in, so that they're as exact on a map grid as they are near zero.
-data Wedge { origin: Rect, bounds: Rect, lefts: [Border; 3], rights: [Border; 3] }
+data Wedge { origin: Rect, bounds: Rect, lefts: [Border; 3], rights: [Border; 3], guess: Size = 0 }
 
 // The wedge begins behind the tick's start, so that trimming leaves it flush with a slanting edge.
 fn Wedge.new(nib: Nib, tick: Tick, length: F64) -> Wedge {
@@ -133,7 +133,7 @@ fn Wedge.new(nib: Nib, tick: Tick, length: F64) -> Wedge {
 
 // Returns a run of pixels that overlaps the probe, is inside the slope, and whose centers are all
 // in the wedge.
-fn Wedge.run_through(self, probe: Rect, slope: Interior) -> Rect? {
+fn Wedge.run_through(edit self, probe: Rect, slope: Interior) -> Rect? {
   if not (@bounds.top <= probe.top < @bounds.bottom) { return none }
   y = F64(probe.top - @origin.top)
   var left = F64.min_value(), right = F64.max_value()
@@ -141,5 +141,5 @@ fn Wedge.run_through(self, probe: Rect, slope: Interior) -> Rect? {
   for border in @rights { right = right.min_ignoring_nan(border.x + border.slant * y) }
   run = Rect.run(probe.top, @origin.left - floor(-left), @origin.right + floor(right))
     .within(@bounds)
-  (try slope.run_through(run.within(probe))).within(run)
+  (try slope.run_through(run.within(probe), edit @guess)).within(run)
 }
