@@ -133,6 +133,36 @@ test "a label shortens the ticks above it, and only drops those that it leaves n
   expect above.all(one => one.reach() > -top / pixel_size - 4.0)
 }
 
+test "a tick is only dropped if its shortest form doesn't fit in the finished plan" (seed: u32) {
+  expect_no_needless_drop(seed)
+}
+
+test "a tick is still shortened if its clearance ends at a notch that the tick itself passes" {
+  expect_no_needless_drop(2_911_498_522)
+}
+
+fn expect_no_needless_drop(seed: u32) {
+  survey = tangled_survey(seed)
+  found = drawn(survey)
+  var finished = Occupancy.new(), runs = List<Rect>()
+  for (x, y) in found.flat_map(one => one.pixels) { finished.reserve(Rect.run(y, x, x + 1)) }
+  for outline in survey.ramps + survey.labels {
+    raster.each_covered_run(coarse.to_ring(outline), everywhere, run => finished.reserve(run))
+  }
+
+  for index, slope in survey.slopes {
+    ladder = pairing.pair(slope)
+    interior = Interior.new(rings_of(slope, ladder, coarse), everywhere)
+    for tick in ticks.along(ladder, coarse) {
+      fits = [Nib.new(coarse), Nib.with_clearance(coarse)].all(nib => {
+        nib.trace(tick, nib.shortest, interior, edit runs) and finished.has_room(runs)
+      })
+
+      expect not fits or found.any(one => one.slope == index and one.tick == tick)
+    }
+  }
+}
+
 test "ticks that meet in a pit are shortened, and none is dropped" {
   pit = slope_of("-9 -9 4, 9 -9 4, 9 9 4, -9 9 4, -9 -9 4", "0 0 0, 0.2 0 0, 0 0.2 0, 0 0 0")
   found = drawn(Survey { slopes: [pit] })
