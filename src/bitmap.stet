@@ -13,16 +13,53 @@ pub fn Bitmap.new() -> Bitmap { Bitmap { tiles: Map() } }
 
 pub fn Bitmap.is_black(self, x: Int, y: Int) -> Bool {
   tile = @tiles.get((tile_of(x), tile_of(y))) else return false
-  (tile[y.floor_mod(tile_size)] >> (63 - x.floor_mod(tile_size))) & 1 == 1
+  has_column(tile[y.floor_mod(tile_size)], x.floor_mod(tile_size))
 }
 
 pub fn Bitmap.fill(edit self, area: Rect) {
-  for tile_y in tile_of(area.top)..=tile_of(area.bottom - 1) {
-    for tile_x in tile_of(area.left)..=tile_of(area.right - 1) {
-      edit tile = @tiles.get_or_insert_by((tile_x, tile_y), () => [u64(0); tile_size])
-      mask = column_mask(offset_in(tile_x, area.left), offset_in(tile_x, area.right))
-      for row in offset_in(tile_y, area.top)..offset_in(tile_y, area.bottom) { tile[row] |= mask }
+  claim every x: Int, y: Int {
+    @is_black(x, y) == ((old self).is_black(x, y) or area.has(x, y))
+  }
+
+  for tile_y in tile_of(area.top)..tile_of(area.bottom - 1) + 1 {
+    invariant every x: Int, y: Int {
+      @is_black(x, y) == ((old self).is_black(x, y) or area.has(x, y) and tile_of(y) < tile_y)
     }
+
+    for tile_x in tile_of(area.left)..tile_of(area.right - 1) + 1 {
+      invariant every x: Int, y: Int {
+        @is_black(x, y)
+          == ((old self).is_black(x, y) or area.has(x, y) and is_before(x, y, tile_x, tile_y))
+      }
+
+      @fill_tile(tile_x, tile_y, area)
+    }
+  }
+}
+
+fn Bitmap.fill_tile(edit self, tile_x: Int, tile_y: Int, area: Rect) {
+  claim every x: Int, y: Int {
+    @is_black(x, y)
+      == ((old self).is_black(x, y)
+        or area.has(x, y) and tile_of(x) == tile_x and tile_of(y) == tile_y)
+  }
+
+  edit tile = @tiles.get_or_insert_by((tile_x, tile_y), () => [u64(0); tile_size])
+  fill_part(edit tile, part_in(tile_x, tile_y, area))
+}
+
+fn fill_part(edit tile: Tile, part: Part) {
+  claim every row in 0..tile_size, column in 0..tile_size {
+    has_column(tile[row], column) == (has_column((old tile)[row], column) or part.has(column, row))
+  }
+
+  mask = column_mask(part.left, part.right)
+  for row in part.top..part.bottom {
+    invariant every i in 0..tile_size {
+      tile[i] == if part.top <= i < row { (old tile)[i] | mask } else { (old tile)[i] }
+    }
+
+    tile[row] |= mask
   }
 }
 
@@ -30,21 +67,47 @@ pub fn Bitmap.erase(edit self, area: Rect) {
   for tile_y in tile_of(area.top)..=tile_of(area.bottom - 1) {
     for tile_x in tile_of(area.left)..=tile_of(area.right - 1) {
       edit tile = @tiles.get((tile_x, tile_y)) else continue
-      mask = column_mask(offset_in(tile_x, area.left), offset_in(tile_x, area.right))
-      for row in offset_in(tile_y, area.top)..offset_in(tile_y, area.bottom) { tile[row] &= ~mask }
+      part = part_in(tile_x, tile_y, area)
+      for row in part.top..part.bottom { tile[row] &= ~column_mask(part.left, part.right) }
     }
   }
 }
 
 pub fn Bitmap.is_blank(self, area: Rect) -> Bool {
-  for tile_y in tile_of(area.top)..=tile_of(area.bottom - 1) {
-    for tile_x in tile_of(area.left)..=tile_of(area.right - 1) {
-      tile = @tiles.get((tile_x, tile_y)) else continue
-      mask = column_mask(offset_in(tile_x, area.left), offset_in(tile_x, area.right))
-      for row in offset_in(tile_y, area.top)..offset_in(tile_y, area.bottom) {
-        if tile[row] & mask != 0 { return false }
-      }
+  claim if result {
+    every x: Int, y: Int { not (area.has(x, y) and @is_black(x, y)) }
+  }
+
+  for tile_y in tile_of(area.top)..tile_of(area.bottom - 1) + 1 {
+    invariant every x: Int, y: Int {
+      not (area.has(x, y) and @is_black(x, y) and tile_of(y) < tile_y)
     }
+
+    for tile_x in tile_of(area.left)..tile_of(area.right - 1) + 1 {
+      invariant every x: Int, y: Int {
+        not (area.has(x, y) and @is_black(x, y) and is_before(x, y, tile_x, tile_y))
+      }
+
+      tile = @tiles.get((tile_x, tile_y)) else continue
+      if not is_part_blank(tile, part_in(tile_x, tile_y, area)) { return false }
+    }
+  }
+
+  true
+}
+
+fn is_part_blank(tile: Tile, part: Part) -> Bool {
+  claim if result {
+    every row in part.top..part.bottom, column in part.left..part.right {
+      not has_column(tile[row], column)
+    }
+  }
+
+  mask = column_mask(part.left, part.right)
+  for row in part.top..part.bottom {
+    invariant every i in part.top..row { tile[i] & mask == 0 }
+
+    if tile[row] & mask != 0 { return false }
   }
 
   true
@@ -83,6 +146,28 @@ pub fn Bitmap.each_packed_row<E>(self, area: Rect, visit: fn([u8]) fails E) {
 
 type Offset = Int where 0 <= it <= tile_size
 
+// The part of an area that's in one tile, measured from that tile's corner.
+data Part { left: Offset, top: Offset, right: Offset, bottom: Offset }
+
+spec fn Part.has(self, column: Int, row: Int) -> Bool {
+  @left <= column < @right and @top <= row < @bottom
+}
+
+fn part_in(tile_x: Int, tile_y: Int, area: Rect) -> Part {
+  Part {
+    left: offset_in(tile_x, area.left),
+    top: offset_in(tile_y, area.top),
+    right: offset_in(tile_x, area.right),
+    bottom: offset_in(tile_y, area.bottom),
+  }
+}
+
+// Whether a pixel's tile comes before the given one, in reading order.
+spec fn is_before(x: Int, y: Int, tile_x: Int, tile_y: Int) -> Bool {
+  y.floor_div(tile_size) < tile_y
+    or y.floor_div(tile_size) == tile_y and x.floor_div(tile_size) < tile_x
+}
+
 fn tile_of(position: Int) -> Int { position.floor_div(tile_size) }
 
 // Returns how many of a tile's columns, or rows, come before this one.
@@ -90,7 +175,13 @@ fn offset_in(tile: Int, position: Int) -> Offset {
   (position - tile * tile_size).clamp(0, tile_size)
 }
 
-fn column_mask(from: Offset, to: Offset) -> u64 { columns_from(from) & ~columns_from(to) }
+fn column_mask(from: Offset, to: Offset) -> u64 {
+  claim every column in 0..64 { has_column(result, column) == (from <= column < to) } by bits
+
+  columns_from(from) & ~columns_from(to)
+}
+
+fn has_column(word: u64, column: Int) -> Bool { (word >> (63 - column)) & 1 == 1 }
 
 fn columns_from(first: Offset) -> u64 {
   if first == tile_size { 0 } else { ~u64(0) >> first }

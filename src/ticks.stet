@@ -49,6 +49,11 @@ fn tick_on(rung: Rung, is_long: Bool, paper: Paper) -> Tick? {
 }
 
 fn high_and_low(rung: Rung) -> (Point, Point)? {
+  claim if result is some((high, low)) { high.z > low.z }
+  claim if result is some(ends) {
+    identical(ends, (rung.crest, rung.toe)) or identical(ends, (rung.toe, rung.crest))
+  }
+
   if rung.fall() > level_tolerance { return (rung.crest, rung.toe) }
   if rung.fall() < -level_tolerance { return (rung.toe, rung.crest) }
   none
