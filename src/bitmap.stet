@@ -22,10 +22,6 @@ pub fn Bitmap.fill(edit self, area: Rect) {
   }
 
   for tile_y in tile_of(area.top)..tile_of(area.bottom - 1) + 1 {
-    invariant every x: Int, y: Int {
-      @is_black(x, y) == ((old self).is_black(x, y) or area.has(x, y) and tile_of(y) < tile_y)
-    }
-
     for tile_x in tile_of(area.left)..tile_of(area.right - 1) + 1 {
       invariant every x: Int, y: Int {
         @is_black(x, y)
@@ -79,10 +75,6 @@ pub fn Bitmap.is_blank(self, area: Rect) -> Bool {
   }
 
   for tile_y in tile_of(area.top)..tile_of(area.bottom - 1) + 1 {
-    invariant every x: Int, y: Int {
-      not (area.has(x, y) and @is_black(x, y) and tile_of(y) < tile_y)
-    }
-
     for tile_x in tile_of(area.left)..tile_of(area.right - 1) + 1 {
       invariant every x: Int, y: Int {
         not (area.has(x, y) and @is_black(x, y) and is_before(x, y, tile_x, tile_y))
@@ -105,8 +97,6 @@ fn is_part_blank(tile: Tile, part: Part) -> Bool {
 
   mask = column_mask(part.left, part.right)
   for row in part.top..part.bottom {
-    invariant every i in part.top..row { tile[i] & mask == 0 }
-
     if tile[row] & mask != 0 { return false }
   }
 

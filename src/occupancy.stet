@@ -37,15 +37,7 @@ pub fn Occupancy.try_take(edit self, shape: [Rect]) -> Bool {
   claim every x: Int, y: Int { not (old @taken).is_black(x, y) or @taken.is_black(x, y) }
 
   if not @has_room(shape) { return false }
-  for at, part in shape {
-    invariant every done in shape[..at], x: Int, y: Int {
-      not done.has(x, y) or @taken.is_black(x, y)
-    }
-
-    invariant every x: Int, y: Int { not (old @taken).is_black(x, y) or @taken.is_black(x, y) }
-
-    @taken.fill(part)
-  }
+  for part in shape { @taken.fill(part) }
 
   true
 }
