@@ -1,0 +1,69 @@
+#!/usr/bin/env python3
+# Draws two overlapping A0 sheets of a 100 km dike with the built program, $PROGRAM, and compares
+# them. Then it draws a survey that has one badly mistyped point.
+import math
+import os
+import subprocess
+
+
+def beside_axis(x, offset):
+    angle = math.atan(0.75 * math.cos(x / 200))
+    east = 32_400_000 + x - offset * math.sin(angle)
+    north = 5_900_000 + 150 * math.sin(x / 200) + offset * math.cos(angle)
+    return f"{east:.3f} {north:.3f}"
+
+
+def dike():
+    lines = []
+    for crest, toe in [(2, 18), (-2, -12)]:
+        lines += ["slope", "crest"] + [f"{beside_axis(x, crest)} 5" for x in range(0, 100_001, 5)]
+        lines += ["toe"] + [f"{beside_axis(x, toe)} 0" for x in range(0, 100_001, 8)]
+    for x in range(0, 100_000, 100):
+        corners = [(0, 6), (10, 6), (10, 9), (0, 9)]
+        lines += ["label"] + [beside_axis(x + along, offset) for along, offset in corners]
+    return lines
+
+
+def draw(lines, sheet):
+    """Returns the plan's left and right columns, and each row as a number."""
+    options = ["-", "--scale", "500", "--dpi", "600", "--sheet", sheet, "--out", "plan.pbm"]
+    run = subprocess.run(
+        [os.environ["PROGRAM"]] + options,
+        input="\n".join(lines).encode(),
+        stdout=subprocess.PIPE,
+        check=True,
+        timeout=60,
+    )
+    assert run.stdout == b"", run.stdout
+    with open("plan.pbm", "rb") as file:
+        _, comment, size, pixels = file.read().split(b"\n", 3)
+    left, top = int(comment.split()[-3]), int(comment.split()[-1])
+    width, height = map(int, size.split())
+    stride = (width + 7) // 8
+    assert len(pixels) == stride * height
+    rows = {
+        top + y: int.from_bytes(pixels[y * stride : (y + 1) * stride], "big") >> (-width % 8)
+        for y in range(height)
+    }
+    return left, left + width, rows
+
+
+def expect_match(west, east):
+    (_, west_end, west_rows), (east_start, east_end, east_rows) = west, east
+    overlap = (1 << (west_end - east_start)) - 1
+    black = 0
+    for y in west_rows.keys() & east_rows.keys():
+        shared = west_rows[y] & overlap
+        assert shared == east_rows[y] >> (east_end - west_end), f"row {y} differs"
+        black += bin(shared).count("1")
+    assert black > 100_000, f"the overlap has only {black} black pixels"
+
+
+survey = dike()
+west_sheet, east_sheet = "32450000,5899790,32450594,5900210", "32450555.55,5899801.3,32451150,5900221"
+expect_match(draw(survey, west_sheet), draw(survey, east_sheet))
+
+# A crest point in the overlap loses a digit of its northing, which moves it 5,300 km.
+at = survey.index(f"{beside_axis(50_570, 2)} 5")
+survey[at] = survey[at].replace(" 5", " ", 1)
+expect_match(draw(survey, west_sheet), draw(survey, east_sheet))
