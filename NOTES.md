@@ -16,3 +16,25 @@
 4. A crowded tick is shortened, and is only dropped if it doesn't fit at its shortest.
 5. Sheets of one survey, at one scale and resolution, have the same pixels wherever they overlap.
 6. Every stretch where the toe is above the crest is listed.
+
+## Other rules
+Sizes are on the paper. Below 150 dpi, they keep the number of pixels that they have at 150.
+- Edges whose heights are within 5 mm are level. They get no ticks there, and aren't listed.
+- Ticks on a slope of 1 in n are (n + 1) / 2 mm apart, but between 1 and 4 mm. A fan may bring their
+  heads to 0.9 mm. The spacing is stretched to fit each slope, so extending one moves all its ticks.
+- A tick tapers from 0.45 mm to a pixel. A long one stops up to 0.3 mm short of the lower edge, a
+  short one goes halfway, and none is longer than 1 m.
+- A tick isn't shortened below 0.7 mm, though a narrow slope may trim it to less. It needs 0.1 mm and
+  a pixel of white around it within its slope, and a pixel beyond that.
+- A tick has no pixel that an edge passes through, so a slope that's under about two pixels wide may
+  get none. The drawn edges do touch the ticks' heads.
+- A tick doesn't resume beyond a ramp or a label, so the slope below one is blank. To have ticks
+  there, survey the ramp's side as a slope of its own.
+- Long ticks are placed before the short ones beside them. Where slopes overlap, the first in the
+  file goes first.
+- The line called the crest is drawn about 0.25 mm wide, even where it's the lower one. Toes and ramps
+  are about 0.1 mm. No line is drawn in a label.
+- A sheet has every pixel that its ground is on, so sheets that share a border usually share a row
+  or a column of pixels.
+- The list of reversed places covers the whole survey, whatever the sheet, and gives places on the
+  crest. A slope with no name is known by its number in the file.
