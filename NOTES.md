@@ -1,13 +1,7 @@
 # Notes
 
 ## Open questions
-- **What is a reversed survey?** The spec doesn't say. We list each stretch where the line called
-  the toe is higher than the line called the crest. We also list a toe that was surveyed in the
-  opposite direction to its crest, though that is harmless. Both are still drawn, the right way up.
-- **Does the plan show more than ticks?** We assume that it shows the edges and the ramps' outlines
-  too, and that the labels' text is printed by something else, so that their areas are left blank.
-- **How far apart are the ticks?** The spec only says "by steepness". We put them closer on steeper
-  ground, in millimeters of paper, and follow no national drawing standard.
+None.
 
 ## Rules that must always hold
 1. Every tick starts on the higher edge, whatever the survey calls that edge.
@@ -19,6 +13,12 @@
 
 ## Other rules
 Sizes are on the paper. Below 150 dpi, they keep the number of pixels that they have at 150.
+- A survey seems reversed along each stretch where the line called the toe is higher than the line
+  called the crest. A toe that runs against its crest is listed too, though that is harmless. Both
+  are still drawn, the right way up.
+- The plan shows the edges and the ramps' outlines as well as the ticks. Labels are left blank, for
+  something else to print their text.
+- Ticks are closer on steeper ground, and follow no national drawing standard.
 - Edges whose heights are within 5 mm are level. They get no ticks there, and aren't listed.
 - Ticks on a slope of 1 in n are (n + 1) / 2 mm apart, but between 1 and 4 mm. A fan may bring their
   heads to 0.9 mm. The spacing is stretched to fit each slope, so extending one moves all its ticks.
