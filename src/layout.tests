@@ -1,7 +1,9 @@
 // These tests judge the pixels by plain geometry on the ground.
 import vectors { vec2, vec3 }
+import ./edge { Edge }
 import ./pairing
-import ./paper { Dpi }
+import ./paper { Dpi, Pixels }
+import ./reversals
 import ./samples { distance_to_line, slope_of, tangled_survey }
 import ./survey { Place, Point }
 
@@ -180,6 +182,55 @@ test "a small window on a long dike needs few of its ticks" {
   dike = slope_of("0 0 9, 9000 9000 9", "9 -9 0, 9009 8991 0")
   window = Rect { left: 20_000, top: -20_050, right: 20_050, bottom: -20_000 }
   expect 0 < drawn(Survey { slopes: [dike] }, coarse, window).size < 100
+}
+
+// At this scale, ticks are at most 2 m apart, and a fan's heads are 0.45 m apart.
+const detailed = Paper { scale: 500, dpi: 150 }
+
+fn on_ground(position: Pixels) -> Place {
+  vec2(position.x, -position.y) / detailed.pixels_per_meter()
+}
+
+// Expects ticks to start within `reach` meters of every place on the line, and all of them to run
+// out into the ground between the borders, and stay there.
+fn expect_ticks_along(slope: Slope, line: [Point], reach: F64, borders: [List<Point>]) {
+  found = drawn(Survey { slopes: [slope] }, detailed)
+  for one in found {
+    ink = one.pixels.map(((x, y)) => vec2(F64(x), F64(y)) + 0.5)
+    for place in (ink + [one.tick.start + one.tick.direction]).map(on_ground) {
+      expect borders.count(border => is_inside(place, border)) == 1
+    }
+  }
+
+  heads = found.map(one => on_ground(one.tick.start))
+  bare = Edge.new(line)
+    .divided(200)
+    .first_where(place => { heads.all(head => (head - place).length() > reach) })
+
+  expect bare is none
+}
+
+fn expect_ticks_all_around(ring: Slope, reach: F64) {
+  expect_ticks_along(ring, ring.crest, reach, [ring.crest, ring.toe])
+}
+
+fn listed(slope: Slope) -> List<Text> { reversals.report(slope.name, pairing.pair(slope)) }
+
+test "a mound whose top is off center has ticks on every side, and isn't listed" {
+  mound = slope_of(
+    "1 -2 3, 3 -3 3, 6 -2 3, 7 0 3, 6 2 3, 3 3 3, 1 2 3, 1 -2 3",
+    "14 -6 0, 14 6 0, 6 14 0, -6 14 0, -14 6 0, -14 -6 0, -6 -14 0, 6 -14 0, 14 -6 0",
+  )
+  expect listed(mound) == []
+  expect_ticks_all_around(mound, 1.0)
+}
+
+const wide_square = "-25 -25 0, 25 -25 0, 25 25 0, -25 25 0, -25 -25 0"
+
+test "a knoll whose top is close to one side has ticks on the others too" {
+  knoll = slope_of("18 -2 3, 22 -2 3, 22 2 3, 18 2 3, 18 -2 3", wide_square)
+  expect listed(knoll) == []
+  expect_ticks_all_around(knoll, 1.0)
 }
 
 fn ruler_order_of(count: Int) -> List<F64> {
