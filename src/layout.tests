@@ -1,10 +1,11 @@
 // These tests judge the pixels by plain geometry on the ground.
+import random
 import vectors { vec2, vec3 }
 import ./edge { Edge }
 import ./pairing
 import ./paper { Dpi, Pixels }
 import ./reversals
-import ./samples { distance_to_line, slope_of, tangled_survey }
+import ./samples { distance_to_line, nested_rings, reversed_if, slope_of, surveyed, tangled_survey }
 import ./survey { Place, Point }
 
 // A meter of ground is a millimeter of paper, and five pixels.
@@ -231,6 +232,35 @@ test "a knoll whose top is close to one side has ticks on the others too" {
   knoll = slope_of("18 -2 3, 22 -2 3, 22 2 3, 18 2 3, 18 -2 3", wide_square)
   expect listed(knoll) == []
   expect_ticks_all_around(knoll, 1.0)
+}
+
+test "any mound or pit has ticks all around, and is only listed if its edges turn opposite ways" (
+  seed: u32,
+  is_pit: Bool,
+  is_crest_clockwise: Bool,
+  is_toe_clockwise: Bool,
+) {
+  var rng = random.new(seed)
+  (inner, outer) = nested_rings(edit rng)
+  (crest, toe) = if is_pit { (outer, inner) } else { (inner, outer) }
+  ring = surveyed(reversed_if(is_crest_clockwise, crest), reversed_if(is_toe_clockwise, toe))
+  expect listed(ring).size == Int(is_crest_clockwise != is_toe_clockwise)
+
+  // A pit's ticks don't fan out, and those that slant toward its floor start further apart.
+  expect_ticks_all_around(ring, if is_pit { 3.0 } else { 1.0 })
+}
+
+test "so do tops that are bent, that have no width, or that reach the toe" {
+  (crest, reach) = each(
+    ("-15 -15 3, 15 -15 3, 15 -10 3, -10 -10 3, -10 15 3, -15 15 3, -15 -15 3", 2.0),
+    ("-10 5 3, 10 5 3, -10 5 3", 1.0),
+    ("10 5 3, -10 5 3, 10 5 3", 1.0),
+    ("25 0 3, 19 4 3, 19 -4 3, 25 0 3", 2.0),
+    ("25.1 0 3, 19 4 3, 19 -4 3, 25.1 0 3", 2.0),
+  )
+  mound = slope_of(crest, wide_square)
+  expect listed(mound) == []
+  expect_ticks_all_around(mound, reach)
 }
 
 fn ruler_order_of(count: Int) -> List<F64> {

@@ -1,4 +1,5 @@
 // Slopes and measurements that several modules' tests share.
+import math { tau }
 import random
 import vectors { vec2, vec3 }
 import ./survey { Place, Point, Slope, Survey, parse }
@@ -23,6 +24,43 @@ fn tangled_edge(edit rng: random.Rng, is_ring: Bool) -> List<Point> {
   }
 
   if is_ring { points + [points[0]] } else { points }
+}
+
+// Returns the slope as it would be read from a survey, with its crest 3 m above its toe.
+pub fn surveyed(crest: [Place], toe: [Place]) -> Slope {
+  slope_of(
+    crest.map(place => "{place.x} {place.y} 3").join(", "),
+    toe.map(place => "{place.x} {place.y} 0").join(", "),
+  )
+}
+
+fn between(edit rng: random.Rng, low: F64, high: F64) -> F64 { low + (high - low) * rng.float() }
+
+fn heading(angle: F64) -> Place { vec2(angle.cos(), angle.sin()) }
+
+// Returns two closed lines that go counterclockwise, and start anywhere. The first is somewhere
+// inside the second, and may come within half a meter of it.
+pub fn nested_rings(edit rng: random.Rng) -> (List<Place>, List<Place>) {
+  outer_radius = between(edit rng, 8.0, 25.0)
+  room = 0.6 * outer_radius - 0.5
+  radius = 1.5 + (0.8 * room - 1.5) * rng.float().powi(2)  // Small ones are the hardest.
+  offset = (room - radius) * rng.float().sqrt()
+  center = heading(tau * rng.float()) * offset
+  inner = oval(edit rng, radius, 3).map(place => place + center)
+  (inner, oval(edit rng, outer_radius, 6))
+}
+
+fn oval(edit rng: random.Rng, radius: F64, fewest_corners: Int) -> List<Place> {
+  (count, squeeze) = (fewest_corners + rng.below(12), between(edit rng, 0.7, 1.0))
+  (start, turn) = (tau * rng.float(), heading(tau * rng.float()))
+  List.filled_by(count + 1, at => {
+    heading(start + tau * F64(at % count) / F64(count)).times(vec2(1.0, squeeze)).rotate(turn)
+      * radius
+  })
+}
+
+pub fn reversed_if(is_reversed: Bool, line: [Place]) -> List<Place> {
+  if is_reversed { line.reversed() } else { line }
 }
 
 pub fn distance_to_line(place: Place, line: [Point]) -> F64 {
