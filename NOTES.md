@@ -10,6 +10,10 @@ None.
 4. A crowded tick is shortened, and is only dropped if it doesn't fit at its shortest.
 5. Sheets of one survey, at one scale and resolution, have the same pixels wherever they overlap.
 6. Every stretch where the toe is above the crest is listed.
+7. No tick is drawn on a crown, on a mound's top or on a pit's floor.
+8. A mound or a pit has ticks all the way around, wherever its edges start and whichever way they run.
+9. A toe that goes the same way as its crest around a mound or a pit isn't listed as running against
+   it.
 
 ## Other rules
 Sizes are on the paper. Below 150 dpi, they keep the number of pixels that they have at 150.
@@ -19,6 +23,9 @@ Sizes are on the paper. Below 150 dpi, they keep the number of pixels that they 
 - The plan shows the edges and the ramps' outlines as well as the ticks. Labels are left blank, for
   something else to print their text.
 - Ticks are closer on steeper ground, and follow no national drawing standard.
+- A ring is a mound or a pit if most of one edge lies inside the other, or on it. An edge with no
+  area, such as a ridge that's surveyed out and back, runs neither way. In any other ring, the toe's
+  direction is the one that keeps it closer to the crest.
 - Edges whose heights are within 5 mm are level. They get no ticks there, and aren't listed.
 - Ticks on a slope of 1 in n are (n + 1) / 2 mm apart, but between 1 and 4 mm. A fan may bring their
   heads to 0.9 mm. The spacing is stretched to fit each slope, so extending one moves all its ticks.

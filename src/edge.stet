@@ -3,6 +3,18 @@ import ./survey { Place, Point }
 
 pub type Edge { pub readonly points: List<Point>, pub readonly stations: List<F64> }
 
+// A side of an edge, as seen along it.
+pub type Side = left | right
+
+pub fn Side.opposite(self) -> Side {
+  if self is :left { :right } else { :left }
+}
+
+// Turns a direction along an edge by a right angle, to this side.
+pub fn Side.across(self, along: Place) -> Place {
+  if self is :left { along.perpendicular() } else { -along.perpendicular() }
+}
+
 pub fn Edge.new(take points: List<Point>) -> Edge {
   require points.size >= 2
 
@@ -48,8 +60,33 @@ pub fn Edge.started_on_a_straight(self) -> Edge {
 
 // Returns the same closed line, starting as near to the place as it comes.
 pub fn Edge.started_near(self, place: Place) -> Edge {
-  segment = @least_segment(at => (@nearest_on(at, place).xy() - place).length())
+  segment = @least_segment(at => @distance_from(at, place))
   @started_at(segment, @nearest_on(segment, place))
+}
+
+// The same, but it favors the segments that have the place on the given side. That tells the two
+// faces of a ridge apart, even if it has no width.
+pub fn Edge.started_facing(self, place: Place, side: Side) -> Edge {
+  segment = @least_segment(at => {
+    (start, end) = (@points[at].xy(), @points[at + 1].xy())
+    is_facing = side.across(end - start).dot(place - start) > 0.0
+    @distance_from(at, place) * if is_facing { 1.0 } else { 2.0 }
+  })
+
+  @started_at(segment, @nearest_on(segment, place))
+}
+
+// Whether a place is inside this closed line, or within a millimeter of it.
+pub fn Edge.covers(self, place: Place) -> Bool {
+  var is_inside = false
+  for at in 1..@points.size {
+    (from, to) = (@points[at - 1].xy() - place, @points[at].xy() - place)
+    if (from.y > 0.0) != (to.y > 0.0) and (from.cross(to) > 0.0) == (to.y > 0.0) {
+      is_inside = not is_inside
+    }
+  }
+
+  is_inside or not @segment_count().all_below(at => @distance_from(at, place) > 0.001)
 }
 
 fn Edge.started_at(self, segment: Int, start: Point) -> Edge {
@@ -59,6 +96,10 @@ fn Edge.started_at(self, segment: Int, start: Point) -> Edge {
 fn Edge.least_segment(self, cost: fn(Int) -> F64) -> Int {
   costs = List.filled_by(@segment_count(), cost)
   costs.find_min_by(each => each) else panic("an edge has a segment")
+}
+
+fn Edge.distance_from(self, segment: Int, place: Place) -> F64 {
+  (@nearest_on(segment, place).xy() - place).length()
 }
 
 fn Edge.nearest_on(self, segment: Int, place: Place) -> Point {

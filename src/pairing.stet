@@ -1,12 +1,15 @@
 // Pairs positions along a slope's two edges, like the rungs of a ladder. It works on the ground, so
 // the pairs are the same at every scale.
 import ./align
-import ./edge { Edge }
+import ./edge { Edge, Side }
+import ./nesting { Nest }
 import ./survey { Place, Point, Slope }
 
-// The edges are sampled this many times in the slope's average width. The other two limits keep a
-// slope with hardly any width, or a huge one with few points, from needing millions of samples.
+// The edges are sampled this many times in the slope's average width, and at least this many times
+// around a mound's top or a pit's floor. The other two limits keep a slope with hardly any width,
+// or a huge one with few points, from needing millions of samples.
 const samples_per_width = 4.0
+const samples_per_lap = 32.0
 const finest_step = 0.1
 const max_samples_per_point = 1000.0
 
@@ -34,6 +37,8 @@ pub fn pair(slope: Slope) -> Ladder {
   var crest = Edge.new(slope.crest), toe = Edge.new(slope.toe)
   is_ring = crest.is_closed() and toe.is_closed()
   if is_ring {
+    if nesting.find(crest, toe) is some(nest) { return pair_around(crest, toe, nest) }
+
     // The first rung is fixed, so it's put where no fan needs to move it.
     crest = crest.started_on_a_straight()
     toe = toe.started_near(crest.points[0].xy())
@@ -41,7 +46,27 @@ pub fn pair(slope: Slope) -> Ladder {
 
   is_toe_backward = separation(crest, toe.reversed()) < separation(crest, toe)
   if is_toe_backward { toe = toe.reversed() }
-  Ladder { rungs: rungs_at(crest, toe, paired_stations(crest, toe)), is_ring, is_toe_backward }
+  rungs = rungs_at(crest, toe, paired_stations(crest, toe, none))
+  Ladder { rungs, is_ring, is_toe_backward }
+}
+
+fn pair_around(crest: Edge, toe: Edge, nest: Nest) -> Ladder {
+  from_straight = crest.started_on_a_straight()
+  (first, second) = nesting.started_at_a_narrows(
+    from_straight,
+    if nest.is_toe_backward { toe.reversed() } else { toe },
+    nest.toe_side,
+  )
+  rungs = rungs_at(first, second, paired_stations(first, second, nest.toe_side))
+
+  // The list knows any ring by its first rung, which shouldn't depend on where the toe is.
+  start = rungs.find_where(rung => rung.crest == from_straight.points[0])
+    else panic("there's a rung at every point")
+  Ladder {
+    rungs: rungs[start..] + rungs[1..start + 1],
+    is_ring: true,
+    is_toe_backward: nest.is_toe_backward,
+  }
 }
 
 // Measures how far apart two edges are, at equal fractions of their lengths.
@@ -52,12 +77,16 @@ fn separation(crest: Edge, toe: Edge) -> F64 {
   total
 }
 
-// Returns pairs of stations, on the crest and on the toe, from their starts to their ends.
-fn paired_stations(crest: Edge, toe: Edge) -> List<(F64, F64)> {
-  step = sampling_step(crest, toe)
+// Returns pairs of stations, on the crest and on the toe, from their starts to their ends. The
+// toe's side is given for a mound or a pit.
+fn paired_stations(crest: Edge, toe: Edge, toe_side: Side?) -> List<(F64, F64)> {
+  step = sampling_step(crest, toe, is_nested: toe_side is not none)
   (crest_parts, toe_parts) = (count_of(crest.length() / step), count_of(toe.length() / step))
   (first, second) = (crest.divided(crest_parts), toe.divided(toe_parts))
-  walk = align.best_walk(first, second)
+  walk = match toe_side {
+    some(side) => align.best_walk_around(first, second, side)
+    none => align.best_walk(first, second)
+  }
 
   // The shortest rungs all meet in a bend's inner corner. Averaging over about the slope's width
   // spreads them into a fan, and doing it twice eases into that.
@@ -73,13 +102,14 @@ fn paired_stations(crest: Edge, toe: Edge) -> List<(F64, F64)> {
   )
 }
 
-fn sampling_step(crest: Edge, toe: Edge) -> F64 {
+fn sampling_step(crest: Edge, toe: Edge, is_nested: Bool) -> F64 {
   outline = (crest.points + toe.points.reversed()).map(point => (point - crest.points[0]).xy())
   var double_area = 0.0
   for at in 1..outline.size { double_area += outline[at - 1].cross(outline[at]) }
   both_lengths = crest.length() + toe.length()
   width = double_area.abs() / both_lengths
-  (width / samples_per_width)
+  lap = if is_nested { crest.length().min_ignoring_nan(toe.length()) } else { F64.infinity() }
+  (width / samples_per_width).min_ignoring_nan(lap / samples_per_lap)
     .max_ignoring_nan(both_lengths / F64(outline.size) / max_samples_per_point)
     .max_ignoring_nan(finest_step)
 }

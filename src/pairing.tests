@@ -66,3 +66,14 @@ test "no rung jumps to the next lap of a road with many hairpins" {
 test "the longest slope that a survey can hold needs few rungs" {
   expect pair(slope_of("-1e8 0 1, 1e8 0 1", "-1e8 0 0, 1e8 0 0")).rungs.size < 5000
 }
+
+test "a top that shares most of its length with the toe still goes by its turning" {
+  toe = "0 0 0, 60 0 0, 60 60 0, 0 60 0, 0 0 0"
+  expect not pair(slope_of("60 60 3, 52 60 3, 60 52 3, 60 60 3", toe)).is_toe_backward
+  expect pair(slope_of("60 60 3, 60 52 3, 52 60 3, 60 60 3", toe)).is_toe_backward
+}
+
+test "closed edges that lie side by side are paired as mirror images" {
+  crest = "0 0 3, 20 0 3, 20 9 3, 0 9 3, 0 0 3"
+  expect pair(slope_of(crest, "0 -15 0, 20 -15 0, 20 -5 0, 0 -5 0, 0 -15 0")).is_toe_backward
+}

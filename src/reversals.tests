@@ -31,6 +31,13 @@ test "a stretch that passes a ring's first rung is listed once" {
     == ["is up to 1.00 m above the crest from 0.00 10.00 to 40.00 10.00"]
 }
 
+test "a ring is listed by the middle of its crest's longest side, wherever its toe is" {
+  expect listed(
+    "0 0 3, 8 0 3, 6 4 3, 0 4 3, 0 0 3",
+    "-1 -20 0, -1 20 0, 30 20 0, 30 -20 0, -1 -20 0",
+  ) == ["runs against the crest, which passes 4.00 0.00"]
+}
+
 test "a name can't send control codes to the terminal" {
   lines = report("\u{1b}[2J", pairing.pair(slope_of("0 0 0, 9 0 0", "0 5 1, 9 5 1")))
   expect lines.size == 1 and not lines[0].contains("\u{1b}")

@@ -1,0 +1,29 @@
+// Plane geometry in whole millimeters, which is what a survey is rounded to. Floats can't tell
+// whether three places are in line.
+import ./survey { Point }
+
+// A place in plan, or the way from one place to another.
+pub data Millimeters { x: Int, y: Int }
+
+pub fn Millimeters.of(point: Point) -> Millimeters {
+  Millimeters { x: from_meters(point.x), y: from_meters(point.y) }
+}
+
+fn from_meters(meters: F64) -> Int {
+  (meters * 1000.0).round().to_int() else panic("a survey's coordinates are in range")
+}
+
+// This is positive if the other points to the left of this one.
+pub fn Millimeters.cross(self, other: Millimeters) -> i128 {
+  i128(@x) * other.y - i128(@y) * other.x
+}
+
+// Returns twice the area in a closed line. It's negative if the line goes clockwise.
+pub fn double_area(line: [Point]) -> i128 {
+  var total: i128 = 0
+  for at in 1..line.size {
+    total += Millimeters.of(line[at - 1]).cross(Millimeters.of(line[at]))
+  }
+
+  total
+}
