@@ -263,6 +263,25 @@ test "so do tops that are bent, that have no width, or that reach the toe" {
   expect_ticks_all_around(mound, reach)
 }
 
+// Takes a groyne whose edges go the same way, and tries it with its toe in the opposite order
+// too. Only that one may be listed, and both have to have the same plan.
+fn expect_groyne(groyne: Slope, ticked: [Point], reach: F64) {
+  backward = Slope { ..groyne, toe: groyne.toe.reversed() }
+  start = "{groyne.crest[0].x.to_fixed(2)} {groyne.crest[0].y.to_fixed(2)}"
+  expect listed(groyne) == []
+  expect listed(backward) == ["slope 1: the toe runs against the crest, which starts at {start}"]
+  expect drawn(Survey { slopes: [groyne] }) == drawn(Survey { slopes: [backward] })
+  expect_ticks_along(groyne, ticked, reach, [groyne.crest + backward.toe + [groyne.crest[0]]])
+}
+
+test "a groyne whose edges end at different places has ticks on its flanks, and not its crown" {
+  groyne = slope_of(
+    "0 2 4, 40 2 4, 42 0 4, 40 -2 4, 18 -2 4",
+    "18 12 0, 40 12 0, 48 8 0, 52 0 0, 48 -8 0, 40 -12 0, 0 -12 0",
+  )
+  expect_groyne(groyne, [vec3(18.0, 2.0, 4.0)] + groyne.crest[1..], 1.0)
+}
+
 fn ruler_order_of(count: Int) -> List<F64> {
   (start, direction) = (vec2(0.0, 0.0), vec2(1.0, 0.0))
   in_ruler_order(List.filled_by(count, at => Tick { start, direction, length: F64(at) }))
