@@ -5,7 +5,9 @@ import ./edge { Edge }
 import ./pairing
 import ./paper { Dpi, Pixels }
 import ./reversals
-import ./samples { distance_to_line, nested_rings, reversed_if, slope_of, surveyed, tangled_survey }
+import ./samples {
+  any_groyne, distance_to_line, nested_rings, reversed_if, slope_of, surveyed, tangled_survey,
+}
 import ./survey { Place, Point }
 
 // A meter of ground is a millimeter of paper, and five pixels.
@@ -280,6 +282,13 @@ test "a groyne whose edges end at different places has ticks on its flanks, and 
     "18 12 0, 40 12 0, 48 8 0, 52 0 0, 48 -8 0, 40 -12 0, 0 -12 0",
   )
   expect_groyne(groyne, [vec3(18.0, 2.0, 4.0)] + groyne.crest[1..], 1.0)
+}
+
+test "so does any groyne, wherever its edges end" (seed: u32) {
+  var rng = random.new(seed)
+  groyne = any_groyne(edit rng)
+  flanked = groyne.flanked.map(place => vec3(place.x, place.y, 3.0))
+  expect_groyne(surveyed(groyne.crest, groyne.toe), flanked, 2.0)
 }
 
 fn ruler_order_of(count: Int) -> List<F64> {

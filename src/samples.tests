@@ -59,6 +59,39 @@ fn oval(edit rng: random.Rng, radius: F64, fewest_corners: Int) -> List<Place> {
   })
 }
 
+// Both edges go the same way around the head. The last field is the part of the crest that has the
+// toe beside it.
+pub data Groyne { crest: List<Place>, toe: List<Place>, flanked: List<Place> }
+
+// Each flank has its own width, and each end of each edge is its own distance from the head.
+pub fn any_groyne(edit rng: random.Rng) -> Groyne {
+  crown = between(edit rng, 1.0, 4.0)
+  [left, right, front] =
+    List.filled_by(3, _ => crown + between(edit rng, 3.0, 14.0)) else panic("there are three")
+  ends = List.filled_by(4, _ => between(edit rng, 2.0, 60.0))
+  (mirror, turn) = (vec2(1.0, if rng.below(2) == 0 { 1.0 } else { -1.0 }), tau * rng.float())
+  lines = [
+    around_head(ends[0], ends[1], crown, crown, crown),
+    around_head(ends[2], ends[3], left, right, front),
+    around_head(
+      ends[0].min_ignoring_nan(ends[2]),
+      ends[1].min_ignoring_nan(ends[3]),
+      crown,
+      crown,
+      crown,
+    ),
+  ].map(line => line.map(place => place.times(mirror).rotate(heading(turn))))
+  Groyne { crest: lines[0], toe: lines[1], flanked: lines[2] }
+}
+
+fn around_head(start: F64, end: F64, left: F64, right: F64, front: F64) -> List<Place> {
+  head = List.filled_by(5, at => {
+    heading(tau * F64(2 - at) / 8.0).times(vec2(front, if at < 2 { left } else { right }))
+  })
+
+  [vec2(-start, left)] + head + [vec2(-end, -right)]
+}
+
 pub fn reversed_if(is_reversed: Bool, line: [Place]) -> List<Place> {
   if is_reversed { line.reversed() } else { line }
 }
