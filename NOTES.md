@@ -12,8 +12,8 @@ None.
 6. Every stretch where the toe is above the crest is listed.
 7. No tick is drawn on a crown, on a mound's top or on a pit's floor.
 8. A mound or a pit has ticks all the way around, wherever its edges start and whichever way they run.
-9. A toe that goes the same way as its crest around a mound or a pit isn't listed as running against
-   it.
+9. A toe that goes the same way as its crest around a mound, a pit or a groyne's head isn't listed as
+   running against it.
 
 ## Other rules
 Sizes are on the paper. Below 150 dpi, they keep the number of pixels that they have at 150.
@@ -26,6 +26,8 @@ Sizes are on the paper. Below 150 dpi, they keep the number of pixels that they 
 - A ring is a mound or a pit if most of one edge lies inside the other, or on it. An edge with no
   area, such as a ridge that's surveyed out and back, runs neither way. In any other ring, the toe's
   direction is the one that keeps it closer to the crest.
+- An open slope's outline may touch itself at a point without crossing. One that runs along itself
+  is chosen over one that crosses, but not over one that does neither.
 - Edges whose heights are within 5 mm are level. They get no ticks there, and aren't listed.
 - Ticks on a slope of 1 in n are (n + 1) / 2 mm apart, but between 1 and 4 mm. A fan may bring their
   heads to 0.9 mm. The spacing is stretched to fit each slope, so extending one moves all its ticks.

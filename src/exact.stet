@@ -13,10 +13,19 @@ fn from_meters(meters: F64) -> Int {
   (meters * 1000.0).round().to_int() else panic("a survey's coordinates are in range")
 }
 
+pub fn Millimeters.to(self, other: Millimeters) -> Millimeters {
+  Millimeters { x: other.x - @x, y: other.y - @y }
+}
+
+pub fn Millimeters.dot(self, other: Millimeters) -> i128 { i128(@x) * other.x + i128(@y) * other.y }
+
 // This is positive if the other points to the left of this one.
 pub fn Millimeters.cross(self, other: Millimeters) -> i128 {
   i128(@x) * other.y - i128(@y) * other.x
 }
+
+// Returns 1 for a turn to the left, -1 for one to the right, and 0 if the two are in line.
+pub fn Millimeters.turn_to(self, other: Millimeters) -> Int { Int(@cross(other).sign()) }
 
 // Returns twice the area in a closed line. It's negative if the line goes clockwise.
 pub fn double_area(line: [Point]) -> i128 {

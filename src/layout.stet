@@ -5,7 +5,7 @@ import ./paper { Paper }
 import ./raster { Interior, Ring }
 import ./rect { Rect }
 import ./stroke { Nib }
-import ./survey { Slope, Survey }
+import ./survey { Point, Slope, Survey }
 import ./ticks { Tick }
 
 const block_size = 64
@@ -85,10 +85,13 @@ fn ruler_indexes(count: Size) -> List<Int> {
 }
 
 fn rings_of(slope: Slope, ladder: Ladder, paper: Paper) -> List<Ring> {
-  crest = paper.to_ring(slope.crest.map(point => point.xy()))
-  toe = paper.to_ring(slope.toe.map(point => point.xy()))
-  if ladder.is_ring { return [crest, toe] }
-  [crest + if ladder.is_toe_backward { toe } else { toe.reversed() }]
+  borders: List<List<Point>> = if ladder.is_ring {
+    [slope.crest, slope.toe]
+  } else {
+    [pairing.outline_of(slope, ladder.is_toe_backward)]
+  }
+
+  borders.map(border => paper.to_ring(border.map(point => point.xy())))
 }
 
 // `runs` holds the pixels of the last tick that was placed.

@@ -1,6 +1,7 @@
 // Pairs positions along a slope's two edges, like the rungs of a ladder. It works on the ground, so
 // the pairs are the same at every scale.
 import ./align
+import ./crossing { tangle_of }
 import ./edge { Edge, Side }
 import ./nesting { Nest }
 import ./survey { Place, Point, Slope }
@@ -44,7 +45,13 @@ pub fn pair(slope: Slope) -> Ladder {
     toe = toe.started_near(crest.points[0].xy())
   }
 
-  is_toe_backward = separation(crest, toe.reversed()) < separation(crest, toe)
+  seems_backward = separation(crest, toe.reversed()) < separation(crest, toe)
+  is_toe_backward = if not is_ring and is_misjoined(slope, seems_backward) {
+    not seems_backward
+  } else {
+    seems_backward
+  }
+
   if is_toe_backward { toe = toe.reversed() }
   rungs = rungs_at(crest, toe, paired_stations(crest, toe, none))
   Ladder { rungs, is_ring, is_toe_backward }
@@ -67,6 +74,17 @@ fn pair_around(crest: Edge, toe: Edge, nest: Nest) -> Ladder {
     is_ring: true,
     is_toe_backward: nest.is_toe_backward,
   }
+}
+
+// Whether joining an open slope's ends the other way would give it a less tangled outline.
+fn is_misjoined(slope: Slope, is_toe_backward: Bool) -> Bool {
+  other = tangle_of(outline_of(slope, not is_toe_backward))
+  other is not :crossed and other.is_better_than(tangle_of(outline_of(slope, is_toe_backward)))
+}
+
+// Returns the corners of an open slope's ground: along the crest, and back along the toe.
+pub fn outline_of(slope: Slope, is_toe_backward: Bool) -> List<Point> {
+  slope.crest + if is_toe_backward { slope.toe } else { slope.toe.reversed() }
 }
 
 // Measures how far apart two edges are, at equal fractions of their lengths.

@@ -77,3 +77,30 @@ test "closed edges that lie side by side are paired as mirror images" {
   crest = "0 0 3, 20 0 3, 20 9 3, 0 9 3, 0 0 3"
   expect pair(slope_of(crest, "0 -15 0, 20 -15 0, 20 -5 0, 0 -5 0, 0 -15 0")).is_toe_backward
 }
+
+test "a ring with a wide gap in one edge is joined so that it only touches itself" {
+  crest = "-5 -5 3, 5 -5 3, 5 5 3, -5 5 3, -5 -5 3"
+  slope = slope_of(crest, "13 -13 0, 13 13 0, -13 13 0, -13 -13 0, 12 -13 0")
+  expect not pair(slope).is_toe_backward
+  expect pair(Slope { ..slope, toe: slope.toe.reversed() }).is_toe_backward
+}
+
+test "a wrong join is noticed even if it crosses the crest at a surveyed point" {
+  crest = "0 2 4, 18 2 4, 40 2 4, 42 0 4, 40 -2 4, 18 -2 4"
+  expect not pair(slope_of(crest, "18 12 0, 52 12 0, 52 -12 0, 0 -12 0")).is_toe_backward
+}
+
+test "where the outline doesn't settle it, the toe goes the way that keeps it closer" (seed: u32) {
+  var rng = random.new(seed)
+  slope = tangled_slope(edit rng)
+  (crest, toe) = (Edge.new(slope.crest), Edge.new(slope.toe))
+  ladder = pair(slope)
+  if ladder.is_ring { return }
+  chosen = tangle_of(outline_of(slope, ladder.is_toe_backward))
+  other = tangle_of(outline_of(slope, not ladder.is_toe_backward))
+  if chosen == other {
+    expect ladder.is_toe_backward == (separation(crest, toe.reversed()) < separation(crest, toe))
+  } else {
+    expect chosen.is_better_than(other)
+  }
+}
