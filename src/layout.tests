@@ -291,6 +291,22 @@ test "so does any groyne, wherever its edges end" (seed: u32) {
   expect_groyne(surveyed(groyne.crest, groyne.toe), flanked, 2.0)
 }
 
+test "so does a short head that's close to one side of its toe" {
+  head = slope_of(
+    "-4 0.7 3, 0 0.7 3, 0.7 0 3, 0 -0.7 3, -4 -0.7 3",
+    "-4 2.6 0, 17 2 0, 24 0 0, 17 -17 0, 0 -24 0, -4 -24 0",
+  )
+  expect_groyne(head, head.crest, 1.0)
+}
+
+test "so does a knoll whose edges are left open" {
+  knoll = slope_of(
+    "22 0.5 3, 22 2 3, 18 2 3, 18 -2 3, 22 -2 3, 22 -0.5 3",
+    "25 0.5 0, 25 25 0, -25 25 0, -25 -25 0, 25 -25 0, 25 -0.5 0",
+  )
+  expect_groyne(knoll, knoll.crest, 1.0)
+}
+
 fn ruler_order_of(count: Int) -> List<F64> {
   (start, direction) = (vec2(0.0, 0.0), vec2(1.0, 0.0))
   in_ruler_order(List.filled_by(count, at => Tick { start, direction, length: F64(at) }))
