@@ -284,11 +284,11 @@ test "a groyne whose edges end at different places has ticks on its flanks, and 
   expect_groyne(groyne, [vec3(18.0, 2.0, 4.0)] + groyne.crest[1..], 1.0)
 }
 
-test "so does any groyne, wherever its edges end" (seed: u32) {
+test "so does any groyne, wherever its edges end" (seed: u32, is_stub: Bool) {
   var rng = random.new(seed)
-  groyne = any_groyne(edit rng)
+  groyne = any_groyne(edit rng, is_stub)
   flanked = groyne.flanked.map(place => vec3(place.x, place.y, 3.0))
-  expect_groyne(surveyed(groyne.crest, groyne.toe), flanked, 2.0)
+  expect_groyne(surveyed(groyne.crest, groyne.toe), flanked, 1.5)
 }
 
 test "so does a short head that's close to one side of its toe" {

@@ -64,11 +64,13 @@ fn oval(edit rng: random.Rng, radius: F64, fewest_corners: Int) -> List<Place> {
 pub data Groyne { crest: List<Place>, toe: List<Place>, flanked: List<Place> }
 
 // Each flank has its own width, and each end of each edge is its own distance from the head.
-pub fn any_groyne(edit rng: random.Rng) -> Groyne {
-  crown = between(edit rng, 1.0, 4.0)
-  [left, right, front] =
-    List.filled_by(3, _ => crown + between(edit rng, 3.0, 14.0)) else panic("there are three")
-  ends = List.filled_by(4, _ => between(edit rng, 2.0, 60.0))
+// A stub is little more than a narrow head, in a toe that may be far from it on any side.
+pub fn any_groyne(edit rng: random.Rng, is_stub: Bool) -> Groyne {
+  (widest_crown, widest_flank, longest) = if is_stub { (1.5, 30.0, 6.0) } else { (4.0, 14.0, 60.0) }
+  crown = between(edit rng, 0.8, widest_crown)
+  [left, right, front] = List.filled_by(3, _ => crown + between(edit rng, 2.0, widest_flank))
+    else panic("there are three")
+  ends = List.filled_by(4, _ => between(edit rng, 2.0, longest))
   (mirror, turn) = (vec2(1.0, if rng.below(2) == 0 { 1.0 } else { -1.0 }), tau * rng.float())
   lines = [
     around_head(ends[0], ends[1], crown, crown, crown),
