@@ -28,6 +28,9 @@ Sizes are on the paper. Below 150 dpi, they keep the number of pixels that they 
   direction is the one that keeps it closer to the crest.
 - An open slope's outline may touch itself at a point without crossing. One that runs along itself
   is chosen over one that crosses, but not over one that does neither.
+- On a mound or a pit, ticks are kept as square to both edges as they can be. On an open slope they
+  take the shortest way down. But where both its edges turn by over 135° around a head, they're kept
+  square if that keeps another 5% of the pairs from crossing an edge.
 - Edges whose heights are within 5 mm are level. They get no ticks there, and aren't listed.
 - Ticks on a slope of 1 in n are (n + 1) / 2 mm apart, but between 1 and 4 mm. A fan may bring their
   heads to 0.9 mm. The spacing is stretched to fit each slope, so extending one moves all its ticks.

@@ -17,10 +17,10 @@ pub fn best_walk(first: [Place], second: [Place]) -> List<Int> {
   cheapest_walk(first, second, (a, b) => (a - b).length())
 }
 
-// Takes two closed rows, with the second on the given side of the first. By distance alone, the
-// walker on a small ring would do its whole lap while the other is close by, and the line between
-// them would pass through that ring. So this also keeps the line square to both.
-pub fn best_walk_around(first: [Place], second: [Place], side: Side) -> List<Int> {
+// The second row is on the given side of the first. By distance alone, the walker on a small loop
+// would go all the way around while the other is close by, and the line between them would then
+// pass through that loop. So this also keeps the line square to both rows.
+pub fn best_square_walk(first: [Place], second: [Place], side: Side) -> List<Int> {
   cheapest_walk(with_normals(first, side), with_normals(second, side), (a, b) => {
     span = b.place - a.place
     length = span.length()
@@ -32,11 +32,10 @@ pub fn best_walk_around(first: [Place], second: [Place], side: Side) -> List<Int
 // A place in a row, and the direction that's square to the row there.
 data Sample { place: Place, normal: Place }
 
-fn with_normals(ring: [Place], side: Side) -> List<Sample> {
-  count = ring.size - 1
-  List.filled_by(ring.size, at => {
-    along = ring[(at + 1) % count] - ring[(at + count - 1) % count]
-    Sample { place: ring[at], normal: side.across(along).normalize_or_zero() }
+fn with_normals(row: [Place], side: Side) -> List<Sample> {
+  List.filled_by(row.size, at => {
+    along = row[min(at + 1, row.size - 1)] - row[max(at - 1, 0)]
+    Sample { place: row[at], normal: side.across(along).normalize_or_zero() }
   })
 }
 

@@ -34,6 +34,18 @@ pub fn Edge.is_closed(self) -> Bool { @points[0].xy() == @points[@segment_count(
 
 pub fn Edge.reversed(self) -> Edge { Edge.new(@points.reversed()) }
 
+// Returns the radians that it turns to the left, less those that it turns to the right.
+pub fn Edge.total_turn(self) -> F64 {
+  var total = 0.0, heading: Place? = none
+  for at in 1..@points.size {
+    next = (@points[at] - @points[at - 1]).xy().normalize() else continue
+    if heading is some(last) { total += last.cross(next).atan2(last.dot(next)) }
+    heading = next
+  }
+
+  total
+}
+
 // A segment has no length if two heights were taken in one place. This gives its end.
 pub fn Edge.point_on(self, segment: Int, station: F64) -> Point {
   (start, end) = (@stations[segment], @stations[segment + 1])

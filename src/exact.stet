@@ -27,11 +27,13 @@ pub fn Millimeters.cross(self, other: Millimeters) -> i128 {
 // Returns 1 for a turn to the left, -1 for one to the right, and 0 if the two are in line.
 pub fn Millimeters.turn_to(self, other: Millimeters) -> Int { Int(@cross(other).sign()) }
 
-// Returns twice the area in a closed line. It's negative if the line goes clockwise.
-pub fn double_area(line: [Point]) -> i128 {
-  var total: i128 = 0
-  for at in 1..line.size {
-    total += Millimeters.of(line[at - 1]).cross(Millimeters.of(line[at]))
+// Returns twice a polygon's area. It's negative if the corners go clockwise.
+pub fn double_area(corners: [Point]) -> i128 {
+  var total: i128 = 0, previous = Millimeters.of(corners[corners.size - 1])
+  for corner in corners {
+    next = Millimeters.of(corner)
+    total += previous.cross(next)
+    previous = next
   }
 
   total

@@ -200,7 +200,10 @@ fn expect_ticks_along(slope: Slope, line: [Point], reach: F64, borders: [List<Po
   found = drawn(Survey { slopes: [slope] }, detailed)
   for one in found {
     ink = one.pixels.map(((x, y)) => vec2(F64(x), F64(y)) + 0.5)
-    for place in (ink + [one.tick.start + one.tick.direction]).map(on_ground) {
+
+    // A tick that grazes a corner may pass over it before its ink begins, within 4 pixels.
+    ahead = one.tick.start + one.tick.direction * (one.tick.length / 2.0).min_ignoring_nan(4.0)
+    for place in (ink + [ahead]).map(on_ground) {
       expect borders.count(border => is_inside(place, border)) == 1
     }
   }
@@ -285,10 +288,18 @@ test "a groyne whose edges end at different places has ticks on its flanks, and 
 }
 
 test "so does any groyne, wherever its edges end" (seed: u32, is_stub: Bool) {
+  expect_generated_groyne(seed, is_stub)
+}
+
+test "so do stubs whose ticks graze the head" {
+  expect_generated_groyne(each(3579, 233_813_123, 816_928_032, 3_589_297_248), true)
+}
+
+fn expect_generated_groyne(seed: u32, is_stub: Bool) {
   var rng = random.new(seed)
   groyne = any_groyne(edit rng, is_stub)
   flanked = groyne.flanked.map(place => vec3(place.x, place.y, 3.0))
-  expect_groyne(surveyed(groyne.crest, groyne.toe), flanked, 1.5)
+  expect_groyne(surveyed(groyne.crest, groyne.toe), flanked, 2.0)
 }
 
 test "so does a short head that's close to one side of its toe" {

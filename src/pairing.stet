@@ -1,21 +1,28 @@
 // Pairs positions along a slope's two edges, like the rungs of a ladder. It works on the ground, so
 // the pairs are the same at every scale.
+import math { pi }
 import ./align
 import ./crossing { tangle_of }
 import ./edge { Edge, Side }
+import ./exact
 import ./nesting { Nest }
 import ./survey { Place, Point, Slope }
 
-// The edges are sampled this many times in the slope's average width, and at least this many times
-// around a mound's top or a pit's floor. The other two limits keep a slope with hardly any width,
-// or a huge one with few points, from needing millions of samples.
+// The edges are sampled this many times in the slope's average width. For square rungs, even a
+// short edge needs enough samples to show which way it faces. The other two limits keep a slope
+// with hardly any width, or a huge one with few points, from needing millions of samples.
 const samples_per_width = 4.0
-const samples_per_lap = 32.0
+const samples_per_edge = 32.0
 const finest_step = 0.1
 const max_samples_per_point = 1000.0
 
 // Positions between samples are whole numbers of these parts, so that averaging them is exact.
 const sample_parts = 1024
+
+// An open slope only gives up its shortest rungs if both edges turn by this many radians, and
+// square rungs keep this much more of them from going astray.
+const least_head_turn = 0.75 * pi
+const least_gain = 0.05
 
 pub data Rung { crest: Point, toe: Point }
 
@@ -35,26 +42,68 @@ pub fn Rung.mix(self, next: Rung, fraction: F64) -> Rung {
 pub fn Rung.fall(self) -> F64 { @crest.z - @toe.z }
 
 pub fn pair(slope: Slope) -> Ladder {
-  var crest = Edge.new(slope.crest), toe = Edge.new(slope.toe)
-  is_ring = crest.is_closed() and toe.is_closed()
-  if is_ring {
-    if nesting.find(crest, toe) is some(nest) { return pair_around(crest, toe, nest) }
+  crest = Edge.new(slope.crest)
+  toe = Edge.new(slope.toe)
+  if not (crest.is_closed() and toe.is_closed()) { return pair_open(slope, crest, toe) }
+  match nesting.find(crest, toe) {
+    some(nest) => pair_around(crest, toe, nest)
+    none => pair_unnested(crest, toe)
+  }
+}
 
-    // The first rung is fixed, so it's put where no fan needs to move it.
-    crest = crest.started_on_a_straight()
-    toe = toe.started_near(crest.points[0].xy())
+fn pair_open(slope: Slope, crest: Edge, toe: Edge) -> Ladder {
+  guess = seems_backward(crest, toe)
+  is_toe_backward = if is_misjoined(slope, guess) { not guess } else { guess }
+  rungs = open_rungs(
+    crest,
+    if is_toe_backward { toe.reversed() } else { toe },
+    outline_of(slope, is_toe_backward),
+  )
+  Ladder { rungs, is_ring: false, is_toe_backward }
+}
+
+// The shortest rungs suit nearly every open slope, but around a short head they may cross the
+// crown. Then they're kept square to the edges, as on a mound.
+fn open_rungs(crest: Edge, toe: Edge, outline: [Point]) -> List<Rung> {
+  shortest = rungs_between(crest, toe, :shortest)
+  if not go_around_a_head(crest, toe) { return shortest }
+
+  toe_side: Side = if exact.double_area(outline) > 0 { :left } else { :right }
+  to_beat = share_astray(shortest, toe_side) - least_gain
+  if to_beat <= 0.0 or tangle_of(outline) is not :clear { return shortest }
+  square = rungs_between(crest, toe, :square(toe_side))
+  if share_astray(square, toe_side) < to_beat { square } else { shortest }
+}
+
+fn go_around_a_head(crest: Edge, toe: Edge) -> Bool {
+  turn = crest.total_turn()
+  turn.abs() > least_head_turn and toe.total_turn() * turn / turn.abs() > least_head_turn
+}
+
+// Returns the share of the rungs that meet an edge from outside the slope, going by the ground
+// that they sweep out sideways.
+fn share_astray(rungs: [Rung], toe_side: Side) -> F64 {
+  var astray = 0.0, total = 0.0
+  for at in 1..rungs.size {
+    (from, to) = (rungs[at - 1], rungs[at])
+    direction = (to.toe - to.crest).xy().normalize_or_zero()
+    on_crest = toe_side.across((to.crest - from.crest).xy()).dot(direction)
+    on_toe = toe_side.across((to.toe - from.toe).xy()).dot(direction)
+    swept = on_crest.abs() + on_toe.abs()
+    total += swept
+    if on_crest < 0.0 or on_toe < 0.0 { astray += swept }
   }
 
-  seems_backward = separation(crest, toe.reversed()) < separation(crest, toe)
-  is_toe_backward = if not is_ring and is_misjoined(slope, seems_backward) {
-    not seems_backward
-  } else {
-    seems_backward
-  }
+  if astray == 0.0 { 0.0 } else { astray / total }
+}
 
-  if is_toe_backward { toe = toe.reversed() }
-  rungs = rungs_at(crest, toe, paired_stations(crest, toe, none))
-  Ladder { rungs, is_ring, is_toe_backward }
+fn pair_unnested(crest: Edge, toe: Edge) -> Ladder {
+  // The first rung is fixed, so it's put where no fan needs to move it.
+  first = crest.started_on_a_straight()
+  second = toe.started_near(first.points[0].xy())
+  is_toe_backward = seems_backward(first, second)
+  rungs = rungs_between(first, if is_toe_backward { second.reversed() } else { second }, :shortest)
+  Ladder { rungs, is_ring: true, is_toe_backward }
 }
 
 fn pair_around(crest: Edge, toe: Edge, nest: Nest) -> Ladder {
@@ -64,7 +113,7 @@ fn pair_around(crest: Edge, toe: Edge, nest: Nest) -> Ladder {
     if nest.is_toe_backward { toe.reversed() } else { toe },
     nest.toe_side,
   )
-  rungs = rungs_at(first, second, paired_stations(first, second, nest.toe_side))
+  rungs = rungs_between(first, second, :square(nest.toe_side))
 
   // The list knows any ring by its first rung, which shouldn't depend on where the toe is.
   start = rungs.find_where(rung => rung.crest == from_straight.points[0])
@@ -87,6 +136,10 @@ pub fn outline_of(slope: Slope, is_toe_backward: Bool) -> List<Point> {
   slope.crest + if is_toe_backward { slope.toe } else { slope.toe.reversed() }
 }
 
+fn seems_backward(crest: Edge, toe: Edge) -> Bool {
+  separation(crest, toe.reversed()) < separation(crest, toe)
+}
+
 // Measures how far apart two edges are, at equal fractions of their lengths.
 fn separation(crest: Edge, toe: Edge) -> F64 {
   toe_places = toe.divided(64)
@@ -95,15 +148,21 @@ fn separation(crest: Edge, toe: Edge) -> F64 {
   total
 }
 
-// Returns pairs of stations, on the crest and on the toe, from their starts to their ends. The
-// toe's side is given for a mound or a pit.
-fn paired_stations(crest: Edge, toe: Edge, toe_side: Side?) -> List<(F64, F64)> {
-  step = sampling_step(crest, toe, is_nested: toe_side is not none)
+// What rungs should be. To keep them square to the edges takes the side that the toe is on.
+type Aim = shortest | square(Side)
+
+fn rungs_between(crest: Edge, toe: Edge, aim: Aim) -> List<Rung> {
+  rungs_at(crest, toe, paired_stations(crest, toe, aim))
+}
+
+// Returns pairs of stations, on the crest and on the toe, from their starts to their ends.
+fn paired_stations(crest: Edge, toe: Edge, aim: Aim) -> List<(F64, F64)> {
+  step = sampling_step(crest, toe, aim)
   (crest_parts, toe_parts) = (count_of(crest.length() / step), count_of(toe.length() / step))
   (first, second) = (crest.divided(crest_parts), toe.divided(toe_parts))
-  walk = match toe_side {
-    some(side) => align.best_walk_around(first, second, side)
-    none => align.best_walk(first, second)
+  walk = match aim {
+    :shortest => align.best_walk(first, second)
+    :square(toe_side) => align.best_square_walk(first, second, toe_side)
   }
 
   // The shortest rungs all meet in a bend's inner corner. Averaging over about the slope's width
@@ -120,14 +179,18 @@ fn paired_stations(crest: Edge, toe: Edge, toe_side: Side?) -> List<(F64, F64)> 
   )
 }
 
-fn sampling_step(crest: Edge, toe: Edge, is_nested: Bool) -> F64 {
+fn sampling_step(crest: Edge, toe: Edge, aim: Aim) -> F64 {
   outline = (crest.points + toe.points.reversed()).map(point => (point - crest.points[0]).xy())
   var double_area = 0.0
   for at in 1..outline.size { double_area += outline[at - 1].cross(outline[at]) }
   both_lengths = crest.length() + toe.length()
   width = double_area.abs() / both_lengths
-  lap = if is_nested { crest.length().min_ignoring_nan(toe.length()) } else { F64.infinity() }
-  (width / samples_per_width).min_ignoring_nan(lap / samples_per_lap)
+  coarsest = match aim {
+    :shortest => F64.infinity()
+    :square(_) => crest.length().min_ignoring_nan(toe.length()) / samples_per_edge
+  }
+
+  (width / samples_per_width).min_ignoring_nan(coarsest)
     .max_ignoring_nan(both_lengths / F64(outline.size) / max_samples_per_point)
     .max_ignoring_nan(finest_step)
 }

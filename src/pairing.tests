@@ -104,3 +104,9 @@ test "where the outline doesn't settle it, the toe goes the way that keeps it cl
     expect chosen.is_better_than(other)
   }
 }
+
+test "a groyne whose shortest rungs stay in its slope keeps them" {
+  slope =
+    slope_of("0 2 4, 40 2 4, 42 0 4, 40 -2 4, 0 -2 4", "0 8 0, 44 8 0, 52 0 0, 40 -12 0, 9 -12 0")
+  expect pair(slope).rungs == rungs_between(Edge.new(slope.crest), Edge.new(slope.toe), :shortest)
+}
