@@ -268,6 +268,27 @@ test "so do tops that are bent, that have no width, or that reach the toe" {
   expect_ticks_all_around(mound, reach)
 }
 
+test "a ring that misses closing by a little has ticks on every side, and isn't listed" {
+  (crest, toe) = each(
+    (
+      "-5 -5 3, 5 -5 3, 5 5 3, -5 5 3, -5 -5 3",
+      "13 -13 0, 13 13 0, -13 13 0, -13 -13 0, 12.98 -13 0",
+    ),
+    (
+      "13 13 2, -13 13 2, -13 -13 2, 13 -13 2, 13 12.5 2",
+      "-5 -5 0, 5 -5 0, 5 5 0, -5 5 0, -5.03 -5.04 0",
+    ),
+  )
+  slope = slope_of(crest, toe)
+  expect listed(slope) == []
+  expect_ticks_along(
+    slope,
+    slope.crest,
+    1.5,
+    [slope.crest, slope.toe].map(edge => edge + [edge[0]]),
+  )
+}
+
 // Takes a groyne whose edges go the same way, and tries it with its toe in the opposite order
 // too. Only that one may be listed, and both have to have the same plan.
 fn expect_groyne(groyne: Slope, ticked: [Point], reach: F64) {
