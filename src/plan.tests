@@ -1,6 +1,10 @@
+import random
+import vectors { vec2 }
 import ./pairing
 import ./paper { Dpi }
-import ./samples { tangled_survey }
+import ./reversals
+import ./samples { nested_rings, reversed_if, surveyed, tangled_survey }
+import ./survey { Slope }
 
 fn rows_of(ink: Bitmap, window: Rect) -> List<List<u8>> {
   var rows = List<List<u8>>()
@@ -24,4 +28,36 @@ test "every sheet is a part of the whole plan" (seed: u32, is_fine: Bool, conten
         == rows_of(whole, window)
     }
   }
+}
+
+fn plan_and_list(slope: Slope) -> (List<List<u8>>, List<Text>) {
+  ladder = pairing.pair(slope)
+  (paper, window) =
+    (Paper { scale: 1000, dpi: 127 }, Rect { left: -130, top: -130, right: 130, bottom: 130 })
+  ink = draw(Survey { slopes: [slope] }, [ladder], paper, window, :everything)
+  (rows_of(ink, window), reversals.report(slope.name, ladder))
+}
+
+// In millimeters, east or north. Two of these make just under half a meter.
+type Miss = Int where -350 <= it <= 350
+
+fn missing_by(miss: (Miss, Miss), ring: [Place]) -> List<Place> {
+  ring[..ring.size - 1] + [ring[0] + vec2(F64(miss.0), F64(miss.1)) / 1000.0]
+}
+
+test "any ring with small gaps is drawn and listed as if its edges ended with their first points" (
+  seed: u32,
+  is_pit: Bool,
+  is_toe_backward: Bool,
+  crest_miss: (Miss, Miss),
+  toe_miss: (Miss, Miss),
+) {
+  var rng = random.new(seed)
+  (inner, outer) = nested_rings(edit rng)
+  crest = missing_by(crest_miss, if is_pit { outer } else { inner })
+  toe = missing_by(toe_miss, reversed_if(is_toe_backward, if is_pit { inner } else { outer }))
+  closed = [crest, toe].map(edge => if edge.last() == edge[0] { edge } else { edge + [edge[0]] })
+  found = plan_and_list(surveyed(crest, toe))
+  expect found.1.size == Int(is_toe_backward)
+  expect found == plan_and_list(surveyed(closed[0], closed[1]))
 }
