@@ -1,15 +1,20 @@
 // A survey, and the text that it's read from. README.md describes the format.
 import vectors { Vec2, Vec3, vec3 }
+import ./exact { Millimeters }
 
 // In meters. It's more than any map grid needs, even with a zone's number in front of an easting,
 // and it keeps a float's error far below a pixel.
 const max_coordinate = 100_000_000.0
 
+// In millimeters. A first point that's measured again never comes out quite the same.
+const widest_closing_gap = 500
+
 // Meters east, meters north and, for a Point, the height in meters.
 pub type Place = Vec2<F64>
 pub type Point = Vec3<F64>
 
-// Each edge has points in at least two places.
+// Each edge has points in at least two places. In a ring, both end exactly where they start in
+// plan.
 pub data Slope { name: Text, crest: List<Point>, toe: List<Point> }
 
 // The corners of a polygon, in order. The last one is joined to the first.
@@ -114,11 +119,28 @@ fn to_slope(heading: Block, edges: [Block], number: Int) -> Slope {
   }
 
   line = heading.line
-  Slope {
-    name: if heading.name.is_empty() { "{number}" } else { heading.name },
-    crest: edge_points(edges, :crest) else fail Invalid { line, problem: :short_crest },
-    toe: edge_points(edges, :toe) else fail Invalid { line, problem: :short_toe },
+  var crest = edge_points(edges, :crest) else fail Invalid { line, problem: :short_crest }
+  var toe = edge_points(edges, :toe) else fail Invalid { line, problem: :short_toe }
+  if counts_as_closed(crest) and counts_as_closed(toe) {
+    close(edit crest)
+    close(edit toe)
   }
+
+  Slope { name: if heading.name.is_empty() { "{number}" } else { heading.name }, crest, toe }
+}
+
+fn counts_as_closed(edge: [Point]) -> Bool {
+  gap = squared_gap(edge)
+  gap == 0 or (edge.size >= 4 and gap <= widest_closing_gap * widest_closing_gap)
+}
+
+fn close(edit edge: List<Point>) {
+  if squared_gap(edge) > 0 { edge.push(edge[0]) }
+}
+
+fn squared_gap(edge: [Point]) -> i128 {
+  gap = Millimeters.of(edge[0]).to(Millimeters.of(edge[edge.size - 1]))
+  gap.dot(gap)
 }
 
 // Returns none if the edge is missing, or has no length.

@@ -1,4 +1,5 @@
 import vectors { vec2 }
+import ./samples { slope_of }
 
 const sample = """
   # A comment, and then a blank line
@@ -38,6 +39,37 @@ const unnamed = "slope\ncrest\n0 0 2\n9 0 2\ntoe\n0 5 0\n9 5 0\n"
 
 expect parse("") == Survey {}
 expect parse(unnamed.repeat(2)).slopes.map(slope => slope.name) == ["1", "2"]
+
+// Returns how many points the crest and the toe have, once they've been read.
+fn point_counts(crest: Str, toe: Str) -> (Int, Int) {
+  slope = slope_of(crest, toe)
+  (slope.crest.size, slope.toe.size)
+}
+
+const closed_toe = "-9 -9 0, 19 -9 0, 0 19 0, -9 -9 0"
+
+test "a gap of up to 0.5 m in plan is closed, anywhere on the map grid" (x: i32, y: i32) {
+  (east, north) = (F64(x) / 100.0, F64(y) / 100.0)
+  (dx, dy, count) = each(
+    (0.0, 0.0, 4),
+    (0.001, 0.0, 5),
+    (0.0, -0.5, 5),
+    (0.3, 0.4, 5),
+    (0.3, 0.401, 4),
+    (0.5, 0.001, 4),
+  )
+  crest = "{east} {north} 3, 5 0 3, 0 5 3, {east + dx} {north + dy} 9"
+  expect point_counts(crest, closed_toe) == (count, 4)
+  expect point_counts(closed_toe, crest) == (4, count)
+}
+
+test "gaps are only closed if both edges count as closed" {
+  nearly = "-9 -9 0, 19 -9 0, 0 19 0, -9 -8.9 0"
+  expect point_counts("0 0 3, 5 0 3, 0 5 3, 0 0.1 3", nearly) == (5, 5)
+  expect point_counts("0 0 3, 5 0 3, 0 5 3, 0 0.6 3", nearly) == (4, 4)
+  expect point_counts("0 0 3, 5 0 3, 0 0 3", nearly) == (3, 5)
+  expect point_counts("0 0 3, 5 0 3, 0 0.1 3", nearly) == (3, 4)
+}
 
 fn mistake_in(text: [u8]) -> (Int, Problem)? {
   _ = parse(text) catch e { return (e.line, e.problem) }
