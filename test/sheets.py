@@ -1,6 +1,6 @@
 #!/usr/bin/env python3
 # Draws two overlapping A0 sheets of a 100 km dike with the built program, $PROGRAM, and compares
-# them. Then it draws a survey that has one badly mistyped point.
+# them. Then it draws a survey that has one badly mistyped point, and a mound and a groyne as long.
 import math
 import os
 import subprocess
@@ -21,6 +21,27 @@ def dike():
     for x in range(0, 100_000, 100):
         corners = [(0, 6), (10, 6), (10, 9), (0, 9)]
         lines += ["label"] + [beside_axis(x + along, offset) for along, offset in corners]
+    return lines
+
+
+def mound():
+    lines = ["slope"]
+    for name, offset, step, height in [("crest", 2, 5, 5), ("toe", 12, 8, 0)]:
+        stations = range(-offset, 100_001 + offset, step)
+        edge = [beside_axis(x, offset) for x in stations]
+        edge += [beside_axis(x, -offset) for x in reversed(stations)]
+        edge.append(beside_axis(-offset, offset - 0.02))
+        lines += [name] + [f"{place} {height}" for place in edge]
+    return lines
+
+
+def groyne():
+    """Each edge stops halfway along a different flank."""
+    lines = ["slope"]
+    for name, offset, starts, height in [("crest", 2, (0, 50_000), 5), ("toe", 12, (50_000, 0), 0)]:
+        edge = [(x, offset) for x in range(starts[0], 100_001 + offset, 2)]
+        edge += [(x, -offset) for x in reversed(range(starts[1], 100_001 + offset, 2))]
+        lines += [name] + [f"{32_400_000 + x} {5_900_000 + y} {height}" for x, y in edge]
     return lines
 
 
@@ -67,3 +88,6 @@ expect_match(draw(survey, west_sheet), draw(survey, east_sheet))
 at = survey.index(f"{beside_axis(50_570, 2)} 5")
 survey[at] = survey[at].replace(" 5", " ", 1)
 expect_match(draw(survey, west_sheet), draw(survey, east_sheet))
+
+for survey in [mound(), groyne()]:
+    expect_match(draw(survey, west_sheet), draw(survey, east_sheet))
