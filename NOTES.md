@@ -1,7 +1,9 @@
 # Notes
 
 ## Open questions
-None.
+- **Should a groyne be flagged if its outline crosses itself both ways?** That can happen if it
+  bends between the places where its edges end. As the ticket asks, the toe's direction is then
+  still chosen by distance, so rules 7 and 9 can fail there. README.md gives the limit.
 
 ## Rules that must always hold
 1. Every tick starts on the higher edge, whatever the survey calls that edge.
@@ -11,9 +13,10 @@ None.
 5. Sheets of one survey, at one scale and resolution, have the same pixels wherever they overlap.
 6. Every stretch where the toe is above the crest is listed.
 7. No tick is drawn on a crown, on a mound's top or on a pit's floor.
-8. A mound or a pit has ticks all the way around, wherever its edges start and whichever way they run.
-9. A toe that goes the same way as its crest around a mound, a pit or a groyne's head isn't listed as
-   running against it.
+8. A mound or a pit has ticks all the way around, wherever its edges start and whichever way they
+   run.
+9. A toe that goes the same way as its crest around a mound, a pit or a groyne's head isn't listed
+   as running against it.
 
 ## Other rules
 Sizes are on the paper. Below 150 dpi, they keep the number of pixels that they have at 150.
