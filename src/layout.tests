@@ -7,6 +7,7 @@ import ./paper { Dpi, Pixels }
 import ./reversals
 import ./samples {
   any_groyne, distance_to_line, nested_rings, reversed_if, slope_of, surveyed, tangled_survey,
+  winding_dike,
 }
 import ./survey { Place, Point }
 
@@ -45,9 +46,11 @@ fn is_inside(place: Place, closed_line: [Point]) -> Bool {
   crossings % 2 == 1
 }
 
-fn closed(outline: [Place]) -> List<Point> {
-  (outline + outline[..1]).map(place => vec3(place.x, place.y, 0.0))
+fn at_height(line: [Place], height: F64) -> List<Point> {
+  line.map(place => vec3(place.x, place.y, height))
 }
+
+fn closed(outline: [Place]) -> List<Point> { at_height(outline + outline[..1], 0.0) }
 
 fn borders_of(slope: Slope) -> List<List<Point>> {
   ladder = pairing.pair(slope)
@@ -319,8 +322,7 @@ test "so do stubs whose ticks graze the head" {
 fn expect_generated_groyne(seed: u32, is_stub: Bool) {
   var rng = random.new(seed)
   groyne = any_groyne(edit rng, is_stub)
-  flanked = groyne.flanked.map(place => vec3(place.x, place.y, 3.0))
-  expect_groyne(surveyed(groyne.crest, groyne.toe), flanked, 2.0)
+  expect_groyne(surveyed(groyne.crest, groyne.toe), at_height(groyne.flanked, 3.0), 2.0)
 }
 
 test "so does a short head that's close to one side of its toe" {
@@ -338,6 +340,38 @@ test "so does a knoll whose edges are left open" {
   )
   expect_groyne(knoll, knoll.crest, 1.0)
 }
+
+test "any winding dike has ticks all along it, that reach down its slope and stay in it" (
+  seed: u32,
+  is_toe_backward: Bool,
+  is_toe_higher: Bool,
+) {
+  var rng = random.new(seed)
+  dike = winding_dike(edit rng)
+  var slope = surveyed(dike.crest, reversed_if(is_toe_backward, dike.toe))
+  if is_toe_higher {
+    for edit point in slope.toe { point.z = 6.0 }
+  }
+
+  expect listed(slope).size == Int(is_toe_backward) + Int(is_toe_higher)
+
+  // It's no flatter than 1 in 4, so its ticks are at most 1.25 m apart, square to themselves.
+  flanked = at_height(dike.flanked[Int(is_toe_higher)], 0.0)
+  expect_ticks_along(slope, flanked, 0.8, [closed(dike.crest + dike.toe.reversed())])
+
+  // The ticks go halfway down and all the way in turn, but for a few in a fan or at a hooked end.
+  lower = if is_toe_higher { slope.crest } else { slope.toe }
+  found = drawn(Survey { slopes: [slope] }, detailed)
+  stunted = found.count(one => {
+    head = on_ground(one.tick.start)
+    (one.tip() - head).length() < 0.4 * distance_to_line(head, lower)
+  })
+
+  long = found.count(one => distance_to_line(one.tip(), lower) < 0.4)
+  expect stunted <= 2 and 0.4 < F64(long) / F64(found.size) < 0.55
+}
+
+fn Drawn.tip(self) -> Place { on_ground(@tick.start + @tick.direction * @reach()) }
 
 fn ruler_order_of(count: Int) -> List<F64> {
   (start, direction) = (vec2(0.0, 0.0), vec2(1.0, 0.0))

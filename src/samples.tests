@@ -1,5 +1,5 @@
 // Slopes and measurements that several modules' tests share.
-import math { tau }
+import math { pi, tau }
 import random
 import vectors { vec2, vec3 }
 import ./survey { Place, Point, Slope, Survey, parse }
@@ -94,6 +94,86 @@ fn around_head(start: F64, end: F64, left: F64, right: F64, front: F64) -> List<
   [vec2(-start, left)] + head + [vec2(-end, -right)]
 }
 
+// A cut across a slope, from its crest to its toe, and the angle that the slope runs at there.
+data Section { crest: Place, toe: Place, angle: F64 }
+
+// Both edges go the same way, and never meet. Each has its own points, and ends in its own places.
+// The last field is the part of each that has the other beside it.
+pub data Dike { crest: List<Place>, toe: List<Place>, flanked: [List<Place>; 2] }
+
+// It's 3 to 12 m wide, and may have straights, corners, meanders and hairpins.
+pub fn winding_dike(edit rng: random.Rng) -> Dike {
+  var sections = winding_sections(edit rng)
+  while runs_into_itself(sections) { sections = winding_sections(edit rng) }
+  on_crest = stations_along(edit rng, sections.map(section => section.crest))
+  on_toe = stations_along(edit rng, sections.map(section => section.toe))
+  (first, last) =
+    (max(on_crest[0], on_toe[0]), min(on_crest[on_crest.size - 1], on_toe[on_toe.size - 1]))
+  (crest, toe) = (on_crest.map(at => sections[at].crest), on_toe.map(at => sections[at].toe))
+  Dike {
+    crest,
+    toe,
+    flanked: [
+      on_crest.filter(at => first <= at <= last).map(at => sections[at].crest),
+      on_toe.filter(at => first <= at <= last).map(at => sections[at].toe),
+    ],
+  }
+}
+
+// The sections are half a meter apart, halfway down the slope.
+fn winding_sections(edit rng: random.Rng) -> List<Section> {
+  var sections = List<Section>(), middle = vec2(0.0, 0.0)
+  var angle = tau * rng.float(), width = between(edit rng, 3.0, 12.0)
+  side = if rng.below(2) == 0 { 0.5 } else { -0.5 }
+  while sections.size < 200 {
+    steps = 8 + rng.below(50)
+    widening = (between(edit rng, 3.0, 12.0) - width).clamp(-0.1 * F64(steps), 0.1 * F64(steps))
+
+    // The tightest bend has a corner on its inside, and none turns by more than a hairpin.
+    radius = 0.55 * width.max_ignoring_nan(width + widening)
+    turn = (0.5 / radius).min_ignoring_nan(pi / F64(steps)) * F64(rng.below(7) - 3) / 3.0
+    for _ in 0..steps {
+      across = heading(angle).perpendicular() * (side * width)
+      sections.push(Section { crest: middle + across, toe: middle - across, angle })
+      middle += heading(angle) * 0.5
+      angle += turn
+      width += widening / F64(steps)
+    }
+  }
+
+  sections
+}
+
+// Whether it curls into a loop within 25 m, or later comes back to within a meter of itself.
+fn runs_into_itself(sections: [Section]) -> Bool {
+  sections.size.any_below(at => {
+    (one, far) = (sections[at], min(at + 50, sections.size))
+    if sections[at..far].any(other => (other.angle - one.angle).abs() > 1.2 * pi) { return true }
+    sections[far..].any(other => {
+      widths = (one.toe - one.crest).length() + (other.toe - other.crest).length()
+      (one.crest + one.toe - other.crest - other.toe).length() < widths + 2.0
+    })
+  })
+}
+
+// Returns the indexes of the places that a surveyor takes: one every 15 m at most, and enough in
+// the bends to stay within half a meter of the line.
+fn stations_along(edit rng: random.Rng, line: [Place]) -> List<Int> {
+  var stations: List<Int> = [rng.below(16)], at = stations[0]
+  last = line.size - 1 - rng.below(16)
+  while at < last {
+    var next = min(at + 1 + rng.below(30), last)
+    while line[at..next].any(place => distance_to_side(place, line[at], line[next]) > 0.5) {
+      next -= 1
+    }
+
+    stations.push(next)
+    at = next
+  }
+
+  stations
+}
+
 pub fn reversed_if(is_reversed: Bool, line: [Place]) -> List<Place> {
   if is_reversed { line.reversed() } else { line }
 }
@@ -101,12 +181,16 @@ pub fn reversed_if(is_reversed: Bool, line: [Place]) -> List<Place> {
 pub fn distance_to_line(place: Place, line: [Point]) -> F64 {
   var least = F64.infinity()
   for at in 1..line.size {
-    (start, side) = (line[at - 1].xy(), (line[at] - line[at - 1]).xy())
-    along = if side == vec2(0.0, 0.0) { 0.0 } else { side.dot(place - start) / side.dot(side) }
-    least = least.min_ignoring_nan((start + side * along.clamp(0.0, 1.0) - place).length())
+    least = least.min_ignoring_nan(distance_to_side(place, line[at - 1].xy(), line[at].xy()))
   }
 
   least
+}
+
+fn distance_to_side(place: Place, start: Place, end: Place) -> F64 {
+  side = end - start
+  along = if side == vec2(0.0, 0.0) { 0.0 } else { side.dot(place - start) / side.dot(side) }
+  (start + side * along.clamp(0.0, 1.0) - place).length()
 }
 
 // Two tangled slopes, a ramp and a label, all on top of each other.
