@@ -1,5 +1,6 @@
 import random
 import vectors { vec3 }
+import ./outlines { is_across }
 import ./samples { distance_to_line }
 import ./survey { parse_meters }
 
@@ -49,11 +50,6 @@ fn winds_once(outline: [Point]) -> Bool {
 fn has_sides_that_cut(outline: [Point]) -> Bool {
   sides = sides_of(outline)
   sides.any(one => sides.any(other => is_across(one, other) and is_across(other, one)))
-}
-
-fn is_across(side: [Point; 2], line: [Point; 2]) -> Bool {
-  along = (line[1] - line[0]).xy()
-  along.cross((side[0] - line[0]).xy()) * along.cross((side[1] - line[0]).xy()) < 0.0
 }
 
 fn has_sides_that_overlap(outline: [Point]) -> Bool {

@@ -2,12 +2,13 @@
 import random
 import vectors { vec2, vec3 }
 import ./edge { Edge }
+import ./outlines
 import ./pairing
 import ./paper { Dpi, Pixels }
 import ./reversals
 import ./samples {
-  any_groyne, distance_to_line, nested_rings, reversed_if, slope_of, surveyed, tangled_survey,
-  winding_dike,
+  any_groyne, distance_to_line, nested_rings, off_grid, reversed_if, slope_of, surveyed,
+  tangled_survey, winding_dike,
 }
 import ./survey { Place, Point }
 
@@ -52,21 +53,18 @@ fn at_height(line: [Place], height: F64) -> List<Point> {
 
 fn closed(outline: [Place]) -> List<Point> { at_height(outline + outline[..1], 0.0) }
 
-fn borders_of(slope: Slope) -> List<List<Point>> {
-  ladder = pairing.pair(slope)
-  if ladder.is_ring { return [slope.crest, slope.toe] }
-  toe = if ladder.is_toe_backward { slope.toe } else { slope.toe.reversed() }
-  [slope.crest + toe + [slope.crest[0]]]
+fn is_well_inside(place: Place, borders: [List<Point>]) -> Bool {
+  borders.count(border => is_inside(place, border)) == 1
+    and borders.all(border => distance_to_line(place, border) > 0.49 * pixel_size)
 }
 
-test "every pixel of a tick is inside its slope" (seed: u32) {
-  survey = tangled_survey(seed)
-  borders = survey.slopes.map(borders_of)
-  for one in drawn(survey) {
-    for place in one.pixels.map(center_of) {
-      expect borders[one.slope].count(border => is_inside(place, border)) == 1
-      expect borders[one.slope].all(border => distance_to_line(place, border) > 0.49 * pixel_size)
-    }
+test "every pixel of a tick is inside its slope" (seed: u32, is_on_grid: Bool) {
+  survey = if is_on_grid { tangled_survey(seed) } else { off_grid(tangled_survey(seed), seed) }
+  found = drawn(survey)
+  for index, slope in survey.slopes {
+    ink = found.filter(one => one.slope == index).flat_map(one => one.pixels.map(center_of))
+    expect outlines.allowed_for(slope)
+      .any(borders => ink.all(place => is_well_inside(place, borders)))
   }
 }
 

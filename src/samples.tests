@@ -202,6 +202,26 @@ pub fn tangled_survey(seed: u32) -> Survey {
   Survey { slopes: [first, second], ramps: [ramp], labels: [small_outline(edit rng)] }
 }
 
+// Moves each point of the slopes by whole millimeters, so that their sides seldom just touch.
+pub fn off_grid(take survey: Survey, seed: u32) -> Survey {
+  var rng = random.new(seed)
+  for edit slope in survey.slopes {
+    nudge(edit rng, edit slope.crest)
+    nudge(edit rng, edit slope.toe)
+  }
+
+  survey
+}
+
+fn nudge(edit rng: random.Rng, edit edge: List<Point>) {
+  is_closed = edge[0] == edge[edge.size - 1]
+  for edit point in edge {
+    point += vec3(F64(rng.below(3000)), F64(rng.below(3000)), 0.0) / 1000.0
+  }
+
+  if is_closed { edge[edge.size - 1] = edge[0] }
+}
+
 fn small_outline(edit rng: random.Rng) -> List<Place> {
   corner = vec2(rng.float(), rng.float()) * 22.0
   List.filled_by(4, _ => corner + vec2(rng.float(), rng.float()) * 8.0)
