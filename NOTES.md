@@ -43,6 +43,8 @@ Sizes are on the paper. Below 150 dpi, they keep the number of pixels that they 
   a pixel of white around it within its slope, and a pixel beyond that.
 - A tick has no pixel that an edge passes through, so a slope that's under about two pixels wide may
   get none. The drawn edges do touch the ticks' heads.
+- A tick doesn't fit unless it has ink within 2.5 pixels of its start. So where a slope folds, one
+  that heads out of it isn't drawn where it comes back in.
 - A tick doesn't resume beyond a ramp or a label, so the slope below one is blank. To have ticks
   there, survey the ramp's side as a slope of its own.
 - Long ticks are placed before the short ones beside them. Where slopes overlap, the first in the

@@ -7,8 +7,8 @@ import ./pairing
 import ./paper { Dpi, Pixels }
 import ./reversals
 import ./samples {
-  any_groyne, distance_to_line, nested_rings, off_grid, reversed_if, slope_of, surveyed,
-  tangled_survey, winding_dike,
+  any_groyne, distance_to_line, heights_at, nested_rings, off_grid, reversed_if, slope_of, surveyed,
+  tangled_survey, winding_dike, with_waves,
 }
 import ./survey { Place, Point }
 
@@ -96,7 +96,51 @@ test "a tick's ink begins at the higher edge" (seed: u32, is_crest_higher: Bool)
   for one in drawn(survey) {
     slope = survey.slopes[one.slope]
     higher = if is_crest_higher { slope.crest } else { slope.toe }
-    expect one.pixels.any(pixel => distance_to_line(center_of(pixel), higher) < 4.8 * pixel_size)
+    expect one.pixels.any(pixel => distance_to_line(center_of(pixel), higher) < 2.5 * pixel_size)
+  }
+}
+
+// Returns the edge that a tick starts on, if it's aimed at a lower place on the other one. Its
+// length is half of the way there, or all but 0.3 mm, or nine tenths.
+fn higher_edge(slope: Slope, tick: Tick) -> List<Point>? {
+  to_ground = vec2(pixel_size, -pixel_size)
+  start = tick.start.times(to_ground)
+  feet = [tick.length * 2.0, tick.length + coarse.pen(0.3), tick.length / 0.9].map(
+    width => start + tick.direction.times(to_ground) * width
+  )
+  for (from, to) in [(slope.crest, slope.toe), (slope.toe, slope.crest)] {
+    lows = feet.flat_map(foot => heights_at(foot, to))
+    if heights_at(start, from).any(high => lows.any(low => high > low + 0.0049)) { return from }
+  }
+
+  none
+}
+
+fn expect_ink_at_higher_edges(survey: Survey, pixels: F64) {
+  for one in drawn(survey) {
+    higher = higher_edge(survey.slopes[one.slope], one.tick) else panic("{one.tick} runs uphill")
+    expect one.pixels.any(pixel => distance_to_line(center_of(pixel), higher) < pixels * pixel_size)
+  }
+}
+
+test "so it does where the edges cross in height" (seed: u32, is_on_grid: Bool) {
+  survey = if is_on_grid { tangled_survey(seed) } else { off_grid(tangled_survey(seed), seed) }
+  expect_ink_at_higher_edges(survey, 2.5)
+}
+
+test "so it does where a tick would cross a few pixels of other ground first" {
+  expect_ink_at_higher_edges(off_grid(tangled_survey(1), 1), 2.5)
+}
+
+// A pixel's center is at most 1.59 from any part of the pixel beside it.
+test "on a dike, a groyne or a mound, it begins in the very next pixel" (seed: u32) {
+  var rng = random.new(seed)
+  dike = winding_dike(edit rng)
+  groyne = any_groyne(edit rng, seed % 2 == 0)
+  (top, foot) = nested_rings(edit rng)
+  for (crest, toe) in [(dike.crest, dike.toe), (groyne.crest, groyne.toe), (top, foot)] {
+    slope = with_waves(edit rng, surveyed(crest, toe))
+    expect_ink_at_higher_edges(Survey { slopes: [slope] }, 1.59)
   }
 }
 

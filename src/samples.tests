@@ -174,6 +174,20 @@ fn stations_along(edit rng: random.Rng, line: [Place]) -> List<Int> {
   stations
 }
 
+// Gives each edge heights of its own, that rise and fall around 3 m, so they cross here and there.
+pub fn with_waves(edit rng: random.Rng, take slope: Slope) -> Slope {
+  add_wave(edit rng, edit slope.crest)
+  add_wave(edit rng, edit slope.toe)
+  slope
+}
+
+fn add_wave(edit rng: random.Rng, edit edge: List<Point>) {
+  (phase, per_meter) = (tau * rng.float(), heading(tau * rng.float()) * 0.06)
+  for edit point in edge {
+    point.z = 3.0 + 2.0 * (phase + per_meter.dot(point.xy())).sin()
+  }
+}
+
 pub fn reversed_if(is_reversed: Bool, line: [Place]) -> List<Place> {
   if is_reversed { line.reversed() } else { line }
 }
@@ -185,6 +199,23 @@ pub fn distance_to_line(place: Place, line: [Point]) -> F64 {
   }
 
   least
+}
+
+// Returns the heights that the line has at a place, which may be several or none.
+pub fn heights_at(place: Place, line: [Point]) -> List<F64> {
+  var heights = List<F64>()
+  for at in 1..line.size {
+    (from, to) = (line[at - 1], line[at])
+    if distance_to_side(place, from.xy(), to.xy()) > 1e-6 { continue }
+    length = (to - from).xy().length()
+    if length == 0.0 {
+      heights.extend([from.z, to.z])
+    } else {
+      heights.push(from.mix(to, (place - from.xy()).length() / length).z)
+    }
+  }
+
+  heights
 }
 
 fn distance_to_side(place: Place, start: Place, end: Place) -> F64 {

@@ -17,6 +17,11 @@ const tip_width = 1.02
 // little way from its start. This is how far to look, in half pixels.
 const root_search = 8
 
+// A tick that leaves its edge at a slant needs that whole search, but its head still reaches back
+// to within this many pixels of its start. One that doesn't has jumped to another part of the
+// slope.
+const head_reach = 2.5
+
 // The sizes of a tick, in pixels.
 pub data Nib { head_radius: F64, tip_radius: F64, overshoot: F64, shortest: Size }
 
@@ -65,7 +70,13 @@ pub fn Nib.trace(self, tick: Tick, length: Size, slope: Interior, edit runs: Lis
     }
   }
 
-  true
+  runs.any(run => distance_to(run, tick.start) < head_reach)
+}
+
+// Measures to the middle of the run's nearest pixel.
+fn distance_to(run: Rect, position: Pixels) -> F64 {
+  column = floor(position.x).clamp(run.left, run.right - 1)
+  (vec2(F64(column), F64(run.top)) + 0.5 - position).length()
 }
 
 fn root_run(edit wedge: Wedge, tick: Tick, slope: Interior) -> Rect? {

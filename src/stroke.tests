@@ -10,8 +10,7 @@ fn interior_of(corners: [(Int, Int)]) -> Interior {
 
 fn traced(nib: Nib, tick: Tick, slope: Interior) -> List<Rect> {
   var runs = List<Rect>()
-  _ = nib.trace(tick, nib.full_length(tick), slope, edit runs)
-  runs
+  if nib.trace(tick, nib.full_length(tick), slope, edit runs) { runs } else { [] }
 }
 
 // The plain version: how far a pixel's center is inside the wedge, or outside it if that's
@@ -74,6 +73,12 @@ test "a tick stops at a notch in its slope, and doesn't reach back across one" {
   behind =
     traced(Nib.new(fine), Tick { start: vec2(0.5, 0.8), direction: down, length: 15.0 }, notched)
   expect behind.size == 15 and behind.all(run => run.top > 0)
+}
+
+test "a tick that heads out of its slope doesn't begin on the far side of the gap" {
+  gap = interior_of([(-20, -9), (20, -9), (20, 20), (-20, 20), (-20, 3), (9, 3), (9, 0), (-20, 0)])
+  tick = Tick { start: vec2(0.5, 0.5), direction: vec2(0.0, 1.0), length: 15.0 }
+  expect traced(Nib.new(fine), tick, gap) == []
 }
 
 test "a slope that's thinner than a pixel has no room for a tick" {
