@@ -1,5 +1,11 @@
+import random
+import vectors { vec2 }
 import ./pairing
-import ./samples { slope_of }
+import ./samples {
+  any_groyne, nested_rings, reversed_if, slope_of, surveyed, tangled_slope, winding_dike,
+  with_waves,
+}
+import ./survey { Point, Slope }
 
 fn listed(crest: Str, toe: Str) -> List<Text> {
   report("a", pairing.pair(slope_of(crest, toe)))
@@ -53,5 +59,152 @@ test "a surveyed section is in a listed stretch exactly if its toe is higher" (s
   for at, (crest_height, toe_height) in sections {
     count = found.count(reversal => reversal.from.x <= F64(at * 10) <= reversal.to.x)
     expect count == Int(toe_height > crest_height)
+  }
+}
+
+// Reads the stretches back from the printed list.
+fn printed(slope: Slope) -> List<Reversal> {
+  report("a", pairing.pair(slope)).filter_map(line => {
+    [depth, x, y, to_x, to_y] = line.words().filter_map(word => word.to_float()) else return none
+    Reversal { from: vec2(x, y), to: vec2(to_x, to_y), depth }
+  })
+}
+
+// The plain version, for a line and a level. It gives the stretches where the line is lower.
+fn plain_dips(line: [Point], level: F64, is_ring: Bool) -> List<Reversal> {
+  limit = level - 0.005
+  var dips = List<Reversal>()
+  for at, point in line {
+    previous = line[max(at - 1, 0)]
+    crossing = if (previous.z < limit) == (point.z < limit) {
+      point.xy()
+    } else {
+      previous.mix(point, (limit - previous.z) / (point.z - previous.z)).xy()
+    }
+
+    if point.z < limit and (at == 0 or previous.z >= limit) {
+      dips.push(Reversal { from: crossing, to: point.xy(), depth: level - point.z })
+    } else if previous.z < limit {
+      edit dip = dips[dips.size - 1]
+      dip.to = crossing
+      dip.depth = dip.depth.max_ignoring_nan(level - point.z)
+    }
+  }
+
+  if is_ring and dips.size > 1 and line[0].z < limit and line[line.size - 1].z < limit {
+    last = dips.remove(dips.size - 1)
+    dips[0].from = last.from
+    dips[0].depth = dips[0].depth.max_ignoring_nan(last.depth)
+  }
+
+  dips
+}
+
+type Shape = tangle | dike | groyne | mound | pit
+
+// Every point has its own height, from 0 to 4 m.
+fn bumpy_slope(edit rng: random.Rng, shape: Shape, is_toe_backward: Bool) -> Slope {
+  (dike, groyne) = (winding_dike(edit rng), any_groyne(edit rng, false))
+  (inner, outer) = nested_rings(edit rng)
+  (crest, toe) = match shape {
+    :tangle => return tangled_slope(edit rng)
+    :dike => (dike.crest, dike.toe)
+    :groyne => (groyne.crest, groyne.toe)
+    :mound => (inner, outer)
+    :pit => (outer, inner)
+  }
+
+  var slope = surveyed(crest, reversed_if(is_toe_backward, toe))
+  for edit point in slope.crest { point.z = F64(rng.below(5)) }
+  for edit point in slope.toe { point.z = F64(rng.below(5)) }
+  slope
+}
+
+fn is_ring(slope: Slope) -> Bool {
+  [slope.crest, slope.toe].all(edge => edge[0].xy() == edge[edge.size - 1].xy())
+}
+
+// If one edge is level, the right answer doesn't depend on the pairing.
+test "beside a level toe, the list has exactly the dips in the crest" (
+  seed: u32,
+  shape: Shape,
+  is_toe_backward: Bool,
+) {
+  var rng = random.new(seed), slope = bumpy_slope(edit rng, shape, is_toe_backward)
+  for edit point in slope.toe { point.z = 2.0 }
+  var unmatched = printed(slope)
+  for dip in plain_dips(slope.crest, 2.0, is_ring(slope)) {
+    // A stretch that goes all the way around may be said to start anywhere.
+    is_all_around = is_ring(slope) and slope.crest.all(point => point.z < 2.0)
+    at = unmatched.find_where(found => {
+      (from, to) = if is_all_around { (found.to, found.from) } else { (dip.from, dip.to) }
+      found.depth == dip.depth and (found.from - from).length() + (found.to - to).length() < 0.015
+    }) else panic("{dip} isn't listed")
+
+    _ = unmatched.remove(at)
+  }
+
+  expect unmatched == []
+}
+
+test "beside a level crest, it has each hump in the toe, and its height" (
+  seed: u32,
+  shape: Shape,
+  is_toe_backward: Bool,
+) {
+  var rng = random.new(seed), slope = bumpy_slope(edit rng, shape, is_toe_backward)
+  for edit point in slope.crest { point.z = 2.0 }
+  humps = plain_dips(slope.toe.map(point => Point { ..point, z: -point.z }), -2.0, is_ring(slope))
+  expect printed(slope).map(found => found.depth).sorted_by(depth => depth)
+    == humps.map(hump => hump.depth).sorted_by(depth => depth)
+}
+
+// A point of an edge, and how many meters along the dike it is.
+data Sample { point: Point, chainage: F64 }
+
+// Returns samples that are at most half a meter apart.
+fn samples_of(line: [Point], chainages: [F64]) -> List<Sample> {
+  var samples: List<Sample> = [Sample { point: line[0], chainage: chainages[0] }]
+  for at in 1..line.size {
+    parts = ((line[at] - line[at - 1]).xy().length() * 2.0).to_int_clamped(0, 999) + 1
+    for part in 1..=parts {
+      fraction = F64(part) / F64(parts)
+      chainage = chainages[at - 1] + (chainages[at] - chainages[at - 1]) * fraction
+      samples.push(Sample { point: line[at - 1].mix(line[at], fraction), chainage })
+    }
+  }
+
+  samples
+}
+
+fn nearest_index(samples: [Sample], place: Place) -> Int {
+  samples.find_min_by(sample => (sample.point.xy() - place).length()) else panic("there are some")
+}
+
+test "on a winding dike, a place is listed if the toe within 8 m is higher, and not if lower" (
+  seed: u32,
+  is_toe_backward: Bool,
+) {
+  var rng = random.new(seed)
+  dike = winding_dike(edit rng)
+  var slope = with_waves(edit rng, surveyed(dike.crest, dike.toe))
+  crest = samples_of(slope.crest, dike.chainages[0])
+  toe = samples_of(slope.toe, dike.chainages[1])
+  if is_toe_backward { slope.toe.reverse() }
+  stretches = printed(slope)
+    .map(found => (nearest_index(crest, found.from), nearest_index(crest, found.to), found.depth))
+  for at, here in crest {
+    rises = toe
+      .filter(near => (near.chainage - here.chainage).abs() < 8.0)
+      .map(near => near.point.z - here.point.z)
+    if rises.all(rise => rise > 0.1) {
+      expect stretches.any(((from, to, depth)) => {
+        from <= at <= to and rises.any(rise => depth > rise - 0.05)
+      })
+    }
+
+    if rises.all(rise => rise < -0.1) {
+      expect not stretches.any(((from, to, _)) => from <= at <= to)
+    }
   }
 }

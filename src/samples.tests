@@ -98,8 +98,12 @@ fn around_head(start: F64, end: F64, left: F64, right: F64, front: F64) -> List<
 data Section { crest: Place, toe: Place, angle: F64 }
 
 // Both edges go the same way, and never meet. Each has its own points, and ends in its own places.
-// The last field is the part of each that has the other beside it.
-pub data Dike { crest: List<Place>, toe: List<Place>, flanked: [List<Place>; 2] }
+pub data Dike {
+  crest: List<Place>,
+  toe: List<Place>,
+  flanked: [List<Place>; 2],  // the part of each edge that has the other beside it
+  chainages: [List<F64>; 2],  // how many meters along the dike each edge's points are
+}
 
 // It's 3 to 12 m wide, and may have straights, corners, meanders and hairpins.
 pub fn winding_dike(edit rng: random.Rng) -> Dike {
@@ -117,6 +121,7 @@ pub fn winding_dike(edit rng: random.Rng) -> Dike {
       on_crest.filter(at => first <= at <= last).map(at => sections[at].crest),
       on_toe.filter(at => first <= at <= last).map(at => sections[at].toe),
     ],
+    chainages: [on_crest.map(at => F64(at) / 2.0), on_toe.map(at => F64(at) / 2.0)],
   }
 }
 
