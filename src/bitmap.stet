@@ -9,7 +9,11 @@ type Tile = [u64; tile_size]
 
 pub type Bitmap { tiles: Map<(Int, Int), Tile> }
 
-pub fn Bitmap.new() -> Bitmap { Bitmap { tiles: Map() } }
+pub fn Bitmap.new() -> Bitmap {
+  claim every x: Int, y: Int { not result.is_black(x, y) }
+
+  Bitmap { tiles: Map() }
+}
 
 pub fn Bitmap.is_black(self, x: Int, y: Int) -> Bool {
   tile = @tiles.get((tile_of(x), tile_of(y))) else return false
@@ -60,18 +64,55 @@ fn fill_part(edit tile: Tile, part: Part) {
 }
 
 pub fn Bitmap.erase(edit self, area: Rect) {
-  for tile_y in tile_of(area.top)..=tile_of(area.bottom - 1) {
-    for tile_x in tile_of(area.left)..=tile_of(area.right - 1) {
-      edit tile = @tiles.get((tile_x, tile_y)) else continue
-      part = part_in(tile_x, tile_y, area)
-      for row in part.top..part.bottom { tile[row] &= ~column_mask(part.left, part.right) }
+  claim every x: Int, y: Int {
+    @is_black(x, y) == ((old self).is_black(x, y) and not area.has(x, y))
+  }
+
+  for tile_y in tile_of(area.top)..tile_of(area.bottom - 1) + 1 {
+    for tile_x in tile_of(area.left)..tile_of(area.right - 1) + 1 {
+      invariant every x: Int, y: Int {
+        @is_black(x, y)
+          == ((old self).is_black(x, y)
+            and not (area.has(x, y) and is_before(x, y, tile_x, tile_y)))
+      }
+
+      @erase_tile(tile_x, tile_y, area)
     }
+  }
+}
+
+fn Bitmap.erase_tile(edit self, tile_x: Int, tile_y: Int, area: Rect) {
+  claim every x: Int, y: Int {
+    @is_black(x, y)
+      == ((old self).is_black(x, y)
+        and not (area.has(x, y) and tile_of(x) == tile_x and tile_of(y) == tile_y))
+  }
+
+  edit tile = @tiles.get((tile_x, tile_y)) else return
+  erase_part(edit tile, part_in(tile_x, tile_y, area))
+}
+
+fn erase_part(edit tile: Tile, part: Part) {
+  claim every row in 0..tile_size, column in 0..tile_size {
+    has_column(tile[row], column)
+      == (has_column((old tile)[row], column) and not part.has(column, row))
+  }
+
+  mask = column_mask(part.left, part.right)
+  for row in part.top..part.bottom {
+    invariant every i in 0..tile_size {
+      tile[i] == if part.top <= i < row { (old tile)[i] & ~mask } else { (old tile)[i] }
+    }
+
+    tile[row] &= ~mask
   }
 }
 
 pub fn Bitmap.is_blank(self, area: Rect) -> Bool {
   claim if result {
     every x: Int, y: Int { not (area.has(x, y) and @is_black(x, y)) }
+  } else {
+    any x: Int, y: Int { area.has(x, y) and @is_black(x, y) }
   }
 
   for tile_y in tile_of(area.top)..tile_of(area.bottom - 1) + 1 {
@@ -81,7 +122,15 @@ pub fn Bitmap.is_blank(self, area: Rect) -> Bool {
       }
 
       tile = @tiles.get((tile_x, tile_y)) else continue
-      if not is_part_blank(tile, part_in(tile_x, tile_y, area)) { return false }
+      part = part_in(tile_x, tile_y, area)
+      if not is_part_blank(tile, part) {
+        prove every row in part.top..part.bottom, column in part.left..part.right {
+          area.has(tile_x * 64 + column, tile_y * 64 + row)
+            and @is_black(tile_x * 64 + column, tile_y * 64 + row) == has_column(tile[row], column)
+        }
+
+        return false
+      }
     }
   }
 
@@ -89,18 +138,24 @@ pub fn Bitmap.is_blank(self, area: Rect) -> Bool {
 }
 
 fn is_part_blank(tile: Tile, part: Part) -> Bool {
-  claim if result {
-    every row in part.top..part.bottom, column in part.left..part.right {
-      not has_column(tile[row], column)
-    }
+  claim result == every row in part.top..part.bottom, column in part.left..part.right {
+    not has_column(tile[row], column)
   }
 
   mask = column_mask(part.left, part.right)
   for row in part.top..part.bottom {
-    if tile[row] & mask != 0 { return false }
+    if tile[row] & mask != 0 {
+      proof has_common_column(tile[row], mask)
+      return false
+    }
   }
 
   true
+}
+
+proof fn has_common_column(a: u64, b: u64) {
+  require a & b != 0
+  claim any column in 0..64 { has_column(a, column) and has_column(b, column) } by bits
 }
 
 // Passes each row of the area to `visit`, from the top. A row has eight pixels in each byte, with

@@ -17,24 +17,25 @@ pub fn Occupancy.reserve(edit self, area: Rect) {
 
 // Whether no pixel of the shape is on a taken pixel or next to one, even corner to corner.
 pub fn Occupancy.has_room(self, shape: [Rect]) -> Bool {
+  claim result == every part in shape, x: Int, y: Int {
+    not (is_on_or_beside(part, x, y) and @taken.is_black(x, y))
+  }
+
   shape.all(part => @taken.is_blank(part.grown(1)))
 }
 
 // Takes the shape's pixels if there's room for it, and returns whether there was.
 pub fn Occupancy.try_take(edit self, shape: [Rect]) -> Bool {
-  // No pixel that was already taken is in the shape or next to it.
-  claim if result {
-    every part in shape, x: Int, y: Int {
-      not (is_on_or_beside(part, x, y) and (old @taken).is_black(x, y))
-    }
+  // It's refused exactly if a pixel that was already taken is in the shape or next to it.
+  claim result == every part in shape, x: Int, y: Int {
+    not (is_on_or_beside(part, x, y) and (old @taken).is_black(x, y))
   }
 
-  // All of the shape is recorded, and nothing is forgotten.
-  claim if result {
-    every part in shape, x: Int, y: Int { not part.has(x, y) or @taken.is_black(x, y) }
+  // All of the shape is recorded, nothing else is, and nothing is forgotten.
+  claim every x: Int, y: Int {
+    @taken.is_black(x, y)
+      == ((old @taken).is_black(x, y) or result and any part in shape { part.has(x, y) })
   }
-
-  claim every x: Int, y: Int { not (old @taken).is_black(x, y) or @taken.is_black(x, y) }
 
   if not @has_room(shape) { return false }
   for part in shape { @taken.fill(part) }
