@@ -158,35 +158,114 @@ proof fn has_common_column(a: u64, b: u64) {
   claim any column in 0..64 { has_column(a, column) and has_column(b, column) } by bits
 }
 
-// Passes each row of the area to `visit`, from the top. A row has eight pixels in each byte, with
-// the leftmost in the highest bit, and is padded with zeros to a whole byte.
+// Passes each row of the area to `visit`, from the top.
 pub fn Bitmap.each_packed_row<E>(self, area: Rect, visit: fn([u8]) fails E) {
   require not area.is_empty()
+  claim before pass_row(packed, _) { @packs_to(area, area.top + pass_row.calls.size, packed) }
+  claim if succeeds { pass_row.calls.size == area.bottom - area.top }
 
   // Each word of a row takes its bits from two tiles that are side by side.
   word_count = area.width().ceil_div(64)
   stride = word_count + 1
-  shift = area.left.floor_mod(tile_size)
-  byte_count = area.width().ceil_div(8)
-  padding = byte_count * 8 - area.width()
   var band = List.filled(stride * tile_size, u64(0)), packed = List.filled(word_count * 8, u8(0))
-  for tile_y in tile_of(area.top)..=tile_of(area.bottom - 1) {
-    band.fill(0)
-    for column in 0..stride {
-      tile = @tiles.get((tile_of(area.left) + column, tile_y)) else continue
-      for row, word in tile { band[row * stride + column] = word }
-    }
+  for tile_y in tile_of(area.top)..tile_of(area.bottom - 1) + 1 {
+    invariant pass_row.calls.size == (tile_y * tile_size).clamp(area.top, area.bottom) - area.top
 
+    @copy_band(tile_of(area.left), tile_y, stride, edit band)
     for row in offset_in(tile_y, area.top)..offset_in(tile_y, area.bottom) {
-      words = band[row * stride..(row + 1) * stride]
-      for i in 0..word_count {
-        packed.store_be64(i * 8, (words[i] <<% shift) | ((words[i + 1] >> 1) >> (63 - shift)))
-      }
+      invariant pass_row.calls.size == tile_y * tile_size + row - area.top
 
-      packed[byte_count - 1] &= u8(0xff) <<% padding
-      visit(packed[..byte_count])
+      words = band[row * stride..(row + 1) * stride]
+      prove every i in 0..stride { words[i] == @word_at(tile_of(area.left) + i, tile_y, row) }
+      pack(words, area.left.floor_mod(tile_size), area.width(), edit packed)
+      pass_row(packed[..area.width().ceil_div(8)], visit)
     }
   }
+}
+
+// The claims can only count the rows if they go through a function that has a name.
+fn pass_row<E>(packed: [u8], visit: fn([u8]) fails E) { visit(packed) }
+
+// A row has eight pixels in each byte, with the leftmost in the highest bit, and is padded with
+// zeros to a whole byte.
+spec fn Bitmap.packs_to(self, area: Rect, y: Int, packed: [u8]) -> Bool {
+  area.top <= y < area.bottom
+    and packed.size == (area.right - area.left + 7) / 8
+    and every i in 0..packed.size * 8 {
+      has_bit(packed, i) == (area.left + i < area.right and @is_black(area.left + i, y))
+    }
+}
+
+spec fn has_bit(packed: [u8], index: Int) -> Bool {
+  (packed[index / 8] >> (7 - index % 8)) & 1 == 1
+}
+
+spec fn Bitmap.word_at(self, tile_x: Int, tile_y: Int, row: Int) -> u64 {
+  if @tiles.get((tile_x, tile_y)) is some(tile) { tile[row] } else { 0 }
+}
+
+// Copies `stride` tiles that are side by side, so that each row of pixels is in one piece.
+fn Bitmap.copy_band(self, first: Int, tile_y: Int, stride: Int, edit band: [u64]) {
+  require band.size == stride * tile_size
+  claim every row in 0..tile_size, column in 0..stride {
+    band[row * stride + column] == @word_at(first + column, tile_y, row)
+  }
+
+  band.fill(0)
+  for column in 0..stride {
+    invariant every r in 0..tile_size, c in 0..stride {
+      band[r * stride + c] == if c < column { @word_at(first + c, tile_y, r) } else { 0 }
+    }
+
+    tile = @tiles.get((first + column, tile_y)) else continue
+    for row, word in tile {
+      invariant every r in 0..tile_size, c in 0..stride {
+        band[r * stride + c]
+          == if c < column or c == column and r < row { @word_at(first + c, tile_y, r) } else { 0 }
+      }
+
+      band[row * stride + column] = word
+    }
+  }
+}
+
+// Packs `width` pixels, after skipping `shift` of them.
+fn pack(words: [u64], shift: Int, width: Int, edit packed: [u8]) {
+  require 0 <= shift < 64,
+    width > 0,
+    words.size == width.ceil_div(64) + 1,
+    packed.size == width.ceil_div(64) * 8
+  claim every i in 0..width.ceil_div(8) * 8 {
+    has_bit(packed, i) == (i < width and has_column(words[(shift + i) / 64], (shift + i) % 64))
+  }
+
+  for at in 0..words.size - 1 {
+    invariant every i in 0..at * 64 {
+      has_bit(packed, i) == has_column(words[(shift + i) / 64], (shift + i) % 64)
+    }
+
+    word = joined(words[at], words[at + 1], shift)
+    packed.store_be64(at * 8, word)
+    prove every k in 0..8 { packed[at * 8 + k] == u8.wrap(word >> (56 - 8 * k)) }
+    prove every c in 0..64 { has_bit(packed, at * 64 + c) == has_column(word, c) }
+  }
+
+  byte_count = width.ceil_div(8)
+  packed[byte_count - 1] &= u8(0xff) <<% (byte_count * 8 - width)
+}
+
+fn joined(left: u64, right: u64, shift: Int) -> u64 {
+  require 0 <= shift < 64
+  claim every column in 0..64 {
+    has_column(result, column)
+      == if column + shift < 64 {
+        has_column(left, column + shift)
+      } else {
+        has_column(right, column + shift - 64)
+      }
+  } by bits
+
+  (left <<% shift) | ((right >> 1) >> (63 - shift))
 }
 
 type Offset = Int where 0 <= it <= tile_size
