@@ -2,7 +2,7 @@
 import ./occupancy { Occupancy, longest_fit }
 import ./pairing { Ladder }
 import ./paper { Paper }
-import ./raster { Interior, Ring }
+import ./raster { Interior, Polygon }
 import ./rect { Rect }
 import ./stroke { Nib }
 import ./survey { Point, Slope, Survey }
@@ -24,12 +24,12 @@ pub fn place_ticks(
   var placer = Placer.new(paper)
   (queues, reach) = ticks_that_matter(ladders, paper, window)
   for outline in survey.ramps + survey.labels {
-    raster.each_covered_run(paper.to_ring(outline), reach, run => placer.occupancy.reserve(run))
+    for run in paper.to_polygon([outline]).covered_runs(reach) { placer.occupancy.reserve(run) }
   }
 
   for queue in queues {
     slope =
-      Interior.new(rings_of(survey.slopes[queue.slope], ladders[queue.slope], paper), queue.bounds)
+      Interior.new(ground_of(survey.slopes[queue.slope], ladders[queue.slope], paper), queue.bounds)
     for tick in queue.ticks {
       if placer.place(tick, slope) { visit(queue.slope, tick, placer.runs) }
     }
@@ -84,14 +84,14 @@ fn ruler_indexes(count: Size) -> List<Int> {
   List.filled_by(count, index => index).sorted_by(index => u64(index).reverse_bits())
 }
 
-fn rings_of(slope: Slope, ladder: Ladder, paper: Paper) -> List<Ring> {
+fn ground_of(slope: Slope, ladder: Ladder, paper: Paper) -> Polygon {
   borders: List<List<Point>> = if ladder.is_ring {
     [slope.crest, slope.toe]
   } else {
     [pairing.outline_of(slope, ladder.is_toe_backward)]
   }
 
-  borders.map(border => paper.to_ring(border.map(point => point.xy())))
+  paper.to_polygon(borders.map(border => border.map(point => point.xy())))
 }
 
 // `runs` holds the pixels of the last tick that was placed.

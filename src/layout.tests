@@ -197,12 +197,12 @@ fn expect_no_needless_drop(seed: u32) {
   var finished = Occupancy.new(), runs = List<Rect>()
   for (x, y) in found.flat_map(one => one.pixels) { finished.reserve(Rect.run(y, x, x + 1)) }
   for outline in survey.ramps + survey.labels {
-    raster.each_covered_run(coarse.to_ring(outline), everywhere, run => finished.reserve(run))
+    for run in coarse.to_polygon([outline]).covered_runs(everywhere) { finished.reserve(run) }
   }
 
   for index, slope in survey.slopes {
     ladder = pairing.pair(slope)
-    interior = Interior.new(rings_of(slope, ladder, coarse), everywhere)
+    interior = Interior.new(ground_of(slope, ladder, coarse), everywhere)
     for tick in ticks.along(ladder, coarse) {
       fits = [Nib.new(coarse), Nib.with_clearance(coarse)].all(nib => {
         nib.trace(tick, nib.shortest, interior, edit runs) and finished.has_room(runs)

@@ -1,9 +1,9 @@
 // How the ground maps to pixels. There's one grid for each scale and resolution, with a corner at
 // easting 0 and northing 0, and a sheet is only a window on it.
 import vectors { Vec2, vec2 }
-import ./raster { Ring, Vertex, subpixels }
+import ./raster { Polygon, Vertex, subpixels }
 import ./rect { Rect }
-import ./survey { Place }
+import ./survey { Outline, Place }
 
 // With a survey's largest coordinates, these keep a position in subpixels below 2^54.
 pub type Scale = Int where 1 <= it <= 1_000_000_000
@@ -37,7 +37,9 @@ pub fn Paper.to_vertex(self, place: Place) -> Vertex {
   Vertex { x: floor(position.x + 0.5), y: floor(position.y + 0.5) }
 }
 
-pub fn Paper.to_ring(self, places: [Place]) -> Ring { places.map(place => @to_vertex(place)) }
+pub fn Paper.to_polygon(self, outlines: [Outline]) -> Polygon {
+  Polygon.new(outlines.map(outline => outline.map(place => @to_vertex(place))))
+}
 
 // Returns the pixels that a rectangle of ground is on. There's always at least one.
 pub fn Paper.window(self, south_west: Place, north_east: Place) -> Rect {

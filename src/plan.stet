@@ -3,7 +3,7 @@ import ./bitmap { Bitmap }
 import ./layout
 import ./pairing { Ladder }
 import ./paper { Paper, floor }
-import ./raster
+import ./raster { Line }
 import ./rect { Rect }
 import ./survey { Place, Survey }
 
@@ -41,14 +41,14 @@ fn draw_lines(edit ink: Bitmap, survey: Survey, paper: Paper, window: Rect) {
   }
 
   for label in survey.labels {
-    raster.each_covered_run(paper.to_ring(label), window, run => ink.erase(run))
+    for run in paper.to_polygon([label]).covered_runs(window) { ink.erase(run) }
   }
 }
 
 fn draw_line(edit ink: Bitmap, places: [Place], width: F64, paper: Paper, window: Rect) {
   radius = floor(paper.pen(width) / 2.0)
   for at in 1..places.size {
-    (from, to) = (paper.to_vertex(places[at - 1]), paper.to_vertex(places[at]))
-    raster.each_line_run(from, to, window.grown(radius), run => ink.fill(run.grown(radius)))
+    line = Line.between(paper.to_vertex(places[at - 1]), paper.to_vertex(places[at]))
+    for run in line.runs_in(window.grown(radius)) { ink.fill(run.grown(radius)) }
   }
 }

@@ -42,7 +42,7 @@ fn plain_has_center(ring: Ring, column: Int, row: Int) -> Bool {
   is_inside
 }
 
-fn Interior.has(self, x: Int, y: Int) -> Bool {
+fn Interior.finds(self, x: Int, y: Int) -> Bool {
   var guess: Size = (x + y).floor_mod(3)
   @run_through(Rect.run(y, x, x + 1), edit guess) is not none
 }
@@ -50,14 +50,14 @@ fn Interior.has(self, x: Int, y: Int) -> Bool {
 // A pixel whose border alone is on a side may count as either inside or outside.
 test "the interior is the pixels that are wholly inside" (outer: Corners, hole: Corners) {
   rings = [ring_of(outer), ring_of(hole)]
-  interior = Interior.new(rings, everywhere)
+  interior = Interior.new(Polygon.new(rings), everywhere)
   for y in -12..12 {
     for x in -12..12 {
       has_center = plain_has_center(rings[0], x, y) != plain_has_center(rings[1], x, y)
       if not has_center or rings.any(ring => plain_is_cut(ring, x, y, 1)) {
-        expect not interior.has(x, y)
+        expect not interior.finds(x, y)
       } else if not rings.any(ring => plain_is_cut(ring, x, y, 0)) {
-        expect interior.has(x, y)
+        expect interior.finds(x, y)
       }
     }
   }
@@ -65,8 +65,7 @@ test "the interior is the pixels that are wholly inside" (outer: Corners, hole: 
 
 test "a polygon covers the pixels that any part of it is on" (corners: Corners) {
   ring = ring_of(corners)
-  var runs = List<Rect>()
-  each_covered_run(ring, everywhere, run => runs.push(run))
+  runs = Polygon.new([ring]).covered_runs(everywhere)
   for y in -12..12 {
     for x in -12..12 {
       is_covered = runs.any(run => run.has(x, y))
@@ -81,25 +80,24 @@ test "a polygon covers the pixels that any part of it is on" (corners: Corners) 
 
 test "a window changes no pixel" (corners: Corners, left: Border, top: Border) {
   window = Rect { left, top, right: left + 7, bottom: top + 7 }
-  whole = Interior.new([ring_of(corners)], everywhere)
-  part = Interior.new([ring_of(corners)], window)
+  whole = Interior.new(Polygon.new([ring_of(corners)]), everywhere)
+  part = Interior.new(Polygon.new([ring_of(corners)]), window)
   for y in -12..12 {
     for x in -12..12 {
-      expect part.has(x, y) == (whole.has(x, y) and window.has(x, y))
+      expect part.finds(x, y) == (whole.finds(x, y) and window.has(x, y))
     }
   }
 }
 
 test "a diagonal through the corners of pixels leaves no gap" {
-  var runs = List<Rect>()
-  each_line_run(Vertex { x: 512, y: 512 }, Vertex { x: 0, y: 0 }, everywhere, run => runs.push(run))
+  runs = Line.between(Vertex { x: 512, y: 512 }, Vertex { x: 0, y: 0 }).runs_in(everywhere)
   expect runs == [Rect.run(0, 0, 2), Rect.run(1, 1, 3), Rect.run(2, 2, 3)]
 }
 
 test "a huge polygon costs no more than its window" {
   far = 1 << 54
   ring: Ring = [Vertex { x: -far, y: -far }, Vertex { x: far, y: far }, Vertex { x: -far, y: far }]
-  interior = Interior.new([ring], everywhere)
+  interior = Interior.new(Polygon.new([ring]), everywhere)
   var guess: Size = 0
   expect interior.run_through(Rect.run(5, 0, 20), edit guess) == Rect.run(5, -12, 5)
 }

@@ -47,6 +47,11 @@ pub fn Rect.joined(self, other: Rect) -> Rect {
   }
 }
 
+// Whether a pixel is in any of the rectangles.
+pub spec fn covers(parts: [Rect], x: Int, y: Int) -> Bool {
+  any part in parts { part.left <= x < part.right and part.top <= y < part.bottom }
+}
+
 expect Rect.run(5, 1, 3).grown(1) == Rect { left: 0, top: 4, right: 4, bottom: 7 }
 expect Rect.run(5, 1, 3).has(2, 5) and not Rect.run(5, 1, 3).has(3, 5)
 expect Rect.run(5, 3, 3).is_empty()

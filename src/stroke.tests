@@ -1,11 +1,11 @@
-import ./raster { Ring, Vertex }
+import ./raster { Polygon, Ring, Vertex }
 
 const fine = Paper { scale: 500, dpi: 400 }
 const window = Rect { left: -50, top: -50, right: 50, bottom: 50 }
 
 fn interior_of(corners: [(Int, Int)]) -> Interior {
   ring: Ring = corners.map(((x, y)) => Vertex { x: x * 256 + 128, y: y * 256 + 128 })
-  Interior.new([ring], window)
+  Interior.new(Polygon.new([ring]), window)
 }
 
 fn traced(nib: Nib, tick: Tick, slope: Interior) -> List<Rect> {
