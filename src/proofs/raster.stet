@@ -87,3 +87,120 @@ proof fn one_row_decides(
   prove cuts[from..to].count(cut => cut.has(x, y)) == cuts.count(cut => cut.has(x, y))
   prove is_cut(sides, x, y) == (sides.count(side => side.cuts(x, y)) > 0)
 }
+
+// The rest ties `cuts` and `is_left_of`, which are worked out as the code is, to plain geometry.
+
+// A line cuts every pixel that any point of it is in. This point is `part / whole` of the way
+// along.
+pub proof fn line_cuts_all_its_pixels(
+  from: Vertex,
+  to: Vertex,
+  part: Int,
+  whole: Int,
+  x: Int,
+  y: Int,
+) {
+  require 0 <= part <= whole, whole > 0
+  require x * subpixels * whole
+    <= from.x * whole + (to.x - from.x) * part
+    < (x + 1) * subpixels * whole
+  require y * subpixels * whole
+    <= from.y * whole + (to.y - from.y) * part
+    < (y + 1) * subpixels * whole
+  claim Line.between(from, to).cuts(x, y)
+
+  cuts_from_upper_end(
+    Line.between(from, to),
+    if from.y <= to.y { part } else { whole - part },
+    whole,
+    x,
+    y,
+  )
+}
+
+proof fn cuts_from_upper_end(line: Line, part: Int, whole: Int, x: Int, y: Int) {
+  require 0 <= part <= whole, whole > 0
+  require x * subpixels * whole
+    <= line.upper.x * whole + (line.lower.x - line.upper.x) * part
+    < (x + 1) * subpixels * whole
+  require y * subpixels * whole
+    <= line.upper.y * whole + (line.lower.y - line.upper.y) * part
+    < (y + 1) * subpixels * whole
+  claim line.cuts(x, y)
+
+  (across, down) = (line.lower.x - line.upper.x, line.lower.y - line.upper.y)
+  (left, top) = (x * subpixels - line.upper.x, y * subpixels - line.upper.y)
+  is_between_ends(across, part, whole, left)
+  is_between_ends(down, part, whole, top)
+  if down > 0 {
+    (enters, leaves) = (max(top, 0), min(top + subpixels, down))
+    prove enters * whole <= down * part <= leaves * whole
+    straddles(across, down, part, whole, enters, leaves, left)
+    column_is_exact(line, line.upper.y + enters, x)
+    column_is_exact(line, line.upper.y + enters, x + 1)
+    column_is_exact(line, line.upper.y + leaves, x)
+    column_is_exact(line, line.upper.y + leaves, x + 1)
+  }
+}
+
+proof fn is_between_ends(span: Int, part: Int, whole: Int, border: Int) {
+  require 0 <= part <= whole, whole > 0
+  require border * whole <= span * part < (border + subpixels) * whole
+  claim border <= max(span, 0) and min(span, 0) < border + subpixels
+
+  prove min(span, 0) * whole <= span * part <= max(span, 0) * whole
+}
+
+proof fn straddles(
+  across: Int,
+  down: Int,
+  part: Int,
+  whole: Int,
+  enters: Int,
+  leaves: Int,
+  left: Int,
+) {
+  require whole > 0, down > 0, enters * whole <= down * part <= leaves * whole
+  require left * whole <= across * part < (left + subpixels) * whole
+  claim left * down <= max(across * enters, across * leaves)
+  claim min(across * enters, across * leaves) < (left + subpixels) * down
+
+  prove left * down * whole <= across * down * part < (left + subpixels) * down * whole
+
+  if across >= 0 {
+    prove across * enters * whole <= across * down * part <= across * leaves * whole
+  } else {
+    prove across * leaves * whole <= across * down * part <= across * enters * whole
+  }
+}
+
+proof fn column_is_exact(line: Line, y: Int, x: Int) {
+  require line.upper.y <= y <= line.lower.y, line.upper.y < line.lower.y
+  claim (line.exact_column(y) < x)
+    == ((line.lower.x - line.upper.x) * (y - line.upper.y)
+      < (x * subpixels - line.upper.x) * (line.lower.y - line.upper.y))
+
+  quotient_is_below(
+    (line.lower.x - line.upper.x) * (y - line.upper.y),
+    line.lower.y - line.upper.y,
+    x * subpixels - line.upper.x,
+  )
+}
+
+proof fn quotient_is_below(dividend: Int, divisor: Int, limit: Int) {
+  require divisor > 0
+  claim (dividend.floor_div(divisor) < limit) == (dividend < limit * divisor)
+}
+
+// The sides that count for a pixel are those that a ray to the left from its top left corner meets.
+pub proof fn sides_are_counted_along_a_ray(from: Vertex, to: Vertex, x: Int, y: Int) {
+  claim {
+    (ray_x, ray_y) = (x * subpixels, y * subpixels)
+    turn = (to.x - from.x) * (ray_y - from.y) - (to.y - from.y) * (ray_x - from.x)
+    Line.between(from, to).is_left_of(x, y)
+      == (from.y <= ray_y < to.y and turn < 0 or to.y <= ray_y < from.y and turn > 0)
+  }
+
+  line = Line.between(from, to)
+  if line.crosses(y) { column_is_exact(line, y * subpixels, x) }
+}
