@@ -103,19 +103,21 @@ fn Placer.new(paper: Paper) -> Placer {
 
 // Returns false if the tick is dropped.
 fn Placer.place(edit self, tick: Tick, slope: Interior) -> Bool {
+  area = @wide_nib.bounds(tick)
   full = @nib.full_length(tick)
-  length = longest_fit(@nib.shortest, full, length => @fits(tick, length, slope)) else return false
+  length =
+    longest_fit(@nib.shortest, full, length => @fits(tick, length, area, slope)) else return false
 
   // If it was shortened, the last length that was tried may not be the one that was chosen.
-  if length < full { _ = @nib.trace(tick, length, slope, edit @runs) }
+  if length < full { _ = @nib.trace(tick, length, area, slope, edit @runs) }
   if not @occupancy.try_take(@runs) { panic("a tick that fits has room") }
   true
 }
 
 // The wide shape doesn't always cover the narrow one, as they may pass a notch on different sides.
-fn Placer.fits(edit self, tick: Tick, length: Size, slope: Interior) -> Bool {
-  @wide_nib.trace(tick, length, slope, edit @runs)
+fn Placer.fits(edit self, tick: Tick, length: Size, area: Rect, slope: Interior) -> Bool {
+  @wide_nib.trace(tick, length, area, slope, edit @runs)
     and @occupancy.has_room(@runs)
-    and @nib.trace(tick, length, slope, edit @runs)
+    and @nib.trace(tick, length, area, slope, edit @runs)
     and @occupancy.has_room(@runs)
 }

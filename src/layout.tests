@@ -205,7 +205,7 @@ fn expect_no_needless_drop(seed: u32) {
     interior = Interior.new(ground_of(slope, ladder, coarse), everywhere)
     for tick in ticks.along(ladder, coarse) {
       fits = [Nib.new(coarse), Nib.with_clearance(coarse)].all(nib => {
-        nib.trace(tick, nib.shortest, interior, edit runs) and finished.has_room(runs)
+        nib.trace(tick, nib.shortest, everywhere, interior, edit runs) and finished.has_room(runs)
       })
 
       expect not fits or found.any(one => one.slope == index and one.tick == tick)

@@ -153,7 +153,15 @@ pub fn Polygon.covered_runs(self, window: Rect) -> List<Rect> {
 }
 
 // The pixels in a window that are wholly inside a polygon.
-pub type Interior { top: Int, rows: List<List<Rect>> }
+pub type Interior {
+  pub readonly polygon: ProofOnly<Polygon>,
+  pub readonly window: Rect,
+  top: Int,
+  rows: List<List<Rect>>,
+}
+  claim every x: Int, y: Int {
+    @has(x, y) == (@window.has(x, y) and @polygon.encloses(x, y))
+  }
   claim every at, runs in @rows { is_row(runs, @top + at) }
 
 // Whether the runs are in one row, from left to right, with a gap after each.
@@ -168,12 +176,12 @@ pub spec fn Interior.has(self, x: Int, y: Int) -> Bool {
 }
 
 pub fn Interior.new(polygon: Polygon, window: Rect) -> Interior {
-  claim every x: Int, y: Int {
-    result.has(x, y) == (window.has(x, y) and polygon.encloses(x, y))
-  }
+  claim result.polygon == polygon and result.window == window
 
   area = polygon.bounds().within(window)
-  if area.is_empty() { return Interior { top: 0, rows: [] } }
+  if area.is_empty() {
+    return Interior { polygon: proof_only(polygon), window, top: 0, rows: [] }
+  }
 
   cuts = cuts_through(polygon.sides, area)
   flips = flips_beside(polygon.sides, area)
@@ -200,7 +208,7 @@ pub fn Interior.new(polygon: Polygon, window: Rect) -> Interior {
     at = end
   }
 
-  Interior { top: area.top, rows }
+  Interior { polygon: proof_only(polygon), window, top: area.top, rows }
 }
 
 // Returns the leftmost of the interior's runs that overlaps the given one. `guess` is its likely

@@ -37,6 +37,10 @@ pub fn Rect.within(self, other: Rect) -> Rect {
 
 pub fn Rect.overlaps(self, other: Rect) -> Bool { not @within(other).is_empty() }
 
+pub fn Rect.holds(self, other: Rect) -> Bool {
+  @left <= other.left and @top <= other.top and other.right <= @right and other.bottom <= @bottom
+}
+
 // Returns the smallest rectangle that holds both.
 pub fn Rect.joined(self, other: Rect) -> Rect {
   Rect {

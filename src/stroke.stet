@@ -1,9 +1,11 @@
 // Turns a tick into pixels: a wedge, trimmed to its slope.
 import vectors { vec2 }
 import ./paper { Paper, Pixels, floor }
-import ./raster { Interior }
+import ./raster { Interior, Polygon }
 import ./rect { Rect }
 import ./ticks { Tick }
+
+part proofs/stroke
 
 // In millimeters of paper.
 const head_width = 0.45
@@ -53,24 +55,91 @@ pub fn Nib.bounds(self, tick: Tick) -> Rect {
   pixel_at(tick.start).joined(pixel_at(tip)).grown(floor(2.0 * @head_radius) + 2)
 }
 
-// Replaces `runs` with the tick's pixels, and returns false if the slope has no room for it to
-// start. They grow out from its first pixel, a row at a time, so they're all in one piece, and
-// can't jump across a narrow crown to another part of the slope.
-pub fn Nib.trace(self, tick: Tick, length: Size, slope: Interior, edit runs: List<Rect>) -> Bool {
+// Replaces `runs` with the tick's pixels in the area, and returns false if the slope has no room
+// for it to start. They grow out from its first pixel, a row at a time, so they're all in one
+// piece, and can't jump across a narrow crown to another part of the slope.
+pub fn Nib.trace(
+  self,
+  tick: Tick,
+  length: Size,
+  area: Rect,
+  slope: Interior,
+  edit runs: List<Rect>,
+) -> Bool {
+  require slope.window.holds(area)
+  claim runs == @shape(tick, length, area, slope.polygon) and result == (runs.size > 0)
+
   runs.clear()
-  var wedge = Wedge.new(self, tick, F64(length))
-  root = root_run(edit wedge, tick, slope) else return false
+  wedge = Wedge.new(self, tick, F64(length))
+  var guess: Size = 0
+  root = wedge.root_run(tick, area, slope, edit guess) else return false
   runs.push(root)
-  for step in [-1, 1] {
-    var last = root
-    while wedge.run_through(Rect.run(last.top + step, last.left - 1, last.right + 1), slope)
-        is some(run) {
-      runs.push(run)
-      last = run
+  wedge.grow(root, -1, area, slope, edit guess, edit runs)
+  wedge.grow(root, 1, area, slope, edit guess, edit runs)
+  if not runs.any(run => distance_to(run, tick.start) < head_reach) { runs.clear() }
+  not runs.is_empty()
+}
+
+// What `trace` finds. It doesn't depend on the part of the slope's interior that's been worked out.
+pub spec fn Nib.shape(self, tick: Tick, length: Size, area: Rect, ground: Polygon) -> [Rect] {
+  opaque
+
+  claim every run in result { is_inside(run, area, ground) }
+
+  wedge = Wedge.new(self, tick, F64(length))
+  root = wedge.plain_root(tick, 0, area, ground) else return []
+  runs =
+    [root] + wedge.plain_growth(root, -1, area, ground) + wedge.plain_growth(root, 1, area, ground)
+  if runs.any(run => distance_to(run, tick.start) < head_reach) { runs } else { [] }
+}
+
+// Whether a run has pixels, all of which are in the area and wholly inside the ground.
+pub spec fn is_inside(run: Rect, area: Rect, ground: Polygon) -> Bool {
+  area.holds(run)
+    and run.left < run.right
+    and run.bottom == run.top + 1
+    and every x in run.left..run.right { ground.encloses(x, run.top) }
+}
+
+fn Wedge.root_run(self, tick: Tick, area: Rect, slope: Interior, edit guess: Size) -> Rect? {
+  proved require slope.window.holds(area)
+  claim result == @plain_root(tick, 0, area, slope.polygon)
+
+  for halves in 0..root_search + 1 {
+    invariant @plain_root(tick, halves, area, slope.polygon)
+      == @plain_root(tick, 0, area, slope.polygon)
+
+    pixel = pixel_along(tick, halves)
+    if @run_through(pixel.top, pixel.left, pixel.right, area, slope, edit guess) is some(run) {
+      return run
     }
   }
 
-  runs.any(run => distance_to(run, tick.start) < head_reach)
+  none
+}
+
+// Adds a run in each row above or below the root, as long as each touches the last.
+fn Wedge.grow(
+  self,
+  root: Rect,
+  step: Int,
+  area: Rect,
+  slope: Interior,
+  edit guess: Size,
+  edit runs: List<Rect>,
+) {
+  proved require slope.window.holds(area) and step is -1 | 1
+  claim runs == old runs + @plain_growth(root, step, area, slope.polygon)
+
+  var last = root
+  loop {
+    invariant runs + @plain_growth(last, step, area, slope.polygon)
+      == old runs + @plain_growth(root, step, area, slope.polygon)
+
+    last = @run_through(last.top + step, last.left - 1, last.right + 1, area, slope, edit guess)
+      else return
+    runs.push(last)
+  }
 }
 
 // Measures to the middle of the run's nearest pixel.
@@ -79,13 +148,8 @@ fn distance_to(run: Rect, position: Pixels) -> F64 {
   (vec2(F64(column), F64(run.top)) + 0.5 - position).length()
 }
 
-fn root_run(edit wedge: Wedge, tick: Tick, slope: Interior) -> Rect? {
-  for halves in 0..=root_search {
-    pixel = pixel_at(tick.start + tick.direction * (F64(halves) / 2.0))
-    if wedge.run_through(pixel, slope) is some(run) { return run }
-  }
-
-  none
+fn pixel_along(tick: Tick, halves: Int) -> Rect {
+  pixel_at(tick.start + tick.direction * (F64(halves) / 2.0))
 }
 
 fn pixel_at(position: Pixels) -> Rect {
@@ -98,7 +162,7 @@ data Border { x: F64, slant: F64 }
 
 // A shape with four straight sides. Its floats are measured from the middle of the origin, which is
 // the pixel that the tick starts in, so that they're as exact on a map grid as they are near zero.
-data Wedge { origin: Rect, bounds: Rect, lefts: [Border; 3], rights: [Border; 3], guess: Size = 0 }
+data Wedge { origin: Rect, bounds: Rect, lefts: [Border; 3], rights: [Border; 3] }
 
 // The wedge begins behind the tick's start, so that trimming leaves it flush with a slanting edge.
 fn Wedge.new(nib: Nib, tick: Tick, length: F64) -> Wedge {
@@ -142,15 +206,33 @@ fn Wedge.new(nib: Nib, tick: Tick, length: F64) -> Wedge {
   Wedge { origin, bounds, lefts, rights }
 }
 
-// Returns a run of pixels that overlaps the probe, is inside the slope, and whose centers are all
-// in the wedge.
-fn Wedge.run_through(edit self, probe: Rect, slope: Interior) -> Rect? {
-  if not (@bounds.top <= probe.top < @bounds.bottom) { return none }
-  y = F64(probe.top - @origin.top)
+// Returns a run in the row that overlaps the columns from `from` up to `to`, is inside the area and
+// the slope, and whose centers are all in the wedge.
+fn Wedge.run_through(
+  self,
+  row: Int,
+  from: Int,
+  to: Int,
+  area: Rect,
+  slope: Interior,
+  edit guess: Size,
+) -> Rect? {
+  proved require slope.window.holds(area)
+  claim result == @plain_run(row, from, to, area, slope.polygon)
+
+  if not (area.top <= row < area.bottom) { return none }
+  (left, right) = try @columns_in(row)
+  run = Rect.run(row, max(left, area.left), min(right, area.right))
+  probe = run.within(Rect.run(row, from, to))
+  (try slope.run_through(probe, edit guess)).within(run)
+}
+
+// Returns the first column of a row whose center is in the wedge, and the one after the last.
+fn Wedge.columns_in(self, row: Int) -> (Int, Int)? {
+  if not (@bounds.top <= row < @bounds.bottom) { return none }
+  y = F64(row - @origin.top)
   var left = F64.min_value(), right = F64.max_value()
   for border in @lefts { left = left.max_ignoring_nan(border.x + border.slant * y) }
   for border in @rights { right = right.min_ignoring_nan(border.x + border.slant * y) }
-  run = Rect.run(probe.top, @origin.left - floor(-left), @origin.right + floor(right))
-    .within(@bounds)
-  (try slope.run_through(run.within(probe), edit @guess)).within(run)
+  (max(@origin.left - floor(-left), @bounds.left), min(@origin.right + floor(right), @bounds.right))
 }

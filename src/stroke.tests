@@ -10,7 +10,7 @@ fn interior_of(corners: [(Int, Int)]) -> Interior {
 
 fn traced(nib: Nib, tick: Tick, slope: Interior) -> List<Rect> {
   var runs = List<Rect>()
-  if nib.trace(tick, nib.full_length(tick), slope, edit runs) { runs } else { [] }
+  if nib.trace(tick, nib.full_length(tick), window, slope, edit runs) { runs } else { [] }
 }
 
 // The plain version: how far a pixel's center is inside the wedge, or outside it if that's
