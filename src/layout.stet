@@ -1,7 +1,7 @@
 // Places a survey's ticks one at a time, each in the room that the earlier ones have left.
-import ./occupancy { Occupancy, longest_fit }
 import ./pairing { Ladder }
 import ./paper { Paper }
+import ./placer { Placer, Rules }
 import ./raster { Interior, Polygon }
 import ./rect { Rect }
 import ./stroke { Nib }
@@ -21,17 +21,16 @@ pub fn place_ticks(
 ) {
   require ladders.size == survey.slopes.size
 
-  var placer = Placer.new(paper)
+  obstacles = (survey.ramps + survey.labels).map(outline => paper.to_polygon([outline]))
   (queues, reach) = ticks_that_matter(ladders, paper, window)
-  for outline in survey.ramps + survey.labels {
-    for run in paper.to_polygon([outline]).covered_runs(reach) { placer.occupancy.reserve(run) }
-  }
-
+  var placer =
+    Placer.new(Rules { nib: Nib.new(paper), wide_nib: Nib.with_clearance(paper), obstacles }, reach)
   for queue in queues {
     slope =
       Interior.new(ground_of(survey.slopes[queue.slope], ladders[queue.slope], paper), queue.bounds)
     for tick in queue.ticks {
-      if placer.place(tick, slope) { visit(queue.slope, tick, placer.runs) }
+      placer.place(tick, slope)
+      if not placer.runs.is_empty() { visit(queue.slope, tick, placer.runs) }
     }
   }
 }
@@ -92,32 +91,4 @@ fn ground_of(slope: Slope, ladder: Ladder, paper: Paper) -> Polygon {
   }
 
   paper.to_polygon(borders.map(border => border.map(point => point.xy())))
-}
-
-// `runs` holds the pixels of the last tick that was placed.
-data Placer { nib: Nib, wide_nib: Nib, occupancy: Occupancy, runs: List<Rect> = [] }
-
-fn Placer.new(paper: Paper) -> Placer {
-  Placer { nib: Nib.new(paper), wide_nib: Nib.with_clearance(paper), occupancy: Occupancy.new() }
-}
-
-// Returns false if the tick is dropped.
-fn Placer.place(edit self, tick: Tick, slope: Interior) -> Bool {
-  area = @wide_nib.bounds(tick)
-  full = @nib.full_length(tick)
-  length =
-    longest_fit(@nib.shortest, full, length => @fits(tick, length, area, slope)) else return false
-
-  // If it was shortened, the last length that was tried may not be the one that was chosen.
-  if length < full { _ = @nib.trace(tick, length, area, slope, edit @runs) }
-  if not @occupancy.try_take(@runs) { panic("a tick that fits has room") }
-  true
-}
-
-// The wide shape doesn't always cover the narrow one, as they may pass a notch on different sides.
-fn Placer.fits(edit self, tick: Tick, length: Size, area: Rect, slope: Interior) -> Bool {
-  @wide_nib.trace(tick, length, area, slope, edit @runs)
-    and @occupancy.has_room(@runs)
-    and @nib.trace(tick, length, area, slope, edit @runs)
-    and @occupancy.has_room(@runs)
 }

@@ -2,6 +2,7 @@
 import random
 import vectors { vec2, vec3 }
 import ./edge { Edge }
+import ./occupancy { Occupancy }
 import ./outlines
 import ./pairing
 import ./paper { Dpi, Pixels }

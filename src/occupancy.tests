@@ -14,12 +14,3 @@ test "a shape is taken whole or not at all" {
   expect not occupancy.try_take([Rect.run(9, 0, 3), Rect.run(2, 5, 6)])
   expect occupancy.try_take([Rect.run(9, 0, 3)])
 }
-
-test "the search finds the longest length that fits" {
-  for room in 0..20 {
-    for full in 4..18 {
-      expected: Size? = if room < 4 { none } else { min(room, full) }
-      expect longest_fit(4, full, length => length <= room) == expected
-    }
-  }
-}

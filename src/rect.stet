@@ -56,6 +56,15 @@ pub spec fn covers(parts: [Rect], x: Int, y: Int) -> Bool {
   any part in parts { part.left <= x < part.right and part.top <= y < part.bottom }
 }
 
+// Whether it's in one of them or next to one, even corner to corner.
+pub spec fn touches(parts: [Rect], x: Int, y: Int) -> Bool {
+  any part in parts { part.is_on_or_beside(x, y) }
+}
+
+pub spec fn Rect.is_on_or_beside(self, x: Int, y: Int) -> Bool {
+  @left - 1 <= x <= @right and @top - 1 <= y <= @bottom
+}
+
 expect Rect.run(5, 1, 3).grown(1) == Rect { left: 0, top: 4, right: 4, bottom: 7 }
 expect Rect.run(5, 1, 3).has(2, 5) and not Rect.run(5, 1, 3).has(3, 5)
 expect Rect.run(5, 3, 3).is_empty()

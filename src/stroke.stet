@@ -1,6 +1,6 @@
 // Turns a tick into pixels: a wedge, trimmed to its slope.
 import vectors { vec2 }
-import ./paper { Paper, Pixels, floor }
+import ./paper { Paper, Pixels }
 import ./raster { Interior, Polygon }
 import ./rect { Rect }
 import ./ticks { Tick }
@@ -23,6 +23,14 @@ const root_search = 8
 // to within this many pixels of its start. One that doesn't has jumped to another part of the
 // slope.
 const head_reach = 2.5
+
+// No survey comes near this many pixels. Nothing here may panic, even beyond it, because the proof
+// that sheets match is also about the ticks that a sheet never traces.
+const farthest = 1 << 50
+
+type Position = Int where -farthest <= it <= farthest
+
+fn floor(x: F64) -> Position { x.floor().to_int_clamped(-farthest, farthest) }
 
 // The sizes of a tick, in pixels.
 pub data Nib { head_radius: F64, tip_radius: F64, overshoot: F64, shortest: Size }
@@ -47,10 +55,16 @@ pub fn Nib.with_clearance(paper: Paper) -> Nib {
   }
 }
 
-pub fn Nib.full_length(self, tick: Tick) -> Size { max(floor(tick.length), @shortest) }
+pub fn Nib.full_length(self, tick: Tick) -> Size {
+  claim never panics
+
+  max(floor(tick.length), @shortest)
+}
 
 // Returns a rectangle that holds the tick at any length up to its full one.
 pub fn Nib.bounds(self, tick: Tick) -> Rect {
+  claim never panics
+
   tip = tick.start + tick.direction * F64(@full_length(tick))
   pixel_at(tick.start).joined(pixel_at(tip)).grown(floor(2.0 * @head_radius) + 2)
 }
@@ -144,11 +158,15 @@ fn Wedge.grow(
 
 // Measures to the middle of the run's nearest pixel.
 fn distance_to(run: Rect, position: Pixels) -> F64 {
-  column = floor(position.x).clamp(run.left, run.right - 1)
-  (vec2(F64(column), F64(run.top)) + 0.5 - position).length()
+  claim never panics
+
+  column = position.x.floor().min_ignoring_nan(F64(run.right) - 1.0).max_ignoring_nan(F64(run.left))
+  (vec2(column, F64(run.top)) + 0.5 - position).length()
 }
 
 fn pixel_along(tick: Tick, halves: Int) -> Rect {
+  claim never panics
+
   pixel_at(tick.start + tick.direction * (F64(halves) / 2.0))
 }
 
@@ -156,16 +174,23 @@ fn pixel_at(position: Pixels) -> Rect {
   Rect.run(floor(position.y), floor(position.x), floor(position.x) + 1)
 }
 
-// A side of a wedge is at `x + slant * y`. A wedge has at most three sides that face left, and
-// three that face right.
+// A side of a wedge is at `x + slant * y`.
 data Border { x: F64, slant: F64 }
 
 // A shape with four straight sides. Its floats are measured from the middle of the origin, which is
 // the pixel that the tick starts in, so that they're as exact on a map grid as they are near zero.
-data Wedge { origin: Rect, bounds: Rect, lefts: [Border; 3], rights: [Border; 3] }
+data Wedge {
+  column: Position,
+  row: Position,
+  bounds: Rect,
+  lefts: [Border; 4],
+  rights: [Border; 4],
+}
 
 // The wedge begins behind the tick's start, so that trimming leaves it flush with a slanting edge.
 fn Wedge.new(nib: Nib, tick: Tick, length: F64) -> Wedge {
+  claim never panics
+
   origin = pixel_at(tick.start)
   start = tick.start - vec2(F64(origin.left), F64(origin.top)) - 0.5
   head = start - tick.direction * nib.head_radius
@@ -180,20 +205,13 @@ fn Wedge.new(nib: Nib, tick: Tick, length: F64) -> Wedge {
 
   var low = corners[0], high = corners[0]
   for corner in corners { (low, high) = (low.min(corner), high.max(corner)) }
-  var lefts = [Border { x: low.x, slant: 0.0 }; 3], rights = [Border { x: high.x, slant: 0.0 }; 3]
-  var left_count = 0, right_count = 0
+  var lefts = [Border { x: low.x, slant: 0.0 }; 4], rights = [Border { x: high.x, slant: 0.0 }; 4]
   for at, corner in corners {
     side = corners[(at + 1) % 4] - corner
     if side.y.abs() < 1e-6 { continue }  // The bounds do the work of a level side.
     slant = side.x / side.y
     border = Border { x: corner.x - slant * corner.y, slant }
-    if side.y < 0.0 {
-      lefts[left_count] = border
-      left_count += 1
-    } else {
-      rights[right_count] = border
-      right_count += 1
-    }
+    if side.y < 0.0 { lefts[at] = border } else { rights[at] = border }
   }
 
   bounds = Rect {
@@ -203,7 +221,7 @@ fn Wedge.new(nib: Nib, tick: Tick, length: F64) -> Wedge {
     bottom: origin.bottom + floor(high.y),
   }
 
-  Wedge { origin, bounds, lefts, rights }
+  Wedge { column: origin.left, row: origin.top, bounds, lefts, rights }
 }
 
 // Returns a run in the row that overlaps the columns from `from` up to `to`, is inside the area and
@@ -229,10 +247,12 @@ fn Wedge.run_through(
 
 // Returns the first column of a row whose center is in the wedge, and the one after the last.
 fn Wedge.columns_in(self, row: Int) -> (Int, Int)? {
+  claim never panics
+
   if not (@bounds.top <= row < @bounds.bottom) { return none }
-  y = F64(row - @origin.top)
+  y = F64(row) - F64(@row)
   var left = F64.min_value(), right = F64.max_value()
   for border in @lefts { left = left.max_ignoring_nan(border.x + border.slant * y) }
   for border in @rights { right = right.min_ignoring_nan(border.x + border.slant * y) }
-  (max(@origin.left - floor(-left), @bounds.left), min(@origin.right + floor(right), @bounds.right))
+  (max(@column - floor(-left), @bounds.left), min(@column + 1 + floor(right), @bounds.right))
 }

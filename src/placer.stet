@@ -1,0 +1,212 @@
+// Gives one tick after another as much of its length as there's room for.
+import ./occupancy { Occupancy }
+import ./raster { Interior, Polygon }
+import ./rect { Rect, covers, touches }
+import ./stroke { Nib }
+import ./ticks { Tick }
+
+// What every tick is drawn with, and has to keep clear of.
+pub data Rules { nib: Nib, wide_nib: Nib, obstacles: List<Polygon> }
+
+// Returns a rectangle that holds the tick and its clearance.
+pub fn Rules.area_of(self, tick: Tick) -> Rect { @wide_nib.bounds(tick) }
+
+// It only knows about the obstacles in its reach and a pixel beyond. `runs` holds the pixels of the
+// last tick.
+pub type Placer {
+  pub readonly rules: Rules,
+  pub readonly reach: Rect,
+  pub readonly ink: ProofOnly<List<Rect>>,
+  pub readonly runs: List<Rect>,
+  occupancy: Occupancy,
+}
+  claim @rules.is_recorded(@ink, @occupancy, @reach)
+
+pub fn Placer.new(take rules: Rules, reach: Rect) -> Placer {
+  claim identical(result.rules, rules) and result.reach == reach and result.ink == []
+
+  var occupancy = Occupancy.new()
+  for done, obstacle in rules.obstacles {
+    invariant every x: Int, y: Int {
+      not reach.is_on_or_beside(x, y)
+        or occupancy.is_taken(x, y) == any each in rules.obstacles[..done] { each.is_on(x, y) }
+    }
+
+    reserve_all(edit occupancy, obstacle.covered_runs(reach.grown(1)))
+  }
+
+  Placer { rules, reach, ink: proof_only([]), runs: [], occupancy }
+}
+
+fn reserve_all(edit occupancy: Occupancy, runs: [Rect]) {
+  claim every x: Int, y: Int {
+    occupancy.is_taken(x, y) == ((old occupancy).is_taken(x, y) or covers(runs, x, y))
+  }
+
+  for run in runs { occupancy.reserve(run) }
+}
+
+// Leaves `runs` empty if the tick is dropped.
+pub fn Placer.place(edit self, tick: Tick, slope: Interior) {
+  require @reach.holds(@rules.area_of(tick))
+  claim @runs == @rules.placed(tick, slope.polygon, old @ink) and @ink == old @ink + @runs
+  claim identical(@rules, old @rules) and @reach == old @reach
+
+  @rules.trace_longest(tick, slope, @occupancy, @ink, edit @runs)
+  if not @occupancy.try_take(@runs) { panic("a tick that fits has room") }
+  @ink = proof_only(@ink + @runs)
+}
+
+// Whatever is shorter than a length that fits should fit too, so this searches by halves.
+fn Rules.trace_longest(
+  self,
+  tick: Tick,
+  slope: Interior,
+  occupancy: Occupancy,
+  ink: ProofOnly<List<Rect>>,
+  edit runs: List<Rect>,
+) {
+  proved require @is_recorded(ink, occupancy, @area_of(tick))
+  claim runs == @placed(tick, slope.polygon, ink)
+
+  var good = @nib.shortest, bad = @nib.full_length(tick)
+  if @try_length(tick, bad, slope, occupancy, ink, edit runs) { return }
+  if not @try_length(tick, good, slope, occupancy, ink, edit runs) { return runs.clear() }
+  while bad - good > 1 {
+    invariant @search(tick, good, bad, slope.polygon, ink)
+      == @search(tick, @nib.shortest, @nib.full_length(tick), slope.polygon, ink)
+
+    middle = good + (bad - good) / 2
+    if @try_length(tick, middle, slope, occupancy, ink, edit runs) {
+      good = middle
+    } else {
+      bad = middle
+    }
+  }
+
+  // The last length that was tried may not be the one that was chosen.
+  _ = @nib.trace(tick, good, @area_of(tick), slope, edit runs)
+}
+
+// The wide shape doesn't always cover the narrow one, as they may pass a notch on different sides.
+fn Rules.try_length(
+  self,
+  tick: Tick,
+  length: Size,
+  slope: Interior,
+  occupancy: Occupancy,
+  ink: ProofOnly<List<Rect>>,
+  edit runs: List<Rect>,
+) -> Bool {
+  proved require @is_recorded(ink, occupancy, @area_of(tick))
+  claim result == @fits(tick, length, slope.polygon, ink)
+  claim if result {
+    runs == @nib.shape(tick, length, @area_of(tick), slope.polygon)
+  }
+
+  area = @area_of(tick)
+  @wide_nib.trace(tick, length, area, slope, edit runs)
+    and occupancy.has_room(runs)
+    and @nib.trace(tick, length, area, slope, edit runs)
+    and occupancy.has_room(runs)
+}
+
+// The rest is the plain version. `ink` is the pixels of the earlier ticks.
+
+// Whether the bitmap is right in and around an area.
+spec fn Rules.is_recorded(self, ink: [Rect], occupancy: Occupancy, area: Rect) -> Bool {
+  every x: Int, y: Int {
+    not area.is_on_or_beside(x, y) or occupancy.is_taken(x, y) == @is_taken(ink, x, y)
+  }
+}
+
+pub spec fn Rules.is_taken(self, ink: [Rect], x: Int, y: Int) -> Bool {
+  covers(ink, x, y) or any obstacle in @obstacles { obstacle.is_on(x, y) }
+}
+
+pub spec fn Rules.has_room(self, shape: [Rect], ink: [Rect]) -> Bool {
+  every x: Int, y: Int { not (touches(shape, x, y) and @is_taken(ink, x, y)) }
+}
+
+// Whether a tick can start in its slope at this length, and has room for itself and its clearance.
+pub spec fn Rules.fits(self, tick: Tick, length: Size, ground: Polygon, ink: [Rect]) -> Bool {
+  opaque
+
+  wide = @wide_nib.shape(tick, length, @area_of(tick), ground)
+  narrow = @nib.shape(tick, length, @area_of(tick), ground)
+  wide.size > 0 and narrow.size > 0 and @has_room(wide, ink) and @has_room(narrow, ink)
+}
+
+// Returns the tick's pixels.
+pub spec fn Rules.placed(self, tick: Tick, ground: Polygon, ink: [Rect]) -> [Rect] {
+  length = @length_of(tick, ground, ink) else return []
+  @nib.shape(tick, length, @area_of(tick), ground)
+}
+
+pub spec fn Rules.length_of(self, tick: Tick, ground: Polygon, ink: [Rect]) -> Size? {
+  full = @nib.full_length(tick)
+  if @fits(tick, full, ground, ink) { return full }
+  if not @fits(tick, @nib.shortest, ground, ink) { return none }
+  @search(tick, @nib.shortest, full, ground, ink)
+}
+
+spec fn Rules.search(
+  self,
+  tick: Tick,
+  good: Size,
+  bad: Size,
+  ground: Polygon,
+  ink: [Rect],
+) -> Size {
+  decreases max(bad - good, 0)
+
+  if bad - good <= 1 { return good }
+  middle = good + (bad - good) / 2
+  if @fits(tick, middle, ground, ink) {
+    @search(tick, middle, bad, ground, ink)
+  } else {
+    @search(tick, good, middle, ground, ink)
+  }
+}
+
+// A tick is dropped exactly if it fits neither whole nor at its shortest. Otherwise it fits, and is
+// whole or wouldn't fit if it were a pixel longer.
+pub proof fn is_shortened_before_dropped(rules: Rules, tick: Tick, ground: Polygon, ink: [Rect]) {
+  claim {
+    (shortest, full) = (rules.nib.shortest, rules.nib.full_length(tick))
+    if rules.length_of(tick, ground, ink) is some(length) {
+      shortest <= length <= full
+        and rules.fits(tick, length, ground, ink)
+        and (length == full or not rules.fits(tick, length + 1, ground, ink))
+    } else {
+      not rules.fits(tick, full, ground, ink) and not rules.fits(tick, shortest, ground, ink)
+    }
+  }
+
+  search_ends_at_a_limit(rules, tick, rules.nib.shortest, rules.nib.full_length(tick), ground, ink)
+}
+
+proof fn search_ends_at_a_limit(
+  rules: Rules,
+  tick: Tick,
+  good: Size,
+  bad: Size,
+  ground: Polygon,
+  ink: [Rect],
+) {
+  decreases max(bad - good, 0)
+  claim if good <= bad
+      and rules.fits(tick, good, ground, ink)
+      and not rules.fits(tick, bad, ground, ink) {
+    length = rules.search(tick, good, bad, ground, ink)
+    good <= length < bad
+      and rules.fits(tick, length, ground, ink)
+      and not rules.fits(tick, length + 1, ground, ink)
+  }
+
+  if bad - good > 1 {
+    middle = good + (bad - good) / 2
+    search_ends_at_a_limit(rules, tick, good, middle, ground, ink)
+    search_ends_at_a_limit(rules, tick, middle, bad, ground, ink)
+  }
+}
