@@ -1,6 +1,6 @@
 // A one-bit picture with no borders. A dike is a thin band across a huge area, so only the tiles
 // that have been painted are stored.
-import ./rect { Rect }
+import ./rect { Rect, covers }
 
 const tile_size = 64
 
@@ -35,6 +35,14 @@ pub fn Bitmap.fill(edit self, area: Rect) {
       @fill_tile(tile_x, tile_y, area)
     }
   }
+}
+
+pub fn Bitmap.fill_all(edit self, parts: [Rect]) {
+  claim every x: Int, y: Int {
+    @is_black(x, y) == ((old self).is_black(x, y) or covers(parts, x, y))
+  }
+
+  for part in parts { @fill(part) }
 }
 
 fn Bitmap.fill_tile(edit self, tile_x: Int, tile_y: Int, area: Rect) {

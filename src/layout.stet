@@ -1,81 +1,130 @@
 // Places a survey's ticks one at a time, each in the room that the earlier ones have left.
+import ./bitmap { Bitmap }
 import ./pairing { Ladder }
 import ./paper { Paper }
 import ./placer { Placer, Rules }
 import ./raster { Interior, Polygon }
-import ./rect { Rect }
+import ./rect { Rect, agree_around, covers }
 import ./stroke { Nib }
 import ./survey { Point, Slope, Survey }
 import ./ticks { Tick }
 
+part proofs/layout
+
 const block_size = 64
 
-// Visits the ticks that are drawn in the window, and some beyond it, with each one's slope and
-// pixels. There's a ladder for each slope. Where slopes overlap, the earlier one goes first.
-pub fn place_ticks(
-  survey: Survey,
-  ladders: [Ladder],
-  paper: Paper,
-  window: Rect,
-  visit: fn(Int, Tick, [Rect]),
-) {
+// All that decides a survey's ticks. No window has any part in it.
+pub type Layout {
+  rules: Rules,
+  grounds: List<Polygon>,
+  queue: List<Entry>,  // in the order that they're placed
+}
+
+// A tick, and the index of its slope.
+data Entry { slope: Size, tick: Tick }
+
+// There's a ladder for each slope. Where slopes overlap, the earlier one goes first.
+pub fn Layout.new(survey: Survey, ladders: [Ladder], paper: Paper) -> Layout {
   require ladders.size == survey.slopes.size
 
+  var grounds = List<Polygon>(), queue = List<Entry>()
+  for slope, ladder in ladders {
+    grounds.push(ground_of(survey.slopes[slope], ladder, paper))
+    row = ticks.along(ladder, paper)
+    queue.reserve(row.size)
+    for at in ruler_order(row.size) { queue.push(Entry { slope, tick: row[at] }) }
+  }
+
   obstacles = (survey.ramps + survey.labels).map(outline => paper.to_polygon([outline]))
-  (queues, reach) = ticks_that_matter(ladders, paper, window)
-  var placer =
-    Placer.new(Rules { nib: Nib.new(paper), wide_nib: Nib.with_clearance(paper), obstacles }, reach)
-  for queue in queues {
-    slope =
-      Interior.new(ground_of(survey.slopes[queue.slope], ladders[queue.slope], paper), queue.bounds)
-    for tick in queue.ticks {
-      placer.place(tick, slope)
-      if not placer.runs.is_empty() { visit(queue.slope, tick, placer.runs) }
-    }
+  Layout {
+    rules: Rules { nib: Nib.new(paper), wide_nib: Nib.with_clearance(paper), obstacles },
+    grounds,
+    queue,
   }
 }
 
-// Ticks of one slope, in the order that they're placed, and all that's looked at to place them.
-data Queue { slope: Int, ticks: List<Tick>, bounds: Rect }
+// Adds the ticks that are in the window, and some beyond it.
+pub fn Layout.draw(self, window: Rect, edit ink: Bitmap) {
+  claim every x: Int, y: Int {
+    not window.has(x, y) or ink.is_black(x, y) == ((old ink).is_black(x, y) or @has_ink(x, y))
+  }
+
+  (kept, reach) = @ticks_that_matter(window)
+  var placer = Placer.new(@rules, reach), start = 0
+  while start < kept.size {
+    invariant 0 <= start <= kept.size and @has_drawn(kept[..start], placer, old ink, ink)
+
+    slope = kept[start].slope
+    end = start + (kept[start..].find_where(entry => entry.slope != slope) else (kept.size - start))
+    interior = Interior.new(@grounds[slope], @area_around(kept[start..end]))
+    for at in start..end {
+      invariant @has_drawn(kept[..at], placer, old ink, ink)
+
+      placer.place(kept[at].tick, interior)
+      ink.fill_all(placer.runs)
+    }
+
+    start = end
+  }
+
+  proof kept_ticks_are_enough(self, @queue, window)
+}
+
+// Whether a pixel is a tick's in a plan of the whole survey, where no tick is left out.
+pub spec fn Layout.has_ink(self, x: Int, y: Int) -> Bool { covers(@ink_of(@queue), x, y) }
+
+// Returns the pixels that the ticks get if they're placed in turn.
+spec fn Layout.ink_of(self, entries: [Entry]) -> [Rect] {
+  last = entries.last() else return []
+  earlier = @ink_of(entries[..entries.size - 1])
+  earlier + @placed(last, earlier)
+}
+
+spec fn Layout.placed(self, entry: Entry, ink: [Rect]) -> [Rect] {
+  ground = @grounds.get(entry.slope) else return []
+  @rules.placed(entry.tick, ground, ink)
+}
 
 // A tick in the window may be shortened by an earlier one outside it, which may have been shortened
 // by another. So this goes from the last tick to the first, keeps each one that comes near the
 // window or near a tick that it has kept, and returns them with a rectangle around them all. That
 // makes every window agree with a plan of the whole survey. Ruler order keeps the chains short.
-fn ticks_that_matter(ladders: [Ladder], paper: Paper, window: Rect) -> (List<Queue>, Rect) {
-  wide_nib = Nib.with_clearance(paper)
-  var queues = List<Queue>(), reach = window
-  for slope, ladder in reverse ladders {
-    var kept = List<Tick>(), kept_bounds: Rect? = none
-    for tick in reverse in_ruler_order(ticks.along(ladder, paper)) {
-      bounds = wide_nib.bounds(tick).grown(1)
-      if not bounds.overlaps(reach) { continue }
-      kept.push(tick)
-      kept_bounds = bounds.joined(kept_bounds else bounds)
-      reach = reach.joined(bounds)
-    }
+fn Layout.ticks_that_matter(self, window: Rect) -> (List<Entry>, Rect) {
+  claim identical(result.0, @kept_for(@queue, window))
 
-    if kept_bounds is some(bounds) { queues.push(Queue { slope, ticks: kept.reversed(), bounds }) }
+  var kept = List<Entry>(), reach = window
+  for at, entry in reverse @queue {
+    invariant identical(@kept_for(@queue[..at], reach) + kept.reversed(), @kept_for(@queue, window))
+
+    area = @rules.area_of(entry.tick)
+    if not area.comes_near(reach) { continue }
+    kept.push(entry)
+    reach = reach.joined(area)
   }
 
-  queues.reverse()
-  (queues, reach)
+  (kept.reversed(), reach)
+}
+
+fn Layout.area_around(self, entries: [Entry]) -> Rect {
+  var area = @rules.area_of(entries[0].tick)
+  for entry in entries { area = area.joined(@rules.area_of(entry.tick)) }
+  area
 }
 
 // Puts each short tick after the long ones beside it, and every second long one before those
 // between, so that a crowded fan thins out like the marks on a ruler. Once the first tick of every
 // block is in, it finishes a block at a time, which keeps that stretch's pixels in the cache.
-fn in_ruler_order(row: [Tick]) -> List<Tick> {
-  starts = ruler_indexes(row.size.ceil_div(block_size)).map(block => block * block_size)
+fn ruler_order(count: Size) -> List<Int> {
+  starts = ruler_indexes(count.ceil_div(block_size)).map(block => block * block_size)
   offsets = ruler_indexes(block_size)
-  var ordered = starts.map(start => row[start])
+  var order = copy starts
   for start in starts {
     for offset in offsets[1..] {
-      if row.get(start + offset) is some(tick) { ordered.push(tick) }
+      if start + offset < count { order.push(start + offset) }
     }
   }
 
-  ordered
+  order
 }
 
 // Returns the numbers below `count`, sorted as if their bits were reversed.

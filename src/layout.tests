@@ -21,14 +21,36 @@ data Drawn { slope: Int, tick: Tick, pixels: List<(Int, Int)> }
 
 const everywhere = Rect { left: -99_999, top: -99_999, right: 99_999, bottom: 99_999 }
 
-fn drawn(survey: Survey, paper: Paper = coarse, window: Rect = everywhere) -> List<Drawn> {
-  var found = List<Drawn>()
-  place_ticks(survey, survey.slopes.map(pairing.pair), paper, window, (slope, tick, runs) => {
-    pixels = runs.flat_map(run => List.filled_by(run.width(), i => (run.left + i, run.top)))
-    found.push(Drawn { slope, tick, pixels })
-  })
+fn layout_of(survey: Survey, paper: Paper) -> Layout {
+  Layout.new(survey, survey.slopes.map(pairing.pair), paper)
+}
+
+// Places every tick, and tells their pixels apart.
+fn drawn(survey: Survey, paper: Paper = coarse) -> List<Drawn> {
+  layout = layout_of(survey, paper)
+  interiors = layout.grounds.map(ground => Interior.new(ground, everywhere))
+  var placer = Placer.new(layout.rules, everywhere), found = List<Drawn>()
+  for entry in layout.queue {
+    placer.place(entry.tick, interiors[entry.slope])
+    pixels = placer.runs.flat_map(run => List.filled_by(run.width(), i => (run.left + i, run.top)))
+    if not pixels.is_empty() {
+      found.push(Drawn { slope: entry.slope, tick: entry.tick, pixels })
+    }
+  }
 
   found
+}
+
+test "the plan has the pixels that these tests judge, and no others" (seed: u32) {
+  survey = tangled_survey(seed)
+  var ink = Bitmap.new()
+  layout_of(survey, coarse).draw(everywhere, edit ink)
+  for (x, y) in drawn(survey).flat_map(one => one.pixels) {
+    expect ink.is_black(x, y)
+    ink.erase(Rect.run(y, x, x + 1))
+  }
+
+  expect ink.is_blank(Rect { left: -999, top: -999, right: 999, bottom: 999 })
 }
 
 fn center_of(pixel: (Int, Int)) -> Place {
@@ -196,9 +218,9 @@ fn expect_no_needless_drop(seed: u32) {
   survey = tangled_survey(seed)
   found = drawn(survey)
   var finished = Occupancy.new(), runs = List<Rect>()
-  for (x, y) in found.flat_map(one => one.pixels) { finished.reserve(Rect.run(y, x, x + 1)) }
+  for (x, y) in found.flat_map(one => one.pixels) { finished.reserve([Rect.run(y, x, x + 1)]) }
   for outline in survey.ramps + survey.labels {
-    for run in coarse.to_polygon([outline]).covered_runs(everywhere) { finished.reserve(run) }
+    finished.reserve(coarse.to_polygon([outline]).covered_runs(everywhere))
   }
 
   for index, slope in survey.slopes {
@@ -230,7 +252,7 @@ test "two slopes that share a ridge both keep their ticks" {
 test "a small window on a long dike needs few of its ticks" {
   dike = slope_of("0 0 9, 9000 9000 9", "9 -9 0, 9009 8991 0")
   window = Rect { left: 20_000, top: -20_050, right: 20_050, bottom: -20_000 }
-  expect 0 < drawn(Survey { slopes: [dike] }, coarse, window).size < 100
+  expect 0 < layout_of(Survey { slopes: [dike] }, coarse).ticks_that_matter(window).0.size < 100
 }
 
 // At this scale, ticks are at most 2 m apart, and a fan's heads are 0.45 m apart.
@@ -416,18 +438,12 @@ test "any winding dike has ticks all along it, that reach down its slope and sta
 
 fn Drawn.tip(self) -> Place { on_ground(@tick.start + @tick.direction * @reach()) }
 
-fn ruler_order_of(count: Int) -> List<F64> {
-  (start, direction) = (vec2(0.0, 0.0), vec2(1.0, 0.0))
-  in_ruler_order(List.filled_by(count, at => Tick { start, direction, length: F64(at) }))
-    .map(tick => tick.length)
-}
-
-expect ruler_order_of(7) == [0.0, 4.0, 2.0, 6.0, 1.0, 5.0, 3.0]
+expect ruler_order(7) == [0, 4, 2, 6, 1, 5, 3]
 
 test "ruler order has every tick once, and each short one after the long ones beside it" {
-  count = each(0, 1, 63, 64, 65, 300)
-  order = ruler_order_of(count)
-  turns = List.filled_by(count, at => order.find(F64(at)) else panic("tick {at} is missing"))
+  count: Size = each(0, 1, 63, 64, 65, 300)
+  order = ruler_order(count)
+  turns = List.filled_by(count, at => order.find(at) else panic("tick {at} is missing"))
   expect order.size == count
   for at in 1..count { expect (turns[at] > turns[at - 1]) == (at % 2 == 1) }
 }

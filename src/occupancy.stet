@@ -12,13 +12,13 @@ pub fn Occupancy.new() -> Occupancy {
 
 pub spec fn Occupancy.is_taken(self, x: Int, y: Int) -> Bool { @taken.is_black(x, y) }
 
-// Keeps ticks away from an area, such as part of a label.
-pub fn Occupancy.reserve(edit self, area: Rect) {
+// Keeps ticks away from a shape, such as a label.
+pub fn Occupancy.reserve(edit self, shape: [Rect]) {
   claim every x: Int, y: Int {
-    @is_taken(x, y) == ((old self).is_taken(x, y) or area.has(x, y))
+    @is_taken(x, y) == ((old self).is_taken(x, y) or covers(shape, x, y))
   }
 
-  @taken.fill(area)
+  @taken.fill_all(shape)
 }
 
 // Whether no pixel of the shape is on a taken pixel or next to one, even corner to corner.
@@ -39,7 +39,6 @@ pub fn Occupancy.try_take(edit self, shape: [Rect]) -> Bool {
   }
 
   if not @has_room(shape) { return false }
-  for part in shape { @taken.fill(part) }
-
+  @taken.fill_all(shape)
   true
 }

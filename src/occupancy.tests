@@ -2,7 +2,7 @@ test "a pixel is refused on or around a taken one, and nowhere else" {
   for y in 60..68 {
     for x in -4..4 {
       var occupancy = Occupancy.new()
-      occupancy.reserve(Rect.run(64, 0, 1))
+      occupancy.reserve([Rect.run(64, 0, 1)])
       expect occupancy.try_take([Rect.run(y, x, x + 1)]) == (x.abs() > 1 or (y - 64).abs() > 1)
     }
   }

@@ -1,9 +1,11 @@
 // Gives one tick after another as much of its length as there's room for.
 import ./occupancy { Occupancy }
 import ./raster { Interior, Polygon }
-import ./rect { Rect, covers, touches }
+import ./rect { Rect, agree_around, covers, touches }
 import ./stroke { Nib }
 import ./ticks { Tick }
+
+part proofs/placer
 
 // What every tick is drawn with, and has to keep clear of.
 pub data Rules { nib: Nib, wide_nib: Nib, obstacles: List<Polygon> }
@@ -32,18 +34,10 @@ pub fn Placer.new(take rules: Rules, reach: Rect) -> Placer {
         or occupancy.is_taken(x, y) == any each in rules.obstacles[..done] { each.is_on(x, y) }
     }
 
-    reserve_all(edit occupancy, obstacle.covered_runs(reach.grown(1)))
+    occupancy.reserve(obstacle.covered_runs(reach.grown(1)))
   }
 
   Placer { rules, reach, ink: proof_only([]), runs: [], occupancy }
-}
-
-fn reserve_all(edit occupancy: Occupancy, runs: [Rect]) {
-  claim every x: Int, y: Int {
-    occupancy.is_taken(x, y) == ((old occupancy).is_taken(x, y) or covers(runs, x, y))
-  }
-
-  for run in runs { occupancy.reserve(run) }
 }
 
 // Leaves `runs` empty if the tick is dropped.
@@ -166,47 +160,5 @@ spec fn Rules.search(
     @search(tick, middle, bad, ground, ink)
   } else {
     @search(tick, good, middle, ground, ink)
-  }
-}
-
-// A tick is dropped exactly if it fits neither whole nor at its shortest. Otherwise it fits, and is
-// whole or wouldn't fit if it were a pixel longer.
-pub proof fn is_shortened_before_dropped(rules: Rules, tick: Tick, ground: Polygon, ink: [Rect]) {
-  claim {
-    (shortest, full) = (rules.nib.shortest, rules.nib.full_length(tick))
-    if rules.length_of(tick, ground, ink) is some(length) {
-      shortest <= length <= full
-        and rules.fits(tick, length, ground, ink)
-        and (length == full or not rules.fits(tick, length + 1, ground, ink))
-    } else {
-      not rules.fits(tick, full, ground, ink) and not rules.fits(tick, shortest, ground, ink)
-    }
-  }
-
-  search_ends_at_a_limit(rules, tick, rules.nib.shortest, rules.nib.full_length(tick), ground, ink)
-}
-
-proof fn search_ends_at_a_limit(
-  rules: Rules,
-  tick: Tick,
-  good: Size,
-  bad: Size,
-  ground: Polygon,
-  ink: [Rect],
-) {
-  decreases max(bad - good, 0)
-  claim if good <= bad
-      and rules.fits(tick, good, ground, ink)
-      and not rules.fits(tick, bad, ground, ink) {
-    length = rules.search(tick, good, bad, ground, ink)
-    good <= length < bad
-      and rules.fits(tick, length, ground, ink)
-      and not rules.fits(tick, length + 1, ground, ink)
-  }
-
-  if bad - good > 1 {
-    middle = good + (bad - good) / 2
-    search_ends_at_a_limit(rules, tick, good, middle, ground, ink)
-    search_ends_at_a_limit(rules, tick, middle, bad, ground, ink)
   }
 }

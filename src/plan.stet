@@ -1,6 +1,6 @@
 // Draws a survey.
 import ./bitmap { Bitmap }
-import ./layout
+import ./layout { Layout }
 import ./pairing { Ladder }
 import ./paper { Paper, floor }
 import ./raster { Line }
@@ -23,10 +23,7 @@ pub fn draw(
 ) -> Bitmap {
   var ink = Bitmap.new()
   if content is :everything { draw_lines(edit ink, survey, paper, window) }
-  layout.place_ticks(survey, ladders, paper, window, (_, _, runs) => {
-    for run in runs { ink.fill(run) }
-  })
-
+  Layout.new(survey, ladders, paper).draw(window, edit ink)
   ink
 }
 

@@ -37,6 +37,11 @@ pub fn Rect.within(self, other: Rect) -> Rect {
 
 pub fn Rect.overlaps(self, other: Rect) -> Bool { not @within(other).is_empty() }
 
+// Whether the two overlap or are side by side, even corner to corner.
+pub fn Rect.comes_near(self, other: Rect) -> Bool {
+  @left <= other.right and other.left <= @right and @top <= other.bottom and other.top <= @bottom
+}
+
 pub fn Rect.holds(self, other: Rect) -> Bool {
   @left <= other.left and @top <= other.top and other.right <= @right and other.bottom <= @bottom
 }
@@ -63,6 +68,13 @@ pub spec fn touches(parts: [Rect], x: Int, y: Int) -> Bool {
 
 pub spec fn Rect.is_on_or_beside(self, x: Int, y: Int) -> Bool {
   @left - 1 <= x <= @right and @top - 1 <= y <= @bottom
+}
+
+// Whether two shapes have the same pixels in an area, and next to it.
+pub spec fn agree_around(one: [Rect], other: [Rect], area: Rect) -> Bool {
+  every x: Int, y: Int {
+    not area.is_on_or_beside(x, y) or covers(one, x, y) == covers(other, x, y)
+  }
 }
 
 expect Rect.run(5, 1, 3).grown(1) == Rect { left: 0, top: 4, right: 4, bottom: 7 }
