@@ -9,7 +9,7 @@ import ./stroke { Nib }
 import ./survey { Point, Slope, Survey }
 import ./ticks { Tick }
 
-part proofs/layout
+part harms, proofs/layout
 
 const block_size = 64
 

@@ -51,3 +51,31 @@ proof fn kept_ticks_are_enough(layout: Layout, entries: [Entry], window: Rect) {
     }
   }
 }
+
+proof fn ink_so_far(layout: Layout, count: Int, x: Int, y: Int) {
+  require 0 <= count <= layout.queue.size
+  decreases count
+  claim covers(layout.ink_of(layout.queue[..count]), x, y)
+    == any turn in 0..count { covers(layout.shape_of(turn), x, y) }
+
+  if count > 0 {
+    ink_so_far(layout, count - 1, x, y)
+    prove identical(layout.queue[..count][..count - 1], layout.queue[..count - 1])
+    prove layout.ink_of(layout.queue[..count])
+      == layout.ink_of(layout.queue[..count - 1]) + layout.shape_of(count - 1)
+  }
+}
+
+proof fn has_room(layout: Layout, turn: Int) {
+  require 0 <= turn < layout.queue.size
+  claim layout.rules.has_room(layout.shape_of(turn), layout.ink_of(layout.queue[..turn]))
+
+  if layout.grounds.get(layout.queue[turn].slope) is some(ground) {
+    placer.is_shortened_before_dropped(
+      layout.rules,
+      layout.queue[turn].tick,
+      ground,
+      layout.ink_of(layout.queue[..turn]),
+    )
+  }
+}
