@@ -89,6 +89,14 @@ pub fn Bitmap.erase(edit self, area: Rect) {
   }
 }
 
+pub fn Bitmap.erase_all(edit self, parts: [Rect]) {
+  claim every x: Int, y: Int {
+    @is_black(x, y) == ((old self).is_black(x, y) and not covers(parts, x, y))
+  }
+
+  for part in parts { @erase(part) }
+}
+
 fn Bitmap.erase_tile(edit self, tile_x: Int, tile_y: Int, area: Rect) {
   claim every x: Int, y: Int {
     @is_black(x, y)

@@ -23,12 +23,13 @@ pub type Layout {
 // A tick, and the index of its slope.
 data Entry { slope: Size, tick: Tick }
 
-// There's a ladder for each slope. Where slopes overlap, the earlier one goes first.
-pub fn Layout.new(survey: Survey, ladders: [Ladder], paper: Paper) -> Layout {
+// There's a ladder for each slope. Where slopes overlap, the earlier one goes first. A long
+// dike's ladders are as large as its ticks, so each is freed as soon as it's been used.
+pub fn Layout.new(survey: Survey, take ladders: List<Ladder>, paper: Paper) -> Layout {
   require ladders.size == survey.slopes.size
 
   var grounds = List<Polygon>(), queue = List<Entry>()
-  for slope, ladder in ladders {
+  for slope, ladder in take ladders {
     grounds.push(ground_of(survey.slopes[slope], ladder, paper))
     row = ticks.along(ladder, paper)
     queue.reserve(row.size)

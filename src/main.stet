@@ -3,7 +3,7 @@ import cli
 import io
 import ./pairing
 import ./paper { Dpi, Paper, Scale }
-import ./plan
+import ./plan { Content, Plan }
 import ./reversals
 import ./sheet { Sheet, write_pbm }
 import ./survey { Invalid, Survey, parse }
@@ -40,19 +40,15 @@ fn run(options: Options) {
   paper = Paper { scale: options.scale, dpi: options.dpi }
   window = (options.sheet else whole_sheet(survey, paper)).window(paper)
   ladders = survey.slopes.map(pairing.pair)
-  ink = plan.draw(
-    survey,
-    ladders,
-    paper,
-    window,
-    if options.ticks_only { :ticks_only } else { :everything },
-  )
+  listed = List.filled_by(ladders.size, at => reversals.report(survey.slopes[at].name, ladders[at]))
+  content: Content = if options.ticks_only { :ticks_only } else { :everything }
+  ink = Plan.new(survey, ladders, paper, content).draw(window)
   io.save_with(options.out.path(), add => write_pbm(ink, window, paper, add)) catch e {
     fail Failure.unwritable(e)
   }
 
-  for index, slope in survey.slopes {
-    for line in reversals.report(slope.name, ladders[index]) { Console.print(line) }
+  for lines in listed {
+    for line in lines { Console.print(line) }
   }
 }
 

@@ -3,8 +3,8 @@ import ./bitmap { Bitmap }
 import ./layout { Layout }
 import ./pairing { Ladder }
 import ./paper { Paper, floor }
-import ./raster { Line }
-import ./rect { Rect }
+import ./raster { Line, Polygon, Vertex }
+import ./rect { Rect, covers }
 import ./survey { Place, Survey }
 
 // In millimeters of paper.
@@ -13,39 +13,136 @@ const thin_line_width = 0.1
 
 pub type Content = everything | ticks_only
 
-// The result is only complete inside the window.
-pub fn draw(
+// A survey at one scale and resolution, before any sheet is chosen.
+pub type Plan { layout: Layout, traces: List<Trace>, labels: List<Polygon> }
+
+// An edge or a ramp's outline. It's drawn this many pixels wider on each side.
+data Trace { corners: List<Vertex>, radius: Size }
+
+pub fn Plan.new(
   survey: Survey,
-  ladders: [Ladder],
+  take ladders: List<Ladder>,
   paper: Paper,
-  window: Rect,
   content: Content,
-) -> Bitmap {
-  var ink = Bitmap.new()
-  if content is :everything { draw_lines(edit ink, survey, paper, window) }
-  Layout.new(survey, ladders, paper).draw(window, edit ink)
-  ink
+) -> Plan {
+  Plan {
+    layout: Layout.new(survey, ladders, paper),
+    traces: if content is :everything { traces_of(survey, paper) } else { [] },
+    labels: survey.labels.map(label => paper.to_polygon([label])),
+  }
 }
 
-fn draw_lines(edit ink: Bitmap, survey: Survey, paper: Paper, window: Rect) {
+fn traces_of(survey: Survey, paper: Paper) -> List<Trace> {
+  var traces = List<Trace>()
   for slope in survey.slopes {
-    draw_line(edit ink, slope.crest.map(point => point.xy()), crest_line_width, paper, window)
-    draw_line(edit ink, slope.toe.map(point => point.xy()), thin_line_width, paper, window)
+    traces.push(Trace.new(slope.crest.map(point => point.xy()), crest_line_width, paper))
+    traces.push(Trace.new(slope.toe.map(point => point.xy()), thin_line_width, paper))
   }
 
   for ramp in survey.ramps {
-    draw_line(edit ink, ramp + ramp[..1], thin_line_width, paper, window)
+    traces.push(Trace.new(ramp + ramp[..1], thin_line_width, paper))
   }
 
-  for label in survey.labels {
-    for run in paper.to_polygon([label]).covered_runs(window) { ink.erase(run) }
+  traces
+}
+
+fn Trace.new(places: [Place], width: F64, paper: Paper) -> Trace {
+  Trace {
+    corners: places.map(place => paper.to_vertex(place)),
+    radius: floor(paper.pen(width) / 2.0),
   }
 }
 
-fn draw_line(edit ink: Bitmap, places: [Place], width: F64, paper: Paper, window: Rect) {
-  radius = floor(paper.pen(width) / 2.0)
-  for at in 1..places.size {
-    line = Line.between(paper.to_vertex(places[at - 1]), paper.to_vertex(places[at]))
-    for run in line.runs_in(window.grown(radius)) { ink.fill(run.grown(radius)) }
+// The result is only complete inside the window.
+pub fn Plan.draw(self, window: Rect) -> Bitmap {
+  claim every x: Int, y: Int {
+    not window.has(x, y) or result.is_black(x, y) == @is_black(x, y)
   }
+
+  var ink = Bitmap.new()
+  for done, trace in @traces {
+    invariant every x: Int, y: Int {
+      not window.has(x, y) or ink.is_black(x, y) == is_traced(@traces[..done], x, y)
+    }
+
+    trace.draw(window, edit ink)
+  }
+
+  for done, label in @labels {
+    invariant every x: Int, y: Int {
+      not window.has(x, y)
+        or ink.is_black(x, y)
+          == (is_traced(@traces, x, y) and not is_labeled(@labels[..done], x, y))
+    }
+
+    ink.erase_all(label.covered_runs(window))
+  }
+
+  @layout.draw(window, edit ink)
+  ink
+}
+
+// A pixel is black if it's a tick's, or if it's on a line and not on a label.
+spec fn Plan.is_black(self, x: Int, y: Int) -> Bool {
+  @layout.has_ink(x, y) or is_traced(@traces, x, y) and not is_labeled(@labels, x, y)
+}
+
+// Two sheets have the same pixels wherever they overlap.
+pub proof fn sheets_match(plan: Plan, one: Rect, other: Rect, x: Int, y: Int) {
+  require one.has(x, y), other.has(x, y)
+  claim if plan.draw(one) returns first {
+    if plan.draw(other) returns second { first.is_black(x, y) == second.is_black(x, y) }
+  }
+}
+
+spec fn is_labeled(labels: [Polygon], x: Int, y: Int) -> Bool {
+  any label in labels { label.is_on(x, y) }
+}
+
+spec fn is_traced(traces: [Trace], x: Int, y: Int) -> Bool {
+  any trace in traces { trace.covers(trace.corners.size, x, y) }
+}
+
+// Whether a pixel is on the part of it that joins this many corners.
+spec fn Trace.covers(self, count: Int, x: Int, y: Int) -> Bool {
+  any at in 1..min(count, @corners.size) {
+    is_near(Line.between(@corners[at - 1], @corners[at]), @radius, x, y)
+  }
+}
+
+spec fn is_near(line: Line, radius: Int, x: Int, y: Int) -> Bool {
+  any column in x - radius..=x + radius, row in y - radius..=y + radius { line.cuts(column, row) }
+}
+
+fn Trace.draw(self, window: Rect, edit ink: Bitmap) {
+  claim every x: Int, y: Int {
+    not window.has(x, y)
+      or ink.is_black(x, y) == ((old ink).is_black(x, y) or @covers(@corners.size, x, y))
+  }
+
+  for at in 1..@corners.size {
+    invariant every x: Int, y: Int {
+      not window.has(x, y) or ink.is_black(x, y) == ((old ink).is_black(x, y) or @covers(at, x, y))
+    }
+
+    draw_line(Line.between(@corners[at - 1], @corners[at]), @radius, window, edit ink)
+  }
+}
+
+fn draw_line(line: Line, radius: Size, window: Rect, edit ink: Bitmap) {
+  claim every x: Int, y: Int {
+    not window.has(x, y)
+      or ink.is_black(x, y) == ((old ink).is_black(x, y) or is_near(line, radius, x, y))
+  }
+
+  runs = line.runs_in(window.grown(radius))
+  wide = runs.map(run => run.grown(radius))
+  prove every run in runs, x: Int, y: Int {
+    not (run.left - radius <= x < run.right + radius
+        and run.top - radius <= y < run.bottom + radius)
+      or covers(runs, x.clamp(run.left, run.right - 1), y.clamp(run.top, run.bottom - 1))
+        and is_near(line, radius, x, y)
+  }
+
+  ink.fill_all(wide)
 }

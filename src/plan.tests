@@ -17,15 +17,13 @@ test "every sheet is a part of the whole plan" (seed: u32, is_fine: Bool, conten
   survey = tangled_survey(seed)
   ladders = survey.slopes.map(pairing.pair)
   dpi: Dpi = if is_fine { 254 } else { 127 }
-  paper = Paper { scale: 1000, dpi }
-  whole =
-    draw(survey, ladders, paper, Rect { left: -999, top: -999, right: 999, bottom: 999 }, content)
+  plan = Plan.new(survey, ladders, Paper { scale: 1000, dpi }, content)
+  whole = plan.draw(Rect { left: -999, top: -999, right: 999, bottom: 999 })
   side = dpi / 4
   for top in -5 * side + 3..0 by side {
     for left in -3..5 * side - 3 by side {
       window = Rect { left, top, right: left + side + 5, bottom: top + side + 5 }
-      expect rows_of(draw(survey, ladders, paper, window, content), window)
-        == rows_of(whole, window)
+      expect rows_of(plan.draw(window), window) == rows_of(whole, window)
     }
   }
 }
@@ -34,7 +32,7 @@ fn plan_and_list(slope: Slope) -> (List<List<u8>>, List<Text>) {
   ladder = pairing.pair(slope)
   (paper, window) =
     (Paper { scale: 1000, dpi: 127 }, Rect { left: -130, top: -130, right: 130, bottom: 130 })
-  ink = draw(Survey { slopes: [slope] }, [ladder], paper, window, :everything)
+  ink = Plan.new(Survey { slopes: [slope] }, [ladder], paper, :everything).draw(window)
   (rows_of(ink, window), reversals.report(slope.name, ladder))
 }
 

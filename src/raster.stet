@@ -24,6 +24,7 @@ pub fn Line.between(a: Vertex, b: Vertex) -> Line {
 // corner.
 pub fn Line.runs_in(self, window: Rect) -> List<Rect> {
   claim every x: Int, y: Int { covers(result, x, y) == (window.has(x, y) and @cuts(x, y)) }
+  claim every run in result { not run.is_empty() }
 
   var runs = List<Rect>()
   area = @bounds().within(window)
