@@ -10,59 +10,107 @@ pub const level_tolerance = 0.005
 // A stretch of the crest that's lower than the toe, and the most that it's lower by.
 data Reversal { from: Place, to: Place, depth: F64 }
 
+// Neighboring rungs, by their indexes. On a ring, they may go on past the end, to the start.
+data Stretch { first: Size, last: Size }
+
+spec fn Stretch.has(self, at: Int) -> Bool {
+  if @first <= @last { @first <= at <= @last } else { at >= @first or at <= @last }
+}
+
 // Returns a line for each place.
 pub fn report(name: Str, ladder: Ladder) -> List<Text> {
-  subject = "slope {printf.replace_control_chars(name)}: the toe"
+  // Each stretch has its own line, and there's only one other, for a toe that runs backward.
+  claim result.size == Int(ladder.is_toe_backward) + stretches_of(ladder).size
+  claim every at, stretch in stretches_of(ladder) {
+    result[Int(ladder.is_toe_backward) + at] == line_for(name, measure(ladder.rungs, stretch))
+  }
+
   var lines = List<Text>()
   if ladder.is_toe_backward {
     start = if ladder.is_ring { "passes" } else { "starts at" }
     lines.push(
-      "{subject} runs against the crest, which {start} {shown(ladder.rungs[0].crest.xy())}"
+      "{subject(name)} runs against the crest, which {start} {shown(ladder.rungs[0].crest.xy())}"
     )
   }
 
-  for found in find(ladder) {
-    stretch = "from {shown(found.from)} to {shown(found.to)}"
-    lines.push("{subject} is up to {found.depth.to_fixed(2)} m above the crest {stretch}")
-  }
+  lines + stretches_of(ladder).map(stretch => line_for(name, measure(ladder.rungs, stretch)))
+}
 
-  lines
+fn subject(name: Str) -> Text { "slope {printf.replace_control_chars(name)}: the toe" }
+
+fn line_for(name: Str, found: Reversal) -> Text {
+  stretch = "from {shown(found.from)} to {shown(found.to)}"
+  "{subject(name)} is up to {found.depth.to_fixed(2)} m above the crest {stretch}"
 }
 
 // The fall changes evenly from each rung to the next, so nothing can hide between them.
-fn find(ladder: Ladder) -> List<Reversal> {
+fn stretches_of(ladder: Ladder) -> List<Stretch> {
+  // A rung is in one stretch if its toe is over 5 mm above its crest, and otherwise in none.
+  claim every at, rung in ladder.rungs {
+    result.count(stretch => stretch.has(at)) == Int(rung.crest.z - rung.toe.z < -0.005)
+  }
+
   rungs = ladder.rungs
-  var found = List<Reversal>(), at = 0
-  while rungs[at..].find_where(is_reversed) is some(skipped) {
-    start = at + skipped
-    at = start
-      + (rungs[start..].find_where(rung => not is_reversed(rung)) else (rungs.size - start))
-    var depth = 0.0
-    for rung in rungs[start..at] { depth = depth.max_ignoring_nan(-rung.fall()) }
-    found.push(Reversal {
-      from: if start == 0 { rungs[0].crest.xy() } else { border(rungs[start - 1], rungs[start]) },
-      to: if at == rungs.size {
-        rungs[at - 1].crest.xy()
-      } else {
-        border(rungs[at], rungs[at - 1])
-      },
-      depth,
-    })
+  var found = List<Stretch>(), end = 0
+  while rungs[end..].find_where(is_reversed) is some(skipped) {
+    invariant 0 <= end <= rungs.size
+    invariant every stretch in found { stretch.first <= stretch.last < end }
+    invariant every i in 0..found.size, j in i + 1..found.size { found[i].last < found[j].first }
+    invariant every at, rung in rungs {
+      found.count(stretch => stretch.has(at)) == Int(at < end and is_reversed(rung))
+    }
+
+    first = end + skipped
+    end = first
+      + (rungs[first..].find_where(rung => not is_reversed(rung)) else (rungs.size - first))
+    found.push(Stretch { first, last: end - 1 })
   }
 
   // On a ring, a stretch that passes the first rung has been found as two.
-  if ladder.is_ring and is_reversed(rungs[0]) and found.size > 1 and found.pop() is some(last) {
-    found[0] = Reversal {
-      ..last,
-      to: found[0].to,
-      depth: last.depth.max_ignoring_nan(found[0].depth),
-    }
+  if ladder.is_ring
+      and found is [head, .., tail]
+      and head.first == 0
+      and tail.last == rungs.size - 1 {
+    return [Stretch { first: tail.first, last: head.last }] + found[1..found.size - 1]
   }
 
   found
 }
 
 fn is_reversed(rung: Rung) -> Bool { rung.fall() < -level_tolerance }
+
+fn measure(rungs: [Rung], stretch: Stretch) -> Reversal {
+  // It never makes light of a place.
+  claim every at, rung in rungs { not (stretch.has(at) and -rung.fall() > result.depth) }
+
+  Stretch { first, last } = stretch
+  Reversal {
+    from: if first == 0 { rungs[0].crest.xy() } else { border(rungs[first - 1], rungs[first]) },
+    to: if last == rungs.size - 1 {
+      rungs[last].crest.xy()
+    } else {
+      border(rungs[last + 1], rungs[last])
+    },
+    depth: if first <= last {
+      depth_of(rungs[first..last + 1])
+    } else {
+      depth_of(rungs[first..]).max_ignoring_nan(depth_of(rungs[..last + 1]))
+    },
+  }
+}
+
+fn depth_of(rungs: [Rung]) -> F64 {
+  claim result >= 0.0 and every rung in rungs { not (-rung.fall() > result) }
+
+  var depth = 0.0
+  for at, rung in rungs {
+    invariant depth >= 0.0 and every done in rungs[..at] { not (-done.fall() > depth) }
+
+    depth = depth.max_ignoring_nan(-rung.fall())
+  }
+
+  depth
+}
 
 fn border(upright: Rung, reversed: Rung) -> Place {
   fraction = (upright.fall() + level_tolerance) / (upright.fall() - reversed.fall())

@@ -55,7 +55,8 @@ type Sections = List<(Height, Height)> where 2 <= it.size <= 12
 test "a surveyed section is in a listed stretch exactly if its toe is higher" (sections: Sections) {
   crest = List.filled_by(sections.size, at => "{at * 10} 0 {sections[at].0}")
   toe = List.filled_by(sections.size, at => "{at * 10} 6 {sections[at].1}")
-  found = find(pairing.pair(slope_of(crest.join(", "), toe.join(", "))))
+  ladder = pairing.pair(slope_of(crest.join(", "), toe.join(", ")))
+  found = stretches_of(ladder).map(stretch => measure(ladder.rungs, stretch))
   for at, (crest_height, toe_height) in sections {
     count = found.count(reversal => reversal.from.x <= F64(at * 10) <= reversal.to.x)
     expect count == Int(toe_height > crest_height)
