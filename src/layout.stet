@@ -20,6 +20,12 @@ pub type Layout {
   queue: List<Entry>,  // in the order that they're placed
 }
 
+spec fn are_queued(queue: [Entry], slope: Int, row: [Tick]) -> Bool {
+  every tick in row {
+    any entry in queue { entry.slope == slope and identical(entry.tick, tick) }
+  }
+}
+
 // A tick, and the index of its slope.
 data Entry { slope: Size, tick: Tick }
 
@@ -28,12 +34,23 @@ data Entry { slope: Size, tick: Tick }
 pub fn Layout.new(survey: Survey, take ladders: List<Ladder>, paper: Paper) -> Layout {
   require ladders.size == survey.slopes.size
 
+  // No ramp or label is forgotten, and every tick gets its turn in its own slope.
+  claim every outline in survey.ramps + survey.labels {
+    result.rules.obstacles.has(paper.to_polygon([outline]))
+  }
+
+  claim every slope, ladder in old ladders {
+    are_queued(result.queue, slope, ticks.along(ladder, paper))
+  }
+
   var grounds = List<Polygon>(), queue = List<Entry>()
   for slope, ladder in take ladders {
+    invariant every done, earlier in (old ladders)[..slope] {
+      are_queued(queue, done, ticks.along(earlier, paper))
+    }
+
     grounds.push(ground_of(survey.slopes[slope], ladder, paper))
-    row = ticks.along(ladder, paper)
-    queue.reserve(row.size)
-    for at in ruler_order(row.size) { queue.push(Entry { slope, tick: row[at] }) }
+    add_to_queue(edit queue, slope, ticks.along(ladder, paper))
   }
 
   obstacles = (survey.ramps + survey.labels).map(outline => paper.to_polygon([outline]))
@@ -41,6 +58,23 @@ pub fn Layout.new(survey: Survey, take ladders: List<Ladder>, paper: Paper) -> L
     rules: Rules { nib: Nib.new(paper), wide_nib: Nib.with_clearance(paper), obstacles },
     grounds,
     queue,
+  }
+}
+
+fn add_to_queue(edit queue: List<Entry>, slope: Size, row: [Tick]) {
+  claim are_queued(queue, slope, row)
+  claim queue.size >= old queue.size and identical(queue[..old queue.size], old queue)
+
+  queue.reserve(row.size)
+  order = ruler_order(row.size)
+  for done, at in order {
+    invariant queue.size == old queue.size + done and identical(queue[..old queue.size], old queue)
+    invariant every i in 0..done {
+      0 <= order[i] < row.size
+        and identical(queue[old queue.size + i], Entry { slope, tick: row[order[i]] })
+    }
+
+    queue.push(Entry { slope, tick: row[at] })
   }
 }
 
@@ -116,12 +150,34 @@ fn Layout.area_around(self, entries: [Entry]) -> Rect {
 // between, so that a crowded fan thins out like the marks on a ruler. Once the first tick of every
 // block is in, it finishes a block at a time, which keeps that stretch's pixels in the cache.
 fn ruler_order(count: Size) -> List<Int> {
-  starts = ruler_indexes(count.ceil_div(block_size)).map(block => block * block_size)
+  claim every at in 0..count { result.has(at) }
+
+  blocks = ruler_indexes(count.ceil_div(block_size))
+  starts = blocks.map(block => block * block_size)
   offsets = ruler_indexes(block_size)
   var order = copy starts
-  for start in starts {
-    for offset in offsets[1..] {
-      if start + offset < count { order.push(start + offset) }
+  for done, start in starts {
+    invariant every earlier in starts { order.has(earlier) }
+    invariant every earlier in starts[..done], at in earlier..min(earlier + block_size, count) {
+      order.has(at)
+    }
+
+    for tried, offset in offsets {
+      invariant every earlier in starts { order.has(earlier) }
+      invariant every earlier in starts[..done], at in earlier..min(earlier + block_size, count) {
+        order.has(at)
+      }
+
+      invariant every each in offsets[..tried] { start + each >= count or order.has(start + each) }
+
+      if offset > 0 and start + offset < count { order.push(start + offset) }
+    }
+  }
+
+  prove every at in 0..count { starts.has(at / block_size * block_size) } by {
+    prove blocks.has(at / block_size)
+    if blocks.find(at / block_size) is some(turn) {
+      prove starts[turn] == at / block_size * block_size
     }
   }
 
@@ -130,7 +186,12 @@ fn ruler_order(count: Size) -> List<Int> {
 
 // Returns the numbers below `count`, sorted as if their bits were reversed.
 fn ruler_indexes(count: Size) -> List<Int> {
-  List.filled_by(count, index => index).sorted_by(index => u64(index).reverse_bits())
+  claim every index in 0..count { result.has(index) }
+
+  var indexes = List.filled_by(count, index => index)
+  prove every index in 0..count { indexes[index] == index }
+  indexes.sort_by(index => u64(index).reverse_bits())
+  indexes
 }
 
 fn ground_of(slope: Slope, ladder: Ladder, paper: Paper) -> Polygon {

@@ -16,6 +16,8 @@ pub data Tick { start: Pixels, direction: Pixels, length: F64 }
 
 // Returns the ticks in order along the slope. Those at even indexes are the long ones.
 pub fn along(ladder: Ladder, paper: Paper) -> List<Tick> {
+  claim every tick in result { runs_downhill(tick, ladder.rungs, paper) }
+
   rungs = ladder.rungs
   var totals: List<F64> = [0.0]
   for at in 1..rungs.size {
@@ -28,6 +30,8 @@ pub fn along(ladder: Ladder, paper: Paper) -> List<Tick> {
   count = max(1, if ladder.is_ring { 2 * floor(total / 2.0 + 0.5) } else { floor(total + 0.5) })
   var ticks = List<Tick>(), at = 1
   for number in 0..count {
+    invariant at >= 1 and every tick in ticks { runs_downhill(tick, rungs, paper) }
+
     position = (F64(number) + 0.5) / F64(count) * total
     while totals[at] < position { at += 1 }
     fraction = (position - totals[at - 1]) / (totals[at] - totals[at - 1])
@@ -40,12 +44,30 @@ pub fn along(ladder: Ladder, paper: Paper) -> List<Tick> {
 
 // Returns none where the slope is level, or has no width.
 fn tick_on(rung: Rung, is_long: Bool, paper: Paper) -> Tick? {
+  claim if result is some(tick) { starts_at_top(tick, rung, paper) }
+
   (high, low) = try high_and_low(rung)
   start = paper.to_pixels(high.xy())
   span = paper.to_pixels((low - high).xy())
   width = span.length().min_ignoring_nan(paper.pen(widest_slope))
   long = width - paper.pen(tip_gap).min_ignoring_nan(width / 10.0)
   Tick { start, direction: try span.normalize(), length: if is_long { long } else { width / 2.0 } }
+}
+
+// Whether the tick starts at the rung's higher end, and points at its lower one.
+spec fn starts_at_top(tick: Tick, rung: Rung, paper: Paper) -> Bool {
+  any (high, low) in [(rung.crest, rung.toe), (rung.toe, rung.crest)] {
+    high.z > low.z
+      and identical(tick.start, paper.to_pixels(high.xy()))
+      and identical(some(tick.direction), paper.to_pixels((low - high).xy()).normalize())
+  }
+}
+
+// Whether it does so on a rung that's mixed from two neighbors in the ladder.
+spec fn runs_downhill(tick: Tick, rungs: [Rung], paper: Paper) -> Bool {
+  any at in 1..rungs.size, fraction: F64 {
+    starts_at_top(tick, rungs[at - 1].mix(rungs[at], fraction), paper)
+  }
 }
 
 fn high_and_low(rung: Rung) -> (Point, Point)? {
