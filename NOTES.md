@@ -4,6 +4,8 @@
 - **Should a groyne be flagged if its outline crosses itself both ways?** That can happen if it
   bends between the places where its edges end. As the ticket asks, the toe's direction is then
   still chosen by distance, so rules 7 and 9 can fail there. README.md gives the limit.
+- **May a tick's head touch a ramp that its edge runs along?** Rule 1 starts it there, and rule 3
+  forbids that. Rule 3 wins, so a slope whose higher edge is a ramp's side gets no ticks at all.
 
 ## Rules that must always hold
 1. Every tick starts on the higher edge, whatever the survey calls that edge.
@@ -46,7 +48,8 @@ Sizes are on the paper. Below 150 dpi, they keep the number of pixels that they 
 - A tick doesn't fit unless it has ink within 2.5 pixels of its start. So where a slope folds, one
   that heads out of it isn't drawn where it comes back in.
 - A tick doesn't resume beyond a ramp or a label, so the slope below one is blank. To have ticks
-  there, survey the ramp's side as a slope of its own.
+  there, survey the ramp's side as a slope of its own, with its crest two pixels clear of the ramp.
+- Where a slope loops over itself, the ground that it covers twice counts as outside, and is blank.
 - Long ticks are placed before the short ones beside them. Where slopes overlap, the first in the
   file goes first.
 - The line called the crest is drawn about 0.25 mm wide, even where it's the lower one. Toes and ramps

@@ -243,6 +243,22 @@ test "ticks that meet in a pit are shortened, and none is dropped" {
   expect found.count(one => not one.is_whole()) > 5
 }
 
+test "a ramp's side only gets ticks if its crest is clear of the ramp" (degrees: Degrees) {
+  turn = vec2(F64(degrees).to_radians().cos(), F64(degrees).to_radians().sin())
+  ramp: List<Place> = [vec2(-5.0, 0.0), vec2(25.0, 0.0), vec2(25.0, 4.0), vec2(-5.0, 4.0)]
+  for (gap, count) in [(0.0, 0), (2.0 * pixel_size, 11)] {
+    [crest, toe] = [-gap, -gap - 6.0].map(
+      y => [vec2(0.0, y), vec2(20.0, y)].map(end => end.rotate(turn))
+    ) else panic("there are two")
+    survey = Survey {
+      slopes: [surveyed(crest, toe)],
+      ramps: [ramp.map(corner => corner.rotate(turn))],
+    }
+
+    expect drawn(survey).size == count
+  }
+}
+
 test "two slopes that share a ridge both keep their ticks" {
   north = slope_of("0 0 4, 30 30 4", "-5 5 0, 25 35 0")
   south = slope_of("0 0 4, 30 30 4", "5 -5 0, 35 25 0")
