@@ -229,10 +229,6 @@ fn Bitmap.copy_band(self, first: Int, tile_y: Int, stride: Int, edit band: [u64]
 
   band.fill(0)
   for column in 0..stride {
-    invariant every r in 0..tile_size, c in 0..stride {
-      band[r * stride + c] == if c < column { @word_at(first + c, tile_y, r) } else { 0 }
-    }
-
     tile = @tiles.get((first + column, tile_y)) else continue
     for row, word in tile {
       invariant every r in 0..tile_size, c in 0..stride {

@@ -45,10 +45,6 @@ pub fn Layout.new(survey: Survey, take ladders: List<Ladder>, paper: Paper) -> L
 
   var grounds = List<Polygon>(), queue = List<Entry>()
   for slope, ladder in take ladders {
-    invariant every done, earlier in (old ladders)[..slope] {
-      are_queued(queue, done, ticks.along(earlier, paper))
-    }
-
     grounds.push(ground_of(survey.slopes[slope], ladder, paper))
     add_to_queue(edit queue, slope, ticks.along(ladder, paper))
   }
@@ -66,16 +62,7 @@ fn add_to_queue(edit queue: List<Entry>, slope: Size, row: [Tick]) {
   claim queue.size >= old queue.size and identical(queue[..old queue.size], old queue)
 
   queue.reserve(row.size)
-  order = ruler_order(row.size)
-  for done, at in order {
-    invariant queue.size == old queue.size + done and identical(queue[..old queue.size], old queue)
-    invariant every i in 0..done {
-      0 <= order[i] < row.size
-        and identical(queue[old queue.size + i], Entry { slope, tick: row[order[i]] })
-    }
-
-    queue.push(Entry { slope, tick: row[at] })
-  }
+  for at in ruler_order(row.size) { queue.push(Entry { slope, tick: row[at] }) }
 }
 
 // Adds the ticks that are in the window, and some beyond it.
@@ -157,11 +144,6 @@ fn ruler_order(count: Size) -> List<Int> {
   offsets = ruler_indexes(block_size)
   var order = copy starts
   for done, start in starts {
-    invariant every earlier in starts { order.has(earlier) }
-    invariant every earlier in starts[..done], at in earlier..min(earlier + block_size, count) {
-      order.has(at)
-    }
-
     for tried, offset in offsets {
       invariant every earlier in starts { order.has(earlier) }
       invariant every earlier in starts[..done], at in earlier..min(earlier + block_size, count) {
@@ -176,9 +158,6 @@ fn ruler_order(count: Size) -> List<Int> {
 
   prove every at in 0..count { starts.has(at / block_size * block_size) } by {
     prove blocks.has(at / block_size)
-    if blocks.find(at / block_size) is some(turn) {
-      prove starts[turn] == at / block_size * block_size
-    }
   }
 
   order
@@ -189,7 +168,6 @@ fn ruler_indexes(count: Size) -> List<Int> {
   claim every index in 0..count { result.has(index) }
 
   var indexes = List.filled_by(count, index => index)
-  prove every index in 0..count { indexes[index] == index }
   indexes.sort_by(index => u64(index).reverse_bits())
   indexes
 }

@@ -28,14 +28,7 @@ pub fn Placer.new(take rules: Rules, reach: Rect) -> Placer {
   claim identical(result.rules, rules) and result.reach == reach and result.ink == []
 
   var occupancy = Occupancy.new()
-  for done, obstacle in rules.obstacles {
-    invariant every x: Int, y: Int {
-      not reach.is_on_or_beside(x, y)
-        or occupancy.is_taken(x, y) == any each in rules.obstacles[..done] { each.is_on(x, y) }
-    }
-
-    occupancy.reserve(obstacle.covered_runs(reach.grown(1)))
-  }
+  for obstacle in rules.obstacles { occupancy.reserve(obstacle.covered_runs(reach.grown(1))) }
 
   Placer { rules, reach, ink: proof_only([]), runs: [], occupancy }
 }

@@ -121,10 +121,6 @@ fn Trace.draw(self, window: Rect, edit ink: Bitmap) {
   }
 
   for at in 1..@corners.size {
-    invariant every x: Int, y: Int {
-      not window.has(x, y) or ink.is_black(x, y) == ((old ink).is_black(x, y) or @covers(at, x, y))
-    }
-
     draw_line(Line.between(@corners[at - 1], @corners[at]), @radius, window, edit ink)
   }
 }

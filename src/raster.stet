@@ -84,12 +84,7 @@ pub fn Polygon.new(rings: [Ring]) -> Polygon {
   claim result.sides == rings.flat_map(ring => sides_of(ring))
 
   var sides = List<Line>()
-  for done, ring in rings {
-    invariant sides == rings[..done].flat_map(each => sides_of(each))
-    invariant every y: Int { sides.count(side => side.crosses(y)) % 2 == 0 }
-
-    sides.append(ring_sides(ring))
-  }
+  for ring in rings { sides.append(ring_sides(ring)) }
 
   Polygon { sides }
 }
@@ -104,7 +99,6 @@ fn ring_sides(ring: [Vertex]) -> List<Line> {
 
   var sides = List<Line>()
   for at, corner in ring {
-    invariant sides == sides_of(ring)[..at]
     invariant every y: Int {
       sides.count(side => side.crosses(y)) % 2
         == Int(at < ring.size and (ring[0].y <= y * subpixels) != (ring[at].y <= y * subpixels))
@@ -191,7 +185,6 @@ pub fn Interior.new(polygon: Polygon, window: Rect) -> Interior {
     invariant rows.size == row - area.top and 0 <= at <= cuts.size
     invariant every i in 0..cuts.size { (cuts[i].run.top < row) == (i < at) }
     invariant starts_inside == (flips[..row - area.top].count(flip => flip) % 2 == 1)
-    invariant every i, runs in rows { is_row(runs, area.top + i) }
     invariant every i, runs in rows, x: Int {
       covers(runs, x, area.top + i)
         == (area.left <= x < area.right and polygon.encloses(x, area.top + i))
@@ -199,7 +192,6 @@ pub fn Interior.new(polygon: Polygon, window: Rect) -> Interior {
 
     starts_inside = starts_inside != flips[row - area.top]
     end = at + (cuts[at..].find_where(cut => cut.run.top != row) else (cuts.size - at))
-    prove every i in 0..cuts.size { (cuts[i].run.top == row) == (at <= i < end) }
     runs = runs_between(cuts[at..end], starts_inside, Rect.run(row, area.left, area.right))
     prove every x in area.left..area.right { covers(runs, x, row) == polygon.encloses(x, row) } by {
       one_row_decides(polygon.sides, cuts, at, end, area.left, x, row)
@@ -259,6 +251,7 @@ fn runs_between(cuts: [Cut], starts_inside: Bool, row: Rect) -> List<Rect> {
         == (row.left <= x < min(left, row.right) and is_between(cuts, starts_inside, x, row.top))
     }
 
+    // Up to this cut, the sides on a pixel's left are those of the cuts that are done.
     prove every x in left..cut.run.left {
       cuts.count(each => each.is_left_of(x, row.top)) == cuts[..at].count(done => done.crosses_top)
     }
@@ -267,10 +260,6 @@ fn runs_between(cuts: [Cut], starts_inside: Bool, row: Rect) -> List<Rect> {
     if is_inside and left < right { runs.push(Rect.run(row.top, left, right)) }
     left = max(left, cut.run.right)
     is_inside = is_inside != cut.crosses_top
-  }
-
-  prove every x in left..row.right {
-    cuts.count(each => each.is_left_of(x, row.top)) == cuts.count(done => done.crosses_top)
   }
 
   if is_inside and left < row.right { runs.push(Rect.run(row.top, left, row.right)) }

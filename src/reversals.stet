@@ -53,7 +53,6 @@ fn stretches_of(ladder: Ladder) -> List<Stretch> {
   rungs = ladder.rungs
   var found = List<Stretch>(), end = 0
   while rungs[end..].find_where(is_reversed) is some(skipped) {
-    invariant 0 <= end <= rungs.size
     invariant every stretch in found { stretch.first <= stretch.last < end }
     invariant every i in 0..found.size, j in i + 1..found.size { found[i].last < found[j].first }
     invariant every at, rung in rungs {
@@ -103,11 +102,7 @@ fn depth_of(rungs: [Rung]) -> F64 {
   claim result >= 0.0 and every rung in rungs { not (-rung.fall() > result) }
 
   var depth = 0.0
-  for at, rung in rungs {
-    invariant depth >= 0.0 and every done in rungs[..at] { not (-done.fall() > depth) }
-
-    depth = depth.max_ignoring_nan(-rung.fall())
-  }
+  for rung in rungs { depth = depth.max_ignoring_nan(-rung.fall()) }
 
   depth
 }

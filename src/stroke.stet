@@ -120,9 +120,6 @@ fn Wedge.root_run(self, tick: Tick, area: Rect, slope: Interior, edit guess: Siz
   claim result == @plain_root(tick, 0, area, slope.polygon)
 
   for halves in 0..root_search + 1 {
-    invariant @plain_root(tick, halves, area, slope.polygon)
-      == @plain_root(tick, 0, area, slope.polygon)
-
     pixel = pixel_along(tick, halves)
     if @run_through(pixel.top, pixel.left, pixel.right, area, slope, edit guess) is some(run) {
       return run

@@ -30,8 +30,6 @@ pub fn along(ladder: Ladder, paper: Paper) -> List<Tick> {
   count = max(1, if ladder.is_ring { 2 * floor(total / 2.0 + 0.5) } else { floor(total + 0.5) })
   var ticks = List<Tick>(), at = 1
   for number in 0..count {
-    invariant at >= 1 and every tick in ticks { runs_downhill(tick, rungs, paper) }
-
     position = (F64(number) + 0.5) / F64(count) * total
     while totals[at] < position { at += 1 }
     fraction = (position - totals[at - 1]) / (totals[at] - totals[at - 1])

@@ -42,11 +42,10 @@ proof fn kept_ticks_are_enough(layout: Layout, entries: [Entry], window: Rect) {
       if layout.grounds.get(last.slope) is some(ground) {
         placer.only_nearby_ink_matters(layout.rules, last.tick, ground, layout.ink_of(kept), ink)
       }
-
-      prove identical((kept + [last])[..kept.size], kept)
-      prove layout.ink_of(kept + [last]) == layout.ink_of(kept) + layout.placed(last, ink)
     } else {
       kept_ticks_are_enough(layout, earlier, window)
+
+      // A tick that's left out stays in its own area, which is clear of the window.
       prove every run in layout.placed(last, ink) { area.holds(run) }
     }
   }
@@ -58,12 +57,7 @@ proof fn ink_so_far(layout: Layout, count: Int, x: Int, y: Int) {
   claim covers(layout.ink_of(layout.queue[..count]), x, y)
     == any turn in 0..count { covers(layout.shape_of(turn), x, y) }
 
-  if count > 0 {
-    ink_so_far(layout, count - 1, x, y)
-    prove identical(layout.queue[..count][..count - 1], layout.queue[..count - 1])
-    prove layout.ink_of(layout.queue[..count])
-      == layout.ink_of(layout.queue[..count - 1]) + layout.shape_of(count - 1)
-  }
+  if count > 0 { ink_so_far(layout, count - 1, x, y) }
 }
 
 proof fn has_room(layout: Layout, turn: Int) {

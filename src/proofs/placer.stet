@@ -55,33 +55,5 @@ pub proof fn only_nearby_ink_matters(
 
   prove every length: Size {
     rules.fits(tick, length, ground, one) == rules.fits(tick, length, ground, other)
-  } by {
-    unfold rules.fits(tick, length, ground, one)
-    unfold rules.fits(tick, length, ground, other)
-  }
-
-  searches_agree(rules, tick, rules.nib.shortest, rules.nib.full_length(tick), ground, one, other)
-}
-
-proof fn searches_agree(
-  rules: Rules,
-  tick: Tick,
-  good: Size,
-  bad: Size,
-  ground: Polygon,
-  one: [Rect],
-  other: [Rect],
-) {
-  require every length: Size {
-    rules.fits(tick, length, ground, one) == rules.fits(tick, length, ground, other)
-  }
-
-  decreases max(bad - good, 0)
-  claim rules.search(tick, good, bad, ground, one) == rules.search(tick, good, bad, ground, other)
-
-  if bad - good > 1 {
-    middle = good + (bad - good) / 2
-    searches_agree(rules, tick, good, middle, ground, one, other)
-    searches_agree(rules, tick, middle, bad, ground, one, other)
   }
 }

@@ -83,9 +83,6 @@ proof fn one_row_decides(
   claim sides.count(side => side.is_left_of(x, y))
     == sides.count(side => side.is_left_of(x, y) and not side.is_before(left))
       + sides.count(side => side.is_before(left) and side.crosses(y))
-
-  prove cuts[from..to].count(cut => cut.has(x, y)) == cuts.count(cut => cut.has(x, y))
-  prove is_cut(sides, x, y) == (sides.count(side => side.cuts(x, y)) > 0)
 }
 
 // The rest ties `cuts` and `is_left_of`, which are worked out as the code is, to plain geometry.
@@ -131,11 +128,9 @@ proof fn cuts_from_upper_end(line: Line, part: Int, whole: Int, x: Int, y: Int) 
   (across, down) = (line.lower.x - line.upper.x, line.lower.y - line.upper.y)
   (left, top) = (x * subpixels - line.upper.x, y * subpixels - line.upper.y)
   is_between_ends(across, part, whole, left)
-  is_between_ends(down, part, whole, top)
   if down > 0 {
     (enters, leaves) = (max(top, 0), min(top + subpixels, down))
     prove enters * whole <= down * part <= leaves * whole
-    straddles(across, down, part, whole, enters, leaves, left)
     column_is_exact(line, line.upper.y + enters, x)
     column_is_exact(line, line.upper.y + enters, x + 1)
     column_is_exact(line, line.upper.y + leaves, x)
@@ -147,31 +142,6 @@ proof fn is_between_ends(span: Int, part: Int, whole: Int, border: Int) {
   require 0 <= part <= whole, whole > 0
   require border * whole <= span * part < (border + subpixels) * whole
   claim border <= max(span, 0) and min(span, 0) < border + subpixels
-
-  prove min(span, 0) * whole <= span * part <= max(span, 0) * whole
-}
-
-proof fn straddles(
-  across: Int,
-  down: Int,
-  part: Int,
-  whole: Int,
-  enters: Int,
-  leaves: Int,
-  left: Int,
-) {
-  require whole > 0, down > 0, enters * whole <= down * part <= leaves * whole
-  require left * whole <= across * part < (left + subpixels) * whole
-  claim left * down <= max(across * enters, across * leaves)
-  claim min(across * enters, across * leaves) < (left + subpixels) * down
-
-  prove left * down * whole <= across * down * part < (left + subpixels) * down * whole
-
-  if across >= 0 {
-    prove across * enters * whole <= across * down * part <= across * leaves * whole
-  } else {
-    prove across * leaves * whole <= across * down * part <= across * enters * whole
-  }
 }
 
 proof fn column_is_exact(line: Line, y: Int, x: Int) {
