@@ -13,4 +13,9 @@ code=0
 test "$code" = 2
 grep -q 'would overwrite' err
 
+code=0
+"$PROGRAM" - --scale 500 --out dike.txt < dike.txt 2> err || code=$?
+test "$code" = 2
+test "$(head -n 1 dike.txt)" = 'slope dike'
+
 "$PROGRAM" --help | grep -q usage
