@@ -102,3 +102,25 @@ test "each refusal has its code, and writes no plan" with scenarios {
 test "whatever fails, the plan is whole or missing" with scenarios {
   with_tool(() => check_all_or_nothing("dike -s 10000 -o plan"))
 }
+
+test "a file is replaced by the plan unless it holds the survey, however that was given" (
+  is_named: Bool,
+  is_out_the_survey: Bool,
+  position: u8,
+) with scenarios {
+  // The other file has the survey's size, and all but one of its bytes.
+  var other = copy dike.bytes
+  other[Int(position) % other.size] = '!'
+  with_tool(() => {
+    scenarios.write_file("other", other)
+    (survey, out) =
+      (if is_named { "dike" } else { "-" }, if is_out_the_survey { "dike" } else { "other" })
+    outcome = run_command("{survey} -s 10000 -o ./{out}", input: dike)
+    expect read_file_bytes("dike") == dike.bytes
+    if is_out_the_survey {
+      expect outcome == refusal(2, "the plan would overwrite the survey")
+    } else {
+      expect outcome == CommandResult {} and (read_file_bytes("other") else []).starts_with("P4")
+    }
+  })
+}
