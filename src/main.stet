@@ -31,12 +31,7 @@ type Failure =
   | unwritable(io.Error)
 
 fn run(options: Options) {
-  survey = read_survey(options.survey)
-  if options.survey.path() is some(path) {
-    is_same = io.is_same_file(path, options.out.path()) catch e { fail Failure.unwritable(e) }
-    if is_same { fail Failure.out_is_survey }
-  }
-
+  survey = read_survey(options.survey, options.out.path())
   paper = Paper { scale: options.scale, dpi: options.dpi }
   window = (options.sheet else whole_sheet(survey, paper)).window(paper)
   ladders = survey.slopes.map(pairing.pair)
@@ -52,9 +47,20 @@ fn run(options: Options) {
   }
 }
 
-fn read_survey(file: cli.FileOrDash) -> Survey {
+// Fails if saving the plan as `out` would destroy the survey.
+fn read_survey(file: cli.FileOrDash, out: Path) -> Survey {
   text = io.reader_or_stdin(file.path()).read_all() catch e { fail Failure.unreadable(e) }
-  parse(text) catch e { fail Failure.invalid(e) }
+  survey = parse(text) catch e { fail Failure.invalid(e) }
+  is_same = holds_survey(out, file, text) catch e { fail Failure.unwritable(e) }
+  if is_same { fail Failure.out_is_survey }
+  survey
+}
+
+// A survey on standard input has no name, so it can only be known by its text.
+fn holds_survey(out: Path, file: cli.FileOrDash, text: [u8]) -> Bool {
+  if file.path() is some(path) { return io.is_same_file(path, out) }
+  stat = io.stat(out) else return false
+  stat.kind is :file and stat.size == text.size and io.read(out) == text
 }
 
 fn whole_sheet(survey: Survey, paper: Paper) -> Sheet {
