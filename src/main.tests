@@ -99,6 +99,16 @@ test "each refusal has its code, and writes no plan" with scenarios {
   })
 }
 
+test "an empty survey is refused with a sheet too, and the last plan is kept" with scenarios {
+  with_tool(() => {
+    expect run_command("dike -s 5000 --sheet 0,-9,40,1 -o plan").exit_code == 0
+    last_plan = read_file_bytes("plan")
+    expect run_command("- -s 5000 --sheet 0,-9,40,1 -o plan", input: "")
+      == refusal(1, "the survey has no slopes")
+    expect read_file_bytes("plan") == last_plan
+  })
+}
+
 test "whatever fails, the plan is whole or missing" with scenarios {
   with_tool(() => check_all_or_nothing("dike -s 10000 -o plan"))
 }
