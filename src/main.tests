@@ -109,6 +109,26 @@ test "an empty survey is refused with a sheet too, and the last plan is kept" wi
   })
 }
 
+table Piece | text: Str {
+  comment   | "# km 3\n"
+  upright   | dike
+  reversed  | "slope\ncrest\n0 50 0\n40 50 0\ntoe\n0 58 2\n40 58 2\n"
+  cut_off   | "slope\ncrest\n0 0 4\n"
+  ramp      | "ramp\n0 0\n9 0\n9 -8\n"
+  label     | "label\n0 0\n9 0\n9 -8\n"
+}
+
+type Pieces = List<Piece> where it.size <= 3
+
+test "a sheet has no say in whether a survey is refused, or what's listed" (pieces: Pieces)
+    with scenarios {
+  survey = pieces.map(piece => piece.text).join("")
+  with_tool(() => {
+    expect run_command("- -s 10000 --sheet 0,-9,40,1 -o plan", input: survey)
+      == run_command("- -s 10000 -o plan", input: survey)
+  })
+}
+
 test "whatever fails, the plan is whole or missing" with scenarios {
   with_tool(() => check_all_or_nothing("dike -s 10000 -o plan"))
 }
