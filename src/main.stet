@@ -51,6 +51,7 @@ fn run(options: Options) {
 fn read_survey(file: cli.FileOrDash, out: Path) -> Survey {
   text = io.reader_or_stdin(file.path()).read_all() catch e { fail Failure.unreadable(e) }
   survey = parse(text) catch e { fail Failure.invalid(e) }
+  if survey.slopes.is_empty() and survey.ramps.is_empty() { fail Failure.nothing_to_show }
   is_same = holds_survey(out, file, text) catch e { fail Failure.unwritable(e) }
   if is_same { fail Failure.out_is_survey }
   survey
@@ -64,7 +65,7 @@ fn holds_survey(out: Path, file: cli.FileOrDash, text: [u8]) -> Bool {
 }
 
 fn whole_sheet(survey: Survey, paper: Paper) -> Sheet {
-  whole = Sheet.around(survey, paper) else fail Failure.nothing_to_show
+  whole = Sheet.around(survey, paper) else panic("an empty survey has been refused")
   if whole.is_too_large_to_assume(paper) { fail Failure.needs_sheet(whole) }
   whole
 }
