@@ -16,6 +16,8 @@ test "a slope that's upright, or level to within 5 mm, isn't listed" {
   expect listed("0 0 1, 50 0 3", each("0 5 0, 50 5 0", "0 5 1, 50 5 3", "0 5 1.004, 50 5 3")) == []
 }
 
+expect listed("0 0 4.1, 100 0 4.1", "0 5 4.105, 100 5 4.105") == []
+
 expect listed("0 0 1, 50 0 1", "0 5 1.01, 50 5 1.01")
   == ["is up to 0.01 m above the crest from 0.00 0.00 to 50.00 0.00"]
 
