@@ -1,6 +1,7 @@
 import random
 import vectors { vec2 }
 import ./pairing
+import ./reversals
 import ./samples { distance_to_line, slope_of, tangled_slope }
 
 // A meter of ground is a millimeter of paper, and ten pixels.
@@ -33,6 +34,20 @@ test count_with_fall {
   0.01  => 15
   0.004 => 0
   0.0   => 0
+}
+
+// Both are in millimeters.
+type Height = Int where -99_000_000_000 <= it <= 99_000_000_000
+type Fall = Int where -6 <= it <= 6
+
+test "edges within 5 mm have no ticks and aren't listed, at any height, and others do" (
+  height: Height,
+  fall: Fall,
+) {
+  (top, foot) = (F64(height + fall) / 1000.0, F64(height) / 1000.0)
+  ladder = pairing.pair(slope_of("0 0 {top}, 60 0 {top}", "0 6 {foot}, 60 6 {foot}"))
+  expect along(ladder, tenths).size == if fall.abs() > 5 { 15 } else { 0 }
+  expect reversals.report("a", ladder).size == Int(fall < -5)
 }
 
 test "ticks change edges where the heights cross" {
