@@ -5,7 +5,10 @@ import ./survey { Place }
 
 // Edges whose heights are no further apart than this, in meters, count as level. It's above the
 // noise of interpolation, and below the centimeter that heights are usually given in.
-pub const level_tolerance = 0.005
+const level_limit = 0.005
+
+// Falls are compared with this, which is a micrometer more. As floats, 4.105 - 4.1 is over 0.005.
+pub const level_tolerance = 0.005001
 
 // A stretch of the crest that's lower than the toe, and the most that it's lower by.
 data Reversal { from: Place, to: Place, depth: F64 }
@@ -47,7 +50,7 @@ fn line_for(name: Str, found: Reversal) -> Text {
 fn stretches_of(ladder: Ladder) -> List<Stretch> {
   // A rung is in one stretch if its toe is over 5 mm above its crest, and otherwise in none.
   claim every at, rung in ladder.rungs {
-    result.count(stretch => stretch.has(at)) == Int(rung.crest.z - rung.toe.z < -0.005)
+    result.count(stretch => stretch.has(at)) == Int(rung.crest.z - rung.toe.z < -0.005001)
   }
 
   rungs = ladder.rungs
@@ -108,8 +111,8 @@ fn depth_of(rungs: [Rung]) -> F64 {
 }
 
 fn border(upright: Rung, reversed: Rung) -> Place {
-  fraction = (upright.fall() + level_tolerance) / (upright.fall() - reversed.fall())
-  upright.mix(reversed, fraction).crest.xy()
+  fraction = (upright.fall() + level_limit) / (upright.fall() - reversed.fall())
+  upright.mix(reversed, fraction.max_ignoring_nan(0.0)).crest.xy()
 }
 
 fn shown(place: Place) -> Text { "{place.x.to_fixed(2)} {place.y.to_fixed(2)}" }
