@@ -65,6 +65,20 @@ test "a ring has as many short ticks as long ones" {
   expect ticks_of(crest, "-5 -5 0, 35 -5 0, 35 25 0, -5 25 0, -5 -5 0").size % 2 == 0
 }
 
+// Takes a ring's ticks, which are given as long or short by their indexes. Each whose neighbor is
+// beside it, and not beyond a gap, has to differ from that neighbor.
+fn expect_alternation_around(ticks: [Tick]) {
+  for at, tick in ticks {
+    next = (at + 1) % ticks.size
+    expect at % 2 != next % 2 or (ticks[next].start - tick.start).length() > 45.0
+  }
+}
+
+test "a ring that's level for a stretch has no two long ticks side by side" {
+  crest = "-10 -10 3, 11 -10 3, 10 10 3, 6 10 0, -6 10 0, -10 10 3, -10 -10 3"
+  expect_alternation_around(ticks_of(crest, "-15 -15 0, 15 -15 0, 15 15 0, -15 15 0, -15 -15 0"))
+}
+
 test "every tick starts on the higher edge, whichever that is" (seed: u32, is_crest_higher: Bool) {
   var rng = random.new(seed)
   var slope = tangled_slope(edit rng)
