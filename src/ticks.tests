@@ -79,6 +79,23 @@ test "a ring that's level for a stretch has no two long ticks side by side" {
   expect_alternation_around(ticks_of(crest, "-15 -15 0, 15 -15 0, 15 15 0, -15 15 0, -15 -15 0"))
 }
 
+type Extra = Int where 0 <= it <= 20
+
+test "nor has any other, wherever it's level" (
+  before: Extra,
+  level: Extra,
+  after: Extra,
+  is_pit: Bool,
+) {
+  (from, to) = (before + 2, before + level + 12)
+  (east, z) = (to + after + 2, if is_pit { -3 } else { 3 })
+  inner = "0 0 {z}, {from} 0 0, {to} 0 0, {east} 0 {z}, {east} 30 {z}, 0 30 {z}, 0 0 {z}"
+  outer = "-5 -5 0, {east + 5} -5 0, {east + 5} 35 0, -5 35 0, -5 -5 0"
+  ticks = if is_pit { ticks_of(outer, inner) } else { ticks_of(inner, outer) }
+  expect ticks.size > 40
+  expect_alternation_around(ticks)
+}
+
 test "every tick starts on the higher edge, whichever that is" (seed: u32, is_crest_higher: Bool) {
   var rng = random.new(seed)
   var slope = tangled_slope(edit rng)
