@@ -28,16 +28,31 @@ pub fn along(ladder: Ladder, paper: Paper) -> List<Tick> {
   total = totals[rungs.size - 1]
   if total == 0.0 { return [] }
   count = max(1, if ladder.is_ring { 2 * floor(total / 2.0 + 0.5) } else { floor(total + 0.5) })
-  var ticks = List<Tick>(), at = 1
-  for number in 0..count {
-    position = (F64(number) + 0.5) / F64(count) * total
-    while totals[at] < position { at += 1 }
-    fraction = (position - totals[at - 1]) / (totals[at] - totals[at - 1])
-    rung = rungs[at - 1].mix(rungs[at], fraction)
-    if tick_on(rung, ticks.size % 2 == 0, paper) is some(tick) { ticks.push(tick) }
+  positions = List.filled_by(count, number => (F64(number) + 0.5) / F64(count) * total)
+
+  // A gap may leave a ring with an odd count after all, so that's where its row begins and ends.
+  first = if ladder.is_ring {
+    positions.find_where(position => tick_at(ladder, totals, position, true, paper) is none) else 0
+  } else {
+    0
+  }
+
+  var ticks = List<Tick>()
+  for position in positions[first..] + positions[..first] {
+    tick = tick_at(ladder, totals, position, ticks.size % 2 == 0, paper) else continue
+    ticks.push(tick)
   }
 
   ticks
+}
+
+// The position is in spacings from the ladder's start, and the totals give those of its rungs.
+fn tick_at(ladder: Ladder, totals: [F64], position: F64, is_long: Bool, paper: Paper) -> Tick? {
+  claim if result is some(tick) { runs_downhill(tick, ladder.rungs, paper) }
+
+  at = totals.partition_point(total => total < position)
+  fraction = (position - totals[at - 1]) / (totals[at] - totals[at - 1])
+  tick_on(ladder.rungs[at - 1].mix(ladder.rungs[at], fraction), is_long, paper)
 }
 
 // Returns none where the slope is level, or has no width.
