@@ -452,6 +452,28 @@ test "any winding dike has ticks all along it, that reach down its slope and sta
   expect stunted <= 2 and 0.4 < F64(long) / F64(found.size) < 0.55
 }
 
+// Expects the slope to have ticks, and none of them to have ink inside the closed line.
+fn expect_no_ticks_on(slope: Slope, ground: [Point]) {
+  ink = drawn(Survey { slopes: [slope] }, detailed).flat_map(one => one.pixels)
+  places = ink.map(((x, y)) => on_ground(vec2(F64(x), F64(y)) + 0.5))
+  expect places.size > 0 and places.count(place => is_inside(place, ground)) == 0
+}
+
+test "a crest that goes on around a bend after its toe has ended has no ticks behind it" {
+  dike = slope_of("0 0 4, 60 0 4, 60 50 4", "0 -8 0, 40 -8 0")
+  expect_no_ticks_on(dike, dike.crest + dike.crest[..1])
+}
+
+test "nor does a groyne whose toe ends at its head" {
+  groyne = slope_of("0 2 4, 40 2 4, 42 0 4, 40 -2 4, 0 -2 4", "0 12 0, 45 12 0, 52 0 0")
+  expect_no_ticks_on(groyne, groyne.crest + groyne.crest[..1])
+}
+
+test "nor does a top that was surveyed a little past its toe" {
+  mound = slope_of("26 -5 3, 26 5 3, 15 5 3, 15 -5 3, 26 -5 3", wide_square)
+  expect_no_ticks_on(mound, mound.crest)
+}
+
 fn Drawn.tip(self) -> Place { on_ground(@tick.start + @tick.direction * @reach()) }
 
 expect ruler_order(7) == [0, 4, 2, 6, 1, 5, 3]
