@@ -2,6 +2,7 @@
 import random
 import vectors { vec2, vec3 }
 import ./edge { Edge }
+import ./nesting
 import ./occupancy { Occupancy }
 import ./outlines
 import ./pairing
@@ -472,6 +473,51 @@ test "nor does a groyne whose toe ends at its head" {
 test "nor does a top that was surveyed a little past its toe" {
   mound = slope_of("26 -5 3, 26 5 3, 15 5 3, 15 -5 3, 26 -5 3", wide_square)
   expect_no_ticks_on(mound, mound.crest)
+}
+
+test "wherever a dike's lower edge stops, its ticks head down the slope that's really there" (
+  seed: u32,
+  is_toe_higher: Bool,
+) {
+  var rng = random.new(seed)
+  dike = winding_dike(edit rng)
+  higher = dike.flanked[Int(is_toe_higher)]
+  whole = if is_toe_higher { dike.crest } else { dike.toe }
+  lower = whole[rng.below(whole.size / 2)..whole.size - rng.below(whole.size / 2)]
+  var slope = if is_toe_higher { surveyed(lower, higher) } else { surveyed(higher, lower) }
+  if is_toe_higher {
+    for edit point in slope.toe { point.z = 6.0 }
+  }
+
+  // README.md gives the limit on telling which way the toe runs.
+  if pairing.pair(slope).is_toe_backward { return }
+
+  // A tick that grazes a corner may pass over it before its ink begins, within 4 pixels.
+  ground = closed(dike.crest + dike.toe.reversed())
+  found = drawn(Survey { slopes: [slope] }, detailed)
+  expect found.size > 0
+  for one in found {
+    ahead = on_ground(one.tick.start + one.tick.direction * 4.0)
+    is_at_an_end = [higher[0], higher[higher.size - 1]].any(end => (ahead - end).length() < 1.0)
+    expect is_inside(ahead, ground) or is_at_an_end
+  }
+}
+
+test "wherever a top or a floor lies, even partly past the other edge, it has no ticks" (
+  seed: u32,
+  is_pit: Bool,
+) {
+  var rng = random.new(seed)
+  (inner, outer) = nested_rings(edit rng)
+
+  // This moves the inner edge east until a corner is outside, and then up to a meter more.
+  var east = 0.0
+  while inner.all(place => is_inside(place + vec2(east, 0.0), closed(outer))) { east += 0.1 }
+  east += rng.float()
+  moved = inner.map(place => place + vec2(east, 0.0))
+  ring = if is_pit { surveyed(outer, moved) } else { surveyed(moved, outer) }
+  if nesting.find(Edge.new(ring.crest), Edge.new(ring.toe)) is none { return }
+  expect_no_ticks_on(ring, if is_pit { ring.toe } else { ring.crest })
 }
 
 fn Drawn.tip(self) -> Place { on_ground(@tick.start + @tick.direction * @reach()) }
