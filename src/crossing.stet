@@ -16,6 +16,21 @@ pub fn tangle_of(outline: [Point]) -> Tangle {
   sides.worst_between(sides.boxes.size - 1, 0, 0)
 }
 
+// Whether an edge reaches the straight line between two points, other than at those points.
+pub fn is_line_blocked(from: Point, to: Point, edge: [Point]) -> Bool {
+  line = [Millimeters.of(from), Millimeters.of(to)]
+  (edge.size - 1).any_below(at => {
+    side = [Millimeters.of(edge[at]), Millimeters.of(edge[at + 1])]
+    turns_to_ends(line, side) < 0 and turns_to_ends(side, line) <= 0
+  })
+}
+
+// This is -1 if a side has an end on each side of a line, 0 if it has one on it, and otherwise 1.
+fn turns_to_ends(side: [Millimeters; 2], line: [Millimeters; 2]) -> Int {
+  along = line[0].to(line[1])
+  along.turn_to(line[0].to(side[0])) * along.turn_to(line[0].to(side[1]))
+}
+
 // Side k runs from corner k to the next, which is in another place. There's a box around each side,
 // then a level of boxes around each two of those, and so on, so distant sides are never compared.
 data Sides { corners: List<Millimeters>, boxes: List<List<Rect>> }
@@ -74,9 +89,7 @@ fn Sides.corner(self, index: Int) -> Millimeters { @corners[index.floor_mod(@cor
 
 // Whether a side has an end to the left of another side's line, and one to the right of it.
 fn Sides.straddles(self, side: Int, other: Int) -> Bool {
-  start = @corner(other)
-  along = start.to(@corner(other + 1))
-  along.turn_to(start.to(@corner(side))) * along.turn_to(start.to(@corner(side + 1))) < 0
+  turns_to_ends([@corner(side), @corner(side + 1)], [@corner(other), @corner(other + 1)]) < 0
 }
 
 // The way back along an outline from a place on it, and the way on.

@@ -83,3 +83,16 @@ test "one crossing is found wherever it is in a long outline" {
   outline[each(1..69)].y = 6.0
   expect tangle_of(outline) == :crossed
 }
+
+fn is_blocked_by(edge: Str) -> Bool {
+  slope = samples.slope_of("0 0 0, 10 0 0", edge)
+  is_line_blocked(slope.crest[0], slope.crest[1], slope.toe)
+}
+
+test is_blocked_by {
+  "5 -1 0, 5 1 0"         => true
+  "5 -1 0, 5 0 0, 6 1 0"  => true
+  "5 1 0, 5 0.001 0"      => false
+  "11 -1 0, 11 1 0"       => false
+  "5 -5 0, 10 0 0, 5 5 0" => false
+}

@@ -479,6 +479,14 @@ test "wherever a dike's lower edge stops, its ticks head down the slope that's r
   seed: u32,
   is_toe_higher: Bool,
 ) {
+  expect_ticks_down_the_real_slope(seed, is_toe_higher)
+}
+
+test "so they do where one would pass behind a corner within a few pixels of its start" {
+  expect_ticks_down_the_real_slope(each(691_127_533, 755_736_671), true)
+}
+
+fn expect_ticks_down_the_real_slope(seed: u32, is_toe_higher: Bool) {
   var rng = random.new(seed)
   dike = winding_dike(edit rng)
   higher = dike.flanked[Int(is_toe_higher)]
@@ -492,14 +500,16 @@ test "wherever a dike's lower edge stops, its ticks head down the slope that's r
   // README.md gives the limit on telling which way the toe runs.
   if pairing.pair(slope).is_toe_backward { return }
 
-  // A tick that grazes a corner may pass over it before its ink begins, within 4 pixels.
+  // A tick's ink is in one piece and never crosses an edge, so its first pixel gives its side.
   ground = closed(dike.crest + dike.toe.reversed())
   found = drawn(Survey { slopes: [slope] }, detailed)
   expect found.size > 0
   for one in found {
-    ahead = on_ground(one.tick.start + one.tick.direction * 4.0)
-    is_at_an_end = [higher[0], higher[higher.size - 1]].any(end => (ahead - end).length() < 1.0)
-    expect is_inside(ahead, ground) or is_at_an_end
+    ink = one.pixels.map(((x, y)) => vec2(F64(x), F64(y)) + 0.5)
+    head =
+      on_ground(ink.min_by(pixel => (pixel - one.tick.start).length()) else panic("it has ink"))
+    is_at_an_end = [higher[0], higher[higher.size - 1]].any(end => (head - end).length() < 1.0)
+    expect is_inside(head, ground) or is_at_an_end
   }
 }
 
@@ -507,6 +517,14 @@ test "wherever a top or a floor lies, even partly past the other edge, it has no
   seed: u32,
   is_pit: Bool,
 ) {
+  expect_bare_top_or_floor(seed, is_pit)
+}
+
+test "nor does one that a tick could reach by crossing its own edge before its ink begins" {
+  expect_bare_top_or_floor(2_465_690_604, true)
+}
+
+fn expect_bare_top_or_floor(seed: u32, is_pit: Bool) {
   var rng = random.new(seed)
   (inner, outer) = nested_rings(edit rng)
 

@@ -2,7 +2,7 @@
 // the pairs are the same at every scale.
 import math { pi }
 import ./align
-import ./crossing { tangle_of }
+import ./crossing { is_line_blocked, tangle_of }
 import ./edge { Edge, Side }
 import ./exact
 import ./nesting { Nest }
@@ -32,6 +32,10 @@ pub data Ladder {
   rungs: List<Rung>,
   is_ring: Bool,
   is_toe_backward: Bool,  // The toe was surveyed in the opposite direction to the crest.
+
+  // Where the outline may take in ground behind an edge, such as a crown, this is the side of the
+  // crest that the slope is really on.
+  toe_side: Side? = none,
 }
 
 pub fn Rung.mix(self, next: Rung, fraction: F64) -> Rung {
@@ -59,7 +63,29 @@ fn pair_open(slope: Slope, crest: Edge, toe: Edge) -> Ladder {
     if is_toe_backward { toe.reversed() } else { toe },
     outline_of(slope, is_toe_backward),
   )
-  Ladder { rungs, is_ring: false, is_toe_backward }
+  Ladder { rungs, is_ring: false, is_toe_backward, toe_side: side_if_overrun(slope, rungs) }
+}
+
+// If one edge goes on around a bend after the other has ended, the line that joins their ends cuts
+// through an edge. The ground behind it may be far larger than the slope, so this only counts the
+// parts where both edges move on.
+fn side_if_overrun(slope: Slope, rungs: [Rung]) -> Side? {
+  is_overrun = [rungs[0], rungs[rungs.size - 1]].any(end => {
+    is_line_blocked(end.crest, end.toe, slope.crest)
+      or is_line_blocked(end.crest, end.toe, slope.toe)
+  })
+
+  if not is_overrun { return none }
+  var leftward = 0.0
+  for at in 1..rungs.size {
+    (on_crest, on_toe) = sweep(rungs[at - 1], rungs[at], :left)
+    if on_crest * on_toe > 0.0 {
+      leftward += if on_crest.abs() < on_toe.abs() { on_crest } else { on_toe }
+    }
+  }
+
+  if leftward == 0.0 { return none }
+  if leftward > 0.0 { Side.left } else { Side.right }
 }
 
 // The shortest rungs suit nearly every open slope, but around a short head they may cross the
@@ -85,16 +111,23 @@ fn go_around_a_head(crest: Edge, toe: Edge) -> Bool {
 fn share_astray(rungs: [Rung], toe_side: Side) -> F64 {
   var astray = 0.0, total = 0.0
   for at in 1..rungs.size {
-    (from, to) = (rungs[at - 1], rungs[at])
-    direction = (to.toe - to.crest).xy().normalize_or_zero()
-    on_crest = toe_side.across((to.crest - from.crest).xy()).dot(direction)
-    on_toe = toe_side.across((to.toe - from.toe).xy()).dot(direction)
+    (on_crest, on_toe) = sweep(rungs[at - 1], rungs[at], toe_side)
     swept = on_crest.abs() + on_toe.abs()
     total += swept
     if on_crest < 0.0 or on_toe < 0.0 { astray += swept }
   }
 
   if astray == 0.0 { 0.0 } else { astray / total }
+}
+
+// Returns how far a rung has moved sideways from an earlier one, on the crest and on the toe. It's
+// negative on an edge that the rung meets from outside the slope.
+fn sweep(from: Rung, to: Rung, toe_side: Side) -> (F64, F64) {
+  direction = (to.toe - to.crest).xy().normalize_or_zero()
+  (
+    toe_side.across((to.crest - from.crest).xy()).dot(direction),
+    toe_side.across((to.toe - from.toe).xy()).dot(direction),
+  )
 }
 
 fn pair_unnested(crest: Edge, toe: Edge) -> Ladder {
@@ -122,6 +155,7 @@ fn pair_around(crest: Edge, toe: Edge, nest: Nest) -> Ladder {
     rungs: rungs[start..] + rungs[1..start + 1],
     is_ring: true,
     is_toe_backward: nest.is_toe_backward,
+    toe_side: nest.toe_side,
   }
 }
 

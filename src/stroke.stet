@@ -17,7 +17,7 @@ const tip_width = 1.02
 
 // The pixels that an edge passes through aren't inside the slope, so a tick's first pixel is a
 // little way from its start. This is how far to look, in half pixels.
-const root_search = 8
+pub const root_search = 8
 
 // A tick that leaves its edge at a slant needs that whole search, but its head still reaches back
 // to within this many pixels of its start. One that doesn't has jumped to another part of the

@@ -2,7 +2,8 @@
 import ./pairing { Ladder, Rung }
 import ./paper { Paper, Pixels, floor }
 import ./reversals { level_tolerance }
-import ./survey { Point }
+import ./stroke { root_search }
+import ./survey { Place, Point }
 
 // These are in millimeters of paper.
 const steepest_spacing = 1.0
@@ -52,7 +53,43 @@ fn tick_at(ladder: Ladder, totals: [F64], position: F64, is_long: Bool, paper: P
 
   at = totals.partition_point(total => total < position)
   fraction = (position - totals[at - 1]) / (totals[at] - totals[at - 1])
-  tick_on(ladder.rungs[at - 1].mix(ladder.rungs[at], fraction), is_long, paper)
+  rung = ladder.rungs[at - 1].mix(ladder.rungs[at], fraction)
+  if heads_behind_its_edge(rung, ladder, at, paper) { return none }
+  tick_on(rung, is_long, paper)
+}
+
+// Whether a tick would leave the higher edge on the side where there's no slope, or cross to that
+// side at a corner before its ink has begun. Its rung comes just before the one at `at`.
+fn heads_behind_its_edge(rung: Rung, ladder: Ladder, at: Int, paper: Paper) -> Bool {
+  toe_side = ladder.toe_side else return false
+  (high, low) = high_and_low(rung) else return false
+  (rungs, is_crest_higher) = (ladder.rungs, rung.fall() > 0.0)
+  downhill_side = if is_crest_higher { toe_side } else { toe_side.opposite() }
+  direction = (low - high).xy().normalize_or_zero()
+  reach = F64(root_search) / 2.0 / paper.pixels_per_meter()
+
+  first = rungs[..at].find_last_where(
+    other => offset(other, is_crest_higher, high).length() > reach
+  ) else 0
+  for next in first + 1..rungs.size {
+    (from, to) =
+      (offset(rungs[next - 1], is_crest_higher, high), offset(rungs[next], is_crest_higher, high))
+    if next > at and from.length() > reach { break }
+    downhill = downhill_side.across(to - from)
+    if downhill.dot(direction) >= 0.0 { continue }
+
+    // The other face of a ridge that has no width is at a distance of 0, give or take rounding.
+    distance = downhill.dot(from) / downhill.dot(direction)
+    is_in_the_way = direction.cross(from) * direction.cross(to) <= 0.0 and 1e-6 < distance <= reach
+    if next == at or is_in_the_way { return true }
+  }
+
+  false
+}
+
+// Returns the way from a point to one end of a rung, in plan.
+fn offset(rung: Rung, is_on_crest: Bool, point: Point) -> Place {
+  ((if is_on_crest { rung.crest } else { rung.toe }) - point).xy()
 }
 
 // Returns none where the slope is level, or has no width.
