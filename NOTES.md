@@ -1,9 +1,19 @@
 # Notes
 
 ## Open questions
-- **Should a groyne be flagged if its outline crosses itself both ways?** That can happen if it
-  bends between the places where its edges end. As the ticket asks, the toe's direction is then
-  still chosen by distance, so rules 7 and 9 can fail there. README.md gives the limit.
+- **Where the outline doesn't settle which way a toe runs, may we use a better guess, or refuse?** As
+  the owner asked, it's chosen by distance, and a wrong choice breaks rules 7 and 9: the crown gets
+  the ticks, and the list only says that the toe runs against the crest. A 2 cm knot in a groyne's
+  crest is enough, and so is a crest that goes around the head when the toe is on one flank only, or
+  a winding dike with one edge far longer than the other. Going by the stretch where the edges run
+  side by side would probably settle those.
+- **Should a mound that isn't closed be refused?** With a gap of over 0.5 m in one edge, or a ridge
+  that's only surveyed one way, it's an open slope, and may come out half bare or worse.
+- **Should a label or a ramp whose outline crosses or repeats itself be refused?** Ground that it
+  goes around twice counts as outside it, and so do the sides of a bow tie. Ticks are drawn there,
+  with no warning. Nor is there one for `ramp 5 0`, whose first corner is taken as a name.
+- **Should an edge be compared with the other one's end, far beyond it?** It is, so on a rising road
+  a toe that goes on after its crest has ended is listed as reversed, though it's lower all along it.
 - **May a tick's head touch a ramp that its edge runs along?** Rule 1 starts it there, and rule 3
   forbids that. Rule 3 wins, so a slope whose higher edge is a ramp's side gets no ticks at all.
 
@@ -50,6 +60,9 @@ Sizes are on the paper. Below 150 dpi, they keep the number of pixels that they 
 - A tick doesn't resume beyond a ramp or a label, so the slope below one is blank. To have ticks
   there, survey the ramp's side as a slope of its own, with its crest two pixels clear of the ramp.
 - Where a slope loops over itself, the ground that it covers twice counts as outside, and is blank.
+- If the line that joins an open slope's ends cuts through an edge, ticks only go on the side where
+  most of the slope is, and whatever that line cuts off is blank. So is the part of a top or a floor
+  that lies past the other edge.
 - Long ticks are placed before the short ones beside them. Where slopes overlap, the first in the
   file goes first.
 - The line called the crest is drawn about 0.25 mm wide, even where it's the lower one. Toes and ramps
