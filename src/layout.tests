@@ -470,6 +470,25 @@ test "nor does a groyne whose toe ends at its head" {
   expect_no_ticks_on(groyne, groyne.crest + groyne.crest[..1])
 }
 
+test "nor does one whose toe is on one flank, if the survey says which way that runs" {
+  groyne = slope_of("0 2 4, 40 2 4, 42 0 4, 40 -2 4, 0 -2 4", "0 12 0, 40 12 0", "forward")
+  expect listed(groyne) == []
+  expect_no_ticks_on(groyne, groyne.crest + groyne.crest[..1])
+}
+
+test "nor does one with a knot in its crest, which has ticks all around it" {
+  crest = "0 2 4, 20 2 4, 20.02 2.02 4, 20 2.02 4, 20.02 2 4, 40 2 4, 42 0 4, 40 -2 4, 18 -2 4"
+  forward =
+    slope_of(crest, "18 12 0, 40 12 0, 48 8 0, 52 0 0, 48 -8 0, 40 -12 0, 0 -12 0", "forward")
+  backward =
+    slope_of(crest, "0 -12 0, 40 -12 0, 48 -8 0, 52 0 0, 48 8 0, 40 12 0, 18 12 0", "backward")
+  expect listed(forward) == [] and listed(backward) == []
+  expect drawn(Survey { slopes: [forward] }) == drawn(Survey { slopes: [backward] })
+  expect_no_ticks_on(forward, forward.crest + forward.crest[..1])
+  outline = forward.crest + backward.toe + forward.crest[..1]
+  expect_ticks_along(forward, forward.crest[1..], 1.0, [outline])
+}
+
 test "nor does a top that was surveyed a little past its toe" {
   mound = slope_of("26 -5 3, 26 5 3, 15 5 3, 15 -5 3, 26 -5 3", wide_square)
   expect_no_ticks_on(mound, mound.crest)

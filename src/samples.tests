@@ -4,9 +4,9 @@ import random
 import vectors { vec2, vec3 }
 import ./survey { Place, Point, Slope, Survey, parse }
 
-// Takes each edge as in "0 0 4, 40 0 4".
-pub fn slope_of(crest: Str, toe: Str) -> Slope {
-  parse("slope\ncrest\n{crest}\ntoe\n{toe}".replace(", ", "\n")).slopes[0]
+// Takes each edge as in "0 0 4, 40 0 4", and any word that follows `toe`.
+pub fn slope_of(crest: Str, toe: Str, direction: Str = "") -> Slope {
+  parse("slope\ncrest\n{crest}\ntoe {direction}\n{toe}".replace(", ", "\n")).slopes[0]
 }
 
 // Points anywhere in a square of 30 m, so the edges may cross, double back, repeat a point or
