@@ -9,8 +9,8 @@ import ./pairing
 import ./paper { Dpi, Pixels }
 import ./reversals
 import ./samples {
-  any_groyne, distance_to_line, heights_at, nested_rings, off_grid, reversed_if, slope_of, surveyed,
-  tangled_survey, winding_dike, with_waves,
+  any_groyne, distance_to_line, heights_at, nested_rings, off_grid, reversed_if, slope_of, stated,
+  surveyed, tangled_survey, winding_dike, with_knot, with_waves,
 }
 import ./survey { Place, Point }
 
@@ -90,6 +90,27 @@ test "every pixel of a tick is inside its slope" (seed: u32, is_on_grid: Bool) {
     expect outlines.allowed_for(slope)
       .any(borders => ink.all(place => is_well_inside(place, borders)))
   }
+}
+
+test "a stated direction gives any open slope its outline, and changes nothing on a ring" (
+  seed: u32,
+  is_toe_backward: Bool,
+) {
+  plain = tangled_survey(seed).slopes[0]
+  slope = stated(plain, is_toe_backward)
+  found = drawn(Survey { slopes: [slope] })
+  if pairing.pair(plain).is_ring {
+    expect found == drawn(Survey { slopes: [plain] })
+    expect listed(slope) == listed(Slope { ..plain, name: slope.name })
+    return
+  }
+
+  back = if is_toe_backward { slope.toe } else { slope.toe.reversed() }
+  outline = slope.crest + back + slope.crest[..1]
+  expect found.all(one => one.pixels.all(pixel => is_well_inside(center_of(pixel), [outline])))
+  expect listed(slope).all(line => line.contains("above the crest"))
+  turned = stated(Slope { ..plain, toe: plain.toe.reversed() }, not is_toe_backward)
+  expect found == drawn(Survey { slopes: [turned] }) and listed(slope) == listed(turned)
 }
 
 test "no tick touches another, a ramp or a label" (seed: u32) {
@@ -453,10 +474,14 @@ test "any winding dike has ticks all along it, that reach down its slope and sta
   expect stunted <= 2 and 0.4 < F64(long) / F64(found.size) < 0.55
 }
 
+fn ink_of(slope: Slope) -> List<Place> {
+  ink = drawn(Survey { slopes: [slope] }, detailed).flat_map(one => one.pixels)
+  ink.map(((x, y)) => on_ground(vec2(F64(x), F64(y)) + 0.5))
+}
+
 // Expects the slope to have ticks, and none of them to have ink inside the closed line.
 fn expect_no_ticks_on(slope: Slope, ground: [Point]) {
-  ink = drawn(Survey { slopes: [slope] }, detailed).flat_map(one => one.pixels)
-  places = ink.map(((x, y)) => on_ground(vec2(F64(x), F64(y)) + 0.5))
+  places = ink_of(slope)
   expect places.size > 0 and places.count(place => is_inside(place, ground)) == 0
 }
 
@@ -489,6 +514,35 @@ test "nor does one with a knot in its crest, which has ticks all around it" {
   expect_ticks_along(forward, forward.crest[1..], 1.0, [outline])
 }
 
+test "with its direction stated, a knotted groyne has ticks on its flanks, and a bare crown" (
+  seed: u32,
+  is_stub: Bool,
+  is_toe_backward: Bool,
+) {
+  var rng = random.new(seed)
+  groyne = any_groyne(edit rng, is_stub)
+  crest = with_knot(edit rng, groyne.crest)
+  slope = stated(surveyed(crest, reversed_if(is_toe_backward, groyne.toe)), is_toe_backward)
+  expect listed(slope) == []
+  outline = closed(groyne.crest + groyne.toe.reversed())
+  expect ink_of(slope).all(place => is_inside(place, outline))
+
+  // A knot keeps ticks from being squared to the edges, so part of a stub's head may have none.
+  if not is_stub { expect_ticks_along(slope, at_height(groyne.flanked, 3.0), 2.0, [outline]) }
+}
+
+test "so is its crown bare, wherever its toe starts and stops" (seed: u32, is_toe_backward: Bool) {
+  var rng = random.new(seed)
+  groyne = any_groyne(edit rng, false)
+  first = rng.below(groyne.toe.size - 1)
+  toe = groyne.toe[first..first + 2 + rng.below(groyne.toe.size - first - 1)]
+  slope = stated(surveyed(groyne.crest, reversed_if(is_toe_backward, toe)), is_toe_backward)
+  expect listed(slope) == []
+
+  // The end lines may cut off all of the slope, and then it's blank.
+  expect ink_of(slope).all(place => not is_inside(place, closed(groyne.flanked)))
+}
+
 test "nor does a top that was surveyed a little past its toe" {
   mound = slope_of("26 -5 3, 26 5 3, 15 5 3, 15 -5 3, 26 -5 3", wide_square)
   expect_no_ticks_on(mound, mound.crest)
@@ -516,8 +570,8 @@ fn expect_ticks_down_the_real_slope(seed: u32, is_toe_higher: Bool) {
     for edit point in slope.toe { point.z = 6.0 }
   }
 
-  // README.md gives the limit on telling which way the toe runs.
-  if pairing.pair(slope).is_toe_backward { return }
+  // README.md gives the limit on guessing which way the toe runs, and this is its remedy.
+  if pairing.pair(slope).is_toe_backward { slope = stated(slope, false) }
 
   // A tick's ink is in one piece and never crosses an edge, so its first pixel gives its side.
   ground = closed(dike.crest + dike.toe.reversed())

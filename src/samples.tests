@@ -9,6 +9,19 @@ pub fn slope_of(crest: Str, toe: Str, direction: Str = "") -> Slope {
   parse("slope\ncrest\n{crest}\ntoe {direction}\n{toe}".replace(", ", "\n")).slopes[0]
 }
 
+// Returns the slope as it would be read if its survey said `toe forward` or `toe backward`.
+pub fn stated(slope: Slope, is_toe_backward: Bool) -> Slope {
+  slope_of(
+    text_of(slope.crest),
+    text_of(slope.toe),
+    if is_toe_backward { "backward" } else { "forward" },
+  )
+}
+
+fn text_of(edge: [Point]) -> Text {
+  edge.map(point => "{point.x} {point.y} {point.z}").join(", ")
+}
+
 // Points anywhere in a square of 30 m, so the edges may cross, double back, repeat a point or
 // close.
 pub fn tangled_slope(edit rng: random.Rng) -> Slope {
@@ -92,6 +105,15 @@ fn around_head(start: F64, end: F64, left: F64, right: F64, front: F64) -> List<
   })
 
   [vec2(-start, left)] + head + [vec2(-end, -right)]
+}
+
+// Ties a knot of 2 cm in one of the line's sides, so that it crosses itself.
+pub fn with_knot(edit rng: random.Rng, line: [Place]) -> List<Place> {
+  at = 1 + rng.below(line.size - 1)
+  start = line[at - 1].mix(line[at], between(edit rng, 0.2, 0.8))
+  along = (line[at] - line[at - 1]).normalize_or_zero() * 0.02
+  across = along.perpendicular() * if rng.below(2) == 0 { 1.0 } else { -1.0 }
+  line[..at] + [start, start + along + across, start + across, start + along] + line[at..]
 }
 
 // A cut across a slope, from its crest to its toe, and the angle that the slope runs at there.
