@@ -1,19 +1,11 @@
 # Notes
 
 ## Open questions
-- **Where the outline doesn't settle which way a toe runs, may we use a better guess, or refuse?** As
-  the owner asked, it's chosen by distance, and a wrong choice breaks rules 7 and 9: the crown gets
-  the ticks, and the list only says that the toe runs against the crest. A 2 cm knot in a groyne's
-  crest is enough, and so is a crest that goes around the head when the toe is on one flank only, or
-  a winding dike with one edge far longer than the other. Going by the stretch where the edges run
-  side by side would probably settle those.
 - **Should a mound that isn't closed be refused?** With a gap of over 0.5 m in one edge, or a ridge
   that's only surveyed one way, it's an open slope, and may come out half bare or worse.
 - **Should a label or a ramp whose outline crosses or repeats itself be refused?** Ground that it
   goes around twice counts as outside it, and so do the sides of a bow tie. Ticks are drawn there,
   with no warning. Nor is there one for `ramp 5 0`, whose first corner is taken as a name.
-- **Should an edge be compared with the other one's end, far beyond it?** It is, so on a rising road
-  a toe that goes on after its crest has ended is listed as reversed, though it's lower all along it.
 - **May a tick's head touch a ramp that its edge runs along?** Rule 1 starts it there, and rule 3
   forbids that. Rule 3 wins, so a slope whose higher edge is a ramp's side gets no ticks at all.
 
@@ -29,12 +21,15 @@
    run.
 9. A toe that goes the same way as its crest around a mound, a pit or a groyne's head isn't listed
    as running against it.
+10. A stated direction is never overruled on an open slope.
+
+On an open slope, rules 7 and 9 depend on the toe's direction being stated or guessed rightly.
 
 ## Other rules
 Sizes are on the paper. Below 150 dpi, they keep the number of pixels that they have at 150.
 - A survey seems reversed along each stretch where the line called the toe is higher than the line
-  called the crest. A toe that runs against its crest is listed too, though that is harmless. Both
-  are still drawn, the right way up.
+  called the crest. A toe that runs against its crest is listed too, though that is harmless, unless
+  the slope is open and its direction is stated. Both are still drawn, the right way up.
 - The plan shows the edges and the ramps' outlines as well as the ticks. Labels are left blank, for
   something else to print their text.
 - Ticks are closer on steeper ground, and follow no national drawing standard.
@@ -45,7 +40,8 @@ Sizes are on the paper. Below 150 dpi, they keep the number of pixels that they 
   is chosen over one that crosses, but not over one that does neither.
 - On a mound or a pit, ticks are kept as square to both edges as they can be. On an open slope they
   take the shortest way down. But where both its edges turn by over 135° around a head, they're kept
-  square if that keeps another 5% of the pairs from crossing an edge.
+  square if its outline is clear, and that keeps another 5% of the pairs from crossing an edge. So a
+  knot in an edge may leave part of a short head bare.
 - Edges whose heights are within 5 mm are level. They get no ticks there, and aren't listed.
 - Ticks on a slope of 1 in n are (n + 1) / 2 mm apart, but between 1 and 4 mm. A fan may bring their
   heads to 0.9 mm. The spacing is stretched to fit each slope, so extending one moves all its ticks.
@@ -62,7 +58,8 @@ Sizes are on the paper. Below 150 dpi, they keep the number of pixels that they 
 - Where a slope loops over itself, the ground that it covers twice counts as outside, and is blank.
 - If the line that joins an open slope's ends cuts through an edge, ticks only go on the side where
   most of the slope is, and whatever that line cuts off is blank. So is the part of a top or a floor
-  that lies past the other edge.
+  that lies past the other edge. The same goes for a stated direction whose two end lines cross, and
+  they may cut off the whole slope.
 - Long ticks are placed before the short ones beside them. Where slopes overlap, the first in the
   file goes first.
 - The line called the crest is drawn about 0.25 mm wide, even where it's the lower one. Toes and ramps

@@ -326,7 +326,7 @@ fn expect_ticks_all_around(ring: Slope, reach: F64) {
   expect_ticks_along(ring, ring.crest, reach, [ring.crest, ring.toe])
 }
 
-fn listed(slope: Slope) -> List<Text> { reversals.report(slope.name, pairing.pair(slope)) }
+fn listed(slope: Slope) -> List<Text> { reversals.report(slope, pairing.pair(slope)) }
 
 test "a mound whose top is off center has ticks on every side, and isn't listed" {
   mound = slope_of(
@@ -528,7 +528,9 @@ test "with its direction stated, a knotted groyne has ticks on its flanks, and a
   expect ink_of(slope).all(place => is_inside(place, outline))
 
   // A knot keeps ticks from being squared to the edges, so part of a stub's head may have none.
-  if not is_stub { expect_ticks_along(slope, at_height(groyne.flanked, 3.0), 2.0, [outline]) }
+  if not is_stub {
+    expect_ticks_along(slope, at_height(groyne.flanked, 3.0), 2.0, [outline])
+  }
 }
 
 test "so is its crown bare, wherever its toe starts and stops" (seed: u32, is_toe_backward: Bool) {

@@ -35,7 +35,7 @@ fn run(options: Options) {
   paper = Paper { scale: options.scale, dpi: options.dpi }
   window = (options.sheet else whole_sheet(survey, paper)).window(paper)
   ladders = survey.slopes.map(pairing.pair)
-  listed = List.filled_by(ladders.size, at => reversals.report(survey.slopes[at].name, ladders[at]))
+  listed = List.filled_by(ladders.size, at => reversals.report(survey.slopes[at], ladders[at]))
   content: Content = if options.ticks_only { :ticks_only } else { :everything }
   ink = Plan.new(survey, ladders, paper, content).draw(window)
   io.save_with(options.out.path(), add => write_pbm(ink, window, paper, add)) catch e {

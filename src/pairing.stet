@@ -6,7 +6,7 @@ import ./crossing { is_line_blocked, tangle_of }
 import ./edge { Edge, Side }
 import ./exact
 import ./nesting { Nest }
-import ./survey { Place, Point, Slope }
+import ./survey { Direction, Place, Point, Slope }
 
 // The edges are sampled this many times in the slope's average width. For square rungs, even a
 // short edge needs enough samples to show which way it faces. The other two limits keep a slope
@@ -46,6 +46,11 @@ pub fn Rung.mix(self, next: Rung, fraction: F64) -> Rung {
 pub fn Rung.fall(self) -> F64 { @crest.z - @toe.z }
 
 pub fn pair(slope: Slope) -> Ladder {
+  // A stated direction is never overruled on an open slope.
+  claim if slope.stated_direction is some(stated) and not result.is_ring {
+    result.is_toe_backward == (stated is :backward)
+  }
+
   crest = Edge.new(slope.crest)
   toe = Edge.new(slope.toe)
   if not (crest.is_closed() and toe.is_closed()) { return pair_open(slope, crest, toe) }
@@ -56,8 +61,7 @@ pub fn pair(slope: Slope) -> Ladder {
 }
 
 fn pair_open(slope: Slope, crest: Edge, toe: Edge) -> Ladder {
-  guess = seems_backward(crest, toe)
-  is_toe_backward = if is_misjoined(slope, guess) { not guess } else { guess }
+  is_toe_backward = (slope.stated_direction else guess_direction(slope, crest, toe)) is :backward
   rungs = open_rungs(
     crest,
     if is_toe_backward { toe.reversed() } else { toe },
@@ -66,16 +70,25 @@ fn pair_open(slope: Slope, crest: Edge, toe: Edge) -> Ladder {
   Ladder { rungs, is_ring: false, is_toe_backward, toe_side: side_if_overrun(slope, rungs) }
 }
 
+fn guess_direction(slope: Slope, crest: Edge, toe: Edge) -> Direction {
+  by_distance = seems_backward(crest, toe)
+  if by_distance != is_misjoined(slope, by_distance) { :backward } else { :forward }
+}
+
 // If one edge goes on around a bend after the other has ended, the line that joins their ends cuts
-// through an edge. The ground behind it may be far larger than the slope, so this only counts the
-// parts where both edges move on.
+// through an edge. Or it cuts the other such line, which a guess avoids but a stated direction may
+// not. The ground behind it may be far larger than the slope, so this only counts the parts where
+// both edges move on.
 fn side_if_overrun(slope: Slope, rungs: [Rung]) -> Side? {
-  is_overrun = [rungs[0], rungs[rungs.size - 1]].any(end => {
+  (first, last) = (rungs[0], rungs[rungs.size - 1])
+  cuts_an_edge = [first, last].any(end => {
     is_line_blocked(end.crest, end.toe, slope.crest)
       or is_line_blocked(end.crest, end.toe, slope.toe)
   })
 
-  if not is_overrun { return none }
+  cuts_other_end = slope.stated_direction is not none
+    and is_line_blocked(first.crest, first.toe, [last.crest, last.toe])
+  if not (cuts_an_edge or cuts_other_end) { return none }
   var leftward = 0.0
   for at in 1..rungs.size {
     (on_crest, on_toe) = sweep(rungs[at - 1], rungs[at], :left)

@@ -33,7 +33,7 @@ fn plan_and_list(slope: Slope) -> (List<List<u8>>, List<Text>) {
   (paper, window) =
     (Paper { scale: 1000, dpi: 127 }, Rect { left: -130, top: -130, right: 130, bottom: 130 })
   ink = Plan.new(Survey { slopes: [slope] }, [ladder], paper, :everything).draw(window)
-  (rows_of(ink, window), reversals.report(slope.name, ladder))
+  (rows_of(ink, window), reversals.report(slope, ladder))
 }
 
 // In millimeters, east or north. Two of these make just under half a meter.

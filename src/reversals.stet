@@ -1,7 +1,7 @@
 // Finds the places where a survey seems reversed.
 import printf
 import ./pairing { Ladder, Rung }
-import ./survey { Place }
+import ./survey { Place, Slope }
 
 // Edges whose heights are no further apart than this, in meters, count as level. It's above the
 // noise of interpolation, and below the centimeter that heights are usually given in.
@@ -21,29 +21,33 @@ spec fn Stretch.has(self, at: Int) -> Bool {
 }
 
 // Returns a line for each place.
-pub fn report(name: Str, ladder: Ladder) -> List<Text> {
-  // Each stretch has its own line, and there's only one other, for a toe that runs backward.
-  claim result.size == Int(ladder.is_toe_backward) + stretches_of(ladder).size
+pub fn report(slope: Slope, ladder: Ladder) -> List<Text> {
+  // Each stretch has its own line, and there's only one other, for a toe that runs backward. It's
+  // left out if the survey states an open slope's direction.
+  spec others = Int(ladder.is_toe_backward and (ladder.is_ring or slope.stated_direction is none))
+  claim result.size == others + stretches_of(ladder).size
   claim every at, stretch in stretches_of(ladder) {
-    result[Int(ladder.is_toe_backward) + at] == line_for(name, measure(ladder.rungs, stretch))
+    result[others + at] == line_for(slope.name, measure(ladder.rungs, stretch))
   }
 
   var lines = List<Text>()
-  if ladder.is_toe_backward {
-    start = if ladder.is_ring { "passes" } else { "starts at" }
-    lines.push(
-      "{subject(name)} runs against the crest, which {start} {shown(ladder.rungs[0].crest.xy())}"
-    )
-  }
-
-  lines + stretches_of(ladder).map(stretch => line_for(name, measure(ladder.rungs, stretch)))
+  if remark_on(slope, ladder) is some(remark) { lines.push("{heading(slope.name)}: {remark}") }
+  lines + stretches_of(ladder).map(stretch => line_for(slope.name, measure(ladder.rungs, stretch)))
 }
 
-fn subject(name: Str) -> Text { "slope {printf.replace_control_chars(name)}: the toe" }
+// Returns what's odd about the slope as a whole, if anything is.
+fn remark_on(slope: Slope, ladder: Ladder) -> Text? {
+  if not ladder.is_ring and slope.stated_direction is not none { return none }
+  if not ladder.is_toe_backward { return none }
+  start = if ladder.is_ring { "passes" } else { "starts at" }
+  "the toe runs against the crest, which {start} {shown(ladder.rungs[0].crest.xy())}"
+}
+
+fn heading(name: Str) -> Text { "slope {printf.replace_control_chars(name)}" }
 
 fn line_for(name: Str, found: Reversal) -> Text {
   stretch = "from {shown(found.from)} to {shown(found.to)}"
-  "{subject(name)} is up to {found.depth.to_fixed(2)} m above the crest {stretch}"
+  "{heading(name)}: the toe is up to {found.depth.to_fixed(2)} m above the crest {stretch}"
 }
 
 // The fall changes evenly from each rung to the next, so nothing can hide between them.

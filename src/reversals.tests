@@ -7,9 +7,10 @@ import ./samples {
 }
 import ./survey { Point, Slope }
 
+fn lines_for(slope: Slope) -> List<Text> { report(slope, pairing.pair(slope)) }
+
 fn listed(crest: Str, toe: Str) -> List<Text> {
-  report("a", pairing.pair(slope_of(crest, toe)))
-    .map(line => "{line.trim_prefix("slope a: the toe ")}")
+  lines_for(slope_of(crest, toe)).map(line => "{line.trim_prefix("slope 1: the toe ")}")
 }
 
 test "a slope that's upright, or level to within 5 mm, isn't listed" {
@@ -47,7 +48,7 @@ test "a ring is listed by the middle of its crest's longest side, wherever its t
 }
 
 test "a name can't send control codes to the terminal" {
-  lines = report("\u{1b}[2J", pairing.pair(slope_of("0 0 0, 9 0 0", "0 5 1, 9 5 1")))
+  lines = lines_for(Slope { ..slope_of("0 0 0, 9 0 0", "0 5 1, 9 5 1"), name: "\u{1b}[2J" })
   expect lines.size == 1 and not lines[0].contains("\u{1b}")
 }
 
@@ -67,7 +68,7 @@ test "a surveyed section is in a listed stretch exactly if its toe is higher" (s
 
 // Reads the stretches back from the printed list.
 fn printed(slope: Slope) -> List<Reversal> {
-  report("a", pairing.pair(slope)).filter_map(line => {
+  lines_for(slope).filter_map(line => {
     [depth, x, y, to_x, to_y] = line.words().filter_map(word => word.to_float()) else return none
     Reversal { from: vec2(x, y), to: vec2(to_x, to_y), depth }
   })

@@ -13,9 +13,17 @@ const widest_closing_gap = 500
 pub type Place = Vec2<F64>
 pub type Point = Vec3<F64>
 
+// Whether a toe runs the same way as its crest, or the other way.
+pub type Direction = forward | backward
+
 // Each edge has points in at least two places. In a ring, both end exactly where they start in
 // plan.
-pub data Slope { name: Text, crest: List<Point>, toe: List<Point> }
+pub data Slope {
+  name: Text,
+  crest: List<Point>,
+  toe: List<Point>,
+  stated_direction: Direction? = none,
+}
 
 // The corners of a polygon, in order. The last one is joined to the first.
 pub type Outline = List<Place>
@@ -29,7 +37,7 @@ pub table Problem | message: LogLine {
   bad_corner      | "a corner needs an easting and a northing, and may have a height"
   stray_point     | "a point has to follow crest, toe, ramp or label"
   stray_edge      | "a slope has one crest and one toe, which have to follow it"
-  text_after_edge | "crest and toe have to be on a line of their own"
+  text_after_edge | "nothing may follow crest on its line, and only forward or backward may follow toe"
   short_crest     | "this slope needs a crest with points in at least two places"
   short_toe       | "this slope needs a toe with points in at least two places"
   few_corners     | "this outline needs at least three corners"
@@ -71,6 +79,10 @@ pub fn parse_meters(word: Str) -> F64? {
 
 fn Block.is_edge(self) -> Bool { @keyword is :crest | :toe }
 
+fn Block.direction(self) -> Direction? {
+  if @keyword is :toe { Direction.from_name(@name) } else { none }
+}
+
 fn read_blocks(text: [u8]) -> List<Block> {
   var blocks = List<Block>(), line = 0
   for bytes in (text.strip_prefix("\u{feff}") else text).split('\n') {
@@ -88,7 +100,10 @@ fn read_line(edit blocks: List<Block>, line: Int, bytes: [u8]) {
   first_word = text.words().first() else return
   if Keyword.from_name(first_word) is some(keyword) {
     block = Block { line, keyword, name: text[first_word.size..].trim() }
-    if block.is_edge() and not block.name.is_empty() { fail Problem.text_after_edge }
+    if block.is_edge() and not block.name.is_empty() and block.direction() is none {
+      fail Problem.text_after_edge
+    }
+
     blocks.push(block)
     return
   }
@@ -126,7 +141,12 @@ fn to_slope(heading: Block, edges: [Block], number: Int) -> Slope {
     close(edit toe)
   }
 
-  Slope { name: if heading.name.is_empty() { "{number}" } else { heading.name }, crest, toe }
+  Slope {
+    name: if heading.name.is_empty() { "{number}" } else { heading.name },
+    crest,
+    toe,
+    stated_direction: edges.filter_map(edge => edge.direction()).first(),
+  }
 }
 
 fn counts_as_closed(edge: [Point]) -> Bool {

@@ -40,6 +40,16 @@ const unnamed = "slope\ncrest\n0 0 2\n9 0 2\ntoe\n0 5 0\n9 5 0\n"
 expect parse("") == Survey {}
 expect parse(unnamed.repeat(2)).slopes.map(slope => slope.name) == ["1", "2"]
 
+fn direction_in(word: Str) -> Direction? {
+  slope_of("0 0 2, 9 0 2", "0 5 0, 9 5 0", word).stated_direction
+}
+
+test direction_in {
+  ""                           => none
+  "forward"                    => :forward
+  "\tbackward  # from the sea" => :backward
+}
+
 // Returns how many points the crest and the toe have, once they've been read.
 fn point_counts(crest: Str, toe: Str) -> (Int, Int) {
   slope = slope_of(crest, toe)
@@ -82,6 +92,9 @@ test mistake_in {
   "crest"                                  => (1, :stray_edge)
   "{unnamed}toe"                           => (8, :stray_edge)
   "slope\ncrest 1 2 3"                     => (2, :text_after_edge)
+  "slope\ncrest forward"                   => (2, :text_after_edge)
+  "slope\ntoe Forward"                     => (2, :text_after_edge)
+  "slope\ntoe forward 1 2 3"               => (2, :text_after_edge)
   "slope\ncrest\n1 2"                      => (3, :bad_point)
   "slope\ncrest\n1 2 3 4"                  => (3, :bad_point)
   "label\n1"                               => (2, :bad_corner)

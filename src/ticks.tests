@@ -45,9 +45,10 @@ test "edges within 5 mm have no ticks and aren't listed, at any height, and othe
   fall: Fall,
 ) {
   (top, foot) = (F64(height + fall) / 1000.0, F64(height) / 1000.0)
-  ladder = pairing.pair(slope_of("0 0 {top}, 60 0 {top}", "0 6 {foot}, 60 6 {foot}"))
+  slope = slope_of("0 0 {top}, 60 0 {top}", "0 6 {foot}, 60 6 {foot}")
+  ladder = pairing.pair(slope)
   expect along(ladder, tenths).size == if fall.abs() > 5 { 15 } else { 0 }
-  expect reversals.report("a", ladder).size == Int(fall < -5)
+  expect reversals.report(slope, ladder).size == Int(fall < -5)
 }
 
 test "ticks change edges where the heights cross" {
