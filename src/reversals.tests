@@ -47,6 +47,14 @@ test "a ring is listed by the middle of its crest's longest side, wherever its t
   ) == ["runs against the crest, which passes 4.00 0.00"]
 }
 
+test "a mound whose toe misses closing by a meter is listed as that" {
+  terp = slope_of(
+    "-5 -5 3, 5 -5 3, 5 5 3, -5 5 3, -5 -5 3",
+    "15 15 0, -15 15 0, -15 -15 0, 15 -15 0, 15 14 0",
+  )
+  expect lines_for(terp) == ["slope 1: only the crest is closed"]
+}
+
 test "a name can't send control codes to the terminal" {
   lines = lines_for(Slope { ..slope_of("0 0 0, 9 0 0", "0 5 1, 9 5 1"), name: "\u{1b}[2J" })
   expect lines.size == 1 and not lines[0].contains("\u{1b}")
