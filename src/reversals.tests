@@ -2,7 +2,7 @@ import random
 import vectors { vec2 }
 import ./pairing
 import ./samples {
-  any_groyne, nested_rings, reversed_if, slope_of, surveyed, tangled_slope, winding_dike,
+  any_groyne, nested_rings, reversed_if, slope_of, stated, surveyed, tangled_slope, winding_dike,
   with_waves,
 }
 import ./survey { Point, Slope }
@@ -53,6 +53,46 @@ test "a mound whose toe misses closing by a meter is listed as that" {
     "15 15 0, -15 15 0, -15 -15 0, 15 -15 0, 15 14 0",
   )
   expect lines_for(terp) == ["slope 1: only the crest is closed"]
+}
+
+table Gap | meters: F64 | is_closed: Bool {
+  shut    | 0.0         | true
+  slight  | 0.02        | true
+  limit   | 0.5         | true
+  over    | 0.501       | false
+  wide    | 2.0         | false
+}
+
+fn with_gap(gap: Gap, ring: [Place]) -> List<Place> {
+  start = ring[0].map(F64.round)
+  [start] + ring[1..ring.size - 1] + [start + vec2(gap.meters, 0.0)]
+}
+
+test "an edge that's closed alone is named, before the stretches, unless a direction is stated" (
+  seed: u32,
+  crest_gap: Gap,
+  toe_gap: Gap,
+  is_toe_backward: Bool,
+  is_toe_higher: Bool,
+) {
+  var rng = random.new(seed)
+  (inner, outer) = nested_rings(edit rng)
+  var slope =
+    surveyed(with_gap(crest_gap, inner), with_gap(toe_gap, reversed_if(is_toe_backward, outer)))
+  if is_toe_higher {
+    for edit point in slope.toe { point.z = 6.0 }
+  }
+
+  lines = lines_for(slope)
+  if crest_gap.is_closed == toe_gap.is_closed {
+    expect not lines.any(line => line.contains("closed"))
+    return
+  }
+
+  expect lines[0]
+    == "slope 1: only the {if crest_gap.is_closed { "crest" } else { "toe" }} is closed"
+  expect lines.size == 1 + Int(is_toe_higher)
+  expect lines[1..] == lines_for(stated(slope, pairing.pair(slope).is_toe_backward))
 }
 
 test "a name can't send control codes to the terminal" {
