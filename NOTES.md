@@ -1,8 +1,6 @@
 # Notes
 
 ## Open questions
-- **Should a mound that isn't closed be refused?** With a gap of over 0.5 m in one edge, or a ridge
-  that's only surveyed one way, it's an open slope, and may come out half bare or worse.
 - **Should a label or a ramp whose outline crosses or repeats itself be refused?** Ground that it
   goes around twice counts as outside it, and so do the sides of a bow tie. Ticks are drawn there,
   with no warning. Nor is there one for `ramp 5 0`, whose first corner is taken as a name.

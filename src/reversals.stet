@@ -1,7 +1,7 @@
 // Finds the places where a survey seems reversed.
 import printf
 import ./pairing { Ladder, Rung }
-import ./survey { Place, Slope }
+import ./survey { Place, Slope, counts_as_closed }
 
 // Edges whose heights are no further apart than this, in meters, count as level. It's above the
 // noise of interpolation, and below the centimeter that heights are usually given in.
@@ -22,9 +22,11 @@ spec fn Stretch.has(self, at: Int) -> Bool {
 
 // Returns a line for each place.
 pub fn report(slope: Slope, ladder: Ladder) -> List<Text> {
-  // Each stretch has its own line, and there's only one other, for a toe that runs backward. It's
-  // left out if the survey states an open slope's direction.
-  spec others = Int(ladder.is_toe_backward and (ladder.is_ring or slope.stated_direction is none))
+  // Each stretch has its own line. Only one other comes before them, for a toe that runs backward
+  // or an edge that's closed alone, and not if the survey states an open slope's direction.
+  spec is_odd =
+    ladder.is_toe_backward or counts_as_closed(slope.crest) != counts_as_closed(slope.toe)
+  spec others = Int(is_odd and (ladder.is_ring or slope.stated_direction is none))
   claim result.size == others + stretches_of(ladder).size
   claim every at, stretch in stretches_of(ladder) {
     result[others + at] == line_for(slope.name, measure(ladder.rungs, stretch))
@@ -38,6 +40,11 @@ pub fn report(slope: Slope, ladder: Ladder) -> List<Text> {
 // Returns what's odd about the slope as a whole, if anything is.
 fn remark_on(slope: Slope, ladder: Ladder) -> Text? {
   if not ladder.is_ring and slope.stated_direction is not none { return none }
+  is_crest_closed = counts_as_closed(slope.crest)
+  if is_crest_closed != counts_as_closed(slope.toe) {
+    return "only the {if is_crest_closed { "crest" } else { "toe" }} is closed"
+  }
+
   if not ladder.is_toe_backward { return none }
   start = if ladder.is_ring { "passes" } else { "starts at" }
   "the toe runs against the crest, which {start} {shown(ladder.rungs[0].crest.xy())}"

@@ -149,7 +149,7 @@ fn to_slope(heading: Block, edges: [Block], number: Int) -> Slope {
   }
 }
 
-fn counts_as_closed(edge: [Point]) -> Bool {
+pub fn counts_as_closed(edge: [Point]) -> Bool {
   gap = squared_gap(edge)
   gap == 0 or (edge.size >= 4 and gap <= widest_closing_gap * widest_closing_gap)
 }
