@@ -99,6 +99,20 @@ test "each refusal has its code, and writes no plan" with scenarios {
   })
 }
 
+test "a label or a ramp whose outline is tangled is refused, and no plan is written"
+    with scenarios {
+  (outline, message) = each(
+    ("label km 3.2\n10 1\n10 -8\n30 1\n30 -8\n", "crosses itself, so check its corners' order"),
+    ("ramp\n{"10 2\n30 2\n30 -8\n10 -8\n".repeat(2)}", "runs along itself"),
+    ("label\n5 5\n5 5\n5.0001 5\n", "has all its corners in one place"),
+  )
+  with_tool(() => {
+    expect run_command("- -s 500 -o plan", input: "{dike}{outline}")
+      == refusal(1, "line 8: this outline {message}")
+    expect read_file_bytes("plan") is none
+  })
+}
+
 test "an empty survey is refused with a sheet too, and the last plan is kept" with scenarios {
   with_tool(() => {
     expect run_command("dike -s 5000 --sheet 0,-9,40,1 -o plan").exit_code == 0
