@@ -2,7 +2,7 @@ import random
 import vectors { vec3 }
 import ./outlines { is_across }
 import ./samples { distance_to_line }
-import ./survey { parse_meters }
+import ./survey { parse, parse_meters }
 
 fn tangle_in(corners: Str) -> Tangle {
   tangle_of(corners.split(',').map(corner => {
@@ -74,6 +74,28 @@ test "on a small grid, plain geometry bears out each answer" (seed: u32, count: 
     :retraced => expect has_sides_that_overlap(outline) and not has_sides_that_cut(outline)
     :crossed => expect has_sides_that_cut(nudged)
   }
+}
+
+test "a label or a ramp is read if it goes once around some ground, and only refused if tangled" (
+  seed: u32,
+  count: Count,
+  is_label: Bool,
+) {
+  // On so small a grid, corners often repeat or lie on another side.
+  var rng = random.new(seed)
+  size = 1 + rng.below(4)
+  outline = List.filled_by(count + 2, _ => vec3(F64(rng.below(size)), F64(rng.below(size)), 0.0))
+  corners = outline.map(corner => "{corner.x} {corner.y}").join("\n")
+  nudged = outline.map(corner => corner + vec3(rng.float(), rng.float(), 0.0) / 1000.0)
+  is_one_place = outline.all(corner => corner == outline[0])
+  _ = parse("# km 3\n{if is_label { "label" } else { "ramp" }}\n{corners}") catch e {
+    expect e.line == 2
+    expect is_one_place or has_sides_that_overlap(outline) or has_sides_that_cut(nudged)
+    return
+  }
+
+  expect not is_one_place and not has_sides_that_overlap(outline)
+  expect winds_once(outline) and not has_sides_that_cut(outline)
 }
 
 test "one crossing is found wherever it is in a long outline" {

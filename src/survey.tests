@@ -106,6 +106,17 @@ test mistake_in {
   "dike"                                   => (1, :bad_number)
 }
 
+test "an outline may touch itself at a point, repeat a corner, or end on its first one" {
+  corners = each(
+    "0 0, 4 0, 4 4, 2 0, 0 4",
+    "0 0, 2 2, 4 0, 4 4, 2 2, 0 4",
+    "0 0, 9 0, 9 9, 0 9, 0 0, 2 5, 5 2",
+    "0 0, 4 0, 4 0 1, 4 4",
+    "0 0, 0 0, 4 0, 4 4, 0 0, 0 0",
+  )
+  expect mistake_in("ramp, {corners}".replace(", ", "\n")) is none
+}
+
 test "a number has to be finite and in range" {
   word = each("nan", "inf", "-inf", "1e9", "-100000000.5", "1,5", "1m")
   expect mistake_in("label\n0 {word}") == (2, :bad_number)
