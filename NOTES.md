@@ -1,9 +1,6 @@
 # Notes
 
 ## Open questions
-- **Should a label or a ramp whose outline crosses or repeats itself be refused?** Ground that it
-  goes around twice counts as outside it, and so do the sides of a bow tie. Ticks are drawn there,
-  with no warning. Nor is there one for `ramp 5 0`, whose first corner is taken as a name.
 - **May a tick's head touch a ramp that its edge runs along?** Rule 1 starts it there, and rule 3
   forbids that. Rule 3 wins, so a slope whose higher edge is a ramp's side gets no ticks at all.
 

@@ -1,5 +1,6 @@
 // A survey, and the text that it's read from. README.md describes the format.
 import vectors { Vec2, Vec3, vec3 }
+import ./crossing { tangle_of }
 import ./exact { Millimeters }
 
 // In meters. It's more than any map grid needs, even with a zone's number in front of an easting,
@@ -25,7 +26,8 @@ pub data Slope {
   stated_direction: Direction? = none,
 }
 
-// The corners of a polygon, in order. The last one is joined to the first.
+// The corners of a polygon, in order. The last one is joined to the first. It may touch itself, but
+// only at points.
 pub type Outline = List<Place>
 
 pub data Survey { slopes: List<Slope> = [], ramps: List<Outline> = [], labels: List<Outline> = [] }
@@ -41,6 +43,9 @@ pub table Problem | message: LogLine {
   short_crest     | "this slope needs a crest with points in at least two places"
   short_toe       | "this slope needs a toe with points in at least two places"
   few_corners     | "this outline needs at least three corners"
+  one_place       | "this outline has all its corners in one place"
+  crossed         | "this outline crosses itself, so check its corners' order"
+  retraced        | "this outline runs along itself"
 }
 
 pub data Invalid { line: Int, problem: Problem }
@@ -171,6 +176,16 @@ fn edge_points(edges: [Block], keyword: Keyword) -> List<Point>? {
 }
 
 fn to_outline(block: Block) -> Outline {
-  if block.points.size < 3 { fail Invalid { line: block.line, problem: :few_corners } }
+  if block.outline_problem() is some(problem) { fail Invalid { line: block.line, problem } }
   block.points.map(point => point.xy())
+}
+
+fn Block.outline_problem(self) -> Problem? {
+  if @points.size < 3 { return :few_corners }
+  if @points.all(point => point.xy() == @points[0].xy()) { return :one_place }
+  match tangle_of(@points) {
+    :clear => none
+    :retraced => :retraced
+    :crossed => :crossed
+  }
 }
