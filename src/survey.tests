@@ -106,6 +106,10 @@ test mistake_in {
   "dike"                                   => (1, :bad_number)
 }
 
+test "a corner on the same line as its keyword isn't taken as a name" {
+  expect mistake_in("{unnamed}ramp 5 0\n9 0\n15 -12\n11 -12")?.0 == 8
+}
+
 test "an outline may touch itself at a point, repeat a corner, or end on its first one" {
   corners = each(
     "0 0, 4 0, 4 4, 2 0, 0 4",
