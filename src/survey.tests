@@ -110,6 +110,26 @@ test "a corner on the same line as its keyword isn't taken as a name" {
   expect mistake_in("{unnamed}ramp 5 0\n9 0\n15 -12\n11 -12")?.0 == 8
 }
 
+table Word | text: Str    | is_number: Bool {
+  whole    | "5"          | true
+  signed   | "-12.5"      | true
+  exponent | "+4.6e5"     | true
+  mistyped | "5900000000" | true
+  unit     | "km"         | false
+  suffixed | "3a"         | false
+  nan      | "nan"        | false
+}
+
+type Name = List<Word> where it.size <= 4
+
+test "a label's or a ramp's name may be anything but two or three numbers" (name: Name) {
+  heading = "{each("label", "ramp")} {name.map(word => word.text).join(each(" ", "\t "))}"
+  is_corner = name.size is 2..=3 and name.all(word => word.is_number)
+  expect mistake_in("\n{heading} # 7\n0 0\n4 0\n4 4")?.0 == if is_corner { 2 } else { none }
+}
+
+expect parse(unnamed.replace("slope", "slope 5 0")).slopes[0].name == "5 0"
+
 test "an outline may touch itself at a point, repeat a corner, or end on its first one" {
   corners = each(
     "0 0, 4 0, 4 4, 2 0, 0 4",
