@@ -42,6 +42,7 @@ pub table Problem | message: LogLine {
   text_after_edge | "nothing may follow crest on its line, and only forward or backward may follow toe"
   short_crest     | "this slope needs a crest with points in at least two places"
   short_toe       | "this slope needs a toe with points in at least two places"
+  corner_as_name  | "a name can't be just two or three numbers, and a corner needs a line of its own"
   few_corners     | "this outline needs at least three corners"
   one_place       | "this outline has all its corners in one place"
   crossed         | "this outline crosses itself, so check its corners' order"
@@ -181,6 +182,7 @@ fn to_outline(block: Block) -> Outline {
 }
 
 fn Block.outline_problem(self) -> Problem? {
+  if looks_like_a_corner(@name) { return :corner_as_name }
   if @points.size < 3 { return :few_corners }
   if @points.all(point => point.xy() == @points[0].xy()) { return :one_place }
   match tangle_of(@points) {
@@ -188,4 +190,10 @@ fn Block.outline_problem(self) -> Problem? {
     :retraced => :retraced
     :crossed => :crossed
   }
+}
+
+// A number that's out of range counts too, since that would be a mistyped corner.
+fn looks_like_a_corner(name: Str) -> Bool {
+  name.words().count() is 2..=3
+    and name.words().all(word => word.to_float() is some(number) and number.is_finite())
 }
