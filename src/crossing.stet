@@ -1,4 +1,5 @@
 // Finds out whether an outline crosses itself.
+import ./box_tree { BoxTree }
 import ./exact { Millimeters }
 import ./rect { Rect }
 import ./survey { Point }
@@ -13,7 +14,7 @@ pub fn Tangle.is_better_than(self, other: Tangle) -> Bool { Int(self) < Int(othe
 pub fn tangle_of(outline: [Point]) -> Tangle {
   sides = Sides.new(outline)
   if sides.corners.size == 2 { return :retraced }
-  sides.worst_between(sides.boxes.size - 1, 0, 0)
+  sides.worst_between(sides.boxes.levels.size - 1, 0, 0)
 }
 
 // Whether an edge reaches the straight line between two points, other than at those points.
@@ -32,33 +33,26 @@ fn turns_to_ends(side: [Millimeters; 2], line: [Millimeters; 2]) -> Int {
 }
 
 // Side k runs from corner k to the next, which is in another place. There's a box around each side,
-// then a level of boxes around each two of those, and so on, so distant sides are never compared.
-data Sides { corners: List<Millimeters>, boxes: List<List<Rect>> }
+// so that distant sides are never compared.
+data Sides { corners: List<Millimeters>, boxes: BoxTree }
 
 fn Sides.new(outline: [Point]) -> Sides {
   var corners = outline.map(Millimeters.of)
   corners.dedup()
   if corners.last() == corners[0] { _ = corners.pop() }
 
-  var boxes = List<List<Rect>>()
-  var level = List.filled_by(corners.size, at => {
+  boxes = List.filled_by(corners.size, at => {
     box_of(corners[at]).joined(box_of(corners[(at + 1) % corners.size]))
   })
 
-  while level.size > 1 {
-    next = level.chunks(2).map(two => two[0].joined(two[two.size - 1]))
-    boxes.push(replace(edit level, next))
-  }
-
-  boxes.push(level)
-  Sides { corners, boxes }
+  Sides { corners, boxes: BoxTree.new(boxes) }
 }
 
 fn box_of(corner: Millimeters) -> Rect { Rect.run(corner.y, corner.x, corner.x + 1) }
 
 // Compares each side in one box with each later side in another, which may be the same box.
 fn Sides.worst_between(self, level: Int, first: Int, second: Int) -> Tangle {
-  boxes = @boxes[level]
+  boxes = @boxes.levels[level]
   if not (first <= second < boxes.size and boxes[first].overlaps(boxes[second])) { return :clear }
   if level == 0 {
     return if first == second { :clear } else { @meeting(first, second) }
