@@ -12,7 +12,7 @@ import ./samples {
   any_groyne, distance_to_line, heights_at, nested_rings, off_grid, reversed_if, slope_of, stated,
   surveyed, tangled_survey, winding_dike, with_knot, with_waves,
 }
-import ./survey { Place, Point }
+import ./survey { Place, Point, parse }
 
 // A meter of ground is a millimeter of paper, and five pixels.
 const coarse = Paper { scale: 1000, dpi: 127 }
@@ -265,10 +265,20 @@ test "ticks that meet in a pit are shortened, and none is dropped" {
   expect found.count(one => not one.is_whole()) > 5
 }
 
-test "a ramp's side only gets ticks if its crest is clear of the ramp" (degrees: Degrees) {
+test "a ramp's side slope has the ticks that it has without the ramp" {
+  slope = slope_of("0 0 4, 40 0 1", "0 -10 0, 40 -3 0")
+  ramps = parse("ramp 5\n0 0\n40 0\n40 0\n40 4\n0 4\n0 0").ramps
+  for survey in [Survey { slopes: [slope] }, Survey { slopes: [slope], ramps }] {
+    expect drawn(survey, Paper { scale: 500, dpi: 300 }).size == 45
+  }
+}
+
+test "so it does whichever way it faces, and if its crest is just clear of the ramp" (
+  degrees: Degrees,
+) {
   turn = vec2(F64(degrees).to_radians().cos(), F64(degrees).to_radians().sin())
   ramp: List<Place> = [vec2(-5.0, 0.0), vec2(25.0, 0.0), vec2(25.0, 4.0), vec2(-5.0, 4.0)]
-  for (gap, count) in [(0.0, 0), (2.0 * pixel_size, 11)] {
+  for gap in [0.0, 0.05, 2.0 * pixel_size] {
     [crest, toe] = [-gap, -gap - 6.0].map(
       y => [vec2(0.0, y), vec2(20.0, y)].map(end => end.rotate(turn))
     ) else panic("there are two")
@@ -277,7 +287,7 @@ test "a ramp's side only gets ticks if its crest is clear of the ramp" (degrees:
       ramps: [ramp.map(corner => corner.rotate(turn))],
     }
 
-    expect drawn(survey).size == count
+    expect drawn(survey).size == 11
   }
 }
 
