@@ -12,7 +12,7 @@ import ./samples {
   any_groyne, distance_to_line, heights_at, nested_rings, off_grid, reversed_if, slope_of, stated,
   surveyed, tangled_survey, winding_dike, with_knot, with_waves,
 }
-import ./survey { Place, Point, parse }
+import ./survey { Outline, Place, Point, parse }
 
 // A meter of ground is a millimeter of paper, and five pixels.
 const coarse = Paper { scale: 1000, dpi: 127 }
@@ -114,7 +114,10 @@ test "a stated direction gives any open slope its outline, and changes nothing o
 }
 
 test "no tick touches another, a ramp or a label" (seed: u32) {
-  survey = tangled_survey(seed)
+  expect_no_touching(tangled_survey(seed))
+}
+
+fn expect_no_touching(survey: Survey) {
   obstacles = (survey.ramps + survey.labels).map(outline => closed(outline))
   var owners = Map<(Int, Int), Int>()
   for number, one in drawn(survey) {
@@ -288,6 +291,106 @@ test "so it does whichever way it faces, and if its crest is just clear of the r
     }
 
     expect drawn(survey).size == 11
+  }
+}
+
+type Backed = dike | groyne | mound | pit
+
+// Returns a slope with a level crest and toe, and outlines behind the higher one, with sides on it.
+fn backed_slope(seed: u32, shape: Backed, is_toe_higher: Bool) -> (Slope, List<Outline>) {
+  var rng = random.new(seed)
+  (dike, groyne) = (winding_dike(edit rng), any_groyne(edit rng, false))
+  (inner, outer) = nested_rings(edit rng)
+  (high, low, outlines): (List<Place>, List<Place>, List<Outline>) = match shape {
+    :dike => (
+      dike.crest,
+      dike.toe,
+      strips_behind(edit rng, dike.crest, closed(dike.crest + dike.toe.reversed())),
+    )
+    :groyne => (groyne.crest, groyne.toe, [groyne.flanked])
+    :mound => (inner, outer, [inner])
+    :pit => (outer, inner, strips_behind(edit rng, outer, closed(outer)))
+  }
+
+  var slope = if is_toe_higher { surveyed(low, high) } else { surveyed(high, low) }
+  if is_toe_higher {
+    for edit point in slope.toe { point.z = 6.0 }
+  }
+
+  is_clockwise = rng.below(2) == 0
+  (slope, outlines.map(corners => reversed_if(is_clockwise, corners).map(to_millimeters)))
+}
+
+// Each is on all or part of one side of the edge, and leaves it at a shallow angle.
+fn strips_behind(edit rng: random.Rng, edge: [Place], ground: [Point]) -> List<Outline> {
+  List.filled_by(edge.size - 1, at => {
+    (from, to) = (edge[at], edge[at + 1])
+    start = if rng.below(2) == 0 { from } else { from.mix(to, rng.float() / 2.0) }
+    (middle, across) = (start.mix(to, 0.5), (to - from).normalize_or_zero().perpendicular() * 0.05)
+    corners: Outline = [
+      start,
+      to,
+      if is_inside(middle + across, ground) { middle - across } else { middle + across },
+    ]
+    corners
+  })
+}
+
+fn to_millimeters(place: Place) -> Place { (place * 1000.0).map(F64.round) / 1000.0 }
+
+test "any slope keeps its ticks if ramps or labels lie behind it, and they begin within 4 pixels" (
+  seed: u32,
+  shape: Backed,
+  is_toe_higher: Bool,
+  is_label: Bool,
+) {
+  (slope, outlines) = backed_slope(seed, shape, is_toe_higher)
+  alone = Survey { slopes: [slope] }
+  survey = if is_label {
+    Survey { ..alone, labels: outlines }
+  } else {
+    Survey { ..alone, ramps: outlines }
+  }
+
+  expect_no_touching(survey)
+  expect_ink_at_higher_edges(survey, 4.0)
+
+  // One that leaves the edge at a slant of over 45° may not clear it within those 4 pixels.
+  (found, higher) = (drawn(survey), if is_toe_higher { slope.toe } else { slope.crest })
+  for one in drawn(alone) {
+    ahead = (one.tick.start + one.tick.direction * 4.0).times(vec2(pixel_size, -pixel_size))
+    is_slanted = distance_to_line(ahead, higher) < 4.0 * pixel_size * 0.5.sqrt()
+    expect is_slanted or found.any(other => other.tick.start == one.tick.start)
+  }
+}
+
+// In centimeters.
+type Depth = Int where 2 <= it <= 200
+
+test "no tick resumes beyond a strip across its slope, even if a ramp lies behind the slope" (
+  degrees: Degrees,
+  top: Depth,
+  width: Depth,
+  is_backed: Bool,
+) {
+  turn = vec2(F64(degrees).to_radians().cos(), F64(degrees).to_radians().sin())
+  (near, far) = (F64(top - 2) / 100.0, F64(top - 2 + width) / 100.0)
+
+  // A strip that has no pixels but those of the ramp's side can't be told from the ramp.
+  if is_backed and far < 1.42 * pixel_size { return }
+  [crest, toe, strip_top, strip_foot, back] = [0.0, -6.0, -near, -far, 4.0].map(
+    y => [vec2(0.0, y), vec2(20.0, y)].map(end => end.rotate(turn))
+  ) else panic("there are five")
+  survey = Survey {
+    slopes: [surveyed(crest, toe)],
+    ramps: if is_backed { [crest + back.reversed()] } else { [] },
+    labels: [strip_top + strip_foot.reversed()],
+  }
+
+  for one in drawn(survey) {
+    expect one.pixels.all(
+      pixel => distance_to_line(center_of(pixel), survey.slopes[0].crest) < near
+    )
   }
 }
 
