@@ -1,11 +1,13 @@
 # Notes
 
 ## Open questions
-- **May a tick's head touch a ramp that its edge runs along?** Rule 1 starts it there, and rule 3
-  forbids that. Rule 3 wins, so a slope whose higher edge is a ramp's side gets no ticks at all.
+- **How near to the higher edge is "on" it, for a ramp's or a label's side?** We take up to 1 cm in
+  front of the edge or 10 cm behind it, at a slant of up to 1 in 50. A ramp that overlaps its side
+  slope by more than that lies across it, and the slope is blank there, with nothing listed.
 
 ## Rules that must always hold
-1. Every tick starts on the higher edge, whatever the survey calls that edge.
+1. Every tick starts on the higher edge, whatever the survey calls that edge. Where a ramp or a
+   label lies behind that edge, its ink may begin up to 4 pixels from it.
 2. No part of a tick is outside its slope.
 3. No tick touches another tick, a label or a ramp, even corner to corner.
 4. A crowded tick is shortened, and is only dropped if it doesn't fit at its shortest.
@@ -48,8 +50,12 @@ Sizes are on the paper. Below 150 dpi, they keep the number of pixels that they 
   get none. The drawn edges do touch the ticks' heads.
 - A tick doesn't fit unless it has ink within 2.5 pixels of its start. So where a slope folds, one
   that heads out of it isn't drawn where it comes back in.
-- A tick doesn't resume beyond a ramp or a label, so the slope below one is blank. To have ticks
-  there, survey the ramp's side as a slope of its own, with its crest two pixels clear of the ramp.
+- Where a ramp or a label lies behind the higher edge, ticks leave one pixel of white beside it, and
+  need ink within 4 pixels of their start. So one may be dropped in a sharp inside corner, or where
+  it leaves the edge at a slant of over 45°. A second outline that's only on the pixels of the first
+  one's side can't be told from it, and stops no ticks.
+- A tick doesn't resume beyond a ramp or a label that lies across its slope, so the slope below one
+  is blank. To have ticks there, survey the ramp's side as a slope of its own.
 - Where a slope loops over itself, the ground that it covers twice counts as outside, and is blank.
 - If the line that joins an open slope's ends cuts through an edge, ticks only go on the side where
   most of the slope is, and whatever that line cuts off is blank. So is the part of a top or a floor

@@ -1,4 +1,5 @@
 // Places a survey's ticks one at a time, each in the room that the earlier ones have left.
+import ./backing { Walls }
 import ./bitmap { Bitmap }
 import ./pairing { Ladder }
 import ./paper { Paper }
@@ -22,7 +23,7 @@ pub type Layout {
 
 spec fn are_queued(queue: [Entry], slope: Int, row: [Tick]) -> Bool {
   every tick in row {
-    any entry in queue { entry.slope == slope and identical(entry.tick, tick) }
+    any entry in queue { entry.slope == slope and entry.tick.is_aimed_like(tick) }
   }
 }
 
@@ -43,13 +44,21 @@ pub fn Layout.new(survey: Survey, take ladders: List<Ladder>, paper: Paper) -> L
     are_queued(result.queue, slope, ticks.along(ladder, paper))
   }
 
-  var grounds = List<Polygon>(), queue = List<Entry>()
-  for slope, ladder in take ladders {
-    grounds.push(ground_of(survey.slopes[slope], ladder, paper))
-    add_to_queue(edit queue, slope, ticks.along(ladder, paper))
+  // Making way for a ramp or a label never adds to a slope's ground.
+  claim every slope, ladder in old ladders {
+    result.grounds[slope].is_within(ground_of(survey.slopes[slope], ladder, paper))
   }
 
-  obstacles = (survey.ramps + survey.labels).map(outline => paper.to_polygon([outline]))
+  outlines = survey.ramps + survey.labels
+  walls = Walls.of(outlines)
+  var grounds = List<Polygon>(), queue = List<Entry>()
+  for slope, ladder in take ladders {
+    behind = walls.behind(ladder)
+    grounds.push(ground_of(survey.slopes[slope], ladder, paper).kept_clear_of(behind.lines(paper)))
+    add_to_queue(edit queue, slope, behind.set_back(ticks.along(ladder, paper), paper))
+  }
+
+  obstacles = outlines.map(outline => paper.to_polygon([outline]))
   Layout {
     rules: Rules { nib: Nib.new(paper), wide_nib: Nib.with_clearance(paper), obstacles },
     grounds,

@@ -89,6 +89,39 @@ pub fn Polygon.new(rings: [Ring]) -> Polygon {
   Polygon { sides }
 }
 
+// Returns the same polygon, but without the pixels that are on or next to any of the lines.
+pub fn Polygon.kept_clear_of(take self, lines: [Line]) -> Polygon {
+  claim result.is_within(old self)
+
+  var polygon = self
+  for line in lines {
+    invariant polygon.is_within(old self)
+
+    for at in 0..9 {
+      invariant polygon.is_within(old self)
+
+      polygon.slit(line.moved(at % 3 - 1, at / 3 - 1))
+    }
+  }
+
+  polygon
+}
+
+// Adds a side that goes there and back, so it takes away the pixels that it passes through, and
+// changes no others.
+fn Polygon.slit(edit self, line: Line) {
+  claim every x: Int, y: Int {
+    @encloses(x, y) == ((old self).encloses(x, y) and not line.cuts(x, y))
+  }
+
+  @sides.push(line)
+  @sides.push(line)
+}
+
+pub spec fn Polygon.is_within(self, other: Polygon) -> Bool {
+  every x: Int, y: Int { other.encloses(x, y) or not @encloses(x, y) }
+}
+
 spec fn sides_of(ring: [Vertex]) -> [Line] {
   range_list(0, ring.size).map(at => Line.between(ring[at], ring[(at + 1) % ring.size]))
 }
@@ -345,6 +378,14 @@ fn Polygon.bounds(self) -> Rect {
 fn Vertex.pixel(self) -> Rect { Rect.run(pixel_of(@y), pixel_of(@x), pixel_of(@x) + 1) }
 
 fn pixel_of(position: Int) -> Int { position.floor_div(subpixels) }
+
+fn Line.moved(self, columns: Int, rows: Int) -> Line {
+  Line.between(@upper.moved(columns, rows), @lower.moved(columns, rows))
+}
+
+fn Vertex.moved(self, columns: Int, rows: Int) -> Vertex {
+  Vertex { x: @x + columns * subpixels, y: @y + rows * subpixels }
+}
 
 fn Line.bounds(self) -> Rect { @upper.pixel().joined(@lower.pixel()) }
 

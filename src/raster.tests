@@ -63,6 +63,21 @@ test "the interior is the pixels that are wholly inside" (outer: Corners, hole: 
   }
 }
 
+test "keeping clear of lines takes away just the pixels that are on or next to them" (
+  outer: Corners,
+  path: Corners,
+) {
+  (polygon, lines) = (Polygon.new([ring_of(outer)]), Polygon.new([ring_of(path)]).sides)
+  before = Interior.new(polygon, everywhere)
+  after = Interior.new(polygon.kept_clear_of(lines), everywhere)
+  near = lines.flat_map(line => line.runs_in(everywhere)).map(run => run.grown(1))
+  for y in -12..12 {
+    for x in -12..12 {
+      expect after.finds(x, y) == (before.finds(x, y) and not near.any(run => run.has(x, y)))
+    }
+  }
+}
+
 test "a polygon covers the pixels that any part of it is on" (corners: Corners) {
   ring = ring_of(corners)
   runs = Polygon.new([ring]).covered_runs(everywhere)

@@ -24,6 +24,18 @@ pub const root_search = 8
 // slope.
 const head_reach = 2.5
 
+// A tick that's set back has to leave another row of pixels blank, so it gets more of both.
+pub const set_back_root_search = 16
+const set_back_head_reach = 4.0
+
+fn root_search_for(tick: Tick) -> Int {
+  if tick.is_set_back { set_back_root_search } else { root_search }
+}
+
+fn head_reach_for(tick: Tick) -> F64 {
+  if tick.is_set_back { set_back_head_reach } else { head_reach }
+}
+
 // No survey comes near this many pixels. Nothing here may panic, even beyond it, because the proof
 // that sheets match is also about the ticks that a sheet never traces.
 const farthest = 1 << 50
@@ -90,7 +102,7 @@ pub fn Nib.trace(
   runs.push(root)
   wedge.grow(root, -1, area, slope, edit guess, edit runs)
   wedge.grow(root, 1, area, slope, edit guess, edit runs)
-  if not runs.any(run => distance_to(run, tick.start) < head_reach) { runs.clear() }
+  if not runs.any(run => distance_to(run, tick.start) < head_reach_for(tick)) { runs.clear() }
   not runs.is_empty()
 }
 
@@ -104,7 +116,7 @@ pub spec fn Nib.shape(self, tick: Tick, length: Size, area: Rect, ground: Polygo
   root = wedge.plain_root(tick, 0, area, ground) else return []
   runs =
     [root] + wedge.plain_growth(root, -1, area, ground) + wedge.plain_growth(root, 1, area, ground)
-  if runs.any(run => distance_to(run, tick.start) < head_reach) { runs } else { [] }
+  if runs.any(run => distance_to(run, tick.start) < head_reach_for(tick)) { runs } else { [] }
 }
 
 // Whether a run has pixels, all of which are in the area and wholly inside the ground.
@@ -119,7 +131,7 @@ fn Wedge.root_run(self, tick: Tick, area: Rect, slope: Interior, edit guess: Siz
   proved require slope.window.holds(area)
   claim result == @plain_root(tick, 0, area, slope.polygon)
 
-  for halves in 0..root_search + 1 {
+  for halves in 0..root_search_for(tick) + 1 {
     pixel = pixel_along(tick, halves)
     if @run_through(pixel.top, pixel.left, pixel.right, area, slope, edit guess) is some(run) {
       return run

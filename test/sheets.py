@@ -1,6 +1,7 @@
 #!/usr/bin/env python3
 # Draws two overlapping A0 sheets of a 100 km dike with the built program, $PROGRAM, and compares
-# them. Then it draws a survey that has one badly mistyped point, and a mound and a groyne as long.
+# them. Then it draws a survey that has one badly mistyped point, a mound and a groyne as long, and
+# the dike with a ramp that covers its crown.
 import math
 import os
 import subprocess
@@ -91,3 +92,12 @@ expect_match(draw(survey, west_sheet), draw(survey, east_sheet))
 
 for survey in [mound(), groyne()]:
     expect_match(draw(survey, west_sheet), draw(survey, east_sheet))
+
+crown = [beside_axis(x, 2) for x in range(0, 100_001, 5)]
+crown += [beside_axis(x, -2) for x in range(100_000, -1, -5)]
+survey = dike() + ["ramp"] + crown
+west = draw(survey, west_sheet)
+expect_match(west, draw(survey, east_sheet))
+
+# The crests' lines hide the ramp's, and the pixels that the ticks give up for it.
+assert west == draw(dike(), west_sheet), "the ramp has changed the ticks"

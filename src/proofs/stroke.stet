@@ -2,10 +2,10 @@
 part of stroke
 
 spec fn Wedge.plain_root(self, tick: Tick, halves: Int, area: Rect, ground: Polygon) -> Rect? {
-  decreases root_search + 1 - halves
+  decreases root_search_for(tick) + 1 - halves
   claim if result is some(run) { is_inside(run, area, ground) }
 
-  if not (0 <= halves <= root_search) { return none }
+  if not (0 <= halves <= root_search_for(tick)) { return none }
   pixel = pixel_along(tick, halves)
   @plain_run(pixel.top, pixel.left, pixel.right, area, ground)
     else @plain_root(tick, halves + 1, area, ground)

@@ -1,0 +1,168 @@
+// Finds the ramps and labels that lie behind a slope's higher edge, with a side on that edge. A
+// tick's head would touch one of those, so it's set back. Like pairing, this works on the ground.
+import vectors { Vec3, vec2 }
+import ./box_tree { BoxTree }
+import ./exact
+import ./pairing { Ladder, Rung }
+import ./paper { Paper, floor }
+import ./raster { Line }
+import ./rect { Rect }
+import ./reversals { level_tolerance }
+import ./stroke { set_back_root_search }
+import ./survey { Outline, Place }
+import ./ticks { Tick }
+
+// A side that has corners of its own is never exactly on the edge. It may be this many meters in
+// front of it, this many behind it, and at this slant to it.
+const deepest_overlap = 0.0105
+const widest_gap = 0.1
+const steepest_slant = 0.02
+
+// One search serves this many pieces of an edge.
+const pieces_per_search = 32
+
+// A side of a ramp or a label, which lies on its left.
+data Wall { from: Place, to: Place, outline: Int }
+
+pub type Walls { all: List<Wall>, boxes: BoxTree }
+
+fn Walls.new(take all: List<Wall>) -> Walls {
+  boxes = BoxTree.new(all.map(wall => box_around(wall.from, wall.to)))
+  Walls { all, boxes }
+}
+
+pub fn Walls.of(outlines: [Outline]) -> Walls {
+  var all = List<Wall>()
+  for outline, corners in outlines.sorted_by(corners => z_order(corners[0])) {
+    is_clockwise = exact.double_area(corners.map(corner => Vec3.of(corner, 0.0))) < 0
+    for at, corner in corners {
+      next = corners[(at + 1) % corners.size]
+      (from, to) = if is_clockwise { (next, corner) } else { (corner, next) }
+      all.push(Wall { from, to, outline })
+    }
+  }
+
+  Walls.new(all)
+}
+
+// Returns the walls that are on the slope's higher edge. With them come any other walls of their
+// outlines that come up to it from behind, since those may be on some of the same pixels.
+pub fn Walls.behind(self, ladder: Ladder) -> Walls {
+  if @all.is_empty() { return self }
+  var found = Set<Int>(), backing = Set<Int>()
+  for first in 0..ladder.rungs.size - 1 by pieces_per_search {
+    pieces = higher_pieces(ladder.rungs[first..].first_items(pieces_per_search + 1))
+    for at in @near(pieces) {
+      wall = @all[at]
+      if pieces.any(piece => piece.has_on_it(wall)) {
+        found.add(at)
+        backing.add(wall.outline)
+      } else if pieces.any(piece => piece.has_just_behind(wall)) {
+        found.add(at)
+      }
+    }
+  }
+
+  Walls.new(found.keys().sorted().map(at => @all[at]).filter(wall => backing.has(wall.outline)))
+}
+
+fn Walls.near(self, pieces: [Piece]) -> List<Int> {
+  var low = (pieces.first() else return []).from, high = low
+  for piece in pieces {
+    (low, high) = (low.min(piece.from).min(piece.to), high.max(piece.from).max(piece.to))
+  }
+
+  @boxes.overlapping(box_around(low - widest_gap, high + widest_gap))
+}
+
+pub fn Walls.lines(self, paper: Paper) -> List<Line> {
+  @all.map(wall => Line.between(paper.to_vertex(wall.from), paper.to_vertex(wall.to)))
+}
+
+// Marks the ticks that start so near a wall that it may be where their ink would begin.
+pub fn Walls.set_back(self, take row: List<Tick>, paper: Paper) -> List<Tick> {
+  claim result.size == (old row).size
+  claim every at, tick in old row { result[at].is_aimed_like(tick) }
+
+  if @all.is_empty() { return row }
+  reach = F64(set_back_root_search) / 2.0 / paper.pixels_per_meter()
+  row.map(tick => {
+    start = vec2(tick.start.x, -tick.start.y) / paper.pixels_per_meter()
+    nearby = @boxes.overlapping(box_around(start, start).grown(floor(reach) + 1))
+    Tick { ..tick, is_set_back: nearby.any(at => @all[at].distance_to(start) < reach) }
+  })
+}
+
+fn Wall.distance_to(self, place: Place) -> F64 {
+  along = (@to - @from).normalize_or_zero()
+  (@from + along * along.dot(place - @from).clamp(0.0, (@to - @from).length()) - place).length()
+}
+
+// A straight part of a higher edge, which has its slope on its right.
+data Piece { from: Place, to: Place, direction: Place, length: F64 }
+
+fn higher_pieces(rungs: [Rung]) -> List<Piece> {
+  var pieces = List<Piece>()
+  for at in 1..rungs.size {
+    (one, next) = (rungs[at - 1], rungs[at])
+    to_toe = (one.toe - one.crest + next.toe - next.crest).xy()
+    if one.fall() > level_tolerance or next.fall() > level_tolerance {
+      add_piece(edit pieces, one.crest.xy(), next.crest.xy(), to_toe)
+    }
+
+    if one.fall() < -level_tolerance or next.fall() < -level_tolerance {
+      add_piece(edit pieces, one.toe.xy(), next.toe.xy(), -to_toe)
+    }
+  }
+
+  pieces
+}
+
+fn add_piece(edit pieces: List<Piece>, one: Place, other: Place, downhill: Place) {
+  (from, to) = if (other - one).cross(downhill) < 0.0 { (one, other) } else { (other, one) }
+  length = (to - from).length()
+  if length > 0.0 {
+    pieces.push(Piece { from, to, direction: (to - from) / length, length })
+  }
+}
+
+// Returns how far along the piece a place is, and how far in front of it.
+fn Piece.locate(self, place: Place) -> Place {
+  vec2(@direction.dot(place - @from), (place - @from).cross(@direction))
+}
+
+// Whether the two run side by side, the same way, so that the wall faces the slope.
+fn Piece.has_on_it(self, wall: Wall) -> Bool {
+  (from, to) = (@locate(wall.from), @locate(wall.to))
+  (first, last) = (from.x.max_ignoring_nan(0.0), to.x.min_ignoring_nan(@length))
+  if first >= last { return false }
+  slant = (to.y - from.y) / (to.x - from.x)
+  overlap = from.y + slant * ((first + last) / 2.0 - from.x)
+  slant.abs() <= steepest_slant and -widest_gap <= overlap <= deepest_overlap
+}
+
+fn Piece.has_just_behind(self, wall: Wall) -> Bool {
+  ends = [@locate(wall.from), @locate(wall.to)]
+  ends.all(end => end.y <= deepest_overlap)
+    and ends.any(end => end.y >= -widest_gap and -widest_gap <= end.x <= @length + widest_gap)
+}
+
+// It's in whole meters.
+fn box_around(one: Place, other: Place) -> Rect {
+  (low, high) = (one.min(other), one.max(other))
+  Rect {
+    left: floor(low.x),
+    top: floor(low.y),
+    right: floor(high.x) + 1,
+    bottom: floor(high.y) + 1,
+  }
+}
+
+// Interleaves the bits of a place's meters. Sorting by that brings neighbors together, whatever
+// their order in the survey.
+fn z_order(place: Place) -> Int {
+  (x, y) = (floor(place.x), floor(place.y))
+  var order = 0
+  for bit in reverse 0..28 { order = 4 * order + 2 * ((y >> bit) & 1) + ((x >> bit) & 1) }
+  order
+}
