@@ -658,6 +658,15 @@ test "so is its crown bare, wherever its toe starts and stops" (seed: u32, is_to
   expect ink_of(slope).all(place => not is_inside(place, closed(groyne.flanked)))
 }
 
+test "nor does one whose tick starts at the very corner of a pixel on the crown" {
+  groyne = slope_of(
+    "-34.787 3.921 3, 0 3.921 3, 2.773 2.773 3, 3.921 0 3, 2.773 -2.773 3, 0 -3.921 3, -17.688 -3.921 3",
+    "7.984 -8.007 0, 0 -11.323 0",
+    "forward",
+  )
+  expect_no_ticks_on(groyne, groyne.crest + groyne.crest[..1])
+}
+
 test "nor does a top that was surveyed a little past its toe" {
   mound = slope_of("26 -5 3, 26 5 3, 15 5 3, 15 -5 3, 26 -5 3", wide_square)
   expect_no_ticks_on(mound, mound.crest)
