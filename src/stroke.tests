@@ -81,6 +81,22 @@ test "a tick that heads out of its slope doesn't begin on the far side of the ga
   expect traced(Nib.new(fine), tick, gap) == []
 }
 
+type Heading = Int where 5 <= it <= 175
+
+test "a tick that heads out of its slope has no ink, even if rounding starts it just inside" (
+  degrees: Heading,
+  x: u8,
+  offset: i8,
+) {
+  // The edge is the top border of row 0, and the slope is above it.
+  corners: [(Int, Int); 4] = [(-20, -20), (20, -20), (20, 0), (-20, 0)]
+  ring: Ring = corners.map(((column, row)) => Vertex { x: column * 256, y: row * 256 })
+  angle = F64(degrees).to_radians()
+  start = vec2(F64(x), F64(offset) / 256.0) / 256.0
+  tick = Tick { start, direction: vec2(angle.cos(), angle.sin()), length: 15.0 }
+  expect traced(Nib.new(fine), tick, Interior.new(Polygon.new([ring]), window)) == []
+}
+
 test "a slope that's thinner than a pixel has no room for a tick" {
   tick = Tick { start: vec2(0.5, 0.5), direction: vec2(0.0, 1.0), length: 1.0 }
   expect traced(Nib.new(fine), tick, interior_of([(-20, 0), (20, 0), (20, 1), (-20, 1)])) == []
