@@ -113,7 +113,7 @@ pub spec fn Nib.shape(self, tick: Tick, length: Size, area: Rect, ground: Polygo
   claim every run in result { is_inside(run, area, ground) }
 
   wedge = Wedge.new(self, tick, F64(length))
-  root = wedge.plain_root(tick, 0, area, ground) else return []
+  root = wedge.plain_root(tick, 1, area, ground) else return []
   runs =
     [root] + wedge.plain_growth(root, -1, area, ground) + wedge.plain_growth(root, 1, area, ground)
   if runs.any(run => distance_to(run, tick.start) < head_reach_for(tick)) { runs } else { [] }
@@ -129,9 +129,10 @@ pub spec fn is_inside(run: Rect, area: Rect, ground: Polygon) -> Bool {
 
 fn Wedge.root_run(self, tick: Tick, area: Rect, slope: Interior, edit guess: Size) -> Rect? {
   proved require slope.window.holds(area)
-  claim result == @plain_root(tick, 0, area, slope.polygon)
+  claim result == @plain_root(tick, 1, area, slope.polygon)
 
-  for halves in 0..root_search_for(tick) + 1 {
+  // The start itself is no guide, since rounding may have put it just behind the edge.
+  for halves in 1..root_search_for(tick) + 1 {
     pixel = pixel_along(tick, halves)
     if @run_through(pixel.top, pixel.left, pixel.right, area, slope, edit guess) is some(run) {
       return run
