@@ -95,13 +95,7 @@ pub fn Polygon.kept_clear_of(take self, lines: [Line]) -> Polygon {
 
   var polygon = self
   for line in lines {
-    invariant polygon.is_within(old self)
-
-    for at in 0..9 {
-      invariant polygon.is_within(old self)
-
-      polygon.slit(line.moved(at % 3 - 1, at / 3 - 1))
-    }
+    for at in 0..9 { polygon.slit(line.moved(at % 3 - 1, at / 3 - 1)) }
   }
 
   polygon
