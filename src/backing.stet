@@ -14,7 +14,7 @@ import ./ticks { Tick }
 
 // A side that has corners of its own is never exactly on the edge. It may be this many meters in
 // front of it, this many behind it, and at this slant to it.
-const deepest_overlap = 0.0105
+const deepest_overlap = 0.0105  // That's a centimeter, however the floats are rounded.
 const widest_gap = 0.1
 const steepest_slant = 0.02
 
@@ -32,8 +32,10 @@ fn Walls.new(take all: List<Wall>) -> Walls {
 }
 
 pub fn Walls.of(outlines: [Outline]) -> Walls {
-  var all = List<Wall>()
-  for outline, corners in outlines.sorted_by(corners => z_order(corners[0])) {
+  var order = List.filled_by(outlines.size, outline => outline), all = List<Wall>()
+  order.sort_by_int(outline => z_order(outlines[outline][0]))
+  for outline in order {
+    corners = outlines[outline]
     is_clockwise = exact.double_area(corners.map(corner => Vec3.of(corner, 0.0))) < 0
     for at, corner in corners {
       next = corners[(at + 1) % corners.size]
