@@ -2,13 +2,19 @@
 
 ## Open questions
 - **How near to the higher edge is "on" it, for a ramp's or a label's side?** We take up to 1 cm in
-  front of the edge or 10 cm behind it, at a slant of up to 1 in 50. A ramp that overlaps its side
-  slope by more than that lies across it, and the slope is blank there, with nothing listed.
+  front of the edge or 10 cm behind it, at a slant of up to 1 in 50. A label, or a ramp without
+  heights, that overlaps the edge by more lies across the slope, which is blank there, with nothing
+  listed. If a ramp with heights does, ticks start from its side. We give such a ramp the same 1 cm
+  at the lower edge before it divides the slope.
+- **Whose ticks start at a ramp's side, if it overlaps its surveyed side slope by over 1 cm?** That
+  slope's and the main slope's would cross. We keep just the side slope's if the overlap is up to
+  10 cm, at a slant of up to 1 in 50. Beyond that both are drawn, and shorten each other.
 
 ## Rules that must always hold
-1. Every tick starts on the higher edge, whatever the survey calls that edge. Where a ramp or a
-   label lies behind that edge, its ink may begin up to 4 pixels from it.
-2. No part of a tick is outside its slope.
+1. Every tick starts at the higher end of its own part of a slope: on an edge, whatever the survey
+   calls that edge, or on the side of a ramp with heights. Where a ramp or a label lies behind that
+   end, its ink may begin up to 4 pixels from it.
+2. No part of a tick is outside its slope, and no tick crosses a ramp.
 3. No tick touches another tick, a label or a ramp, even corner to corner.
 4. A crowded tick is shortened, and is only dropped if it doesn't fit at its shortest.
 5. Sheets of one survey, at one scale and resolution, have the same pixels wherever they overlap.
@@ -19,6 +25,9 @@
 9. A toe that goes the same way as its crest around a mound, a pit or a groyne's head isn't listed
    as running against it.
 10. A stated direction is never overruled on an open slope.
+11. A ramp's side gets no second set of ticks where a surveyed slope has its higher edge on it.
+12. A ramp is listed if a part of a slope ends on it over 0.10 m above both edges, or below both.
+13. Only a ramp with a height at every corner divides a slope.
 
 On an open slope, rules 7 and 9 depend on the toe's direction being stated or guessed rightly.
 
@@ -54,8 +63,13 @@ Sizes are on the paper. Below 150 dpi, they keep the number of pixels that they 
   need ink within 4 pixels of their start. So one may be dropped in a sharp inside corner, or where
   it leaves the edge at a slant of over 45°. A second outline that's only on the pixels of the first
   one's side can't be told from it, and stops no ticks.
-- A tick doesn't resume beyond a ramp or a label that lies across its slope, so the slope below one
-  is blank. To have ticks there, survey the ramp's side as a slope of its own.
+- A tick doesn't resume beyond a label, or a ramp without heights, so the rest of its part is blank.
+- Ramps with heights that overlap or adjoin divide a slope as one. A part ends on the outermost side.
+- Long and short ticks keep alternating from an undivided stretch into the part beside it. Where a
+  ramp's tip splits the slope, that's the part nearer the higher edge, and the other starts afresh.
+- A part whose lower end is on a ramp gets no ticks where it's too narrow for the shortest one.
+- A ramp is only listed where it lies on the slope, and not on a crown that a stray pair crosses. A
+  side that runs straight down the slope has no part ending on it, so it may not be listed.
 - Where a slope loops over itself, the ground that it covers twice counts as outside, and is blank.
 - If the line that joins an open slope's ends cuts through an edge, ticks only go on the side where
   most of the slope is, and whatever that line cuts off is blank. So is the part of a top or a floor
