@@ -36,9 +36,8 @@ pub fn Layout.new(survey: Survey, take ladders: List<Ladder>, paper: Paper) -> L
   require ladders.size == survey.slopes.size
 
   // No ramp or label is forgotten, and every tick gets its turn in its own slope.
-  claim every outline in survey.ramps + survey.labels {
-    result.rules.obstacles.has(paper.to_polygon([outline]))
-  }
+  claim every ramp in survey.ramps { result.rules.obstacles.has(paper.to_polygon([ramp.outline])) }
+  claim every label in survey.labels { result.rules.obstacles.has(paper.to_polygon([label])) }
 
   claim every slope, ladder in old ladders {
     are_queued(result.queue, slope, ticks.along(ladder, paper))
@@ -49,7 +48,7 @@ pub fn Layout.new(survey: Survey, take ladders: List<Ladder>, paper: Paper) -> L
     result.grounds[slope].is_within(ground_of(survey.slopes[slope], ladder, paper))
   }
 
-  outlines = survey.ramps + survey.labels
+  outlines = survey.outlines()
   walls = Walls.of(outlines)
   var grounds = List<Polygon>(), queue = List<Entry>()
   for slope, ladder in take ladders {

@@ -10,7 +10,7 @@ import ./paper { Dpi, Pixels }
 import ./reversals
 import ./samples {
   any_groyne, distance_to_line, heights_at, nested_rings, off_grid, reversed_if, slope_of, stated,
-  surveyed, tangled_survey, winding_dike, with_knot, with_waves,
+  surveyed, tangled_survey, winding_dike, with_knot, with_waves, without_heights,
 }
 import ./survey { Outline, Place, Point, parse }
 
@@ -118,7 +118,7 @@ test "no tick touches another, a ramp or a label" (seed: u32) {
 }
 
 fn expect_no_touching(survey: Survey) {
-  obstacles = (survey.ramps + survey.labels).map(outline => closed(outline))
+  obstacles = survey.outlines().map(outline => closed(outline))
   var owners = Map<(Int, Int), Int>()
   for number, one in drawn(survey) {
     for (x, y) in one.pixels {
@@ -244,7 +244,7 @@ fn expect_no_needless_drop(seed: u32) {
   found = drawn(survey)
   var finished = Occupancy.new(), runs = List<Rect>()
   for (x, y) in found.flat_map(one => one.pixels) { finished.reserve([Rect.run(y, x, x + 1)]) }
-  for outline in survey.ramps + survey.labels {
+  for outline in survey.outlines() {
     finished.reserve(coarse.to_polygon([outline]).covered_runs(everywhere))
   }
 
@@ -287,7 +287,7 @@ test "so it does whichever way it faces, and if its crest is just clear of the r
     ) else panic("there are two")
     survey = Survey {
       slopes: [surveyed(crest, toe)],
-      ramps: [ramp.map(corner => corner.rotate(turn))],
+      ramps: [without_heights(ramp.map(corner => corner.rotate(turn)))],
     }
 
     expect drawn(survey).size == 11
@@ -349,7 +349,7 @@ test "any slope keeps its ticks if ramps or labels lie behind it, and they begin
   survey = if is_label {
     Survey { ..alone, labels: outlines }
   } else {
-    Survey { ..alone, ramps: outlines }
+    Survey { ..alone, ramps: outlines.map(outline => without_heights(outline)) }
   }
 
   expect_no_touching(survey)
@@ -383,7 +383,7 @@ test "no tick resumes beyond a strip across its slope, even if a ramp lies behin
   ) else panic("there are five")
   survey = Survey {
     slopes: [surveyed(crest, toe)],
-    ramps: if is_backed { [crest + back.reversed()] } else { [] },
+    ramps: if is_backed { [without_heights(crest + back.reversed())] } else { [] },
     labels: [strip_top + strip_foot.reversed()],
   }
 

@@ -4,6 +4,7 @@ import io
 import ./pairing
 import ./paper { Dpi, Paper, Scale }
 import ./plan { Content, Plan }
+import ./ramp_heights
 import ./reversals
 import ./sheet { Sheet, write_pbm }
 import ./survey { Invalid, Survey, parse }
@@ -35,16 +36,17 @@ fn run(options: Options) {
   paper = Paper { scale: options.scale, dpi: options.dpi }
   window = (options.sheet else whole_sheet(survey, paper)).window(paper)
   ladders = survey.slopes.map(pairing.pair)
-  listed = List.filled_by(ladders.size, at => reversals.report(survey.slopes[at], ladders[at]))
+  listed = List
+      .filled_by(ladders.size, at => reversals.report(survey.slopes[at], ladders[at]))
+      .flat_map(lines => lines)
+    + ramp_heights.report(survey)
   content: Content = if options.ticks_only { :ticks_only } else { :everything }
   ink = Plan.new(survey, ladders, paper, content).draw(window)
   io.save_with(options.out.path(), add => write_pbm(ink, window, paper, add)) catch e {
     fail Failure.unwritable(e)
   }
 
-  for lines in listed {
-    for line in lines { Console.print(line) }
-  }
+  for line in listed { Console.print(line) }
 }
 
 // Fails if saving the plan as `out` would destroy the survey.

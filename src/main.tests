@@ -81,6 +81,27 @@ test "reversed places are listed, even if they're off the sheet" with scenarios 
   })
 }
 
+const land_side = "slope land side, crest, 0 0 4, 120 0 4, toe, 0 -14 0, 120 -14 0"
+
+// Takes a survey with commas between its lines, and expects it to be drawn.
+fn list_for(survey: Str, options: Str = "") -> Text {
+  outcome = run_command("- -s 500 -o plan {options}".trim(), input: survey.replace(", ", "\n"))
+  expect outcome.exit_code == 0
+  outcome.stdout
+}
+
+test "a ramp with heights at only some corners is listed, and drawn as if it had none"
+    with scenarios {
+  label = "label km 3.2, 80 -2 9, 100 -2 9, 100 -5 9, 80 -5"
+  with_tool(() => {
+    expect list_for("{land_side}, {label}, ramp farm, 10 0, 22 0, 62 -14, 50 -14") == ""
+    plain = read_file_bytes("plan")
+    expect list_for("{land_side}, {label}, ramp farm, 10 0 4, 22 0 40, 62 -14, 50 -14 0")
+      == "ramp farm: some corners have no height\n"
+    expect read_file_bytes("plan") == plain
+  })
+}
+
 test "each refusal has its code, and writes no plan" with scenarios {
   with_tool(() => {
     expect run_command("- -s 500 -o plan", input: "slope\ncrest\n1 2\n")

@@ -40,7 +40,7 @@ fn traces_of(survey: Survey, paper: Paper) -> List<Trace> {
   }
 
   for ramp in survey.ramps {
-    traces.push(Trace.new(ramp + ramp[..1], thin_line_width, paper))
+    traces.push(Trace.new(ramp.outline + ramp.outline[..1], thin_line_width, paper))
   }
 
   traces

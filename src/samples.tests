@@ -2,7 +2,7 @@
 import math { pi, tau }
 import random
 import vectors { vec2, vec3 }
-import ./survey { Place, Point, Slope, Survey, parse }
+import ./survey { Outline, Place, Point, Ramp, Slope, Survey, parse }
 
 // Takes each edge as in "0 0 4, 40 0 4", and any word that follows `toe`.
 pub fn slope_of(crest: Str, toe: Str, direction: Str = "") -> Slope {
@@ -251,12 +251,14 @@ fn distance_to_side(place: Place, start: Place, end: Place) -> F64 {
   (start + side * along.clamp(0.0, 1.0) - place).length()
 }
 
+pub fn without_heights(take outline: Outline) -> Ramp { Ramp { name: "plain", outline } }
+
 // Two tangled slopes, a ramp and a label, all on top of each other.
 pub fn tangled_survey(seed: u32) -> Survey {
   var rng = random.new(seed)
   first = tangled_slope(edit rng)
   second = tangled_slope(edit rng)
-  ramp = small_outline(edit rng)
+  ramp = without_heights(small_outline(edit rng))
   Survey { slopes: [first, second], ramps: [ramp], labels: [small_outline(edit rng)] }
 }
 

@@ -28,7 +28,7 @@ pub Sheet is Shown, FromText {
 
 // Returns a sheet that shows all of the slopes and ramps, or none if there aren't any.
 pub fn Sheet.around(survey: Survey, paper: Paper) -> Sheet? {
-  var places = survey.ramps.flat_map(outline => outline)
+  var places = survey.ramps.flat_map(ramp => ramp.outline)
   for slope in survey.slopes {
     for point in slope.crest + slope.toe { places.push(point.xy()) }
   }

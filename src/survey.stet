@@ -30,7 +30,15 @@ pub data Slope {
 // only at points.
 pub type Outline = List<Place>
 
-pub data Survey { slopes: List<Slope> = [], ramps: List<Outline> = [], labels: List<Outline> = [] }
+// The heights are those of the corners that have one, in order.
+pub data Ramp { name: Text, outline: Outline, heights: List<F64> = [] }
+
+pub fn Ramp.has_every_height(self) -> Bool { @heights.size == @outline.size }
+
+pub data Survey { slopes: List<Slope> = [], ramps: List<Ramp> = [], labels: List<Outline> = [] }
+
+// Returns what every tick has to keep clear of.
+pub fn Survey.outlines(self) -> List<Outline> { @ramps.map(ramp => ramp.outline) + @labels }
 
 pub table Problem | message: LogLine {
   not_utf8        | "the line isn't UTF-8"
@@ -54,7 +62,13 @@ pub data Invalid { line: Int, problem: Problem }
 type Keyword = slope | crest | toe | ramp | label
 
 // A line that begins with a keyword, and the points that follow it.
-data Block { line: Int, keyword: Keyword, name: Text, points: List<Point> = [] }
+data Block {
+  line: Int,
+  keyword: Keyword,
+  name: Text,
+  points: List<Point> = [],
+  ramp_heights: List<F64> = [],
+}
 
 pub fn parse(text: [u8]) -> Survey fails Invalid {
   blocks = read_blocks(text)
@@ -68,7 +82,7 @@ pub fn parse(text: [u8]) -> Survey fails Invalid {
         survey.slopes.push(to_slope(block, blocks[at..at + edge_count], survey.slopes.size + 1))
         at += edge_count
       }
-      :ramp => survey.ramps.push(to_outline(block))
+      :ramp => survey.ramps.push(to_ramp(block, survey.ramps.size + 1))
       :label => survey.labels.push(to_outline(block))
       :crest | :toe => fail Invalid { line: block.line, problem: :stray_edge }
     }
@@ -84,6 +98,11 @@ pub fn parse_meters(word: Str) -> F64? {
 }
 
 fn Block.is_edge(self) -> Bool { @keyword is :crest | :toe }
+
+// A slope or a ramp that has no name is known by its number among the file's slopes or ramps.
+fn Block.name_or(self, number: Int) -> Text {
+  if @name.is_empty() { "{number}" } else { @name }
+}
 
 fn Block.direction(self) -> Direction? {
   if @keyword is :toe { Direction.from_name(@name) } else { none }
@@ -129,9 +148,9 @@ fn read_line(edit blocks: List<Block>, line: Int, bytes: [u8]) {
   }
 
   block.points.push(vec3(numbers[0], numbers[1], numbers[2]))
+  if block.keyword is :ramp and count == 3 { block.ramp_heights.push(numbers[2]) }
 }
 
-// A slope that has no name is known by its number in the file.
 fn to_slope(heading: Block, edges: [Block], number: Int) -> Slope {
   for at, edge in edges {
     if edges[..at].any(earlier => earlier.keyword == edge.keyword) {
@@ -148,7 +167,7 @@ fn to_slope(heading: Block, edges: [Block], number: Int) -> Slope {
   }
 
   Slope {
-    name: if heading.name.is_empty() { "{number}" } else { heading.name },
+    name: heading.name_or(number),
     crest,
     toe,
     stated_direction: edges.filter_map(edge => edge.direction()).first(),
@@ -174,6 +193,10 @@ fn edge_points(edges: [Block], keyword: Keyword) -> List<Point>? {
   edge = try edges.first_where(block => block.keyword == keyword)
   first = try edge.points.first()
   if edge.points.any(point => point.xy() != first.xy()) { edge.points } else { none }
+}
+
+fn to_ramp(block: Block, number: Int) -> Ramp {
+  Ramp { name: block.name_or(number), outline: to_outline(block), heights: block.ramp_heights }
 }
 
 fn to_outline(block: Block) -> Outline {

@@ -30,7 +30,13 @@ test "a survey with one of everything" {
         toe: [vec3(0.0, -12.0, 1.0), vec3(50.5, -12.0, 1.0)],
       },
     ],
-    ramps: [[vec2(10.0, 0.0), vec2(14.0, 0.0), vec2(12.0, -12.0)]],
+    ramps: [
+      Ramp {
+        name: "1",
+        outline: [vec2(10.0, 0.0), vec2(14.0, 0.0), vec2(12.0, -12.0)],
+        heights: [5.0, 5.0],
+      },
+    ],
     labels: [[vec2(20.0, -4.0), vec2(30.0, -4.0), vec2(30.0, -7.0)]],
   }
 }
