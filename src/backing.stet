@@ -21,10 +21,11 @@ const steepest_slant = 0.02
 // One search serves this many pieces of an edge.
 const pieces_per_search = 32
 
-// A side of a ramp or a label, which lies on its left.
-data Wall { from: Place, to: Place, outline: Int }
+// A side of a ramp or a label, which lies on its left. In the survey, it follows the given corner.
+pub data Wall { from: Place, to: Place, outline: Int, corner: Int }
 
-pub type Walls { all: List<Wall>, boxes: BoxTree }
+// An outline's walls follow each other.
+pub type Walls { pub readonly all: List<Wall>, pub readonly boxes: BoxTree }
 
 fn Walls.new(take all: List<Wall>) -> Walls {
   boxes = BoxTree.new(all.map(wall => box_around(wall.from, wall.to)))
@@ -40,7 +41,7 @@ pub fn Walls.of(outlines: [Outline]) -> Walls {
     for at, corner in corners {
       next = corners[(at + 1) % corners.size]
       (from, to) = if is_clockwise { (next, corner) } else { (corner, next) }
-      all.push(Wall { from, to, outline })
+      all.push(Wall { from, to, outline, corner: at })
     }
   }
 
@@ -150,7 +151,7 @@ fn Piece.has_just_behind(self, wall: Wall) -> Bool {
 }
 
 // It's in whole meters.
-fn box_around(one: Place, other: Place) -> Rect {
+pub fn box_around(one: Place, other: Place) -> Rect {
   (low, high) = (one.min(other), one.max(other))
   Rect {
     left: floor(low.x),

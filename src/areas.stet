@@ -1,0 +1,57 @@
+// Finds out whether a place is inside any outlines, by looking at only a few of their sides.
+import vectors { vec2 }
+import ./backing { Walls, box_around }
+import ./box_tree { BoxTree }
+import ./rect { Rect }
+import ./survey { Outline, Place }
+
+// There's a box around each outline, and `outlines` says which one.
+pub type Areas { pub readonly walls: Walls, boxes: BoxTree, outlines: List<Int> }
+
+pub fn Areas.new(outlines: [Outline]) -> Areas {
+  walls = Walls.of(outlines)
+  var boxes = List<Rect>(), order = List<Int>()
+  for wall in walls.all {
+    box = box_around(wall.from, wall.to).grown(1)
+    if order.last() == wall.outline {
+      boxes[boxes.size - 1] = boxes[boxes.size - 1].joined(box)
+    } else {
+      boxes.push(box)
+      order.push(wall.outline)
+    }
+  }
+
+  Areas { walls, boxes: BoxTree.new(boxes), outlines: order }
+}
+
+// Returns how many of the outlines go around the place. One that it's exactly on may count or not.
+pub fn Areas.count_around(self, place: Place) -> Int {
+  @boxes.overlapping(box_around(place, place)).count(at => {
+    outside = nearest_on_border(@boxes.levels[0][at], place)
+    crossed = @walls.boxes.overlapping(box_around(place, outside)).count(index => {
+      wall = @walls.all[index]
+      wall.outline == @outlines[at]
+        and fraction_to_line(wall.from, wall.to, place, outside) is some(fraction)
+        and (wall.from.mix(wall.to, fraction) - place).dot(outside - place) > 0.0
+    })
+
+    crossed % 2 == 1
+  })
+}
+
+fn nearest_on_border(box: Rect, place: Place) -> Place {
+  ends = [
+    vec2(F64(box.left), place.y),
+    vec2(F64(box.right), place.y),
+    vec2(place.x, F64(box.top)),
+    vec2(place.x, F64(box.bottom)),
+  ]
+  ends.min_by(end => (end - place).length_squared()) else panic("there are four")
+}
+
+// Returns how far along the way from one place to another it crosses the line through two more, or
+// none if it doesn't. A place that's on the line counts as being on its right.
+pub fn fraction_to_line(from: Place, to: Place, start: Place, end: Place) -> F64? {
+  (before, after) = ((end - start).cross(from - start), (end - start).cross(to - start))
+  if (before > 0.0) == (after > 0.0) { none } else { before / (before - after) }
+}
