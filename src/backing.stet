@@ -14,7 +14,7 @@ import ./ticks { Tick }
 
 // A side that has corners of its own is never exactly on the edge. It may be this many meters in
 // front of it, this many behind it, and at this slant to it.
-const deepest_overlap = 0.0105  // That's a centimeter, however the floats are rounded.
+pub const deepest_overlap = 0.0105  // That's a centimeter, however the floats are rounded.
 const widest_gap = 0.1
 const steepest_slant = 0.02
 
@@ -52,9 +52,18 @@ pub fn Walls.of(outlines: [Outline]) -> Walls {
 // outlines that come up to it from behind, since those may be on some of the same pixels.
 pub fn Walls.behind(self, ladder: Ladder) -> Walls {
   if @all.is_empty() { return self }
+  Walls.new(@behind_pieces(ladder.rungs, higher_pieces).map(at => @all[at]))
+}
+
+// The same for both edges, whichever is higher. It returns the walls' indexes.
+pub fn Walls.behind_either_edge(self, rungs: [Rung]) -> Set<Int> {
+  Set.of(@behind_pieces(rungs, both_pieces))
+}
+
+fn Walls.behind_pieces(self, rungs: [Rung], pieces_of: fn([Rung]) -> List<Piece>) -> List<Int> {
   var found = Set<Int>(), backing = Set<Int>()
-  for first in 0..ladder.rungs.size - 1 by pieces_per_search {
-    pieces = higher_pieces(ladder.rungs[first..].first_items(pieces_per_search + 1))
+  for first in 0..rungs.size - 1 by pieces_per_search {
+    pieces = pieces_of(rungs[first..].first_items(pieces_per_search + 1))
     for at in @near(pieces) {
       wall = @all[at]
       if pieces.any(piece => piece.has_on_it(wall)) {
@@ -66,7 +75,7 @@ pub fn Walls.behind(self, ladder: Ladder) -> Walls {
     }
   }
 
-  Walls.new(found.keys().sorted().map(at => @all[at]).filter(wall => backing.has(wall.outline)))
+  found.keys().sorted().filter(at => backing.has(@all[at].outline))
 }
 
 fn Walls.near(self, pieces: [Piece]) -> List<Int> {
@@ -101,19 +110,24 @@ fn Wall.distance_to(self, place: Place) -> F64 {
   (@from + along * along.dot(place - @from).clamp(0.0, (@to - @from).length()) - place).length()
 }
 
-// A straight part of a higher edge, which has its slope on its right.
+// A straight stretch of an edge, which has its slope on its right.
 data Piece { from: Place, to: Place, direction: Place, length: F64 }
 
-fn higher_pieces(rungs: [Rung]) -> List<Piece> {
+fn higher_pieces(rungs: [Rung]) -> List<Piece> { pieces_above(rungs, level_tolerance) }
+
+fn both_pieces(rungs: [Rung]) -> List<Piece> { pieces_above(rungs, -F64.infinity()) }
+
+// Returns the pieces that are over this many meters above the other edge, at either end.
+fn pieces_above(rungs: [Rung], least: F64) -> List<Piece> {
   var pieces = List<Piece>()
   for at in 1..rungs.size {
     (one, next) = (rungs[at - 1], rungs[at])
     to_toe = (one.toe - one.crest + next.toe - next.crest).xy()
-    if one.fall() > level_tolerance or next.fall() > level_tolerance {
+    if one.fall() > least or next.fall() > least {
       add_piece(edit pieces, one.crest.xy(), next.crest.xy(), to_toe)
     }
 
-    if one.fall() < -level_tolerance or next.fall() < -level_tolerance {
+    if one.fall() < -least or next.fall() < -least {
       add_piece(edit pieces, one.toe.xy(), next.toe.xy(), -to_toe)
     }
   }

@@ -9,8 +9,9 @@ import ./pairing
 import ./paper { Dpi, Pixels }
 import ./reversals
 import ./samples {
-  any_groyne, distance_to_line, heights_at, nested_rings, off_grid, reversed_if, slope_of, stated,
-  surveyed, tangled_survey, winding_dike, with_knot, with_waves, without_heights,
+  Shape, any_groyne, distance_to_line, heights_at, nested_rings, off_grid, reversed_if, slope_of,
+  stated, surveyed, tangled_survey, to_millimeters, winding_dike, with_knot, with_waves,
+  without_heights,
 }
 import ./survey { Outline, Place, Point, parse }
 
@@ -294,10 +295,8 @@ test "so it does whichever way it faces, and if its crest is just clear of the r
   }
 }
 
-type Backed = dike | groyne | mound | pit
-
 // Returns a slope with a level crest and toe, and outlines behind the higher one, with sides on it.
-fn backed_slope(seed: u32, shape: Backed, is_toe_higher: Bool) -> (Slope, List<Outline>) {
+fn backed_slope(seed: u32, shape: Shape, is_toe_higher: Bool) -> (Slope, List<Outline>) {
   var rng = random.new(seed)
   (dike, groyne) = (winding_dike(edit rng), any_groyne(edit rng, false))
   (inner, outer) = nested_rings(edit rng)
@@ -336,11 +335,9 @@ fn strips_behind(edit rng: random.Rng, edge: [Place], ground: [Point]) -> List<O
   })
 }
 
-fn to_millimeters(place: Place) -> Place { (place * 1000.0).map(F64.round) / 1000.0 }
-
 test "any slope keeps its ticks if ramps or labels lie behind it, and they begin within 4 pixels" (
   seed: u32,
-  shape: Backed,
+  shape: Shape,
   is_toe_higher: Bool,
   is_label: Bool,
 ) {

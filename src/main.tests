@@ -1,5 +1,6 @@
 // These tests run the real main on a simulated machine.
 import server/scenarios { CommandResult, check_all_or_nothing, read_file_bytes, run_command }
+import ./samples { land_side }
 
 const dike = "slope dike\ncrest\n0 0 4\n40 0 4\ntoe\n0 -8 0\n40 -8 0\n"
 
@@ -80,8 +81,6 @@ test "reversed places are listed, even if they're off the sheet" with scenarios 
     ]
   })
 }
-
-const land_side = "slope land side, crest, 0 0 4, 120 0 4, toe, 0 -14 0, 120 -14 0"
 
 // Takes a survey with commas between its lines, and expects it to be drawn.
 fn list_for(survey: Str, options: Str = "") -> Text {

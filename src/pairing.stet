@@ -42,6 +42,9 @@ pub fn Rung.mix(self, next: Rung, fraction: F64) -> Rung {
   Rung { crest: @crest.mix(next.crest, fraction), toe: @toe.mix(next.toe, fraction) }
 }
 
+// Returns the way from the crest to the toe, in plan.
+pub fn Rung.span(self) -> Place { (@toe - @crest).xy() }
+
 // This is negative if the toe is higher.
 pub fn Rung.fall(self) -> F64 { @crest.z - @toe.z }
 

@@ -3,8 +3,6 @@ import ./samples { distance_to_line, slope_of, tangled_slope }
 
 fn length_of(line: [Point]) -> F64 { Edge.new(line).length() }
 
-fn Rung.span(self) -> Place { (@toe - @crest).xy() }
-
 test "rungs follow both edges from end to end, and never go back" (seed: u32) {
   var rng = random.new(seed)
   slope = tangled_slope(edit rng)

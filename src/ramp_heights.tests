@@ -1,7 +1,6 @@
-import ./survey { parse }
+import ./samples { survey_of }
 
-// Takes a survey with commas between its lines.
-fn listed(text: Str) -> List<Text> { report(parse(text.replace(", ", "\n"))) }
+fn listed(text: Str) -> List<Text> { report(survey_of(text)) }
 
 test "a ramp is listed if only some of its corners have heights, and a label never is" (
   has_height: [Bool; 3],

@@ -1,7 +1,7 @@
 // Slopes and measurements that several modules' tests share.
 import math { pi, tau }
 import random
-import vectors { vec2, vec3 }
+import vectors { Vec3, vec2, vec3 }
 import ./survey { Outline, Place, Point, Ramp, Slope, Survey, parse }
 
 // Takes each edge as in "0 0 4, 40 0 4", and any word that follows `toe`.
@@ -252,6 +252,61 @@ fn distance_to_side(place: Place, start: Place, end: Place) -> F64 {
 }
 
 pub fn without_heights(take outline: Outline) -> Ramp { Ramp { name: "plain", outline } }
+
+// Returns one to three ramps with heights from 0 to 3 m, each around a place on the slope. They may
+// overlap each other or the edges, and may have bays, or be as thin as a few centimeters.
+pub fn ramps_on(edit rng: random.Rng, slope: Slope) -> List<Ramp> {
+  List.filled_by(1 + rng.below(3), number => {
+    on_crest = slope.crest[rng.below(slope.crest.size)].xy()
+    on_toe = slope.toe.min_by(point => (point.xy() - on_crest).length()) else panic("it has points")
+    center = on_crest.mix(on_toe.xy(), rng.float())
+    size = vec2(between(edit rng, 2.0, 20.0), 0.05 + 5.0 * rng.float().powi(2))
+    (count, turn) = (4 + rng.below(5), heading(tau * rng.float()))
+    outline = List.filled_by(count, at => {
+      corner = heading(tau * F64(at) / F64(count)).times(size) * between(edit rng, 0.3, 1.0)
+      to_millimeters(center + corner.rotate(turn))
+    })
+
+    Ramp {
+      name: "{number + 1}",
+      outline: reversed_if(rng.below(2) == 0, outline),
+      heights: List.filled_by(count, _ => F64(rng.below(3001)) / 1000.0),
+    }
+  })
+}
+
+pub fn to_millimeters(place: Place) -> Place { (place * 1000.0).map(F64.round) / 1000.0 }
+
+// Returns a ramp's corners with their heights, and its first one again.
+pub fn border_of(ramp: Ramp) -> List<Point> {
+  corners = List.filled_by(ramp.outline.size, at => Vec3.of(ramp.outline[at], ramp.heights[at]))
+  corners + corners[..1]
+}
+
+pub type Shape = dike | groyne | mound | pit
+
+// Its crest is at 3 m and its toe at 0.
+pub fn any_slope(edit rng: random.Rng, shape: Shape) -> Slope {
+  match shape {
+    :dike => {
+      dike = winding_dike(edit rng)
+      surveyed(dike.crest, dike.toe)
+    }
+    :groyne => {
+      groyne = any_groyne(edit rng, false)
+      surveyed(groyne.crest, groyne.toe)
+    }
+    :mound | :pit => {
+      (inner, outer) = nested_rings(edit rng)
+      if shape is :pit { surveyed(outer, inner) } else { surveyed(inner, outer) }
+    }
+  }
+}
+
+// Takes a survey with commas between its lines.
+pub fn survey_of(text: Str) -> Survey { parse(text.replace(", ", "\n")) }
+
+pub const land_side = "slope land side, crest, 0 0 4, 120 0 4, toe, 0 -14 0, 120 -14 0"
 
 // Two tangled slopes, a ramp and a label, all on top of each other.
 pub fn tangled_survey(seed: u32) -> Survey {

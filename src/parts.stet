@@ -1,0 +1,232 @@
+// Divides the lines between a slope's pairs where they pass through ramps with heights. Each piece
+// outside those ramps is a part. Like pairing, this works on the ground.
+import vectors { Vec3 }
+import ./areas { Areas, fraction_to_line }
+import ./backing { box_around, deepest_overlap }
+import ./pairing { Rung }
+import ./survey { Place, Point, Ramp }
+
+// In meters. Anything smaller comes from rounding, since a survey is in millimeters.
+pub const speck = 1e-5
+
+// A part's rung is mixed from those at its slice's ends. In a fan, that leaves the line between its
+// pair, so the slice is halved until it's within this many meters of it.
+const widest_bow = 0.005
+const most_halvings = 6
+
+// A side of a ramp with heights, and that ramp's index in the survey.
+pub data RampSide { from: Point, to: Point, ramp: Int }
+
+// The ramps that divide slopes. A side has the same index as its wall.
+pub type Dividers {
+  pub readonly areas: Areas,
+  pub readonly sides: List<RampSide>,
+  meetings: Map<Int, List<Place>>,  // where other ramps cross a side
+}
+
+// A part where a slice starts, and where it ends. A part's `crest` is its end that's nearer the
+// crest. That's on the side with the given index, or else on the crest itself, and so for the toe.
+pub data Part { from: Rung, to: Rung, crest_side: Int?, toe_side: Int? }
+
+pub fn Part.is_whole(self) -> Bool { @crest_side is none and @toe_side is none }
+
+// The pairs from one to another, whose lines all cross the same sides in the same order. Its parts
+// go from the crest to the toe.
+pub data Slice { from: Rung, to: Rung, parts: List<Part> }
+
+pub fn Dividers.new(ramps: [Ramp]) -> Dividers {
+  dividing = List.filled_by(ramps.size, at => at).filter(at => ramps[at].has_every_height())
+  areas = Areas.new(dividing.map(at => ramps[at].outline))
+  sides = areas.walls.all.map(wall => {
+    ramp = dividing[wall.outline]
+    RampSide {
+      from: corner_of(ramps[ramp], wall.corner),
+      to: corner_of(ramps[ramp], wall.corner + 1),
+      ramp,
+    }
+  })
+
+  var meetings = Map<Int, List<Place>>()
+  for at, side in sides {
+    for other in areas.walls.boxes.overlapping(box_around(side.from.xy(), side.to.xy())) {
+      if sides[other].ramp > side.ramp
+          and sides[other].crossing(side.from.xy(), side.to.xy()) is some(point) {
+        meetings.get_or_insert(at, []).push(point.xy())
+      }
+    }
+  }
+
+  Dividers { areas, sides, meetings }
+}
+
+fn corner_of(ramp: Ramp, index: Int) -> Point {
+  at = index % ramp.outline.size
+  Vec3.of(ramp.outline[at], ramp.heights[at])
+}
+
+// Visits a slope's slices in order. Each starts with the pair that the last one ended with.
+pub fn Dividers.each_slice(self, rungs: [Rung], visit: fn(Slice)) {
+  on_edges = @areas.walls.behind_either_edge(rungs)
+  for at in 1..rungs.size {
+    (first, last) = (rungs[at - 1], rungs[at])
+    near = @areas.walls.boxes.overlapping(
+      box_around(first.crest.xy(), first.toe.xy())
+        .joined(box_around(last.crest.xy(), last.toe.xy()))
+    )
+    var from = first
+    for fraction in @changes(first, last, near) {
+      to = first.mix(last, fraction)
+      @visit_straight(from, to, near, on_edges, most_halvings, visit)
+      from = to
+    }
+
+    @visit_straight(from, last, near, on_edges, most_halvings, visit)
+  }
+}
+
+// Returns the fractions of the way from one pair to the next at which the parts may change.
+fn Dividers.changes(self, from: Rung, to: Rung, near: [Int]) -> List<F64> {
+  var found = List<F64>()
+  for at in near {
+    (start, end) = (@sides[at].from.xy(), @sides[at].to.xy())
+    found.extend(passes(from, to, start))
+    found.extend(passes(from, to, end))
+    if @meetings.get(at) is some(places) {
+      for place in places { found.extend(passes(from, to, place)) }
+    }
+
+    for (one, next) in [(from.crest, to.crest), (from.toe, to.toe)] {
+      if fraction_to_line(one.xy(), next.xy(), start, end) is some(fraction) {
+        found.push(fraction)
+      }
+    }
+  }
+
+  least = speck
+    / (to.crest - from.crest).xy().length().max_ignoring_nan((to.toe - from.toe).xy().length())
+  found.retain(fraction => least < fraction < 1.0 - least)
+  found.sort_by(fraction => fraction)
+  var apart = List<F64>()
+  for fraction in found {
+    if fraction - (apart.last() else 0.0) > least { apart.push(fraction) }
+  }
+
+  apart
+}
+
+// Returns the fractions at which a pair is in line with the place. Both of its ends move, so
+// they're the roots of a quadratic. One that doesn't exist is infinite or NaN.
+fn passes(from: Rung, to: Rung, place: Place) -> [F64; 2] {
+  (offset, step) = (place - from.crest.xy(), (to.crest - from.crest).xy())
+  (span, growth) = (from.span(), to.span() - from.span())
+  (a, b, c) = (step.cross(growth), growth.cross(offset) - span.cross(step), span.cross(offset))
+  root = (b * b - 4.0 * a * c).sqrt()
+  larger = -(if b < 0.0 { b - root } else { b + root }) / 2.0
+  [larger / a, c / larger]
+}
+
+fn Dividers.visit_straight(
+  self,
+  from: Rung,
+  to: Rung,
+  near: [Int],
+  on_edges: Set<Int>,
+  halvings: Int,
+  visit: fn(Slice),
+) {
+  middle = from.mix(to, 0.5)
+  parts = @parts_between(from, to, near, on_edges)
+  if halvings > 0 and parts.any(part => not part.is_whole() and part.bows_from(middle)) {
+    @visit_straight(from, middle, near, on_edges, halvings - 1, visit)
+    @visit_straight(middle, to, near, on_edges, halvings - 1, visit)
+  } else {
+    visit(Slice { from, to, parts })
+  }
+}
+
+fn Part.bows_from(self, pair: Rung) -> Bool {
+  (mixed, along) = (@from.mix(@to, 0.5), pair.span().normalize_or_zero())
+  [mixed.crest, mixed.toe].any(end => along.cross((end - pair.crest).xy()).abs() > widest_bow)
+}
+
+// A part's end, as a fraction of the way from the crest to the toe, and the side that it's on.
+data Stop { depth: F64, side: Int? }
+
+// Nothing changes between these two pairs, so the one that's halfway speaks for all of them.
+fn Dividers.parts_between(
+  self,
+  from: Rung,
+  to: Rung,
+  near: [Int],
+  on_edges: Set<Int>,
+) -> List<Part> {
+  middle = from.mix(to, 0.5)
+  stops = @stops_on(middle, near, on_edges)
+  var parts = List<Part>()
+  for at in 1..stops.size {
+    (first, last) = (stops[at - 1], stops[at])
+    is_speck = stops.size > 2 and (last.depth - first.depth) * middle.span().length() < speck
+    inside = middle.crest.mix(middle.toe, (first.depth + last.depth) / 2.0).xy()
+    if is_speck or @areas.count_around(inside) > 0 { continue }
+    parts.push(Part {
+      from: @part_on(from, first, last),
+      to: @part_on(to, first, last),
+      crest_side: first.side,
+      toe_side: last.side,
+    })
+  }
+
+  parts
+}
+
+// Returns the crest, each side that the line to the toe crosses, and the toe. A side that's on an
+// edge doesn't count, even if it overlaps it a little.
+fn Dividers.stops_on(self, pair: Rung, near: [Int], on_edges: Set<Int>) -> List<Stop> {
+  (crest, toe, width) = (pair.crest.xy(), pair.toe.xy(), pair.span().length())
+  var stops: List<Stop> = [Stop { depth: 0.0, side: none }, Stop { depth: 1.0, side: none }]
+  for at in near {
+    side = @sides[at]
+    point = side.crossing(crest, toe) else continue
+    distance = (point.xy() - crest).dot(toe - crest) / width
+    is_on_edge =
+      on_edges.has(at) and [crest, toe].any(end => side.offset_of(end) <= deepest_overlap)
+    if speck < distance < width - speck and not is_on_edge {
+      stops.push(Stop { depth: distance / width, side: at })
+    }
+  }
+
+  stops.sort_by(stop => stop.depth)
+  stops
+}
+
+fn Dividers.part_on(self, pair: Rung, first: Stop, last: Stop) -> Rung {
+  Rung {
+    crest: if first.side is some(at) { @sides[at].point_on(pair, first.depth) } else { pair.crest },
+    toe: if last.side is some(at) { @sides[at].point_on(pair, last.depth) } else { pair.toe },
+  }
+}
+
+// Returns where it crosses the line through two places.
+fn RampSide.crossing(self, start: Place, end: Place) -> Point? {
+  @from.mix(@to, try fraction_to_line(@from.xy(), @to.xy(), start, end))
+}
+
+// Returns the distance from its line.
+fn RampSide.offset_of(self, place: Place) -> F64 {
+  (@to - @from).xy().normalize_or_zero().cross(place - @from.xy()).abs()
+}
+
+// Returns where it meets the line of a pair at a slice's end, which may be at its very corner. If
+// that pair has no width, or runs along it, it's where it comes nearest to the given depth.
+fn RampSide.point_on(self, pair: Rung, depth: F64) -> Point {
+  (along, span) = ((@to - @from).xy(), pair.span())
+  is_across =
+    span.length() > speck and span.cross(along).abs() > 1e-8 * span.length() * along.length()
+  fraction = if is_across {
+    span.cross((pair.crest - @from).xy()) / span.cross(along)
+  } else {
+    along.dot((pair.crest.mix(pair.toe, depth) - @from).xy()) / along.length_squared()
+  }
+
+  @from.mix(@to, fraction.clamp(0.0, 1.0))
+}

@@ -1,0 +1,106 @@
+import random
+import vectors { vec3 }
+import ./pairing
+import ./plain_parts
+import ./samples {
+  Shape, any_slope, border_of, heights_at, land_side, ramps_on, survey_of, with_waves,
+}
+
+fn slices_of(rungs: [Rung], ramps: [Ramp]) -> List<Slice> {
+  var slices = List<Slice>()
+  Dividers.new(ramps).each_slice(rungs, slice => slices.push(slice))
+  slices
+}
+
+// Describes the parts of the land side's pair at an easting, by their northings and heights.
+fn parts_at(east: F64, ramps: Str) -> Text {
+  pairs = [0.0, 120.0].map(x => Rung { crest: vec3(x, 0.0, 4.0), toe: vec3(x, -14.0, 0.0) })
+  slice = slices_of(pairs, survey_of(ramps).ramps).first_where(each => each.to.crest.x > east)
+    else panic("it's on the slope")
+  fraction = (east - slice.from.crest.x) / (slice.to.crest.x - slice.from.crest.x)
+  slice.parts
+    .map(part => {
+      rung = part.from.mix(part.to, fraction)
+      [rung.crest, rung.toe].map(end => "{end.y.round_to(3)} {end.z.round_to(3)}").join(" to ")
+    })
+    .join(", ")
+}
+
+const farm = "ramp, 10 0 4, 22 0 4, 62 -14 0, 50 -14 0"
+const berm = "ramp, -5 -6 3, 125 -6 3, 125 -9 3, -5 -9 3"
+
+test "a part has the height of the edge or the ramp's side at each end" {
+  expect parts_at(5.0, farm) == "0 4 to -14 0"
+  expect parts_at(20.0, farm) == "-3.5 3 to -14 0"
+  expect parts_at(42.0, farm) == "0 4 to -7 2, -11.2 0.8 to -14 0"
+  expect parts_at(42.0, berm) == "0 4 to -6 3, -9 3 to -14 0"
+}
+
+test "ramps that overlap or adjoin divide it as one, and one that covers it leaves no parts" {
+  expect parts_at(32.0, "{farm}, {berm}") == "0 4 to -3.5 3, -9 3 to -14 0"
+  expect parts_at(32.0, "{berm}, ramp, 0 -9 2, 60 -9 2, 60 -11 1, 0 -11 1")
+    == "0 4 to -6 3, -11 1 to -14 0"
+  expect parts_at(32.0, "{berm}, ramp, 30 1 4, 34 1 4, 34 -15 0, 30 -15 0") == ""
+}
+
+expect parts_at(42.0, "ramp, -5 -6 3, 125 -6 3, 125 -9 3, -5 -9") == "0 4 to -14 0"
+
+test "a ramp behind an edge only divides the slope if it overlaps it by more than a centimeter" {
+  (overlap, divides) = each((-0.05, false), (0.0, false), (0.01, false), (0.011, true))
+  expect parts_at(42.0, "ramp, 9 {-overlap} 5, 99 {-overlap} 5, 50 4 5")
+    == if divides { "-0.011 5 to -14 0" } else { "0 4 to -14 0" }
+  expect parts_at(42.0, "ramp, 9 {overlap - 14.0} 1, 99 {overlap - 14.0} 1, 50 -20 1")
+    == if divides { "0 4 to -13.989 1" } else { "0 4 to -14 0" }
+}
+
+test "a side that's nearly straight down the slope has parts ending all along it" {
+  survey = survey_of("{land_side}, ramp, 30 0 4, 34 0 4, 34.002 -14 0, 30.002 -14 0")
+  slices = slices_of(pairing.pair(survey.slopes[0]).rungs, survey.ramps)
+  ends = slices.flat_map(slice => slice.parts.filter(part => part.crest_side is not none))
+  expect ends.any(part => part.from.crest.y > -0.001)
+    and ends.any(part => part.to.crest.y < -13.999)
+}
+
+test "on any slope, the slices have the parts that the plain version finds" (
+  seed: u32,
+  shape: Shape,
+) {
+  var rng = random.new(seed)
+  slope = with_waves(edit rng, any_slope(edit rng, shape))
+  (rungs, ramps) = (pairing.pair(slope).rungs, ramps_on(edit rng, slope))
+  (dividers, slices) = (Dividers.new(ramps), slices_of(rungs, ramps))
+  expect slices[0].from == rungs[0] and slices.last()?.to == rungs.last()
+  for at in 1..slices.size { expect slices[at].from == slices[at - 1].to }
+
+  // The plain version has no tolerance for a side that's on an edge by chance.
+  if not dividers.areas.walls.behind_either_edge(rungs).is_empty() { return }
+  for slice in slices {
+    fraction = rng.float()
+    pair = slice.from.mix(slice.to, fraction)
+    plain = plain_parts.of(pair, ramps)
+
+    // Within a speck of a change, the pair may already have the next slice's parts.
+    if plain.any(((one, other)) => (one.point - other.point).xy().length() < 0.001) { continue }
+    if [slice.from, slice.to].any(
+      end => (end.toe - pair.toe).length() + (end.crest - pair.crest).length() < 0.001
+    ) {
+      continue
+    }
+
+    expect plain.map(((one, other)) => (one.ramp, other.ramp)) == slice.parts.map(
+      part => (
+        part.crest_side.map(at => dividers.sides[at].ramp),
+        part.toe_side.map(at => dividers.sides[at].ramp),
+      )
+    )
+
+    for part in slice.parts {
+      rung = part.from.mix(part.to, fraction)
+      for (end, side) in [(rung.crest, part.crest_side), (rung.toe, part.toe_side)] {
+        expect pair.span().normalize_or_zero().cross((end - pair.crest).xy()).abs() < 0.01
+        border = border_of(ramps[dividers.sides[side else continue].ramp])
+        expect heights_at(end.xy(), border).any(height => height.is_near(end.z, 1e-6))
+      }
+    }
+  }
+}
