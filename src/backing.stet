@@ -48,11 +48,14 @@ pub fn Walls.of(outlines: [Outline]) -> Walls {
   Walls.new(all)
 }
 
-// Returns the walls that are on the slope's higher edge. With them come any other walls of their
-// outlines that come up to it from behind, since those may be on some of the same pixels.
-pub fn Walls.behind(self, ladder: Ladder) -> Walls {
+// Returns the walls that are on the higher edge of any of a slope's rows. With them come any other
+// walls of their outlines that come up to it from behind, since those may be on the same pixels.
+pub fn Walls.behind(self, rows: [Ladder]) -> Walls {
   if @all.is_empty() { return self }
-  Walls.new(@behind_pieces(ladder.rungs, higher_pieces).map(at => @all[at]))
+  var found = rows.flat_map(row => @behind_pieces(row.rungs, higher_pieces))
+  found.sort()
+  found.dedup()
+  Walls.new(found.map(at => @all[at]))
 }
 
 // The same for both edges, whichever is higher. It returns the walls' indexes.
@@ -75,7 +78,7 @@ fn Walls.behind_pieces(self, rungs: [Rung], pieces_of: fn([Rung]) -> List<Piece>
     }
   }
 
-  found.keys().sorted().filter(at => backing.has(@all[at].outline))
+  found.keys().filter(at => backing.has(@all[at].outline))
 }
 
 fn Walls.near(self, pieces: [Piece]) -> List<Int> {

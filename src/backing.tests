@@ -9,8 +9,8 @@ fn walls_behind(corners: Str, is_toe_higher: Bool = false) -> Int {
   toe = if is_toe_higher { "0 -8 9, 40 -8 9" } else { "0 -8 0, 40 -8 0" }
   ladder = pairing.pair(slope_of("0 0 4, 40 0 4", toe))
   outline = parse("ramp, {corners}".replace(", ", "\n")).ramps[0].outline
-  count = Walls.of([outline]).behind(ladder).all.size
-  expect Walls.of([outline.reversed()]).behind(ladder).all.size == count
+  count = Walls.of([outline]).behind([ladder]).all.size
+  expect Walls.of([outline.reversed()]).behind([ladder]).all.size == count
   count
 }
 
@@ -52,5 +52,5 @@ test "every ramp along a long slope is found, in whatever order they're given" (
 
   rng.shuffle(edit ramps)
   ladder = pairing.pair(slope_of("-500 0 4, 500 0 4", "-500 -2 0, 500 -2 0"))
-  expect Walls.of(ramps).behind(ladder).all.size == 300
+  expect Walls.of(ramps).behind([ladder]).all.size == 300
 }

@@ -3,9 +3,11 @@ import ./backing { Walls }
 import ./bitmap { Bitmap }
 import ./pairing { Ladder }
 import ./paper { Paper }
+import ./parts { Dividers }
 import ./placer { Placer, Rules }
 import ./raster { Interior, Polygon }
 import ./rect { Rect, agree_around, covers }
+import ./rows
 import ./stroke { Nib }
 import ./survey { Point, Slope, Survey }
 import ./ticks { Tick }
@@ -40,7 +42,9 @@ pub fn Layout.new(survey: Survey, take ladders: List<Ladder>, paper: Paper) -> L
   claim every label in survey.labels { result.rules.obstacles.has(paper.to_polygon([label])) }
 
   claim every slope, ladder in old ladders {
-    are_queued(result.queue, slope, ticks.along(ladder, paper))
+    every row in rows.of(ladder, Dividers.new(survey.ramps)) {
+      are_queued(result.queue, slope, ticks.along(row, paper))
+    }
   }
 
   // Making way for a ramp or a label never adds to a slope's ground.
@@ -49,12 +53,16 @@ pub fn Layout.new(survey: Survey, take ladders: List<Ladder>, paper: Paper) -> L
   }
 
   outlines = survey.outlines()
-  walls = Walls.of(outlines)
+  (walls, dividers) = (Walls.of(outlines), Dividers.new(survey.ramps))
   var grounds = List<Polygon>(), queue = List<Entry>()
   for slope, ladder in take ladders {
-    behind = walls.behind(ladder)
-    grounds.push(ground_of(survey.slopes[slope], ladder, paper).kept_clear_of(behind.lines(paper)))
-    add_to_queue(edit queue, slope, behind.set_back(ticks.along(ladder, paper), paper))
+    ground = ground_of(survey.slopes[slope], ladder, paper)
+    divided = rows.of(ladder, dividers)
+    behind = walls.behind(divided)
+    grounds.push(ground.kept_clear_of(behind.lines(paper)))
+    for row in divided {
+      add_to_queue(edit queue, slope, behind.set_back(ticks.along(row, paper), paper))
+    }
   }
 
   obstacles = outlines.map(outline => paper.to_polygon([outline]))

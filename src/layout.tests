@@ -9,11 +9,11 @@ import ./pairing
 import ./paper { Dpi, Pixels }
 import ./reversals
 import ./samples {
-  Shape, any_groyne, distance_to_line, heights_at, nested_rings, off_grid, reversed_if, slope_of,
-  stated, surveyed, tangled_survey, to_millimeters, winding_dike, with_knot, with_waves,
-  without_heights,
+  Shape, any_groyne, any_slope, border_of, divided_survey, land_side, ramps_on, survey_of,
+  distance_to_line, heights_at, nested_rings, off_grid, reversed_if, slope_of, stated, surveyed,
+  tangled_survey, to_millimeters, winding_dike, with_knot, with_waves, without_heights,
 }
-import ./survey { Outline, Place, Point, parse }
+import ./survey { Outline, Place, Point, Ramp, parse }
 
 // A meter of ground is a millimeter of paper, and five pixels.
 const coarse = Paper { scale: 1000, dpi: 127 }
@@ -730,6 +730,171 @@ fn expect_bare_top_or_floor(seed: u32, is_pit: Bool) {
   ring = if is_pit { surveyed(outer, moved) } else { surveyed(moved, outer) }
   if nesting.find(Edge.new(ring.crest), Edge.new(ring.toe)) is none { return }
   expect_no_ticks_on(ring, if is_pit { ring.toe } else { ring.crest })
+}
+
+const standard = Paper { scale: 500, dpi: 300 }
+
+// Returns where each tick starts on the ground, and the way it heads, at the ticket's scale.
+fn heads_in(text: Str) -> List<(Place, Place)> {
+  drawn(survey_of(text), standard).map(
+    one => (
+      one.tick.start.times(vec2(1.0, -1.0)) / standard.pixels_per_meter(),
+      one.tick.direction.times(vec2(1.0, -1.0)),
+    )
+  )
+}
+
+const farm = "ramp farm, 10 0 4, 22 0 4, 62 -14 0, 50 -14 0"
+const berm = "ramp berm road, -5 -6 3, 125 -6 3, 125 -9 3, -5 -9 3"
+
+test "the slope below a ramp with heights has ticks, which run south" {
+  below = heads_in("{land_side}, {farm}").filter(((start, _)) => start.y < -0.001)
+  expect below.size is 31..=37 and below.all(((_, way)) => way.y < -0.999)
+}
+
+// Returns how many ticks start on the land side's crest, and how many below the berm road.
+fn counts_beside_berm(others: Str) -> (Int, Int) {
+  heads = heads_in("{land_side}, {berm}{others}")
+  (heads.count(((start, _)) => start.y == 0.0), heads.count(((start, _)) => start.y == -9.0))
+}
+
+test "a berm road has ticks above and below it, and a label only stops those of its own part" {
+  expect counts_beside_berm("") == (69, 180)
+  keyword = each("label", "ramp")
+  expect counts_beside_berm(", {keyword}, -1 1, 121 1, 121 -2, -1 -2") == (0, 180)
+  expect counts_beside_berm(", {keyword}, -1 -8, 121 -8, 121 -10, -1 -10") == (69, 0)
+  expect counts_beside_berm(", {keyword}, -1 -7, 121 -7, 121 -9.01, -1 -9.01") == (69, 180)
+}
+
+test "a ramp that overlaps the crest by 5 cm has ticks from its side" {
+  slope = "slope ramp side, crest, 0 0 4, 40 0 1, toe, 0 -10 0, 40 -3 0"
+  heads = heads_in("{slope}, ramp 5, 0 -0.05 4, 40 -0.05 1, 40 4 1, 0 4 4")
+  expect heads.size is 43..=46 and heads.all(((start, _)) => start.y.is_near(-0.05, 1e-6))
+}
+
+test "a mound has ticks below its ramp, and none on its top" {
+  top = "-30 -10 4, 30 -10 4, 30 10 4, -30 10 4, -30 -10 4"
+  foot = "-42 -22 0, 42 -22 0, 42 22 0, -42 22 0, -42 -22 0"
+  text = "slope terp, crest, {top}, toe, {foot}, ramp, -25 -10 4, -15 -10 4, 21 -22 0, 11 -22 0"
+  expect heads_in(text).count(((start, _)) => start.y < -10.001) > 30
+  expect_ticks_in_their_parts(survey_of(text))
+}
+
+// Returns the heights at a place, of the slopes' edges and of the ramps that have them.
+fn known_heights(survey: Survey, place: Place) -> List<F64> {
+  lines = survey.slopes.flat_map(slope => [slope.crest, slope.toe].map(edge => edge))
+    + survey.ramps.filter(ramp => ramp.has_every_height()).map(border_of)
+  lines.flat_map(line => heights_at(place, line))
+}
+
+// Expects each tick to run from an edge or a ramp to a lower one, with no ramp between, and its ink
+// to begin within 4 pixels. None of it may be beyond a ramp, or outside the slope.
+fn expect_ticks_in_their_parts(survey: Survey) {
+  expect_no_touching(survey)
+  borders = survey.ramps.filter(ramp => ramp.has_every_height()).map(border_of)
+  to_ground = vec2(pixel_size, -pixel_size)
+  found = drawn(survey)
+  for Drawn { tick, pixels, .. } in found {
+    (start, way) = (tick.start.times(to_ground), tick.direction.times(to_ground))
+    highs = known_heights(survey, start)
+    width = [tick.length * 2.0, tick.length + coarse.pen(0.3), tick.length / 0.9].first_where(
+      each => {
+        known_heights(survey, start + way * each).any(low => highs.any(high => high > low + 0.0049))
+      }
+    ) else panic("{tick} doesn't run downhill")
+    expect pixels.any(pixel => (center_of(pixel) - start).length() < 4.0 * pixel_size)
+
+    // A ramp that's on an edge may overlap it by a centimeter, which is more at a slant.
+    reach = pixels
+        .map(pixel => (center_of(pixel) - start).dot(way) / way.length_squared())
+        .max_by(each => each)
+      else panic("it has ink")
+    line =
+      at_height([start + way * 0.25, start + way * (width - 0.25).max_ignoring_nan(reach)], 0.0)
+    for border in borders {
+      expect not (border.size - 1).any_below(at => {
+        (one, side) = ([line[0], line[1]], [border[at], border[at + 1]])
+        outlines.is_across(one, side) and outlines.is_across(side, one)
+      })
+    }
+  }
+
+  for index, slope in survey.slopes {
+    ink = found.filter(one => one.slope == index).flat_map(one => one.pixels.map(center_of))
+    expect outlines.allowed_for(slope)
+      .any(ground => ink.all(place => is_well_inside(place, ground)))
+  }
+}
+
+test "on any divided slope, each tick runs down its own part" (
+  seed: u32,
+  shape: Shape,
+  has_waves: Bool,
+) {
+  var rng = random.new(seed)
+  plain = any_slope(edit rng, shape)
+  slope = if has_waves { with_waves(edit rng, plain) } else { plain }
+  expect_ticks_in_their_parts(Survey { slopes: [slope], ramps: ramps_on(edit rng, slope) })
+}
+
+test "so it does on slopes that cross and fold" (seed: u32) {
+  expect_ticks_in_their_parts(off_grid(divided_survey(seed), seed))
+}
+
+// Returns a strip across the northings, at one height. It's turned with the slope.
+fn road(from: F64, to: F64, height: F64, turn: Place) -> Ramp {
+  corners = [vec2(-5.0, from), vec2(25.0, from), vec2(25.0, to), vec2(-5.0, to)]
+  Ramp {
+    name: "road",
+    outline: corners.map(corner => to_millimeters(corner.rotate(turn))),
+    heights: List.filled(4, height),
+  }
+}
+
+test "thin ramps have ticks below them, and none that started above" (
+  degrees: Degrees,
+  gap: Depth,
+  width: Depth,
+) {
+  turn = vec2(F64(degrees).to_radians().cos(), F64(degrees).to_radians().sin())
+  [crest, toe] = [0.0, -9.0].map(y => [vec2(0.0, y), vec2(20.0, y)].map(end => end.rotate(turn)))
+    else panic("there are two")
+  (clear, thin) = (F64(gap) / 100.0, F64(width) / 1000.0)
+  survey = Survey {
+    slopes: [surveyed(crest, toe)],
+    ramps: [1.0, 2.0].map(
+      n => road(-n * clear - (n - 1.0) * thin, -n * (clear + thin), 3.0 - n / 10.0, turn)
+    ),
+  }
+
+  expect_ticks_in_their_parts(survey)
+  lowest =
+    ticks.along(rows.of(pairing.pair(survey.slopes[0]), Dividers.new(survey.ramps))[2], coarse)
+  found = drawn(survey)
+  expect lowest.size >= 8
+    and lowest.all(tick => found.any(one => one.tick.start == tick.start and one.is_whole()))
+}
+
+test "heights change nothing on a ramp that only lies behind an edge" (
+  seed: u32,
+  shape: Shape,
+  is_toe_higher: Bool,
+) {
+  (slope, outlines) = backed_slope(seed, shape, is_toe_higher)
+  plain = outlines.map(outline => without_heights(outline))
+  ramps = plain.map(ramp => Ramp { ..ramp, heights: ramp.outline.map(_ => 9.0) })
+  expect drawn(Survey { slopes: [slope], ramps }) == drawn(Survey { slopes: [slope], ramps: plain })
+}
+
+test "a ramp brings no ticks to a crown, wherever the toe starts and stops" (seed: u32) {
+  var rng = random.new(seed)
+  groyne = any_groyne(edit rng, false)
+  first = rng.below(groyne.toe.size - 1)
+  toe = groyne.toe[first..first + 2 + rng.below(groyne.toe.size - first - 1)]
+  slope = stated(surveyed(groyne.crest, toe), false)
+  ink = drawn(Survey { slopes: [slope], ramps: ramps_on(edit rng, slope) })
+    .flat_map(one => one.pixels)
+  expect ink.all(pixel => not is_inside(center_of(pixel), closed(groyne.flanked)))
 }
 
 fn Drawn.tip(self) -> Place { on_ground(@tick.start + @tick.direction * @reach()) }

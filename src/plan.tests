@@ -3,7 +3,7 @@ import vectors { vec2 }
 import ./pairing
 import ./paper { Dpi }
 import ./reversals
-import ./samples { nested_rings, reversed_if, surveyed, tangled_survey }
+import ./samples { divided_survey, nested_rings, reversed_if, surveyed, tangled_survey }
 import ./survey { Slope }
 
 fn rows_of(ink: Bitmap, window: Rect) -> List<List<u8>> {
@@ -14,7 +14,14 @@ fn rows_of(ink: Bitmap, window: Rect) -> List<List<u8>> {
 
 // The plain version is one window around everything, in which no tick and no side is left out.
 test "every sheet is a part of the whole plan" (seed: u32, is_fine: Bool, content: Content) {
-  survey = tangled_survey(seed)
+  expect_sheets_match(tangled_survey(seed), is_fine, content)
+}
+
+test "so it is if ramps divide the slopes" (seed: u32, is_fine: Bool, content: Content) {
+  expect_sheets_match(divided_survey(seed), is_fine, content)
+}
+
+fn expect_sheets_match(survey: Survey, is_fine: Bool, content: Content) {
   ladders = survey.slopes.map(pairing.pair)
   dpi: Dpi = if is_fine { 254 } else { 127 }
   plan = Plan.new(survey, ladders, Paper { scale: 1000, dpi }, content)

@@ -317,6 +317,13 @@ pub fn tangled_survey(seed: u32) -> Survey {
   Survey { slopes: [first, second], ramps: [ramp], labels: [small_outline(edit rng)] }
 }
 
+// The same, with ramps that have heights as well.
+pub fn divided_survey(seed: u32) -> Survey {
+  var rng = random.new(seed), survey = tangled_survey(seed)
+  survey.ramps.append(ramps_on(edit rng, survey.slopes[0]))
+  survey
+}
+
 // Moves each point of the slopes by whole millimeters, so that their sides seldom just touch.
 pub fn off_grid(take survey: Survey, seed: u32) -> Survey {
   var rng = random.new(seed)

@@ -1,8 +1,8 @@
 // Decides where a slope's ticks would go if nothing were in their way.
-import ./pairing { Ladder, Rung }
+import ./pairing { Ends, Ladder, Rung }
 import ./paper { Paper, Pixels, floor }
 import ./reversals { level_tolerance }
-import ./stroke { root_search }
+import ./stroke { Nib, root_search }
 import ./survey { Place, Point }
 
 // These are in millimeters of paper.
@@ -60,7 +60,15 @@ fn tick_at(ladder: Ladder, totals: [F64], position: F64, is_long: Bool, paper: P
   fraction = (position - totals[at - 1]) / (totals[at] - totals[at - 1])
   rung = ladder.rungs[at - 1].mix(ladder.rungs[at], fraction)
   if heads_behind_its_edge(rung, ladder, at, paper) { return none }
+  if ladder.ends.get(at) is some(ends) and would_reach_a_ramp(rung, ends, paper) { return none }
   tick_on(rung, is_long, paper)
+}
+
+// Whether a part is too narrow for the shortest tick, and has a ramp at its lower end. That tick
+// would usually be dropped for touching the ramp, but its ink could begin beyond a thin one.
+fn would_reach_a_ramp(rung: Rung, ends: Ends, paper: Paper) -> Bool {
+  (if rung.fall() > 0.0 { ends.toe } else { ends.crest }) is not :edge
+    and paper.to_pixels(rung.span()).length() < F64(Nib.new(paper).shortest)
 }
 
 // Whether a tick would leave the higher edge on the side where there's no slope, or cross to that
