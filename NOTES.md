@@ -68,8 +68,9 @@ Sizes are on the paper. Below 150 dpi, they keep the number of pixels that they 
 - Long and short ticks keep alternating from an undivided stretch into the part beside it. Where a
   ramp's tip splits the slope, that's the part nearer the higher edge, and the other starts afresh.
 - A part whose lower end is on a ramp gets no ticks where it's too narrow for the shortest one.
-- A ramp is only listed where it lies on the slope, and not on a crown that a stray pair crosses. A
-  side that runs straight down the slope has no part ending on it, so it may not be listed.
+- If a pair's line leaves its slope, as over a crown, a ramp only starts ticks or is listed where
+  that line meets it before it first leaves, or after it last comes back.
+- A ramp's side that runs exactly along a pair's line has no part ending on it, so it isn't listed.
 - Where a slope loops over itself, the ground that it covers twice counts as outside, and is blank.
 - If the line that joins an open slope's ends cuts through an edge, ticks only go on the side where
   most of the slope is, and whatever that line cuts off is blank. So is the part of a top or a floor

@@ -9,7 +9,7 @@ import ./raster { Interior, Polygon }
 import ./rect { Rect, agree_around, covers }
 import ./rows
 import ./stroke { Nib }
-import ./survey { Point, Slope, Survey }
+import ./survey { Slope, Survey }
 import ./ticks { Tick }
 
 part harms, proofs/layout
@@ -42,7 +42,7 @@ pub fn Layout.new(survey: Survey, take ladders: List<Ladder>, paper: Paper) -> L
   claim every label in survey.labels { result.rules.obstacles.has(paper.to_polygon([label])) }
 
   claim every slope, ladder in old ladders {
-    every row in rows.of(ladder, Dividers.new(survey.ramps)) {
+    every row in rows.of(survey.slopes[slope], ladder, Dividers.new(survey.ramps)) {
       are_queued(result.queue, slope, ticks.along(row, paper))
     }
   }
@@ -57,7 +57,7 @@ pub fn Layout.new(survey: Survey, take ladders: List<Ladder>, paper: Paper) -> L
   var grounds = List<Polygon>(), queue = List<Entry>()
   for slope, ladder in take ladders {
     ground = ground_of(survey.slopes[slope], ladder, paper)
-    divided = rows.of(ladder, dividers)
+    divided = rows.of(survey.slopes[slope], ladder, dividers)
     behind = walls.behind(divided)
     grounds.push(ground.kept_clear_of(behind.lines(paper)))
     for row in divided {
@@ -189,11 +189,5 @@ fn ruler_indexes(count: Size) -> List<Int> {
 }
 
 fn ground_of(slope: Slope, ladder: Ladder, paper: Paper) -> Polygon {
-  borders: List<List<Point>> = if ladder.is_ring {
-    [slope.crest, slope.toe]
-  } else {
-    [pairing.outline_of(slope, ladder.is_toe_backward)]
-  }
-
-  paper.to_polygon(borders.map(border => border.map(point => point.xy())))
+  paper.to_polygon(pairing.borders_of(slope, ladder))
 }

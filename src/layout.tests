@@ -329,7 +329,7 @@ fn strips_behind(edit rng: random.Rng, edge: [Place], ground: [Point]) -> List<O
     corners: Outline = [
       start,
       to,
-      if is_inside(middle + across, ground) { middle - across } else { middle + across },
+      if is_inside(middle + across / 1000.0, ground) { middle - across } else { middle + across },
     ]
     corners
   })
@@ -793,8 +793,8 @@ fn expect_ticks_in_their_parts(survey: Survey) {
   expect_no_touching(survey)
   borders = survey.ramps.filter(ramp => ramp.has_every_height()).map(border_of)
   to_ground = vec2(pixel_size, -pixel_size)
-  found = drawn(survey)
-  for Drawn { tick, pixels, .. } in found {
+  (found, grounds) = (drawn(survey), survey.slopes.map(outlines.allowed_for))
+  for Drawn { slope, tick, pixels } in found {
     (start, way) = (tick.start.times(to_ground), tick.direction.times(to_ground))
     highs = known_heights(survey, start)
     width = [tick.length * 2.0, tick.length + coarse.pen(0.3), tick.length / 0.9].first_where(
@@ -804,25 +804,20 @@ fn expect_ticks_in_their_parts(survey: Survey) {
     ) else panic("{tick} doesn't run downhill")
     expect pixels.any(pixel => (center_of(pixel) - start).length() < 4.0 * pixel_size)
 
-    // A ramp that's on an edge may overlap it by a centimeter, which is more at a slant.
+    // A ramp that's on an edge may overlap it by a centimeter, which is more at a slant. And where
+    // the line leaves the slope, it may pass a ramp that the ink never reaches.
+    is_stray = outlines.is_left_by(start, start + way * width, grounds[slope])
     reach = pixels
         .map(pixel => (center_of(pixel) - start).dot(way) / way.length_squared())
         .max_by(each => each)
       else panic("it has ink")
-    line =
-      at_height([start + way * 0.25, start + way * (width - 0.25).max_ignoring_nan(reach)], 0.0)
-    for border in borders {
-      expect not (border.size - 1).any_below(at => {
-        (one, side) = ([line[0], line[1]], [border[at], border[at + 1]])
-        outlines.is_across(one, side) and outlines.is_across(side, one)
-      })
-    }
+    end = start + way * if is_stray { reach } else { (width - 0.25).max_ignoring_nan(reach) }
+    expect not borders.any(border => outlines.crosses(start + way * 0.25, end, border))
   }
 
-  for index, slope in survey.slopes {
+  for index, allowed in grounds {
     ink = found.filter(one => one.slope == index).flat_map(one => one.pixels.map(center_of))
-    expect outlines.allowed_for(slope)
-      .any(ground => ink.all(place => is_well_inside(place, ground)))
+    expect allowed.any(ground => ink.all(place => is_well_inside(place, ground)))
   }
 }
 
@@ -839,6 +834,10 @@ test "on any divided slope, each tick runs down its own part" (
 
 test "so it does on slopes that cross and fold" (seed: u32) {
   expect_ticks_in_their_parts(off_grid(divided_survey(seed), seed))
+}
+
+test "so it does where an edge is under a ramp, and the line from it is astray" {
+  expect_ticks_in_their_parts(off_grid(divided_survey(1_025_761_187), 1_025_761_187))
 }
 
 // Returns a strip across the northings, at one height. It's turned with the slope.
@@ -868,8 +867,10 @@ test "thin ramps have ticks below them, and none that started above" (
   }
 
   expect_ticks_in_their_parts(survey)
-  lowest =
-    ticks.along(rows.of(pairing.pair(survey.slopes[0]), Dividers.new(survey.ramps))[2], coarse)
+  lowest = ticks.along(
+    rows.of(survey.slopes[0], pairing.pair(survey.slopes[0]), Dividers.new(survey.ramps))[2],
+    coarse,
+  )
   found = drawn(survey)
   expect lowest.size >= 8
     and lowest.all(tick => found.any(one => one.tick.start == tick.start and one.is_whole()))
@@ -880,6 +881,14 @@ test "heights change nothing on a ramp that only lies behind an edge" (
   shape: Shape,
   is_toe_higher: Bool,
 ) {
+  expect_heights_change_nothing(seed, shape, is_toe_higher)
+}
+
+test "nor do they if a pair's line passes through that ramp, behind a hook in the edge" {
+  expect_heights_change_nothing(341_861_557, :dike, false)
+}
+
+fn expect_heights_change_nothing(seed: u32, shape: Shape, is_toe_higher: Bool) {
   (slope, outlines) = backed_slope(seed, shape, is_toe_higher)
   plain = outlines.map(outline => without_heights(outline))
   ramps = plain.map(ramp => Ramp { ..ramp, heights: ramp.outline.map(_ => 9.0) })
@@ -887,6 +896,14 @@ test "heights change nothing on a ramp that only lies behind an edge" (
 }
 
 test "a ramp brings no ticks to a crown, wherever the toe starts and stops" (seed: u32) {
+  expect_bare_crown_with_ramps(seed)
+}
+
+test "nor does one that lies on a crown that the slope's outline takes in" {
+  expect_bare_crown_with_ramps(1_986_547)
+}
+
+fn expect_bare_crown_with_ramps(seed: u32) {
   var rng = random.new(seed)
   groyne = any_groyne(edit rng, false)
   first = rng.below(groyne.toe.size - 1)

@@ -1,5 +1,7 @@
 // What README.md says a slope's outline is, worked out slowly and without the pairing.
+import vectors { Vec3 }
 import ./crossing { Tangle, tangle_of }
+import ./edge { Edge }
 import ./samples { distance_to_line }
 import ./survey { Place, Point, Slope }
 
@@ -17,6 +19,21 @@ pub fn allowed_for(slope: Slope) -> List<List<List<Point>>> {
 
   distances = toes.map(toe => distance_between(slope.crest, toe))
   [0, 1].filter(way => distances[way] < distances[1 - way] + 1e-6).map(way => [joins[way]])
+}
+
+// Takes what `allowed_for` returns. Whether the way between two places may leave the slope.
+pub fn is_left_by(from: Place, to: Place, grounds: [List<List<Point>>]) -> Bool {
+  grounds.any(borders => {
+    borders.count(border => Edge.new(border).covers(from.mix(to, 0.5))) != 1
+      or borders.any(border => crosses(from.mix(to, 1e-7), to.mix(from, 1e-7), border))
+  })
+}
+
+pub fn crosses(from: Place, to: Place, line: [Point]) -> Bool {
+  way = [Vec3.of(from, 0.0), Vec3.of(to, 0.0)]
+  (line.size - 1).any_below(at => {
+    is_across(way, [line[at], line[at + 1]]) and is_across([line[at], line[at + 1]], way)
+  })
 }
 
 // If it only touches itself, this asks the real code, whose own tests cover that.

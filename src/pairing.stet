@@ -6,7 +6,7 @@ import ./crossing { is_line_blocked, tangle_of }
 import ./edge { Edge, Side }
 import ./exact
 import ./nesting { Nest }
-import ./survey { Direction, Place, Point, Slope }
+import ./survey { Direction, Outline, Place, Point, Slope }
 
 // The edges are sampled this many times in the slope's average width. For square rungs, even a
 // short edge needs enough samples to show which way it faces. The other two limits keep a slope
@@ -42,7 +42,8 @@ pub data Ladder {
   ends: List<Ends> = [],
 }
 
-pub type End = edge | ramp
+// No ticks start from a bare ramp.
+pub type End = edge | ramp | bare_ramp
 pub data Ends { crest: End, toe: End }
 
 pub fn Rung.mix(self, next: Rung, fraction: F64) -> Rung {
@@ -51,6 +52,9 @@ pub fn Rung.mix(self, next: Rung, fraction: F64) -> Rung {
 
 // Returns the way from the crest to the toe, in plan.
 pub fn Rung.span(self) -> Place { (@toe - @crest).xy() }
+
+// Returns the place that's a fraction of the way from the crest to the toe.
+pub fn Rung.place_at(self, depth: F64) -> Place { @crest.mix(@toe, depth).xy() }
 
 // This is negative if the toe is higher.
 pub fn Rung.fall(self) -> F64 { @crest.z - @toe.z }
@@ -145,7 +149,7 @@ fn share_astray(rungs: [Rung], toe_side: Side) -> F64 {
 
 // Returns how far a rung has moved sideways from an earlier one, on the crest and on the toe. It's
 // negative on an edge that the rung meets from outside the slope.
-fn sweep(from: Rung, to: Rung, toe_side: Side) -> (F64, F64) {
+pub fn sweep(from: Rung, to: Rung, toe_side: Side) -> (F64, F64) {
   direction = (to.toe - to.crest).xy().normalize_or_zero()
   (
     toe_side.across((to.crest - from.crest).xy()).dot(direction),
@@ -189,8 +193,19 @@ fn is_misjoined(slope: Slope, is_toe_backward: Bool) -> Bool {
 }
 
 // Returns the corners of an open slope's ground: along the crest, and back along the toe.
-pub fn outline_of(slope: Slope, is_toe_backward: Bool) -> List<Point> {
+fn outline_of(slope: Slope, is_toe_backward: Bool) -> List<Point> {
   slope.crest + if is_toe_backward { slope.toe } else { slope.toe.reversed() }
+}
+
+// Returns the outlines that the slope lies between, or just the one that it lies in.
+pub fn borders_of(slope: Slope, ladder: Ladder) -> List<Outline> {
+  borders: List<List<Point>> = if ladder.is_ring {
+    [slope.crest, slope.toe]
+  } else {
+    [outline_of(slope, ladder.is_toe_backward)]
+  }
+
+  borders.map(border => border.map(point => point.xy()))
 }
 
 fn seems_backward(crest: Edge, toe: Edge) -> Bool {

@@ -3,8 +3,9 @@
 import vectors { Vec3 }
 import ./areas { Areas, fraction_to_line }
 import ./backing { box_around, deepest_overlap }
-import ./pairing { Rung }
-import ./survey { Place, Point, Ramp }
+import ./ground { Depths, Ground, whole_line }
+import ./pairing { Ladder, Rung }
+import ./survey { Place, Point, Ramp, Slope }
 
 // In meters. Anything smaller comes from rounding, since a survey is in millimeters.
 pub const speck = 1e-5
@@ -24,15 +25,16 @@ pub type Dividers {
   meetings: Map<Int, List<Place>>,  // where other ramps cross a side
 }
 
-// A part where a slice starts, and where it ends. A part's `crest` is its end that's nearer the
-// crest. That's on the side with the given index, or else on the crest itself, and so for the toe.
-pub data Part { from: Rung, to: Rung, crest_side: Int?, toe_side: Int? }
+// What a part ends on: an edge, or the side with the given index. A side is stray if the pair's
+// line only meets it while it's astray, as over a crown.
+pub type Foot = edge | side(Int) | stray(Int)
 
-pub fn Part.is_whole(self) -> Bool { @crest_side is none and @toe_side is none }
+// A part where a slice starts, and where it ends. Its `crest` is the end that's nearer the crest.
+pub data Part { from: Rung, to: Rung, crest: Foot, toe: Foot }
 
 // The pairs from one to another, whose lines all cross the same sides in the same order. Its parts
-// go from the crest to the toe.
-pub data Slice { from: Rung, to: Rung, parts: List<Part> }
+// go from the crest to the toe. It's only divided if a ramp lies on the slope there.
+pub data Slice { from: Rung, to: Rung, parts: List<Part>, is_divided: Bool }
 
 pub fn Dividers.new(ramps: [Ramp]) -> Dividers {
   dividing = List.filled_by(ramps.size, at => at).filter(at => ramps[at].has_every_height())
@@ -64,9 +66,17 @@ fn corner_of(ramp: Ramp, index: Int) -> Point {
   Vec3.of(ramp.outline[at], ramp.heights[at])
 }
 
+// The slope that's being divided, and the indexes of the sides that are on its edges.
+data Site { ground: Ground, on_edges: Set<Int> }
+
 // Visits a slope's slices in order. Each starts with the pair that the last one ended with.
-pub fn Dividers.each_slice(self, rungs: [Rung], visit: fn(Slice)) {
-  on_edges = @areas.walls.behind_either_edge(rungs)
+pub fn Dividers.each_slice(self, slope: Slope, ladder: Ladder, visit: fn(Slice)) {
+  rungs = ladder.rungs
+  site = Site {
+    ground: Ground.new(slope, ladder),
+    on_edges: @areas.walls.behind_either_edge(rungs),
+  }
+
   for at in 1..rungs.size {
     (first, last) = (rungs[at - 1], rungs[at])
     near = @areas.walls.boxes.overlapping(
@@ -76,11 +86,11 @@ pub fn Dividers.each_slice(self, rungs: [Rung], visit: fn(Slice)) {
     var from = first
     for fraction in @changes(first, last, near) {
       to = first.mix(last, fraction)
-      @visit_straight(from, to, near, on_edges, most_halvings, visit)
+      @visit_straight(from, to, near, site, most_halvings, visit)
       from = to
     }
 
-    @visit_straight(from, last, near, on_edges, most_halvings, visit)
+    @visit_straight(from, last, near, site, most_halvings, visit)
   }
 }
 
@@ -130,17 +140,17 @@ fn Dividers.visit_straight(
   from: Rung,
   to: Rung,
   near: [Int],
-  on_edges: Set<Int>,
+  site: Site,
   halvings: Int,
   visit: fn(Slice),
 ) {
   middle = from.mix(to, 0.5)
-  parts = @parts_between(from, to, near, on_edges)
-  if halvings > 0 and parts.any(part => not part.is_whole() and part.bows_from(middle)) {
-    @visit_straight(from, middle, near, on_edges, halvings - 1, visit)
-    @visit_straight(middle, to, near, on_edges, halvings - 1, visit)
+  slice = @slice_between(from, to, near, site)
+  if slice.is_divided and halvings > 0 and slice.parts.any(part => part.bows_from(middle)) {
+    @visit_straight(from, middle, near, site, halvings - 1, visit)
+    @visit_straight(middle, to, near, site, halvings - 1, visit)
   } else {
-    visit(Slice { from, to, parts })
+    visit(slice)
   }
 }
 
@@ -149,49 +159,77 @@ fn Part.bows_from(self, pair: Rung) -> Bool {
   [mixed.crest, mixed.toe].any(end => along.cross((end - pair.crest).xy()).abs() > widest_bow)
 }
 
-// A part's end, as a fraction of the way from the crest to the toe, and the side that it's on.
-data Stop { depth: F64, side: Int? }
+// A part's end, as a fraction of the way from the crest to the toe.
+data Stop { depth: F64, foot: Foot }
 
 // Nothing changes between these two pairs, so the one that's halfway speaks for all of them.
-fn Dividers.parts_between(
-  self,
-  from: Rung,
-  to: Rung,
-  near: [Int],
-  on_edges: Set<Int>,
-) -> List<Part> {
+fn Dividers.slice_between(self, from: Rung, to: Rung, near: [Int], site: Site) -> Slice {
   middle = from.mix(to, 0.5)
-  stops = @stops_on(middle, near, on_edges)
-  var parts = List<Part>()
-  for at in 1..stops.size {
-    (first, last) = (stops[at - 1], stops[at])
-    is_speck = stops.size > 2 and (last.depth - first.depth) * middle.span().length() < speck
-    inside = middle.crest.mix(middle.toe, (first.depth + last.depth) / 2.0).xy()
-    if is_speck or @areas.count_around(inside) > 0 { continue }
-    parts.push(Part {
-      from: @part_on(from, first, last),
-      to: @part_on(to, first, last),
-      crest_side: first.side,
-      toe_side: last.side,
-    })
+  var stops = @stops_on(middle, near, site.on_edges)
+  if stops.size == 2 and @areas.count_around(middle.place_at(0.5)) == 0 {
+    return Slice {
+      from,
+      to,
+      parts: [Part { from, to, crest: :edge, toe: :edge }],
+      is_divided: false,
+    }
   }
 
-  parts
+  reached = site.ground.reached_by(from, middle)
+  for edit stop in stops {
+    if stop.foot is :side(at) and not @is_met(at, stop.depth, middle, reached, site.on_edges) {
+      stop.foot = :stray(at)
+    }
+  }
+
+  parts = @gaps_between(stops, middle).map(((first, last)) => Part {
+    from: @part_on(from, first, last),
+    to: @part_on(to, first, last),
+    crest: first.foot,
+    toe: last.foot,
+  })
+
+  is_divided = reached == [whole_line] or stops.any(stop => stop.foot is :side(_))
+  Slice { from, to, parts, is_divided }
 }
 
-// Returns the crest, each side that the line to the toe crosses, and the toe. A side that's on an
-// edge doesn't count, even if it overlaps it a little.
+// Returns each two neighboring stops that have no ramp between them.
+fn Dividers.gaps_between(self, stops: [Stop], pair: Rung) -> List<(Stop, Stop)> {
+  List.filled_by(stops.size - 1, at => (stops[at], stops[at + 1])).filter(((first, last)) => {
+    (last.depth - first.depth) * pair.span().length() > speck
+      and @areas.count_around(pair.place_at((first.depth + last.depth) / 2.0)) == 0
+  })
+}
+
+// Whether a line meets a side in one of the stretches, and not just on the edge where that ends.
+fn Dividers.is_met(
+  self,
+  side: Int,
+  depth: F64,
+  pair: Rung,
+  reached: [Depths],
+  on_edges: Set<Int>,
+) -> Bool {
+  reached.any(stretch => {
+    ends = [stretch.from, stretch.to].map(end => pair.place_at(end))
+    stretch.from < depth < stretch.to and not @is_on_edge(side, ends, on_edges)
+  })
+}
+
+// Whether a side lies behind an edge at one of these places, or overlaps it by too little to count.
+fn Dividers.is_on_edge(self, side: Int, places: [Place], on_edges: Set<Int>) -> Bool {
+  on_edges.has(side) and places.any(place => @sides[side].offset_of(place) <= deepest_overlap)
+}
+
+// Returns the crest, each side that the line to the toe crosses, and the toe.
 fn Dividers.stops_on(self, pair: Rung, near: [Int], on_edges: Set<Int>) -> List<Stop> {
   (crest, toe, width) = (pair.crest.xy(), pair.toe.xy(), pair.span().length())
-  var stops: List<Stop> = [Stop { depth: 0.0, side: none }, Stop { depth: 1.0, side: none }]
+  var stops: List<Stop> = [Stop { depth: 0.0, foot: :edge }, Stop { depth: 1.0, foot: :edge }]
   for at in near {
-    side = @sides[at]
-    point = side.crossing(crest, toe) else continue
+    point = @sides[at].crossing(crest, toe) else continue
     distance = (point.xy() - crest).dot(toe - crest) / width
-    is_on_edge =
-      on_edges.has(at) and [crest, toe].any(end => side.offset_of(end) <= deepest_overlap)
-    if speck < distance < width - speck and not is_on_edge {
-      stops.push(Stop { depth: distance / width, side: at })
+    if speck < distance < width - speck and not @is_on_edge(at, [crest, toe], on_edges) {
+      stops.push(Stop { depth: distance / width, foot: :side(at) })
     }
   }
 
@@ -200,9 +238,13 @@ fn Dividers.stops_on(self, pair: Rung, near: [Int], on_edges: Set<Int>) -> List<
 }
 
 fn Dividers.part_on(self, pair: Rung, first: Stop, last: Stop) -> Rung {
-  Rung {
-    crest: if first.side is some(at) { @sides[at].point_on(pair, first.depth) } else { pair.crest },
-    toe: if last.side is some(at) { @sides[at].point_on(pair, last.depth) } else { pair.toe },
+  Rung { crest: @point_at(first, pair) else pair.crest, toe: @point_at(last, pair) else pair.toe }
+}
+
+fn Dividers.point_at(self, stop: Stop, pair: Rung) -> Point? {
+  match stop.foot {
+    :edge => none
+    :side(at) | :stray(at) => @sides[at].point_on(pair, stop.depth)
   }
 }
 
@@ -225,7 +267,7 @@ fn RampSide.point_on(self, pair: Rung, depth: F64) -> Point {
   fraction = if is_across {
     span.cross((pair.crest - @from).xy()) / span.cross(along)
   } else {
-    along.dot((pair.crest.mix(pair.toe, depth) - @from).xy()) / along.length_squared()
+    along.dot(pair.place_at(depth) - @from.xy()) / along.length_squared()
   }
 
   @from.mix(@to, fraction.clamp(0.0, 1.0))

@@ -1,21 +1,21 @@
 import random
-import vectors { vec3 }
+import ./outlines
 import ./pairing
 import ./plain_parts
 import ./samples {
   Shape, any_slope, border_of, heights_at, land_side, ramps_on, survey_of, with_waves,
 }
 
-fn slices_of(rungs: [Rung], ramps: [Ramp]) -> List<Slice> {
+fn slices_of(slope: Slope, ramps: [Ramp]) -> List<Slice> {
   var slices = List<Slice>()
-  Dividers.new(ramps).each_slice(rungs, slice => slices.push(slice))
+  Dividers.new(ramps).each_slice(slope, pairing.pair(slope), slice => slices.push(slice))
   slices
 }
 
 // Describes the parts of the land side's pair at an easting, by their northings and heights.
 fn parts_at(east: F64, ramps: Str) -> Text {
-  pairs = [0.0, 120.0].map(x => Rung { crest: vec3(x, 0.0, 4.0), toe: vec3(x, -14.0, 0.0) })
-  slice = slices_of(pairs, survey_of(ramps).ramps).first_where(each => each.to.crest.x > east)
+  survey = survey_of("{land_side}, {ramps}")
+  slice = slices_of(survey.slopes[0], survey.ramps).first_where(each => each.to.crest.x > east)
     else panic("it's on the slope")
   fraction = (east - slice.from.crest.x) / (slice.to.crest.x - slice.from.crest.x)
   slice.parts
@@ -55,10 +55,22 @@ test "a ramp behind an edge only divides the slope if it overlaps it by more tha
 
 test "a side that's nearly straight down the slope has parts ending all along it" {
   survey = survey_of("{land_side}, ramp, 30 0 4, 34 0 4, 34.002 -14 0, 30.002 -14 0")
-  slices = slices_of(pairing.pair(survey.slopes[0]).rungs, survey.ramps)
-  ends = slices.flat_map(slice => slice.parts.filter(part => part.crest_side is not none))
+  slices = slices_of(survey.slopes[0], survey.ramps)
+  ends = slices.flat_map(slice => slice.parts.filter(part => part.crest is :side(_)))
   expect ends.any(part => part.from.crest.y > -0.001)
     and ends.any(part => part.to.crest.y < -13.999)
+}
+
+test "a road on the crown doesn't divide the lines that stray over it" {
+  crest = "0 2 4, 40 2 4, 42 0 4, 40 -2 4, 0 -2 4"
+  toe = each("0 12 0, 40 12 0", "0 12 0, 45 12 0, 52 0 0")
+  road = each(crest, "1 1 5, 39 1 5, 39 -1 5, 1 -1 5")
+  survey = survey_of("slope, crest, {crest}, toe forward, {toe}, ramp, {road}")
+  for slice in slices_of(survey.slopes[0], survey.ramps) { expect not slice.is_divided }
+}
+
+fn side_of(foot: Foot) -> Int? {
+  if foot is :side(at) { at } else { none }
 }
 
 test "on any slope, the slices have the parts that the plain version finds" (
@@ -68,13 +80,16 @@ test "on any slope, the slices have the parts that the plain version finds" (
   var rng = random.new(seed)
   slope = with_waves(edit rng, any_slope(edit rng, shape))
   (rungs, ramps) = (pairing.pair(slope).rungs, ramps_on(edit rng, slope))
-  (dividers, slices) = (Dividers.new(ramps), slices_of(rungs, ramps))
+  (dividers, slices) = (Dividers.new(ramps), slices_of(slope, ramps))
   expect slices[0].from == rungs[0] and slices.last()?.to == rungs.last()
   for at in 1..slices.size { expect slices[at].from == slices[at - 1].to }
 
   // The plain version has no tolerance for a side that's on an edge by chance.
   if not dividers.areas.walls.behind_either_edge(rungs).is_empty() { return }
+  grounds = outlines.allowed_for(slope)
   for slice in slices {
+    middle = slice.from.mix(slice.to, 0.5)
+    if outlines.is_left_by(middle.crest.xy(), middle.toe.xy(), grounds) { continue }
     fraction = rng.float()
     pair = slice.from.mix(slice.to, fraction)
     plain = plain_parts.of(pair, ramps)
@@ -89,14 +104,14 @@ test "on any slope, the slices have the parts that the plain version finds" (
 
     expect plain.map(((one, other)) => (one.ramp, other.ramp)) == slice.parts.map(
       part => (
-        part.crest_side.map(at => dividers.sides[at].ramp),
-        part.toe_side.map(at => dividers.sides[at].ramp),
+        side_of(part.crest).map(at => dividers.sides[at].ramp),
+        side_of(part.toe).map(at => dividers.sides[at].ramp),
       )
     )
 
     for part in slice.parts {
       rung = part.from.mix(part.to, fraction)
-      for (end, side) in [(rung.crest, part.crest_side), (rung.toe, part.toe_side)] {
+      for (end, side) in [(rung.crest, side_of(part.crest)), (rung.toe, side_of(part.toe))] {
         expect pair.span().normalize_or_zero().cross((end - pair.crest).xy()).abs() < 0.01
         border = border_of(ramps[dividers.sides[side else continue].ramp])
         expect heights_at(end.xy(), border).any(height => height.is_near(end.z, 1e-6))

@@ -1,10 +1,11 @@
 // Joins the parts of a divided slope into rows. A row is a ladder, so it gets ticks as a slope
 // does.
 import ./pairing { End, Ends, Ladder, Rung }
-import ./parts { Dividers, Part, Slice, speck }
+import ./parts { Dividers, Foot, Part, Slice, speck }
+import ./survey { Slope }
 
 // Returns just the slope's own ladder if no ramp divides it.
-pub fn of(take ladder: Ladder, dividers: Dividers) -> List<Ladder> {
+pub fn of(slope: Slope, take ladder: Ladder, dividers: Dividers) -> List<Ladder> {
   if dividers.sides.is_empty() { return [ladder] }
   empty = Ladder {
     rungs: [],
@@ -14,10 +15,10 @@ pub fn of(take ladder: Ladder, dividers: Dividers) -> List<Ladder> {
   }
 
   var rows = Rows { empty }, first_count: Int? = none, is_divided = false
-  dividers.each_slice(ladder.rungs, slice => {
+  dividers.each_slice(slope, ladder, slice => {
     rows.add(slice)
     if first_count is none { first_count = slice.parts.size }
-    if not (slice.parts is [only] and only.is_whole()) { is_divided = true }
+    if slice.is_divided { is_divided = true }
   })
 
   if not is_divided { return [ladder] }
@@ -41,7 +42,7 @@ fn Rows.add(edit self, slice: Slice) {
 
 // At a ramp's tip, a part's end jumps along its line. That takes two rungs, but no room for ticks.
 fn add_part(edit row: Ladder, part: Part) {
-  ends = Ends { crest: end_on(part.crest_side), toe: end_on(part.toe_side) }
+  ends = Ends { crest: end_on(part.crest), toe: end_on(part.toe) }
   if row.rungs.last() != part.from {
     row.rungs.push(part.from)
     row.ends.push(ends)
@@ -51,8 +52,12 @@ fn add_part(edit row: Ladder, part: Part) {
   row.ends.push(ends)
 }
 
-fn end_on(side: Int?) -> End {
-  if side is none { :edge } else { :ramp }
+fn end_on(foot: Foot) -> End {
+  match foot {
+    :edge => :edge
+    :side(_) => :ramp
+    :stray(_) => :bare_ramp
+  }
 }
 
 // On a ring, the open rows go on into the first slice's. One that comes back to itself is a ring.

@@ -6,7 +6,7 @@ import ./survey { Survey }
 import ./ticks { Tick }
 
 fn rows_in(survey: Survey) -> List<Ladder> {
-  of(pairing.pair(survey.slopes[0]), Dividers.new(survey.ramps))
+  of(survey.slopes[0], pairing.pair(survey.slopes[0]), Dividers.new(survey.ramps))
 }
 
 // A meter of ground is a millimeter of paper, and ten pixels.
@@ -67,7 +67,7 @@ test "every part is in exactly one row" (seed: u32, shape: Shape) {
   survey = Survey { slopes: [slope], ramps: ramps_on(edit rng, slope) }
   (rows, ladder) = (rows_in(survey), pairing.pair(slope))
   if rows == [ladder] { return }
-  Dividers.new(survey.ramps).each_slice(ladder.rungs, slice => {
+  Dividers.new(survey.ramps).each_slice(slope, ladder, slice => {
     for part in slice.parts {
       expect 1 == rows.count(row => {
         (row.rungs.size - 1).any_below(

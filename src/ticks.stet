@@ -60,15 +60,16 @@ fn tick_at(ladder: Ladder, totals: [F64], position: F64, is_long: Bool, paper: P
   fraction = (position - totals[at - 1]) / (totals[at] - totals[at - 1])
   rung = ladder.rungs[at - 1].mix(ladder.rungs[at], fraction)
   if heads_behind_its_edge(rung, ladder, at, paper) { return none }
-  if ladder.ends.get(at) is some(ends) and would_reach_a_ramp(rung, ends, paper) { return none }
+  if ladder.ends.get(at) is some(ends) and is_left_blank(rung, ends, paper) { return none }
   tick_on(rung, is_long, paper)
 }
 
-// Whether a part is too narrow for the shortest tick, and has a ramp at its lower end. That tick
-// would usually be dropped for touching the ramp, but its ink could begin beyond a thin one.
-fn would_reach_a_ramp(rung: Rung, ends: Ends, paper: Paper) -> Bool {
-  (if rung.fall() > 0.0 { ends.toe } else { ends.crest }) is not :edge
-    and paper.to_pixels(rung.span()).length() < F64(Nib.new(paper).shortest)
+// A part also gets no tick if it has a ramp at its lower end, and is too narrow for the shortest
+// one. That would usually be dropped for touching the ramp, but could begin beyond a thin one.
+fn is_left_blank(part: Rung, ends: Ends, paper: Paper) -> Bool {
+  (high, low) = if part.fall() > 0.0 { (ends.crest, ends.toe) } else { (ends.toe, ends.crest) }
+  is_narrow = paper.to_pixels(part.span()).length() < F64(Nib.new(paper).shortest)
+  high is :bare_ramp or low is not :edge and is_narrow
 }
 
 // Whether a tick would leave the higher edge on the side where there's no slope, or cross to that

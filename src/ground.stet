@@ -1,0 +1,59 @@
+// Finds where the line between a pair is really on its slope. Around a sharp corner, or where one
+// edge goes on after the other has ended, it may pass behind an edge, over a crown or a top.
+import ./areas { Areas, fraction_to_line }
+import ./backing { box_around }
+import ./edge { Side }
+import ./pairing { Ladder, Rung }
+import ./parts { speck }
+import ./survey { Slope }
+
+pub type Ground { area: Areas, toe_side: Side? }
+
+// A stretch of a pair's line, in fractions of the way from the crest to the toe.
+pub data Depths { from: F64, to: F64 }
+
+pub const whole_line = Depths { from: 0.0, to: 1.0 }
+
+pub fn Ground.new(slope: Slope, ladder: Ladder) -> Ground {
+  Ground { area: Areas.new(pairing.borders_of(slope, ladder)), toe_side: ladder.toe_side }
+}
+
+// Returns the stretches of a pair's line that lead into the slope from an edge, up to where they
+// first leave it. The earlier pair shows which way the edges are going.
+pub fn Ground.reached_by(self, earlier: Rung, pair: Rung) -> List<Depths> {
+  exits = @exits(pair)
+  var reached = List<Depths>()
+  (crest_faces, toe_faces) = @faces_slope(earlier, pair)
+  for (faces, depths) in [
+    (crest_faces, Depths { from: 0.0, to: exits.first() else 1.0 }),
+    (toe_faces, Depths { from: exits.last() else 0.0, to: 1.0 }),
+  ] {
+    if not faces or reached.has(depths) { continue }
+    if @area.count_around(pair.place_at((depths.from + depths.to) / 2.0)) == 1 {
+      reached.push(depths)
+    }
+  }
+
+  reached
+}
+
+// Returns the depths at which the line crosses the slope's outline, in order.
+fn Ground.exits(self, pair: Rung) -> List<F64> {
+  (crest, toe, walls) = (pair.crest.xy(), pair.toe.xy(), @area.walls)
+  width = pair.span().length()
+  depths = walls.boxes.overlapping(box_around(crest, toe)).filter_map(at => {
+    wall = walls.all[at]
+    place = wall.from.mix(wall.to, try fraction_to_line(wall.from, wall.to, crest, toe))
+    distance = (place - crest).dot(toe - crest) / width
+    if speck < distance < width - speck { distance / width } else { none }
+  })
+
+  depths.sorted_by(depth => depth)
+}
+
+// Whether the line meets the crest and the toe from the slope's side. That only has to be asked
+// where the outline may take in a crown. An end that stands still follows the other.
+fn Ground.faces_slope(self, earlier: Rung, pair: Rung) -> (Bool, Bool) {
+  (on_crest, on_toe) = pairing.sweep(earlier, pair, @toe_side else return (true, true))
+  ((on_crest, on_toe) >= (0.0, 0.0), (on_toe, on_crest) >= (0.0, 0.0))
+}
