@@ -65,8 +65,8 @@ pub fn Walls.behind_either_edge(self, rungs: [Rung]) -> Set<Int> {
 
 fn Walls.behind_pieces(self, rungs: [Rung], pieces_of: fn([Rung]) -> List<Piece>) -> List<Int> {
   var found = Set<Int>(), backing = Set<Int>()
-  for first in 0..rungs.size - 1 by pieces_per_search {
-    pieces = pieces_of(rungs[first..].first_items(pieces_per_search + 1))
+  for batch in batches_of(rungs) {
+    pieces = pieces_of(batch)
     for at in @near(pieces) {
       wall = @all[at]
       if pieces.any(piece => piece.has_on_it(wall)) {
@@ -79,6 +79,29 @@ fn Walls.behind_pieces(self, rungs: [Rung], pieces_of: fn([Rung]) -> List<Piece>
   }
 
   found.keys().filter(at => backing.has(@all[at].outline))
+}
+
+// A piece of a higher edge that a wall runs beside, and how many meters in front of it that is.
+pub data Beside { wall: Int, from: Place, to: Place, overlap: F64 }
+
+// Visits the walls that are on the slope's higher edge, or as far in front as they may be behind.
+pub fn Walls.each_beside(self, rungs: [Rung], visit: fn(Beside)) {
+  for batch in batches_of(rungs) {
+    pieces = higher_pieces(batch)
+    for wall in @near(pieces) {
+      for piece in pieces {
+        if piece.overlap_of(@all[wall]) is some(overlap) and overlap.abs() <= widest_gap {
+          visit(Beside { wall, from: piece.from, to: piece.to, overlap })
+        }
+      }
+    }
+  }
+}
+
+fn batches_of(rungs: [Rung]) -> List<[Rung]> {
+  List.filled_by((rungs.size - 1).ceil_div(pieces_per_search), at => {
+    rungs[at * pieces_per_search..].first_items(pieces_per_search + 1)
+  })
 }
 
 fn Walls.near(self, pieces: [Piece]) -> List<Int> {
@@ -106,6 +129,11 @@ pub fn Walls.set_back(self, take row: List<Tick>, paper: Paper) -> List<Tick> {
     nearby = @boxes.overlapping(box_around(start, start).grown(floor(reach) + 1))
     Tick { ..tick, is_set_back: nearby.any(at => @all[at].distance_to(start) < reach) }
   })
+}
+
+// Returns how many meters along it a place is.
+pub fn Wall.station_of(self, place: Place) -> F64 {
+  (@to - @from).normalize_or_zero().dot(place - @from)
 }
 
 fn Wall.distance_to(self, place: Place) -> F64 {
@@ -151,14 +179,18 @@ fn Piece.locate(self, place: Place) -> Place {
   vec2(@direction.dot(place - @from), (place - @from).cross(@direction))
 }
 
-// Whether the two run side by side, the same way, so that the wall faces the slope.
 fn Piece.has_on_it(self, wall: Wall) -> Bool {
+  @overlap_of(wall) is some(overlap) and -widest_gap <= overlap <= deepest_overlap
+}
+
+// Returns none unless the two run side by side, the same way, so that the wall faces the slope.
+fn Piece.overlap_of(self, wall: Wall) -> F64? {
   (from, to) = (@locate(wall.from), @locate(wall.to))
   (first, last) = (from.x.max_ignoring_nan(0.0), to.x.min_ignoring_nan(@length))
-  if first >= last { return false }
+  if first >= last { return none }
   slant = (to.y - from.y) / (to.x - from.x)
   overlap = from.y + slant * ((first + last) / 2.0 - from.x)
-  slant.abs() <= steepest_slant and -widest_gap <= overlap <= deepest_overlap
+  if slant.abs() <= steepest_slant { overlap } else { none }
 }
 
 fn Piece.has_just_behind(self, wall: Wall) -> Bool {

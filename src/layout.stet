@@ -3,11 +3,10 @@ import ./backing { Walls }
 import ./bitmap { Bitmap }
 import ./pairing { Ladder }
 import ./paper { Paper }
-import ./parts { Dividers }
 import ./placer { Placer, Rules }
 import ./raster { Interior, Polygon }
 import ./rect { Rect, agree_around, covers }
-import ./rows
+import ./rows { Splitter }
 import ./stroke { Nib }
 import ./survey { Slope, Survey }
 import ./ticks { Tick }
@@ -42,7 +41,7 @@ pub fn Layout.new(survey: Survey, take ladders: List<Ladder>, paper: Paper) -> L
   claim every label in survey.labels { result.rules.obstacles.has(paper.to_polygon([label])) }
 
   claim every slope, ladder in old ladders {
-    every row in rows.of(survey.slopes[slope], ladder, Dividers.new(survey.ramps)) {
+    every row in Splitter.new(survey, old ladders).rows_of(survey, slope, ladder) {
       are_queued(result.queue, slope, ticks.along(row, paper))
     }
   }
@@ -53,14 +52,14 @@ pub fn Layout.new(survey: Survey, take ladders: List<Ladder>, paper: Paper) -> L
   }
 
   outlines = survey.outlines()
-  (walls, dividers) = (Walls.of(outlines), Dividers.new(survey.ramps))
+  (walls, splitter) = (Walls.of(outlines), Splitter.new(survey, ladders))
   var grounds = List<Polygon>(), queue = List<Entry>()
   for slope, ladder in take ladders {
     ground = ground_of(survey.slopes[slope], ladder, paper)
-    divided = rows.of(survey.slopes[slope], ladder, dividers)
-    behind = walls.behind(divided)
+    rows = splitter.rows_of(survey, slope, ladder)
+    behind = walls.behind(rows)
     grounds.push(ground.kept_clear_of(behind.lines(paper)))
-    for row in divided {
+    for row in rows {
       add_to_queue(edit queue, slope, behind.set_back(ticks.along(row, paper), paper))
     }
   }

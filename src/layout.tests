@@ -772,6 +772,61 @@ test "a ramp that overlaps the crest by 5 cm has ticks from its side" {
   expect heads.size is 43..=46 and heads.all(((start, _)) => start.y.is_near(-0.05, 1e-6))
 }
 
+// In millimeters.
+type Offset = Int where -150 <= it <= 150
+
+test "so does one whose side wanders to and fro across the crest" (offsets: [Offset; 12]) {
+  side = List.filled_by(12, at => "{11 * at} {F64(offsets[at]) / 1000.0} 4").join(", ")
+  heads = heads_in("{land_side}, ramp, {side}, 121 4 4, 0 4 4")
+    .map(((start, _)) => start.x)
+    .sorted_by(x => x)
+
+  // They're about 1.12 m apart, and a little closer where the ramp makes the slope steeper.
+  expect heads.size is 107 | 108
+  for at in 1..heads.size { expect 1.1 < heads[at] - heads[at - 1] < 1.14 }
+}
+
+test "below a ramp whose side slope is surveyed, only that slope has ticks" {
+  side = "slope ramp side, crest, 10 0 4, 50 -14 0, toe, 10 -14 0, 50 -14 0"
+  slopes = each("{land_side}, {side}", "{side}, {land_side}")
+  below = heads_in("{slopes}, {farm}").filter(((start, _)) => start.y < -0.001)
+  expect below.size > 30 and below == heads_in("{side}, ramp, 10 0, 22 0, 62 -14, 50 -14")
+}
+
+// In centimeters.
+type Overlap = Int where -9 <= it <= 9
+
+test "the rest of the side keeps its ticks, wherever the side slope is, and whatever it's called" (
+  first: Depth,
+  length: Depth,
+  overlap: Overlap,
+  is_toe_higher: Bool,
+) {
+  (from, to, y) = (F64(first) / 4.0, F64(first + length) / 4.0, F64(overlap) / 100.0 - 9.0)
+  (high, low) = ("{from} {y} 3, {to} {y} 3", "{from} -12 1, {to} -12 1")
+  side = if is_toe_higher { "crest, {low}, toe, {high}" } else { "crest, {high}, toe, {low}" }
+  queue = layout_of(survey_of("{land_side}, slope, {side}, {berm}"), coarse).queue
+  alone = layout_of(survey_of("{land_side}, {berm}"), coarse).queue
+  for Entry { tick, .. } in alone {
+    (x, is_below) = (tick.start.x * pixel_size, tick.start.y > 1.0)
+    is_kept =
+      queue.any(entry => entry.slope == 0 and (entry.tick.start - tick.start).length() < 0.01)
+    if is_below and from <= x <= to { expect not is_kept }
+    if not (is_below and from - 0.1 <= x <= to + 0.1) { expect is_kept }
+  }
+
+  expect queue.any(entry => entry.slope == 1)
+}
+
+test "a slope whose edge is further from the side, or is its lower one, takes no ticks from it" {
+  side = each(
+    "crest, 20 -9.11 3, 60 -9.11 3, toe, 20 -12 1, 60 -12 1",
+    "crest, 20 -9 3, 60 -9 3, toe, 20 -12 5, 60 -12 5",
+  )
+  queue = layout_of(survey_of("{land_side}, slope, {side}, {berm}"), standard).queue
+  expect queue.count(entry => entry.slope == 0) == 69 + 180
+}
+
 test "a mound has ticks below its ramp, and none on its top" {
   top = "-30 -10 4, 30 -10 4, 30 10 4, -30 10 4, -30 -10 4"
   foot = "-42 -22 0, 42 -22 0, 42 22 0, -42 22 0, -42 -22 0"
@@ -867,10 +922,8 @@ test "thin ramps have ticks below them, and none that started above" (
   }
 
   expect_ticks_in_their_parts(survey)
-  lowest = ticks.along(
-    rows.of(survey.slopes[0], pairing.pair(survey.slopes[0]), Dividers.new(survey.ramps))[2],
-    coarse,
-  )
+  ladder = pairing.pair(survey.slopes[0])
+  lowest = ticks.along(Splitter.new(survey, [ladder]).rows_of(survey, 0, ladder)[2], coarse)
   found = drawn(survey)
   expect lowest.size >= 8
     and lowest.all(tick => found.any(one => one.tick.start == tick.start and one.is_whole()))

@@ -42,7 +42,7 @@ pub data Ladder {
   ends: List<Ends> = [],
 }
 
-// No ticks start from a bare ramp.
+// No ticks start from a bare ramp. It's off the slope, or another slope's ticks start there.
 pub type End = edge | ramp | bare_ramp
 pub data Ends { crest: End, toe: End }
 

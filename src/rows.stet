@@ -2,11 +2,20 @@
 // does.
 import ./pairing { End, Ends, Ladder, Rung }
 import ./parts { Dividers, Foot, Part, Slice, speck }
-import ./survey { Slope }
+import ./side_slopes { SideSlopes }
+import ./survey { Point, Survey }
+
+// All that decides a survey's rows.
+pub type Splitter { dividers: Dividers, side_slopes: SideSlopes }
+
+pub fn Splitter.new(survey: Survey, ladders: [Ladder]) -> Splitter {
+  dividers = Dividers.new(survey.ramps)
+  Splitter { side_slopes: SideSlopes.new(dividers.areas.walls, ladders), dividers }
+}
 
 // Returns just the slope's own ladder if no ramp divides it.
-pub fn of(slope: Slope, take ladder: Ladder, dividers: Dividers) -> List<Ladder> {
-  if dividers.sides.is_empty() { return [ladder] }
+pub fn Splitter.rows_of(self, survey: Survey, slope: Int, take ladder: Ladder) -> List<Ladder> {
+  if @dividers.sides.is_empty() { return [ladder] }
   empty = Ladder {
     rungs: [],
     is_ring: false,
@@ -15,8 +24,9 @@ pub fn of(slope: Slope, take ladder: Ladder, dividers: Dividers) -> List<Ladder>
   }
 
   var rows = Rows { empty }, first_count: Int? = none, is_divided = false
-  dividers.each_slice(slope, ladder, slice => {
-    rows.add(slice)
+  @dividers.each_slice(survey.slopes[slope], ladder, slice => {
+    rows.open_for(slice)
+    for at, part in slice.parts { @add_part(edit rows.all[rows.open[at]], part, slope) }
     if first_count is none { first_count = slice.parts.size }
     if slice.is_divided { is_divided = true }
   })
@@ -26,37 +36,60 @@ pub fn of(slope: Slope, take ladder: Ladder, dividers: Dividers) -> List<Ladder>
   take rows.all
 }
 
-// The open rows are those that have a part in the last slice. A new one starts as `empty`.
-data Rows { empty: Ladder, all: List<Ladder> = [], open: List<Int> = [] }
+fn Splitter.add_part(self, edit row: Ladder, part: Part, slope: Int) {
+  breaks = @breaks(part.crest, part.from.crest, part.to.crest)
+    + @breaks(part.toe, part.from.toe, part.to.toe)
+  var from = part.from
+  for fraction in breaks.sorted_by(each => each) + [1.0] {
+    to = if fraction == 1.0 { part.to } else { part.from.mix(part.to, fraction) }
+    middle = from.mix(to, 0.5)
+    ends = Ends {
+      crest: @end_on(part.crest, middle.crest, slope),
+      toe: @end_on(part.toe, middle.toe, slope),
+    }
 
-fn Rows.add(edit self, slice: Slice) {
-  continued = @continued_by(slice.parts.map(part => part.from), slice.from)
-  @open.clear()
-  for at, part in slice.parts {
-    if continued[at] is none { @all.push(@empty) }
-    index = continued[at] else (@all.size - 1)
-    @open.push(index)
-    add_part(edit @all[index], part)
-  }
-}
+    // At a ramp's tip, a part's end jumps along its line. That takes a rung, but no room for ticks.
+    if row.rungs.last() != from {
+      row.rungs.push(from)
+      row.ends.push(ends)
+    }
 
-// At a ramp's tip, a part's end jumps along its line. That takes two rungs, but no room for ticks.
-fn add_part(edit row: Ladder, part: Part) {
-  ends = Ends { crest: end_on(part.crest), toe: end_on(part.toe) }
-  if row.rungs.last() != part.from {
-    row.rungs.push(part.from)
+    row.rungs.push(to)
     row.ends.push(ends)
+    from = to
   }
-
-  row.rungs.push(part.to)
-  row.ends.push(ends)
 }
 
-fn end_on(foot: Foot) -> End {
+// Returns the fractions of a part's way along a ramp's side at which a side slope starts or ends.
+fn Splitter.breaks(self, foot: Foot, from: Point, to: Point) -> List<F64> {
+  :side(at) = foot else return []
+  wall = @dividers.areas.walls.all[at]
+  (start, end) = (wall.station_of(from.xy()), wall.station_of(to.xy()))
+  @side_slopes.ends_on(at)
+    .map(station => (station - start) / (end - start))
+    .filter(each => 0.0 < each < 1.0)
+}
+
+fn Splitter.end_on(self, foot: Foot, point: Point, slope: Int) -> End {
   match foot {
     :edge => :edge
-    :side(_) => :ramp
     :stray(_) => :bare_ramp
+    :side(at) => {
+      station = @dividers.areas.walls.all[at].station_of(point.xy())
+      if @side_slopes.is_taken(at, station, slope) { :bare_ramp } else { :ramp }
+    }
+  }
+}
+
+// The open rows are those of the last slice's parts, in order. A new one starts as `empty`.
+data Rows { empty: Ladder, all: List<Ladder> = [], open: List<Int> = [] }
+
+fn Rows.open_for(edit self, slice: Slice) {
+  continued = @continued_by(slice.parts.map(part => part.from), slice.from)
+  @open.clear()
+  for row in continued {
+    if row is none { @all.push(@empty) }
+    @open.push(row else (@all.size - 1))
   }
 }
 

@@ -6,7 +6,8 @@ import ./survey { Survey }
 import ./ticks { Tick }
 
 fn rows_in(survey: Survey) -> List<Ladder> {
-  of(survey.slopes[0], pairing.pair(survey.slopes[0]), Dividers.new(survey.ramps))
+  ladders = survey.slopes.map(pairing.pair)
+  Splitter.new(survey, ladders).rows_of(survey, 0, ladders[0])
 }
 
 // A meter of ground is a millimeter of paper, and ten pixels.
