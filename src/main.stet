@@ -39,7 +39,7 @@ fn run(options: Options) {
   listed = List
       .filled_by(ladders.size, at => reversals.report(survey.slopes[at], ladders[at]))
       .flat_map(lines => lines)
-    + ramp_heights.report(survey)
+    + ramp_heights.report(survey, ladders)
   content: Content = if options.ticks_only { :ticks_only } else { :everything }
   ink = Plan.new(survey, ladders, paper, content).draw(window)
   io.save_with(options.out.path(), add => write_pbm(ink, window, paper, add)) catch e {

@@ -1,12 +1,111 @@
 // Finds the ramps whose heights seem mistyped, or are partly missing.
 import printf
-import ./survey { Ramp, Survey }
+import ./pairing { Ladder, Rung }
+import ./parts { Dividers, Slice }
+import ./reversals
+import ./survey { Place, Point, Ramp, Slope, Survey }
 
-// Returns the lines for each ramp in turn.
-pub fn report(survey: Survey) -> List<Text> {
-  survey.ramps
-    .filter(ramp => not (ramp.heights.is_empty() or ramp.has_every_height()))
-    .map(ramp => "{heading(ramp)}: some corners have no height")
+// In meters. Floats get a micrometer to spare, both at the limit of 0.10 and in a tie.
+const tolerance = 0.100001
+const tie = 0.000001
+
+type Way = above | below
+
+// A place where a part ends on a ramp, and the meters that it's beyond both of its pair's heights.
+data Excess { place: Place, amount: F64 }
+
+// Returns the lines for each ramp in turn. There's a ladder for each slope.
+pub fn report(survey: Survey, ladders: [Ladder]) -> List<Text> {
+  var by_ramp = survey.ramps.map(remarks_on)
+  dividers = Dividers.new(survey.ramps)
+  for at, slope in survey.slopes {
+    found = excesses_on(slope, ladders[at], dividers)
+    for way in Way.all {
+      for (ramp, its_way), excesses in found {
+        if its_way == way {
+          by_ramp[ramp].push(line_for(survey.ramps[ramp], way, slope, worst_of(excesses)))
+        }
+      }
+    }
+  }
+
+  by_ramp.flat_map(lines => lines)
+}
+
+fn remarks_on(ramp: Ramp) -> List<Text> {
+  if ramp.heights.is_empty() or ramp.has_every_height() { return [] }
+  ["{heading(ramp)}: some corners have no height"]
+}
+
+// Returns them by their ramps' indexes, in order along the crest.
+fn excesses_on(slope: Slope, ladder: Ladder, dividers: Dividers) -> Map<(Int, Way), List<Excess>> {
+  var found = Map<(Int, Way), List<Excess>>()
+  if dividers.sides.is_empty() { return found }
+  dividers.each_slice(slope, from_first_point(slope, ladder), slice => {
+    for fraction in extremes_of(slice) {
+      pair = slice.from.mix(slice.to, fraction)
+      for part in slice.parts {
+        ends = part.from.mix(part.to, fraction)
+        for (foot, end) in [(part.crest, ends.crest), (part.toe, ends.toe)] {
+          if foot is :side(at) and excess_of(end, pair) is some((way, amount)) {
+            found.get_or_insert((dividers.sides[at].ramp, way), [])
+              .push(Excess { place: end.xy(), amount })
+          }
+        }
+      }
+    }
+  })
+
+  found
+}
+
+// A ring's pairs start somewhere else.
+fn from_first_point(slope: Slope, ladder: Ladder) -> Ladder {
+  start = ladder.rungs.find_where(rung => rung.crest == slope.crest[0])
+    else panic("there's a rung at every point")
+  Ladder { ..ladder, rungs: ladder.rungs[start..] + ladder.rungs[1..start + 1] }
+}
+
+// Heights change evenly through a slice, so a ramp is at its worst at one of its ends, or where the
+// edges cross in height.
+fn extremes_of(slice: Slice) -> List<F64> {
+  level = slice.from.fall() / (slice.from.fall() - slice.to.fall())
+  if 0.0 < level < 1.0 { [0.0, level, 1.0] } else { [0.0, 1.0] }
+}
+
+fn excess_of(end: Point, pair: Rung) -> (Way, F64)? {
+  // It's found exactly if it's over 0.10 m above both heights, or that far below both.
+  claim (result is some((:above, _)))
+    == [pair.crest, pair.toe].all(edge => end.z - edge.z > 0.100001)
+  claim (result is some((:below, _)))
+    == [pair.crest, pair.toe].all(edge => end.z - edge.z < -0.100001)
+
+  (over_crest, over_toe) = (end.z - pair.crest.z, end.z - pair.toe.z)
+  if over_crest > tolerance and over_toe > tolerance {
+    return (:above, over_crest.min_ignoring_nan(over_toe))
+  }
+
+  if over_crest < -tolerance and over_toe < -tolerance {
+    return (:below, -over_crest.max_ignoring_nan(over_toe))
+  }
+
+  none
+}
+
+// Returns the first of those that tie.
+fn worst_of(excesses: [Excess]) -> Excess {
+  // It never makes light of a place.
+  claim every excess in excesses { not (excess.amount > result.amount + 0.000001) }
+
+  var most = 0.0
+  for excess in excesses { most = most.max_ignoring_nan(excess.amount) }
+  excesses.first_where(excess => excess.amount + tie >= most) else panic("one of them is the worst")
 }
 
 fn heading(ramp: Ramp) -> Text { "ramp {printf.replace_control_chars(ramp.name)}" }
+
+fn line_for(ramp: Ramp, way: Way, slope: Slope, worst: Excess) -> Text {
+  // Rounding first keeps a speck from showing as -0.00.
+  place = reversals.shown(worst.place.map(meters => meters.round_to(2)))
+  "{heading(ramp)}: up to {worst.amount.to_fixed(2)} m {way.name} {reversals.heading(slope.name)} at {place}"
+}

@@ -50,7 +50,7 @@ fn remark_on(slope: Slope, ladder: Ladder) -> Text? {
   "the toe runs against the crest, which {start} {shown(ladder.rungs[0].crest.xy())}"
 }
 
-fn heading(name: Str) -> Text { "slope {printf.replace_control_chars(name)}" }
+pub fn heading(name: Str) -> Text { "slope {printf.replace_control_chars(name)}" }
 
 fn line_for(name: Str, found: Reversal) -> Text {
   stretch = "from {shown(found.from)} to {shown(found.to)}"
@@ -126,4 +126,4 @@ fn border(upright: Rung, reversed: Rung) -> Place {
   upright.mix(reversed, fraction.max_ignoring_nan(0.0)).crest.xy()
 }
 
-fn shown(place: Place) -> Text { "{place.x.to_fixed(2)} {place.y.to_fixed(2)}" }
+pub fn shown(place: Place) -> Text { "{place.x.to_fixed(2)} {place.y.to_fixed(2)}" }
