@@ -59,7 +59,7 @@ pub fn Layout.new(survey: Survey, take ladders: List<Ladder>, paper: Paper) -> L
     rows = splitter.rows_of(survey, slope, ladder)
     behind = walls.behind(rows)
     grounds.push(ground.kept_clear_of(behind.lines(paper)))
-    for row in rows {
+    for row in take rows {
       add_to_queue(edit queue, slope, behind.set_back(ticks.along(row, paper), paper))
     }
   }

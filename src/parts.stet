@@ -15,6 +15,9 @@ pub const speck = 1e-5
 const widest_bow = 0.005
 const most_halvings = 6
 
+// As a share of the slope's width. Most pairs are about 25 times as far apart.
+const closest_pairs = 0.005
+
 // A side of a ramp with heights, and that ramp's index in the survey.
 pub data RampSide { from: Point, to: Point, ramp: Int }
 
@@ -77,8 +80,10 @@ pub fn Dividers.each_slice(self, slope: Slope, ladder: Ladder, visit: fn(Slice))
     on_edges: @areas.walls.behind_either_edge(rungs),
   }
 
+  var first = rungs[0]
   for at in 1..rungs.size {
-    (first, last) = (rungs[at - 1], rungs[at])
+    last = rungs[at]
+    if rungs.get(at + 1) is some(next) and adds_nothing(first, last, next) { continue }
     near = @areas.walls.boxes.overlapping(
       box_around(first.crest.xy(), first.toe.xy())
         .joined(box_around(last.crest.xy(), last.toe.xy()))
@@ -91,7 +96,22 @@ pub fn Dividers.each_slice(self, slope: Slope, ladder: Ladder, visit: fn(Slice))
     }
 
     @visit_straight(from, last, near, site, most_halvings, visit)
+    first = last
   }
+}
+
+// One mistyped point can make millions of pairs that are nearly one line, along a dike and through
+// all its ramps. So a pair is mixed from its neighbors if they're close, and no edge turns at it.
+fn adds_nothing(before: Rung, pair: Rung, after: Rung) -> Bool {
+  close = pair.span().length() * closest_pairs
+  [(before.crest, pair.crest, after.crest), (before.toe, pair.toe, after.toe)].all(
+    ((from, middle, to)) => {
+      way = (to - from).length()
+      way < close
+        and (middle - from).cross(to - middle).length() <= speck * way
+        and (middle - from).dot(to - middle) >= 0.0
+    }
+  )
 }
 
 // Returns the fractions of the way from one pair to the next at which the parts may change.

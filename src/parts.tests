@@ -61,6 +61,16 @@ test "a side that's nearly straight down the slope has parts ending all along it
     and ends.any(part => part.to.crest.y < -13.999)
 }
 
+test "a mistyped point's many pairs make few slices, which still turn where the edges do" {
+  survey = survey_of(
+    "slope, crest, 0 0 4, 50 0 4, -90000 0 5, 70 0 4, 120 0 4, toe, 0 -14 0, 60 -14 1, 120 -14 0, {farm}"
+  )
+  (slope, slices) = (survey.slopes[0], slices_of(survey.slopes[0], survey.ramps))
+  expect slices.size < pairing.pair(slope).rungs.size / 2
+  for point in slope.crest[1..] { expect slices.any(slice => slice.to.crest == point) }
+  for point in slope.toe[1..] { expect slices.any(slice => slice.to.toe == point) }
+}
+
 test "a road on the crown doesn't divide the lines that stray over it" {
   crest = "0 2 4, 40 2 4, 42 0 4, 40 -2 4, 0 -2 4"
   toe = each("0 12 0, 40 12 0", "0 12 0, 45 12 0, 52 0 0")

@@ -41,7 +41,8 @@ fn remarks_on(ramp: Ramp) -> List<Text> {
 fn excesses_on(slope: Slope, ladder: Ladder, dividers: Dividers) -> Map<(Int, Way), List<Excess>> {
   var found = Map<(Int, Way), List<Excess>>()
   if dividers.sides.is_empty() { return found }
-  dividers.each_slice(slope, from_first_point(slope, ladder), slice => {
+  turned = from_first_point(slope, ladder)
+  dividers.each_slice(slope, turned else ladder, slice => {
     for fraction in extremes_of(slice) {
       pair = slice.from.mix(slice.to, fraction)
       for part in slice.parts {
@@ -59,8 +60,9 @@ fn excesses_on(slope: Slope, ladder: Ladder, dividers: Dividers) -> Map<(Int, Wa
   found
 }
 
-// A ring's pairs start somewhere else.
-fn from_first_point(slope: Slope, ladder: Ladder) -> Ladder {
+// Only a ring's pairs start somewhere else, so this is none for an open slope.
+fn from_first_point(slope: Slope, ladder: Ladder) -> Ladder? {
+  if not ladder.is_ring { return none }
   start = ladder.rungs.find_where(rung => rung.crest == slope.crest[0])
     else panic("there's a rung at every point")
   Ladder { ..ladder, rungs: ladder.rungs[start..] + ladder.rungs[1..start + 1] }
