@@ -46,6 +46,13 @@ pub fn Layout.new(survey: Survey, take ladders: List<Ladder>, paper: Paper) -> L
     }
   }
 
+  // If no ramp has all its heights, those are the ticks of the slope's own ladder.
+  claim if not survey.ramps.any(ramp => ramp.has_every_height()) {
+    every slope, ladder in old ladders {
+      are_queued(result.queue, slope, ticks.along(ladder, paper))
+    }
+  }
+
   // Making way for a ramp or a label never adds to a slope's ground.
   claim every slope, ladder in old ladders {
     result.grounds[slope].is_within(ground_of(survey.slopes[slope], ladder, paper))
@@ -59,9 +66,7 @@ pub fn Layout.new(survey: Survey, take ladders: List<Ladder>, paper: Paper) -> L
     rows = splitter.rows_of(survey, slope, ladder)
     behind = walls.behind(rows)
     grounds.push(ground.kept_clear_of(behind.lines(paper)))
-    for row in take rows {
-      add_to_queue(edit queue, slope, behind.set_back(ticks.along(row, paper), paper))
-    }
+    add_rows(edit queue, slope, rows, behind, paper)
   }
 
   obstacles = outlines.map(outline => paper.to_polygon([outline]))
@@ -69,6 +74,21 @@ pub fn Layout.new(survey: Survey, take ladders: List<Ladder>, paper: Paper) -> L
     rules: Rules { nib: Nib.new(paper), wide_nib: Nib.with_clearance(paper), obstacles },
     grounds,
     queue,
+  }
+}
+
+fn add_rows(
+  edit queue: List<Entry>,
+  slope: Size,
+  take rows: List<Ladder>,
+  behind: Walls,
+  paper: Paper,
+) {
+  claim every row in old rows { are_queued(queue, slope, ticks.along(row, paper)) }
+  claim queue.size >= old queue.size and identical(queue[..old queue.size], old queue)
+
+  for row in take rows {
+    add_to_queue(edit queue, slope, behind.set_back(ticks.along(row, paper), paper))
   }
 }
 

@@ -40,6 +40,8 @@ pub data Part { from: Rung, to: Rung, crest: Foot, toe: Foot }
 pub data Slice { from: Rung, to: Rung, parts: List<Part>, is_divided: Bool }
 
 pub fn Dividers.new(ramps: [Ramp]) -> Dividers {
+  claim ramps.any(ramp => ramp.has_every_height()) or result.sides.is_empty()
+
   dividing = List.filled_by(ramps.size, at => at).filter(at => ramps[at].has_every_height())
   areas = Areas.new(dividing.map(at => ramps[at].outline))
   sides = areas.walls.all.map(wall => {

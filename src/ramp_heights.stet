@@ -100,7 +100,12 @@ fn worst_of(excesses: [Excess]) -> Excess {
   claim every excess in excesses { not (excess.amount > result.amount + 0.000001) }
 
   var most = 0.0
-  for excess in excesses { most = most.max_ignoring_nan(excess.amount) }
+  for at, excess in excesses {
+    invariant most >= 0.0 and every earlier in excesses[..at] { not (earlier.amount > most) }
+
+    most = most.max_ignoring_nan(excess.amount)
+  }
+
   excesses.first_where(excess => excess.amount + tie >= most) else panic("one of them is the worst")
 }
 

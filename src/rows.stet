@@ -15,6 +15,8 @@ pub fn Splitter.new(survey: Survey, ladders: [Ladder]) -> Splitter {
 
 // Returns just the slope's own ladder if no ramp divides it.
 pub fn Splitter.rows_of(self, survey: Survey, slope: Int, take ladder: Ladder) -> List<Ladder> {
+  claim if @dividers.sides.is_empty() { identical(result, [old ladder]) }
+
   if @dividers.sides.is_empty() { return [ladder] }
   empty = Ladder {
     rungs: [],
