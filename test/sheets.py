@@ -1,7 +1,7 @@
 #!/usr/bin/env python3
 # Draws two overlapping A0 sheets of a 100 km dike with the built program, $PROGRAM, and compares
 # them. Then it draws a survey that has one badly mistyped point, a mound and a groyne as long, and
-# the dike with a ramp that covers its crown.
+# the dike with a ramp that covers its crown. Last, ramps with heights divide it.
 import math
 import os
 import subprocess
@@ -46,7 +46,7 @@ def groyne():
     return lines
 
 
-def draw(lines, sheet):
+def draw(lines, sheet, listed=()):
     """Returns the plan's left and right columns, and each row as a number."""
     options = ["-", "--scale", "500", "--dpi", "600", "--sheet", sheet, "--out", "plan.pbm"]
     run = subprocess.run(
@@ -56,7 +56,7 @@ def draw(lines, sheet):
         check=True,
         timeout=60,
     )
-    assert run.stdout == b"", run.stdout
+    assert run.stdout.decode().splitlines() == list(listed), run.stdout
     with open("plan.pbm", "rb") as file:
         _, comment, size, pixels = file.read().split(b"\n", 3)
     left, top = int(comment.split()[-3]), int(comment.split()[-1])
@@ -101,3 +101,21 @@ expect_match(west, draw(survey, east_sheet))
 
 # The crests' lines hide the ramp's, and the pixels that the ticks give up for it.
 assert west == draw(dike(), west_sheet), "the ramp has changed the ticks"
+assert west == draw(dike() + ["ramp"] + [f"{corner} 5" for corner in crown], west_sheet)
+
+# A berm road runs all along the dike, with one mistyped height, and a ramp crosses it every 100 m.
+berm = [f"{beside_axis(x, 10)} {30 if x == 70_075 else 3}" for x in range(0, 100_001, 5)]
+berm += [f"{beside_axis(x, 13)} 3" for x in range(100_000, -1, -5)]
+ramps = []
+for x in range(20, 99_900, 100):
+    corners = [(0, 2, 5), (10, 2, 5), (50, 18, 0), (40, 18, 0)]
+    ramps += ["ramp"] + [f"{beside_axis(x + along, offset)} {z}" for along, offset, z in corners]
+place = " ".join(f"{float(number):.2f}" for number in beside_axis(70_075, 10).split())
+listed = [f"ramp berm: up to 25.00 m above slope 1 at {place}"]
+survey = dike() + ["ramp berm"] + berm + ramps
+expect_match(draw(survey, west_sheet, listed), draw(survey, east_sheet, listed))
+
+# With those ramps, the mistyped point's millions of pairs mustn't take too long.
+survey = dike() + ramps
+survey[at] = survey[at].replace(" 5", " ", 1)
+draw(survey, west_sheet)
