@@ -12,8 +12,8 @@
 
 ## Rules that must always hold
 1. Every tick starts at the higher end of its own part of a slope: on an edge, whatever the survey
-   calls that edge, or on the side of a ramp with heights. Where a ramp or a label lies behind that
-   end, its ink may begin up to 4 pixels from it.
+   calls that edge, or on the side of a ramp with heights. At a ramp's side, or where a label lies
+   behind that end, its ink may begin up to 4 pixels from it.
 2. No part of a tick is outside its slope, and no tick crosses a ramp.
 3. No tick touches another tick, a label or a ramp, even corner to corner.
 4. A crowded tick is shortened, and is only dropped if it doesn't fit at its shortest.
@@ -63,8 +63,8 @@ Sizes are on the paper. Below 150 dpi, they keep the number of pixels that they 
   need ink within 4 pixels of their start. So one may be dropped in a sharp inside corner, or where
   it leaves the edge at a slant of over 45°. A second outline that's only on the pixels of the first
   one's side can't be told from it, and stops no ticks.
-- A tick doesn't resume beyond a label, or a ramp without heights, so the rest of its part is blank.
-- Ramps with heights that overlap or adjoin divide a slope as one. A part ends on the outermost side.
+- A tick doesn't resume beyond a label or a ramp without heights, so the rest of its part is blank.
+- Ramps with heights that overlap or adjoin divide a slope as one. Parts end on the outer sides.
 - Long and short ticks keep alternating from an undivided stretch into the part beside it. Where a
   ramp's tip splits the slope, that's the part nearer the higher edge, and the other starts afresh.
 - A part whose lower end is on a ramp gets no ticks where it's too narrow for the shortest one.

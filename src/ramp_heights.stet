@@ -114,5 +114,6 @@ fn heading(ramp: Ramp) -> Text { "ramp {printf.replace_control_chars(ramp.name)}
 fn line_for(ramp: Ramp, way: Way, slope: Slope, worst: Excess) -> Text {
   // Rounding first keeps a speck from showing as -0.00.
   place = reversals.shown(worst.place.map(meters => meters.round_to(2)))
-  "{heading(ramp)}: up to {worst.amount.to_fixed(2)} m {way.name} {reversals.heading(slope.name)} at {place}"
+  amount = "up to {worst.amount.to_fixed(2)} m {way.name}"
+  "{heading(ramp)}: {amount} {reversals.heading(slope.name)} at {place}"
 }
