@@ -63,17 +63,28 @@ test "a row only ends at a ramp, and not where a ring's pairs start" (quarters: 
 }
 
 test "every part is in exactly one row" (seed: u32, shape: Shape) {
+  expect_each_part_in_one_row(seed, shape)
+}
+
+test "so is one that has an extra rung, where a ramp's side comes close to the edge" {
+  expect_each_part_in_one_row(2_050_356_446, :mound)
+}
+
+fn expect_each_part_in_one_row(seed: u32, shape: Shape) {
   var rng = random.new(seed)
   slope = any_slope(edit rng, shape)
   survey = Survey { slopes: [slope], ramps: ramps_on(edit rng, slope) }
   (rows, ladder) = (rows_in(survey), pairing.pair(slope))
   if rows == [ladder] { return }
-  Dividers.new(survey.ramps).each_slice(slope, ladder, slice => {
+  splitter = Splitter.new(survey, [ladder])
+  splitter.dividers.each_slice(slope, ladder, slice => {
     for part in slice.parts {
+      steps = 1
+        + splitter.breaks(part.crest, part.from.crest, part.to.crest).size
+        + splitter.breaks(part.toe, part.from.toe, part.to.toe).size
       expect 1 == rows.count(row => {
-        (row.rungs.size - 1).any_below(
-          at => row.rungs[at] == part.from and row.rungs[at + 1] == part.to
-        )
+        max(row.rungs.size - steps, 0)
+          .any_below(at => row.rungs[at] == part.from and row.rungs[at + steps] == part.to)
       })
     }
   })
