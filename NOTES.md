@@ -1,14 +1,9 @@
 # Notes
 
 ## Open questions
-- **How near to the higher edge is "on" it, for a ramp's or a label's side?** We take up to 1 cm in
-  front of the edge or 10 cm behind it, at a slant of up to 1 in 50. A label, or a ramp without
-  heights, that overlaps the edge by more lies across the slope, which is blank there, with nothing
-  listed. If a ramp with heights does, ticks start from its side. We give such a ramp the same 1 cm
-  at the lower edge before it divides the slope.
-- **Whose ticks start at a ramp's side, if it overlaps its surveyed side slope by over 1 cm?** That
-  slope's and the main slope's would cross. We keep just the side slope's if the overlap is up to
-  10 cm, at a slant of up to 1 in 50. Beyond that both are drawn, and shorten each other.
+- **Does a grid point just off the sheet show the arm that reaches onto it?** The ticket only gives
+  crosses to points of the sheet, but a larger sheet has that arm's pixels, and sheets must match
+  (rule 5). So we draw it: a sheet may have a stub of up to 2 mm at its border, with no center.
 
 ## Rules that must always hold
 1. Every tick starts at the higher end of its own part of a slope: on an edge, whatever the survey
@@ -28,6 +23,8 @@
 11. A ramp's side gets no second set of ticks where a surveyed slope has its higher edge on it.
 12. A ramp is listed if a part of a slope ends on it over 0.10 m above both edges, or below both.
 13. Only a ramp with a height at every corner divides a slope.
+14. Every cross of the map grid is at its true coordinates.
+15. The grid only adds ink, and none in a label. It changes no tick and nothing in the list.
 
 On an open slope, rules 7 and 9 depend on the toe's direction being stated or guessed rightly.
 
@@ -59,6 +56,13 @@ Sizes are on the paper. Below 150 dpi, they keep the number of pixels that they 
   get none. The drawn edges do touch the ticks' heads.
 - A tick doesn't fit unless it has ink within 2.5 pixels of its start. So where a slope folds, one
   that heads out of it isn't drawn where it comes back in.
+- A ramp's or a label's side is on the higher edge if it's up to 1 cm in front of it or 10 cm behind,
+  at a slant of up to 1 in 50. A label, or a ramp without heights, that overlaps the edge by more
+  lies across the slope, which is blank there, with nothing listed. A ramp with heights gets the same
+  1 cm at the lower edge before it divides the slope.
+- If a ramp with heights overlaps its surveyed side slope by up to 10 cm, at a slant of up to 1 in 50,
+  only that slope's ticks start at its side. Beyond that the main slope's do too, and they shorten
+  each other.
 - Where a ramp or a label lies behind the higher edge, ticks leave one pixel of white beside it, and
   need ink within 4 pixels of their start. So one may be dropped in a sharp inside corner, or where
   it leaves the edge at a slant of over 45°. A second outline that's only on the pixels of the first
@@ -84,3 +88,7 @@ Sizes are on the paper. Below 150 dpi, they keep the number of pixels that they 
   or a column of pixels.
 - The list of reversed places covers the whole survey, whatever the sheet, and gives places on the
   crest. A slope with no name is known by its number in the file.
+- A cross's pixel is worked out exactly, but surveyed points are first rounded to 1/256 of a pixel.
+  So a line along a grid line may, rarely, be one pixel east or south of its crosses.
+- The 10 mm between crosses is from point to point, before any rounding to pixels. Below 150 dpi
+  that's 59.06 pixels. A grid that's too close is refused before the survey is read.
