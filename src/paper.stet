@@ -28,6 +28,15 @@ pub fn Paper.pen(self, millimeters: F64) -> F64 {
   millimeters * F64(max(@dpi, coarsest_pen_dpi)) / millimeters_per_inch
 }
 
+// Returns the column of an easting, or the row of a negated northing. A float could fall just short
+// of a pixel's border, so this counts in fifths of a millimeter, of which an inch has 127.
+pub fn Paper.pixel_at(self, meters: Int) -> Int { (meters * 5000 * @dpi).floor_div(127 * @scale) }
+
+// Returns the fewest whole meters that `pixel_at` puts on this pixel or beyond it.
+pub fn Paper.meters_to_reach(self, pixel: Int) -> Int {
+  (pixel * 127 * @scale).ceil_div(5000 * @dpi)
+}
+
 pub fn Paper.to_pixels(self, place: Place) -> Pixels {
   vec2(place.x, -place.y) * @pixels_per_meter()
 }
@@ -67,4 +76,16 @@ test "a window holds every pixel that its ground is on" {
 
 test "the finest pixels reach the largest coordinates" {
   expect Paper { scale: 1, dpi: 10_000 }.to_vertex(vec2(1e8, 1e8)).x < 1 << 54
+}
+
+test "a whole meter on a pixel's border is in the pixel after it" {
+  paper = Paper { scale: 3000, dpi: 254 }  // A pixel is 30 cm.
+  expect [-4, -3, -1, 0, 1, 3, 4].map(meters => paper.pixel_at(meters))
+    == [-14, -10, -4, 0, 3, 10, 13]
+  expect [-11, -10, -9, 0, 1, 10, 11].map(pixel => paper.meters_to_reach(pixel))
+    == [-3, -3, -2, 0, 1, 3, 4]
+}
+
+test "a whole meter that's a thousandth of a pixel short of a border stays short of it" {
+  expect Paper { scale: 10_000_000, dpi: 254 }.pixel_at(999) == 0
 }
