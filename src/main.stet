@@ -1,6 +1,7 @@
 // slope-ticks SURVEY --scale N --out PLAN
 import cli
 import io
+import ./map_grid { Spacing }
 import ./pairing
 import ./paper { Dpi, Paper, Scale }
 import ./plan { Content, Plan }
@@ -17,10 +18,11 @@ data Options {
   dpi: Dpi = 300,    // pixels in an inch of paper
   sheet: Sheet?,     // the ground to show, as WEST,SOUTH,EAST,NORTH, if it isn't the whole survey
   ticks_only: Bool,  // leave out the edges and the ramps' outlines
+  grid: Spacing?,    // mark the map grid with a cross every N meters
 }
 
 Options is cli.Cli {
-  survey as "SURVEY", out as "-o --out PLAN", scale as "-s --scale N"
+  survey as "SURVEY", out as "-o --out PLAN", scale as "-s --scale N", grid as "--grid N"
 }
 
 type Failure =
@@ -41,7 +43,9 @@ fn run(options: Options) {
       .flat_map(lines => lines)
     + ramp_heights.report(survey, ladders)
   content: Content = if options.ticks_only { :ticks_only } else { :everything }
-  ink = Plan.new(survey, ladders, paper, content).draw(window)
+  var plan = Plan.new(survey, ladders, paper, content)
+  if options.grid is some(spacing) { plan.add_grid(spacing, paper) }
+  ink = plan.draw(window)
   io.save_with(options.out.path(), add => write_pbm(ink, window, paper, add)) catch e {
     fail Failure.unwritable(e)
   }

@@ -225,3 +225,113 @@ test "a file is replaced by the plan unless it holds the survey, however that wa
     }
   })
 }
+
+// Returns the saved plan's header, and its black pixels' columns and rows on the shared grid.
+fn saved_plan() -> (Text, Set<(Int, Int)>) {
+  file = read_file_bytes("plan") else panic("a plan was saved")
+  header = file.split('\n').list()[..3].map(line => "{line.utf8_lossy()}\n").join("")
+  [left, top, width, _] = header.words().filter_map(word => word.to_int()).last_items(4)
+    else panic("the header ends with four numbers")
+  stride = width.ceil_div(8)
+  var black = Set<(Int, Int)>()
+  for at, byte in file[header.size..] {
+    if byte == 0 { continue }
+    for bit in 0..8 {
+      if (byte >> (7 - bit)) & 1 == 1 {
+        black.add((left + at % stride * 8 + bit, top + at / stride))
+      }
+    }
+  }
+
+  (header, black)
+}
+
+// Returns the pixels of a cross on each of the columns in each of the rows.
+fn crosses(columns: [Int], rows: [Int], arm: Int, radius: Int = 0) -> Set<(Int, Int)> {
+  var pixels = Set<(Int, Int)>()
+  for (x, y) in columns.flat_map(x => rows.map(y => (x, y))) {
+    for along in -arm..=arm {
+      for beside in -radius..=radius {
+        pixels.extend([(x + along, y + beside), (x + beside, y + along)])
+      }
+    }
+  }
+
+  pixels
+}
+
+// Takes a survey with commas between its lines. The grid may change nothing but those pixels.
+fn expect_grid_adds(survey: Str, options: Str, spacing: Int, added: Set<(Int, Int)>) {
+  input = survey.replace(", ", "\n")
+  outcome = run_command("- -o plan {options}", input: input)
+  (header, black) = saved_plan()
+  expect outcome.exit_code == 0
+  expect run_command("- -o plan {options} --grid {spacing}", input: input) == outcome
+  expect saved_plan() == (header, black.union(added))
+}
+
+const short_slope = "slope land side, crest, 10 30 4, 40 30 4, toe, 10 18 0, 40 18 0"
+
+test "a grid has its crosses even with only the ticks, but not in a label" with scenarios {
+  options = "--scale 1000 --dpi 254 --sheet=-25,-25,75,75 --ticks-only"
+  four = crosses([0, 500], [0, -500], 20)
+  expect four.size == 4 * 81
+  with_tool(() => {
+    expect_grid_adds(short_slope, options, 50, four)
+    labeled = "{short_slope}, label km 3.2, 40 45, 60 45, 60 55, 40 55"
+    expect_grid_adds(labeled, options, 50, four.difference(crosses([500], [-500], 20)))
+  })
+}
+
+test "crosses go over a crest and its ticks, and leave the list alone" with scenarios {
+  ditch =
+    "slope ditch, crest, 155010 463020 0, 155090 463020 0, toe, 155010 463008 2, 155090 463008 2"
+  on_crest = crosses([3_661_889, 3_662_362, 3_662_834, 3_663_307], [-10_937_481], 24)
+  with_tool(() => {
+    expect_grid_adds(ditch, "--scale 500", 20, on_crest)
+    expect list_for(ditch, "--grid 20")
+      == "slope ditch: the toe is up to 2.00 m above the crest from 155010.00 463020.00 to 155090.00 463020.00\n"
+  })
+}
+
+test "a sheet west and south of 0, with no slope on it, has its crosses" with scenarios {
+  six = crosses([-355, -237, -119], [118, 236], 24)
+  with_tool(
+    () => expect_grid_adds(short_slope, "--scale 500 --sheet=-17.5,-12.5,-2.5,-2.5", 5, six)
+  )
+}
+
+test "a sheet's border cuts a cross short, on either side of its center" with scenarios {
+  // The sheet has columns 0 to 489, and rows -495 to -1.
+  var cut = crosses([0, 500], [0, -500], 20)
+  cut.retain(((x, y)) => 0 <= x < 490 and -495 <= y < 0)
+  expect cut.size == 20 + 16
+  var stubs = crosses([0, 500], [0], 20)
+  stubs.retain(((x, y)) => 5 <= x < 490 and -5 <= y < 5)
+  with_tool(() => {
+    expect_grid_adds(short_slope, "-s 1000 --dpi 254 --sheet 0,0,49,49.5", 50, cut)
+    expect_grid_adds(short_slope, "-s 1000 --dpi 254 --sheet 0.5,-0.5,49,0.5", 50, stubs)
+  })
+}
+
+test "a cross is as wide as a toe's line" with scenarios {
+  (dpi, arm, radius) = each((100, 12, 0), (507, 40, 0), (508, 40, 1), (1200, 94, 2))
+  with_tool(() => {
+    // This sheet is one column, across the toe and beside the ticks.
+    expect list_for(short_slope, "--dpi {dpi} --sheet 10.02,17,10.021,19") == ""
+    expect saved_plan().1.size == 2 * radius + 1
+    options = "-s 500 --dpi {dpi} --sheet=-2,-2,2,2"
+    expect_grid_adds(short_slope, options, 100_000, crosses([0], [0], arm, radius))
+  })
+}
+
+test "a grid has to be whole meters, from 1 to 100,000" with scenarios {
+  with_tool(() => {
+    for spacing in ["0", "-5", "12.5", "100001"] {
+      outcome = run_command("dike -s 500 --grid {spacing} -o plan")
+      expect outcome.exit_code == 2 and outcome.stdout == "" and outcome.stderr.contains("--grid")
+    }
+
+    expect read_file_bytes("plan") is none
+  })
+}

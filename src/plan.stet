@@ -1,6 +1,7 @@
 // Draws a survey.
 import ./bitmap { Bitmap }
 import ./layout { Layout }
+import ./map_grid { MapGrid, Spacing }
 import ./pairing { Ladder }
 import ./paper { Paper, floor }
 import ./raster { Line, Polygon, Vertex }
@@ -14,7 +15,7 @@ const thin_line_width = 0.1
 pub type Content = everything | ticks_only
 
 // A survey at one scale and resolution, before any sheet is chosen.
-pub type Plan { layout: Layout, traces: List<Trace>, labels: List<Polygon> }
+pub type Plan { layout: Layout, traces: List<Trace>, labels: List<Polygon>, grid: MapGrid? = none }
 
 // An edge or a ramp's outline. It's drawn this many pixels wider on each side.
 data Trace { corners: List<Vertex>, radius: Size }
@@ -32,6 +33,10 @@ pub fn Plan.new(
   }
 }
 
+pub fn Plan.add_grid(edit self, spacing: Spacing, paper: Paper) {
+  @grid = MapGrid.new(spacing, paper, radius_of(thin_line_width, paper))
+}
+
 fn traces_of(survey: Survey, paper: Paper) -> List<Trace> {
   var traces = List<Trace>()
   for slope in survey.slopes {
@@ -47,11 +52,10 @@ fn traces_of(survey: Survey, paper: Paper) -> List<Trace> {
 }
 
 fn Trace.new(places: [Place], width: F64, paper: Paper) -> Trace {
-  Trace {
-    corners: places.map(place => paper.to_vertex(place)),
-    radius: floor(paper.pen(width) / 2.0),
-  }
+  Trace { corners: places.map(place => paper.to_vertex(place)), radius: radius_of(width, paper) }
 }
+
+fn radius_of(width: F64, paper: Paper) -> Size { floor(paper.pen(width) / 2.0) }
 
 // The result is only complete inside the window.
 pub fn Plan.draw(self, window: Rect) -> Bitmap {
@@ -67,6 +71,8 @@ pub fn Plan.draw(self, window: Rect) -> Bitmap {
 
     trace.draw(window, edit ink)
   }
+
+  if @grid is some(grid) { grid.draw(window, edit ink) }
 
   for done, label in @labels {
     invariant every x: Int, y: Int {

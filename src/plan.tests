@@ -21,10 +21,19 @@ test "so it is if ramps divide the slopes" (seed: u32, is_fine: Bool, content: C
   expect_sheets_match(divided_survey(seed), is_fine, content)
 }
 
-fn expect_sheets_match(survey: Survey, is_fine: Bool, content: Content) {
+test "so it is with a grid" (seed: u32, is_fine: Bool, content: Content, spacing: Close) {
+  expect_sheets_match(tangled_survey(seed), is_fine, content, spacing)
+}
+
+// In meters. These put several crosses on a sample survey.
+type Close = Int where 10 <= it <= 25
+
+fn expect_sheets_match(survey: Survey, is_fine: Bool, content: Content, grid: Spacing? = none) {
   ladders = survey.slopes.map(pairing.pair)
   dpi: Dpi = if is_fine { 254 } else { 127 }
-  plan = Plan.new(survey, ladders, Paper { scale: 1000, dpi }, content)
+  paper = Paper { scale: 1000, dpi }
+  var plan = Plan.new(survey, ladders, paper, content)
+  if grid is some(spacing) { plan.add_grid(spacing, paper) }
   whole = plan.draw(Rect { left: -999, top: -999, right: 999, bottom: 999 })
   side = dpi / 4
   for top in -5 * side + 3..0 by side {
