@@ -1,7 +1,7 @@
 // slope-ticks SURVEY --scale N --out PLAN
 import cli
 import io
-import ./map_grid { Spacing }
+import ./map_grid { Spacing, least_spacing }
 import ./pairing
 import ./paper { Dpi, Paper, Scale }
 import ./plan { Content, Plan }
@@ -26,6 +26,7 @@ Options is cli.Cli {
 }
 
 type Failure =
+  | grid_too_close(least: Int)
   | unreadable(io.Error)
   | invalid(Invalid)
   | out_is_survey
@@ -34,8 +35,12 @@ type Failure =
   | unwritable(io.Error)
 
 fn run(options: Options) {
-  survey = read_survey(options.survey, options.out.path())
   paper = Paper { scale: options.scale, dpi: options.dpi }
+  if options.grid is some(spacing) and spacing < least_spacing(paper) {
+    fail Failure.grid_too_close(least_spacing(paper))
+  }
+
+  survey = read_survey(options.survey, options.out.path())
   window = (options.sheet else whole_sheet(survey, paper)).window(paper)
   ladders = survey.slopes.map(pairing.pair)
   listed = List
@@ -80,6 +85,10 @@ fn report(failure: Failure) -> u8 {
   match failure {
     :invalid(e) => io.report(1, "slope-ticks: line {e.line}: {e.problem.message}")
     :nothing_to_show => io.report(1, "slope-ticks: the survey has no slopes")
+    :grid_too_close(least) => io.report(
+      2,
+      "slope-ticks: at this scale and dpi, --grid needs at least {least} m between crosses",
+    )
     :unreadable(e) => io.report(2, "slope-ticks: {e}")
     :out_is_survey => io.report(2, "slope-ticks: the plan would overwrite the survey")
     :needs_sheet(whole) =>

@@ -335,3 +335,14 @@ test "a grid has to be whole meters, from 1 to 100,000" with scenarios {
     expect read_file_bytes("plan") is none
   })
 }
+
+test "a grid whose crosses are too close is refused, whatever the survey" with scenarios {
+  (options, least) = each(("--grid 4", 5), ("--dpi 100 --grid 5", 8), ("--dpi 100 --grid 7", 8))
+  refused = refusal(2, "at this scale and dpi, --grid needs at least {least} m between crosses")
+  with_tool(() => {
+    expect run_command("dike -s 500 {options} -o plan") == refused
+    expect run_command("- -s 500 {options} -o plan", input: "slope\n") == refused
+    expect read_file_bytes("plan") is none
+    expect run_command("dike -s 500 {options} --grid {least} -o plan") == CommandResult {}
+  })
+}

@@ -6,9 +6,15 @@ import ./rect { Rect }
 
 // In millimeters of paper.
 const arm_length = 2.0
+const least_distance = 10
 
 // In meters of ground.
 pub type Spacing = Int where 1 <= it <= 100_000
+
+// Returns the fewest meters that keep crosses far enough apart. It may be more than any Spacing.
+pub fn least_spacing(paper: Paper) -> Int {
+  (least_distance * paper.pen_dpi() * paper.scale).ceil_div(1000 * paper.dpi)
+}
 
 // A cross's arms go `arm` pixels beyond its center, and have `radius` more pixels on each side.
 pub type MapGrid { spacing: Spacing, paper: Paper, arm: Size, radius: Size }

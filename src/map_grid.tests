@@ -45,6 +45,21 @@ test "an arm is 2 mm to the nearest pixel, and keeps its pixels below 150 dpi" {
   }
 }
 
+test "crosses may be just 10 mm apart, or as many pixels as that is at 150 dpi" {
+  for (scale, dpi, least) in [
+    (1, 10_000, 1),
+    (500, 300, 5),
+    (501, 300, 6),
+    (500, 150, 5),
+    (500, 149, 6),
+    (500, 75, 10),
+    (10_000_000, 300, 100_000),
+    (1_000_000_000, 1, 1_500_000_000),
+  ] {
+    expect least_spacing(Paper { scale, dpi }) == least
+  }
+}
+
 // The plain version, which asks of one pixel whether the nearest points' crosses are on it.
 fn is_on_a_cross(grid: MapGrid, x: Int, y: Int) -> Bool {
   (across, down) = (pixels_to_a_line(grid, x), pixels_to_a_line(grid, y))

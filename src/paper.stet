@@ -25,8 +25,10 @@ pub fn Paper.pixels_per_meter(self) -> F64 {
 
 // Returns the pixels in a size that the drawing's style gives in millimeters of paper.
 pub fn Paper.pen(self, millimeters: F64) -> F64 {
-  millimeters * F64(max(@dpi, coarsest_pen_dpi)) / millimeters_per_inch
+  millimeters * F64(@pen_dpi()) / millimeters_per_inch
 }
+
+pub fn Paper.pen_dpi(self) -> Dpi { max(@dpi, coarsest_pen_dpi) }
 
 // Returns the column of an easting, or the row of a negated northing. A float could fall just short
 // of a pixel's border, so this counts in fifths of a millimeter, of which an inch has 127.
