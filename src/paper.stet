@@ -32,11 +32,26 @@ pub fn Paper.pen_dpi(self) -> Dpi { max(@dpi, coarsest_pen_dpi) }
 
 // Returns the column of an easting, or the row of a negated northing. A float could fall just short
 // of a pixel's border, so this counts in fifths of a millimeter, of which an inch has 127.
-pub fn Paper.pixel_at(self, meters: Int) -> Int { (meters * 5000 * @dpi).floor_div(127 * @scale) }
+pub fn Paper.pixel_at(self, meters: Int) -> Int {
+  claim result == @true_pixel(meters)
+
+  (meters * 5000 * @dpi).floor_div(127 * @scale)
+}
+
+// A meter is 10,000 tenths of a millimeter, and an inch is 254. A border belongs to the next pixel.
+pub spec fn Paper.true_pixel(self, meters: Int) -> Int {
+  (meters * 10_000 * @dpi).floor_div(254 * @scale)
+}
 
 // Returns the fewest whole meters that `pixel_at` puts on this pixel or beyond it.
 pub fn Paper.meters_to_reach(self, pixel: Int) -> Int {
+  claim every meters: Int { (meters >= result) == (@true_pixel(meters) >= pixel) }
+
   (pixel * 127 * @scale).ceil_div(5000 * @dpi)
+}
+
+pub proof fn pixels_are_in_order(paper: Paper, one: Int, other: Int) {
+  claim one < other or paper.true_pixel(one) >= paper.true_pixel(other)
 }
 
 pub fn Paper.to_pixels(self, place: Place) -> Pixels {

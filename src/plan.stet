@@ -26,6 +26,8 @@ pub fn Plan.new(
   paper: Paper,
   content: Content,
 ) -> Plan {
+  claim result.grid is none
+
   Plan {
     layout: Layout.new(survey, ladders, paper),
     traces: if content is :everything { traces_of(survey, paper) } else { [] },
@@ -34,6 +36,15 @@ pub fn Plan.new(
 }
 
 pub fn Plan.add_grid(edit self, spacing: Spacing, paper: Paper) {
+  // It changes no tick and only adds ink, none of it in a label.
+  claim identical(self, Plan { ..old self, grid: @grid })
+  claim if (old @grid) is none {
+    every x: Int, y: Int {
+      @is_black(x, y)
+        == ((old self).is_black(x, y) or @is_marked(x, y) and not is_labeled(@labels, x, y))
+    }
+  }
+
   @grid = MapGrid.new(spacing, paper, radius_of(thin_line_width, paper))
 }
 
@@ -77,8 +88,7 @@ pub fn Plan.draw(self, window: Rect) -> Bitmap {
   for done, label in @labels {
     invariant every x: Int, y: Int {
       not window.has(x, y)
-        or ink.is_black(x, y)
-          == (is_traced(@traces, x, y) and not is_labeled(@labels[..done], x, y))
+        or ink.is_black(x, y) == (@is_drawn_on(x, y) and not is_labeled(@labels[..done], x, y))
     }
 
     ink.erase_all(label.covered_runs(window))
@@ -88,10 +98,16 @@ pub fn Plan.draw(self, window: Rect) -> Bitmap {
   ink
 }
 
-// A pixel is black if it's a tick's, or if it's on a line and not on a label.
+// A pixel is black if it's a tick's, or if it's on a line or a cross and not on a label.
 spec fn Plan.is_black(self, x: Int, y: Int) -> Bool {
-  @layout.has_ink(x, y) or is_traced(@traces, x, y) and not is_labeled(@labels, x, y)
+  @layout.has_ink(x, y) or @is_drawn_on(x, y) and not is_labeled(@labels, x, y)
 }
+
+spec fn Plan.is_drawn_on(self, x: Int, y: Int) -> Bool {
+  is_traced(@traces, x, y) or @is_marked(x, y)
+}
+
+spec fn Plan.is_marked(self, x: Int, y: Int) -> Bool { @grid is some(grid) and grid.is_on(x, y) }
 
 // Two sheets have the same pixels wherever they overlap.
 pub proof fn sheets_match(plan: Plan, one: Rect, other: Rect, x: Int, y: Int) {
