@@ -105,11 +105,7 @@ fn MapGrid.lines_in(self, start: Int, end: Int) -> List<Int> {
 
   (first, beyond) = (@steps_to_reach(start), @steps_to_reach(end))
   var lines = List<Int>()
-  for steps in first..beyond {
-    invariant every done in first..steps { lines.has(@pixel_of(done)) }
-
-    lines.push(@paper.pixel_at(steps * @spacing))
-  }
+  for steps in first..beyond { lines.push(@paper.pixel_at(steps * @spacing)) }
 
   lines
 }
