@@ -21,7 +21,12 @@ pub fn least_spacing(paper: Paper) -> Int {
 }
 
 // A cross's arms go `arm` pixels beyond its center, and have `radius` more pixels on each side.
-pub type MapGrid { spacing: Spacing, paper: Paper, arm: Size, radius: Size }
+pub type MapGrid {
+  pub readonly spacing: Spacing,
+  pub readonly paper: Paper,
+  arm: Size,
+  radius: Size,
+}
 
 pub fn MapGrid.new(spacing: Spacing, paper: Paper, radius: Size) -> MapGrid {
   MapGrid { spacing, paper, arm: floor(paper.pen(arm_length) + 0.5), radius }

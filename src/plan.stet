@@ -36,6 +36,8 @@ pub fn Plan.new(
 }
 
 pub fn Plan.add_grid(edit self, spacing: Spacing, paper: Paper) {
+  claim @grid is some(grid) and grid.spacing == spacing and grid.paper == paper
+
   // It changes no tick and only adds ink, none of it in a label.
   claim identical(self, Plan { ..old self, grid: @grid })
   claim if (old @grid) is none {
