@@ -1,7 +1,8 @@
 #!/usr/bin/env python3
 # Draws two overlapping A0 sheets of a 100 km dike with the built program, $PROGRAM, and compares
-# them. Then it draws a survey that has one badly mistyped point, a mound and a groyne as long, and
-# the dike with a ramp that covers its crown. Last, ramps with heights divide it.
+# them, with and without a grid. Then it draws a survey that has one badly mistyped point, a mound
+# and a groyne as long, and the dike with a ramp that covers its crown. Last, ramps with heights
+# divide it.
 import math
 import os
 import subprocess
@@ -46,11 +47,11 @@ def groyne():
     return lines
 
 
-def draw(lines, sheet, listed=()):
+def draw(lines, sheet, listed=(), more=()):
     """Returns the plan's left and right columns, and each row as a number."""
     options = ["-", "--scale", "500", "--dpi", "600", "--sheet", sheet, "--out", "plan.pbm"]
     run = subprocess.run(
-        [os.environ["PROGRAM"]] + options,
+        [os.environ["PROGRAM"]] + options + list(more),
         input="\n".join(lines).encode(),
         stdout=subprocess.PIPE,
         check=True,
@@ -81,9 +82,33 @@ def expect_match(west, east):
     assert black > 100_000, f"the overlap has only {black} black pixels"
 
 
+def expect_crosses(plain, marked, spacing):
+    """At this scale a meter is 6000/127 pixels, and an arm is 47 long and 3 wide."""
+    (left, right, rows), (_, _, marked_rows) = plain, marked
+    assert marked[:2] == (left, right) and marked_rows.keys() == rows.keys()
+
+    def near_lines(start, end, reach):
+        steps = range(start * 127 // 6000 // spacing - 1, end * 127 // 6000 // spacing + 2)
+        lines = [step * spacing * 6000 // 127 for step in steps]
+        near = {line + offset for line in lines for offset in range(-reach, reach + 1)}
+        return {pixel for pixel in near if start <= pixel < end}
+
+    wide, thin = (sum(1 << (right - 1 - x) for x in near_lines(left, right, r)) for r in (47, 1))
+    on_line, near_line = (near_lines(min(rows), max(rows) + 1, reach) for reach in (1, 47))
+    for y, row in rows.items():
+        crosses = wide if y in on_line else thin if y in near_line else 0
+        assert marked_rows[y] == row | crosses, f"row {y} has the wrong crosses"
+
+
 survey = dike()
 west_sheet, east_sheet = "32450000,5899790,32450594,5900210", "32450555.55,5899801.3,32451150,5900221"
 expect_match(draw(survey, west_sheet), draw(survey, east_sheet))
+
+# The closest grid. The east sheet's west border is 0.55 m past a grid line, so arms reach into it.
+grid = ["--grid", "5"]
+expect_match(draw(survey, west_sheet, more=grid), draw(survey, east_sheet, more=grid))
+unlabeled = survey[: survey.index("label")]
+expect_crosses(draw(unlabeled, east_sheet), draw(unlabeled, east_sheet, more=grid), 5)
 
 # A crest point in the overlap loses a digit of its northing, which moves it 5,300 km.
 at = survey.index(f"{beside_axis(50_570, 2)} 5")
