@@ -6,7 +6,7 @@ import ./nesting
 import ./occupancy { Occupancy }
 import ./outlines
 import ./pairing
-import ./paper { Dpi, Pixels }
+import ./paper { Dpi, Pixels, Scale }
 import ./reversals
 import ./samples {
   Shape, any_groyne, any_slope, border_of, divided_survey, land_side, ramps_on, survey_of,
@@ -358,6 +358,18 @@ test "any slope keeps its ticks if ramps or labels lie behind it, and they begin
     ahead = (one.tick.start + one.tick.direction * 4.0).times(vec2(pixel_size, -pixel_size))
     is_slanted = distance_to_line(ahead, higher) < 4.0 * pixel_size * 0.5.sqrt()
     expect is_slanted or found.any(other => other.tick.start == one.tick.start)
+  }
+}
+
+const long_dike = "slope land side, crest, 0 0 4, 200 60 4, toe, 3 -12 0, 203 48 0"
+
+test "a road or a label that's just clear of the crest takes no ticks from a small plan" {
+  (outline, scale, count): (Str, Scale, Int) = each(
+    ("ramp road, 0 0.15 4, 200 60.15 4, 200 64 4, 0 4 4", 2000, 51),
+    ("label km 3.2, 0 0.15, 200 60.15, 200 64, 0 4", 2500, 41),
+  )
+  for text in [long_dike, "{long_dike}, {outline}"] {
+    expect drawn(survey_of(text), Paper { scale, dpi: 300 }).size == count
   }
 }
 
