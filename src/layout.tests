@@ -9,9 +9,10 @@ import ./pairing
 import ./paper { Dpi, Pixels, Scale }
 import ./reversals
 import ./samples {
-  Shape, any_groyne, any_slope, border_of, divided_survey, land_side, ramps_on, survey_of,
-  distance_to_line, heights_at, nested_rings, off_grid, reversed_if, slope_of, stated, surveyed,
-  tangled_survey, to_millimeters, winding_dike, with_knot, with_waves, without_heights,
+  Shape, any_groyne, any_paper, any_slope, backed_bank, border_of, divided_survey, land_side,
+  ramps_on, survey_of, distance_to_line, heights_at, nested_rings, off_grid, reversed_if, slope_of,
+  stated, surveyed, tangled_survey, to_millimeters, winding_dike, with_knot, with_waves,
+  without_heights,
 }
 import ./survey { Outline, Place, Point, Ramp, parse }
 
@@ -351,14 +352,49 @@ test "any slope keeps its ticks if ramps or labels lie behind it, and they begin
 
   expect_no_touching(survey)
   expect_ink_at_higher_edges(survey, 4.0)
+  expect_only_slanted_ticks_lost(survey, if is_toe_higher { slope.toe } else { slope.crest })
+}
 
-  // One that leaves the edge at a slant of over 45° may not clear it within those 4 pixels.
-  (found, higher) = (drawn(survey), if is_toe_higher { slope.toe } else { slope.crest })
-  for one in drawn(alone) {
+// One that leaves the edge at a slant of over 45° may not clear it within those 4 pixels.
+fn expect_only_slanted_ticks_lost(survey: Survey, higher: [Point]) {
+  found = drawn(survey)
+  for one in drawn(Survey { slopes: survey.slopes }) {
     ahead = (one.tick.start + one.tick.direction * 4.0).times(vec2(pixel_size, -pixel_size))
     is_slanted = distance_to_line(ahead, higher) < 4.0 * pixel_size * 0.5.sqrt()
     expect is_slanted or found.any(other => other.tick.start == one.tick.start)
   }
+}
+
+test "so it does with labels of any shape that come close to its higher edge, but not onto it" (
+  seed: u32,
+  shape: Shape,
+) {
+  var rng = random.new(seed)
+  slope = any_slope(edit rng, shape)
+  survey = Survey { slopes: [slope], labels: labels_behind(edit rng, slope) }
+  expect_no_touching(survey)
+  expect_only_slanted_ticks_lost(survey, slope.crest)
+}
+
+// Returns triangles that each have a corner within two pixels of the crest. None is on the slope,
+// or near the rest of its outline.
+fn labels_behind(edit rng: random.Rng, slope: Slope) -> List<Outline> {
+  borders = outlines.allowed_for(slope)[0]
+  rest = if borders.size == 1 { borders[0][slope.crest.size - 1..] } else { slope.toe[..] }
+  Edge.new(slope.crest).divided(200).filter_map(place => {
+    corners: Outline = [2.0 * pixel_size, 3.0, 10.0].map(
+      reach => to_millimeters(place + (vec2(rng.float(), rng.float()) * 2.0 - 1.0) * reach)
+    )[..]
+    (sides, around) = (closed(corners), Edge.new(closed(corners)).divided(100))
+    is_clear = around.all(each => distance_to_line(each, rest) > 3.0 * pixel_size)
+      and borders.count(border => is_inside(corners[0], border)) != 1
+      and borders.all(border => {
+        not is_inside(border[0].xy(), sides)
+          and 3.all_below(at => not outlines.crosses(sides[at].xy(), sides[at + 1].xy(), border))
+      })
+
+    if is_clear { corners } else { none }
+  })
 }
 
 const long_dike = "slope land side, crest, 0 0 4, 200 60 4, toe, 3 -12 0, 203 48 0"
@@ -370,6 +406,32 @@ test "a road or a label that's just clear of the crest takes no ticks from a sma
   )
   for text in [long_dike, "{long_dike}, {outline}"] {
     expect drawn(survey_of(text), Paper { scale, dpi: 300 }).size == count
+  }
+}
+
+test "on any paper, nothing that's behind the higher edge takes a tick, however close it comes" (
+  seed: u32,
+) {
+  var rng = random.new(seed)
+  paper = any_paper(edit rng)
+  gap = 3.0 * rng.float().powi(2) / paper.pixels_per_meter()
+  expect_no_tick_lost(backed_bank(edit rng, paper, -gap), paper)
+}
+
+// Each tick also has to reach as far as it does alone, and begin at the edge or an outline's side.
+fn expect_no_tick_lost(survey: Survey, paper: Paper) {
+  (alone, found) = (drawn(Survey { slopes: survey.slopes }, paper), drawn(survey, paper))
+  expect alone.size > 0 and found.size == alone.size
+  slope = survey.slopes[0]
+  lines = [if slope.crest[0].z > slope.toe[0].z { slope.crest } else { slope.toe }]
+    + survey.outlines().map(outline => closed(outline))
+  for at, one in found {
+    expect (one.tick.start - alone[at].tick.start).length() < 0.01
+    expect one.reach() > alone[at].reach() - 1.42
+    expect one.pixels.any(((x, y)) => {
+      place = vec2(F64(x) + 0.5, -F64(y) - 0.5) / paper.pixels_per_meter()
+      lines.any(line => distance_to_line(place, line) * paper.pixels_per_meter() < 4.0)
+    })
   }
 }
 

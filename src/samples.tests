@@ -2,6 +2,7 @@
 import math { pi, tau }
 import random
 import vectors { Vec3, vec2, vec3 }
+import ./paper { Dpi, Paper, floor }
 import ./survey { Outline, Place, Point, Ramp, Slope, Survey, parse }
 
 // Takes each edge as in "0 0 4, 40 0 4", and any word that follows `toe`.
@@ -301,6 +302,59 @@ pub fn any_slope(edit rng: random.Rng, shape: Shape) -> Slope {
       if shape is :pit { surveyed(outer, inner) } else { surveyed(inner, outer) }
     }
   }
+}
+
+// From 1:1 to 1:50,000, with pixels from a hundredth of a millimeter to 25 m.
+pub fn any_paper(edit rng: random.Rng) -> Paper {
+  resolutions: [Dpi; 5] = [50, 150, 300, 600, 2400]
+  Paper { scale: floor(50_000.0.pow(rng.float())), dpi: resolutions[rng.below(5)] }
+}
+
+// Returns a slope with gentle bends and room for about ten ticks, and a ramp or a label behind its
+// higher edge. That may follow the edge, or have sides and corners of its own. At most it's
+// `overlap` meters in front of the edge, which is negative for a gap.
+pub fn backed_bank(edit rng: random.Rng, paper: Paper, overlap: F64) -> Survey {
+  unit = paper.pen(1.0) / paper.pixels_per_meter()  // a millimeter of paper
+  width = between(edit rng, 1.0, 6.0) * unit + 0.04
+  (bend, roughness) = (F64(rng.below(3)) * 0.4 * unit, 4.0 * rng.float().powi(3) * unit)
+  high = List.filled_by(4, at => vec2(5.0 * unit * F64(at), bend * rng.float()))
+  eastings = List.filled_by(2 + rng.below(6), _ => between(edit rng, -2.0, 17.0) * unit)
+  var side = if rng.below(3) == 0 {
+    copy high
+  } else {
+    eastings.sorted_by(x => x).map(x => vec2(x, roughness * rng.float()))
+  }
+
+  edge = [high[0] - vec2(2.0 * unit, 0.0)] + high + [high[3] + vec2(2.0 * unit, 0.0)]
+  deepest = (side + edge)
+      .filter_map(place => try northing_at(place.x, edge) - try northing_at(place.x, side))
+      .max_by(depth => depth)
+    else panic("the side is beside the edge")
+  for edit corner in side { corner.y += deepest - overlap }
+  back = [side[side.size - 1].x + 0.002, side[0].x - 0.002].map(x => vec2(x, 6.0 * unit + 0.04))
+  (origin, turn) = (vec2(rng.float(), rng.float()) * unit, heading(tau * rng.float()))
+  [top, foot, outline] = [high, high.map(place => place - vec2(0.0, width)), side + back].map(
+    line => line.map(place => origin + place.rotate(turn))
+  ) else panic("there are three")
+  (upper, lower) = (top.map(place => Vec3.of(place, width)), foot.map(place => Vec3.of(place, 0.0)))
+  (crest, toe) = if rng.below(2) == 0 { (upper, lower) } else { (lower, upper) }
+  slopes: List<Slope> = [Slope { name: "bank", crest, toe }]
+  corners = reversed_if(rng.below(2) == 0, outline)
+  match rng.below(3) {
+    0 => Survey { slopes, labels: [corners] }
+    1 => Survey { slopes, ramps: [without_heights(corners)] }
+    else => Survey {
+      slopes,
+      ramps: [Ramp { name: "road", outline: corners, heights: corners.map(_ => width) }],
+    }
+  }
+}
+
+// The line has to run eastward.
+fn northing_at(easting: F64, line: [Place]) -> F64? {
+  at = try line[1..].find_where(place => place.x >= easting)
+  (from, to) = (line[at], line[at + 1])
+  if easting < from.x { none } else { from.mix(to, (easting - from.x) / (to.x - from.x)).y }
 }
 
 // Takes a survey with commas between its lines.
