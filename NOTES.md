@@ -25,8 +25,10 @@
 13. Only a ramp with a height at every corner divides a slope.
 14. Every cross of the map grid is at its true coordinates.
 15. The grid only adds ink, and none in a label. It changes no tick and nothing in the list.
+16. A ramp or a label behind the higher edge never blanks the slope.
 
 On an open slope, rules 7 and 9 depend on the toe's direction being stated or guessed rightly.
+Rule 16 gives way to rules 2 and 3 on a slope that's too narrow to have a pixel clear of the outline.
 
 ## Other rules
 Sizes are on the paper. Below 150 dpi, they keep the number of pixels that they have at 150.
@@ -56,10 +58,12 @@ Sizes are on the paper. Below 150 dpi, they keep the number of pixels that they 
   get none. The drawn edges do touch the ticks' heads.
 - A tick doesn't fit unless it has ink within 2.5 pixels of its start. So where a slope folds, one
   that heads out of it isn't drawn where it comes back in.
-- A ramp's or a label's side is on the higher edge if it's up to 1 cm in front of it or 10 cm behind,
-  at a slant of up to 1 in 50. A label, or a ramp without heights, that overlaps the edge by more
-  lies across the slope, which is blank there, with nothing listed. A ramp with heights gets the same
-  1 cm at the lower edge before it divides the slope.
+- Ticks make way for any side of a ramp or a label that's behind the higher edge, or up to 1 cm in
+  front of it. If the side goes on down the slope, they only do so if it first runs along the edge, at
+  a slant of up to 1 in 50. A label, or a ramp without heights, that overlaps the edge by more lies
+  across the slope, which is blank there, with nothing listed.
+- A ramp with heights doesn't divide the slope where it overlaps either edge by up to 1 cm, at a slant
+  of up to 1 in 50.
 - If a ramp with heights overlaps its surveyed side slope by up to 10 cm, at a slant of up to 1 in 50,
   only that slope's ticks start at its side. Beyond that the main slope's do too, and they shorten
   each other.

@@ -1,10 +1,11 @@
-// Finds the ramps and labels that lie behind a slope's higher edge, with a side on that edge. A
-// tick's head would touch one of those, so it's set back. Like pairing, this works on the ground.
+// Finds the sides of ramps and labels that are on a slope's higher edge, or close behind it. A
+// tick's head would touch one of those, so it's set back.
 import vectors { Vec3, vec2 }
 import ./box_tree { BoxTree }
 import ./exact
 import ./pairing { Ladder, Rung }
 import ./paper { Paper, floor }
+import ./parts { speck }
 import ./raster { Line }
 import ./rect { Rect }
 import ./reversals { level_tolerance }
@@ -17,6 +18,9 @@ import ./ticks { Tick }
 pub const deepest_overlap = 0.0105  // That's a centimeter, however the floats are rounded.
 const widest_gap = 0.1
 const steepest_slant = 0.02
+
+// In pixels. A side that's this far behind an edge can't be next to a pixel of its slope.
+const safe_gap = 2.0
 
 // One search serves this many pieces of an edge.
 const pieces_per_search = 32
@@ -48,37 +52,66 @@ pub fn Walls.of(outlines: [Outline]) -> Walls {
   Walls.new(all)
 }
 
-// Returns the walls that are on the higher edge of any of a slope's rows. With them come any other
-// walls of their outlines that come up to it from behind, since those may be on the same pixels.
-pub fn Walls.behind(self, rows: [Ladder]) -> Walls {
+// Returns the walls that the ticks of a slope's rows have to make way for.
+pub fn Walls.behind(self, rows: [Ladder], paper: Paper) -> Walls {
   if @all.is_empty() { return self }
-  var found = rows.flat_map(row => @behind_pieces(row.rungs, higher_pieces))
+  gap = widest_gap.max_ignoring_nan(safe_gap / paper.pixels_per_meter())
+  var found =
+    rows.flat_map(row => @along_pieces(row.rungs, higher_pieces, gap)) + @stopping_short(rows, gap)
   found.sort()
   found.dedup()
   Walls.new(found.map(at => @all[at]))
 }
 
-// The same for both edges, whichever is higher. It returns the walls' indexes.
+// Returns the indexes of the walls that run along either edge. That's the same at every scale.
 pub fn Walls.behind_either_edge(self, rungs: [Rung]) -> Set<Int> {
-  Set.of(@behind_pieces(rungs, both_pieces))
+  Set.of(@along_pieces(rungs, both_pieces, widest_gap))
 }
 
-fn Walls.behind_pieces(self, rungs: [Rung], pieces_of: fn([Rung]) -> List<Piece>) -> List<Int> {
+// Finds the walls that run along a piece, wherever they go from there. With them come any other
+// walls of their outlines that come up to it from behind, since those may be on the same pixels.
+fn Walls.along_pieces(
+  self,
+  rungs: [Rung],
+  pieces_of: fn([Rung]) -> List<Piece>,
+  gap: F64,
+) -> List<Int> {
   var found = Set<Int>(), backing = Set<Int>()
   for batch in batches_of(rungs) {
     pieces = pieces_of(batch)
-    for at in @near(pieces) {
+    for at in @near(pieces, gap) {
       wall = @all[at]
-      if pieces.any(piece => piece.has_on_it(wall)) {
+      if pieces.any(piece => piece.has_on_it(wall, gap)) {
         found.add(at)
         backing.add(wall.outline)
-      } else if pieces.any(piece => piece.has_just_behind(wall)) {
+      } else if pieces.any(piece => piece.has_just_behind(wall, gap)) {
         found.add(at)
       }
     }
   }
 
   found.keys().filter(at => backing.has(@all[at].outline))
+}
+
+// Finds the walls that come within the gap of a higher edge, at any slant, and nowhere go on down
+// the slope. One that faces away from it is hidden by the rest of its outline.
+fn Walls.stopping_short(self, rows: [Ladder], gap: F64) -> List<Int> {
+  var close = Set<Int>(), across = Set<Int>()
+  for row in rows {
+    for batch in batches_of(row.rungs) {
+      pieces = higher_pieces(batch)
+      for at in @near(pieces, gap) {
+        wall = @all[at]
+        if pieces.any(piece => piece.has_in_front(wall, 2.0 * gap)) {
+          across.add(at)
+        } else if pieces.any(piece => piece.is_backed_by(wall, gap)) {
+          close.add(at)
+        }
+      }
+    }
+  }
+
+  close.difference(across).keys()
 }
 
 // A piece of a higher edge that a wall runs beside, and how many meters in front of it that is.
@@ -88,7 +121,7 @@ pub data Beside { wall: Int, from: Place, to: Place, overlap: F64 }
 pub fn Walls.each_beside(self, rungs: [Rung], visit: fn(Beside)) {
   for batch in batches_of(rungs) {
     pieces = higher_pieces(batch)
-    for wall in @near(pieces) {
+    for wall in @near(pieces, widest_gap) {
       for piece in pieces {
         if piece.overlap_of(@all[wall]) is some(overlap) and overlap.abs() <= widest_gap {
           visit(Beside { wall, from: piece.from, to: piece.to, overlap })
@@ -104,13 +137,13 @@ fn batches_of(rungs: [Rung]) -> List<[Rung]> {
   })
 }
 
-fn Walls.near(self, pieces: [Piece]) -> List<Int> {
+fn Walls.near(self, pieces: [Piece], gap: F64) -> List<Int> {
   var low = (pieces.first() else return []).from, high = low
   for piece in pieces {
     (low, high) = (low.min(piece.from).min(piece.to), high.max(piece.from).max(piece.to))
   }
 
-  @boxes.overlapping(box_around(low - widest_gap, high + widest_gap))
+  @boxes.overlapping(box_around(low - vec2(gap, gap), high + vec2(gap, gap)))
 }
 
 pub fn Walls.lines(self, paper: Paper) -> List<Line> {
@@ -169,7 +202,9 @@ fn pieces_above(rungs: [Rung], least: F64) -> List<Piece> {
 fn add_piece(edit pieces: List<Piece>, one: Place, other: Place, downhill: Place) {
   (from, to) = if (other - one).cross(downhill) < 0.0 { (one, other) } else { (other, one) }
   length = (to - from).length()
-  if length > 0.0 {
+
+  // A speck could face any way.
+  if length > speck {
     pieces.push(Piece { from, to, direction: (to - from) / length, length })
   }
 }
@@ -179,8 +214,8 @@ fn Piece.locate(self, place: Place) -> Place {
   vec2(@direction.dot(place - @from), (place - @from).cross(@direction))
 }
 
-fn Piece.has_on_it(self, wall: Wall) -> Bool {
-  @overlap_of(wall) is some(overlap) and -widest_gap <= overlap <= deepest_overlap
+fn Piece.has_on_it(self, wall: Wall, gap: F64) -> Bool {
+  @overlap_of(wall) is some(overlap) and -gap <= overlap <= deepest_overlap
 }
 
 // Returns none unless the two run side by side, the same way, so that the wall faces the slope.
@@ -193,10 +228,29 @@ fn Piece.overlap_of(self, wall: Wall) -> F64? {
   if slant.abs() <= steepest_slant { overlap } else { none }
 }
 
-fn Piece.has_just_behind(self, wall: Wall) -> Bool {
+fn Piece.has_just_behind(self, wall: Wall, gap: F64) -> Bool {
   ends = [@locate(wall.from), @locate(wall.to)]
   ends.all(end => end.y <= deepest_overlap)
-    and ends.any(end => end.y >= -widest_gap and -widest_gap <= end.x <= @length + widest_gap)
+    and ends.any(end => end.y >= -gap and -gap <= end.x <= @length + gap)
+}
+
+fn Piece.is_backed_by(self, wall: Wall, gap: F64) -> Bool {
+  way = @locate(wall.to) - @locate(wall.from)
+  way.x > -way.y.abs() and @has_in_box(wall, vec2(-gap, -gap), vec2(@length + gap, deepest_overlap))
+}
+
+// It looks a little past its ends, where a wall may leave the edge at a slant.
+fn Piece.has_in_front(self, wall: Wall, depth: F64) -> Bool {
+  @has_in_box(wall, vec2(-deepest_overlap, deepest_overlap), vec2(@length + deepest_overlap, depth))
+}
+
+// Whether any of the wall is between two corners, which are measured as `locate` does.
+fn Piece.has_in_box(self, wall: Wall, low: Place, high: Place) -> Bool {
+  (from, to, size) = (@locate(wall.from), @locate(wall.to), high - low)
+  (offset, way) = (from + to - low - high, to - from)
+  offset.x.abs() <= size.x + way.x.abs()
+    and offset.y.abs() <= size.y + way.y.abs()
+    and way.cross(offset).abs() <= size.x * way.y.abs() + size.y * way.x.abs()
 }
 
 // It's in whole meters.

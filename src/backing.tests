@@ -3,14 +3,16 @@ import ./pairing
 import ./samples { slope_of }
 import ./survey { parse }
 
+const standard = Paper { scale: 500, dpi: 300 }
+
 // Returns how many of an outline's sides a slope makes way for. Its crest runs from 0 0 to 40 0,
 // and its toe is to the south.
 fn walls_behind(corners: Str, is_toe_higher: Bool = false) -> Int {
   toe = if is_toe_higher { "0 -8 9, 40 -8 9" } else { "0 -8 0, 40 -8 0" }
   ladder = pairing.pair(slope_of("0 0 4, 40 0 4", toe))
   outline = parse("ramp, {corners}".replace(", ", "\n")).ramps[0].outline
-  count = Walls.of([outline]).behind([ladder]).all.size
-  expect Walls.of([outline.reversed()]).behind([ladder]).all.size == count
+  count = Walls.of([outline]).behind([ladder], standard).all.size
+  expect Walls.of([outline.reversed()]).behind([ladder], standard).all.size == count
   count
 }
 
@@ -23,17 +25,20 @@ test "a side on the higher edge counts, and so do those that leave it for the gr
   expect walls_behind("10 0, 26 0, 26 -8, 30 -8, 30 4, 10 4") == 2
 }
 
-test "it may be a centimeter in front of the edge, or ten behind it" {
+test "so do the sides of a corner that only touches the edge" {
+  expect walls_behind("20 0, 30 4, 10 4") == 2
+}
+
+test "a side may be a centimeter in front of the edge, or ten behind it" {
   (y, count) = each((-0.011, 0), (-0.01, 3), (0.099, 3), (0.101, 0))
   expect walls_behind("10 {y}, 30 {y}, 20 4") == count
 }
 
-test "nothing counts that's on the slope, crosses the edge, only touches it, or is at the foot" {
+test "nothing counts that's on the slope, crosses the edge, or is at the foot" {
   corners = each(
     "5 0, 9 0, 15 -8, 11 -8",
     "10 0.05, 30 0.05, 30 -4, 10 -4",
     "10 0.5, 30 -0.5, 30 4, 10 4",
-    "20 0, 30 4, 10 4",
     "10 -8, 30 -8, 30 -12, 10 -12",
     "41 0, 50 0, 50 4",
   )
@@ -52,5 +57,5 @@ test "every ramp along a long slope is found, in whatever order they're given" (
 
   rng.shuffle(edit ramps)
   ladder = pairing.pair(slope_of("-500 0 4, 500 0 4", "-500 -2 0, 500 -2 0"))
-  expect Walls.of(ramps).behind([ladder]).all.size == 300
+  expect Walls.of(ramps).behind([ladder], standard).all.size == 300
 }

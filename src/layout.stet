@@ -64,7 +64,7 @@ pub fn Layout.new(survey: Survey, take ladders: List<Ladder>, paper: Paper) -> L
   for slope, ladder in take ladders {
     ground = ground_of(survey.slopes[slope], ladder, paper)
     rows = splitter.rows_of(survey, slope, ladder)
-    behind = walls.behind(rows)
+    behind = walls.behind(rows, paper)
     grounds.push(ground.kept_clear_of(behind.lines(paper)))
     add_rows(edit queue, slope, rows, behind, paper)
   }

@@ -412,6 +412,14 @@ test "a road or a label that's just clear of the crest takes no ticks from a sma
 test "on any paper, nothing that's behind the higher edge takes a tick, however close it comes" (
   seed: u32,
 ) {
+  expect_no_tick_lost_to_a_gap(seed)
+}
+
+test "nor does it where two pairs are only a speck apart" {
+  expect_no_tick_lost_to_a_gap(each(10_019, 29_549))
+}
+
+fn expect_no_tick_lost_to_a_gap(seed: u32) {
   var rng = random.new(seed)
   paper = any_paper(edit rng)
   gap = 3.0 * rng.float().powi(2) / paper.pixels_per_meter()
