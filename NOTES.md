@@ -1,9 +1,7 @@
 # Notes
 
 ## Open questions
-- **Does a grid point just off the sheet show the arm that reaches onto it?** The ticket only gives
-  crosses to points of the sheet, but a larger sheet has that arm's pixels, and sheets must match
-  (rule 5). So we draw it: a sheet may have a stub of up to 2 mm at its border, with no center.
+None.
 
 ## Rules that must always hold
 1. Every tick starts at the higher end of its own part of a slope: on an edge, whatever the survey
@@ -92,6 +90,7 @@ Sizes are on the paper. Below 150 dpi, they keep the number of pixels that they 
   or a column of pixels.
 - The list of reversed places covers the whole survey, whatever the sheet, and gives places on the
   crest. A slope with no name is known by its number in the file.
+- A grid point just off the sheet leaves a stub of up to 2 mm at its border, with no center.
 - A cross's pixel is worked out exactly, but surveyed points are first rounded to 1/256 of a pixel.
   So a line along a grid line may, rarely, be one pixel east or south of its crosses.
 - The 10 mm between crosses is from point to point, before any rounding to pixels. Below 150 dpi
