@@ -226,6 +226,16 @@ test "a file is replaced by the plan unless it holds the survey, however that wa
   })
 }
 
+test "a copy of the survey isn't replaced by the plan" with scenarios {
+  survey = "slope land side\ncrest\n0 0 4\n40 0 4\ntoe\n0 -12 0\n40 -12 0\n"
+  with_tool(() => {
+    for name in ["survey.txt", "copy.txt"] { scenarios.write_file(name, survey) }
+    expect run_command("survey.txt --scale 500 --out copy.txt")
+      == refusal(2, "the plan would overwrite the survey")
+    expect read_file_bytes("copy.txt") == survey.bytes
+  })
+}
+
 // Returns the saved plan's header, and its black pixels' columns and rows on the shared grid.
 fn saved_plan() -> (Text, Set<(Int, Int)>) {
   file = read_file_bytes("plan") else panic("a plan was saved")

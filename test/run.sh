@@ -18,4 +18,15 @@ code=0
 test "$code" = 2
 test "$(head -n 1 dike.txt)" = 'slope dike'
 
+code=0
+cat dike.txt | "$PROGRAM" /dev/stdin --scale 500 --out dike.txt 2> err || code=$?
+test "$code" = 2
+test "$(head -n 1 dike.txt)" = 'slope dike'
+
+# This is how a shell passes <(cat dike.txt).
+code=0
+cat dike.txt | "$PROGRAM" /dev/fd/3 --scale 500 --out dike.txt 3<&0 < /dev/null 2> err || code=$?
+test "$code" = 2
+test "$(head -n 1 dike.txt)" = 'slope dike'
+
 "$PROGRAM" --help | grep -q usage
