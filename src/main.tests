@@ -204,24 +204,31 @@ test "whatever fails, the plan is whole or missing" with scenarios {
   with_tool(() => check_all_or_nothing("dike -s 10000 -o plan"))
 }
 
+type Source = dash | dike | twin
+type Target = dike | twin | other | longer | shorter
+
 test "a file is replaced by the plan unless it holds the survey, however that was given" (
-  is_named: Bool,
-  is_out_the_survey: Bool,
+  source: Source,
+  target: Target,
   position: u8,
 ) with scenarios {
   // The other file has the survey's size, and all but one of its bytes.
+  at = Int(position) % dike.size
   var other = copy dike.bytes
-  other[Int(position) % other.size] = '!'
+  other[at] = '!'
   with_tool(() => {
+    scenarios.write_file("twin", dike)
     scenarios.write_file("other", other)
-    (survey, out) =
-      (if is_named { "dike" } else { "-" }, if is_out_the_survey { "dike" } else { "other" })
+    scenarios.write_file("longer", "{dike}\n")
+    scenarios.write_file("shorter", dike[..at])
+    (survey, out) = (if source is :dash { "-" } else { source.name }, target.name)
+    is_the_survey = read_file_bytes("{out}") == dike.bytes
     outcome = run_command("{survey} -s 10000 -o ./{out}", input: dike)
-    expect read_file_bytes("dike") == dike.bytes
-    if is_out_the_survey {
+    expect read_file_bytes("dike") == dike.bytes and read_file_bytes("twin") == dike.bytes
+    if is_the_survey {
       expect outcome == refusal(2, "the plan would overwrite the survey")
     } else {
-      expect outcome == CommandResult {} and (read_file_bytes("other") else []).starts_with("P4")
+      expect outcome == CommandResult {} and (read_file_bytes("{out}") else []).starts_with("P4")
     }
   })
 }
