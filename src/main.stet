@@ -68,9 +68,9 @@ fn read_survey(file: cli.FileOrDash, out: Path) -> Survey {
   survey
 }
 
-// A survey on standard input has no name, so it can only be known by its text.
+// A survey that comes through a pipe can only be known by its text, even if the pipe has a name.
 fn holds_survey(out: Path, file: cli.FileOrDash, text: [u8]) -> Bool {
-  if file.path() is some(path) { return io.is_same_file(path, out) }
+  if file.path() is some(path) and io.is_same_file(path, out) { return true }
   stat = io.stat(out) else return false
   stat.kind is :file and stat.size == text.size and io.read(out) == text
 }
