@@ -1049,6 +1049,36 @@ fn expect_bare_crown_with_ramps(seed: u32) {
   expect ink.all(pixel => not is_inside(center_of(pixel), closed(groyne.flanked)))
 }
 
+const wide_dike = "slope dike, crest, 0 0 6, 50 0 6, toe, 0 -24 0, 50 -24 0"
+
+test "a dike's ticks stop at a washout in its slope, whichever is first in the file" {
+  (low_rim, floor, count) = each((1.5, 0.0, 102), (4.5, 4.0, 32))
+  rim = "15 -6 4.5, 35 -6 4.5, 35 -18 {low_rim}, 15 -18 {low_rim}, 15 -6 4.5"
+  bottom = ["18 -9", "32 -9", "32 -15", "18 -15", "18 -9"].map(corner => "{corner} {floor}")
+  washout = "slope washout, crest, {rim}, toe, {bottom.join(", ")}"
+  (text, dike) = each(("{wide_dike}, {washout}", 0), ("{washout}, {wide_dike}", 1))
+  found = drawn(survey_of(text), standard)
+
+  // The floor is columns 425 to 755, and rows 212 to 354.
+  expect found.all(one => one.pixels.all(((x, y)) => not (425 <= x <= 755 and 212 <= y <= 354)))
+  expect found.count(one => one.slope == dike) == 40
+  own = found.filter(one => one.slope != dike).map(one => one.pixels)
+  expect own.size == count and own == drawn(survey_of(washout), standard).map(one => one.pixels)
+}
+
+fn square(half: Int, height: Int) -> Text {
+  [(-1, -1), (1, -1), (1, 1), (-1, 1), (-1, -1)]
+    .map(((x, y)) => "{x * half} {y * half} {height}")
+    .join(", ")
+}
+
+test "two tiers and a pond on top of them keep all their ticks" {
+  lower = "slope lower tier, crest, {square(20, 2)}, toe, {square(26, 0)}"
+  upper = "slope upper tier, crest, {square(14, 5)}, toe, {square(20, 2)}"
+  pond = "slope pond, crest, {square(8, 5)}, toe, {square(4, 3)}"
+  expect heads_in("{lower}, {upper}, {pond}").size == 414
+}
+
 fn Drawn.tip(self) -> Place { on_ground(@tick.start + @tick.direction * @reach()) }
 
 expect ruler_order(7) == [0, 4, 2, 6, 1, 5, 3]
