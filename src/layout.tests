@@ -10,9 +10,9 @@ import ./paper { Dpi, Pixels, Scale }
 import ./reversals
 import ./samples {
   Shape, any_groyne, any_paper, any_slope, backed_bank, border_of, divided_survey, land_side,
-  ramps_on, survey_of, distance_to_line, heights_at, nested_rings, off_grid, reversed_if, slope_of,
-  stated, surveyed, tangled_survey, to_millimeters, winding_dike, with_knot, with_waves,
-  without_heights,
+  ramps_on, survey_of, distance_to_line, heights_at, nested_rings, off_grid, reversed_if,
+  ring_through, slope_of, stated, surveyed, tangled_survey, to_millimeters, winding_dike, with_knot,
+  with_waves, without_heights,
 }
 import ./survey { Outline, Place, Point, Ramp, parse }
 
@@ -1077,6 +1077,71 @@ test "two tiers and a pond on top of them keep all their ticks" {
   upper = "slope upper tier, crest, {square(14, 5)}, toe, {square(20, 2)}"
   pond = "slope pond, crest, {square(8, 5)}, toe, {square(4, 3)}"
   expect heads_in("{lower}, {upper}, {pond}").size == 414
+}
+
+test "no tick enters a mound or a pit from outside, whatever the slopes and their order" (
+  seed: u32,
+  shape: Shape,
+  has_ramps: Bool,
+) {
+  var rng = random.new(seed)
+  slope = with_waves(edit rng, any_slope(edit rng, shape))
+  rungs = pairing.pair(slope).rungs
+  var slopes: List<(Slope, List<Point>)> = [
+    (slope, if shape is :mound { slope.toe } else if shape is :pit { slope.crest } else { [] }),
+  ]
+  for _ in 0..=rng.below(3) {
+    slopes.push(ring_through(edit rng, rungs[rng.below(rungs.size)].place_at(rng.float().powi(3))))
+  }
+
+  rng.shuffle(edit slopes)
+  ramps: List<Ramp> = if has_ramps { ramps_on(edit rng, slope) } else { [] }
+  for one in drawn(Survey { slopes: slopes.map(each => each.0), ramps }) {
+    start = one.tick.start.times(vec2(pixel_size, -pixel_size))
+    for (_, edge) in slopes {
+      if edge.is_empty() or Edge.new(edge).covers(start) { continue }
+      expect one.pixels.all(pixel => not is_inside(center_of(pixel), edge))
+    }
+  }
+}
+
+// In millimeters.
+type Setback = Int where -20 <= it <= 9000
+
+test "one that heads for it goes right up to it, and one that starts on it or inside is as before" (
+  degrees: Degrees,
+  setback: Setback,
+  is_pit: Bool,
+) {
+  turn = vec2(F64(degrees).to_radians().cos(), F64(degrees).to_radians().sin())
+  near = F64(setback) / 1000.0
+  [crest, toe] = [0.0, -20.0].map(y => [vec2(0.0, y), vec2(20.0, y)].map(end => end.rotate(turn)))
+    else panic("there are two")
+  [outer, inner] = [0.0, 2.0].map(inset => {
+    (west, east, north, south) = (inset - 5.0, 25.0 - inset, -near - inset, inset - near - 5.0)
+    [
+      vec2(west, north),
+      vec2(east, north),
+      vec2(east, south),
+      vec2(west, south),
+      vec2(west, north),
+    ].map(corner => corner.rotate(turn))
+  }) else panic("there are two")
+
+  (top, foot) = if is_pit { (outer, inner) } else { (inner, outer) }
+  dike = Slope { name: "dike", crest: at_height(crest, 9.0), toe: at_height(toe, 0.0) }
+  ring = Slope { name: "ring", crest: at_height(top, 3.0), toe: at_height(foot, 0.0) }
+  alone = drawn(Survey { slopes: [dike] }).map(one => one.pixels)
+  found = drawn(Survey { slopes: [dike, ring] }).filter(one => one.slope == 0)
+  if setback <= 0 {
+    expect found.map(one => one.pixels) == alone
+    return
+  }
+
+  // The shortest tick is 4 pixels, and its clearance has to stay off the edge's own pixels.
+  room = near / pixel_size
+  expect found.size == alone.size or room < 7.0
+  expect found.all(one => room - 5.0 < one.reach() < room)
 }
 
 fn Drawn.tip(self) -> Place { on_ground(@tick.start + @tick.direction * @reach()) }

@@ -276,6 +276,19 @@ pub fn ramps_on(edit rng: random.Rng, slope: Slope) -> List<Ramp> {
   })
 }
 
+// Returns a mound or a pit that's 8 to 25 m across, and its outer edge. That passes through the
+// place, and is on any side of it.
+pub fn ring_through(edit rng: random.Rng, place: Place) -> (Slope, List<Point>) {
+  (inner, outer) = nested_rings(edit rng)
+  touch = outer[0].mix(outer[1], rng.float())
+  [small, large] = [inner, outer].map(
+    edge => reversed_if(rng.below(2) == 0, edge.map(corner => place + (corner - touch) / 2.0))
+  ) else panic("there are two")
+  is_pit = rng.below(2) == 0
+  ring = if is_pit { surveyed(large, small) } else { surveyed(small, large) }
+  (ring, if is_pit { ring.crest } else { ring.toe })
+}
+
 pub fn to_millimeters(place: Place) -> Place { (place * 1000.0).map(F64.round) / 1000.0 }
 
 // Returns a ramp's corners with their heights, and its first one again.
