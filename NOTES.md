@@ -24,8 +24,10 @@ None.
 14. Every cross of the map grid is at its true coordinates.
 15. The grid only adds ink, and none in a label. It changes no tick and nothing in the list.
 16. A ramp or a label behind the higher edge never blanks the slope.
+17. No tick enters a mound or a pit from outside.
 
 On an open slope, rules 7 and 9 depend on the toe's direction being stated or guessed rightly.
+Rule 7 doesn't cover another slope's tick that starts inside a mound's or a pit's outer edge, or on it.
 Rule 16 gives way to rules 2 and 3 on a slope that's too narrow to have a pixel clear of the outline.
 
 ## Other rules
@@ -84,6 +86,9 @@ Sizes are on the paper. Below 150 dpi, they keep the number of pixels that they 
   they may cut off the whole slope.
 - Long ticks are placed before the short ones beside them. Where slopes overlap, the first in the
   file goes first.
+- A tick starts on a mound's or a pit's outer edge if it's under 1 mm from it. One that starts outside
+  keeps its white space off that edge too, so it's also stopped if it only grazes it, and is dropped
+  if that leaves no room for the shortest tick.
 - The line called the crest is drawn about 0.25 mm wide, even where it's the lower one. Toes and ramps
   are about 0.1 mm. No line is drawn in a label.
 - A sheet has every pixel that its ground is on, so sheets that share a border usually share a row

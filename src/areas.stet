@@ -24,9 +24,10 @@ pub fn Areas.new(outlines: [Outline]) -> Areas {
   Areas { walls, boxes: BoxTree.new(boxes), outlines: order }
 }
 
-// Returns how many of the outlines go around the place. One that it's exactly on may count or not.
-pub fn Areas.count_around(self, place: Place) -> Int {
-  @boxes.overlapping(box_around(place, place)).count(at => {
+// Returns the indexes of the outlines that go around the place. One that it's exactly on may count
+// or not.
+pub fn Areas.around(self, place: Place) -> List<Int> {
+  @boxes.overlapping(box_around(place, place)).filter_map(at => {
     outside = nearest_on_border(@boxes.levels[0][at], place)
     crossed = @walls.boxes.overlapping(box_around(place, outside)).count(index => {
       wall = @walls.all[index]
@@ -35,9 +36,11 @@ pub fn Areas.count_around(self, place: Place) -> Int {
         and (wall.from.mix(wall.to, fraction) - place).dot(outside - place) > 0.0
     })
 
-    crossed % 2 == 1
+    if crossed % 2 == 1 { @outlines[at] } else { none }
   })
 }
+
+pub fn Areas.count_around(self, place: Place) -> Int { @around(place).size }
 
 fn nearest_on_border(box: Rect, place: Place) -> Place {
   ends = [

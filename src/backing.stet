@@ -158,7 +158,7 @@ pub fn Walls.set_back(self, take row: List<Tick>, paper: Paper) -> List<Tick> {
   if @all.is_empty() { return row }
   reach = F64(set_back_root_search) / 2.0 / paper.pixels_per_meter()
   row.map(tick => {
-    start = vec2(tick.start.x, -tick.start.y) / paper.pixels_per_meter()
+    start = paper.to_place(tick.start)
     nearby = @boxes.overlapping(box_around(start, start).grown(floor(reach) + 1))
     Tick { ..tick, is_set_back: nearby.any(at => @all[at].distance_to(start) < reach) }
   })
@@ -169,13 +169,18 @@ pub fn Wall.station_of(self, place: Place) -> F64 {
   (@to - @from).normalize_or_zero().dot(place - @from)
 }
 
-fn Wall.distance_to(self, place: Place) -> F64 {
+pub fn Wall.distance_to(self, place: Place) -> F64 {
   along = (@to - @from).normalize_or_zero()
   (@from + along * along.dot(place - @from).clamp(0.0, (@to - @from).length()) - place).length()
 }
 
-// A straight stretch of an edge, which has its slope on its right.
-data Piece { from: Place, to: Place, direction: Place, length: F64 }
+// A straight line that walls are measured from. A piece of an edge has its slope on its right.
+pub data Piece { from: Place, to: Place, direction: Place, length: F64 }
+
+pub fn Piece.new(from: Place, to: Place) -> Piece {
+  length = (to - from).length()
+  Piece { from, to, direction: (to - from) / length, length }
+}
 
 fn higher_pieces(rungs: [Rung]) -> List<Piece> { pieces_above(rungs, level_tolerance) }
 
@@ -201,12 +206,10 @@ fn pieces_above(rungs: [Rung], least: F64) -> List<Piece> {
 
 fn add_piece(edit pieces: List<Piece>, one: Place, other: Place, downhill: Place) {
   (from, to) = if (other - one).cross(downhill) < 0.0 { (one, other) } else { (other, one) }
-  length = (to - from).length()
+  piece = Piece.new(from, to)
 
   // A speck could face any way.
-  if length > speck {
-    pieces.push(Piece { from, to, direction: (to - from) / length, length })
-  }
+  if piece.length > speck { pieces.push(piece) }
 }
 
 // Returns how far along the piece a place is, and how far in front of it.
@@ -242,6 +245,11 @@ fn Piece.is_backed_by(self, wall: Wall, gap: F64) -> Bool {
 // It looks a little past its ends, where a wall may leave the edge at a slant.
 fn Piece.has_in_front(self, wall: Wall, depth: F64) -> Bool {
   @has_in_box(wall, vec2(-deepest_overlap, deepest_overlap), vec2(@length + deepest_overlap, depth))
+}
+
+// Whether any of the wall is in the rectangle that has this margin all around the piece.
+pub fn Piece.comes_within(self, margin: F64, wall: Wall) -> Bool {
+  @has_in_box(wall, vec2(-margin, -margin), vec2(@length + margin, margin))
 }
 
 // Whether any of the wall is between two corners, which are measured as `locate` does.

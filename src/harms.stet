@@ -51,6 +51,16 @@ pub proof fn ticks_clear_obstacles(
   has_room(layout, turn)
 }
 
+// No tick has a pixel that any part of a mound or a pit is on, if it has to stop at that one.
+pub proof fn ticks_stop_at_mounds(layout: Layout, turn: Int, x: Int, y: Int) {
+  require covers(layout.shape_of(turn), x, y)
+  claim every index in layout.rules.stops_of(layout.queue[turn].tick) {
+    not layout.rules.is_on_mound(index, x, y)
+  }
+
+  has_room(layout, turn)
+}
+
 // Each pixel of a tick is wholly inside its own slope.
 pub proof fn ticks_stay_inside(layout: Layout, turn: Int, x: Int, y: Int) {
   require covers(layout.shape_of(turn), x, y)

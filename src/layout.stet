@@ -1,6 +1,7 @@
 // Places a survey's ticks one at a time, each in the room that the earlier ones have left.
 import ./backing { Walls }
 import ./bitmap { Bitmap }
+import ./mounds { Mounds }
 import ./pairing { Ladder }
 import ./paper { Paper }
 import ./placer { Placer, Rules }
@@ -60,21 +61,25 @@ pub fn Layout.new(survey: Survey, take ladders: List<Ladder>, paper: Paper) -> L
 
   outlines = survey.outlines()
   (walls, splitter) = (Walls.of(outlines), Splitter.new(survey, ladders))
+  var mounds = Mounds.new(survey.slopes, ladders)
   var grounds = List<Polygon>(), queue = List<Entry>()
   for slope, ladder in take ladders {
     ground = ground_of(survey.slopes[slope], ladder, paper)
     rows = splitter.rows_of(survey, slope, ladder)
     behind = walls.behind(rows, paper)
     grounds.push(ground.kept_clear_of(behind.lines(paper)))
-    add_rows(edit queue, slope, rows, behind, paper)
+    add_rows(edit queue, slope, rows, behind, edit mounds, paper)
   }
 
-  obstacles = outlines.map(outline => paper.to_polygon([outline]))
-  Layout {
-    rules: Rules { nib: Nib.new(paper), wide_nib: Nib.with_clearance(paper), obstacles },
-    grounds,
-    queue,
+  rules = Rules {
+    nib: Nib.new(paper),
+    wide_nib: Nib.with_clearance(paper),
+    obstacles: outlines.map(outline => paper.to_polygon([outline])),
+    mounds: mounds.edges.map(edge => paper.to_polygon([edge])),
+    stop_lists: mounds.stop_lists,
   }
+
+  Layout { rules, grounds, queue }
 }
 
 fn add_rows(
@@ -82,13 +87,16 @@ fn add_rows(
   slope: Size,
   take rows: List<Ladder>,
   behind: Walls,
+  edit mounds: Mounds,
   paper: Paper,
 ) {
   claim every row in old rows { are_queued(queue, slope, ticks.along(row, paper)) }
   claim queue.size >= old queue.size and identical(queue[..old queue.size], old queue)
 
   for row in take rows {
-    add_to_queue(edit queue, slope, behind.set_back(ticks.along(row, paper), paper))
+    var marked = behind.set_back(ticks.along(row, paper), paper)
+    mounds.mark(edit marked, slope, paper)
+    add_to_queue(edit queue, slope, marked)
   }
 }
 

@@ -2,6 +2,7 @@
 import random
 import vectors { vec2, vec3 }
 import ./edge { Edge }
+import ./exact
 import ./nesting
 import ./occupancy { Occupancy }
 import ./outlines
@@ -255,12 +256,29 @@ fn expect_no_needless_drop(seed: u32) {
     interior = Interior.new(ground_of(slope, ladder, coarse), everywhere)
     for tick in ticks.along(ladder, coarse) {
       fits = [Nib.new(coarse), Nib.with_clearance(coarse)].all(nib => {
-        nib.trace(tick, nib.shortest, everywhere, interior, edit runs) and finished.has_room(runs)
+        nib.trace(tick, nib.shortest, everywhere, interior, edit runs)
+          and finished.has_room(runs)
+          and not enters_a_mound(runs, tick, survey.slopes[1 - index])
       })
 
-      expect not fits or found.any(one => one.slope == index and one.tick == tick)
+      expect not fits or found.any(one => one.slope == index and one.tick.aim() == tick.aim())
     }
   }
+}
+
+fn Tick.aim(self) -> (Pixels, Pixels, F64) { (@start, @direction, @length) }
+
+fn enters_a_mound(runs: [Rect], tick: Tick, other: Slope) -> Bool {
+  (crest, toe) = (Edge.new(other.crest), Edge.new(other.toe))
+  if not (crest.is_closed() and toe.is_closed()) or nesting.find(crest, toe) is none {
+    return false
+  }
+
+  is_pit = exact.double_area(other.crest).abs() > exact.double_area(other.toe).abs()
+  edge = if is_pit { crest } else { toe }
+  polygon = coarse.to_polygon([edge.points.map(point => point.xy())])
+  not edge.covers(tick.start.times(vec2(pixel_size, -pixel_size)))
+    and runs.any(run => not polygon.covered_runs(run).is_empty())
 }
 
 test "ticks that meet in a pit are shortened, and none is dropped" {

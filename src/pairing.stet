@@ -208,6 +208,13 @@ pub fn borders_of(slope: Slope, ladder: Ladder) -> List<Outline> {
   borders.map(border => border.map(point => point.xy()))
 }
 
+// Returns none unless the slope is a mound or a pit.
+pub fn outer_edge_of(slope: Slope, ladder: Ladder) -> Outline? {
+  if not ladder.is_ring or ladder.toe_side is none { return none }
+  is_pit = exact.double_area(slope.crest).abs() > exact.double_area(slope.toe).abs()
+  (if is_pit { slope.crest } else { slope.toe }).map(point => point.xy())
+}
+
 fn seems_backward(crest: Edge, toe: Edge) -> Bool {
   separation(crest, toe.reversed()) < separation(crest, toe)
 }

@@ -58,6 +58,10 @@ pub fn Paper.to_pixels(self, place: Place) -> Pixels {
   vec2(place.x, -place.y) * @pixels_per_meter()
 }
 
+pub fn Paper.to_place(self, position: Pixels) -> Place {
+  vec2(position.x, -position.y) / @pixels_per_meter()
+}
+
 pub fn Paper.to_vertex(self, place: Place) -> Vertex {
   position = @to_pixels(place) * F64(subpixels)
   Vertex { x: floor(position.x + 0.5), y: floor(position.y + 0.5) }

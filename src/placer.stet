@@ -1,4 +1,5 @@
 // Gives one tick after another as much of its length as there's room for.
+import ./bitmap { Bitmap }
 import ./occupancy { Occupancy }
 import ./raster { Interior, Polygon }
 import ./rect { Rect, agree_around, covers, touches }
@@ -7,8 +8,15 @@ import ./ticks { Tick }
 
 part proofs/placer
 
-// What every tick is drawn with, and has to keep clear of.
-pub data Rules { nib: Nib, wide_nib: Nib, obstacles: List<Polygon> }
+// What every tick is drawn with, and has to keep clear of. A mound, which may be a pit, only stops
+// the ticks whose list has its index.
+pub data Rules {
+  nib: Nib,
+  wide_nib: Nib,
+  obstacles: List<Polygon>,
+  mounds: List<Polygon> = [],
+  stop_lists: List<List<Int>> = [[]],
+}
 
 // Returns a rectangle that holds the tick and its clearance.
 pub fn Rules.area_of(self, tick: Tick) -> Rect { @wide_nib.bounds(tick) }
@@ -21,8 +29,13 @@ pub type Placer {
   pub readonly ink: ProofOnly<List<Rect>>,
   pub readonly runs: List<Rect>,
   occupancy: Occupancy,
+  mounds: MoundPixels,
 }
   claim @rules.is_recorded(@ink, @occupancy, @reach)
+  claim @rules.are_filled(@mounds, @reach)
+
+// A mound's pixels are only worked out when a tick has to stop at it.
+type MoundPixels = Map<Int, Bitmap>
 
 pub fn Placer.new(take rules: Rules, reach: Rect) -> Placer {
   claim identical(result.rules, rules) and result.reach == reach and result.ink == []
@@ -30,7 +43,7 @@ pub fn Placer.new(take rules: Rules, reach: Rect) -> Placer {
   var occupancy = Occupancy.new()
   for obstacle in rules.obstacles { occupancy.reserve(obstacle.covered_runs(reach.grown(1))) }
 
-  Placer { rules, reach, ink: proof_only([]), runs: [], occupancy }
+  Placer { rules, reach, ink: proof_only([]), runs: [], occupancy, mounds: Map() }
 }
 
 // Leaves `runs` empty if the tick is dropped.
@@ -39,9 +52,22 @@ pub fn Placer.place(edit self, tick: Tick, slope: Interior) {
   claim @runs == @rules.placed(tick, slope.polygon, old @ink) and @ink == old @ink + @runs
   claim identical(@rules, old @rules) and @reach == old @reach
 
-  @rules.trace_longest(tick, slope, @occupancy, @ink, edit @runs)
+  @rules.fill_mounds(tick, @reach, edit @mounds)
+  @rules.trace_longest(tick, slope, @occupancy, @mounds, @ink, edit @runs)
   if not @occupancy.try_take(@runs) { panic("a tick that fits has room") }
   @ink = proof_only(@ink + @runs)
+}
+
+fn Rules.fill_mounds(self, tick: Tick, reach: Rect, edit mounds: MoundPixels) {
+  proved require @are_filled(mounds, reach)
+  claim @are_filled(mounds, reach) and every index in @stops_of(tick) { mounds.has(index) }
+
+  for index in @stop_lists[Int(tick.stop_list)] {
+    if mounds.has(index) { continue }
+    var pixels = Bitmap.new()
+    pixels.fill_all(@mounds[index].covered_runs(reach))
+    mounds[index] = pixels
+  }
 }
 
 // Whatever is shorter than a length that fits should fit too, so this searches by halves.
@@ -50,21 +76,24 @@ fn Rules.trace_longest(
   tick: Tick,
   slope: Interior,
   occupancy: Occupancy,
+  mounds: MoundPixels,
   ink: ProofOnly<List<Rect>>,
   edit runs: List<Rect>,
 ) {
   proved require @is_recorded(ink, occupancy, @area_of(tick))
+  proved require @are_filled(mounds, @area_of(tick))
+    and every index in @stops_of(tick) { mounds.has(index) }
   claim runs == @placed(tick, slope.polygon, ink)
 
   var good = @nib.shortest, bad = @nib.full_length(tick)
-  if @try_length(tick, bad, slope, occupancy, ink, edit runs) { return }
-  if not @try_length(tick, good, slope, occupancy, ink, edit runs) { return runs.clear() }
+  if @try_length(tick, bad, slope, occupancy, mounds, ink, edit runs) { return }
+  if not @try_length(tick, good, slope, occupancy, mounds, ink, edit runs) { return runs.clear() }
   while bad - good > 1 {
     invariant @search(tick, good, bad, slope.polygon, ink)
       == @search(tick, @nib.shortest, @nib.full_length(tick), slope.polygon, ink)
 
     middle = good + (bad - good) / 2
-    if @try_length(tick, middle, slope, occupancy, ink, edit runs) {
+    if @try_length(tick, middle, slope, occupancy, mounds, ink, edit runs) {
       good = middle
     } else {
       bad = middle
@@ -82,20 +111,32 @@ fn Rules.try_length(
   length: Size,
   slope: Interior,
   occupancy: Occupancy,
+  mounds: MoundPixels,
   ink: ProofOnly<List<Rect>>,
   edit runs: List<Rect>,
 ) -> Bool {
   proved require @is_recorded(ink, occupancy, @area_of(tick))
+  proved require @are_filled(mounds, @area_of(tick))
+    and every index in @stops_of(tick) { mounds.has(index) }
   claim result == @fits(tick, length, slope.polygon, ink)
   claim if result {
     runs == @nib.shape(tick, length, @area_of(tick), slope.polygon)
   }
 
-  area = @area_of(tick)
+  (area, stops) = (@area_of(tick), @stop_lists[Int(tick.stop_list)][..])
   @wide_nib.trace(tick, length, area, slope, edit runs)
     and occupancy.has_room(runs)
+    and is_off_mounds(runs, stops, mounds)
     and @nib.trace(tick, length, area, slope, edit runs)
     and occupancy.has_room(runs)
+    and is_off_mounds(runs, stops, mounds)
+}
+
+fn is_off_mounds(runs: [Rect], stops: [Int], mounds: MoundPixels) -> Bool {
+  stops.all(index => {
+    pixels = mounds.get(index) else panic("a tick's mounds have been filled")
+    runs.all(run => pixels.is_blank(run))
+  })
 }
 
 // The rest is the plain version. `ink` is the pixels of the earlier ticks.
@@ -104,6 +145,26 @@ fn Rules.try_length(
 spec fn Rules.is_recorded(self, ink: [Rect], occupancy: Occupancy, area: Rect) -> Bool {
   every x: Int, y: Int {
     not area.is_on_or_beside(x, y) or occupancy.is_taken(x, y) == @is_taken(ink, x, y)
+  }
+}
+
+spec fn Rules.are_filled(self, mounds: MoundPixels, area: Rect) -> Bool {
+  every index, pixels in mounds, x: Int, y: Int {
+    not area.has(x, y) or pixels.is_black(x, y) == @is_on_mound(index, x, y)
+  }
+}
+
+pub spec fn Rules.stops_of(self, tick: Tick) -> [Int] {
+  @stop_lists.get(Int(tick.stop_list)) else []
+}
+
+pub spec fn Rules.is_on_mound(self, index: Int, x: Int, y: Int) -> Bool {
+  @mounds.get(index) is some(mound) and mound.is_on(x, y)
+}
+
+spec fn Rules.stops_in_time(self, tick: Tick, shape: [Rect]) -> Bool {
+  every index in @stops_of(tick), x: Int, y: Int {
+    not (covers(shape, x, y) and @is_on_mound(index, x, y))
   }
 }
 
@@ -121,7 +182,12 @@ pub spec fn Rules.fits(self, tick: Tick, length: Size, ground: Polygon, ink: [Re
 
   wide = @wide_nib.shape(tick, length, @area_of(tick), ground)
   narrow = @nib.shape(tick, length, @area_of(tick), ground)
-  wide.size > 0 and narrow.size > 0 and @has_room(wide, ink) and @has_room(narrow, ink)
+  wide.size > 0
+    and narrow.size > 0
+    and @has_room(wide, ink)
+    and @has_room(narrow, ink)
+    and @stops_in_time(tick, wide)
+    and @stops_in_time(tick, narrow)
 }
 
 // Returns the tick's pixels.

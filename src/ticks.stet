@@ -12,12 +12,23 @@ const closest_heads = 0.9    // A fan is no tighter than this where its ticks st
 const tip_gap = 0.3          // A long tick stops this far short of the lower edge.
 const widest_slope = 1000.0  // One mistyped point can make a slope look kilometers wide.
 
-// The direction has a length of 1, and the tick's length is in pixels. It's set back if a ramp or a
-// label lies right behind its start, and then its ink may begin further out.
-pub data Tick { start: Pixels, direction: Pixels, length: F64, is_set_back: Bool = false }
+// The direction has a length of 1, and the tick's length is in pixels.
+pub data Tick {
+  start: Pixels,
+  direction: Pixels,
+  length: F64,
+
+  // A ramp or a label lies right behind its start, so its ink may begin further out.
+  is_set_back: Bool = false,
+
+  // Which of the layout's lists has the mounds and pits that it stops at. The first is empty.
+  stop_list: u32 = 0,
+}
 
 pub spec fn Tick.is_aimed_like(self, other: Tick) -> Bool {
-  identical(self, Tick { ..other, is_set_back: @is_set_back })
+  identical(@start, other.start)
+    and identical(@direction, other.direction)
+    and identical(@length, other.length)
 }
 
 // Returns the ticks in order along the slope. Those at even indexes are the long ones.
