@@ -147,8 +147,17 @@ test "a tick's ink begins at the higher edge" (seed: u32, is_crest_higher: Bool)
   for one in drawn(survey) {
     slope = survey.slopes[one.slope]
     higher = if is_crest_higher { slope.crest } else { slope.toe }
-    expect one.pixels.any(pixel => distance_to_line(center_of(pixel), higher) < 2.5 * pixel_size)
+    expect_ink_near(higher, one, survey, 2.5)
   }
+}
+
+// It gets 4 pixels if there's a ramp or a label close to its start, which it may be set back from.
+fn expect_ink_near(edge: [Point], one: Drawn, survey: Survey, pixels: F64) {
+  start = one.tick.start.times(vec2(pixel_size, -pixel_size))
+  is_backed = one.tick.is_set_back
+    and survey.outlines().any(each => distance_to_line(start, closed(each)) < 8.0 * pixel_size)
+  limit = (if is_backed { 4.0 } else { pixels }) * pixel_size
+  expect one.pixels.any(pixel => distance_to_line(center_of(pixel), edge) < limit)
 }
 
 // Returns the edge that a tick starts on, if it's aimed at a lower place on the other one. Its
@@ -170,7 +179,7 @@ fn higher_edge(slope: Slope, tick: Tick) -> List<Point>? {
 fn expect_ink_at_higher_edges(survey: Survey, pixels: F64) {
   for one in drawn(survey) {
     higher = higher_edge(survey.slopes[one.slope], one.tick) else panic("{one.tick} runs uphill")
-    expect one.pixels.any(pixel => distance_to_line(center_of(pixel), higher) < pixels * pixel_size)
+    expect_ink_near(higher, one, survey, pixels)
   }
 }
 
@@ -181,6 +190,10 @@ test "so it does where the edges cross in height" (seed: u32, is_on_grid: Bool) 
 
 test "so it does where a tick would cross a few pixels of other ground first" {
   expect_ink_at_higher_edges(off_grid(tangled_survey(1), 1), 2.5)
+}
+
+test "it may begin further out where a corner lies just behind that edge" {
+  expect_ink_at_higher_edges(tangled_survey(1972), 2.5)
 }
 
 // A pixel's center is at most 1.59 from any part of the pixel beside it.
