@@ -457,6 +457,14 @@ fn expect_no_tick_lost_to_a_gap(seed: u32) {
   expect_no_tick_lost(backed_bank(edit rng, paper, -gap), paper)
 }
 
+test "a road or a label that overlaps the crest by 1 cm takes no ticks from a detailed plan" {
+  (overlap, dpi): (F64, Dpi) = each((0.01, 600), (0.005, 1200))
+  (keyword, z) = each(("ramp", " 2"), ("ramp", ""), ("label", ""))
+  road = "{keyword} road, 0 {-overlap}{z}, 12 {-overlap}{z}, 12 2{z}, 0 2{z}"
+  survey = survey_of("slope bank, crest, 0 0 2, 12 0 2, toe, 0 -3 0, 12 -3 0, {road}")
+  expect drawn(survey, Paper { scale: 100, dpi }).size == 96
+}
+
 // Each tick also has to reach as far as it does alone, and begin at the edge or an outline's side.
 fn expect_no_tick_lost(survey: Survey, paper: Paper) {
   (alone, found) = (drawn(Survey { slopes: survey.slopes }, paper), drawn(survey, paper))
