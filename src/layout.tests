@@ -465,6 +465,23 @@ test "a road or a label that overlaps the crest by 1 cm takes no ticks from a de
   expect drawn(survey, Paper { scale: 100, dpi }).size == 96
 }
 
+// In millimeters.
+type Lip = Int where 0 <= it <= 10
+
+test "nor does anything that overlaps it by up to 1 cm, on any paper" (seed: u32, lip: Lip) {
+  var rng = random.new(seed)
+  paper = any_paper(edit rng)
+  survey = backed_bank(edit rng, paper, F64(lip) / 1000.0)
+  ladder = pairing.pair(survey.slopes[0])
+  if Splitter.new(survey, [ladder]).rows_of(survey, 0, ladder) == [ladder] {
+    return expect_no_tick_lost(survey, paper)
+  }
+
+  // A slanting side with heights divides the slope. That may stretch the spacing by a tick, and
+  // start one at a slant of over 45°.
+  expect drawn(survey, paper).size >= drawn(Survey { slopes: survey.slopes }, paper).size - 2
+}
+
 // Each tick also has to reach as far as it does alone, and begin at the edge or an outline's side.
 fn expect_no_tick_lost(survey: Survey, paper: Paper) {
   (alone, found) = (drawn(Survey { slopes: survey.slopes }, paper), drawn(survey, paper))
