@@ -6,7 +6,8 @@ None.
 ## Rules that must always hold
 1. Every tick starts at the higher end of its own part of a slope: on an edge, whatever the survey
    calls that edge, or on the side of a ramp with heights. At a ramp's side, or where a label lies
-   behind that end, its ink may begin up to 4 pixels from it.
+   behind that end, its ink may begin up to 4 pixels from it. If a ramp or a label overlaps that end
+   by up to 1 cm, those are counted from the overlapping side.
 2. No part of a tick is outside its slope, and no tick crosses a ramp.
 3. No tick touches another tick, a label or a ramp, even corner to corner.
 4. A crowded tick is shortened, and is only dropped if it doesn't fit at its shortest.
@@ -23,7 +24,7 @@ None.
 13. Only a ramp with a height at every corner divides a slope.
 14. Every cross of the map grid is at its true coordinates.
 15. The grid only adds ink, and none in a label. It changes no tick and nothing in the list.
-16. A ramp or a label behind the higher edge never blanks the slope.
+16. A ramp or a label behind the higher edge, or up to 1 cm over it, never blanks the slope.
 17. No tick enters a mound or a pit from outside.
 
 On an open slope, rules 7 and 9 depend on the toe's direction being stated or guessed rightly.
@@ -71,6 +72,9 @@ Sizes are on the paper. Below 150 dpi, they keep the number of pixels that they 
   need ink within 4 pixels of their start. So one may be dropped in a sharp inside corner, or where
   it leaves the edge at a slant of over 45°. A second outline that's only on the pixels of the first
   one's side can't be told from it, and stops no ticks.
+- Where an outline overlaps the edge by up to 1 cm, a tick has its head at that side, and its tip where
+  it would have been. If a side runs along the edge and slowly drifts onto the slope, ticks go on
+  until it overlaps by about 1.5 cm or 2 pixels, whichever is more.
 - A tick doesn't resume beyond a label or a ramp without heights, so the rest of its part is blank.
 - Ramps with heights that overlap or adjoin divide a slope as one. Parts end on the outer sides.
 - Long and short ticks keep alternating from an undivided stretch into the part beside it. Where a

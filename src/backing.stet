@@ -19,8 +19,16 @@ pub const deepest_overlap = 0.0105  // That's a centimeter, however the floats a
 const widest_gap = 0.1
 const steepest_slant = 0.02
 
+// In meters. A side that overlaps the edge is this close to the start of a tick that it covers, and
+// covers at most this much of it, which takes a slant of 75°.
+const farthest_cover = 1.5 * deepest_overlap
+const longest_cover = 4.0 * deepest_overlap
+
 // In pixels. A side that's this far behind an edge can't be next to a pixel of its slope.
 const safe_gap = 2.0
+
+// In pixels. A place that's this far from a side isn't on one of its pixels, or next to one.
+const widest_slit = 2.9
 
 // One search serves this many pieces of an edge.
 const pieces_per_search = 32
@@ -56,10 +64,8 @@ pub fn Walls.of(outlines: [Outline]) -> Walls {
 pub fn Walls.behind(self, rows: [Ladder], paper: Paper) -> Walls {
   if @all.is_empty() { return self }
   gap = widest_gap.max_ignoring_nan(safe_gap / paper.pixels_per_meter())
-  var found =
-    rows.flat_map(row => @along_pieces(row.rungs, higher_pieces, gap)) + @stopping_short(rows, gap)
-  found.sort()
-  found.dedup()
+  along = Set.of(rows.flat_map(row => @along_pieces(row.rungs, higher_pieces, gap)))
+  found = (along.keys() + @stopping_short(rows, gap, along)).sorted()
   Walls.new(found.map(at => @all[at]))
 }
 
@@ -94,24 +100,42 @@ fn Walls.along_pieces(
 }
 
 // Finds the walls that come within the gap of a higher edge, at any slant, and nowhere go on down
-// the slope. One that faces away from it is hidden by the rest of its outline.
-fn Walls.stopping_short(self, rows: [Ladder], gap: F64) -> List<Int> {
-  var close = Set<Int>(), across = Set<Int>()
-  for row in rows {
-    for batch in batches_of(row.rungs) {
-      pieces = higher_pieces(batch)
-      for at in @near(pieces, gap) {
-        wall = @all[at]
-        if pieces.any(piece => piece.has_in_front(wall, 2.0 * gap)) {
-          across.add(at)
-        } else if pieces.any(piece => piece.is_backed_by(wall, gap)) {
-          close.add(at)
-        }
-      }
+// the slope. It leaves out those that are known already.
+fn Walls.stopping_short(self, rows: [Ladder], gap: F64, known: Set<Int>) -> List<Int> {
+  var found = Set<Int>()
+  for batch in rows.flat_map(row => batches_of(row.rungs)) {
+    pieces = higher_pieces(batch)
+    for at in @near(pieces, gap) {
+      wall = @all[at]
+      if not known.has(at) and pieces.any(piece => piece.is_backed_by(wall, gap)) { found.add(at) }
     }
   }
 
-  close.difference(across).keys()
+  for row in rows { @remove_deep(edit found, batches_of(row.rungs), gap) }
+  found.keys()
+}
+
+fn Walls.remove_deep(self, edit found: Set<Int>, batches: [[Rung]], gap: F64) {
+  for number, batch in batches {
+    if found.is_empty() { return }
+    pieces = higher_pieces(batch)
+    for at in @near(pieces, gap) {
+      if not found.has(at) { continue }
+      ahead = pieces.flat_map(piece => piece.places_ahead(@all[at], 2.0 * gap))
+      if is_any_too_deep(ahead, batches[max(number - 1, 0)..].first_items(3)) {
+        _ = found.swap_remove(at)
+      }
+    }
+  }
+}
+
+// In a bend, a place that's well in front of one piece may still be close enough to the next.
+fn is_any_too_deep(places: [Place], batches: [[Rung]]) -> Bool {
+  if places.is_empty() { return false }
+  pieces = batches.flat_map(higher_pieces)
+  places.any(place => {
+    pieces.all(piece => distance_to_side(place, piece.from, piece.to) > deepest_overlap - speck)
+  })
 }
 
 // A piece of a higher edge that a wall runs beside, and how many meters in front of it that is.
@@ -150,17 +174,30 @@ pub fn Walls.lines(self, paper: Paper) -> List<Line> {
   @all.map(wall => Line.between(paper.to_vertex(wall.from), paper.to_vertex(wall.to)))
 }
 
-// Marks the ticks that start so near a wall that it may be where their ink would begin.
+// Marks the ticks that start so near a wall that it may be where their ink would begin, and moves
+// their heads past any that overlap the edge.
 pub fn Walls.set_back(self, take row: List<Tick>, paper: Paper) -> List<Tick> {
   claim result.size == (old row).size
   claim every at, tick in old row { result[at].is_aimed_like(tick) }
 
   if @all.is_empty() { return row }
-  reach = F64(set_back_root_search) / 2.0 / paper.pixels_per_meter()
+  pixel = 1.0 / paper.pixels_per_meter()
+  reach = (F64(set_back_root_search) / 2.0 * pixel).max_ignoring_nan(farthest_cover)
   row.map(tick => {
     start = paper.to_place(tick.start)
     nearby = @boxes.overlapping(box_around(start, start).grown(floor(reach) + 1))
-    Tick { ..tick, is_set_back: nearby.any(at => @all[at].distance_to(start) < reach) }
+    var is_set_back = false, cover = 0.0
+    for at in nearby {
+      distance = @all[at].distance_to(start)
+      if distance < reach { is_set_back = true }
+      if distance < farthest_cover {
+        length = tick.length.min_ignoring_nan(longest_cover / pixel)
+        axis = Piece.new(start, paper.to_place(tick.start + tick.direction * length))
+        cover = cover.max_ignoring_nan(axis.length_under(@all[at], widest_slit * pixel))
+      }
+    }
+
+    Tick { ..tick, is_set_back, covered: u16(floor(cover / pixel + 0.5)) }
   })
 }
 
@@ -169,9 +206,11 @@ pub fn Wall.station_of(self, place: Place) -> F64 {
   (@to - @from).normalize_or_zero().dot(place - @from)
 }
 
-pub fn Wall.distance_to(self, place: Place) -> F64 {
-  along = (@to - @from).normalize_or_zero()
-  (@from + along * along.dot(place - @from).clamp(0.0, (@to - @from).length()) - place).length()
+pub fn Wall.distance_to(self, place: Place) -> F64 { distance_to_side(place, @from, @to) }
+
+fn distance_to_side(place: Place, from: Place, to: Place) -> F64 {
+  along = (to - from).normalize_or_zero()
+  (from + along * along.dot(place - from).clamp(0.0, (to - from).length()) - place).length()
 }
 
 // A straight line that walls are measured from. A piece of an edge has its slope on its right.
@@ -237,28 +276,55 @@ fn Piece.has_just_behind(self, wall: Wall, gap: F64) -> Bool {
     and ends.any(end => end.y >= -gap and -gap <= end.x <= @length + gap)
 }
 
+// A wall that faces away from the slope is hidden by the rest of its outline.
 fn Piece.is_backed_by(self, wall: Wall, gap: F64) -> Bool {
-  way = @locate(wall.to) - @locate(wall.from)
-  way.x > -way.y.abs() and @has_in_box(wall, vec2(-gap, -gap), vec2(@length + gap, deepest_overlap))
+  (from, to) = (@locate(wall.from), @locate(wall.to))
+  (from.y >= -gap or to.y >= -gap)
+    and to.x - from.x > -(to.y - from.y).abs()
+    and not @clip(wall, vec2(-gap, -gap), vec2(@length + gap, deepest_overlap)).is_empty()
 }
 
-// It looks a little past its ends, where a wall may leave the edge at a slant.
-fn Piece.has_in_front(self, wall: Wall, depth: F64) -> Bool {
-  @has_in_box(wall, vec2(-deepest_overlap, deepest_overlap), vec2(@length + deepest_overlap, depth))
+// Returns the ends of the stretch of a wall that's further in front than it may overlap, down to
+// the given depth. One that heads down the slope may leave a row from its very end.
+fn Piece.places_ahead(self, wall: Wall, depth: F64) -> List<Place> {
+  way = @locate(wall.to) - @locate(wall.from)
+  margin = if way.y.abs() > way.x.abs() { deepest_overlap } else { speck }
+  @clip(wall, vec2(-margin, deepest_overlap), vec2(@length + margin, depth))
+}
+
+// Returns how far along a tick's axis a wall crosses it. The flank of an overlap may only run
+// beside it, but within the margin that leaves it no free pixel either.
+fn Piece.length_under(self, wall: Wall, margin: F64) -> F64 {
+  (from, to) = (@locate(wall.from), @locate(wall.to))
+  is_flank = (to.x - from.x).abs() > (to.y - from.y).abs() and from.max(to).x < @length
+  beside = if is_flank { margin } else { 1e-9 }
+  places = @clip(wall, vec2(0.0, -beside), vec2(@length, beside))
+  places.map(place => @locate(place).x).max_by(along => along) else 0.0
 }
 
 // Whether any of the wall is in the rectangle that has this margin all around the piece.
 pub fn Piece.comes_within(self, margin: F64, wall: Wall) -> Bool {
-  @has_in_box(wall, vec2(-margin, -margin), vec2(@length + margin, margin))
+  not @clip(wall, vec2(-margin, -margin), vec2(@length + margin, margin)).is_empty()
 }
 
-// Whether any of the wall is between two corners, which are measured as `locate` does.
-fn Piece.has_in_box(self, wall: Wall, low: Place, high: Place) -> Bool {
-  (from, to, size) = (@locate(wall.from), @locate(wall.to), high - low)
-  (offset, way) = (from + to - low - high, to - from)
-  offset.x.abs() <= size.x + way.x.abs()
-    and offset.y.abs() <= size.y + way.y.abs()
-    and way.cross(offset).abs() <= size.x * way.y.abs() + size.y * way.x.abs()
+// Returns the ends of the stretch of a wall that's in a box, if there is one. The box's corners are
+// measured as `locate` does.
+fn Piece.clip(self, wall: Wall, low: Place, high: Place) -> List<Place> {
+  (from, to) = (@locate(wall.from), @locate(wall.to))
+  var first = 0.0, last = 1.0
+  for (start, end) in [
+    (from.x - low.x, to.x - low.x),
+    (from.y - low.y, to.y - low.y),
+    (high.x - from.x, high.x - to.x),
+    (high.y - from.y, high.y - to.y),
+  ] {
+    if start < 0.0 and end < 0.0 { return [] }
+    if start < 0.0 { first = first.max_ignoring_nan(start / (start - end)) }
+    if end < 0.0 { last = last.min_ignoring_nan(start / (start - end)) }
+  }
+
+  if first > last { return [] }
+  [wall.from.mix(wall.to, first), wall.from.mix(wall.to, last)]
 }
 
 // It's in whole meters.

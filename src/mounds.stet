@@ -73,7 +73,7 @@ fn Mounds.walls_near(self, ticks: [Tick], slope: Int, nib: Nib, paper: Paper) ->
 }
 
 fn axis_of(tick: Tick, nib: Nib, paper: Paper) -> Piece {
-  tip = tick.start + tick.direction * F64(nib.full_length(tick))
+  tip = tick.head() + tick.direction * F64(nib.full_length(tick))
   Piece.new(paper.to_place(tick.start), paper.to_place(tip))
 }
 

@@ -70,15 +70,15 @@ pub fn Nib.with_clearance(paper: Paper) -> Nib {
 pub fn Nib.full_length(self, tick: Tick) -> Size {
   claim never panics
 
-  max(floor(tick.length), @shortest)
+  max(floor(tick.length) - Int(tick.covered), @shortest)
 }
 
 // Returns a rectangle that holds the tick at any length up to its full one.
 pub fn Nib.bounds(self, tick: Tick) -> Rect {
   claim never panics
 
-  tip = tick.start + tick.direction * F64(@full_length(tick))
-  pixel_at(tick.start).joined(pixel_at(tip)).grown(floor(2.0 * @head_radius) + 2)
+  tip = tick.head() + tick.direction * F64(@full_length(tick))
+  pixel_at(tick.head()).joined(pixel_at(tip)).grown(floor(2.0 * @head_radius) + 2)
 }
 
 // Replaces `runs` with the tick's pixels in the area, and returns false if the slope has no room
@@ -102,7 +102,7 @@ pub fn Nib.trace(
   runs.push(root)
   wedge.grow(root, -1, area, slope, edit guess, edit runs)
   wedge.grow(root, 1, area, slope, edit guess, edit runs)
-  if not runs.any(run => distance_to(run, tick.start) < head_reach_for(tick)) { runs.clear() }
+  if not runs.any(run => distance_to(run, tick.head()) < head_reach_for(tick)) { runs.clear() }
   not runs.is_empty()
 }
 
@@ -116,7 +116,7 @@ pub spec fn Nib.shape(self, tick: Tick, length: Size, area: Rect, ground: Polygo
   root = wedge.plain_root(tick, 1, area, ground) else return []
   runs =
     [root] + wedge.plain_growth(root, -1, area, ground) + wedge.plain_growth(root, 1, area, ground)
-  if runs.any(run => distance_to(run, tick.start) < head_reach_for(tick)) { runs } else { [] }
+  if runs.any(run => distance_to(run, tick.head()) < head_reach_for(tick)) { runs } else { [] }
 }
 
 // Whether a run has pixels, all of which are in the area and wholly inside the ground.
@@ -177,7 +177,7 @@ fn distance_to(run: Rect, position: Pixels) -> F64 {
 fn pixel_along(tick: Tick, halves: Int) -> Rect {
   claim never panics
 
-  pixel_at(tick.start + tick.direction * (F64(halves) / 2.0))
+  pixel_at(tick.head() + tick.direction * (F64(halves) / 2.0))
 }
 
 fn pixel_at(position: Pixels) -> Rect {
@@ -201,8 +201,8 @@ data Wedge {
 fn Wedge.new(nib: Nib, tick: Tick, length: F64) -> Wedge {
   claim never panics
 
-  origin = pixel_at(tick.start)
-  start = tick.start - vec2(F64(origin.left), F64(origin.top)) - 0.5
+  origin = pixel_at(tick.head())
+  start = tick.head() - vec2(F64(origin.left), F64(origin.top)) - 0.5
   head = start - tick.direction * nib.head_radius
   tip = start + tick.direction * (length + nib.overshoot)
   across = tick.direction.perpendicular()
