@@ -12,8 +12,8 @@ import ./reversals
 import ./samples {
   Shape, any_groyne, any_paper, any_slope, backed_bank, border_of, divided_survey, land_side,
   ramps_on, survey_of, distance_to_line, heights_at, nested_rings, off_grid, reversed_if,
-  ring_through, slope_of, stated, surveyed, tangled_survey, to_millimeters, winding_dike, with_knot,
-  with_waves, without_heights,
+  ring_through, slope_of, stairs_past_crest, stairs_past_toe, stated, surveyed, tangled_survey,
+  to_millimeters, winding_dike, with_knot, with_waves, without_heights,
 }
 import ./survey { Outline, Place, Point, Ramp, parse }
 
@@ -903,6 +903,8 @@ test "a berm road has ticks above and below it, and a label only stops those of 
   expect counts_beside_berm(", {keyword}, -1 -8, 121 -8, 121 -10, -1 -10") == (69, 0)
   expect counts_beside_berm(", {keyword}, -1 -7, 121 -7, 121 -9.01, -1 -9.01") == (69, 180)
 }
+
+expect heads_in(each(stairs_past_toe, stairs_past_crest)).size == 96
 
 test "a ramp that overlaps the crest by 5 cm has ticks from its side" {
   slope = "slope ramp side, crest, 0 0 4, 40 0 1, toe, 0 -10 0, 40 -3 0"

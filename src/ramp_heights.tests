@@ -3,7 +3,8 @@ import ./outlines
 import ./pairing
 import ./plain_parts
 import ./samples {
-  Shape, any_slope, border_of, distance_to_line, land_side, ramps_on, survey_of, with_waves,
+  Shape, any_slope, border_of, distance_to_line, land_side, ramps_on, stairs_past_crest,
+  stairs_past_toe, survey_of, with_waves,
 }
 
 fn listed(text: Str) -> List<Text> {
@@ -81,6 +82,10 @@ test "a ramp isn't listed for heights that are off the slope, or on a side that'
     "10 0 4, 0 5 9, 22 0 4, 62 -14 0, 70 -20 -9, 50 -14 0",
   )
   expect listed("{land_side}, ramp, {ramp}") == []
+}
+
+test "nor are stairs that follow the slope, and go on past an edge" {
+  expect listed(each(stairs_past_toe, stairs_past_crest)) == []
 }
 
 test "lines are in the order of ramps, then of slopes, with above first" {

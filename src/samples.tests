@@ -375,6 +375,14 @@ pub fn survey_of(text: Str) -> Survey { parse(text.replace(", ", "\n")) }
 
 pub const land_side = "slope land side, crest, 0 0 4, 120 0 4, toe, 0 -14 0, 120 -14 0"
 
+pub const stairs_past_toe =
+  "slope land side, crest, 0 0 4, 99.28 11.99 4, toe, 1.44 -11.91 0, 100.72 0.07 0, "
+    + "ramp stairs, 29.78 3.60 4, 33.75 4.08 4, 35.91 -13.79 -2, 31.94 -14.27 -2"
+
+pub const stairs_past_crest =
+  "slope land side, crest, 0 0 4, 96.29 26.99 4, toe, 3.24 -11.55 0, 99.53 15.43 0, "
+    + "ramp stairs, 27.27 13.87 6, 31.12 14.95 6, 35.98 -2.38 0, 32.13 -3.46 0"
+
 // Two tangled slopes, a ramp and a label, all on top of each other.
 pub fn tangled_survey(seed: u32) -> Survey {
   var rng = random.new(seed)
