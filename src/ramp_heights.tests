@@ -1,4 +1,5 @@
 import random
+import ./edge { Edge }
 import ./outlines
 import ./pairing
 import ./plain_parts
@@ -6,6 +7,7 @@ import ./samples {
   Shape, any_slope, border_of, distance_to_line, land_side, ramps_on, stairs_past_crest,
   stairs_past_toe, survey_of, with_waves,
 }
+import ./survey { Outline }
 
 fn listed(text: Str) -> List<Text> {
   survey = survey_of(text)
@@ -86,6 +88,48 @@ test "a ramp isn't listed for heights that are off the slope, or on a side that'
 
 test "nor are stairs that follow the slope, and go on past an edge" {
   expect listed(each(stairs_past_toe, stairs_past_crest)) == []
+}
+
+// Returns stairs that have a side almost exactly along the pair's line, and may go on past its
+// ends.
+fn stairs_along(edit rng: random.Rng, pair: Rung) -> Ramp {
+  across = pair.span().normalize_or_zero().perpendicular()
+  lean = across * (rng.float() - 0.5) / 10.0.powi(rng.below(7))
+  (top, foot) = (pair.place_at(0.3 - rng.float()), pair.place_at(0.7 + rng.float()) + lean)
+  outline: Outline = [top, foot, foot + across * 2.0, top + across * 2.0]
+  Ramp { name: "stairs", outline }
+}
+
+test "however wrong its heights are, a ramp is only listed at places on the slope" (
+  seed: u32,
+  shape: Shape,
+  is_cut_short: Bool,
+) {
+  expect off_slope_places(seed, shape, is_cut_short) == []
+}
+
+// If the toe is cut short, many of the pairs' lines leave the slope.
+fn off_slope_places(seed: u32, shape: Shape, is_cut_short: Bool) -> List<Place> {
+  var rng = random.new(seed), slope = any_slope(edit rng, shape)
+  if is_cut_short { slope.toe.truncate(2 + rng.below(slope.toe.size - 1)) }
+  ladder = pairing.pair(slope)
+  at = rng.below(ladder.rungs.size - 1)
+  stairs = stairs_along(edit rng, ladder.rungs[at].mix(ladder.rungs[at + 1], rng.float()))
+  ramps = (ramps_on(edit rng, slope) + [stairs]).map(ramp => Ramp {
+    ..ramp,
+    heights: ramp.outline.map(_ => 9.0),
+  })
+
+  grounds = outlines.allowed_for(slope)
+  excesses_on(slope, ladder, Dividers.new(ramps))
+    .values()
+    .flat_map(excesses => excesses.map(excess => excess.place))
+    .filter(place => not grounds.any(borders => is_on_slope(place, borders)))
+}
+
+fn is_on_slope(place: Place, borders: [List<Point>]) -> Bool {
+  borders.count(border => Edge.new(border).covers(place)) == 1
+    or borders.any(border => distance_to_line(place, border) < 0.002)
 }
 
 test "lines are in the order of ramps, then of slopes, with above first" {
