@@ -26,6 +26,7 @@ None.
 15. The grid only adds ink, and none in a label. It changes no tick and nothing in the list.
 16. A ramp or a label behind the higher edge, or up to 1 cm over it, never blanks the slope.
 17. No tick enters a mound or a pit from outside.
+18. A ramp is only listed as too high or too low at a place on the slope.
 
 On an open slope, rules 7 and 9 depend on the toe's direction being stated or guessed rightly.
 Rule 7 doesn't cover another slope's tick that starts inside a mound's or a pit's outer edge, or on it.
@@ -81,7 +82,8 @@ Sizes are on the paper. Below 150 dpi, they keep the number of pixels that they 
   ramp's tip splits the slope, that's the part nearer the higher edge, and the other starts afresh.
 - A part whose lower end is on a ramp gets no ticks where it's too narrow for the shortest one.
 - If a pair's line leaves its slope, as over a crown, a ramp only starts ticks or is listed where
-  that line meets it before it first leaves, or after it last comes back.
+  that line meets it before it first leaves, or after it last comes back. A side that leaves the
+  slope is judged up to where it does.
 - A ramp's side that runs exactly along a pair's line has no part ending on it, so it isn't listed.
 - Where a slope loops over itself, the ground that it covers twice counts as outside, and is blank.
 - If the line that joins an open slope's ends cuts through an edge, ticks only go on the side where

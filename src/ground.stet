@@ -5,7 +5,7 @@ import ./backing { box_around }
 import ./edge { Side }
 import ./pairing { Ladder, Rung }
 import ./parts { speck }
-import ./survey { Slope }
+import ./survey { Point, Slope }
 
 pub type Ground { area: Areas, toe_side: Side? }
 
@@ -28,13 +28,25 @@ pub fn Ground.reached_by(self, earlier: Rung, pair: Rung) -> List<Depths> {
     (crest_faces, Depths { from: 0.0, to: exits.first() else 1.0 }),
     (toe_faces, Depths { from: exits.last() else 0.0, to: 1.0 }),
   ] {
-    if not faces or reached.has(depths) { continue }
-    if @area.count_around(pair.place_at((depths.from + depths.to) / 2.0)) == 1 {
-      reached.push(depths)
-    }
+    if faces and not reached.has(depths) and @has_middle_of(pair, depths) { reached.push(depths) }
   }
 
   reached
+}
+
+// Returns the stretch of the way from one point to another that's on the slope. If there are
+// several, it's the one that's nearest halfway.
+pub fn Ground.stretch_between(self, from: Point, to: Point) -> Depths? {
+  way = Rung { crest: from, toe: to }
+  stops = [0.0] + @exits(way) + [1.0]
+  List
+    .filled_by(stops.size - 1, at => Depths { from: stops[at], to: stops[at + 1] })
+    .filter(stretch => @has_middle_of(way, stretch))
+    .min_by(stretch => (0.5.clamp(stretch.from, stretch.to) - 0.5).abs())
+}
+
+fn Ground.has_middle_of(self, line: Rung, stretch: Depths) -> Bool {
+  @area.count_around(line.place_at((stretch.from + stretch.to) / 2.0)) == 1
 }
 
 // Returns the depths at which the line crosses the slope's outline, in order.

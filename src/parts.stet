@@ -280,17 +280,26 @@ fn RampSide.offset_of(self, place: Place) -> F64 {
   (@to - @from).xy().normalize_or_zero().cross(place - @from.xy()).abs()
 }
 
-// Returns where it meets the line of a pair at a slice's end, which may be at its very corner. If
-// that pair has no width, or runs along it, it's where it comes nearest to the given depth.
+// Returns where it meets a pair at a slice's end, which may be at its very corner. If that pair has
+// no width, or runs along it, it's where it comes nearest to the given depth.
 fn RampSide.point_on(self, pair: Rung, depth: F64) -> Point {
   (along, span) = ((@to - @from).xy(), pair.span())
   is_across =
     span.length() > speck and span.cross(along).abs() > 1e-8 * span.length() * along.length()
-  fraction = if is_across {
-    span.cross((pair.crest - @from).xy()) / span.cross(along)
-  } else {
-    along.dot(pair.place_at(depth) - @from.xy()) / along.length_squared()
-  }
+  if not is_across { return @point_near(pair.place_at(depth)) }
+  point = @point_at(span.cross((pair.crest - @from).xy()) / span.cross(along))
 
-  @from.mix(@to, fraction.clamp(0.0, 1.0))
+  // Changes that are only a speck apart count as one. If the side is nearly along the pair, it may
+  // pass an edge in that speck, and only meet the pair's line far beyond it.
+  distance = (point.xy() - pair.crest.xy()).dot(span) / span.length()
+  if distance < -speck { return @point_near(pair.crest.xy()) }
+  if distance > span.length() + speck { return @point_near(pair.toe.xy()) }
+  point
 }
+
+fn RampSide.point_near(self, place: Place) -> Point {
+  along = (@to - @from).xy()
+  @point_at(along.dot(place - @from.xy()) / along.length_squared())
+}
+
+fn RampSide.point_at(self, fraction: F64) -> Point { @from.mix(@to, fraction.clamp(0.0, 1.0)) }

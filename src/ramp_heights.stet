@@ -1,5 +1,6 @@
 // Finds the ramps whose heights seem mistyped, or are partly missing.
 import printf
+import ./ground { Ground }
 import ./pairing { Ladder, Rung }
 import ./parts { Dividers, Slice }
 import ./reversals
@@ -42,15 +43,17 @@ fn excesses_on(slope: Slope, ladder: Ladder, dividers: Dividers) -> Map<(Int, Wa
   var found = Map<(Int, Way), List<Excess>>()
   if dividers.sides.is_empty() { return found }
   turned = from_first_point(slope, ladder)
+  ground = Ground.new(slope, ladder)
   dividers.each_slice(slope, turned else ladder, slice => {
     for fraction in extremes_of(slice) {
-      pair = slice.from.mix(slice.to, fraction)
       for part in slice.parts {
-        ends = part.from.mix(part.to, fraction)
-        for (foot, end) in [(part.crest, ends.crest), (part.toe, ends.toe)] {
-          if foot is :side(at) and excess_of(end, pair) is some((way, amount)) {
-            found.get_or_insert((dividers.sides[at].ramp, way), [])
-              .push(Excess { place: end.xy(), amount })
+        for (foot, from, to) in [
+          (part.crest, part.from.crest, part.to.crest),
+          (part.toe, part.from.toe, part.to.toe),
+        ] {
+          if foot is :side(at)
+              and excess_near(fraction, from, to, slice, ground) is some((way, excess)) {
+            found.get_or_insert((dividers.sides[at].ramp, way), []).push(excess)
           }
         }
       }
@@ -58,6 +61,23 @@ fn excesses_on(slope: Slope, ladder: Ladder, dividers: Dividers) -> Map<(Int, Wa
   })
 
   found
+}
+
+// Takes the points that a part's end moves between, through a slice. Where the pairs' lines stray,
+// it may leave the slope on the way, and then it's judged where it does.
+fn excess_near(
+  fraction: F64,
+  from: Point,
+  to: Point,
+  slice: Slice,
+  ground: Ground,
+) -> (Way, Excess)? {
+  _ = try excess_of(from.mix(to, fraction), slice.from.mix(slice.to, fraction))
+  stretch = try ground.stretch_between(from, to)
+  nearest = fraction.clamp(stretch.from, stretch.to)
+  end = from.mix(to, nearest)
+  (way, amount) = try excess_of(end, slice.from.mix(slice.to, nearest))
+  (way, Excess { place: end.xy(), amount })
 }
 
 // Only a ring's pairs start somewhere else, so this is none for an open slope.
