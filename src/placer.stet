@@ -60,7 +60,7 @@ pub fn Placer.place(edit self, tick: Tick, slope: Interior) {
 
 fn Rules.fill_mounds(self, tick: Tick, reach: Rect, edit mounds: MoundPixels) {
   proved require @are_filled(mounds, reach)
-  claim @are_filled(mounds, reach) and every index in @stops_of(tick) { mounds.has(index) }
+  claim @are_filled(mounds, reach)
 
   for index in @stop_lists[Int(tick.stop_list)] {
     if mounds.has(index) { continue }
@@ -82,7 +82,6 @@ fn Rules.trace_longest(
 ) {
   proved require @is_recorded(ink, occupancy, @area_of(tick))
   proved require @are_filled(mounds, @area_of(tick))
-    and every index in @stops_of(tick) { mounds.has(index) }
   claim runs == @placed(tick, slope.polygon, ink)
 
   var good = @nib.shortest, bad = @nib.full_length(tick)
@@ -117,23 +116,26 @@ fn Rules.try_length(
 ) -> Bool {
   proved require @is_recorded(ink, occupancy, @area_of(tick))
   proved require @are_filled(mounds, @area_of(tick))
-    and every index in @stops_of(tick) { mounds.has(index) }
   claim result == @fits(tick, length, slope.polygon, ink)
   claim if result {
     runs == @nib.shape(tick, length, @area_of(tick), slope.polygon)
   }
 
-  (area, stops) = (@area_of(tick), @stop_lists[Int(tick.stop_list)][..])
+  area = @area_of(tick)
   @wide_nib.trace(tick, length, area, slope, edit runs)
     and occupancy.has_room(runs)
-    and is_off_mounds(runs, stops, mounds)
+    and @is_off_mounds(tick, runs, mounds)
     and @nib.trace(tick, length, area, slope, edit runs)
     and occupancy.has_room(runs)
-    and is_off_mounds(runs, stops, mounds)
+    and @is_off_mounds(tick, runs, mounds)
 }
 
-fn is_off_mounds(runs: [Rect], stops: [Int], mounds: MoundPixels) -> Bool {
-  stops.all(index => {
+fn Rules.is_off_mounds(self, tick: Tick, runs: [Rect], mounds: MoundPixels) -> Bool {
+  proved require @are_filled(mounds, @area_of(tick))
+  proved require every run in runs { @area_of(tick).holds(run) }
+  claim result == @stops_in_time(tick, runs)
+
+  @stop_lists[Int(tick.stop_list)].all(index => {
     pixels = mounds.get(index) else panic("a tick's mounds have been filled")
     runs.all(run => pixels.is_blank(run))
   })
@@ -162,7 +164,7 @@ pub spec fn Rules.is_on_mound(self, index: Int, x: Int, y: Int) -> Bool {
   @mounds.get(index) is some(mound) and mound.is_on(x, y)
 }
 
-spec fn Rules.stops_in_time(self, tick: Tick, shape: [Rect]) -> Bool {
+pub spec fn Rules.stops_in_time(self, tick: Tick, shape: [Rect]) -> Bool {
   every index in @stops_of(tick), x: Int, y: Int {
     not (covers(shape, x, y) and @is_on_mound(index, x, y))
   }
