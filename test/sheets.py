@@ -1,8 +1,8 @@
 #!/usr/bin/env python3
 # Draws two overlapping A0 sheets of a 100 km dike with the built program, $PROGRAM, and compares
 # them, with and without a grid. Then it draws a survey that has one badly mistyped point, a mound
-# and a groyne as long, and the dike with a ramp that covers its crown. Last, ramps with heights
-# divide it.
+# and a groyne as long, and the dike with a ramp that covers its crown, and with a thousand
+# pits in its slope. Last, ramps with heights divide it.
 import math
 import os
 import subprocess
@@ -127,6 +127,18 @@ expect_match(west, draw(survey, east_sheet))
 # The crests' lines hide the ramp's, and the pixels that the ticks give up for it.
 assert west == draw(dike(), west_sheet), "the ramp has changed the ticks"
 assert west == draw(dike() + ["ramp"] + [f"{corner} 5" for corner in crown], west_sheet)
+
+# Pits lie all along the slope, and it makes no difference whether they come before it in the file.
+pits = []
+for x in range(40, 99_900, 100):
+    pits.append("slope")
+    for name, inset, height in [("crest", 0, 3), ("toe", 3, 0)]:
+        (start, end), (near, far) = (x + inset, x + 20 - inset), (6 + inset, 14 - inset)
+        corners = [(start, near), (end, near), (end, far), (start, far), (start, near)]
+        pits += [name] + [f"{beside_axis(*corner)} {height}" for corner in corners]
+west = draw(dike() + pits, west_sheet)
+expect_match(west, draw(dike() + pits, east_sheet))
+assert west == draw(pits + dike(), west_sheet), "the order of the slopes has changed the plan"
 
 # A berm road runs all along the dike, with one mistyped height, and a ramp crosses it every 100 m.
 berm = [f"{beside_axis(x, 10)} {30 if x == 70_075 else 3}" for x in range(0, 100_001, 5)]
