@@ -63,10 +63,22 @@ pub fn Walls.of(outlines: [Outline]) -> Walls {
 // Returns the walls that the ticks of a slope's rows have to make way for.
 pub fn Walls.behind(self, rows: [Ladder], paper: Paper) -> Walls {
   if @all.is_empty() { return self }
-  gap = widest_gap.max_ignoring_nan(safe_gap / paper.pixels_per_meter())
+  gap = gap_for(rows, paper)
   along = Set.of(rows.flat_map(row => @along_pieces(row.rungs, higher_pieces, gap)))
   found = (along.keys() + @stopping_short(rows, gap, along)).sorted()
   Walls.new(found.map(at => @all[at]))
+}
+
+// Returns how many meters behind the edge to look. A pixel may be kilometers wide, but no tick fits
+// if it's wider than the slope.
+fn gap_for(rows: [Ladder], paper: Paper) -> F64 {
+  var width = 0.0
+  for row in rows {
+    for rung in row.rungs { width = width.max_ignoring_nan(rung.span().length()) }
+  }
+
+  pixel = 1.0 / paper.pixels_per_meter()
+  if pixel > width { widest_gap } else { widest_gap.max_ignoring_nan(safe_gap * pixel) }
 }
 
 // Returns the indexes of the walls that run along either edge. That's the same at every scale.

@@ -1,5 +1,6 @@
 import random
 import ./pairing
+import ./paper { Scale }
 import ./samples { slope_of }
 import ./survey { parse }
 
@@ -46,6 +47,15 @@ test "nothing counts that's on the slope, crosses the edge, or is at the foot" {
 }
 
 expect walls_behind("10 0, 30 0, 30 4, 10 4", is_toe_higher: true) == 0
+
+test "it may be two pixels behind, unless a pixel is wider than the slope" {
+  // At 254 dpi, these scales have pixels of 1 m and 10 m.
+  (scale, north, count): (Scale, F64, Int) =
+    each((10_000, 1.9, 3), (10_000, 2.1, 0), (100_000, 1.9, 0))
+  ladder = pairing.pair(slope_of("0 0 4, 40 0 4", "0 -8 0, 40 -8 0"))
+  corners: Outline = [vec2(10.0, north), vec2(30.0, north), vec2(20.0, 9.0)]
+  expect Walls.of([corners]).behind([ladder], Paper { scale, dpi: 254 }).all.size == count
+}
 
 test "every ramp along a long slope is found, in whatever order they're given" (seed: u32) {
   var rng = random.new(seed)
