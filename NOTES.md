@@ -66,9 +66,9 @@ Sizes are on the paper. Below 150 dpi, they keep the number of pixels that they 
   across the slope, which is blank there, with nothing listed.
 - A ramp with heights doesn't divide the slope where it overlaps either edge by up to 1 cm, at a slant
   of up to 1 in 50.
-- If a ramp with heights overlaps its surveyed side slope by up to 10 cm, at a slant of up to 1 in 50,
-  only that slope's ticks start at its side. Beyond that the main slope's do too, and they shorten
-  each other.
+- If a ramp with heights is within 10 cm of its surveyed side slope's higher edge, in front or behind,
+  at a slant of up to 1 in 50, only that slope's ticks start at its side. Beyond that the main slope's
+  do too, and they shorten each other.
 - Where a ramp or a label lies behind the higher edge, ticks leave one pixel of white beside it, and
   need ink within 4 pixels of their start. So one may be dropped in a sharp inside corner, or where
   it leaves the edge at a slant of over 45°. A second outline that's only on the pixels of the first

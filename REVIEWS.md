@@ -1,4 +1,6 @@
 # Reviews
+Bugs 1 to 5 have been fixed. Bug 6 is still open, and what's listed for the owner to decide stays as
+it is.
 
 ## 2027-01-09, of 82c7991
 Two bugs. Ticks were counted with `--ticks-only`, at 300 dpi unless it says otherwise.
