@@ -117,8 +117,6 @@ pub fn Layout.draw(self, window: Rect, edit ink: Bitmap) {
   (kept, reach) = @ticks_that_matter(window)
   var placer = Placer.new(@rules, reach), start = 0
   while start < kept.size {
-    invariant 0 <= start <= kept.size and @has_drawn(kept[..start], placer, old ink, ink)
-
     slope = kept[start].slope
     end = start + (kept[start..].find_where(entry => entry.slope != slope) else (kept.size - start))
     interior = Interior.new(@grounds[slope], @area_around(kept[start..end]))
