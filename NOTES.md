@@ -1,7 +1,9 @@
 # Notes
 
 ## Open questions
-None.
+- **May a slope that's under about 3 pixels wide be blanked by a road on its crest?** Rule 16 says
+  never, but it has no pixel that's inside it and clear of the road (rules 2 and 3). We keep those two,
+  so it's blank, and one under 5 pixels may lose some ticks. That's a 12 m slope at 1:50,000 and 300 dpi.
 
 ## Rules that must always hold
 1. Every tick starts at the higher end of its own part of a slope: on an edge, whatever the survey
@@ -30,7 +32,7 @@ None.
 
 On an open slope, rules 7 and 9 depend on the toe's direction being stated or guessed rightly.
 Rule 7 doesn't cover another slope's tick that starts inside a mound's or a pit's outer edge, or on it.
-Rule 16 gives way to rules 2 and 3 on a slope that's too narrow to have a pixel clear of the outline.
+Rule 16 gives way to rules 2 and 3.
 
 ## Other rules
 Sizes are on the paper. Below 150 dpi, they keep the number of pixels that they have at 150.
