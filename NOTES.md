@@ -1,38 +1,34 @@
 # Notes
 
-## Open questions
-- **May a slope that's under about 3 pixels wide be blanked by a road on its crest?** Rule 16 says
-  never, but it has no pixel that's inside it and clear of the road (rules 2 and 3). We keep those two,
-  so it's blank, and one under 5 pixels may lose some ticks. That's a 12 m slope at 1:50,000 and 300 dpi.
-
 ## Rules that must always hold
 1. Every tick starts at the higher end of its own part of a slope: on an edge, whatever the survey
    calls that edge, or on the side of a ramp with heights. At a ramp's side, or where a label lies
    behind that end, its ink may begin up to 4 pixels from it. If a ramp or a label overlaps that end
    by up to 1 cm, those are counted from the overlapping side.
-2. No part of a tick is outside its slope, and no tick crosses a ramp.
-3. No tick touches another tick, a label or a ramp, even corner to corner.
-4. A crowded tick is shortened, and is only dropped if it doesn't fit at its shortest.
-5. Sheets of one survey, at one scale and resolution, have the same pixels wherever they overlap.
-6. Every stretch where the toe is above the crest is listed.
-7. No tick is drawn on a crown, on a mound's top or on a pit's floor.
-8. A mound or a pit has ticks all the way around, wherever its edges start and whichever way they
+2. No part of a tick is outside its slope. No tick crosses a ramp, or touches another tick, a label
+   or a ramp, even corner to corner.
+3. A crowded tick is shortened, and is only dropped if it doesn't fit at its shortest.
+4. No tick is drawn on a crown, on a mound's top or on a pit's floor, and none enters a mound or a
+   pit from outside. This doesn't cover another slope's tick that starts inside a mound's or a pit's
+   outer edge, or on it.
+5. A mound or a pit has ticks all the way around, wherever its edges start and whichever way they
    run.
-9. A toe that goes the same way as its crest around a mound, a pit or a groyne's head isn't listed
-   as running against it.
-10. A stated direction is never overruled on an open slope.
-11. A ramp's side gets no second set of ticks where a surveyed slope has its higher edge on it.
-12. A ramp is listed if a part of a slope ends on it over 0.10 m above both edges, or below both.
-13. Only a ramp with a height at every corner divides a slope.
-14. Every cross of the map grid is at its true coordinates.
-15. The grid only adds ink, and none in a label. It changes no tick and nothing in the list.
-16. A ramp or a label behind the higher edge, or up to 1 cm over it, never blanks the slope.
-17. No tick enters a mound or a pit from outside.
-18. A ramp is only listed as too high or too low at a place on the slope.
+6. A ramp or a label behind the higher edge, or up to 1 cm over it, never blanks the slope, unless
+   that's under about 3 pixels wide. Such a slope has no pixel that rule 2 allows.
+7. Only a ramp with a height at every corner divides a slope. Its side gets no second set of ticks
+   where a surveyed slope has its higher edge on it.
+8. Sheets of one survey, at one scale and resolution, have the same pixels wherever they overlap.
+9. Every cross of the map grid is at its true coordinates. The grid only adds ink, and none in a
+   label, so it changes no tick and nothing in the list.
+10. Every stretch where the toe is above the crest is listed.
+11. A toe that goes the same way as its crest around a mound, a pit or a groyne's head isn't listed
+    as running against it.
+12. A stated direction is never overruled on an open slope.
+13. A ramp is listed if a part of a slope ends on it over 0.10 m above both edges, or below both, and
+    only at a place on the slope.
 
-On an open slope, rules 7 and 9 depend on the toe's direction being stated or guessed rightly.
-Rule 7 doesn't cover another slope's tick that starts inside a mound's or a pit's outer edge, or on it.
-Rule 16 gives way to rules 2 and 3.
+On an open slope, a bare crown (rule 4) and rule 11 depend on the toe's direction being stated or
+guessed rightly.
 
 ## Other rules
 Sizes are on the paper. Below 150 dpi, they keep the number of pixels that they have at 150.
