@@ -138,6 +138,78 @@ test "ramps whose heights are between the edges' aren't listed" with scenarios {
   with_tool(() => { expect list_for(survey, "--dpi 50") == "" })
 }
 
+test "a survey may have a byte-order mark, CR LF, comments and its toe first" with scenarios {
+  lines = [
+    "# km 3.0 to 3.1",
+    "slope",
+    "toe  # measured first",
+    "0 -10 1",
+    "40 -10 3",
+    "80 -10 1",
+    "crest",
+    "0 0 2",
+    "80 0 2",
+  ]
+  with_tool(() => {
+    expect list_for("\u{feff}{lines.join("\r\n")}\r\n")
+      == "slope 1: the toe is up to 1.00 m above the crest from 20.10 0.00 to 59.90 0.00\n"
+  })
+}
+
+test "a toe that's 6 mm above its crest is listed, and one that's 5 mm above isn't" with scenarios {
+  level = "slope level, crest, 0 0 4.1, 50 0 4.1, toe, 0 -5 4.105, 50 -5 4.105"
+  reversed = "slope, crest, 0 20 4.1, 50 20 4.1, toe, 0 15 4.106, 50 15 4.106"
+  with_tool(() => {
+    expect list_for("{level}, {reversed}")
+      == "slope 2: the toe is up to 0.01 m above the crest from 0.00 20.00 to 50.00 20.00\n"
+  })
+}
+
+test "a pit's toe is listed as running against its crest, whatever direction is stated"
+    with scenarios {
+  crest = "0 0 2, 30 0 2, 26 20 2, 0 20 2, 0 0 2"
+  toe = "5 5 0, 5 15 0, 21 15 0, 23 5 0, 5 5 0"
+  with_tool(() => {
+    expect list_for("slope pond, crest, {crest}, toe forward, {toe}")
+      == "slope pond: the toe runs against the crest, which passes 15.00 0.00\n"
+  })
+}
+
+test "a gap of 0.5 m closes an edge, and one of 0.501 m is listed" with scenarios {
+  crest = "-5 -5 3, 5 -5 3, 5 5 3, -5 5 3, -5 -4.499 3"
+  toe = "-15 -15 0, 15 -15 0, 15 15 0, -15 15 0, -15 -14.5 0"
+  with_tool(() => {
+    expect list_for("slope terp, crest, {crest}, toe, {toe}")
+      == "slope terp: only the toe is closed\n"
+  })
+}
+
+test "a ramp across a dike is listed for each of its slopes" with scenarios {
+  crossing = "ramp crossing, 60 -7 -0.5, 80 -7 5, 80 11 6.5, 60 11 2"
+  water_side = "slope water side, crest, 0 4 4, 120 4 4, toe, 0 18 0, 120 18 0"
+  with_tool(() => {
+    expect list_for("{crossing}, {water_side}, {land_side}").lines() == [
+      "ramp crossing: up to 2.50 m above slope water side at 80.00 11.00",
+      "ramp crossing: up to 1.00 m above slope land side at 80.00 -7.00",
+      "ramp crossing: up to 0.50 m below slope land side at 60.00 -7.00",
+    ]
+  })
+}
+
+test "a run that can't write its plan lists nothing" with scenarios {
+  (survey, options, exit_code, word): (Str, Str, u8, Str) = each(
+    ("slope, crest, 0 0 4, 1200 0 4, toe, 0 -12 0, 1200 -12 0", "--out plan", 2, "--sheet"),
+    ("slope ditch, crest, 0 0 0, 40 0 0, toe, 0 -6 2, 40 -6 2", "--out missing/plan", 3, "missing"),
+    ("label km 3.2, 0 0, 10 0, 10 4, 0 4", "--sheet 0,0,50,50 --out plan", 1, "slopes"),
+  )
+  with_tool(() => {
+    scenarios.write_file("survey.txt", survey.replace(", ", "\n"))
+    outcome = run_command("survey.txt --scale 500 {options}")
+    expect outcome.exit_code == exit_code and outcome.stdout == "" and outcome.stderr.contains(word)
+    expect read_file_bytes("plan") is none and read_file_bytes("missing/plan") is none
+  })
+}
+
 test "each refusal has its code, and writes no plan" with scenarios {
   with_tool(() => {
     expect run_command("- -s 500 -o plan", input: "slope\ncrest\n1 2\n")
