@@ -40,7 +40,9 @@ fn run(options: Options) {
     fail Failure.grid_too_close(least_spacing(paper))
   }
 
-  survey = read_survey(options.survey, options.out.path())
+  text = read_text(options.survey)
+  survey = parse_survey(text)
+  refuse_to_overwrite_survey(options.out.path(), options.survey, text)
   window = (options.sheet else whole_sheet(survey, paper)).window(paper)
   ladders = survey.slopes.map(pairing.pair)
   listed = List
@@ -58,14 +60,19 @@ fn run(options: Options) {
   for line in listed { Console.print(line) }
 }
 
-// Fails if saving the plan as `out` would destroy the survey.
-fn read_survey(file: cli.FileOrDash, out: Path) -> Survey {
-  text = io.reader_or_stdin(file.path()).read_all() catch e { fail Failure.unreadable(e) }
+fn read_text(file: cli.FileOrDash) -> List<u8> {
+  io.reader_or_stdin(file.path()).read_all() catch e { fail Failure.unreadable(e) }
+}
+
+fn parse_survey(text: [u8]) -> Survey {
   survey = parse(text) catch e { fail Failure.invalid(e) }
   if survey.slopes.is_empty() and survey.ramps.is_empty() { fail Failure.nothing_to_show }
+  survey
+}
+
+fn refuse_to_overwrite_survey(out: Path, file: cli.FileOrDash, text: [u8]) {
   is_same = holds_survey(out, file, text) catch e { fail Failure.unwritable(e) }
   if is_same { fail Failure.out_is_survey }
-  survey
 }
 
 // A survey that comes through a pipe can only be known by its text, even if the pipe has a name.
