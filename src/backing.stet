@@ -5,17 +5,14 @@ import ./box_tree { BoxTree }
 import ./exact
 import ./pairing { Ladder, Rung }
 import ./paper { Paper, floor }
-import ./parts { speck }
 import ./raster { Line }
 import ./rect { Rect }
-import ./reversals { level_tolerance }
 import ./stroke { set_back_root_search }
 import ./survey { Outline, Place }
 import ./ticks { Tick }
+import ./tolerances { deepest_overlap, level_tolerance, speck }
 
-// A side that has corners of its own is never exactly on the edge. It may be this many meters in
-// front of it, this many behind it, and at this slant to it.
-pub const deepest_overlap = 0.0105  // That's a centimeter, however the floats are rounded.
+// A side that runs along an edge may be this many meters behind it, and at this slant to it.
 const widest_gap = 0.1
 const steepest_slant = 0.02
 

@@ -4,8 +4,8 @@ import ./areas { Areas, fraction_to_line }
 import ./backing { box_around }
 import ./edge { Side }
 import ./pairing { Ladder, Rung }
-import ./parts { speck }
 import ./survey { Point, Slope }
+import ./tolerances { speck }
 
 pub type Ground { area: Areas, toe_side: Side? }
 

@@ -2,13 +2,11 @@
 // outside those ramps is a part. Like pairing, this works on the ground.
 import vectors { Vec3 }
 import ./areas { Areas, fraction_to_line }
-import ./backing { box_around, deepest_overlap }
+import ./backing { box_around }
 import ./ground { Depths, Ground, whole_line }
 import ./pairing { Ladder, Rung }
 import ./survey { Place, Point, Ramp, Slope }
-
-// In meters. Anything smaller comes from rounding, since a survey is in millimeters.
-pub const speck = 1e-5
+import ./tolerances { deepest_overlap, speck }
 
 // A part's rung is mixed from those at its slice's ends. In a fan, that leaves the line between its
 // pair, so the slice is halved until it's within this many meters of it.

@@ -1,9 +1,8 @@
 // Finds the ramps whose heights seem mistyped, or are partly missing.
-import printf
 import ./ground { Ground }
+import ./listing { place_text, ramp_heading, slope_heading }
 import ./pairing { Ladder, Rung }
 import ./parts { Dividers, Slice }
-import ./reversals
 import ./survey { Place, Point, Ramp, Slope, Survey }
 
 // In meters. Floats get a micrometer to spare, both at the limit of 0.10 and in a tie.
@@ -35,7 +34,7 @@ pub fn report(survey: Survey, ladders: [Ladder]) -> List<Text> {
 
 fn remarks_on(ramp: Ramp) -> List<Text> {
   if ramp.heights.is_empty() or ramp.has_every_height() { return [] }
-  ["{heading(ramp)}: some corners have no height"]
+  ["{ramp_heading(ramp.name)}: some corners have no height"]
 }
 
 // Returns them by their ramps' indexes, in order along the crest.
@@ -129,11 +128,9 @@ fn worst_of(excesses: [Excess]) -> Excess {
   excesses.first_where(excess => excess.amount + tie >= most) else panic("one of them is the worst")
 }
 
-fn heading(ramp: Ramp) -> Text { "ramp {printf.replace_control_chars(ramp.name)}" }
-
 fn line_for(ramp: Ramp, way: Way, slope: Slope, worst: Excess) -> Text {
   // Rounding first keeps a speck from showing as -0.00.
-  place = reversals.shown(worst.place.map(meters => meters.round_to(2)))
+  place = place_text(worst.place.map(meters => meters.round_to(2)))
   amount = "up to {worst.amount.to_fixed(2)} m {way.name}"
-  "{heading(ramp)}: {amount} {reversals.heading(slope.name)} at {place}"
+  "{ramp_heading(ramp.name)}: {amount} {slope_heading(slope.name)} at {place}"
 }

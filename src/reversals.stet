@@ -1,14 +1,8 @@
 // Finds the places where a survey seems reversed.
-import printf
+import ./listing { place_text, slope_heading }
 import ./pairing { Ladder, Rung }
 import ./survey { Place, Slope, counts_as_closed }
-
-// Edges whose heights are no further apart than this, in meters, count as level. It's above the
-// noise of interpolation, and below the centimeter that heights are usually given in.
-const level_limit = 0.005
-
-// Falls are compared with this, which is a micrometer more. As floats, 4.105 - 4.1 is over 0.005.
-pub const level_tolerance = 0.005001
+import ./tolerances { level_limit, level_tolerance }
 
 // A stretch of the crest that's lower than the toe, and the most that it's lower by.
 data Reversal { from: Place, to: Place, depth: F64 }
@@ -33,7 +27,10 @@ pub fn report(slope: Slope, ladder: Ladder) -> List<Text> {
   }
 
   var lines = List<Text>()
-  if remark_on(slope, ladder) is some(remark) { lines.push("{heading(slope.name)}: {remark}") }
+  if remark_on(slope, ladder) is some(remark) {
+    lines.push("{slope_heading(slope.name)}: {remark}")
+  }
+
   lines + stretches_of(ladder).map(stretch => line_for(slope.name, measure(ladder.rungs, stretch)))
 }
 
@@ -47,14 +44,12 @@ fn remark_on(slope: Slope, ladder: Ladder) -> Text? {
 
   if not ladder.is_toe_backward { return none }
   start = if ladder.is_ring { "passes" } else { "starts at" }
-  "the toe runs against the crest, which {start} {shown(ladder.rungs[0].crest.xy())}"
+  "the toe runs against the crest, which {start} {place_text(ladder.rungs[0].crest.xy())}"
 }
 
-pub fn heading(name: Str) -> Text { "slope {printf.replace_control_chars(name)}" }
-
 fn line_for(name: Str, found: Reversal) -> Text {
-  stretch = "from {shown(found.from)} to {shown(found.to)}"
-  "{heading(name)}: the toe is up to {found.depth.to_fixed(2)} m above the crest {stretch}"
+  stretch = "from {place_text(found.from)} to {place_text(found.to)}"
+  "{slope_heading(name)}: the toe is up to {found.depth.to_fixed(2)} m above the crest {stretch}"
 }
 
 // The fall changes evenly from each rung to the next, so nothing can hide between them.
@@ -125,5 +120,3 @@ fn border(upright: Rung, reversed: Rung) -> Place {
   fraction = (upright.fall() + level_limit) / (upright.fall() - reversed.fall())
   upright.mix(reversed, fraction.max_ignoring_nan(0.0)).crest.xy()
 }
-
-pub fn shown(place: Place) -> Text { "{place.x.to_fixed(2)} {place.y.to_fixed(2)}" }

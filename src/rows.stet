@@ -1,9 +1,10 @@
 // Joins the parts of a divided slope into rows. A row is a ladder, so it gets ticks as a slope
 // does.
 import ./pairing { End, Ends, Ladder, Rung }
-import ./parts { Dividers, Foot, Part, Slice, speck }
+import ./parts { Dividers, Foot, Part, Slice }
 import ./side_slopes { SideSlopes }
 import ./survey { Point, Survey }
+import ./tolerances { speck }
 
 // All that decides a survey's rows.
 pub type Splitter { dividers: Dividers, side_slopes: SideSlopes }

@@ -1,7 +1,8 @@
 // Finds the stretches of ramps' sides that are the higher edges of surveyed slopes. Those slopes
 // have ticks from there already, so the slope that the ramp lies on mustn't add a second set.
-import ./backing { Walls, deepest_overlap }
+import ./backing { Walls }
 import ./pairing { Ladder }
+import ./tolerances { deepest_overlap }
 
 // In meters along a wall. If the ramp overlaps the slope's edge, that slope's ticks start on the
 // ramp's side, like those of any other part.

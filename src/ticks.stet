@@ -1,9 +1,9 @@
 // Decides where a slope's ticks would go if nothing were in their way.
 import ./pairing { Ends, Ladder, Rung }
 import ./paper { Paper, Pixels, floor }
-import ./reversals { level_tolerance }
 import ./stroke { Nib, root_search }
 import ./survey { Place, Point }
+import ./tolerances { level_tolerance }
 
 // These are in millimeters of paper.
 const steepest_spacing = 1.0
