@@ -5,7 +5,7 @@
 // the first walker's index after each number of steps, and the second's index is the rest of that
 // number.
 import ./edge { Side }
-import ./survey { Place }
+import ./places { Place }
 
 // How many indexes are tried at each step. It's the bits in a u32.
 const band = 32

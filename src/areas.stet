@@ -2,8 +2,8 @@
 import vectors { vec2 }
 import ./backing { Walls, box_around }
 import ./box_tree { BoxTree }
+import ./places { Outline, Place }
 import ./rect { Rect }
-import ./survey { Outline, Place }
 
 // There's a box around each outline, and `outlines` says which one.
 pub type Areas { pub readonly walls: Walls, boxes: BoxTree, outlines: List<Int> }

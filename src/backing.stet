@@ -5,11 +5,11 @@ import ./box_tree { BoxTree }
 import ./exact
 import ./pairing { Ladder, Rung }
 import ./paper { Paper, floor }
+import ./places { Outline, Place }
 import ./raster { Line }
 import ./rect { Rect }
 import ./stroke { set_back_root_search }
-import ./survey { Outline, Place }
-import ./ticks { Tick }
+import ./tick { Tick }
 import ./tolerances { deepest_overlap, level_tolerance, speck }
 
 // A side that runs along an edge may be this many meters behind it, and at this slant to it.

@@ -1,8 +1,8 @@
 // Finds out whether an outline crosses itself.
 import ./box_tree { BoxTree }
 import ./exact { Millimeters }
+import ./places { Point }
 import ./rect { Rect }
-import ./survey { Point }
 
 // From best to worst. An outline that only touches itself at points is clear. One that runs along
 // itself is retraced: it may or may not come out on the other side.

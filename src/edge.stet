@@ -1,5 +1,5 @@
 // A surveyed line, measured along its length. A station is a distance from its start, in plan.
-import ./survey { Place, Point }
+import ./places { Place, Point }
 
 pub type Edge { pub readonly points: List<Point>, pub readonly stations: List<F64> }
 

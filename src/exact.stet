@@ -1,6 +1,6 @@
 // Plane geometry in whole millimeters, which is what a survey is rounded to. Floats can't tell
 // whether three places are in line.
-import ./survey { Point }
+import ./places { Point }
 
 // A place in plan, or the way from one place to another.
 pub data Millimeters { x: Int, y: Int }

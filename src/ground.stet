@@ -4,7 +4,8 @@ import ./areas { Areas, fraction_to_line }
 import ./backing { box_around }
 import ./edge { Side }
 import ./pairing { Ladder, Rung }
-import ./survey { Point, Slope }
+import ./places { Point }
+import ./survey { Slope }
 import ./tolerances { speck }
 
 pub type Ground { area: Areas, toe_side: Side? }

@@ -10,7 +10,8 @@ import ./rect { Rect, agree_around, covers }
 import ./rows { Splitter }
 import ./stroke { Nib }
 import ./survey { Slope, Survey }
-import ./ticks { Tick }
+import ./tick { Tick }
+import ./ticks
 
 part harms, proofs/layout
 

@@ -8,14 +8,15 @@ import ./occupancy { Occupancy }
 import ./outlines
 import ./pairing
 import ./paper { Dpi, Pixels, Scale }
+import ./places { Outline, Place, Point }
 import ./reversals
 import ./samples {
-  Shape, any_groyne, any_paper, any_slope, backed_bank, border_of, divided_survey, land_side,
-  ramps_on, survey_of, distance_to_line, heights_at, nested_rings, off_grid, reversed_if,
-  ring_through, slope_of, stairs_past_crest, stairs_past_toe, stated, surveyed, tangled_survey,
-  to_millimeters, winding_dike, with_knot, with_waves, without_heights,
+  Shape, any_groyne, any_paper, any_slope, backed_bank, border_of, distance_to_line, divided_survey,
+  heights_at, land_side, nested_rings, off_grid, ramps_on, reversed_if, ring_through, slope_of,
+  stairs_past_crest, stairs_past_toe, stated, survey_of, surveyed, tangled_survey, to_millimeters,
+  winding_dike, with_knot, with_waves, without_heights,
 }
-import ./survey { Outline, Place, Point, Ramp, parse }
+import ./survey { Ramp, parse }
 
 // A meter of ground is a millimeter of paper, and five pixels.
 const coarse = Paper { scale: 1000, dpi: 127 }

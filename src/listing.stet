@@ -1,6 +1,6 @@
 // How the printed list names slopes, ramps and places.
 import printf
-import ./survey { Place }
+import ./places { Place }
 
 pub fn slope_heading(name: Str) -> Text { "slope {printf.replace_control_chars(name)}" }
 

@@ -5,9 +5,10 @@ import ./areas { Areas }
 import ./backing { Piece, box_around }
 import ./pairing { Ladder }
 import ./paper { Paper }
+import ./places { Outline }
 import ./stroke { Nib }
-import ./survey { Outline, Slope }
-import ./ticks { Tick }
+import ./survey { Slope }
+import ./tick { Tick }
 import ./tolerances { speck }
 
 // In meters. A survey can't put a place any more exactly on an edge.

@@ -2,8 +2,9 @@
 import vectors { Vec3 }
 import ./crossing { Tangle, tangle_of }
 import ./edge { Edge }
+import ./places { Place, Point }
 import ./samples { distance_to_line }
-import ./survey { Place, Point, Slope }
+import ./survey { Slope }
 
 // Returns the closed lines around the slope's ground. If the rules come to a tie, there's a list of
 // them for each way of joining its ends.

@@ -6,7 +6,8 @@ import ./crossing { is_line_blocked, tangle_of }
 import ./edge { Edge, Side }
 import ./exact
 import ./nesting { Nest }
-import ./survey { Direction, Outline, Place, Point, Slope }
+import ./places { Outline, Place, Point }
+import ./survey { Direction, Slope }
 
 // The edges are sampled this many times in the slope's average width. For square rungs, even a
 // short edge needs enough samples to show which way it faces. The other two limits keep a slope

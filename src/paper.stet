@@ -1,9 +1,9 @@
 // How the ground maps to pixels. There's one grid for each scale and resolution, with a corner at
 // easting 0 and northing 0, and a sheet is only a window on it.
 import vectors { Vec2, vec2 }
+import ./places { Outline, Place }
 import ./raster { Polygon, Vertex, subpixels }
 import ./rect { Rect }
-import ./survey { Outline, Place }
 
 // With a survey's largest coordinates, these keep a position in subpixels below 2^54.
 pub type Scale = Int where 1 <= it <= 1_000_000_000

@@ -5,7 +5,8 @@ import ./areas { Areas, fraction_to_line }
 import ./backing { box_around }
 import ./ground { Depths, Ground, whole_line }
 import ./pairing { Ladder, Rung }
-import ./survey { Place, Point, Ramp, Slope }
+import ./places { Place, Point }
+import ./survey { Ramp, Slope }
 import ./tolerances { deepest_overlap, speck }
 
 // A part's rung is mixed from those at its slice's ends. In a fan, that leaves the line between its

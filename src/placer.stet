@@ -4,7 +4,7 @@ import ./occupancy { Occupancy }
 import ./raster { Interior, Polygon }
 import ./rect { Rect, agree_around, covers, touches }
 import ./stroke { Nib }
-import ./ticks { Tick }
+import ./tick { Tick }
 
 part proofs/placer
 

@@ -1,7 +1,8 @@
 // What the ticket calls a part, worked out for one pair at a time from every side of every ramp.
 import ./pairing { Rung }
+import ./places { Point }
 import ./samples { border_of }
-import ./survey { Point, Ramp }
+import ./survey { Ramp }
 
 // An end of a part, and the index of the ramp that it's on, if it isn't on an edge.
 pub data End { point: Point, ramp: Int? }

@@ -4,9 +4,10 @@ import ./layout { Layout }
 import ./map_grid { MapGrid, Spacing }
 import ./pairing { Ladder }
 import ./paper { Paper, floor }
+import ./places { Place }
 import ./raster { Line, Polygon, Vertex }
 import ./rect { Rect, covers }
-import ./survey { Place, Survey }
+import ./survey { Survey }
 
 // In millimeters of paper.
 const crest_line_width = 0.25

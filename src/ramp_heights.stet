@@ -3,7 +3,8 @@ import ./ground { Ground }
 import ./listing { place_text, ramp_heading, slope_heading }
 import ./pairing { Ladder, Rung }
 import ./parts { Dividers, Slice }
-import ./survey { Place, Point, Ramp, Slope, Survey }
+import ./places { Place, Point }
+import ./survey { Ramp, Slope, Survey }
 
 // In meters. Floats get a micrometer to spare, both at the limit of 0.10 and in a tie.
 const tolerance = 0.100001

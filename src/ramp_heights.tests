@@ -2,12 +2,12 @@ import random
 import ./edge { Edge }
 import ./outlines
 import ./pairing
+import ./places { Outline }
 import ./plain_parts
 import ./samples {
   Shape, any_slope, border_of, distance_to_line, land_side, ramps_on, stairs_past_crest,
   stairs_past_toe, survey_of, with_waves,
 }
-import ./survey { Outline }
 
 fn listed(text: Str) -> List<Text> {
   survey = survey_of(text)

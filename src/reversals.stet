@@ -1,7 +1,8 @@
 // Finds the places where a survey seems reversed.
 import ./listing { place_text, slope_heading }
 import ./pairing { Ladder, Rung }
-import ./survey { Place, Slope, counts_as_closed }
+import ./places { Place }
+import ./survey { Slope, counts_as_closed }
 import ./tolerances { level_limit, level_tolerance }
 
 // A stretch of the crest that's lower than the toe, and the most that it's lower by.

@@ -1,11 +1,12 @@
 import random
 import vectors { vec2 }
 import ./pairing
+import ./places { Point }
 import ./samples {
   any_groyne, nested_rings, reversed_if, slope_of, stated, surveyed, tangled_slope, winding_dike,
   with_waves,
 }
-import ./survey { Point, Slope }
+import ./survey { Slope }
 
 fn lines_for(slope: Slope) -> List<Text> { report(slope, pairing.pair(slope)) }
 

@@ -2,8 +2,9 @@
 // does.
 import ./pairing { End, Ends, Ladder, Rung }
 import ./parts { Dividers, Foot, Part, Slice }
+import ./places { Point }
 import ./side_slopes { SideSlopes }
-import ./survey { Point, Survey }
+import ./survey { Survey }
 import ./tolerances { speck }
 
 // All that decides a survey's rows.

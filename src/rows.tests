@@ -3,7 +3,8 @@ import ./pairing
 import ./paper { Paper }
 import ./samples { Shape, any_slope, land_side, ramps_on, survey_of }
 import ./survey { Survey }
-import ./ticks { Tick }
+import ./tick { Tick }
+import ./ticks
 
 fn rows_in(survey: Survey) -> List<Ladder> {
   ladders = survey.slopes.map(pairing.pair)

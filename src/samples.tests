@@ -3,7 +3,8 @@ import math { pi, tau }
 import random
 import vectors { Vec3, vec2, vec3 }
 import ./paper { Dpi, Paper, floor }
-import ./survey { Outline, Place, Point, Ramp, Slope, Survey, parse }
+import ./places { Outline, Place, Point }
+import ./survey { Ramp, Slope, Survey, parse }
 
 // Takes each edge as in "0 0 4, 40 0 4", and any word that follows `toe`.
 pub fn slope_of(crest: Str, toe: Str, direction: Str = "") -> Slope {

@@ -2,8 +2,9 @@
 import vectors { vec2 }
 import ./bitmap { Bitmap }
 import ./paper { Paper }
+import ./places { Place }
 import ./rect { Rect }
-import ./survey { Place, Survey, parse_meters }
+import ./survey { Survey, parse_meters }
 
 // In meters of paper.
 const margin = 0.005

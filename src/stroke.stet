@@ -3,7 +3,7 @@ import vectors { vec2 }
 import ./paper { Paper, Pixels }
 import ./raster { Interior, Polygon }
 import ./rect { Rect }
-import ./ticks { Tick }
+import ./tick { Tick }
 
 part proofs/stroke
 

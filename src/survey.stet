@@ -1,7 +1,8 @@
 // A survey, and the text that it's read from. README.md describes the format.
-import vectors { Vec2, Vec3, vec3 }
+import vectors { vec3 }
 import ./crossing { tangle_of }
 import ./exact { Millimeters }
+import ./places { Outline, Place, Point }
 
 // In meters. It's more than any map grid needs, even with a zone's number in front of an easting,
 // and it keeps a float's error far below a pixel.
@@ -9,10 +10,6 @@ const max_coordinate = 100_000_000.0
 
 // In millimeters. A first point that's measured again never comes out quite the same.
 const widest_closing_gap = 500
-
-// Meters east, meters north and, for a Point, the height in meters.
-pub type Place = Vec2<F64>
-pub type Point = Vec3<F64>
 
 // Whether a toe runs the same way as its crest, or the other way.
 pub type Direction = forward | backward
@@ -25,10 +22,6 @@ pub data Slope {
   toe: List<Point>,
   stated_direction: Direction? = none,
 }
-
-// The corners of a polygon, in order. The last one is joined to the first. It may touch itself, but
-// only at points.
-pub type Outline = List<Place>
 
 // The heights are those of the corners that have one, in order.
 pub data Ramp { name: Text, outline: Outline, heights: List<F64> = [] }

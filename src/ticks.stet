@@ -1,8 +1,9 @@
 // Decides where a slope's ticks would go if nothing were in their way.
 import ./pairing { Ends, Ladder, Rung }
-import ./paper { Paper, Pixels, floor }
+import ./paper { Paper, floor }
+import ./places { Place, Point }
 import ./stroke { Nib, root_search }
-import ./survey { Place, Point }
+import ./tick { Tick }
 import ./tolerances { level_tolerance }
 
 // These are in millimeters of paper.
@@ -11,30 +12,6 @@ const flattest_spacing = 4.0
 const closest_heads = 0.9    // A fan is no tighter than this where its ticks start.
 const tip_gap = 0.3          // A long tick stops this far short of the lower edge.
 const widest_slope = 1000.0  // One mistyped point can make a slope look kilometers wide.
-
-// The direction has a length of 1, and the tick's length is in pixels.
-pub data Tick {
-  start: Pixels,
-  direction: Pixels,
-  length: F64,
-
-  // A ramp or a label lies right behind its start, so its ink may begin further out.
-  is_set_back: Bool = false,
-
-  // The pixels of its length that such an outline covers. It's drawn from there on.
-  covered: u16 = 0,
-
-  // Which of the layout's lists has the mounds and pits that it stops at. The first is empty.
-  stop_list: u32 = 0,
-}
-
-pub fn Tick.head(self) -> Pixels { @start + @direction * F64(@covered) }
-
-pub spec fn Tick.is_aimed_like(self, other: Tick) -> Bool {
-  identical(@start, other.start)
-    and identical(@direction, other.direction)
-    and identical(@length, other.length)
-}
 
 // Returns the ticks in order along the slope. Those at even indexes are the long ones.
 pub fn along(ladder: Ladder, paper: Paper) -> List<Tick> {
