@@ -1,18 +1,17 @@
 // Finds out whether a place is inside any outlines, by looking at only a few of their sides.
-import vectors { vec2 }
-import ./backing { Walls, box_around }
+import ./backing { Walls }
+import ./bounds { Bounds }
 import ./box_tree { BoxTree }
 import ./places { Outline, Place }
-import ./rect { Rect }
 
 // There's a box around each outline, and `outlines` says which one.
 pub type Areas { pub readonly walls: Walls, boxes: BoxTree, outlines: List<Int> }
 
 pub fn Areas.new(outlines: [Outline]) -> Areas {
   walls = Walls.of(outlines)
-  var boxes = List<Rect>(), order = List<Int>()
+  var boxes = List<Bounds>(), order = List<Int>()
   for wall in walls.all {
-    box = box_around(wall.from, wall.to).grown(1)
+    box = Bounds.around(wall.from, wall.to).grown_by_meters(1)
     if order.last() == wall.outline {
       boxes[boxes.size - 1] = boxes[boxes.size - 1].joined(box)
     } else {
@@ -27,9 +26,9 @@ pub fn Areas.new(outlines: [Outline]) -> Areas {
 // Returns the indexes of the outlines that go around the place. One that it's exactly on may count
 // or not.
 pub fn Areas.around(self, place: Place) -> List<Int> {
-  @boxes.overlapping(box_around(place, place)).filter_map(at => {
-    outside = nearest_on_border(@boxes.levels[0][at], place)
-    crossed = @walls.boxes.overlapping(box_around(place, outside)).count(index => {
+  @boxes.overlapping(Bounds.around(place, place)).filter_map(at => {
+    outside = @boxes.levels[0][at].nearest_on_border(place)
+    crossed = @walls.boxes.overlapping(Bounds.around(place, outside)).count(index => {
       wall = @walls.all[index]
       wall.outline == @outlines[at]
         and fraction_to_line(wall.from, wall.to, place, outside) is some(fraction)
@@ -41,16 +40,6 @@ pub fn Areas.around(self, place: Place) -> List<Int> {
 }
 
 pub fn Areas.count_around(self, place: Place) -> Int { @around(place).size }
-
-fn nearest_on_border(box: Rect, place: Place) -> Place {
-  ends = [
-    vec2(F64(box.left), place.y),
-    vec2(F64(box.right), place.y),
-    vec2(place.x, F64(box.top)),
-    vec2(place.x, F64(box.bottom)),
-  ]
-  ends.min_by(end => (end - place).length_squared()) else panic("there are four")
-}
 
 // Returns how far along the way from one place to another it crosses the line through two more, or
 // none if it doesn't. A place that's on the line counts as being on its right.

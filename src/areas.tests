@@ -1,5 +1,5 @@
 import random
-import vectors { vec3 }
+import vectors { vec2, vec3 }
 import ./edge { Edge }
 import ./samples { distance_to_line }
 

@@ -1,13 +1,13 @@
 // Finds the sides of ramps and labels that are on a slope's higher edge, or close behind it. A
 // tick's head would touch one of those, so it's set back.
 import vectors { Vec3, vec2 }
+import ./bounds { Bounds }
 import ./box_tree { BoxTree }
 import ./exact
 import ./pairing { Ladder, Rung }
 import ./paper { Paper, floor }
 import ./places { Outline, Place }
 import ./raster { Line }
-import ./rect { Rect }
 import ./stroke { set_back_root_search }
 import ./tick { Tick }
 import ./tolerances { deepest_overlap, level_tolerance, speck }
@@ -37,7 +37,7 @@ pub data Wall { from: Place, to: Place, outline: Int, corner: Int }
 pub type Walls { pub readonly all: List<Wall>, pub readonly boxes: BoxTree }
 
 fn Walls.new(take all: List<Wall>) -> Walls {
-  boxes = BoxTree.new(all.map(wall => box_around(wall.from, wall.to)))
+  boxes = BoxTree.new(all.map(wall => Bounds.around(wall.from, wall.to)))
   Walls { all, boxes }
 }
 
@@ -176,7 +176,7 @@ fn Walls.near(self, pieces: [Piece], gap: F64) -> List<Int> {
     (low, high) = (low.min(piece.from).min(piece.to), high.max(piece.from).max(piece.to))
   }
 
-  @boxes.overlapping(box_around(low - vec2(gap, gap), high + vec2(gap, gap)))
+  @boxes.overlapping(Bounds.around(low - vec2(gap, gap), high + vec2(gap, gap)))
 }
 
 pub fn Walls.lines(self, paper: Paper) -> List<Line> {
@@ -194,7 +194,7 @@ pub fn Walls.set_back(self, take row: List<Tick>, paper: Paper) -> List<Tick> {
   reach = (F64(set_back_root_search) / 2.0 * pixel).max_ignoring_nan(farthest_cover)
   row.map(tick => {
     start = paper.to_place(tick.start)
-    nearby = @boxes.overlapping(box_around(start, start).grown(floor(reach) + 1))
+    nearby = @boxes.overlapping(Bounds.around(start, start).grown_by_meters(floor(reach) + 1))
     var is_set_back = false, cover = 0.0
     for at in nearby {
       distance = @all[at].distance_to(start)
@@ -334,17 +334,6 @@ fn Piece.clip(self, wall: Wall, low: Place, high: Place) -> List<Place> {
 
   if first > last { return [] }
   [wall.from.mix(wall.to, first), wall.from.mix(wall.to, last)]
-}
-
-// It's in whole meters.
-pub fn box_around(one: Place, other: Place) -> Rect {
-  (low, high) = (one.min(other), one.max(other))
-  Rect {
-    left: floor(low.x),
-    top: floor(low.y),
-    right: floor(high.x) + 1,
-    bottom: floor(high.y) + 1,
-  }
 }
 
 // Interleaves the bits of a place's meters. Sorting by that brings neighbors together, whatever

@@ -1,8 +1,8 @@
 // Finds out whether an outline crosses itself.
+import ./bounds { Bounds }
 import ./box_tree { BoxTree }
 import ./exact { Millimeters }
 import ./places { Point }
-import ./rect { Rect }
 
 // From best to worst. An outline that only touches itself at points is clear. One that runs along
 // itself is retraced: it may or may not come out on the other side.
@@ -42,13 +42,11 @@ fn Sides.new(outline: [Point]) -> Sides {
   if corners.last() == corners[0] { _ = corners.pop() }
 
   boxes = List.filled_by(corners.size, at => {
-    box_of(corners[at]).joined(box_of(corners[(at + 1) % corners.size]))
+    Bounds.at(corners[at]).joined(Bounds.at(corners[(at + 1) % corners.size]))
   })
 
   Sides { corners, boxes: BoxTree.new(boxes) }
 }
-
-fn box_of(corner: Millimeters) -> Rect { Rect.run(corner.y, corner.x, corner.x + 1) }
 
 // Compares each side in one box with each later side in another, which may be the same box.
 fn Sides.worst_between(self, level: Int, first: Int, second: Int) -> Tangle {

@@ -2,7 +2,8 @@
 // Here a pit counts as a mound, and both are known by their outer edges.
 import vectors { vec2 }
 import ./areas { Areas }
-import ./backing { Piece, box_around }
+import ./backing { Piece }
+import ./bounds { Bounds }
 import ./pairing { Ladder }
 import ./paper { Paper }
 import ./places { Outline }
@@ -65,7 +66,7 @@ pub fn Mounds.mark(edit self, edit row: List<Tick>, slope: Int, paper: Paper) {
 fn Mounds.walls_near(self, ticks: [Tick], slope: Int, nib: Nib, paper: Paper) -> List<Int> {
   var bounds = nib.bounds(ticks[0])
   for tick in ticks { bounds = bounds.joined(nib.bounds(tick)) }
-  box = box_around(
+  box = Bounds.around(
     paper.to_place(vec2(F64(bounds.left), F64(bounds.top))),
     paper.to_place(vec2(F64(bounds.right), F64(bounds.bottom))),
   )

@@ -2,7 +2,7 @@
 // outside those ramps is a part. Like pairing, this works on the ground.
 import vectors { Vec3 }
 import ./areas { Areas, fraction_to_line }
-import ./backing { box_around }
+import ./bounds { Bounds }
 import ./ground { Depths, Ground, whole_line }
 import ./pairing { Ladder, Rung }
 import ./places { Place, Point }
@@ -54,7 +54,7 @@ pub fn Dividers.new(ramps: [Ramp]) -> Dividers {
 
   var meetings = Map<Int, List<Place>>()
   for at, side in sides {
-    for other in areas.walls.boxes.overlapping(box_around(side.from.xy(), side.to.xy())) {
+    for other in areas.walls.boxes.overlapping(Bounds.around(side.from.xy(), side.to.xy())) {
       if sides[other].ramp > side.ramp
           and sides[other].crossing(side.from.xy(), side.to.xy()) is some(point) {
         meetings.get_or_insert(at, []).push(point.xy())
@@ -86,8 +86,8 @@ pub fn Dividers.each_slice(self, slope: Slope, ladder: Ladder, visit: fn(Slice))
     last = rungs[at]
     if rungs.get(at + 1) is some(next) and adds_nothing(first, last, next) { continue }
     near = @areas.walls.boxes.overlapping(
-      box_around(first.crest.xy(), first.toe.xy())
-        .joined(box_around(last.crest.xy(), last.toe.xy()))
+      Bounds.around(first.crest.xy(), first.toe.xy())
+        .joined(Bounds.around(last.crest.xy(), last.toe.xy()))
     )
     var from = first
     for fraction in @changes(first, last, near) {
