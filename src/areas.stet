@@ -1,8 +1,8 @@
 // Finds out whether a place is inside any outlines, by looking at only a few of their sides.
-import ./backing { Walls }
 import ./bounds { Bounds }
 import ./box_tree { BoxTree }
-import ./places { Outline, Place }
+import ./places { Outline, Place, fraction_to_line }
+import ./walls { Walls }
 
 // There's a box around each outline, and `outlines` says which one.
 pub type Areas { pub readonly walls: Walls, boxes: BoxTree, outlines: List<Int> }
@@ -28,7 +28,7 @@ pub fn Areas.new(outlines: [Outline]) -> Areas {
 pub fn Areas.around(self, place: Place) -> List<Int> {
   @boxes.overlapping(Bounds.around(place, place)).filter_map(at => {
     outside = @boxes.levels[0][at].nearest_on_border(place)
-    crossed = @walls.boxes.overlapping(Bounds.around(place, outside)).count(index => {
+    crossed = @walls.near(Bounds.around(place, outside)).count(index => {
       wall = @walls.all[index]
       wall.outline == @outlines[at]
         and fraction_to_line(wall.from, wall.to, place, outside) is some(fraction)
@@ -40,10 +40,3 @@ pub fn Areas.around(self, place: Place) -> List<Int> {
 }
 
 pub fn Areas.count_around(self, place: Place) -> Int { @around(place).size }
-
-// Returns how far along the way from one place to another it crosses the line through two more, or
-// none if it doesn't. A place that's on the line counts as being on its right.
-pub fn fraction_to_line(from: Place, to: Place, start: Place, end: Place) -> F64? {
-  (before, after) = ((end - start).cross(from - start), (end - start).cross(to - start))
-  if (before > 0.0) == (after > 0.0) { none } else { before / (before - after) }
-}

@@ -1,10 +1,15 @@
 import random
 import ./pairing
 import ./paper { Scale }
+import ./places { Outline }
 import ./samples { slope_of }
 import ./survey { parse }
 
 const standard = Paper { scale: 500, dpi: 300 }
+
+fn count_behind(outlines: [Outline], ladder: Ladder, paper: Paper) -> Int {
+  behind_higher_edges(Walls.of(outlines), [ladder], paper).all.size
+}
 
 // Returns how many of an outline's sides a slope makes way for. Its crest runs from 0 0 to 40 0,
 // and its toe is to the south.
@@ -12,8 +17,8 @@ fn walls_behind(corners: Str, is_toe_higher: Bool = false) -> Int {
   toe = if is_toe_higher { "0 -8 9, 40 -8 9" } else { "0 -8 0, 40 -8 0" }
   ladder = pairing.pair(slope_of("0 0 4, 40 0 4", toe))
   outline = parse("ramp, {corners}".replace(", ", "\n")).ramps[0].outline
-  count = Walls.of([outline]).behind([ladder], standard).all.size
-  expect Walls.of([outline.reversed()]).behind([ladder], standard).all.size == count
+  count = count_behind([outline], ladder, standard)
+  expect count_behind([outline.reversed()], ladder, standard) == count
   count
 }
 
@@ -54,7 +59,7 @@ test "it may be two pixels behind, unless a pixel is wider than the slope" {
     each((10_000, 1.9, 3), (10_000, 2.1, 0), (100_000, 1.9, 0))
   ladder = pairing.pair(slope_of("0 0 4, 40 0 4", "0 -8 0, 40 -8 0"))
   corners: Outline = [vec2(10.0, north), vec2(30.0, north), vec2(20.0, 9.0)]
-  expect Walls.of([corners]).behind([ladder], Paper { scale, dpi: 254 }).all.size == count
+  expect count_behind([corners], ladder, Paper { scale, dpi: 254 }) == count
 }
 
 test "every ramp along a long slope is found, in whatever order they're given" (seed: u32) {
@@ -67,5 +72,5 @@ test "every ramp along a long slope is found, in whatever order they're given" (
 
   rng.shuffle(edit ramps)
   ladder = pairing.pair(slope_of("-500 0 4, 500 0 4", "-500 -2 0, 500 -2 0"))
-  expect Walls.of(ramps).behind([ladder], standard).all.size == 300
+  expect count_behind(ramps, ladder, standard) == 300
 }

@@ -1,10 +1,10 @@
 // Finds where the line between a pair is really on its slope. Around a sharp corner, or where one
 // edge goes on after the other has ended, it may pass behind an edge, over a crown or a top.
-import ./areas { Areas, fraction_to_line }
+import ./areas { Areas }
 import ./bounds { Bounds }
 import ./edge { Side }
 import ./pairing { Ladder, Rung }
-import ./places { Point }
+import ./places { Point, fraction_to_line }
 import ./survey { Slope }
 import ./tolerances { speck }
 
@@ -54,7 +54,7 @@ fn Ground.has_middle_of(self, line: Rung, stretch: Depths) -> Bool {
 fn Ground.exits(self, pair: Rung) -> List<F64> {
   (crest, toe, walls) = (pair.crest.xy(), pair.toe.xy(), @area.walls)
   width = pair.span().length()
-  depths = walls.boxes.overlapping(Bounds.around(crest, toe)).filter_map(at => {
+  depths = walls.near(Bounds.around(crest, toe)).filter_map(at => {
     wall = walls.all[at]
     place = wall.from.mix(wall.to, try fraction_to_line(wall.from, wall.to, crest, toe))
     distance = (place - crest).dot(toe - crest) / width

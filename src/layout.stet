@@ -1,5 +1,5 @@
 // Places a survey's ticks one at a time, each in the room that the earlier ones have left.
-import ./backing { Walls }
+import ./backing
 import ./bitmap { Bitmap }
 import ./mounds { Mounds }
 import ./pairing { Ladder }
@@ -8,10 +8,12 @@ import ./placer { Placer, Rules }
 import ./raster { Interior, Polygon }
 import ./rect { Rect, agree_around, covers }
 import ./rows { Splitter }
+import ./set_back
 import ./stroke { Nib }
 import ./survey { Slope, Survey }
 import ./tick { Tick }
 import ./ticks
+import ./walls { Walls }
 
 part harms, proofs/layout
 
@@ -67,7 +69,7 @@ pub fn Layout.new(survey: Survey, take ladders: List<Ladder>, paper: Paper) -> L
   for slope, ladder in take ladders {
     ground = ground_of(survey.slopes[slope], ladder, paper)
     rows = splitter.rows_of(survey, slope, ladder)
-    behind = walls.behind(rows, paper)
+    behind = backing.behind_higher_edges(walls, rows, paper)
     grounds.push(ground.kept_clear_of(behind.lines(paper)))
     add_rows(edit queue, slope, rows, behind, edit mounds, paper)
   }
@@ -95,7 +97,7 @@ fn add_rows(
   claim queue.size >= old queue.size and identical(queue[..old queue.size], old queue)
 
   for row in take rows {
-    var marked = behind.set_back(ticks.along(row, paper), paper)
+    var marked = set_back.mark(ticks.along(row, paper), behind, paper)
     mounds.mark(edit marked, slope, paper)
     add_to_queue(edit queue, slope, marked)
   }

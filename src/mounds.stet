@@ -2,7 +2,7 @@
 // Here a pit counts as a mound, and both are known by their outer edges.
 import vectors { vec2 }
 import ./areas { Areas }
-import ./backing { Piece }
+import ./axis { Axis }
 import ./bounds { Bounds }
 import ./pairing { Ladder }
 import ./paper { Paper }
@@ -71,20 +71,20 @@ fn Mounds.walls_near(self, ticks: [Tick], slope: Int, nib: Nib, paper: Paper) ->
     paper.to_place(vec2(F64(bounds.right), F64(bounds.bottom))),
   )
 
-  @areas.walls.boxes.overlapping(box).filter(at => @slopes[@areas.walls.all[at].outline] != slope)
+  @areas.walls.near(box).filter(at => @slopes[@areas.walls.all[at].outline] != slope)
 }
 
-fn axis_of(tick: Tick, nib: Nib, paper: Paper) -> Piece {
+fn axis_of(tick: Tick, nib: Nib, paper: Paper) -> Axis {
   tip = tick.head() + tick.direction * F64(nib.full_length(tick))
-  Piece.new(paper.to_place(tick.start), paper.to_place(tip))
+  Axis.new(tick, tip, paper)
 }
 
-fn Mounds.met_from_outside(self, axis: Piece, margin: F64, near: [Int]) -> List<Int> {
+fn Mounds.met_from_outside(self, axis: Axis, margin: F64, near: [Int]) -> List<Int> {
   walls = @areas.walls.all
   met = near.filter(at => axis.comes_within(margin, walls[at])).map(at => walls[at])
   if met.is_empty() { return [] }
-  started_in = @areas.around(axis.from)
-    + met.filter(wall => wall.distance_to(axis.from) < on_edge).map(wall => wall.outline)
+  started_in = @areas.around(axis.start())
+    + met.filter(wall => wall.distance_to(axis.start()) < on_edge).map(wall => wall.outline)
   var found = met.map(wall => wall.outline).filter(mound => not started_in.has(mound))
   found.dedup()
   found

@@ -1,11 +1,12 @@
 // Divides the lines between a slope's pairs where they pass through ramps with heights. Each piece
 // outside those ramps is a part. Like pairing, this works on the ground.
 import vectors { Vec3 }
-import ./areas { Areas, fraction_to_line }
+import ./areas { Areas }
+import ./backing
 import ./bounds { Bounds }
 import ./ground { Depths, Ground, whole_line }
 import ./pairing { Ladder, Rung }
-import ./places { Place, Point }
+import ./places { Place, Point, fraction_to_line }
 import ./survey { Ramp, Slope }
 import ./tolerances { deepest_overlap, speck }
 
@@ -54,7 +55,7 @@ pub fn Dividers.new(ramps: [Ramp]) -> Dividers {
 
   var meetings = Map<Int, List<Place>>()
   for at, side in sides {
-    for other in areas.walls.boxes.overlapping(Bounds.around(side.from.xy(), side.to.xy())) {
+    for other in areas.walls.near(Bounds.around(side.from.xy(), side.to.xy())) {
       if sides[other].ramp > side.ramp
           and sides[other].crossing(side.from.xy(), side.to.xy()) is some(point) {
         meetings.get_or_insert(at, []).push(point.xy())
@@ -78,14 +79,14 @@ pub fn Dividers.each_slice(self, slope: Slope, ladder: Ladder, visit: fn(Slice))
   rungs = ladder.rungs
   site = Site {
     ground: Ground.new(slope, ladder),
-    on_edges: @areas.walls.behind_either_edge(rungs),
+    on_edges: backing.behind_either_edge(@areas.walls, rungs),
   }
 
   var first = rungs[0]
   for at in 1..rungs.size {
     last = rungs[at]
     if rungs.get(at + 1) is some(next) and adds_nothing(first, last, next) { continue }
-    near = @areas.walls.boxes.overlapping(
+    near = @areas.walls.near(
       Bounds.around(first.crest.xy(), first.toe.xy())
         .joined(Bounds.around(last.crest.xy(), last.toe.xy()))
     )

@@ -1,8 +1,9 @@
 // Finds the stretches of ramps' sides that are the higher edges of surveyed slopes. Those slopes
 // have ticks from there already, so the slope that the ramp lies on mustn't add a second set.
-import ./backing { Walls }
+import ./backing
 import ./pairing { Ladder }
 import ./tolerances { deepest_overlap }
+import ./walls { Walls }
 
 // In meters along a wall. If the ramp overlaps the slope's edge, that slope's ticks start on the
 // ramp's side, like those of any other part.
@@ -14,7 +15,7 @@ pub fn SideSlopes.new(walls: Walls, ladders: [Ladder]) -> SideSlopes {
   var by_wall = Map<Int, List<Stretch>>()
   if walls.all.is_empty() { return SideSlopes { by_wall } }
   for slope, ladder in ladders {
-    walls.each_beside(ladder.rungs, found => {
+    backing.each_beside(walls, ladder.rungs, found => {
       // An edge that's a little way off the side is that much shorter than it at a corner.
       (wall, margin) = (walls.all[found.wall], found.overlap.abs() + 0.001)
       add(edit by_wall.get_or_insert(found.wall, []), Stretch {
