@@ -1,5 +1,5 @@
-// Finds the sides of ramps and labels that are on a slope's higher edge, or close behind it. A
-// tick's head would touch one of those, so it's set back.
+// Finds the sides of ramps and labels that are on a slope's edges, or close behind them. A tick's
+// head would touch one that's behind the higher edge, so it has to make way.
 import vectors { vec2 }
 import ./baseline { Baseline }
 import ./bounds { Bounds }
@@ -19,12 +19,26 @@ const safe_gap = 2.0
 // One search serves this many pieces of an edge.
 const pieces_per_search = 32
 
-// Returns the walls that the ticks of a slope's rows have to make way for.
+// Returns the walls that the ticks of a slope's rows have to make way for. Those that line a higher
+// edge count wherever they go from there. Others that face the slope from close by only count if
+// they nowhere go on down it.
 pub fn behind_higher_edges(walls: Walls, rows: [Ladder], paper: Paper) -> Walls {
   if walls.all.is_empty() { return walls }
   gap = gap_for(rows, paper)
-  along = Set.of(rows.flat_map(row => along_pieces(walls, row.rungs, higher_pieces, gap)))
-  walls.only(along.keys() + stopping_short(walls, rows, gap, along))
+  var lining = Set<Int>(), facing = Set<Int>()
+  for row in rows {
+    var found = Lining {}
+    each_near(walls, row.rungs, higher_pieces, gap, (at, wall, pieces) => {
+      if found.consider(at, wall, pieces, gap) { return }
+      if pieces.any(piece => faces_slope_nearby(wall, piece, gap)) { facing.add(at) }
+    })
+
+    lining.extend(found.indexes(walls))
+  }
+
+  facing.retain(at => not lining.has(at))
+  for row in rows { remove_deep(walls, edit facing, batches_of(row.rungs), gap) }
+  walls.only(lining.keys() + facing.keys())
 }
 
 // Returns how many meters behind the edge to look. A pixel may be kilometers wide, but no tick fits
@@ -39,52 +53,55 @@ fn gap_for(rows: [Ladder], paper: Paper) -> F64 {
   if pixel > width { widest_gap } else { widest_gap.max_ignoring_nan(safe_gap * pixel) }
 }
 
-// Returns the indexes of the walls that run along either edge. That's the same at every scale.
-pub fn behind_either_edge(walls: Walls, rungs: [Rung]) -> Set<Int> {
-  Set.of(along_pieces(walls, rungs, both_pieces, widest_gap))
+// Returns the indexes of the walls that line either edge. That's the same at every scale.
+pub fn lining_either_edge(walls: Walls, rungs: [Rung]) -> Set<Int> {
+  var found = Lining {}
+  each_near(walls, rungs, both_pieces, widest_gap, (at, wall, pieces) => {
+    _ = found.consider(at, wall, pieces, widest_gap)
+  })
+
+  Set.of(found.indexes(walls))
 }
 
-// Finds the walls that run along a piece, wherever they go from there. With them come any other
-// walls of their outlines that come up to it from behind, since those may be on the same pixels.
-fn along_pieces(
-  walls: Walls,
-  rungs: [Rung],
-  pieces_of: fn([Rung]) -> List<Piece>,
-  gap: F64,
-) -> List<Int> {
-  var found = Set<Int>(), backing = Set<Int>()
-  for batch in batches_of(rungs) {
-    pieces = pieces_of(batch)
-    for at in walls_near(walls, pieces, gap) {
-      wall = walls.all[at]
-      if pieces.any(piece => piece.has_on_it(wall, gap)) {
-        found.add(at)
-        backing.add(wall.outline)
-      } else if pieces.any(piece => piece.has_just_behind(wall, gap)) {
-        found.add(at)
-      }
-    }
-  }
+// The walls that line an edge are those that run along it, and any others of their outlines that
+// end just behind it, since they may be on the same pixels.
+data Lining { near: Set<Int> = Set(), outlines: Set<Int> = Set() }
 
-  found.keys().filter(at => backing.has(walls.all[at].outline))
+// Returns whether the wall runs along the edge.
+fn Lining.consider(edit self, at: Int, wall: Wall, pieces: [Piece], gap: F64) -> Bool {
+  is_along = pieces.any(piece => runs_along(wall, piece, gap))
+  if is_along { @outlines.add(wall.outline) }
+  if is_along or pieces.any(piece => ends_just_behind(wall, piece, gap)) { @near.add(at) }
+  is_along
 }
 
-// Finds the walls that come within the gap of a higher edge, at any slant, and nowhere go on down
-// the slope. It leaves out those that are known already.
-fn stopping_short(walls: Walls, rows: [Ladder], gap: F64, known: Set<Int>) -> List<Int> {
-  var found = Set<Int>()
-  for batch in rows.flat_map(row => batches_of(row.rungs)) {
-    pieces = higher_pieces(batch)
-    for at in walls_near(walls, pieces, gap) {
-      wall = walls.all[at]
-      if not known.has(at) and pieces.any(piece => piece.is_backed_by(wall, gap)) { found.add(at) }
-    }
-  }
-
-  for row in rows { remove_deep(walls, edit found, batches_of(row.rungs), gap) }
-  found.keys()
+fn Lining.indexes(self, walls: Walls) -> List<Int> {
+  @near.keys().filter(at => @outlines.has(walls.all[at].outline))
 }
 
+// Whether the wall is nearly parallel to the piece, and on it or within the gap behind it.
+fn runs_along(wall: Wall, piece: Piece, gap: F64) -> Bool {
+  piece.overlap_of(wall) is some(overlap) and -gap <= overlap <= deepest_overlap
+}
+
+// Whether all of the wall is behind the piece, and one of its ends is within the gap.
+fn ends_just_behind(wall: Wall, piece: Piece, gap: F64) -> Bool {
+  ends = [piece.line.locate(wall.from), piece.line.locate(wall.to)]
+  ends.all(end => end.y <= deepest_overlap)
+    and ends.any(end => end.y >= -gap and -gap <= end.x <= piece.line.length + gap)
+}
+
+// Whether any of the wall is within the gap behind the piece, at any slant. One that faces away
+// from the slope doesn't count, since it's hidden by the rest of its outline.
+fn faces_slope_nearby(wall: Wall, piece: Piece, gap: F64) -> Bool {
+  line = piece.line
+  (from, to) = (line.locate(wall.from), line.locate(wall.to))
+  (from.y >= -gap or to.y >= -gap)
+    and to.x - from.x > -(to.y - from.y).abs()
+    and not line.clip(wall, vec2(-gap, -gap), vec2(line.length + gap, deepest_overlap)).is_empty()
+}
+
+// Removes the walls that go on down the slope from a row's higher edge.
 fn remove_deep(walls: Walls, edit found: Set<Int>, batches: [[Rung]], gap: F64) {
   for number, batch in batches {
     if found.is_empty() { return }
@@ -115,15 +132,27 @@ pub data Beside { wall: Int, from: Place, to: Place, overlap: F64 }
 
 // Visits the walls that are on the slope's higher edge, or as far in front as they may be behind.
 pub fn each_beside(walls: Walls, rungs: [Rung], visit: fn(Beside)) {
-  for batch in batches_of(rungs) {
-    pieces = higher_pieces(batch)
-    for wall in walls_near(walls, pieces, widest_gap) {
-      for piece in pieces {
-        if piece.overlap_of(walls.all[wall]) is some(overlap) and overlap.abs() <= widest_gap {
-          visit(Beside { wall, from: piece.line.from, to: piece.line.to, overlap })
-        }
+  each_near(walls, rungs, higher_pieces, widest_gap, (at, wall, pieces) => {
+    for piece in pieces {
+      if piece.overlap_of(wall) is some(overlap) and overlap.abs() <= widest_gap {
+        visit(Beside { wall: at, from: piece.line.from, to: piece.line.to, overlap })
       }
     }
+  })
+}
+
+// Goes along an edge a few pieces at a time, and visits each wall that may be within the gap of
+// those, with its index.
+fn each_near(
+  walls: Walls,
+  rungs: [Rung],
+  pieces_of: fn([Rung]) -> List<Piece>,
+  gap: F64,
+  visit: fn(Int, Wall, [Piece]),
+) {
+  for batch in batches_of(rungs) {
+    pieces = pieces_of(batch)
+    for at in walls_near(walls, pieces, gap) { visit(at, walls.all[at], pieces) }
   }
 }
 
@@ -176,10 +205,6 @@ fn add_piece(edit pieces: List<Piece>, one: Place, other: Place, downhill: Place
   if piece.line.length > speck { pieces.push(piece) }
 }
 
-fn Piece.has_on_it(self, wall: Wall, gap: F64) -> Bool {
-  @overlap_of(wall) is some(overlap) and -gap <= overlap <= deepest_overlap
-}
-
 // Returns none unless the two run side by side, the same way, so that the wall faces the slope.
 fn Piece.overlap_of(self, wall: Wall) -> F64? {
   (from, to) = (@line.locate(wall.from), @line.locate(wall.to))
@@ -188,20 +213,6 @@ fn Piece.overlap_of(self, wall: Wall) -> F64? {
   slant = (to.y - from.y) / (to.x - from.x)
   overlap = from.y + slant * ((first + last) / 2.0 - from.x)
   if slant.abs() <= steepest_slant { overlap } else { none }
-}
-
-fn Piece.has_just_behind(self, wall: Wall, gap: F64) -> Bool {
-  ends = [@line.locate(wall.from), @line.locate(wall.to)]
-  ends.all(end => end.y <= deepest_overlap)
-    and ends.any(end => end.y >= -gap and -gap <= end.x <= @line.length + gap)
-}
-
-// A wall that faces away from the slope is hidden by the rest of its outline.
-fn Piece.is_backed_by(self, wall: Wall, gap: F64) -> Bool {
-  (from, to) = (@line.locate(wall.from), @line.locate(wall.to))
-  (from.y >= -gap or to.y >= -gap)
-    and to.x - from.x > -(to.y - from.y).abs()
-    and not @line.clip(wall, vec2(-gap, -gap), vec2(@line.length + gap, deepest_overlap)).is_empty()
 }
 
 // Returns the ends of the stretch of a wall that's further in front than it may overlap, down to

@@ -79,7 +79,7 @@ pub fn Dividers.each_slice(self, slope: Slope, ladder: Ladder, visit: fn(Slice))
   rungs = ladder.rungs
   site = Site {
     ground: Ground.new(slope, ladder),
-    on_edges: backing.behind_either_edge(@areas.walls, rungs),
+    on_edges: backing.lining_either_edge(@areas.walls, rungs),
   }
 
   var first = rungs[0]

@@ -95,7 +95,7 @@ test "on any slope, the slices have the parts that the plain version finds" (
   for at in 1..slices.size { expect slices[at].from == slices[at - 1].to }
 
   // The plain version has no tolerance for a side that's on an edge by chance.
-  if not backing.behind_either_edge(dividers.areas.walls, rungs).is_empty() { return }
+  if not backing.lining_either_edge(dividers.areas.walls, rungs).is_empty() { return }
   grounds = outlines.allowed_for(slope)
   for slice in slices {
     middle = slice.from.mix(slice.to, 0.5)

@@ -158,7 +158,7 @@ test "on any slope, no part ends further beyond its pair than the place that's l
   (dividers, grounds) = (Dividers.new(ramps), outlines.allowed_for(slope))
 
   // The plain version has no tolerance for a side that's on an edge by chance.
-  if not backing.behind_either_edge(dividers.areas.walls, ladder.rungs).is_empty() { return }
+  if not backing.lining_either_edge(dividers.areas.walls, ladder.rungs).is_empty() { return }
   found = excesses_on(slope, ladder, dividers)
   for (ramp, _), excesses in found {
     expect distance_to_line(worst_of(excesses).place, border_of(ramps[ramp])) < 1e-6
