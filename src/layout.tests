@@ -103,7 +103,7 @@ test "a stated direction gives any open slope its outline, and changes nothing o
   plain = tangled_survey(seed).slopes[0]
   slope = stated(plain, is_toe_backward)
   found = drawn(Survey { slopes: [slope] })
-  if pairing.pair(plain).is_ring {
+  if pairing.pair(plain).is_ring() {
     expect found == drawn(Survey { slopes: [plain] })
     expect listed(slope) == listed(Slope { ..plain, name: slope.name })
     return

@@ -29,13 +29,22 @@ pub type Mounds {
 pub fn Mounds.new(survey_slopes: [Slope], ladders: [Ladder]) -> Mounds {
   var edges = List<Outline>(), slopes = List<Int>()
   for at, slope in survey_slopes {
-    if survey_slopes.size > 1 and pairing.outer_edge_of(slope, ladders[at]) is some(edge) {
+    if survey_slopes.size > 1 and outer_edge_of(slope, ladders[at]) is some(edge) {
       edges.push(edge)
       slopes.push(at)
     }
   }
 
   Mounds { areas: Areas.new(edges), edges, stop_lists: [[]], slopes }
+}
+
+// Returns none unless the slope is a mound or a pit.
+fn outer_edge_of(slope: Slope, ladder: Ladder) -> Outline? {
+  match ladder.form {
+    :mound => slope.toe.map(point => point.xy())
+    :pit => slope.crest.map(point => point.xy())
+    :open | :unnested_ring => none
+  }
 }
 
 // Gives each of a slope's ticks its list of mounds to stop at.

@@ -3,7 +3,7 @@ import ./edge { Edge, Side }
 import ./exact
 
 // The side is where the toe lies, as seen along the crest.
-pub data Nest { is_toe_backward: Bool, toe_side: Side }
+pub data Nest { is_pit: Bool, is_toe_backward: Bool, toe_side: Side }
 
 // Takes two closed edges, and returns none unless one lies inside the other. Most of it will do,
 // since a top that reaches its toe may be surveyed a little past it.
@@ -16,6 +16,7 @@ pub fn find(crest: Edge, toe: Edge) -> Nest? {
   // An edge that goes out along a ridge and back has no area, and so runs neither way.
   is_counterclockwise = (if crest_area == 0 { toe_area } else { crest_area }) > 0
   Nest {
+    is_pit,
     is_toe_backward: crest_area.sign() * toe_area.sign() < 0,
     toe_side: if is_pit == is_counterclockwise { :left } else { :right },
   }

@@ -27,11 +27,14 @@ const least_gain = 0.05
 
 pub data Rung { crest: Point, toe: Point }
 
+// Both edges of a ring are closed. If one lies inside the other, it's a mound or a pit.
+pub type Form = open | mound | pit | unnested_ring
+
 pub data Ladder {
   // These never go back along either edge. There's one at every surveyed point, so both edges are
   // straight from each rung to the next.
   rungs: List<Rung>,
-  is_ring: Bool,
+  form: Form,
   is_toe_backward: Bool,  // The toe was surveyed in the opposite direction to the crest.
 
   // Where the outline may take in ground behind an edge, such as a crown, this is the side of the
@@ -60,9 +63,17 @@ pub fn Rung.place_at(self, depth: F64) -> Place { @crest.mix(@toe, depth).xy() }
 // This is negative if the toe is higher.
 pub fn Rung.fall(self) -> F64 { @crest.z - @toe.z }
 
+pub fn Ladder.is_ring(self) -> Bool { @form is not :open }
+
+// Returns the same ring, starting with the rung at one of its crest's points.
+pub fn Ladder.started_at(self, point: Point) -> Ladder {
+  start = @rungs.find_where(rung => rung.crest == point) else panic("there's a rung at every point")
+  Ladder { ..self, rungs: @rungs[start..] + @rungs[1..start + 1] }
+}
+
 pub fn pair(slope: Slope) -> Ladder {
   // A stated direction is never overruled on an open slope.
-  claim if slope.stated_direction is some(stated) and not result.is_ring {
+  claim if slope.stated_direction is some(stated) and not result.is_ring() {
     result.is_toe_backward == (stated is :backward)
   }
 
@@ -82,7 +93,7 @@ fn pair_open(slope: Slope, crest: Edge, toe: Edge) -> Ladder {
     if is_toe_backward { toe.reversed() } else { toe },
     outline_of(slope, is_toe_backward),
   )
-  Ladder { rungs, is_ring: false, is_toe_backward, toe_side: side_if_overrun(slope, rungs) }
+  Ladder { rungs, form: :open, is_toe_backward, toe_side: side_if_overrun(slope, rungs) }
 }
 
 fn guess_direction(slope: Slope, crest: Edge, toe: Edge) -> Direction {
@@ -164,7 +175,7 @@ fn pair_unnested(crest: Edge, toe: Edge) -> Ladder {
   second = toe.started_near(first.points[0].xy())
   is_toe_backward = seems_backward(first, second)
   rungs = rungs_between(first, if is_toe_backward { second.reversed() } else { second }, :shortest)
-  Ladder { rungs, is_ring: true, is_toe_backward }
+  Ladder { rungs, form: :unnested_ring, is_toe_backward }
 }
 
 fn pair_around(crest: Edge, toe: Edge, nest: Nest) -> Ladder {
@@ -174,17 +185,15 @@ fn pair_around(crest: Edge, toe: Edge, nest: Nest) -> Ladder {
     if nest.is_toe_backward { toe.reversed() } else { toe },
     nest.toe_side,
   )
-  rungs = rungs_between(first, second, :square(nest.toe_side))
-
-  // The list knows any ring by its first rung, which shouldn't depend on where the toe is.
-  start = rungs.find_where(rung => rung.crest == from_straight.points[0])
-    else panic("there's a rung at every point")
-  Ladder {
-    rungs: rungs[start..] + rungs[1..start + 1],
-    is_ring: true,
+  ladder = Ladder {
+    rungs: rungs_between(first, second, :square(nest.toe_side)),
+    form: if nest.is_pit { :pit } else { :mound },
     is_toe_backward: nest.is_toe_backward,
     toe_side: nest.toe_side,
   }
+
+  // The list knows any ring by its first rung, which shouldn't depend on where the toe is.
+  ladder.started_at(from_straight.points[0])
 }
 
 // Whether joining an open slope's ends the other way would give it a less tangled outline.
@@ -200,20 +209,13 @@ fn outline_of(slope: Slope, is_toe_backward: Bool) -> List<Point> {
 
 // Returns the outlines that the slope lies between, or just the one that it lies in.
 pub fn borders_of(slope: Slope, ladder: Ladder) -> List<Outline> {
-  borders: List<List<Point>> = if ladder.is_ring {
+  borders: List<List<Point>> = if ladder.is_ring() {
     [slope.crest, slope.toe]
   } else {
     [outline_of(slope, ladder.is_toe_backward)]
   }
 
   borders.map(border => border.map(point => point.xy()))
-}
-
-// Returns none unless the slope is a mound or a pit.
-pub fn outer_edge_of(slope: Slope, ladder: Ladder) -> Outline? {
-  if not ladder.is_ring or ladder.toe_side is none { return none }
-  is_pit = exact.double_area(slope.crest).abs() > exact.double_area(slope.toe).abs()
-  (if is_pit { slope.crest } else { slope.toe }).map(point => point.xy())
 }
 
 fn seems_backward(crest: Edge, toe: Edge) -> Bool {

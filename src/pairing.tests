@@ -46,7 +46,7 @@ test "rings are paired wherever they start, and whichever way they run" {
     "25 25 0, 25 -5 0, -5 -5 0, -5 25 0, 25 25 0",
   )
   ladder = pair(slope_of("0 0 3, 20 0 3, 20 20 3, 0 20 3, 0 0 3", toe))
-  expect ladder.is_ring and ladder.rungs.all(rung => rung.span().length() < 7.2)
+  expect ladder.is_ring() and ladder.rungs.all(rung => rung.span().length() < 7.2)
 }
 
 test "no rung jumps to the next lap of a road with many hairpins" {
@@ -93,7 +93,7 @@ test "where the outline doesn't settle it, the toe goes the way that keeps it cl
   slope = tangled_slope(edit rng)
   (crest, toe) = (Edge.new(slope.crest), Edge.new(slope.toe))
   ladder = pair(slope)
-  if ladder.is_ring { return }
+  if ladder.is_ring() { return }
   chosen = tangle_of(outline_of(slope, ladder.is_toe_backward))
   other = tangle_of(outline_of(slope, not ladder.is_toe_backward))
   if chosen == other {

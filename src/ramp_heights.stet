@@ -42,8 +42,10 @@ fn remarks_on(ramp: Ramp) -> List<Text> {
 fn excesses_on(slope: Slope, ladder: Ladder, dividers: Dividers) -> Map<(Int, Way), List<Excess>> {
   var found = Map<(Int, Way), List<Excess>>()
   if dividers.sides.is_empty() { return found }
-  turned = from_first_point(slope, ladder)
   ground = Ground.new(slope, ladder)
+
+  // A ring's pairs don't start at its crest's first point.
+  turned: Ladder? = if ladder.is_ring() { ladder.started_at(slope.crest[0]) } else { none }
   dividers.each_slice(slope, turned else ladder, slice => {
     for fraction in extremes_of(slice) {
       for part in slice.parts {
@@ -78,14 +80,6 @@ fn excess_near(
   end = from.mix(to, nearest)
   (way, amount) = try excess_of(end, slice.from.mix(slice.to, nearest))
   (way, Excess { place: end.xy(), amount })
-}
-
-// Only a ring's pairs start somewhere else, so this is none for an open slope.
-fn from_first_point(slope: Slope, ladder: Ladder) -> Ladder? {
-  if not ladder.is_ring { return none }
-  start = ladder.rungs.find_where(rung => rung.crest == slope.crest[0])
-    else panic("there's a rung at every point")
-  Ladder { ..ladder, rungs: ladder.rungs[start..] + ladder.rungs[1..start + 1] }
 }
 
 // Heights change evenly through a slice, so a ramp is at its worst at one of its ends, or where the

@@ -21,7 +21,7 @@ pub fn report(slope: Slope, ladder: Ladder) -> List<Text> {
   // or an edge that's closed alone, and not if the survey states an open slope's direction.
   spec is_odd =
     ladder.is_toe_backward or counts_as_closed(slope.crest) != counts_as_closed(slope.toe)
-  spec others = Int(is_odd and (ladder.is_ring or slope.stated_direction is none))
+  spec others = Int(is_odd and (ladder.is_ring() or slope.stated_direction is none))
   claim result.size == others + stretches_of(ladder).size
   claim every at, stretch in stretches_of(ladder) {
     result[others + at] == line_for(slope.name, measure(ladder.rungs, stretch))
@@ -37,14 +37,14 @@ pub fn report(slope: Slope, ladder: Ladder) -> List<Text> {
 
 // Returns what's odd about the slope as a whole, if anything is.
 fn remark_on(slope: Slope, ladder: Ladder) -> Text? {
-  if not ladder.is_ring and slope.stated_direction is not none { return none }
+  if not ladder.is_ring() and slope.stated_direction is not none { return none }
   is_crest_closed = counts_as_closed(slope.crest)
   if is_crest_closed != counts_as_closed(slope.toe) {
     return "only the {if is_crest_closed { "crest" } else { "toe" }} is closed"
   }
 
   if not ladder.is_toe_backward { return none }
-  start = if ladder.is_ring { "passes" } else { "starts at" }
+  start = if ladder.is_ring() { "passes" } else { "starts at" }
   "the toe runs against the crest, which {start} {place_text(ladder.rungs[0].crest.xy())}"
 }
 
@@ -76,7 +76,7 @@ fn stretches_of(ladder: Ladder) -> List<Stretch> {
   }
 
   // On a ring, a stretch that passes the first rung has been found as two.
-  if ladder.is_ring
+  if ladder.is_ring()
       and found is [head, .., tail]
       and head.first == 0
       and tail.last == rungs.size - 1 {

@@ -22,7 +22,7 @@ pub fn Splitter.rows_of(self, survey: Survey, slope: Int, take ladder: Ladder) -
   if @dividers.sides.is_empty() { return [ladder] }
   empty = Ladder {
     rungs: [],
-    is_ring: false,
+    form: :open,
     is_toe_backward: ladder.is_toe_backward,
     toe_side: ladder.toe_side,
   }
@@ -36,7 +36,7 @@ pub fn Splitter.rows_of(self, survey: Survey, slope: Int, take ladder: Ladder) -
   })
 
   if not is_divided { return [ladder] }
-  if ladder.is_ring and first_count is some(count) { rows.close(count, ladder.rungs[0]) }
+  if ladder.is_ring() and first_count is some(count) { rows.close(count, ladder) }
   take rows.all
 }
 
@@ -98,12 +98,12 @@ fn Rows.open_for(edit self, slice: Slice) {
 }
 
 // On a ring, the open rows go on into the first slice's. One that comes back to itself is a ring.
-fn Rows.close(edit self, first_count: Int, pair: Rung) {
-  var continued = @continued_by(@all[..first_count].map(row => row.rungs[0]), pair)
+fn Rows.close(edit self, first_count: Int, ladder: Ladder) {
+  var continued = @continued_by(@all[..first_count].map(row => row.rungs[0]), ladder.rungs[0])
   for at in 0..first_count {
     earlier = continued[at] else continue
     if earlier == at {
-      @all[at].is_ring = true
+      @all[at].form = ladder.form
       continue
     }
 

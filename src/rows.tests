@@ -60,7 +60,7 @@ test "a row only ends at a ramp, and not where a ring's pairs start" (quarters: 
     for _ in 0..quarters % 4 { corner = corner.perpendicular() }
   }
 
-  expect rows_in(survey).map(row => "{row.is_ring}").join(" ") == rings
+  expect rows_in(survey).map(row => "{row.is_ring()}").join(" ") == rings
 }
 
 test "every part is in exactly one row" (seed: u32, shape: Shape) {

@@ -26,11 +26,11 @@ pub fn along(ladder: Ladder, paper: Paper) -> List<Tick> {
   // The spacing is stretched a little to fit. A ring needs an even count to keep alternating.
   total = totals[rungs.size - 1]
   if total == 0.0 { return [] }
-  count = max(1, if ladder.is_ring { 2 * floor(total / 2.0 + 0.5) } else { floor(total + 0.5) })
+  count = max(1, if ladder.is_ring() { 2 * floor(total / 2.0 + 0.5) } else { floor(total + 0.5) })
   positions = List.filled_by(count, number => (F64(number) + 0.5) / F64(count) * total)
 
   // A gap may leave a ring with an odd count after all, so that's where its row begins and ends.
-  first = if ladder.is_ring {
+  first = if ladder.is_ring() {
     positions.find_where(position => tick_at(ladder, totals, position, true, paper) is none) else 0
   } else {
     0
