@@ -58,7 +58,7 @@ pub proof fn ticks_stop_at_mounds(layout: Layout, turn: Int, x: Int, y: Int) {
     not layout.rules.is_on_mound(index, x, y)
   }
 
-  has_room(layout, turn)
+  stops_in_time(layout, turn)
 }
 
 // Each pixel of a tick is wholly inside its own slope.

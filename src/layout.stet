@@ -78,7 +78,7 @@ pub fn Layout.new(survey: Survey, take ladders: List<Ladder>, paper: Paper) -> L
     nib: Nib.new(paper),
     wide_nib: Nib.with_clearance(paper),
     obstacles: outlines.map(outline => paper.to_polygon([outline])),
-    mounds: mounds.edges.map(edge => paper.to_polygon([edge])),
+    mound_polygons: mounds.outer_edges.map(edge => paper.to_polygon([edge])),
     stop_lists: mounds.stop_lists,
   }
 

@@ -19,9 +19,9 @@ const on_edge = 0.001 - speck
 const ticks_per_search = 16
 
 pub type Mounds {
-  pub readonly edges: List<Outline>,
-  pub readonly stop_lists: List<List<Int>>,  // each holds indexes of edges
-  slopes: List<Int>,                         // each edge's slope
+  pub readonly outer_edges: List<Outline>,
+  pub readonly stop_lists: List<List<Int>>,  // each holds indexes of outer edges
+  slopes: List<Int>,                         // each outer edge's slope
   areas: Areas,
 }
 
@@ -35,7 +35,7 @@ pub fn Mounds.new(survey_slopes: [Slope], ladders: [Ladder]) -> Mounds {
     }
   }
 
-  Mounds { areas: Areas.new(edges), edges, stop_lists: [[]], slopes }
+  Mounds { areas: Areas.new(edges), outer_edges: edges, stop_lists: [], slopes }
 }
 
 // Returns none unless the slope is a mound or a pit.
@@ -52,7 +52,7 @@ pub fn Mounds.mark(edit self, edit row: List<Tick>, slope: Int, paper: Paper) {
   claim row.size == (old row).size
   claim every at, tick in old row { row[at].is_aimed_like(tick) }
 
-  if @edges.is_empty() { return }
+  if @outer_edges.is_empty() { return }
   nib = Nib.with_clearance(paper)
 
   // The clearance is widest at the head, and an edge may pass through any part of a pixel.

@@ -14,8 +14,8 @@ pub data Rules {
   nib: Nib,
   wide_nib: Nib,
   obstacles: List<Polygon>,
-  mounds: List<Polygon> = [],
-  stop_lists: List<List<Int>> = [[]],
+  mound_polygons: List<Polygon> = [],
+  stop_lists: List<List<Int>> = [],
 }
 
 // Returns a rectangle that holds the tick and its clearance.
@@ -29,10 +29,10 @@ pub type Placer {
   pub readonly ink: ProofOnly<List<Rect>>,
   pub readonly runs: List<Rect>,
   occupancy: Occupancy,
-  mounds: MoundPixels,
+  mound_pixels: MoundPixels,
 }
   claim @rules.is_recorded(@ink, @occupancy, @reach)
-  claim @rules.are_filled(@mounds, @reach)
+  claim @rules.are_filled(@mound_pixels, @reach)
 
 // A mound's pixels are only worked out when a tick has to stop at it.
 type MoundPixels = Map<Int, Bitmap>
@@ -43,7 +43,7 @@ pub fn Placer.new(take rules: Rules, reach: Rect) -> Placer {
   var occupancy = Occupancy.new()
   for obstacle in rules.obstacles { occupancy.reserve(obstacle.covered_runs(reach.grown(1))) }
 
-  Placer { rules, reach, ink: proof_only([]), runs: [], occupancy, mounds: Map() }
+  Placer { rules, reach, ink: proof_only([]), runs: [], occupancy, mound_pixels: Map() }
 }
 
 // Leaves `runs` empty if the tick is dropped.
@@ -52,21 +52,22 @@ pub fn Placer.place(edit self, tick: Tick, slope: Interior) {
   claim @runs == @rules.placed(tick, slope.polygon, old @ink) and @ink == old @ink + @runs
   claim identical(@rules, old @rules) and @reach == old @reach
 
-  @rules.fill_mounds(tick, @reach, edit @mounds)
-  @rules.trace_longest(tick, slope, @occupancy, @mounds, @ink, edit @runs)
+  @rules.fill_mound_pixels(tick, @reach, edit @mound_pixels)
+  @rules.trace_longest(tick, slope, @occupancy, @mound_pixels, @ink, edit @runs)
   if not @occupancy.try_take(@runs) { panic("a tick that fits has room") }
   @ink = proof_only(@ink + @runs)
 }
 
-fn Rules.fill_mounds(self, tick: Tick, reach: Rect, edit mounds: MoundPixels) {
-  proved require @are_filled(mounds, reach)
-  claim @are_filled(mounds, reach)
+fn Rules.fill_mound_pixels(self, tick: Tick, reach: Rect, edit mound_pixels: MoundPixels) {
+  proved require @are_filled(mound_pixels, reach)
+  claim @are_filled(mound_pixels, reach)
 
-  for index in @stop_lists[Int(tick.stop_list)] {
-    if mounds.has(index) { continue }
+  list = tick.stop_list else return
+  for index in @stop_lists[Int(list)] {
+    if mound_pixels.has(index) { continue }
     var pixels = Bitmap.new()
-    pixels.fill_all(@mounds[index].covered_runs(reach))
-    mounds[index] = pixels
+    pixels.fill_all(@mound_polygons[index].covered_runs(reach))
+    mound_pixels[index] = pixels
   }
 }
 
@@ -76,23 +77,26 @@ fn Rules.trace_longest(
   tick: Tick,
   slope: Interior,
   occupancy: Occupancy,
-  mounds: MoundPixels,
+  mound_pixels: MoundPixels,
   ink: ProofOnly<List<Rect>>,
   edit runs: List<Rect>,
 ) {
   proved require @is_recorded(ink, occupancy, @area_of(tick))
-  proved require @are_filled(mounds, @area_of(tick))
+  proved require @are_filled(mound_pixels, @area_of(tick))
   claim runs == @placed(tick, slope.polygon, ink)
 
   var good = @nib.shortest, bad = @nib.full_length(tick)
-  if @try_length(tick, bad, slope, occupancy, mounds, ink, edit runs) { return }
-  if not @try_length(tick, good, slope, occupancy, mounds, ink, edit runs) { return runs.clear() }
+  if @try_length(tick, bad, slope, occupancy, mound_pixels, ink, edit runs) { return }
+  if not @try_length(tick, good, slope, occupancy, mound_pixels, ink, edit runs) {
+    return runs.clear()
+  }
+
   while bad - good > 1 {
     invariant @search(tick, good, bad, slope.polygon, ink)
       == @search(tick, @nib.shortest, @nib.full_length(tick), slope.polygon, ink)
 
     middle = good + (bad - good) / 2
-    if @try_length(tick, middle, slope, occupancy, mounds, ink, edit runs) {
+    if @try_length(tick, middle, slope, occupancy, mound_pixels, ink, edit runs) {
       good = middle
     } else {
       bad = middle
@@ -110,12 +114,12 @@ fn Rules.try_length(
   length: Size,
   slope: Interior,
   occupancy: Occupancy,
-  mounds: MoundPixels,
+  mound_pixels: MoundPixels,
   ink: ProofOnly<List<Rect>>,
   edit runs: List<Rect>,
 ) -> Bool {
   proved require @is_recorded(ink, occupancy, @area_of(tick))
-  proved require @are_filled(mounds, @area_of(tick))
+  proved require @are_filled(mound_pixels, @area_of(tick))
   claim result == @fits(tick, length, slope.polygon, ink)
   claim if result {
     runs == @nib.shape(tick, length, @area_of(tick), slope.polygon)
@@ -124,19 +128,20 @@ fn Rules.try_length(
   area = @area_of(tick)
   @wide_nib.trace(tick, length, area, slope, edit runs)
     and occupancy.has_room(runs)
-    and @is_off_mounds(tick, runs, mounds)
+    and @is_off_mounds(tick, runs, mound_pixels)
     and @nib.trace(tick, length, area, slope, edit runs)
     and occupancy.has_room(runs)
-    and @is_off_mounds(tick, runs, mounds)
+    and @is_off_mounds(tick, runs, mound_pixels)
 }
 
-fn Rules.is_off_mounds(self, tick: Tick, runs: [Rect], mounds: MoundPixels) -> Bool {
-  proved require @are_filled(mounds, @area_of(tick))
+fn Rules.is_off_mounds(self, tick: Tick, runs: [Rect], mound_pixels: MoundPixels) -> Bool {
+  proved require @are_filled(mound_pixels, @area_of(tick))
   proved require every run in runs { @area_of(tick).holds(run) }
   claim result == @stops_in_time(tick, runs)
 
-  @stop_lists[Int(tick.stop_list)].all(index => {
-    pixels = mounds.get(index) else panic("a tick's mounds have been filled")
+  list = tick.stop_list else return true
+  @stop_lists[Int(list)].all(index => {
+    pixels = mound_pixels.get(index) else panic("a tick's mounds have been filled")
     runs.all(run => pixels.is_blank(run))
   })
 }
@@ -150,18 +155,19 @@ spec fn Rules.is_recorded(self, ink: [Rect], occupancy: Occupancy, area: Rect) -
   }
 }
 
-spec fn Rules.are_filled(self, mounds: MoundPixels, area: Rect) -> Bool {
-  every index, pixels in mounds, x: Int, y: Int {
+spec fn Rules.are_filled(self, mound_pixels: MoundPixels, area: Rect) -> Bool {
+  every index, pixels in mound_pixels, x: Int, y: Int {
     not area.has(x, y) or pixels.is_black(x, y) == @is_on_mound(index, x, y)
   }
 }
 
 pub spec fn Rules.stops_of(self, tick: Tick) -> [Int] {
-  @stop_lists.get(Int(tick.stop_list)) else []
+  list = tick.stop_list else return []
+  @stop_lists.get(Int(list)) else []
 }
 
 pub spec fn Rules.is_on_mound(self, index: Int, x: Int, y: Int) -> Bool {
-  @mounds.get(index) is some(mound) and mound.is_on(x, y)
+  @mound_polygons.get(index) is some(mound) and mound.is_on(x, y)
 }
 
 pub spec fn Rules.stops_in_time(self, tick: Tick, shape: [Rect]) -> Bool {

@@ -13,8 +13,9 @@ pub data Tick {
   // The pixels of its length that such an outline covers. It's drawn from there on.
   covered: u16 = 0,
 
-  // Which of the layout's lists has the mounds and pits that it stops at. The first is empty.
-  stop_list: u32 = 0,
+  // Which of the layout's lists has the mounds and pits that it stops at, if there are any. Ticks
+  // share those lists, since a survey may have millions of ticks.
+  stop_list: u32? = none,
 }
 
 pub fn Tick.head(self) -> Pixels { @start + @direction * F64(@covered) }

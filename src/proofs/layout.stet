@@ -63,6 +63,19 @@ proof fn ink_so_far(layout: Layout, count: Int, x: Int, y: Int) {
 proof fn has_room(layout: Layout, turn: Int) {
   require 0 <= turn < layout.queue.size
   claim layout.rules.has_room(layout.shape_of(turn), layout.ink_of(layout.queue[..turn]))
+
+  if layout.grounds.get(layout.queue[turn].slope) is some(ground) {
+    placer.is_shortened_before_dropped(
+      layout.rules,
+      layout.queue[turn].tick,
+      ground,
+      layout.ink_of(layout.queue[..turn]),
+    )
+  }
+}
+
+proof fn stops_in_time(layout: Layout, turn: Int) {
+  require 0 <= turn < layout.queue.size
   claim layout.rules.stops_in_time(layout.queue[turn].tick, layout.shape_of(turn))
 
   if layout.grounds.get(layout.queue[turn].slope) is some(ground) {
