@@ -4,7 +4,7 @@ import vectors { Vec3 }
 import ./areas { Areas }
 import ./backing
 import ./bounds { Bounds }
-import ./ground { Depths, Ground, whole_line }
+import ./ground { Portion, Ground, whole_line }
 import ./pairing { Ladder, Rung }
 import ./places { Place, Point, fraction_to_line }
 import ./survey { Ramp, Slope }
@@ -223,18 +223,18 @@ fn Dividers.gaps_between(self, stops: [Stop], pair: Rung) -> List<(Stop, Stop)> 
   })
 }
 
-// Whether a line meets a side in one of the stretches, and not just on the edge where that ends.
+// Whether a line meets a side in one of the portiones, and not just on the edge where that ends.
 fn Dividers.is_met(
   self,
   side: Int,
   depth: F64,
   pair: Rung,
-  reached: [Depths],
+  reached: [Portion],
   on_edges: Set<Int>,
 ) -> Bool {
-  reached.any(stretch => {
-    ends = [stretch.from, stretch.to].map(end => pair.place_at(end))
-    stretch.from < depth < stretch.to and not @is_on_edge(side, ends, on_edges)
+  reached.any(portion => {
+    ends = [portion.from, portion.to].map(end => pair.place_at(end))
+    portion.from < depth < portion.to and not @is_on_edge(side, ends, on_edges)
   })
 }
 

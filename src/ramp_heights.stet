@@ -75,8 +75,8 @@ fn excess_near(
   ground: Ground,
 ) -> (Way, Excess)? {
   _ = try excess_of(from.mix(to, fraction), slice.from.mix(slice.to, fraction))
-  stretch = try ground.stretch_between(from, to)
-  nearest = fraction.clamp(stretch.from, stretch.to)
+  portion = try ground.portion_between(from.xy(), to.xy())
+  nearest = fraction.clamp(portion.from, portion.to)
   end = from.mix(to, nearest)
   (way, amount) = try excess_of(end, slice.from.mix(slice.to, nearest))
   (way, Excess { place: end.xy(), amount })
