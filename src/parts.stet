@@ -4,11 +4,12 @@ import vectors { Vec3 }
 import ./areas { Areas }
 import ./backing
 import ./bounds { Bounds }
-import ./ground { Portion, Ground, whole_line }
+import ./ground { Ground, Portion, whole_line }
 import ./pairing { Ladder, Rung }
 import ./places { Place, Point, fraction_to_line }
 import ./survey { Ramp, Slope }
 import ./tolerances { deepest_overlap, speck }
+import ./walls { Wall, Walls }
 
 // A part's rung is mixed from those at its slice's ends. In a fan, that leaves the line between its
 // pair, so the slice is halved until it's within this many meters of it.
@@ -18,13 +19,13 @@ const most_halvings = 6
 // As a share of the slope's width. Most pairs are about 25 times as far apart.
 const closest_pairs = 0.005
 
-// A side of a ramp with heights, and that ramp's index in the survey.
-pub data RampSide { from: Point, to: Point, ramp: Int }
+// A ramp with heights, and its index in the survey.
+data Divider { ramp: Int, heights: List<F64> }
 
-// The ramps that divide slopes. A side has the same index as its wall.
+// The ramps that divide slopes. A side is known by its index among their walls.
 pub type Dividers {
   pub readonly areas: Areas,
-  pub readonly sides: List<RampSide>,
+  by_outline: List<Divider>,
   meetings: Map<Int, List<Place>>,  // where other ramps cross a side
 }
 
@@ -40,36 +41,38 @@ pub data Part { from: Rung, to: Rung, crest: Foot, toe: Foot }
 pub data Slice { from: Rung, to: Rung, parts: List<Part>, is_divided: Bool }
 
 pub fn Dividers.new(ramps: [Ramp]) -> Dividers {
-  claim ramps.any(ramp => ramp.has_every_height()) or result.sides.is_empty()
+  claim ramps.any(ramp => ramp.has_every_height()) or result.is_empty()
 
   dividing = List.filled_by(ramps.size, at => at).filter(at => ramps[at].has_every_height())
   areas = Areas.new(dividing.map(at => ramps[at].outline))
-  sides = areas.walls.all.map(wall => {
-    ramp = dividing[wall.outline]
-    RampSide {
-      from: corner_of(ramps[ramp], wall.corner),
-      to: corner_of(ramps[ramp], wall.corner + 1),
-      ramp,
-    }
-  })
+  Dividers {
+    meetings: meetings_of(areas.walls),
+    by_outline: dividing.map(at => Divider { ramp: at, heights: ramps[at].heights }),
+    areas,
+  }
+}
 
+fn meetings_of(walls: Walls) -> Map<Int, List<Place>> {
   var meetings = Map<Int, List<Place>>()
-  for at, side in sides {
-    for other in areas.walls.near(Bounds.around(side.from.xy(), side.to.xy())) {
-      if sides[other].ramp > side.ramp
-          and sides[other].crossing(side.from.xy(), side.to.xy()) is some(point) {
-        meetings.get_or_insert(at, []).push(point.xy())
+  for at, side in walls.all {
+    (start, end) = side.as_surveyed()
+    for other in walls.near(Bounds.around(start, end)) {
+      if walls.all[other].outline > side.outline
+          and crossing(walls.all[other], start, end) is some(place) {
+        meetings.get_or_insert(at, []).push(place)
       }
     }
   }
 
-  Dividers { areas, sides, meetings }
+  meetings
 }
 
-fn corner_of(ramp: Ramp, index: Int) -> Point {
-  at = index % ramp.outline.size
-  Vec3.of(ramp.outline[at], ramp.heights[at])
-}
+pub fn Dividers.is_empty(self) -> Bool { @by_outline.is_empty() }
+
+// Returns the index in the survey of the ramp that has this side.
+pub fn Dividers.ramp_of(self, side: Int) -> Int { @by_outline[@wall(side).outline].ramp }
+
+pub fn Dividers.wall(self, side: Int) -> Wall { @areas.walls.all[side] }
 
 // The slope that's being divided, and the indexes of the sides that are on its edges.
 data Site { ground: Ground, on_edges: Set<Int> }
@@ -120,7 +123,7 @@ fn adds_nothing(before: Rung, pair: Rung, after: Rung) -> Bool {
 fn Dividers.changes(self, from: Rung, to: Rung, near: [Int]) -> List<F64> {
   var found = List<F64>()
   for at in near {
-    (start, end) = (@sides[at].from.xy(), @sides[at].to.xy())
+    (start, end) = @wall(at).as_surveyed()
     found.extend(passes(from, to, start))
     found.extend(passes(from, to, end))
     if @meetings.get(at) is some(places) {
@@ -240,7 +243,7 @@ fn Dividers.is_met(
 
 // Whether a side lies behind an edge at one of these places, or overlaps it by too little to count.
 fn Dividers.is_on_edge(self, side: Int, places: [Place], on_edges: Set<Int>) -> Bool {
-  on_edges.has(side) and places.any(place => @sides[side].offset_of(place) <= deepest_overlap)
+  on_edges.has(side) and places.any(place => offset_of(@wall(side), place) <= deepest_overlap)
 }
 
 // Returns the crest, each side that the line to the toe crosses, and the toe.
@@ -248,8 +251,8 @@ fn Dividers.stops_on(self, pair: Rung, near: [Int], on_edges: Set<Int>) -> List<
   (crest, toe, width) = (pair.crest.xy(), pair.toe.xy(), pair.span().length())
   var stops: List<Stop> = [Stop { depth: 0.0, foot: :edge }, Stop { depth: 1.0, foot: :edge }]
   for at in near {
-    point = @sides[at].crossing(crest, toe) else continue
-    distance = (point.xy() - crest).dot(toe - crest) / width
+    place = crossing(@wall(at), crest, toe) else continue
+    distance = (place - crest).dot(toe - crest) / width
     if speck < distance < width - speck and not @is_on_edge(at, [crest, toe], on_edges) {
       stops.push(Stop { depth: distance / width, foot: :side(at) })
     }
@@ -266,40 +269,48 @@ fn Dividers.part_on(self, pair: Rung, first: Stop, last: Stop) -> Rung {
 fn Dividers.point_at(self, stop: Stop, pair: Rung) -> Point? {
   match stop.foot {
     :edge => none
-    :side(at) | :stray(at) => @sides[at].point_on(pair, stop.depth)
+    :side(at) | :stray(at) => @point_on(@wall(at), meeting_fraction(@wall(at), pair, stop.depth))
   }
 }
 
-// Returns where it crosses the line through two places.
-fn RampSide.crossing(self, start: Place, end: Place) -> Point? {
-  @from.mix(@to, try fraction_to_line(@from.xy(), @to.xy(), start, end))
+// Returns the point that's a fraction of the way along a side, as it was surveyed.
+fn Dividers.point_on(self, side: Wall, fraction: F64) -> Point {
+  ((from, to), heights) = (side.as_surveyed(), @by_outline[side.outline].heights)
+  next = (Int(side.corner) + 1) % heights.size
+  Vec3.of(from, heights[side.corner]).mix(Vec3.of(to, heights[next]), fraction)
 }
 
-// Returns the distance from its line.
-fn RampSide.offset_of(self, place: Place) -> F64 {
-  (@to - @from).xy().normalize_or_zero().cross(place - @from.xy()).abs()
+// Returns where a side crosses the line through two places.
+fn crossing(side: Wall, start: Place, end: Place) -> Place? {
+  (from, to) = side.as_surveyed()
+  from.mix(to, try fraction_to_line(from, to, start, end))
 }
 
-// Returns where it meets a pair at a slice's end, which may be at its very corner. If that pair has
-// no width, or runs along it, it's where it comes nearest to the given depth.
-fn RampSide.point_on(self, pair: Rung, depth: F64) -> Point {
-  (along, span) = ((@to - @from).xy(), pair.span())
+// Returns a place's distance from a side's line.
+fn offset_of(side: Wall, place: Place) -> F64 {
+  (from, to) = side.as_surveyed()
+  (to - from).normalize_or_zero().cross(place - from).abs()
+}
+
+// Returns how far along a side it meets a pair at a slice's end, which may be at its very corner.
+// If that pair has no width, or runs along it, it's where it comes nearest to the given depth.
+fn meeting_fraction(side: Wall, pair: Rung, depth: F64) -> F64 {
+  (from, to) = side.as_surveyed()
+  (along, span) = (to - from, pair.span())
   is_across =
     span.length() > speck and span.cross(along).abs() > 1e-8 * span.length() * along.length()
-  if not is_across { return @point_near(pair.place_at(depth)) }
-  point = @point_at(span.cross((pair.crest - @from).xy()) / span.cross(along))
+  if not is_across { return nearest_fraction(side, pair.place_at(depth)) }
+  fraction = (span.cross(pair.crest.xy() - from) / span.cross(along)).clamp(0.0, 1.0)
 
   // Changes that are only a speck apart count as one. If the side is nearly along the pair, it may
   // pass an edge in that speck, and only meet the pair's line far beyond it.
-  distance = (point.xy() - pair.crest.xy()).dot(span) / span.length()
-  if distance < -speck { return @point_near(pair.crest.xy()) }
-  if distance > span.length() + speck { return @point_near(pair.toe.xy()) }
-  point
+  distance = (from.mix(to, fraction) - pair.crest.xy()).dot(span) / span.length()
+  if distance < -speck { return nearest_fraction(side, pair.crest.xy()) }
+  if distance > span.length() + speck { return nearest_fraction(side, pair.toe.xy()) }
+  fraction
 }
 
-fn RampSide.point_near(self, place: Place) -> Point {
-  along = (@to - @from).xy()
-  @point_at(along.dot(place - @from.xy()) / along.length_squared())
+fn nearest_fraction(side: Wall, place: Place) -> F64 {
+  (from, to) = side.as_surveyed()
+  ((to - from).dot(place - from) / (to - from).length_squared()).clamp(0.0, 1.0)
 }
-
-fn RampSide.point_at(self, fraction: F64) -> Point { @from.mix(@to, fraction.clamp(0.0, 1.0)) }

@@ -114,8 +114,8 @@ test "on any slope, the slices have the parts that the plain version finds" (
 
     expect plain.map(((one, other)) => (one.ramp, other.ramp)) == slice.parts.map(
       part => (
-        side_of(part.crest).map(at => dividers.sides[at].ramp),
-        side_of(part.toe).map(at => dividers.sides[at].ramp),
+        side_of(part.crest).map(at => dividers.ramp_of(at)),
+        side_of(part.toe).map(at => dividers.ramp_of(at)),
       )
     )
 
@@ -123,7 +123,7 @@ test "on any slope, the slices have the parts that the plain version finds" (
       rung = part.from.mix(part.to, fraction)
       for (end, side) in [(rung.crest, side_of(part.crest)), (rung.toe, side_of(part.toe))] {
         expect pair.span().normalize_or_zero().cross((end - pair.crest).xy()).abs() < 0.01
-        border = border_of(ramps[dividers.sides[side else continue].ramp])
+        border = border_of(ramps[dividers.ramp_of(side else continue)])
         expect heights_at(end.xy(), border).any(height => height.is_near(end.z, 1e-6))
       }
     }

@@ -41,7 +41,7 @@ fn remarks_on(ramp: Ramp) -> List<Text> {
 // Returns them by their ramps' indexes, in order along the crest.
 fn excesses_on(slope: Slope, ladder: Ladder, dividers: Dividers) -> Map<(Int, Way), List<Excess>> {
   var found = Map<(Int, Way), List<Excess>>()
-  if dividers.sides.is_empty() { return found }
+  if dividers.is_empty() { return found }
   ground = Ground.new(slope, ladder)
 
   // A ring's pairs don't start at its crest's first point.
@@ -55,7 +55,7 @@ fn excesses_on(slope: Slope, ladder: Ladder, dividers: Dividers) -> Map<(Int, Wa
         ] {
           if foot is :side(at)
               and excess_near(fraction, from, to, slice, ground) is some((way, excess)) {
-            found.get_or_insert((dividers.sides[at].ramp, way), []).push(excess)
+            found.get_or_insert((dividers.ramp_of(at), way), []).push(excess)
           }
         }
       }

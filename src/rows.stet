@@ -17,9 +17,9 @@ pub fn Splitter.new(survey: Survey, ladders: [Ladder]) -> Splitter {
 
 // Returns just the slope's own ladder if no ramp divides it.
 pub fn Splitter.rows_of(self, survey: Survey, slope: Int, take ladder: Ladder) -> List<Ladder> {
-  claim if @dividers.sides.is_empty() { identical(result, [old ladder]) }
+  claim if @dividers.is_empty() { identical(result, [old ladder]) }
 
-  if @dividers.sides.is_empty() { return [ladder] }
+  if @dividers.is_empty() { return [ladder] }
   empty = Ladder {
     rungs: [],
     form: :open,
@@ -67,7 +67,7 @@ fn Splitter.add_part(self, edit row: Ladder, part: Part, slope: Int) {
 // Returns the fractions of a part's way along a ramp's side at which a side slope starts or ends.
 fn Splitter.breaks(self, foot: Foot, from: Point, to: Point) -> List<F64> {
   :side(at) = foot else return []
-  wall = @dividers.areas.walls.all[at]
+  wall = @dividers.wall(at)
   (start, end) = (wall.station_of(from.xy()), wall.station_of(to.xy()))
   @side_slopes.ends_on(at)
     .map(station => (station - start) / (end - start))
@@ -79,7 +79,7 @@ fn Splitter.end_on(self, foot: Foot, point: Point, slope: Int) -> End {
     :edge => :edge
     :stray(_) => :bare_ramp
     :side(at) => {
-      station = @dividers.areas.walls.all[at].station_of(point.xy())
+      station = @dividers.wall(at).station_of(point.xy())
       if @side_slopes.is_taken(at, station, slope) { :bare_ramp } else { :ramp }
     }
   }

@@ -7,8 +7,14 @@ import ./paper { Paper, floor }
 import ./places { Outline, Place, distance_to_side }
 import ./raster { Line }
 
-// A side of an outline, which lies on its left. In the survey, it follows the given corner.
-pub data Wall { from: Place, to: Place, outline: Int, corner: Int }
+// A side of an outline, which lies on its left. In the survey it follows the given corner, and runs
+// the other way if the outline was given clockwise.
+pub data Wall { from: Place, to: Place, outline: Int, corner: u32, is_clockwise: Bool }
+
+// Returns its ends in the survey's order, which is that of a ramp's heights.
+pub fn Wall.as_surveyed(self) -> (Place, Place) {
+  if @is_clockwise { (@to, @from) } else { (@from, @to) }
+}
 
 // Returns how many meters along it a place is.
 pub fn Wall.station_of(self, place: Place) -> F64 {
@@ -34,7 +40,7 @@ pub fn Walls.of(outlines: [Outline]) -> Walls {
     for at, corner in corners {
       next = corners[(at + 1) % corners.size]
       (from, to) = if is_clockwise { (next, corner) } else { (corner, next) }
-      all.push(Wall { from, to, outline, corner: at })
+      all.push(Wall { from, to, outline, corner: u32(at), is_clockwise })
     }
   }
 
