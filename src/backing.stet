@@ -3,9 +3,10 @@
 import vectors { vec2 }
 import ./baseline { Baseline }
 import ./bounds { Bounds }
-import ./pairing { Ladder, Rung }
+import ./pairing { Rung }
 import ./paper { Paper }
 import ./places { Place, distance_to_side }
+import ./row { Row }
 import ./tolerances { deepest_overlap, level_tolerance, speck }
 import ./walls { Wall, Walls }
 
@@ -22,7 +23,7 @@ const pieces_per_search = 32
 // Returns the walls that the ticks of a slope's rows have to make way for. Those that line a higher
 // edge count wherever they go from there. Others that face the slope from close by only count if
 // they nowhere go on down it.
-pub fn behind_higher_edges(walls: Walls, rows: [Ladder], paper: Paper) -> Walls {
+pub fn behind_higher_edges(walls: Walls, rows: [Row], paper: Paper) -> Walls {
   if walls.all.is_empty() { return walls }
   gap = gap_for(rows, paper)
   var lining = Set<Int>(), facing = Set<Int>()
@@ -43,7 +44,7 @@ pub fn behind_higher_edges(walls: Walls, rows: [Ladder], paper: Paper) -> Walls 
 
 // Returns how many meters behind the edge to look. A pixel may be kilometers wide, but no tick fits
 // if it's wider than the slope.
-fn gap_for(rows: [Ladder], paper: Paper) -> F64 {
+fn gap_for(rows: [Row], paper: Paper) -> F64 {
   var width = 0.0
   for row in rows {
     for rung in row.rungs { width = width.max_ignoring_nan(rung.span().length()) }

@@ -1,5 +1,5 @@
 import random
-import ./pairing
+import ./pairing { Ladder }
 import ./paper { Scale }
 import ./places { Outline }
 import ./samples { slope_of }
@@ -8,7 +8,7 @@ import ./survey { parse }
 const standard = Paper { scale: 500, dpi: 300 }
 
 fn count_behind(outlines: [Outline], ladder: Ladder, paper: Paper) -> Int {
-  behind_higher_edges(Walls.of(outlines), [ladder], paper).all.size
+  behind_higher_edges(Walls.of(outlines), [Row.whole(ladder)], paper).all.size
 }
 
 // Returns how many of an outline's sides a slope makes way for. Its crest runs from 0 0 to 40 0,

@@ -7,6 +7,7 @@ import ./paper { Paper }
 import ./placer { Placer, Rules }
 import ./raster { Interior, Polygon }
 import ./rect { Rect, agree_around, covers }
+import ./row { Row }
 import ./rows { Splitter }
 import ./set_back
 import ./stroke { Nib }
@@ -26,8 +27,8 @@ pub type Layout {
   queue: List<Entry>,  // in the order that they're placed
 }
 
-spec fn are_queued(queue: [Entry], slope: Int, row: [Tick]) -> Bool {
-  every tick in row {
+spec fn are_queued(queue: [Entry], slope: Int, row_ticks: [Tick]) -> Bool {
+  every tick in row_ticks {
     any entry in queue { entry.slope == slope and entry.tick.is_aimed_like(tick) }
   }
 }
@@ -50,10 +51,10 @@ pub fn Layout.new(survey: Survey, take ladders: List<Ladder>, paper: Paper) -> L
     }
   }
 
-  // If no ramp has all its heights, those are the ticks of the slope's own ladder.
+  // If no ramp has all its heights, those are the ticks of the whole slope.
   claim if not survey.ramps.any(ramp => ramp.has_every_height()) {
     every slope, ladder in old ladders {
-      are_queued(result.queue, slope, ticks.along(ladder, paper))
+      are_queued(result.queue, slope, ticks.along(Row.whole(ladder), paper))
     }
   }
 
@@ -88,7 +89,7 @@ pub fn Layout.new(survey: Survey, take ladders: List<Ladder>, paper: Paper) -> L
 fn add_rows(
   edit queue: List<Entry>,
   slope: Size,
-  take rows: List<Ladder>,
+  take rows: List<Row>,
   behind: Walls,
   edit mounds: Mounds,
   paper: Paper,
@@ -103,12 +104,12 @@ fn add_rows(
   }
 }
 
-fn add_to_queue(edit queue: List<Entry>, slope: Size, row: [Tick]) {
-  claim are_queued(queue, slope, row)
+fn add_to_queue(edit queue: List<Entry>, slope: Size, row_ticks: [Tick]) {
+  claim are_queued(queue, slope, row_ticks)
   claim queue.size >= old queue.size and identical(queue[..old queue.size], old queue)
 
-  queue.reserve(row.size)
-  for at in ruler_order(row.size) { queue.push(Entry { slope, tick: row[at] }) }
+  queue.reserve(row_ticks.size)
+  for at in ruler_order(row_ticks.size) { queue.push(Entry { slope, tick: row_ticks[at] }) }
 }
 
 // Adds the ticks that are in the window, and some beyond it.

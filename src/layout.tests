@@ -268,7 +268,7 @@ fn expect_no_needless_drop(seed: u32) {
   for index, slope in survey.slopes {
     ladder = pairing.pair(slope)
     interior = Interior.new(ground_of(slope, ladder, coarse), everywhere)
-    for tick in ticks.along(ladder, coarse) {
+    for tick in ticks.along(Row.whole(ladder), coarse) {
       fits = [Nib.new(coarse), Nib.with_clearance(coarse)].all(nib => {
         nib.trace(tick, nib.shortest, everywhere, interior, edit runs)
           and finished.has_room(runs)
@@ -298,7 +298,7 @@ fn enters_a_mound(runs: [Rect], tick: Tick, other: Slope) -> Bool {
 test "ticks that meet in a pit are shortened, and none is dropped" {
   pit = slope_of("-9 -9 4, 9 -9 4, 9 9 4, -9 9 4, -9 -9 4", "0 0 0, 0.2 0 0, 0 0.2 0, 0 0 0")
   found = drawn(Survey { slopes: [pit] })
-  expect found.size == ticks.along(pairing.pair(pit), coarse).size
+  expect found.size == ticks.along(Row.whole(pairing.pair(pit)), coarse).size
   expect found.count(one => not one.is_whole()) > 5
 }
 
@@ -474,7 +474,7 @@ test "nor does anything that overlaps it by up to 1 cm, on any paper" (seed: u32
   paper = any_paper(edit rng)
   survey = backed_bank(edit rng, paper, F64(lip) / 1000.0)
   ladder = pairing.pair(survey.slopes[0])
-  if Splitter.new(survey, [ladder]).rows_of(survey, 0, ladder) == [ladder] {
+  if Splitter.new(survey, [ladder]).rows_of(survey, 0, ladder) == [Row.whole(ladder)] {
     return expect_no_tick_lost(survey, paper)
   }
 

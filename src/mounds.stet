@@ -48,9 +48,9 @@ fn outer_edge_of(slope: Slope, ladder: Ladder) -> Outline? {
 }
 
 // Gives each of a slope's ticks its list of mounds to stop at.
-pub fn Mounds.mark(edit self, edit row: List<Tick>, slope: Int, paper: Paper) {
-  claim row.size == (old row).size
-  claim every at, tick in old row { row[at].is_aimed_like(tick) }
+pub fn Mounds.mark(edit self, edit ticks: List<Tick>, slope: Int, paper: Paper) {
+  claim ticks.size == (old ticks).size
+  claim every at, tick in old ticks { ticks[at].is_aimed_like(tick) }
 
   if @outer_edges.is_empty() { return }
   nib = Nib.with_clearance(paper)
@@ -58,16 +58,16 @@ pub fn Mounds.mark(edit self, edit row: List<Tick>, slope: Int, paper: Paper) {
   // The clearance is widest at the head, and an edge may pass through any part of a pixel.
   margin = (nib.head_radius + 1.0) / paper.pixels_per_meter()
   var near = List<Int>()
-  for at in 0..row.size {
+  for at in 0..ticks.size {
     if at % ticks_per_search == 0 {
-      near = @walls_near(row[at..].first_items(ticks_per_search), slope, nib, paper)
+      near = @walls_near(ticks[at..].first_items(ticks_per_search), slope, nib, paper)
     }
 
     if near.is_empty() { continue }
-    found = @met_from_outside(axis_of(row[at], nib, paper), margin, near)
+    found = @met_from_outside(axis_of(ticks[at], nib, paper), margin, near)
     if found.is_empty() { continue }
     if @stop_lists.last() != found { @stop_lists.push(found) }
-    row[at].stop_list = u32(@stop_lists.size - 1)
+    ticks[at].stop_list = u32(@stop_lists.size - 1)
   }
 }
 

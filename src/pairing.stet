@@ -40,15 +40,7 @@ pub data Ladder {
   // Where the outline may take in ground behind an edge, such as a crown, this is the side of the
   // crest that the slope is really on.
   toe_side: Side? = none,
-
-  // A divided slope has a ladder for each row of parts. There, this says for each rung what the
-  // parts that lead up to it end on. It's empty if they all reach from edge to edge.
-  ends: List<Ends> = [],
 }
-
-// No ticks start from a bare ramp. It's off the slope, or another slope's ticks start there.
-pub type End = edge | ramp | bare_ramp
-pub data Ends { crest: End, toe: End }
 
 pub fn Rung.mix(self, next: Rung, fraction: F64) -> Rung {
   Rung { crest: @crest.mix(next.crest, fraction), toe: @toe.mix(next.toe, fraction) }

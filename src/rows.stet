@@ -1,8 +1,8 @@
-// Joins the parts of a divided slope into rows. A row is a ladder, so it gets ticks as a slope
-// does.
-import ./pairing { End, Ends, Ladder, Rung }
+// Joins the parts of a divided slope into rows, which get ticks as a whole slope does.
+import ./pairing { Ladder, Rung }
 import ./parts { Dividers, Foot, Part, Slice }
 import ./places { Point }
+import ./row { End, Ends, Row }
 import ./side_slopes { SideSlopes }
 import ./survey { Survey }
 import ./tolerances { speck }
@@ -15,32 +15,31 @@ pub fn Splitter.new(survey: Survey, ladders: [Ladder]) -> Splitter {
   Splitter { side_slopes: SideSlopes.new(dividers.areas.walls, ladders), dividers }
 }
 
-// Returns just the slope's own ladder if no ramp divides it.
-pub fn Splitter.rows_of(self, survey: Survey, slope: Int, take ladder: Ladder) -> List<Ladder> {
-  claim if @dividers.is_empty() { identical(result, [old ladder]) }
+// Returns just the whole slope's row if no ramp divides it.
+pub fn Splitter.rows_of(self, survey: Survey, slope: Int, take ladder: Ladder) -> List<Row> {
+  claim if @dividers.is_empty() { identical(result, [Row.whole(old ladder)]) }
 
-  if @dividers.is_empty() { return [ladder] }
-  empty = Ladder {
-    rungs: [],
-    form: :open,
-    is_toe_backward: ladder.is_toe_backward,
-    toe_side: ladder.toe_side,
-  }
-
-  var rows = Rows { empty }, first_count: Int? = none, is_divided = false
+  if @dividers.is_empty() { return [Row.whole(ladder)] }
+  var chains = Chains {}, first_count: Int? = none, is_divided = false
   @dividers.each_slice(survey.slopes[slope], ladder, slice => {
-    rows.open_for(slice)
-    for at, part in slice.parts { @add_part(edit rows.all[rows.open[at]], part, slope) }
+    chains.open_for(slice)
+    for at, part in slice.parts { @add_part(edit chains.all[chains.open[at]], part, slope) }
     if first_count is none { first_count = slice.parts.size }
     if slice.is_divided { is_divided = true }
   })
 
-  if not is_divided { return [ladder] }
-  if ladder.is_ring() and first_count is some(count) { rows.close(count, ladder) }
-  take rows.all
+  if not is_divided { return [Row.whole(ladder)] }
+  if ladder.is_ring() and first_count is some(count) { chains.close(count, ladder.rungs[0]) }
+  var rows = List<Row>()
+  for chain in take chains.all {
+    Chain { rungs, ends, is_ring } = take chain
+    rows.push(Row { rungs, reach: :parts(ends), is_ring, toe_side: ladder.toe_side })
+  }
+
+  rows
 }
 
-fn Splitter.add_part(self, edit row: Ladder, part: Part, slope: Int) {
+fn Splitter.add_part(self, edit chain: Chain, part: Part, slope: Int) {
   breaks = @breaks(part.crest, part.from.crest, part.to.crest)
     + @breaks(part.toe, part.from.toe, part.to.toe)
   var from = part.from
@@ -53,13 +52,13 @@ fn Splitter.add_part(self, edit row: Ladder, part: Part, slope: Int) {
     }
 
     // At a ramp's tip, a part's end jumps along its line. That takes a rung, but no room for ticks.
-    if row.rungs.last() != from {
-      row.rungs.push(from)
-      row.ends.push(ends)
+    if chain.rungs.last() != from {
+      chain.rungs.push(from)
+      chain.ends.push(ends)
     }
 
-    row.rungs.push(to)
-    row.ends.push(ends)
+    chain.rungs.push(to)
+    chain.ends.push(ends)
     from = to
   }
 }
@@ -85,42 +84,45 @@ fn Splitter.end_on(self, foot: Foot, point: Point, slope: Int) -> End {
   }
 }
 
-// The open rows are those of the last slice's parts, in order. A new one starts as `empty`.
-data Rows { empty: Ladder, all: List<Ladder> = [], open: List<Int> = [] }
+// A row of parts that's still being joined. It has an `Ends` for each rung.
+data Chain { rungs: List<Rung> = [], ends: List<Ends> = [], is_ring: Bool = false }
 
-fn Rows.open_for(edit self, slice: Slice) {
+// The open chains are those of the last slice's parts, in order.
+data Chains { all: List<Chain> = [], open: List<Int> = [] }
+
+fn Chains.open_for(edit self, slice: Slice) {
   continued = @continued_by(slice.parts.map(part => part.from), slice.from)
   @open.clear()
-  for row in continued {
-    if row is none { @all.push(@empty) }
-    @open.push(row else (@all.size - 1))
+  for chain in continued {
+    if chain is none { @all.push(Chain {}) }
+    @open.push(chain else (@all.size - 1))
   }
 }
 
-// On a ring, the open rows go on into the first slice's. One that comes back to itself is a ring.
-fn Rows.close(edit self, first_count: Int, ladder: Ladder) {
-  var continued = @continued_by(@all[..first_count].map(row => row.rungs[0]), ladder.rungs[0])
+// On a ring, the open chains go on into the first slice's. One that comes back to itself is a ring.
+fn Chains.close(edit self, first_count: Int, pair: Rung) {
+  var continued = @continued_by(@all[..first_count].map(chain => chain.rungs[0]), pair)
   for at in 0..first_count {
     earlier = continued[at] else continue
     if earlier == at {
-      @all[at].form = ladder.form
+      @all[at].is_ring = true
       continue
     }
 
-    row = replace(edit @all[at], @empty)
-    @all[earlier].rungs.extend(row.rungs)
-    @all[earlier].ends.extend(row.ends)
+    chain = replace(edit @all[at], Chain {})
+    @all[earlier].rungs.extend(chain.rungs)
+    @all[earlier].ends.extend(chain.ends)
     for edit link in continued {
       if link == at { link = earlier }
     }
   }
 
-  @all.retain(row => not row.rungs.is_empty())
+  @all.retain(chain => not chain.rungs.is_empty())
 }
 
-// Returns the open row that each of a pair's parts goes on from, if any: one that it overlaps on
+// Returns the open chain that each of a pair's parts goes on from, if any: one that it overlaps on
 // that pair's line. Where there's a choice, those that are nearest the higher edge are joined.
-fn Rows.continued_by(self, parts: [Rung], pair: Rung) -> List<Int?> {
+fn Chains.continued_by(self, parts: [Rung], pair: Rung) -> List<Int?> {
   last_parts = @open.map(index => @all[index].rungs[@all[index].rungs.size - 1])
   if last_parts == parts { return @open.map(index => some(index)) }
   (before, after) = (extents_of(last_parts, pair), extents_of(parts, pair))

@@ -6,7 +6,7 @@ import ./survey { Survey }
 import ./tick { Tick }
 import ./ticks
 
-fn rows_in(survey: Survey) -> List<Ladder> {
+fn rows_in(survey: Survey) -> List<Row> {
   ladders = survey.slopes.map(pairing.pair)
   Splitter.new(survey, ladders).rows_of(survey, 0, ladders[0])
 }
@@ -60,7 +60,7 @@ test "a row only ends at a ramp, and not where a ring's pairs start" (quarters: 
     for _ in 0..quarters % 4 { corner = corner.perpendicular() }
   }
 
-  expect rows_in(survey).map(row => "{row.is_ring()}").join(" ") == rings
+  expect rows_in(survey).map(row => "{row.is_ring}").join(" ") == rings
 }
 
 test "every part is in exactly one row" (seed: u32, shape: Shape) {
@@ -76,7 +76,7 @@ fn expect_each_part_in_one_row(seed: u32, shape: Shape) {
   slope = any_slope(edit rng, shape)
   survey = Survey { slopes: [slope], ramps: ramps_on(edit rng, slope) }
   (rows, ladder) = (rows_in(survey), pairing.pair(slope))
-  if rows == [ladder] { return }
+  if rows == [Row.whole(ladder)] { return }
   splitter = Splitter.new(survey, [ladder])
   splitter.dividers.each_slice(slope, ladder, slice => {
     for part in slice.parts {

@@ -17,14 +17,14 @@ const widest_slit = 2.9
 
 // Marks the ticks that start so near a wall that it may be where their ink would begin, and moves
 // their heads past any that overlap the edge.
-pub fn mark(take row: List<Tick>, behind: Walls, paper: Paper) -> List<Tick> {
-  claim result.size == (old row).size
-  claim every at, tick in old row { result[at].is_aimed_like(tick) }
+pub fn mark(take ticks: List<Tick>, behind: Walls, paper: Paper) -> List<Tick> {
+  claim result.size == (old ticks).size
+  claim every at, tick in old ticks { result[at].is_aimed_like(tick) }
 
-  if behind.all.is_empty() { return row }
+  if behind.all.is_empty() { return ticks }
   pixel = 1.0 / paper.pixels_per_meter()
   reach = (F64(set_back_root_search) / 2.0 * pixel).max_ignoring_nan(farthest_cover)
-  row.map(tick => {
+  ticks.map(tick => {
     start = paper.to_place(tick.start)
     nearby = behind.near(Bounds.around(start, start).grown_by_meters(floor(reach) + 1))
     var is_set_back = false, cover = 0.0

@@ -1,7 +1,8 @@
 // Decides where a slope's ticks would go if nothing were in their way.
-import ./pairing { Ends, Ladder, Rung }
+import ./pairing { Rung }
 import ./paper { Paper, floor }
 import ./places { Place, Point }
+import ./row { Ends, Row }
 import ./stroke { Nib, root_search }
 import ./tick { Tick }
 import ./tolerances { level_tolerance }
@@ -13,11 +14,11 @@ const closest_heads = 0.9    // A fan is no tighter than this where its ticks st
 const tip_gap = 0.3          // A long tick stops this far short of the lower edge.
 const widest_slope = 1000.0  // One mistyped point can make a slope look kilometers wide.
 
-// Returns the ticks in order along the slope. Those at even indexes are the long ones.
-pub fn along(ladder: Ladder, paper: Paper) -> List<Tick> {
-  claim every tick in result { runs_downhill(tick, ladder.rungs, paper) }
+// Returns the ticks in order along the row. Those at even indexes are the long ones.
+pub fn along(row: Row, paper: Paper) -> List<Tick> {
+  claim every tick in result { runs_downhill(tick, row.rungs, paper) }
 
-  rungs = ladder.rungs
+  rungs = row.rungs
   var totals: List<F64> = [0.0]
   for at in 1..rungs.size {
     totals.push(totals[at - 1] + spacings_between(rungs[at - 1], rungs[at], paper))
@@ -26,34 +27,34 @@ pub fn along(ladder: Ladder, paper: Paper) -> List<Tick> {
   // The spacing is stretched a little to fit. A ring needs an even count to keep alternating.
   total = totals[rungs.size - 1]
   if total == 0.0 { return [] }
-  count = max(1, if ladder.is_ring() { 2 * floor(total / 2.0 + 0.5) } else { floor(total + 0.5) })
+  count = max(1, if row.is_ring { 2 * floor(total / 2.0 + 0.5) } else { floor(total + 0.5) })
   positions = List.filled_by(count, number => (F64(number) + 0.5) / F64(count) * total)
 
-  // A gap may leave a ring with an odd count after all, so that's where its row begins and ends.
-  first = if ladder.is_ring() {
-    positions.find_where(position => tick_at(ladder, totals, position, true, paper) is none) else 0
+  // A gap may leave a ring with an odd count after all, so that's where its ticks begin and end.
+  first = if row.is_ring {
+    positions.find_where(position => tick_at(row, totals, position, true, paper) is none) else 0
   } else {
     0
   }
 
   var ticks = List<Tick>()
   for position in positions[first..] + positions[..first] {
-    tick = tick_at(ladder, totals, position, ticks.size % 2 == 0, paper) else continue
+    tick = tick_at(row, totals, position, ticks.size % 2 == 0, paper) else continue
     ticks.push(tick)
   }
 
   ticks
 }
 
-// The position is in spacings from the ladder's start, and the totals give those of its rungs.
-fn tick_at(ladder: Ladder, totals: [F64], position: F64, is_long: Bool, paper: Paper) -> Tick? {
-  claim if result is some(tick) { runs_downhill(tick, ladder.rungs, paper) }
+// The position is in spacings from the row's start, and the totals give those of its rungs.
+fn tick_at(row: Row, totals: [F64], position: F64, is_long: Bool, paper: Paper) -> Tick? {
+  claim if result is some(tick) { runs_downhill(tick, row.rungs, paper) }
 
   at = totals.partition_point(total => total < position)
   fraction = (position - totals[at - 1]) / (totals[at] - totals[at - 1])
-  rung = ladder.rungs[at - 1].mix(ladder.rungs[at], fraction)
-  if heads_behind_its_edge(rung, ladder, at, paper) { return none }
-  if ladder.ends.get(at) is some(ends) and is_left_blank(rung, ends, paper) { return none }
+  rung = row.rungs[at - 1].mix(row.rungs[at], fraction)
+  if heads_behind_its_edge(rung, row, at, paper) { return none }
+  if row.reach is :parts(ends) and is_left_blank(rung, ends[at], paper) { return none }
   tick_on(rung, is_long, paper)
 }
 
@@ -67,10 +68,10 @@ fn is_left_blank(part: Rung, ends: Ends, paper: Paper) -> Bool {
 
 // Whether a tick would leave the higher edge on the side where there's no slope, or cross to that
 // side at a corner before its ink has begun. Its rung comes just before the one at `at`.
-fn heads_behind_its_edge(rung: Rung, ladder: Ladder, at: Int, paper: Paper) -> Bool {
-  toe_side = ladder.toe_side else return false
+fn heads_behind_its_edge(rung: Rung, row: Row, at: Int, paper: Paper) -> Bool {
+  toe_side = row.toe_side else return false
   (high, low) = high_and_low(rung) else return false
-  (rungs, is_crest_higher) = (ladder.rungs, rung.fall() > 0.0)
+  (rungs, is_crest_higher) = (row.rungs, rung.fall() > 0.0)
   downhill_side = if is_crest_higher { toe_side } else { toe_side.opposite() }
   direction = (low - high).xy().normalize_or_zero()
   reach = F64(root_search) / 2.0 / paper.pixels_per_meter()
@@ -120,7 +121,7 @@ spec fn starts_at_top(tick: Tick, rung: Rung, paper: Paper) -> Bool {
   }
 }
 
-// Whether it does so on a rung that's mixed from two neighbors in the ladder.
+// Whether it does so on a rung that's mixed from two neighbors in the row.
 spec fn runs_downhill(tick: Tick, rungs: [Rung], paper: Paper) -> Bool {
   any at in 1..rungs.size, fraction: F64 {
     starts_at_top(tick, rungs[at - 1].mix(rungs[at], fraction), paper)

@@ -8,7 +8,7 @@ import ./samples { distance_to_line, slope_of, tangled_slope }
 const tenths = Paper { scale: 1000, dpi: 254 }
 
 fn ticks_of(crest: Str, toe: Str) -> List<Tick> {
-  along(pairing.pair(slope_of(crest, toe)), tenths)
+  along(Row.whole(pairing.pair(slope_of(crest, toe))), tenths)
 }
 
 test "long and short ticks alternate, evenly spaced, straight downhill" {
@@ -47,7 +47,7 @@ test "edges within 5 mm have no ticks and aren't listed, at any height, and othe
   (top, foot) = (F64(height + fall) / 1000.0, F64(height) / 1000.0)
   slope = slope_of("0 0 {top}, 60 0 {top}", "0 6 {foot}, 60 6 {foot}")
   ladder = pairing.pair(slope)
-  expect along(ladder, tenths).size == if fall.abs() > 5 { 15 } else { 0 }
+  expect along(Row.whole(ladder), tenths).size == if fall.abs() > 5 { 15 } else { 0 }
   expect reversals.report(slope, ladder).size == Int(fall < -5)
 }
 
@@ -110,7 +110,7 @@ test "every tick starts on the higher edge, whichever that is" (seed: u32, is_cr
     (slope.toe, slope.crest)
   }
 
-  for at, tick in along(pairing.pair(slope), tenths) {
+  for at, tick in along(Row.whole(pairing.pair(slope)), tenths) {
     expect distance_to_line(vec2(tick.start.x, -tick.start.y) / 10.0, higher) < 1e-6
     if at % 2 == 1 {
       foot = tick.start + tick.direction * (2.0 * tick.length)
