@@ -7,6 +7,7 @@ import ./bounds { Bounds }
 import ./ground { Ground, Portion, whole_line }
 import ./pairing { Ladder, Rung }
 import ./places { Place, Point, fraction_to_line }
+import ./row { End, Ends }
 import ./survey { Ramp, Slope }
 import ./tolerances { deepest_overlap, speck }
 import ./walls { Wall, Walls }
@@ -29,12 +30,9 @@ pub type Dividers {
   meetings: Map<Int, List<Place>>,  // where other ramps cross a side
 }
 
-// What a part ends on: an edge, or the side with the given index. A side is stray if the pair's
-// line only meets it while it's astray, as over a crown.
-pub type Foot = edge | side(Int) | stray(Int)
-
-// A part where a slice starts, and where it ends. Its `crest` is the end that's nearer the crest.
-pub data Part { from: Rung, to: Rung, crest: Foot, toe: Foot }
+// A part where a slice starts, and where it ends. In its rungs too, the `crest` is the end that's
+// nearer the crest.
+pub data Part { from: Rung, to: Rung, ends: Ends }
 
 // The pairs from one to another, whose lines all cross the same sides in the same order. Its parts
 // go from the crest to the toe. It's only divided if a ramp lies on the slope there.
@@ -185,7 +183,7 @@ fn Part.bows_from(self, pair: Rung) -> Bool {
 }
 
 // A part's end, as a fraction of the way from the crest to the toe.
-data Stop { depth: F64, foot: Foot }
+data Stop { depth: F64, end: End }
 
 // Nothing changes between these two pairs, so the one that's halfway speaks for all of them.
 fn Dividers.slice_between(self, from: Rung, to: Rung, near: [Int], site: Site) -> Slice {
@@ -195,26 +193,25 @@ fn Dividers.slice_between(self, from: Rung, to: Rung, near: [Int], site: Site) -
     return Slice {
       from,
       to,
-      parts: [Part { from, to, crest: :edge, toe: :edge }],
+      parts: [Part { from, to, ends: Ends { crest: :edge, toe: :edge } }],
       is_divided: false,
     }
   }
 
   reached = site.ground.reached_by(from, middle)
   for edit stop in stops {
-    if stop.foot is :side(at) and not @is_met(at, stop.depth, middle, reached, site.on_edges) {
-      stop.foot = :stray(at)
+    if stop.end is :side(at) and not @is_met(at, stop.depth, middle, reached, site.on_edges) {
+      stop.end = :bare_side(at)
     }
   }
 
   parts = @gaps_between(stops, middle).map(((first, last)) => Part {
     from: @part_on(from, first, last),
     to: @part_on(to, first, last),
-    crest: first.foot,
-    toe: last.foot,
+    ends: Ends { crest: first.end, toe: last.end },
   })
 
-  is_divided = reached == [whole_line] or stops.any(stop => stop.foot is :side(_))
+  is_divided = reached == [whole_line] or stops.any(stop => stop.end is :side(_))
   Slice { from, to, parts, is_divided }
 }
 
@@ -249,12 +246,12 @@ fn Dividers.is_on_edge(self, side: Int, places: [Place], on_edges: Set<Int>) -> 
 // Returns the crest, each side that the line to the toe crosses, and the toe.
 fn Dividers.stops_on(self, pair: Rung, near: [Int], on_edges: Set<Int>) -> List<Stop> {
   (crest, toe, width) = (pair.crest.xy(), pair.toe.xy(), pair.span().length())
-  var stops: List<Stop> = [Stop { depth: 0.0, foot: :edge }, Stop { depth: 1.0, foot: :edge }]
+  var stops: List<Stop> = [Stop { depth: 0.0, end: :edge }, Stop { depth: 1.0, end: :edge }]
   for at in near {
     place = crossing(@wall(at), crest, toe) else continue
     distance = (place - crest).dot(toe - crest) / width
     if speck < distance < width - speck and not @is_on_edge(at, [crest, toe], on_edges) {
-      stops.push(Stop { depth: distance / width, foot: :side(at) })
+      stops.push(Stop { depth: distance / width, end: :side(u32(at)) })
     }
   }
 
@@ -267,9 +264,10 @@ fn Dividers.part_on(self, pair: Rung, first: Stop, last: Stop) -> Rung {
 }
 
 fn Dividers.point_at(self, stop: Stop, pair: Rung) -> Point? {
-  match stop.foot {
+  match stop.end {
     :edge => none
-    :side(at) | :stray(at) => @point_on(@wall(at), meeting_fraction(@wall(at), pair, stop.depth))
+    :side(at) | :bare_side(at) =>
+      @point_on(@wall(at), meeting_fraction(@wall(at), pair, stop.depth))
   }
 }
 

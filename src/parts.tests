@@ -56,7 +56,7 @@ test "a ramp behind an edge only divides the slope if it overlaps it by more tha
 test "a side that's nearly straight down the slope has parts ending all along it" {
   survey = survey_of("{land_side}, ramp, 30 0 4, 34 0 4, 34.002 -14 0, 30.002 -14 0")
   slices = slices_of(survey.slopes[0], survey.ramps)
-  ends = slices.flat_map(slice => slice.parts.filter(part => part.crest is :side(_)))
+  ends = slices.flat_map(slice => slice.parts.filter(part => part.ends.crest is :side(_)))
   expect ends.any(part => part.from.crest.y > -0.001)
     and ends.any(part => part.to.crest.y < -13.999)
 }
@@ -79,8 +79,8 @@ test "a road on the crown doesn't divide the lines that stray over it" {
   for slice in slices_of(survey.slopes[0], survey.ramps) { expect not slice.is_divided }
 }
 
-fn side_of(foot: Foot) -> Int? {
-  if foot is :side(at) { at } else { none }
+fn side_of(end: End) -> u32? {
+  if end is :side(at) { at } else { none }
 }
 
 test "on any slope, the slices have the parts that the plain version finds" (
@@ -114,14 +114,17 @@ test "on any slope, the slices have the parts that the plain version finds" (
 
     expect plain.map(((one, other)) => (one.ramp, other.ramp)) == slice.parts.map(
       part => (
-        side_of(part.crest).map(at => dividers.ramp_of(at)),
-        side_of(part.toe).map(at => dividers.ramp_of(at)),
+        side_of(part.ends.crest).map(at => dividers.ramp_of(at)),
+        side_of(part.ends.toe).map(at => dividers.ramp_of(at)),
       )
     )
 
     for part in slice.parts {
       rung = part.from.mix(part.to, fraction)
-      for (end, side) in [(rung.crest, side_of(part.crest)), (rung.toe, side_of(part.toe))] {
+      for (end, side) in [
+        (rung.crest, side_of(part.ends.crest)),
+        (rung.toe, side_of(part.ends.toe)),
+      ] {
         expect pair.span().normalize_or_zero().cross((end - pair.crest).xy()).abs() < 0.01
         border = border_of(ramps[dividers.ramp_of(side else continue)])
         expect heights_at(end.xy(), border).any(height => height.is_near(end.z, 1e-6))

@@ -49,11 +49,11 @@ fn excesses_on(slope: Slope, ladder: Ladder, dividers: Dividers) -> Map<(Int, Wa
   dividers.each_slice(slope, turned else ladder, slice => {
     for fraction in extremes_of(slice) {
       for part in slice.parts {
-        for (foot, from, to) in [
-          (part.crest, part.from.crest, part.to.crest),
-          (part.toe, part.from.toe, part.to.toe),
+        for (end, from, to) in [
+          (part.ends.crest, part.from.crest, part.to.crest),
+          (part.ends.toe, part.from.toe, part.to.toe),
         ] {
-          if foot is :side(at)
+          if end is :side(at)
               and excess_near(fraction, from, to, slice, ground) is some((way, excess)) {
             found.get_or_insert((dividers.ramp_of(at), way), []).push(excess)
           }

@@ -8,8 +8,12 @@ pub data Row { rungs: List<Rung>, reach: Reach, is_ring: Bool, toe_side: Side? }
 // A row of parts says for each rung what the parts that lead up to it end on.
 pub type Reach = edge_to_edge | parts(List<Ends>)
 
-// No ticks start from a bare ramp. It's off the slope, or another slope's ticks start there.
-pub type End = edge | ramp | bare_ramp
+// What a part ends on: an edge, or the ramp's side that has this index among the dividers' walls.
+// No ticks start from a bare side. Either a pair's line only meets it off the slope, as over a
+// crown, or another slope's ticks start there.
+pub type End = edge | side(u32) | bare_side(u32)
+
+// The `crest` is the end that's nearer the crest.
 pub data Ends { crest: End, toe: End }
 
 // Returns the one row of a slope that isn't divided.

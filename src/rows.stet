@@ -1,6 +1,6 @@
 // Joins the parts of a divided slope into rows, which get ticks as a whole slope does.
 import ./pairing { Ladder, Rung }
-import ./parts { Dividers, Foot, Part, Slice }
+import ./parts { Dividers, Part, Slice }
 import ./places { Point }
 import ./row { End, Ends, Row }
 import ./side_slopes { SideSlopes }
@@ -40,15 +40,15 @@ pub fn Splitter.rows_of(self, survey: Survey, slope: Int, take ladder: Ladder) -
 }
 
 fn Splitter.add_part(self, edit chain: Chain, part: Part, slope: Int) {
-  breaks = @breaks(part.crest, part.from.crest, part.to.crest)
-    + @breaks(part.toe, part.from.toe, part.to.toe)
+  breaks = @breaks(part.ends.crest, part.from.crest, part.to.crest)
+    + @breaks(part.ends.toe, part.from.toe, part.to.toe)
   var from = part.from
   for fraction in breaks.sorted_by(each => each) + [1.0] {
     to = if fraction == 1.0 { part.to } else { part.from.mix(part.to, fraction) }
     middle = from.mix(to, 0.5)
     ends = Ends {
-      crest: @end_on(part.crest, middle.crest, slope),
-      toe: @end_on(part.toe, middle.toe, slope),
+      crest: @bare_if_taken(part.ends.crest, middle.crest, slope),
+      toe: @bare_if_taken(part.ends.toe, middle.toe, slope),
     }
 
     // At a ramp's tip, a part's end jumps along its line. That takes a rung, but no room for ticks.
@@ -64,24 +64,20 @@ fn Splitter.add_part(self, edit chain: Chain, part: Part, slope: Int) {
 }
 
 // Returns the fractions of a part's way along a ramp's side at which a side slope starts or ends.
-fn Splitter.breaks(self, foot: Foot, from: Point, to: Point) -> List<F64> {
-  :side(at) = foot else return []
+fn Splitter.breaks(self, end: End, from: Point, to: Point) -> List<F64> {
+  :side(at) = end else return []
   wall = @dividers.wall(at)
-  (start, end) = (wall.station_of(from.xy()), wall.station_of(to.xy()))
+  (first, last) = (wall.station_of(from.xy()), wall.station_of(to.xy()))
   @side_slopes.ends_on(at)
-    .map(station => (station - start) / (end - start))
+    .map(station => (station - first) / (last - first))
     .filter(each => 0.0 < each < 1.0)
 }
 
-fn Splitter.end_on(self, foot: Foot, point: Point, slope: Int) -> End {
-  match foot {
-    :edge => :edge
-    :stray(_) => :bare_ramp
-    :side(at) => {
-      station = @dividers.wall(at).station_of(point.xy())
-      if @side_slopes.is_taken(at, station, slope) { :bare_ramp } else { :ramp }
-    }
-  }
+// Leaves a side bare at a point where another slope's ticks start.
+fn Splitter.bare_if_taken(self, end: End, point: Point, slope: Int) -> End {
+  :side(at) = end else return end
+  station = @dividers.wall(at).station_of(point.xy())
+  if @side_slopes.is_taken(at, station, slope) { :bare_side(at) } else { end }
 }
 
 // A row of parts that's still being joined. It has an `Ends` for each rung.

@@ -81,8 +81,8 @@ fn expect_each_part_in_one_row(seed: u32, shape: Shape) {
   splitter.dividers.each_slice(slope, ladder, slice => {
     for part in slice.parts {
       steps = 1
-        + splitter.breaks(part.crest, part.from.crest, part.to.crest).size
-        + splitter.breaks(part.toe, part.from.toe, part.to.toe).size
+        + splitter.breaks(part.ends.crest, part.from.crest, part.to.crest).size
+        + splitter.breaks(part.ends.toe, part.from.toe, part.to.toe).size
       expect 1 == rows.count(row => {
         max(row.rungs.size - steps, 0)
           .any_below(at => row.rungs[at] == part.from and row.rungs[at + steps] == part.to)

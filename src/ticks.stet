@@ -63,7 +63,7 @@ fn tick_at(row: Row, totals: [F64], position: F64, is_long: Bool, paper: Paper) 
 fn is_left_blank(part: Rung, ends: Ends, paper: Paper) -> Bool {
   (high, low) = if part.fall() > 0.0 { (ends.crest, ends.toe) } else { (ends.toe, ends.crest) }
   is_narrow = paper.to_pixels(part.span()).length() < F64(Nib.new(paper).shortest)
-  high is :bare_ramp or low is not :edge and is_narrow
+  high is :bare_side(_) or low is not :edge and is_narrow
 }
 
 // Whether a tick would leave the higher edge on the side where there's no slope, or cross to that
