@@ -2,10 +2,8 @@ import random
 import ./pairing { Ladder }
 import ./paper { Scale }
 import ./places { Outline }
-import ./samples { slope_of }
+import ./samples { slope_of, standard }
 import ./survey { parse }
-
-const standard = Paper { scale: 500, dpi: 300 }
 
 fn count_behind(outlines: [Outline], ladder: Ladder, paper: Paper) -> Int {
   behind_higher_edges(Walls.of(outlines), [Row.whole(ladder)], paper).all.size

@@ -11,10 +11,11 @@ import ./paper { Dpi, Pixels, Scale }
 import ./places { Outline, Place, Point }
 import ./reversals
 import ./samples {
-  Shape, any_groyne, any_paper, any_slope, backed_bank, border_of, distance_to_line, divided_survey,
-  heights_at, land_side, nested_rings, off_grid, ramps_on, reversed_if, ring_through, slope_of,
-  stairs_past_crest, stairs_past_toe, stated, survey_of, surveyed, tangled_survey, to_millimeters,
-  winding_dike, with_knot, with_waves, without_heights,
+  Degrees, Edges, Shape, any_edges, any_groyne, any_paper, any_slope, backed_bank, berm, border_of,
+  distance_to_line, divided_survey, farm, heights_at, land_side, nested_rings, off_grid, raise_toe,
+  ramps_on, reversed_if, ring_through, slope_of, stairs_past_crest, stairs_past_toe, standard,
+  stated, survey_of, surveyed, tangled_survey, terp, terp_ramp, to_millimeters, winding_dike,
+  with_knot, with_waves, without_heights,
 }
 import ./survey { Ramp, parse }
 
@@ -217,8 +218,6 @@ fn Drawn.reach(self) -> F64 {
 // A length is rounded down to whole pixels, and the last pixel is within a diagonal of the tip.
 fn Drawn.is_whole(self) -> Bool { @reach() > @tick.length.floor() - 1.42 }
 
-type Degrees = Int where 0 <= it < 360
-
 test "on the steepest straight slope, no tick is shortened or dropped" (degrees: Degrees) {
   along = vec2(F64(degrees).to_radians().cos(), F64(degrees).to_radians().sin()) * 20.0
   down = along.perpendicular() / 5.0
@@ -306,7 +305,7 @@ test "a ramp's side slope has the ticks that it has without the ramp" {
   slope = slope_of("0 0 4, 40 0 1", "0 -10 0, 40 -3 0")
   ramps = parse("ramp 5\n0 0\n40 0\n40 0\n40 4\n0 4\n0 0").ramps
   for survey in [Survey { slopes: [slope] }, Survey { slopes: [slope], ramps }] {
-    expect drawn(survey, Paper { scale: 500, dpi: 300 }).size == 45
+    expect drawn(survey, standard).size == 45
   }
 }
 
@@ -331,24 +330,15 @@ test "so it does whichever way it faces, and if its crest is just clear of the r
 // Returns a slope with a level crest and toe, and outlines behind the higher one, with sides on it.
 fn backed_slope(seed: u32, shape: Shape, is_toe_higher: Bool) -> (Slope, List<Outline>) {
   var rng = random.new(seed)
-  (dike, groyne) = (winding_dike(edit rng), any_groyne(edit rng, false))
-  (inner, outer) = nested_rings(edit rng)
-  (high, low, outlines): (List<Place>, List<Place>, List<Outline>) = match shape {
-    :dike => (
-      dike.crest,
-      dike.toe,
-      strips_behind(edit rng, dike.crest, closed(dike.crest + dike.toe.reversed())),
-    )
-    :groyne => (groyne.crest, groyne.toe, [groyne.flanked])
-    :mound => (inner, outer, [inner])
-    :pit => (outer, inner, strips_behind(edit rng, outer, closed(outer)))
+  Edges { crest: high, toe: low, flanked } = any_edges(edit rng, shape)
+  outlines: List<Outline> = match shape {
+    :dike => strips_behind(edit rng, high, closed(high + low.reversed()))
+    :groyne | :mound => [flanked]
+    :pit => strips_behind(edit rng, high, closed(high))
   }
 
   var slope = if is_toe_higher { surveyed(low, high) } else { surveyed(high, low) }
-  if is_toe_higher {
-    for edit point in slope.toe { point.z = 6.0 }
-  }
-
+  if is_toe_higher { raise_toe(edit slope) }
   is_clockwise = rng.below(2) == 0
   (slope, outlines.map(corners => reversed_if(is_clockwise, corners).map(to_millimeters)))
 }
@@ -601,8 +591,7 @@ test "any mound or pit has ticks all around, and is only listed if its edges tur
   is_toe_clockwise: Bool,
 ) {
   var rng = random.new(seed)
-  (inner, outer) = nested_rings(edit rng)
-  (crest, toe) = if is_pit { (outer, inner) } else { (inner, outer) }
+  Edges { crest, toe, .. } = any_edges(edit rng, if is_pit { :pit } else { :mound })
   ring = surveyed(reversed_if(is_crest_clockwise, crest), reversed_if(is_toe_clockwise, toe))
   expect listed(ring).size == Int(is_crest_clockwise != is_toe_clockwise)
 
@@ -701,10 +690,7 @@ test "any winding dike has ticks all along it, that reach down its slope and sta
   var rng = random.new(seed)
   dike = winding_dike(edit rng)
   var slope = surveyed(dike.crest, reversed_if(is_toe_backward, dike.toe))
-  if is_toe_higher {
-    for edit point in slope.toe { point.z = 6.0 }
-  }
-
+  if is_toe_higher { raise_toe(edit slope) }
   expect listed(slope).size == Int(is_toe_backward) + Int(is_toe_higher)
 
   // It's no flatter than 1 in 4, so its ticks are at most 1.25 m apart, square to themselves.
@@ -826,9 +812,7 @@ fn expect_ticks_down_the_real_slope(seed: u32, is_toe_higher: Bool) {
   whole = if is_toe_higher { dike.crest } else { dike.toe }
   lower = whole[rng.below(whole.size / 2)..whole.size - rng.below(whole.size / 2)]
   var slope = if is_toe_higher { surveyed(lower, higher) } else { surveyed(higher, lower) }
-  if is_toe_higher {
-    for edit point in slope.toe { point.z = 6.0 }
-  }
+  if is_toe_higher { raise_toe(edit slope) }
 
   // README.md gives the limit on guessing which way the toe runs, and this is its remedy.
   if pairing.pair(slope).is_toe_backward { slope = stated(slope, false) }
@@ -871,9 +855,7 @@ fn expect_bare_top_or_floor(seed: u32, is_pit: Bool) {
   expect_no_ticks_on(ring, if is_pit { ring.toe } else { ring.crest })
 }
 
-const standard = Paper { scale: 500, dpi: 300 }
-
-// Returns where each tick starts on the ground, and the way it heads, at the ticket's scale.
+// Returns where each tick starts on the ground, and the way it heads on the standard paper.
 fn heads_in(text: Str) -> List<(Place, Place)> {
   drawn(survey_of(text), standard).map(
     one => (
@@ -882,9 +864,6 @@ fn heads_in(text: Str) -> List<(Place, Place)> {
     )
   )
 }
-
-const farm = "ramp farm, 10 0 4, 22 0 4, 62 -14 0, 50 -14 0"
-const berm = "ramp berm road, -5 -6 3, 125 -6 3, 125 -9 3, -5 -9 3"
 
 test "the slope below a ramp with heights has ticks, which run south" {
   below = heads_in("{land_side}, {farm}").filter(((start, _)) => start.y < -0.001)
@@ -969,9 +948,7 @@ test "a slope whose edge is further from the side, or is its lower one, takes no
 }
 
 test "a mound has ticks below its ramp, and none on its top" {
-  top = "-30 -10 4, 30 -10 4, 30 10 4, -30 10 4, -30 -10 4"
-  foot = "-42 -22 0, 42 -22 0, 42 22 0, -42 22 0, -42 -22 0"
-  text = "slope terp, crest, {top}, toe, {foot}, ramp, -25 -10 4, -15 -10 4, 21 -22 0, 11 -22 0"
+  text = "{terp}, {terp_ramp}"
   expect heads_in(text).count(((start, _)) => start.y < -10.001) > 30
   expect_ticks_in_their_parts(survey_of(text))
 }
@@ -1075,15 +1052,36 @@ test "heights change nothing on a ramp that only lies behind an edge" (
   shape: Shape,
   is_toe_higher: Bool,
 ) {
-  expect_heights_change_nothing(seed, shape, is_toe_higher)
+  (slope, outlines) = backed_slope(seed, shape, is_toe_higher)
+  expect_heights_change_nothing(slope, outlines)
 }
 
 test "nor do they if a pair's line passes through that ramp, behind a hook in the edge" {
-  expect_heights_change_nothing(341_861_557, :dike, false)
+  crest = places_of(
+    "0.465 -1.608, 0.417 -3.122, 4.454 -1.508, 5.558 -1.168, 13.71 -0.417, 22.938 -3.216, "
+      + "25.443 -4.251, 29.864 -4.78, 30.276 -4.787, 38.88 -2.912, 41.922 -1.191, 46.585 3.176, "
+      + "51.266 5.302, 54.917 4.631, 58.54 0.976, 58.908 -4.16, 57.806 -8.191, 59.076 -13.555, "
+      + "56.862 -18.904, 51.918 -21.829, 46.252 -21.202, 43.37 -19.082"
+  )
+  toe = places_of(
+    "-0.841 -7.625, 11.183 -7.363, 17.94 -10.668, 21.101 -12.954, 26.675 -14.219, 37.013 -11.872, "
+      + "45.517 -6.113, 47.405 -4.032, 48.094 -3.153, 51.204 0.319, 53.834 -0.701, 53.926 -3.305, "
+      + "52.036 -8.226, 53.044 -12.272, 52.925 -14.334, 50.282 -16.396, 49.733 -16.429"
+  )
+  expect_heights_change_nothing(surveyed(crest, toe), [
+    places_of("0.445 -2.238, 0.417 -3.122, 0.481 -2.682"),
+    places_of("0.417 -3.122, 4.454 -1.508, 2.417 -2.268"),
+  ])
 }
 
-fn expect_heights_change_nothing(seed: u32, shape: Shape, is_toe_higher: Bool) {
-  (slope, outlines) = backed_slope(seed, shape, is_toe_higher)
+fn places_of(text: Str) -> List<Place> {
+  text.split(',').map(corner => {
+    [x, y] = corner.words().filter_map(word => word.to_float()) else panic("{corner} isn't a place")
+    vec2(x, y)
+  })
+}
+
+fn expect_heights_change_nothing(slope: Slope, outlines: [Outline]) {
   plain = outlines.map(outline => without_heights(outline))
   ramps = plain.map(ramp => Ramp { ..ramp, heights: ramp.outline.map(_ => 9.0) })
   expect drawn(Survey { slopes: [slope], ramps }) == drawn(Survey { slopes: [slope], ramps: plain })

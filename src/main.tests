@@ -1,6 +1,6 @@
 // These tests run the real main on a simulated machine.
 import server/scenarios { CommandResult, check_all_or_nothing, read_file_bytes, run_command }
-import ./samples { land_side }
+import ./samples { berm, farm, land_side, terp, terp_ramp }
 
 const dike = "slope dike\ncrest\n0 0 4\n40 0 4\ntoe\n0 -8 0\n40 -8 0\n"
 
@@ -102,9 +102,9 @@ test "a ramp with heights at only some corners is listed, and drawn as if it had
 }
 
 test "a ramp's line follows the slopes' lines, wherever it is in the file" with scenarios {
-  farm = "ramp farm, 10 0 4, 22 0 4, 42 -7 5.5, 62 -14 0, 50 -14 0, 30 -7 2"
+  mistyped = "ramp farm, 10 0 4, 22 0 4, 42 -7 5.5, 62 -14 0, 50 -14 0, 30 -7 2"
   with_tool(() => {
-    expect list_for("{farm}, slope land side, crest, 0 -14 0, 120 -14 0, toe, 0 0 4, 120 0 4")
+    expect list_for("{mistyped}, slope land side, crest, 0 -14 0, 120 -14 0, toe, 0 0 4, 120 0 4")
         .lines()
       == [
         "slope land side: the toe is up to 4.00 m above the crest from 0.00 -14.00 to 120.00 -14.00",
@@ -114,10 +114,10 @@ test "a ramp's line follows the slopes' lines, wherever it is in the file" with 
 }
 
 test "ramps are listed even if they're off the sheet, but not for just 0.10 m" with scenarios {
-  farm = "ramp farm, 10 0 4, 22 0 4, 42 -7 4.1, 62 -14 0, 50 -14 0, 30 -7 -0.1"
+  at_limit = "ramp farm, 10 0 4, 22 0 4, 42 -7 4.1, 62 -14 0, 50 -14 0, 30 -7 -0.1"
   other = "ramp, 70 0 4, 80 0 4, 97 -7 4.11, 114 -14 0, 104 -14 0, 87 -7 -0.75"
   with_tool(() => {
-    expect list_for("{land_side}, {farm}, {other}", "--sheet 0,-15,8,1").lines() == [
+    expect list_for("{land_side}, {at_limit}, {other}", "--sheet 0,-15,8,1").lines() == [
       "ramp 2: up to 0.11 m above slope land side at 97.00 -7.00",
       "ramp 2: up to 0.75 m below slope land side at 87.00 -7.00",
     ]
@@ -125,15 +125,12 @@ test "ramps are listed even if they're off the sheet, but not for just 0.10 m" w
 }
 
 test "ramps whose heights are between the edges' aren't listed" with scenarios {
-  farm = "ramp farm, 10 0 4, 22 0 4, 62 -14 0, 50 -14 0"
-  top = "-30 -10 4, 30 -10 4, 30 10 4, -30 10 4, -30 -10 4"
-  foot = "-42 -22 0, 42 -22 0, 42 22 0, -42 22 0, -42 -22 0"
   survey = each(
     "{land_side}, {farm}",
-    "{land_side}, ramp berm road, -5 -6 3, 125 -6 3, 125 -9 3, -5 -9 3",
+    "{land_side}, {berm}",
     "slope, crest, 0 0 4, 40 0 1, toe, 0 -10 0, 40 -3 0, ramp 5, 0 -0.05 4, 40 -0.05 1, 40 4 1, 0 4 4",
     "{land_side}, slope ramp side, crest, 10 0 4, 50 -14 0, toe, 10 -14 0, 50 -14 0, {farm}",
-    "slope terp, crest, {top}, toe, {foot}, ramp, -25 -10 4, -15 -10 4, 21 -22 0, 11 -22 0",
+    "{terp}, {terp_ramp}",
   )
   with_tool(() => { expect list_for(survey, "--dpi 50") == "" })
 }

@@ -3,7 +3,7 @@ import ./outlines
 import ./pairing
 import ./plain_parts
 import ./samples {
-  Shape, any_slope, border_of, heights_at, land_side, ramps_on, survey_of, with_waves,
+  Shape, any_slope, berm, border_of, farm, heights_at, land_side, ramps_on, survey_of, with_waves,
 }
 
 fn slices_of(slope: Slope, ramps: [Ramp]) -> List<Slice> {
@@ -25,9 +25,6 @@ fn parts_at(east: F64, ramps: Str) -> Text {
     })
     .join(", ")
 }
-
-const farm = "ramp, 10 0 4, 22 0 4, 62 -14 0, 50 -14 0"
-const berm = "ramp, -5 -6 3, 125 -6 3, 125 -9 3, -5 -9 3"
 
 test "a part has the height of the edge or the ramp's side at each end" {
   expect parts_at(5.0, farm) == "0 4 to -14 0"

@@ -1,4 +1,4 @@
-// What the ticket calls a part, worked out for one pair at a time from every side of every ramp.
+// What README.md calls a part, worked out for one pair at a time from every side of every ramp.
 import ./pairing { Rung }
 import ./places { Point }
 import ./samples { border_of }

@@ -7,7 +7,7 @@ import ./places { Outline }
 import ./plain_parts
 import ./samples {
   Shape, any_slope, border_of, distance_to_line, land_side, ramps_on, stairs_past_crest,
-  stairs_past_toe, survey_of, with_waves,
+  stairs_past_toe, survey_of, terp, with_waves,
 }
 
 fn listed(text: Str) -> List<Text> {
@@ -71,10 +71,8 @@ test "in a tie it's the first along the crest, which on a ring is from its first
     == ["ramp 1: up to 1.00 m above slope land side at 0.00 -6.00"]
   expect listed("slope, crest, 120 0 4, 0 0 4, toe, 0 -14 0, 120 -14 0, {berm}")
     == ["ramp 1: up to 1.00 m above slope 1 at 120.00 -6.00"]
-  top = "-30 -10 4, 30 -10 4, 30 10 4, -30 10 4, -30 -10 4"
-  foot = "-42 -22 0, 42 -22 0, 42 22 0, -42 22 0, -42 -22 0"
-  expect listed("slope, crest, {top}, toe, {foot}, ramp, -15 -16 5, 0 -14 2, 15 -16 5, 0 -18 2")
-    == ["ramp 1: up to 1.00 m above slope 1 at -15.00 -16.00"]
+  expect listed("{terp}, ramp, -15 -16 5, 0 -14 2, 15 -16 5, 0 -18 2")
+    == ["ramp 1: up to 1.00 m above slope terp at -15.00 -16.00"]
 }
 
 test "a ramp isn't listed for heights that are off the slope, or on a side that's on its edge" {

@@ -3,8 +3,8 @@ import vectors { vec2 }
 import ./pairing
 import ./places { Point }
 import ./samples {
-  any_groyne, nested_rings, reversed_if, slope_of, stated, surveyed, tangled_slope, winding_dike,
-  with_waves,
+  Edges, Shape, any_edges, nested_rings, raise_toe, reversed_if, slope_of, stated, surveyed,
+  tangled_slope, winding_dike, with_waves,
 }
 import ./survey { Slope }
 
@@ -80,10 +80,7 @@ test "an edge that's closed alone is named, before the stretches, unless a direc
   (inner, outer) = nested_rings(edit rng)
   var slope =
     surveyed(with_gap(crest_gap, inner), with_gap(toe_gap, reversed_if(is_toe_backward, outer)))
-  if is_toe_higher {
-    for edit point in slope.toe { point.z = 6.0 }
-  }
-
+  if is_toe_higher { raise_toe(edit slope) }
   lines = lines_for(slope)
   if crest_gap.is_closed == toe_gap.is_closed {
     expect not lines.any(line => line.contains("closed"))
@@ -153,20 +150,9 @@ fn plain_dips(line: [Point], level: F64, is_ring: Bool) -> List<Reversal> {
   dips
 }
 
-type Shape = tangle | dike | groyne | mound | pit
-
-// Every point has its own height, from 0 to 4 m.
-fn bumpy_slope(edit rng: random.Rng, shape: Shape, is_toe_backward: Bool) -> Slope {
-  (dike, groyne) = (winding_dike(edit rng), any_groyne(edit rng, false))
-  (inner, outer) = nested_rings(edit rng)
-  (crest, toe) = match shape {
-    :tangle => return tangled_slope(edit rng)
-    :dike => (dike.crest, dike.toe)
-    :groyne => (groyne.crest, groyne.toe)
-    :mound => (inner, outer)
-    :pit => (outer, inner)
-  }
-
+// Every point has its own height, from 0 to 4 m. With no shape, it's a tangle.
+fn bumpy_slope(edit rng: random.Rng, shape: Shape?, is_toe_backward: Bool) -> Slope {
+  Edges { crest, toe, .. } = any_edges(edit rng, shape else return tangled_slope(edit rng))
   var slope = surveyed(crest, reversed_if(is_toe_backward, toe))
   for edit point in slope.crest { point.z = F64(rng.below(5)) }
   for edit point in slope.toe { point.z = F64(rng.below(5)) }
@@ -180,7 +166,7 @@ fn is_ring(slope: Slope) -> Bool {
 // If one edge is level, the right answer doesn't depend on the pairing.
 test "beside a level toe, the list has exactly the dips in the crest" (
   seed: u32,
-  shape: Shape,
+  shape: Shape?,
   is_toe_backward: Bool,
 ) {
   var rng = random.new(seed), slope = bumpy_slope(edit rng, shape, is_toe_backward)
@@ -202,7 +188,7 @@ test "beside a level toe, the list has exactly the dips in the crest" (
 
 test "beside a level crest, it has each hump in the toe, and its height" (
   seed: u32,
-  shape: Shape,
+  shape: Shape?,
   is_toe_backward: Bool,
 ) {
   var rng = random.new(seed), slope = bumpy_slope(edit rng, shape, is_toe_backward)

@@ -74,13 +74,12 @@ fn oval(edit rng: random.Rng, radius: F64, fewest_corners: Int) -> List<Place> {
   })
 }
 
-// Both edges go the same way around the head. The last field is the part of the crest that has the
-// toe beside it.
-pub data Groyne { crest: List<Place>, toe: List<Place>, flanked: List<Place> }
+// Both edges go the same way. The last field is the part of the crest that has the toe beside it.
+pub data Edges { crest: List<Place>, toe: List<Place>, flanked: List<Place> }
 
 // Each flank has its own width, and each end of each edge is its own distance from the head.
 // A stub is little more than a narrow head, in a toe that may be far from it on any side.
-pub fn any_groyne(edit rng: random.Rng, is_stub: Bool) -> Groyne {
+pub fn any_groyne(edit rng: random.Rng, is_stub: Bool) -> Edges {
   (widest_crown, widest_flank, longest) = if is_stub { (1.5, 30.0, 6.0) } else { (4.0, 14.0, 60.0) }
   crown = between(edit rng, 0.8, widest_crown)
   [left, right, front] = List.filled_by(3, _ => crown + between(edit rng, 2.0, widest_flank))
@@ -98,7 +97,7 @@ pub fn any_groyne(edit rng: random.Rng, is_stub: Bool) -> Groyne {
       crown,
     ),
   ].map(line => line.map(place => place.times(mirror).rotate(heading(turn))))
-  Groyne { crest: lines[0], toe: lines[1], flanked: lines[2] }
+  Edges { crest: lines[0], toe: lines[1], flanked: lines[2] }
 }
 
 fn around_head(start: F64, end: F64, left: F64, right: F64, front: F64) -> List<Place> {
@@ -300,23 +299,35 @@ pub fn border_of(ramp: Ramp) -> List<Point> {
 
 pub type Shape = dike | groyne | mound | pit
 
-// Its crest is at 3 m and its toe at 0.
-pub fn any_slope(edit rng: random.Rng, shape: Shape) -> Slope {
+pub fn any_edges(edit rng: random.Rng, shape: Shape) -> Edges {
   match shape {
     :dike => {
       dike = winding_dike(edit rng)
-      surveyed(dike.crest, dike.toe)
+      Edges { crest: dike.crest, toe: dike.toe, flanked: dike.flanked[0] }
     }
-    :groyne => {
-      groyne = any_groyne(edit rng, false)
-      surveyed(groyne.crest, groyne.toe)
-    }
+    :groyne => any_groyne(edit rng, false)
     :mound | :pit => {
       (inner, outer) = nested_rings(edit rng)
-      if shape is :pit { surveyed(outer, inner) } else { surveyed(inner, outer) }
+      (crest, toe) = if shape is :pit { (outer, inner) } else { (inner, outer) }
+      Edges { crest, toe, flanked: crest }
     }
   }
 }
+
+// Its crest is at 3 m and its toe at 0.
+pub fn any_slope(edit rng: random.Rng, shape: Shape) -> Slope {
+  edges = any_edges(edit rng, shape)
+  surveyed(edges.crest, edges.toe)
+}
+
+// Puts it at 6 m, which is above the crest that `surveyed` gives.
+pub fn raise_toe(edit slope: Slope) {
+  for edit point in slope.toe { point.z = 6.0 }
+}
+
+pub type Degrees = Int where 0 <= it < 360
+
+pub const standard = Paper { scale: 500, dpi: 300 }
 
 // From 1:1 to 1:50,000, with pixels from a hundredth of a millimeter to 25 m.
 pub fn any_paper(edit rng: random.Rng) -> Paper {
@@ -375,6 +386,15 @@ fn northing_at(easting: F64, line: [Place]) -> F64? {
 pub fn survey_of(text: Str) -> Survey { parse(text.replace(", ", "\n")) }
 
 pub const land_side = "slope land side, crest, 0 0 4, 120 0 4, toe, 0 -14 0, 120 -14 0"
+
+// These two lie on the land side.
+pub const farm = "ramp farm, 10 0 4, 22 0 4, 62 -14 0, 50 -14 0"
+pub const berm = "ramp berm road, -5 -6 3, 125 -6 3, 125 -9 3, -5 -9 3"
+
+pub const terp = "slope terp, crest, -30 -10 4, 30 -10 4, 30 10 4, -30 10 4, -30 -10 4, "
+  + "toe, -42 -22 0, 42 -22 0, 42 22 0, -42 22 0, -42 -22 0"
+
+pub const terp_ramp = "ramp, -25 -10 4, -15 -10 4, 21 -22 0, 11 -22 0"
 
 pub const stairs_past_toe =
   "slope land side, crest, 0 0 4, 99.28 11.99 4, toe, 1.44 -11.91 0, 100.72 0.07 0, "

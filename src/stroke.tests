@@ -1,4 +1,5 @@
 import ./raster { Polygon, Ring, Vertex }
+import ./samples { Degrees }
 
 const fine = Paper { scale: 500, dpi: 400 }
 const window = Rect { left: -50, top: -50, right: 50, bottom: 50 }
@@ -25,7 +26,6 @@ fn plain_depth(nib: Nib, tick: Tick, x: Int, y: Int) -> F64 {
     .min_ignoring_nan(radius - offset.cross(tick.direction).abs())
 }
 
-type Degrees = Int where 0 <= it < 360
 type Length = Int where 11 <= it <= 40
 
 fn expect_plain_wedge(nib: Nib, degrees: Int, length: Int, start: Pixels) {
