@@ -1,7 +1,7 @@
 import random
 import vectors { vec2, vec3 }
 import ./edge { Edge }
-import ./samples { distance_to_line }
+import ./plain_geometry { distance_to_line }
 
 fn on_grid(edit rng: random.Rng, size: Int) -> Place {
   vec2(F64(rng.below(size) - 8), F64(rng.below(size) - 8))

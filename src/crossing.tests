@@ -1,8 +1,9 @@
 import random
 import vectors { vec3 }
 import ./outlines { is_across }
-import ./samples { distance_to_line }
+import ./plain_geometry { distance_to_line }
 import ./survey { parse, parse_meters }
+import ./samples
 
 fn tangle_in(corners: Str) -> Tangle {
   tangle_of(corners.split(',').map(corner => {

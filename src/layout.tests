@@ -9,13 +9,16 @@ import ./outlines
 import ./pairing
 import ./paper { Dpi, Pixels, Scale }
 import ./places { Outline, Place, Point }
+import ./plain_geometry {
+  at_height, closed, distance_to_line, heights_at, is_inside, on_ground, pixels_in_a_meter,
+}
 import ./reversals
 import ./samples {
   Degrees, Edges, Shape, any_edges, any_groyne, any_paper, any_slope, backed_bank, berm, border_of,
-  distance_to_line, divided_survey, farm, heights_at, land_side, nested_rings, off_grid, raise_toe,
-  ramps_on, reversed_if, ring_through, slope_of, stairs_past_crest, stairs_past_toe, standard,
-  stated, survey_of, surveyed, tangled_survey, terp, terp_ramp, to_millimeters, winding_dike,
-  with_knot, with_waves, without_heights,
+  divided_survey, farm, land_side, nested_rings, off_grid, raise_toe, ramps_on, reversed_if,
+  ring_through, slope_of, stairs_past_crest, stairs_past_toe, standard, stated, survey_of, surveyed,
+  tangled_survey, terp, terp_ramp, to_millimeters, winding_dike, with_knot, with_waves,
+  without_heights,
 }
 import ./survey { Ramp, parse }
 
@@ -23,7 +26,36 @@ import ./survey { Ramp, parse }
 const coarse = Paper { scale: 1000, dpi: 127 }
 const pixel_size = 0.2
 
-data Drawn { slope: Int, tick: Tick, pixels: List<(Int, Int)> }
+data Drawn { slope: Int, tick: Tick, pixels: List<(Int, Int)>, paper: Paper }
+
+fn center_of(pixel: (Int, Int)) -> Pixels { vec2(F64(pixel.0), F64(pixel.1)) + 0.5 }
+
+// Returns the middles of its pixels, on the ground.
+fn Drawn.ink(self) -> List<Place> { @pixels.map(pixel => on_ground(center_of(pixel), @paper)) }
+
+// Returns the place on the ground that's this many pixels along it.
+fn Drawn.place_at(self, pixels: F64) -> Place {
+  on_ground(@tick.start + @tick.direction * pixels, @paper)
+}
+
+fn Drawn.start(self) -> Place { on_ground(@tick.start, @paper) }
+
+fn Drawn.tip(self) -> Place { @place_at(@reach()) }
+
+// Returns how many pixels along it its ink goes.
+fn Drawn.reach(self) -> F64 {
+  offsets = @pixels.map(pixel => center_of(pixel) - @tick.start)
+  offsets.map(offset => offset.dot(@tick.direction)).max_by(along => along) else 0.0
+}
+
+// A length is rounded down to whole pixels, and the last pixel is within a diagonal of the tip.
+fn Drawn.is_whole(self) -> Bool { @reach() > @tick.length.floor() - 1.42 }
+
+// Returns the widths in pixels that its slope may have. A tick goes half of the way down, or all
+// but 0.3 mm, or nine tenths.
+fn Drawn.possible_widths(self) -> [F64; 3] {
+  [@tick.length * 2.0, @tick.length + @paper.pen(0.3), @tick.length / 0.9]
+}
 
 const everywhere = Rect { left: -99_999, top: -99_999, right: 99_999, bottom: 99_999 }
 
@@ -40,7 +72,7 @@ fn drawn(survey: Survey, paper: Paper = coarse) -> List<Drawn> {
     placer.place(entry.tick, interiors[entry.slope])
     pixels = placer.runs.flat_map(run => List.filled_by(run.width(), i => (run.left + i, run.top)))
     if not pixels.is_empty() {
-      found.push(Drawn { slope: entry.slope, tick: entry.tick, pixels })
+      found.push(Drawn { slope: entry.slope, tick: entry.tick, pixels, paper })
     }
   }
 
@@ -59,29 +91,6 @@ test "the plan has the pixels that these tests judge, and no others" (seed: u32)
   expect ink.is_blank(Rect { left: -999, top: -999, right: 999, bottom: 999 })
 }
 
-fn center_of(pixel: (Int, Int)) -> Place {
-  vec2(F64(pixel.0) + 0.5, -F64(pixel.1) - 0.5) * pixel_size
-}
-
-fn is_inside(place: Place, closed_line: [Point]) -> Bool {
-  var crossings = 0
-  for at in 1..closed_line.size {
-    (a, b) = (closed_line[at - 1], closed_line[at])
-    if (a.y < place.y) != (b.y < place.y)
-        and place.x < a.x + (b.x - a.x) * (place.y - a.y) / (b.y - a.y) {
-      crossings += 1
-    }
-  }
-
-  crossings % 2 == 1
-}
-
-fn at_height(line: [Place], height: F64) -> List<Point> {
-  line.map(place => vec3(place.x, place.y, height))
-}
-
-fn closed(outline: [Place]) -> List<Point> { at_height(outline + outline[..1], 0.0) }
-
 fn is_well_inside(place: Place, borders: [List<Point>]) -> Bool {
   borders.count(border => is_inside(place, border)) == 1
     and borders.all(border => distance_to_line(place, border) > 0.49 * pixel_size)
@@ -91,7 +100,7 @@ test "every pixel of a tick is inside its slope" (seed: u32, is_on_grid: Bool) {
   survey = if is_on_grid { tangled_survey(seed) } else { off_grid(tangled_survey(seed), seed) }
   found = drawn(survey)
   for index, slope in survey.slopes {
-    ink = found.filter(one => one.slope == index).flat_map(one => one.pixels.map(center_of))
+    ink = found.filter(one => one.slope == index).flat_map(one => one.ink())
     expect outlines.allowed_for(slope)
       .any(borders => ink.all(place => is_well_inside(place, borders)))
   }
@@ -112,7 +121,7 @@ test "a stated direction gives any open slope its outline, and changes nothing o
 
   back = if is_toe_backward { slope.toe } else { slope.toe.reversed() }
   outline = slope.crest + back + slope.crest[..1]
-  expect found.all(one => one.pixels.all(pixel => is_well_inside(center_of(pixel), [outline])))
+  expect found.all(one => one.ink().all(place => is_well_inside(place, [outline])))
   expect listed(slope).all(line => line.contains("above the crest"))
   turned = stated(Slope { ..plain, toe: plain.toe.reversed() }, not is_toe_backward)
   expect found == drawn(Survey { slopes: [turned] }) and listed(slope) == listed(turned)
@@ -129,7 +138,9 @@ fn expect_no_touching(survey: Survey) {
     for (x, y) in one.pixels {
       expect 9.all_below(i => (owners.get((x + i % 3 - 1, y + i / 3 - 1)) else number) == number)
       owners[(x, y)] = number
-      place = center_of((x, y))
+    }
+
+    for place in one.ink() {
       for obstacle in obstacles {
         expect not is_inside(place, obstacle)
           and distance_to_line(place, obstacle) > 1.49 * pixel_size
@@ -155,24 +166,21 @@ test "a tick's ink begins at the higher edge" (seed: u32, is_crest_higher: Bool)
 
 // It gets 4 pixels if there's a ramp or a label close to its start, which it may be set back from.
 fn expect_ink_near(edge: [Point], one: Drawn, survey: Survey, pixels: F64) {
-  start = one.tick.start.times(vec2(pixel_size, -pixel_size))
   is_backed = one.tick.is_set_back
-    and survey.outlines().any(each => distance_to_line(start, closed(each)) < 8.0 * pixel_size)
+    and survey.outlines()
+      .any(each => distance_to_line(one.start(), closed(each)) < 8.0 * pixel_size)
   limit = (if is_backed { 4.0 } else { pixels }) * pixel_size
-  expect one.pixels.any(pixel => distance_to_line(center_of(pixel), edge) < limit)
+  expect one.ink().any(place => distance_to_line(place, edge) < limit)
 }
 
-// Returns the edge that a tick starts on, if it's aimed at a lower place on the other one. Its
-// length is half of the way there, or all but 0.3 mm, or nine tenths.
-fn higher_edge(slope: Slope, tick: Tick) -> List<Point>? {
-  to_ground = vec2(pixel_size, -pixel_size)
-  start = tick.start.times(to_ground)
-  feet = [tick.length * 2.0, tick.length + coarse.pen(0.3), tick.length / 0.9].map(
-    width => start + tick.direction.times(to_ground) * width
-  )
+// Returns the edge that a tick starts on, if it's aimed at a lower place on the other one.
+fn higher_edge(slope: Slope, one: Drawn) -> List<Point>? {
+  feet = one.possible_widths().map(width => one.place_at(width))
   for (from, to) in [(slope.crest, slope.toe), (slope.toe, slope.crest)] {
     lows = feet.flat_map(foot => heights_at(foot, to))
-    if heights_at(start, from).any(high => lows.any(low => high > low + 0.0049)) { return from }
+    if heights_at(one.start(), from).any(high => lows.any(low => high > low + 0.0049)) {
+      return from
+    }
   }
 
   none
@@ -180,7 +188,7 @@ fn higher_edge(slope: Slope, tick: Tick) -> List<Point>? {
 
 fn expect_ink_at_higher_edges(survey: Survey, pixels: F64) {
   for one in drawn(survey) {
-    higher = higher_edge(survey.slopes[one.slope], one.tick) else panic("{one.tick} runs uphill")
+    higher = higher_edge(survey.slopes[one.slope], one) else panic("{one.tick} runs uphill")
     expect_ink_near(higher, one, survey, pixels)
   }
 }
@@ -209,14 +217,6 @@ test "on a dike, a groyne or a mound, it begins in the very next pixel" (seed: u
     expect_ink_at_higher_edges(Survey { slopes: [slope] }, 1.59)
   }
 }
-
-fn Drawn.reach(self) -> F64 {
-  offsets = @pixels.map(((x, y)) => vec2(F64(x) + 0.5, F64(y) + 0.5) - @tick.start)
-  offsets.map(offset => offset.dot(@tick.direction)).max_by(along => along) else 0.0
-}
-
-// A length is rounded down to whole pixels, and the last pixel is within a diagonal of the tip.
-fn Drawn.is_whole(self) -> Bool { @reach() > @tick.length.floor() - 1.42 }
 
 test "on the steepest straight slope, no tick is shortened or dropped" (degrees: Degrees) {
   along = vec2(F64(degrees).to_radians().cos(), F64(degrees).to_radians().sin()) * 20.0
@@ -290,7 +290,7 @@ fn enters_a_mound(runs: [Rect], tick: Tick, other: Slope) -> Bool {
   is_pit = exact.double_area(other.crest).abs() > exact.double_area(other.toe).abs()
   edge = if is_pit { crest } else { toe }
   polygon = coarse.to_polygon([edge.points.map(point => point.xy())])
-  not edge.covers(tick.start.times(vec2(pixel_size, -pixel_size)))
+  not edge.covers(on_ground(tick.start, coarse))
     and runs.any(run => not polygon.covered_runs(run).is_empty())
 }
 
@@ -381,7 +381,7 @@ test "any slope keeps its ticks if ramps or labels lie behind it, and they begin
 fn expect_only_slanted_ticks_lost(survey: Survey, higher: [Point]) {
   found = drawn(survey)
   for one in drawn(Survey { slopes: survey.slopes }) {
-    ahead = (one.tick.start + one.tick.direction * 4.0).times(vec2(pixel_size, -pixel_size))
+    ahead = one.place_at(4.0)
     is_slanted = distance_to_line(ahead, higher) < 4.0 * pixel_size * 0.5.sqrt()
     expect is_slanted or found.any(other => other.tick.start == one.tick.start)
   }
@@ -444,7 +444,7 @@ test "nor does it where two pairs are only a speck apart" {
 fn expect_no_tick_lost_to_a_gap(seed: u32) {
   var rng = random.new(seed)
   paper = any_paper(edit rng)
-  gap = 3.0 * rng.float().powi(2) / paper.pixels_per_meter()
+  gap = 3.0 * rng.float().powi(2) / pixels_in_a_meter(paper)
   expect_no_tick_lost(backed_bank(edit rng, paper, -gap), paper)
 }
 
@@ -483,9 +483,8 @@ fn expect_no_tick_lost(survey: Survey, paper: Paper) {
   for at, one in found {
     expect (one.tick.start - alone[at].tick.start).length() < 0.01
     expect one.reach() > alone[at].reach() - 1.42
-    expect one.pixels.any(((x, y)) => {
-      place = vec2(F64(x) + 0.5, -F64(y) - 0.5) / paper.pixels_per_meter()
-      lines.any(line => distance_to_line(place, line) * paper.pixels_per_meter() < 4.0)
+    expect one.ink().any(place => {
+      lines.any(line => distance_to_line(place, line) * pixels_in_a_meter(paper) < 4.0)
     })
   }
 }
@@ -514,9 +513,7 @@ test "no tick resumes beyond a strip across its slope, even if a ramp lies behin
   }
 
   for one in drawn(survey) {
-    expect one.pixels.all(
-      pixel => distance_to_line(center_of(pixel), survey.slopes[0].crest) < near
-    )
+    expect one.ink().all(place => distance_to_line(place, survey.slopes[0].crest) < near)
   }
 }
 
@@ -535,25 +532,19 @@ test "a small window on a long dike needs few of its ticks" {
 // At this scale, ticks are at most 2 m apart, and a fan's heads are 0.45 m apart.
 const detailed = Paper { scale: 500, dpi: 150 }
 
-fn on_ground(position: Pixels) -> Place {
-  vec2(position.x, -position.y) / detailed.pixels_per_meter()
-}
-
 // Expects ticks to start within `reach` meters of every place on the line, and all of them to run
 // out into the ground between the borders, and stay there.
 fn expect_ticks_along(slope: Slope, line: [Point], reach: F64, borders: [List<Point>]) {
   found = drawn(Survey { slopes: [slope] }, detailed)
   for one in found {
-    ink = one.pixels.map(((x, y)) => vec2(F64(x), F64(y)) + 0.5)
-
     // A tick that grazes a corner may pass over it before its ink begins, within 4 pixels.
-    ahead = one.tick.start + one.tick.direction * (one.tick.length / 2.0).min_ignoring_nan(4.0)
-    for place in (ink + [ahead]).map(on_ground) {
+    ahead = one.place_at((one.tick.length / 2.0).min_ignoring_nan(4.0))
+    for place in one.ink() + [ahead] {
       expect borders.count(border => is_inside(place, border)) == 1
     }
   }
 
-  heads = found.map(one => on_ground(one.tick.start))
+  heads = found.map(one => one.start())
   bare = Edge.new(line)
     .divided(200)
     .first_where(place => { heads.all(head => (head - place).length() > reach) })
@@ -701,7 +692,7 @@ test "any winding dike has ticks all along it, that reach down its slope and sta
   lower = if is_toe_higher { slope.crest } else { slope.toe }
   found = drawn(Survey { slopes: [slope] }, detailed)
   stunted = found.count(one => {
-    head = on_ground(one.tick.start)
+    head = one.start()
     (one.tip() - head).length() < 0.4 * distance_to_line(head, lower)
   })
 
@@ -710,8 +701,7 @@ test "any winding dike has ticks all along it, that reach down its slope and sta
 }
 
 fn ink_of(slope: Slope) -> List<Place> {
-  ink = drawn(Survey { slopes: [slope] }, detailed).flat_map(one => one.pixels)
-  ink.map(((x, y)) => on_ground(vec2(F64(x), F64(y)) + 0.5))
+  drawn(Survey { slopes: [slope] }, detailed).flat_map(one => one.ink())
 }
 
 // Expects the slope to have ticks, and none of them to have ink inside the closed line.
@@ -822,9 +812,7 @@ fn expect_ticks_down_the_real_slope(seed: u32, is_toe_higher: Bool) {
   found = drawn(Survey { slopes: [slope] }, detailed)
   expect found.size > 0
   for one in found {
-    ink = one.pixels.map(((x, y)) => vec2(F64(x), F64(y)) + 0.5)
-    head =
-      on_ground(ink.min_by(pixel => (pixel - one.tick.start).length()) else panic("it has ink"))
+    head = one.ink().min_by(place => (place - one.start()).length()) else panic("it has ink")
     is_at_an_end = [higher[0], higher[higher.size - 1]].any(end => (head - end).length() < 1.0)
     expect is_inside(head, ground) or is_at_an_end
   }
@@ -857,12 +845,8 @@ fn expect_bare_top_or_floor(seed: u32, is_pit: Bool) {
 
 // Returns where each tick starts on the ground, and the way it heads on the standard paper.
 fn heads_in(text: Str) -> List<(Place, Place)> {
-  drawn(survey_of(text), standard).map(
-    one => (
-      one.tick.start.times(vec2(1.0, -1.0)) / standard.pixels_per_meter(),
-      one.tick.direction.times(vec2(1.0, -1.0)),
-    )
-  )
+  drawn(survey_of(text), standard)
+    .map(one => (one.start(), on_ground(one.tick.direction, standard).normalize_or_zero()))
 }
 
 test "the slope below a ramp with heights has ticks, which run south" {
@@ -928,7 +912,7 @@ test "the rest of the side keeps its ticks, wherever the side slope is, and what
   queue = layout_of(survey_of("{land_side}, slope, {side}, {berm}"), coarse).queue
   alone = layout_of(survey_of("{land_side}, {berm}"), coarse).queue
   for Entry { tick, .. } in alone {
-    (x, is_below) = (tick.start.x * pixel_size, tick.start.y > 1.0)
+    (x, is_below) = (on_ground(tick.start, coarse).x, tick.start.y > 1.0)
     is_kept =
       queue.any(entry => entry.slope == 0 and (entry.tick.start - tick.start).length() < 0.01)
     if is_below and from <= x <= to { expect not is_kept }
@@ -965,31 +949,25 @@ fn known_heights(survey: Survey, place: Place) -> List<F64> {
 fn expect_ticks_in_their_parts(survey: Survey) {
   expect_no_touching(survey)
   borders = survey.ramps.filter(ramp => ramp.has_every_height()).map(border_of)
-  to_ground = vec2(pixel_size, -pixel_size)
   (found, grounds) = (drawn(survey), survey.slopes.map(outlines.allowed_for))
-  for Drawn { slope, tick, pixels } in found {
-    (start, way) = (tick.start.times(to_ground), tick.direction.times(to_ground))
-    highs = known_heights(survey, start)
-    width = [tick.length * 2.0, tick.length + coarse.pen(0.3), tick.length / 0.9].first_where(
-      each => {
-        known_heights(survey, start + way * each).any(low => highs.any(high => high > low + 0.0049))
-      }
-    ) else panic("{tick} doesn't run downhill")
-    expect pixels.any(pixel => (center_of(pixel) - start).length() < 4.0 * pixel_size)
+  for one in found {
+    highs = known_heights(survey, one.start())
+    width = one.possible_widths().first_where(each => {
+      known_heights(survey, one.place_at(each)).any(low => highs.any(high => high > low + 0.0049))
+    }) else panic("{one.tick} doesn't run downhill")
+
+    expect one.ink().any(place => (place - one.start()).length() < 4.0 * pixel_size)
 
     // A ramp that's on an edge may overlap it by a centimeter, which is more at a slant. And where
     // the line leaves the slope, it may pass a ramp that the ink never reaches.
-    is_stray = outlines.is_left_by(start, start + way * width, grounds[slope])
-    reach = pixels
-        .map(pixel => (center_of(pixel) - start).dot(way) / way.length_squared())
-        .max_by(each => each)
-      else panic("it has ink")
-    end = start + way * if is_stray { reach } else { (width - 0.25).max_ignoring_nan(reach) }
-    expect not borders.any(border => outlines.crosses(start + way * 0.25, end, border))
+    is_stray = outlines.is_left_by(one.start(), one.place_at(width), grounds[one.slope])
+    length = if is_stray { one.reach() } else { (width - 0.25).max_ignoring_nan(one.reach()) }
+    (from, to) = (one.place_at(0.25), one.place_at(length))
+    expect not borders.any(border => outlines.crosses(from, to, border))
   }
 
   for index, allowed in grounds {
-    ink = found.filter(one => one.slope == index).flat_map(one => one.pixels.map(center_of))
+    ink = found.filter(one => one.slope == index).flat_map(one => one.ink())
     expect allowed.any(ground => ink.all(place => is_well_inside(place, ground)))
   }
 }
@@ -1102,8 +1080,8 @@ fn expect_bare_crown_with_ramps(seed: u32) {
   toe = groyne.toe[first..first + 2 + rng.below(groyne.toe.size - first - 1)]
   slope = stated(surveyed(groyne.crest, toe), false)
   ink = drawn(Survey { slopes: [slope], ramps: ramps_on(edit rng, slope) })
-    .flat_map(one => one.pixels)
-  expect ink.all(pixel => not is_inside(center_of(pixel), closed(groyne.flanked)))
+    .flat_map(one => one.ink())
+  expect ink.all(place => not is_inside(place, closed(groyne.flanked)))
 }
 
 const wide_dike = "slope dike, crest, 0 0 6, 50 0 6, toe, 0 -24 0, 50 -24 0"
@@ -1154,10 +1132,9 @@ test "no tick enters a mound or a pit from outside, whatever the slopes and thei
   rng.shuffle(edit slopes)
   ramps: List<Ramp> = if has_ramps { ramps_on(edit rng, slope) } else { [] }
   for one in drawn(Survey { slopes: slopes.map(each => each.0), ramps }) {
-    start = one.tick.start.times(vec2(pixel_size, -pixel_size))
     for (_, edge) in slopes {
-      if edge.is_empty() or Edge.new(edge).covers(start) { continue }
-      expect one.pixels.all(pixel => not is_inside(center_of(pixel), edge))
+      if edge.is_empty() or Edge.new(edge).covers(one.start()) { continue }
+      expect one.ink().all(place => not is_inside(place, edge))
     }
   }
 }
@@ -1200,8 +1177,6 @@ test "one that heads for it goes right up to it, and one that starts on it or in
   expect found.size == alone.size or room < 7.0
   expect found.all(one => room - 5.0 < one.reach() < room)
 }
-
-fn Drawn.tip(self) -> Place { on_ground(@tick.start + @tick.direction * @reach()) }
 
 expect ruler_order(7) == [0, 4, 2, 6, 1, 5, 3]
 

@@ -3,7 +3,7 @@ import vectors { Vec3 }
 import ./crossing { Tangle, tangle_of }
 import ./edge { Edge }
 import ./places { Place, Point }
-import ./samples { distance_to_line }
+import ./plain_geometry { distance_to_line }
 import ./survey { Slope }
 
 // Returns the closed lines around the slope's ground. If the rules come to a tie, there's a list of

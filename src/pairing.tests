@@ -1,5 +1,6 @@
 import random
-import ./samples { distance_to_line, slope_of, tangled_slope }
+import ./plain_geometry { distance_to_line }
+import ./samples { slope_of, tangled_slope }
 
 fn length_of(line: [Point]) -> F64 { Edge.new(line).length() }
 

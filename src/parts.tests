@@ -1,9 +1,10 @@
 import random
 import ./outlines
 import ./pairing
+import ./plain_geometry { heights_at }
 import ./plain_parts
 import ./samples {
-  Shape, any_slope, berm, border_of, farm, heights_at, land_side, ramps_on, survey_of, with_waves,
+  Shape, any_slope, berm, border_of, farm, land_side, ramps_on, survey_of, with_waves,
 }
 
 fn slices_of(slope: Slope, ramps: [Ramp]) -> List<Slice> {

@@ -4,10 +4,11 @@ import ./edge { Edge }
 import ./outlines
 import ./pairing
 import ./places { Outline }
+import ./plain_geometry { distance_to_line }
 import ./plain_parts
 import ./samples {
-  Shape, any_slope, border_of, distance_to_line, land_side, ramps_on, stairs_past_crest,
-  stairs_past_toe, survey_of, terp, with_waves,
+  Shape, any_slope, border_of, land_side, ramps_on, stairs_past_crest, stairs_past_toe, survey_of,
+  terp, with_waves,
 }
 
 fn listed(text: Str) -> List<Text> {

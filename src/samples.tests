@@ -4,6 +4,7 @@ import random
 import vectors { Vec3, vec2, vec3 }
 import ./paper { Dpi, Paper, floor }
 import ./places { Outline, Place, Point }
+import ./plain_geometry { distance_to_side }
 import ./survey { Ramp, Slope, Survey, parse }
 
 // Takes each edge as in "0 0 4, 40 0 4", and any word that follows `toe`.
@@ -218,38 +219,6 @@ fn add_wave(edit rng: random.Rng, edit edge: List<Point>) {
 
 pub fn reversed_if(is_reversed: Bool, line: [Place]) -> List<Place> {
   if is_reversed { line.reversed() } else { line }
-}
-
-pub fn distance_to_line(place: Place, line: [Point]) -> F64 {
-  var least = F64.infinity()
-  for at in 1..line.size {
-    least = least.min_ignoring_nan(distance_to_side(place, line[at - 1].xy(), line[at].xy()))
-  }
-
-  least
-}
-
-// Returns the heights that the line has at a place, which may be several or none.
-pub fn heights_at(place: Place, line: [Point]) -> List<F64> {
-  var heights = List<F64>()
-  for at in 1..line.size {
-    (from, to) = (line[at - 1], line[at])
-    if distance_to_side(place, from.xy(), to.xy()) > 1e-6 { continue }
-    length = (to - from).xy().length()
-    if length == 0.0 {
-      heights.extend([from.z, to.z])
-    } else {
-      heights.push(from.mix(to, (place - from.xy()).length() / length).z)
-    }
-  }
-
-  heights
-}
-
-fn distance_to_side(place: Place, start: Place, end: Place) -> F64 {
-  side = end - start
-  along = if side == vec2(0.0, 0.0) { 0.0 } else { side.dot(place - start) / side.dot(side) }
-  (start + side * along.clamp(0.0, 1.0) - place).length()
 }
 
 pub fn without_heights(take outline: Outline) -> Ramp { Ramp { name: "plain", outline } }

@@ -1,8 +1,9 @@
 import random
 import vectors { vec2 }
 import ./pairing
+import ./plain_geometry { distance_to_line, on_ground }
 import ./reversals
-import ./samples { distance_to_line, slope_of, tangled_slope }
+import ./samples { slope_of, tangled_slope }
 
 // A meter of ground is a millimeter of paper, and ten pixels.
 const tenths = Paper { scale: 1000, dpi: 254 }
@@ -111,10 +112,10 @@ test "every tick starts on the higher edge, whichever that is" (seed: u32, is_cr
   }
 
   for at, tick in along(Row.whole(pairing.pair(slope)), tenths) {
-    expect distance_to_line(vec2(tick.start.x, -tick.start.y) / 10.0, higher) < 1e-6
+    expect distance_to_line(on_ground(tick.start, tenths), higher) < 1e-6
     if at % 2 == 1 {
       foot = tick.start + tick.direction * (2.0 * tick.length)
-      expect distance_to_line(vec2(foot.x, -foot.y) / 10.0, lower) < 1e-6
+      expect distance_to_line(on_ground(foot, tenths), lower) < 1e-6
     }
   }
 }
