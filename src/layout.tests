@@ -17,8 +17,8 @@ import ./samples {
   Degrees, Edges, Shape, any_edges, any_groyne, any_paper, any_slope, backed_bank, berm, border_of,
   divided_survey, farm, land_side, nested_rings, off_grid, raise_toe, ramps_on, reversed_if,
   ring_through, slope_of, stairs_past_crest, stairs_past_toe, standard, stated, survey_of, surveyed,
-  tangled_survey, terp, terp_ramp, to_millimeters, winding_dike, with_knot, with_waves,
-  without_heights,
+  tangled_survey, terp, terp_ramp, text_of, to_millimeters, turned_bank, turned_line, turned_strip,
+  winding_dike, with_knot, with_waves, without_heights,
 }
 import ./survey { Ramp, parse }
 
@@ -219,12 +219,8 @@ test "on a dike, a groyne or a mound, it begins in the very next pixel" (seed: u
 }
 
 test "on the steepest straight slope, no tick is shortened or dropped" (degrees: Degrees) {
-  along = vec2(F64(degrees).to_radians().cos(), F64(degrees).to_radians().sin()) * 20.0
-  down = along.perpendicular() / 5.0
-  slope = slope_of(
-    "0 0 9, {along.x} {along.y} 9",
-    "{down.x} {down.y} 0, {along.x + down.x} {along.y + down.y} 0",
-  )
+  (crest, toe) = (turned_line(degrees, 0.0), turned_line(degrees, 4.0))
+  slope = slope_of(text_of(at_height(crest, 9.0)), text_of(at_height(toe, 0.0)))
   resolutions: [Dpi; 2] = [150, 300]
   for dpi in resolutions {
     found = drawn(Survey { slopes: [slope] }, Paper { scale: 1000, dpi })
@@ -312,17 +308,9 @@ test "a ramp's side slope has the ticks that it has without the ramp" {
 test "so it does whichever way it faces, and if its crest is just clear of the ramp" (
   degrees: Degrees,
 ) {
-  turn = vec2(F64(degrees).to_radians().cos(), F64(degrees).to_radians().sin())
-  ramp: List<Place> = [vec2(-5.0, 0.0), vec2(25.0, 0.0), vec2(25.0, 4.0), vec2(-5.0, 4.0)]
+  ramp = without_heights(turned_strip(degrees, 0.0, 4.0, beyond: 5.0))
   for gap in [0.0, 0.05, 2.0 * pixel_size] {
-    [crest, toe] = [-gap, -gap - 6.0].map(
-      y => [vec2(0.0, y), vec2(20.0, y)].map(end => end.rotate(turn))
-    ) else panic("there are two")
-    survey = Survey {
-      slopes: [surveyed(crest, toe)],
-      ramps: [without_heights(ramp.map(corner => corner.rotate(turn)))],
-    }
-
+    survey = Survey { slopes: [turned_bank(degrees, -gap, -gap - 6.0)], ramps: [ramp] }
     expect drawn(survey).size == 11
   }
 }
@@ -489,27 +477,23 @@ fn expect_no_tick_lost(survey: Survey, paper: Paper) {
   }
 }
 
-// In centimeters.
-type Depth = Int where 2 <= it <= 200
+type Centimeters = Int where 2 <= it <= 200
 
 test "no tick resumes beyond a strip across its slope, even if a ramp lies behind the slope" (
   degrees: Degrees,
-  top: Depth,
-  width: Depth,
+  top: Centimeters,
+  width: Centimeters,
   is_backed: Bool,
 ) {
-  turn = vec2(F64(degrees).to_radians().cos(), F64(degrees).to_radians().sin())
   (near, far) = (F64(top - 2) / 100.0, F64(top - 2 + width) / 100.0)
 
   // A strip that has no pixels but those of the ramp's side can't be told from the ramp.
   if is_backed and far < 1.42 * pixel_size { return }
-  [crest, toe, strip_top, strip_foot, back] = [0.0, -6.0, -near, -far, 4.0].map(
-    y => [vec2(0.0, y), vec2(20.0, y)].map(end => end.rotate(turn))
-  ) else panic("there are five")
+  back = without_heights(turned_strip(degrees, 0.0, 4.0, beyond: 0.0))
   survey = Survey {
-    slopes: [surveyed(crest, toe)],
-    ramps: if is_backed { [without_heights(crest + back.reversed())] } else { [] },
-    labels: [strip_top + strip_foot.reversed()],
+    slopes: [turned_bank(degrees, 0.0, -6.0)],
+    ramps: if is_backed { [back] } else { [] },
+    labels: [turned_strip(degrees, -near, -far, beyond: 0.0)],
   }
 
   for one in drawn(survey) {
@@ -897,12 +881,14 @@ test "below a ramp whose side slope is surveyed, only that slope has ticks" {
   expect below.size > 30 and below == heads_in("{side}, ramp, 10 0, 22 0, 62 -14, 50 -14")
 }
 
+type QuarterMeters = Int where 2 <= it <= 200
+
 // In centimeters.
 type Overlap = Int where -9 <= it <= 9
 
 test "the rest of the side keeps its ticks, wherever the side slope is, and whatever it's called" (
-  first: Depth,
-  length: Depth,
+  first: QuarterMeters,
+  length: QuarterMeters,
   overlap: Overlap,
   is_toe_higher: Bool,
 ) {
@@ -992,28 +978,30 @@ test "so it does where an edge is under a ramp, and the line from it is astray" 
 }
 
 // Returns a strip across the northings, at one height. It's turned with the slope.
-fn road(from: F64, to: F64, height: F64, turn: Place) -> Ramp {
-  corners = [vec2(-5.0, from), vec2(25.0, from), vec2(25.0, to), vec2(-5.0, to)]
+fn road(from: F64, to: F64, height: F64, degrees: Degrees) -> Ramp {
   Ramp {
     name: "road",
-    outline: corners.map(corner => to_millimeters(corner.rotate(turn))),
+    outline: turned_strip(degrees, from, to, beyond: 5.0).map(to_millimeters),
     heights: List.filled(4, height),
   }
 }
 
+// In centimeters.
+type Gap = Int where 2 <= it <= 200
+
+// In millimeters.
+type Thickness = Int where 2 <= it <= 200
+
 test "thin ramps have ticks below them, and none that started above" (
   degrees: Degrees,
-  gap: Depth,
-  width: Depth,
+  gap: Gap,
+  width: Thickness,
 ) {
-  turn = vec2(F64(degrees).to_radians().cos(), F64(degrees).to_radians().sin())
-  [crest, toe] = [0.0, -9.0].map(y => [vec2(0.0, y), vec2(20.0, y)].map(end => end.rotate(turn)))
-    else panic("there are two")
   (clear, thin) = (F64(gap) / 100.0, F64(width) / 1000.0)
   survey = Survey {
-    slopes: [surveyed(crest, toe)],
+    slopes: [turned_bank(degrees, 0.0, -9.0)],
     ramps: [1.0, 2.0].map(
-      n => road(-n * clear - (n - 1.0) * thin, -n * (clear + thin), 3.0 - n / 10.0, turn)
+      n => road(-n * clear - (n - 1.0) * thin, -n * (clear + thin), 3.0 - n / 10.0, degrees)
     ),
   }
 
@@ -1147,19 +1135,11 @@ test "one that heads for it goes right up to it, and one that starts on it or in
   setback: Setback,
   is_pit: Bool,
 ) {
-  turn = vec2(F64(degrees).to_radians().cos(), F64(degrees).to_radians().sin())
   near = F64(setback) / 1000.0
-  [crest, toe] = [0.0, -20.0].map(y => [vec2(0.0, y), vec2(20.0, y)].map(end => end.rotate(turn)))
-    else panic("there are two")
+  (crest, toe) = (turned_line(degrees, 0.0), turned_line(degrees, -20.0))
   [outer, inner] = [0.0, 2.0].map(inset => {
-    (west, east, north, south) = (inset - 5.0, 25.0 - inset, -near - inset, inset - near - 5.0)
-    [
-      vec2(west, north),
-      vec2(east, north),
-      vec2(east, south),
-      vec2(west, south),
-      vec2(west, north),
-    ].map(corner => corner.rotate(turn))
+    corners = turned_strip(degrees, -near - inset, inset - near - 5.0, beyond: 5.0 - inset)
+    corners + corners[..1]
   }) else panic("there are two")
 
   (top, foot) = if is_pit { (outer, inner) } else { (inner, outer) }

@@ -21,7 +21,7 @@ pub fn stated(slope: Slope, is_toe_backward: Bool) -> Slope {
   )
 }
 
-fn text_of(edge: [Point]) -> Text {
+pub fn text_of(edge: [Point]) -> Text {
   edge.map(point => "{point.x} {point.y} {point.z}").join(", ")
 }
 
@@ -295,6 +295,28 @@ pub fn raise_toe(edit slope: Slope) {
 }
 
 pub type Degrees = Int where 0 <= it < 360
+
+// Turns the places around 0 0.
+fn turned(degrees: Degrees, places: [Place]) -> List<Place> {
+  places.map(place => place.rotate(heading(F64(degrees).to_radians())))
+}
+
+// Returns a line that ran from easting 0 to 20 along a northing, before it was turned.
+pub fn turned_line(degrees: Degrees, northing: F64) -> List<Place> {
+  turned(degrees, [vec2(0.0, northing), vec2(20.0, northing)])
+}
+
+// Its crest and its toe are such lines, at 3 m and 0.
+pub fn turned_bank(degrees: Degrees, crest_northing: F64, toe_northing: F64) -> Slope {
+  surveyed(turned_line(degrees, crest_northing), turned_line(degrees, toe_northing))
+}
+
+// Returns the corners of a strip between two northings. It goes this many meters beyond both ends
+// of a bank that's turned the same way.
+pub fn turned_strip(degrees: Degrees, from: F64, to: F64, beyond: F64) -> Outline {
+  (west, east) = (-beyond, 20.0 + beyond)
+  turned(degrees, [vec2(west, from), vec2(east, from), vec2(east, to), vec2(west, to)])
+}
 
 pub const standard = Paper { scale: 500, dpi: 300 }
 
