@@ -8,7 +8,7 @@ fn on_grid(edit rng: random.Rng, size: Int) -> Place {
 }
 
 // On a small grid, the way out from a place often goes through a corner, or along a side.
-test "it counts what a look at every side would" (seed: u32) {
+test "the outlines around a place are those that a look at every side would count" (seed: u32) {
   var rng = random.new(seed)
   outlines = List.filled_by(rng.below(5), _ => {
     origin = on_grid(edit rng, 16)

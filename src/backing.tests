@@ -29,7 +29,7 @@ test "a side on the higher edge counts, and so do those that leave it for the gr
   expect walls_behind("10 0, 26 0, 26 -8, 30 -8, 30 4, 10 4") == 2
 }
 
-test "so do the sides of a corner that only touches the edge" {
+test "the sides of a corner that only touches the edge count" {
   expect walls_behind("20 0, 30 4, 10 4") == 2
 }
 
@@ -51,7 +51,7 @@ test "nothing counts that's on the slope, crosses the edge, or is at the foot" {
 
 expect walls_behind("10 0, 30 0, 30 4, 10 4", is_toe_higher: true) == 0
 
-test "it may be two pixels behind, unless a pixel is wider than the slope" {
+test "a side may be two pixels behind the edge, unless a pixel is wider than the slope" {
   // At 254 dpi, these scales have pixels of 1 m and 10 m.
   (scale, north, count): (Scale, F64, Int) =
     each((10_000, 1.9, 3), (10_000, 2.1, 0), (100_000, 1.9, 0))

@@ -193,21 +193,24 @@ fn expect_ink_at_higher_edges(survey: Survey, pixels: F64) {
   }
 }
 
-test "so it does where the edges cross in height" (seed: u32, is_on_grid: Bool) {
+test "a tick's ink begins at the higher edge where the edges cross in height" (
+  seed: u32,
+  is_on_grid: Bool,
+) {
   survey = if is_on_grid { tangled_survey(seed) } else { off_grid(tangled_survey(seed), seed) }
   expect_ink_at_higher_edges(survey, 2.5)
 }
 
-test "so it does where a tick would cross a few pixels of other ground first" {
+test "ink begins at the higher edge even if a tick would cross a few pixels of other ground first" {
   expect_ink_at_higher_edges(off_grid(tangled_survey(1), 1), 2.5)
 }
 
-test "it may begin further out where a corner lies just behind that edge" {
+test "a tick's ink may begin further out where a corner lies just behind its edge" {
   expect_ink_at_higher_edges(tangled_survey(1972), 2.5)
 }
 
 // A pixel's center is at most 1.59 from any part of the pixel beside it.
-test "on a dike, a groyne or a mound, it begins in the very next pixel" (seed: u32) {
+test "on a dike, a groyne or a mound, a tick's ink begins in the very next pixel" (seed: u32) {
   var rng = random.new(seed)
   dike = winding_dike(edit rng)
   groyne = any_groyne(edit rng, seed % 2 == 0)
@@ -305,7 +308,7 @@ test "a ramp's side slope has the ticks that it has without the ramp" {
   }
 }
 
-test "so it does whichever way it faces, and if its crest is just clear of the ramp" (
+test "a side slope keeps its ticks whichever way it faces, on its ramp or just clear of it" (
   degrees: Degrees,
 ) {
   ramp = without_heights(turned_strip(degrees, 0.0, 4.0, beyond: 5.0))
@@ -375,7 +378,7 @@ fn expect_only_slanted_ticks_lost(survey: Survey, higher: [Point]) {
   }
 }
 
-test "so it does with labels of any shape that come close to its higher edge, but not onto it" (
+test "any slope keeps its ticks if labels of any shape come close behind its higher edge" (
   seed: u32,
   shape: Shape,
 ) {
@@ -425,7 +428,7 @@ test "on any paper, nothing that's behind the higher edge takes a tick, however 
   expect_no_tick_lost_to_a_gap(seed)
 }
 
-test "nor does it where two pairs are only a speck apart" {
+test "an outline behind the edge takes no tick where two pairs are only a speck apart" {
   expect_no_tick_lost_to_a_gap(each(10_019, 29_549))
 }
 
@@ -447,7 +450,10 @@ test "a road or a label that overlaps the crest by 1 cm takes no ticks from a de
 // In millimeters.
 type Lip = Int where 0 <= it <= 10
 
-test "nor does anything that overlaps it by up to 1 cm, on any paper" (seed: u32, lip: Lip) {
+test "on any paper, nothing that overlaps the higher edge by up to 1 cm takes a tick" (
+  seed: u32,
+  lip: Lip,
+) {
   var rng = random.new(seed)
   paper = any_paper(edit rng)
   survey = backed_bank(edit rng, paper, F64(lip) / 1000.0)
@@ -574,7 +580,7 @@ test "any mound or pit has ticks all around, and is only listed if its edges tur
   expect_ticks_all_around(ring, if is_pit { 3.0 } else { 1.0 })
 }
 
-test "so do tops that are bent, that have no width, or that reach the toe" {
+test "a mound has ticks all around if its top is bent, has no width, or reaches the toe" {
   (crest, reach) = each(
     ("-15 -15 3, 15 -15 3, 15 -10 3, -10 -10 3, -10 15 3, -15 15 3, -15 -15 3", 2.0),
     ("-10 5 3, 10 5 3, -10 5 3", 1.0),
@@ -627,11 +633,14 @@ test "a groyne whose edges end at different places has ticks on its flanks, and 
   expect_groyne(groyne, [vec3(18.0, 2.0, 4.0)] + groyne.crest[1..], 1.0)
 }
 
-test "so does any groyne, wherever its edges end" (seed: u32, is_stub: Bool) {
+test "any groyne has ticks on its flanks and not its crown, wherever its edges end" (
+  seed: u32,
+  is_stub: Bool,
+) {
   expect_generated_groyne(seed, is_stub)
 }
 
-test "so do stubs whose ticks graze the head" {
+test "a stub whose ticks graze its head has ticks on its flanks, and not its crown" {
   expect_generated_groyne(each(3579, 233_813_123, 816_928_032, 3_589_297_248), true)
 }
 
@@ -641,7 +650,7 @@ fn expect_generated_groyne(seed: u32, is_stub: Bool) {
   expect_groyne(surveyed(groyne.crest, groyne.toe), at_height(groyne.flanked, 3.0), 2.0)
 }
 
-test "so does a short head that's close to one side of its toe" {
+test "a short head that's close to one side of its toe has ticks around it, and not on its crown" {
   head = slope_of(
     "-4 0.7 3, 0 0.7 3, 0.7 0 3, 0 -0.7 3, -4 -0.7 3",
     "-4 2.6 0, 17 2 0, 24 0 0, 17 -17 0, 0 -24 0, -4 -24 0",
@@ -649,7 +658,7 @@ test "so does a short head that's close to one side of its toe" {
   expect_groyne(head, head.crest, 1.0)
 }
 
-test "so does a knoll whose edges are left open" {
+test "a knoll whose edges are left open has ticks around it, and not on its top" {
   knoll = slope_of(
     "22 0.5 3, 22 2 3, 18 2 3, 18 -2 3, 22 -2 3, 22 -0.5 3",
     "25 0.5 0, 25 25 0, -25 25 0, -25 -25 0, 25 -25 0, 25 -0.5 0",
@@ -699,18 +708,18 @@ test "a crest that goes on around a bend after its toe has ended has no ticks be
   expect_no_ticks_on(dike, dike.crest + dike.crest[..1])
 }
 
-test "nor does a groyne whose toe ends at its head" {
+test "a groyne whose toe ends at its head has a bare crown" {
   groyne = slope_of("0 2 4, 40 2 4, 42 0 4, 40 -2 4, 0 -2 4", "0 12 0, 45 12 0, 52 0 0")
   expect_no_ticks_on(groyne, groyne.crest + groyne.crest[..1])
 }
 
-test "nor does one whose toe is on one flank, if the survey says which way that runs" {
+test "a groyne whose toe is on one flank has a bare crown, if its direction is stated" {
   groyne = slope_of("0 2 4, 40 2 4, 42 0 4, 40 -2 4, 0 -2 4", "0 12 0, 40 12 0", "forward")
   expect listed(groyne) == []
   expect_no_ticks_on(groyne, groyne.crest + groyne.crest[..1])
 }
 
-test "nor does one with a knot in its crest, which has ticks all around it" {
+test "a groyne with a knot in its crest has a bare crown, and ticks all around it" {
   crest = "0 2 4, 20 2 4, 20.02 2.02 4, 20 2.02 4, 20.02 2 4, 40 2 4, 42 0 4, 40 -2 4, 18 -2 4"
   forward =
     slope_of(crest, "18 12 0, 40 12 0, 48 8 0, 52 0 0, 48 -8 0, 40 -12 0, 0 -12 0", "forward")
@@ -742,7 +751,10 @@ test "with its direction stated, a knotted groyne has ticks on its flanks, and a
   }
 }
 
-test "so is its crown bare, wherever its toe starts and stops" (seed: u32, is_toe_backward: Bool) {
+test "with its direction stated, a groyne has a bare crown wherever its toe starts and stops" (
+  seed: u32,
+  is_toe_backward: Bool,
+) {
   var rng = random.new(seed)
   groyne = any_groyne(edit rng, false)
   first = rng.below(groyne.toe.size - 1)
@@ -754,7 +766,7 @@ test "so is its crown bare, wherever its toe starts and stops" (seed: u32, is_to
   expect ink_of(slope).all(place => not is_inside(place, closed(groyne.flanked)))
 }
 
-test "nor does one whose tick starts at the very corner of a pixel on the crown" {
+test "a crown is bare even if a tick starts at the very corner of one of its pixels" {
   groyne = slope_of(
     "-34.787 3.921 3, 0 3.921 3, 2.773 2.773 3, 3.921 0 3, 2.773 -2.773 3, 0 -3.921 3, -17.688 -3.921 3",
     "7.984 -8.007 0, 0 -11.323 0",
@@ -763,7 +775,7 @@ test "nor does one whose tick starts at the very corner of a pixel on the crown"
   expect_no_ticks_on(groyne, groyne.crest + groyne.crest[..1])
 }
 
-test "nor does a top that was surveyed a little past its toe" {
+test "a top that was surveyed a little past its toe has no ticks" {
   mound = slope_of("26 -5 3, 26 5 3, 15 5 3, 15 -5 3, 26 -5 3", wide_square)
   expect_no_ticks_on(mound, mound.crest)
 }
@@ -775,7 +787,7 @@ test "wherever a dike's lower edge stops, its ticks head down the slope that's r
   expect_ticks_down_the_real_slope(seed, is_toe_higher)
 }
 
-test "so they do where one would pass behind a corner within a few pixels of its start" {
+test "a tick heads down the real slope even if it would pass behind a corner near its start" {
   expect_ticks_down_the_real_slope(each(691_127_533, 755_736_671), true)
 }
 
@@ -809,7 +821,7 @@ test "wherever a top or a floor lies, even partly past the other edge, it has no
   expect_bare_top_or_floor(seed, is_pit)
 }
 
-test "nor does one that a tick could reach by crossing its own edge before its ink begins" {
+test "a floor is bare even if a tick could cross its own edge to it before its ink begins" {
   expect_bare_top_or_floor(2_465_690_604, true)
 }
 
@@ -863,7 +875,9 @@ test "a ramp that overlaps the crest by 5 cm has ticks from its side" {
 // In millimeters.
 type Offset = Int where -150 <= it <= 150
 
-test "so does one whose side wanders to and fro across the crest" (offsets: [Offset; 12]) {
+test "a slope has evenly spaced ticks where a ramp's side wanders to and fro across its crest" (
+  offsets: [Offset; 12],
+) {
   side = List.filled_by(12, at => "{11 * at} {F64(offsets[at]) / 1000.0} 4").join(", ")
   heads = heads_in("{land_side}, ramp, {side}, 121 4 4, 0 4 4")
     .map(((start, _)) => start.x)
@@ -886,7 +900,7 @@ type QuarterMeters = Int where 2 <= it <= 200
 // In centimeters.
 type Overlap = Int where -9 <= it <= 9
 
-test "the rest of the side keeps its ticks, wherever the side slope is, and whatever it's called" (
+test "a ramp's side keeps its ticks beyond its side slope, wherever that is and however it's named" (
   first: QuarterMeters,
   length: QuarterMeters,
   overlap: Overlap,
@@ -908,7 +922,7 @@ test "the rest of the side keeps its ticks, wherever the side slope is, and what
   expect queue.any(entry => entry.slope == 1)
 }
 
-test "a slope whose edge is further from the side, or is its lower one, takes no ticks from it" {
+test "a slope whose higher edge isn't within 10 cm of a ramp's side takes no ticks from that side" {
   side = each(
     "crest, 20 -9.11 3, 60 -9.11 3, toe, 20 -12 1, 60 -12 1",
     "crest, 20 -9 3, 60 -9 3, toe, 20 -12 5, 60 -12 5",
@@ -969,11 +983,11 @@ test "on any divided slope, each tick runs down its own part" (
   expect_ticks_in_their_parts(Survey { slopes: [slope], ramps: ramps_on(edit rng, slope) })
 }
 
-test "so it does on slopes that cross and fold" (seed: u32) {
+test "on divided slopes that cross and fold, each tick runs down its own part" (seed: u32) {
   expect_ticks_in_their_parts(off_grid(divided_survey(seed), seed))
 }
 
-test "so it does where an edge is under a ramp, and the line from it is astray" {
+test "a tick runs down its own part where an edge is under a ramp, and the line from it is astray" {
   expect_ticks_in_their_parts(off_grid(divided_survey(1_025_761_187), 1_025_761_187))
 }
 
@@ -1022,7 +1036,7 @@ test "heights change nothing on a ramp that only lies behind an edge" (
   expect_heights_change_nothing(slope, outlines)
 }
 
-test "nor do they if a pair's line passes through that ramp, behind a hook in the edge" {
+test "heights change nothing if a pair's line passes through a ramp behind a hook in the edge" {
   crest = places_of(
     "0.465 -1.608, 0.417 -3.122, 4.454 -1.508, 5.558 -1.168, 13.71 -0.417, 22.938 -3.216, "
       + "25.443 -4.251, 29.864 -4.78, 30.276 -4.787, 38.88 -2.912, 41.922 -1.191, 46.585 3.176, "
@@ -1057,7 +1071,7 @@ test "a ramp brings no ticks to a crown, wherever the toe starts and stops" (see
   expect_bare_crown_with_ramps(seed)
 }
 
-test "nor does one that lies on a crown that the slope's outline takes in" {
+test "a ramp brings no ticks to a crown that the slope's outline takes in" {
   expect_bare_crown_with_ramps(1_986_547)
 }
 
@@ -1130,7 +1144,7 @@ test "no tick enters a mound or a pit from outside, whatever the slopes and thei
 // In millimeters.
 type Setback = Int where -20 <= it <= 9000
 
-test "one that heads for it goes right up to it, and one that starts on it or inside is as before" (
+test "a tick goes right up to a mound or a pit, and isn't stopped if it starts on it or inside" (
   degrees: Degrees,
   setback: Setback,
   is_pit: Bool,

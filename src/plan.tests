@@ -17,11 +17,20 @@ test "every sheet is a part of the whole plan" (seed: u32, is_fine: Bool, conten
   expect_sheets_match(tangled_survey(seed), is_fine, content)
 }
 
-test "so it is if ramps divide the slopes" (seed: u32, is_fine: Bool, content: Content) {
+test "every sheet is a part of the whole plan if ramps divide the slopes" (
+  seed: u32,
+  is_fine: Bool,
+  content: Content,
+) {
   expect_sheets_match(divided_survey(seed), is_fine, content)
 }
 
-test "so it is with a grid" (seed: u32, is_fine: Bool, content: Content, spacing: Close) {
+test "every sheet is a part of the whole plan with a grid" (
+  seed: u32,
+  is_fine: Bool,
+  content: Content,
+  spacing: Close,
+) {
   expect_sheets_match(tangled_survey(seed), is_fine, content, spacing)
 }
 

@@ -55,7 +55,7 @@ test "the worst place may be a corner on an edge, where the part has shrunk to n
   ]
 }
 
-test "or where the ramp leaves the slope, or goes under another, or the edges cross in height" {
+test "the worst place may be where a ramp leaves the slope or goes under another, or heights cross" {
   berm = "ramp berm, -10 -6 3, 130 -6 10, 130 -9 3, -10 -9 3"
   expect listed("{land_side}, {berm}")
     == ["ramp berm: up to 5.50 m above slope land side at 120.00 -6.00"]
@@ -86,7 +86,7 @@ test "a ramp isn't listed for heights that are off the slope, or on a side that'
   expect listed("{land_side}, ramp, {ramp}") == []
 }
 
-test "nor are stairs that follow the slope, and go on past an edge" {
+test "stairs that follow the slope and go on past an edge aren't listed" {
   expect listed(each(stairs_past_toe, stairs_past_crest)) == []
 }
 

@@ -67,7 +67,7 @@ test "every part is in exactly one row" (seed: u32, shape: Shape) {
   expect_each_part_in_one_row(seed, shape)
 }
 
-test "so is one that has an extra rung, where a ramp's side comes close to the edge" {
+test "a part is in one row even if it has an extra rung, where a ramp's side comes close to the edge" {
   expect_each_part_in_one_row(2_050_356_446, :mound)
 }
 

@@ -53,7 +53,7 @@ test "in the open, a tick is the pixels whose centers are in its wedge" (
   }
 }
 
-test "the same holds along the rows, the columns and the diagonals" {
+test "a tick is the pixels in its wedge along the rows, the columns and the diagonals" {
   expect_plain_wedge(Nib.new(fine), 45 * each(0..8), 40, vec2(0.0, each(0.0, 0.5)))
 }
 

@@ -83,7 +83,7 @@ test "a ring that's level for a stretch has no two long ticks side by side" {
 
 type Extra = Int where 0 <= it <= 20
 
-test "nor has any other, wherever it's level" (
+test "no ring has two long ticks side by side, wherever it's level" (
   before: Extra,
   level: Extra,
   after: Extra,
