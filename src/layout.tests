@@ -1,70 +1,73 @@
-// These tests judge the pixels by plain geometry on the ground.
+// Tells the ticks of a layout apart, for the tests in drawings/, and tests the order that they're
+// placed in.
 import random
 import vectors { vec2, vec3 }
+import ./drawings/checks {
+  expect_ink_at_higher_edges, expect_no_ticks_on, expect_no_touching, expect_ticks_along, heads_in,
+  ink_of, is_well_inside, listed,
+}
 import ./edge { Edge }
-import ./exact
 import ./nesting
-import ./occupancy { Occupancy }
 import ./outlines
-import ./pairing
 import ./paper { Dpi, Pixels, Scale }
 import ./places { Outline, Place, Point }
 import ./plain_geometry {
   at_height, closed, distance_to_line, heights_at, is_inside, on_ground, pixels_in_a_meter,
 }
-import ./reversals
 import ./samples {
   Degrees, Edges, Shape, any_edges, any_groyne, any_paper, any_slope, backed_bank, berm, border_of,
-  divided_survey, farm, land_side, nested_rings, off_grid, raise_toe, ramps_on, reversed_if,
-  ring_through, slope_of, stairs_past_crest, stairs_past_toe, standard, stated, survey_of, surveyed,
-  tangled_survey, terp, terp_ramp, text_of, to_millimeters, turned_bank, turned_line, turned_strip,
-  winding_dike, with_knot, with_waves, without_heights,
+  coarse, detailed, divided_survey, farm, land_side, nested_rings, off_grid, pixel_size, raise_toe,
+  ramps_on, reversed_if, ring_through, slope_of, stairs_past_crest, stairs_past_toe, standard,
+  stated, survey_of, surveyed, tangled_survey, terp, terp_ramp, to_millimeters, turned_bank,
+  turned_line, turned_strip, winding_dike, with_knot, with_waves, without_heights,
 }
 import ./survey { Ramp, parse }
 
-// A meter of ground is a millimeter of paper, and five pixels.
-const coarse = Paper { scale: 1000, dpi: 127 }
-const pixel_size = 0.2
-
-data Drawn { slope: Int, tick: Tick, pixels: List<(Int, Int)>, paper: Paper }
+// A tick that was placed, with the index of its slope and its pixels.
+pub data Drawn { slope: Int, tick: Tick, pixels: List<(Int, Int)>, paper: Paper }
 
 fn center_of(pixel: (Int, Int)) -> Pixels { vec2(F64(pixel.0), F64(pixel.1)) + 0.5 }
 
 // Returns the middles of its pixels, on the ground.
-fn Drawn.ink(self) -> List<Place> { @pixels.map(pixel => on_ground(center_of(pixel), @paper)) }
+pub fn Drawn.ink(self) -> List<Place> { @pixels.map(pixel => on_ground(center_of(pixel), @paper)) }
 
 // Returns the place on the ground that's this many pixels along it.
-fn Drawn.place_at(self, pixels: F64) -> Place {
+pub fn Drawn.place_at(self, pixels: F64) -> Place {
   on_ground(@tick.start + @tick.direction * pixels, @paper)
 }
 
-fn Drawn.start(self) -> Place { on_ground(@tick.start, @paper) }
+pub fn Drawn.start(self) -> Place { on_ground(@tick.start, @paper) }
 
-fn Drawn.tip(self) -> Place { @place_at(@reach()) }
+pub fn Drawn.tip(self) -> Place { @place_at(@reach()) }
 
 // Returns how many pixels along it its ink goes.
-fn Drawn.reach(self) -> F64 {
+pub fn Drawn.reach(self) -> F64 {
   offsets = @pixels.map(pixel => center_of(pixel) - @tick.start)
   offsets.map(offset => offset.dot(@tick.direction)).max_by(along => along) else 0.0
 }
 
 // A length is rounded down to whole pixels, and the last pixel is within a diagonal of the tip.
-fn Drawn.is_whole(self) -> Bool { @reach() > @tick.length.floor() - 1.42 }
+pub fn Drawn.is_whole(self) -> Bool { @reach() > @tick.length.floor() - 1.42 }
 
 // Returns the widths in pixels that its slope may have. A tick goes half of the way down, or all
 // but 0.3 mm, or nine tenths.
-fn Drawn.possible_widths(self) -> [F64; 3] {
+pub fn Drawn.possible_widths(self) -> [F64; 3] {
   [@tick.length * 2.0, @tick.length + @paper.pen(0.3), @tick.length / 0.9]
 }
 
-const everywhere = Rect { left: -99_999, top: -99_999, right: 99_999, bottom: 99_999 }
+pub const everywhere = Rect { left: -99_999, top: -99_999, right: 99_999, bottom: 99_999 }
 
 fn layout_of(survey: Survey, paper: Paper) -> Layout {
   Layout.new(survey, survey.slopes.map(pairing.pair), paper)
 }
 
+// Returns every tick that's tried, with the index of its slope.
+pub fn queued(survey: Survey, paper: Paper) -> List<(Int, Tick)> {
+  layout_of(survey, paper).queue.map(entry => (Int(entry.slope), entry.tick))
+}
+
 // Places every tick, and tells their pixels apart.
-fn drawn(survey: Survey, paper: Paper = coarse) -> List<Drawn> {
+pub fn drawn(survey: Survey, paper: Paper = coarse) -> List<Drawn> {
   layout = layout_of(survey, paper)
   interiors = layout.grounds.map(ground => Interior.new(ground, everywhere))
   var placer = Placer.new(layout.rules, everywhere), found = List<Drawn>()
@@ -89,215 +92,6 @@ test "the plan has the pixels that these tests judge, and no others" (seed: u32)
   }
 
   expect ink.is_blank(Rect { left: -999, top: -999, right: 999, bottom: 999 })
-}
-
-fn is_well_inside(place: Place, borders: [List<Point>]) -> Bool {
-  borders.count(border => is_inside(place, border)) == 1
-    and borders.all(border => distance_to_line(place, border) > 0.49 * pixel_size)
-}
-
-test "every pixel of a tick is inside its slope" (seed: u32, is_on_grid: Bool) {
-  survey = if is_on_grid { tangled_survey(seed) } else { off_grid(tangled_survey(seed), seed) }
-  found = drawn(survey)
-  for index, slope in survey.slopes {
-    ink = found.filter(one => one.slope == index).flat_map(one => one.ink())
-    expect outlines.allowed_for(slope)
-      .any(borders => ink.all(place => is_well_inside(place, borders)))
-  }
-}
-
-test "a stated direction gives any open slope its outline, and changes nothing on a ring" (
-  seed: u32,
-  is_toe_backward: Bool,
-) {
-  plain = tangled_survey(seed).slopes[0]
-  slope = stated(plain, is_toe_backward)
-  found = drawn(Survey { slopes: [slope] })
-  if pairing.pair(plain).is_ring() {
-    expect found == drawn(Survey { slopes: [plain] })
-    expect listed(slope) == listed(Slope { ..plain, name: slope.name })
-    return
-  }
-
-  back = if is_toe_backward { slope.toe } else { slope.toe.reversed() }
-  outline = slope.crest + back + slope.crest[..1]
-  expect found.all(one => one.ink().all(place => is_well_inside(place, [outline])))
-  expect listed(slope).all(line => line.contains("above the crest"))
-  turned = stated(Slope { ..plain, toe: plain.toe.reversed() }, not is_toe_backward)
-  expect found == drawn(Survey { slopes: [turned] }) and listed(slope) == listed(turned)
-}
-
-test "no tick touches another, a ramp or a label" (seed: u32) {
-  expect_no_touching(tangled_survey(seed))
-}
-
-fn expect_no_touching(survey: Survey) {
-  obstacles = survey.outlines().map(outline => closed(outline))
-  var owners = Map<(Int, Int), Int>()
-  for number, one in drawn(survey) {
-    for (x, y) in one.pixels {
-      expect 9.all_below(i => (owners.get((x + i % 3 - 1, y + i / 3 - 1)) else number) == number)
-      owners[(x, y)] = number
-    }
-
-    for place in one.ink() {
-      for obstacle in obstacles {
-        expect not is_inside(place, obstacle)
-          and distance_to_line(place, obstacle) > 1.49 * pixel_size
-      }
-    }
-  }
-}
-
-test "a tick's ink begins at the higher edge" (seed: u32, is_crest_higher: Bool) {
-  var survey = tangled_survey(seed)
-  for edit slope in survey.slopes {
-    for edit point in slope.crest {
-      point.z += if is_crest_higher { 5.0 } else { -5.0 }
-    }
-  }
-
-  for one in drawn(survey) {
-    slope = survey.slopes[one.slope]
-    higher = if is_crest_higher { slope.crest } else { slope.toe }
-    expect_ink_near(higher, one, survey, 2.5)
-  }
-}
-
-// It gets 4 pixels if there's a ramp or a label close to its start, which it may be set back from.
-fn expect_ink_near(edge: [Point], one: Drawn, survey: Survey, pixels: F64) {
-  is_backed = one.tick.is_set_back
-    and survey.outlines()
-      .any(each => distance_to_line(one.start(), closed(each)) < 8.0 * pixel_size)
-  limit = (if is_backed { 4.0 } else { pixels }) * pixel_size
-  expect one.ink().any(place => distance_to_line(place, edge) < limit)
-}
-
-// Returns the edge that a tick starts on, if it's aimed at a lower place on the other one.
-fn higher_edge(slope: Slope, one: Drawn) -> List<Point>? {
-  feet = one.possible_widths().map(width => one.place_at(width))
-  for (from, to) in [(slope.crest, slope.toe), (slope.toe, slope.crest)] {
-    lows = feet.flat_map(foot => heights_at(foot, to))
-    if heights_at(one.start(), from).any(high => lows.any(low => high > low + 0.0049)) {
-      return from
-    }
-  }
-
-  none
-}
-
-fn expect_ink_at_higher_edges(survey: Survey, pixels: F64) {
-  for one in drawn(survey) {
-    higher = higher_edge(survey.slopes[one.slope], one) else panic("{one.tick} runs uphill")
-    expect_ink_near(higher, one, survey, pixels)
-  }
-}
-
-test "a tick's ink begins at the higher edge where the edges cross in height" (
-  seed: u32,
-  is_on_grid: Bool,
-) {
-  survey = if is_on_grid { tangled_survey(seed) } else { off_grid(tangled_survey(seed), seed) }
-  expect_ink_at_higher_edges(survey, 2.5)
-}
-
-test "ink begins at the higher edge even if a tick would cross a few pixels of other ground first" {
-  expect_ink_at_higher_edges(off_grid(tangled_survey(1), 1), 2.5)
-}
-
-test "a tick's ink may begin further out where a corner lies just behind its edge" {
-  expect_ink_at_higher_edges(tangled_survey(1972), 2.5)
-}
-
-// A pixel's center is at most 1.59 from any part of the pixel beside it.
-test "on a dike, a groyne or a mound, a tick's ink begins in the very next pixel" (seed: u32) {
-  var rng = random.new(seed)
-  dike = winding_dike(edit rng)
-  groyne = any_groyne(edit rng, seed % 2 == 0)
-  (top, foot) = nested_rings(edit rng)
-  for (crest, toe) in [(dike.crest, dike.toe), (groyne.crest, groyne.toe), (top, foot)] {
-    slope = with_waves(edit rng, surveyed(crest, toe))
-    expect_ink_at_higher_edges(Survey { slopes: [slope] }, 1.59)
-  }
-}
-
-test "on the steepest straight slope, no tick is shortened or dropped" (degrees: Degrees) {
-  (crest, toe) = (turned_line(degrees, 0.0), turned_line(degrees, 4.0))
-  slope = slope_of(text_of(at_height(crest, 9.0)), text_of(at_height(toe, 0.0)))
-  resolutions: [Dpi; 2] = [150, 300]
-  for dpi in resolutions {
-    found = drawn(Survey { slopes: [slope] }, Paper { scale: 1000, dpi })
-    expect found.size == 20 and found.all(one => one.is_whole())
-  }
-}
-
-test "a label shortens the ticks above it, and only drops those that it leaves no room" {
-  // At this resolution the ticks are 2.36 mm apart, so there are 17.
-  top = each(-6.0, -3.0, -1.3, -0.5)
-  label: List<Place> = [vec2(10.0, top), vec2(30.0, top), vec2(30.0, -9.0), vec2(10.0, -9.0)]
-  found =
-    drawn(Survey { slopes: [slope_of("0 0 4, 40 0 4", "0 -12 0, 40 -12 0")], labels: [label] })
-  (above, clear) = (
-    found.filter(one => 50.0 < one.tick.start.x < 150.0),
-    found.filter(one => not (50.0 < one.tick.start.x < 150.0)),
-  )
-  expect clear.size == 8 and clear.all(one => one.is_whole())
-  expect above.size == if top < -1.0 { 9 } else { 0 }
-  expect above.all(one => one.reach() > -top / pixel_size - 4.0)
-}
-
-test "a tick is only dropped if its shortest form doesn't fit in the finished plan" (seed: u32) {
-  expect_no_needless_drop(seed)
-}
-
-test "a tick is still shortened if its clearance ends at a notch that the tick itself passes" {
-  expect_no_needless_drop(2_911_498_522)
-}
-
-fn expect_no_needless_drop(seed: u32) {
-  survey = tangled_survey(seed)
-  found = drawn(survey)
-  var finished = Occupancy.new(), runs = List<Rect>()
-  for (x, y) in found.flat_map(one => one.pixels) { finished.reserve([Rect.run(y, x, x + 1)]) }
-  for outline in survey.outlines() {
-    finished.reserve(coarse.to_polygon([outline]).covered_runs(everywhere))
-  }
-
-  for index, slope in survey.slopes {
-    ladder = pairing.pair(slope)
-    interior = Interior.new(ground_of(slope, ladder, coarse), everywhere)
-    for tick in ticks.along(Row.whole(ladder), coarse) {
-      fits = [Nib.new(coarse), Nib.with_clearance(coarse)].all(nib => {
-        nib.trace(tick, nib.shortest, everywhere, interior, edit runs)
-          and finished.has_room(runs)
-          and not enters_a_mound(runs, tick, survey.slopes[1 - index])
-      })
-
-      expect not fits or found.any(one => one.slope == index and one.tick.aim() == tick.aim())
-    }
-  }
-}
-
-fn Tick.aim(self) -> (Pixels, Pixels, F64) { (@start, @direction, @length) }
-
-fn enters_a_mound(runs: [Rect], tick: Tick, other: Slope) -> Bool {
-  (crest, toe) = (Edge.new(other.crest), Edge.new(other.toe))
-  if not (crest.is_closed() and toe.is_closed()) or nesting.find(crest, toe) is none {
-    return false
-  }
-
-  is_pit = exact.double_area(other.crest).abs() > exact.double_area(other.toe).abs()
-  edge = if is_pit { crest } else { toe }
-  polygon = coarse.to_polygon([edge.points.map(point => point.xy())])
-  not edge.covers(on_ground(tick.start, coarse))
-    and runs.any(run => not polygon.covered_runs(run).is_empty())
-}
-
-test "ticks that meet in a pit are shortened, and none is dropped" {
-  pit = slope_of("-9 -9 4, 9 -9 4, 9 9 4, -9 9 4, -9 -9 4", "0 0 0, 0.2 0 0, 0 0.2 0, 0 0 0")
-  found = drawn(Survey { slopes: [pit] })
-  expect found.size == ticks.along(Row.whole(pairing.pair(pit)), coarse).size
-  expect found.count(one => not one.is_whole()) > 5
 }
 
 test "a ramp's side slope has the ticks that it has without the ramp" {
@@ -507,46 +301,15 @@ test "no tick resumes beyond a strip across its slope, even if a ramp lies behin
   }
 }
 
-test "two slopes that share a ridge both keep their ticks" {
-  north = slope_of("0 0 4, 30 30 4", "-5 5 0, 25 35 0")
-  south = slope_of("0 0 4, 30 30 4", "5 -5 0, 35 25 0")
-  expect drawn(Survey { slopes: [north, south] }).size == 2 * drawn(Survey { slopes: [north] }).size
-}
-
 test "a small window on a long dike needs few of its ticks" {
   dike = slope_of("0 0 9, 9000 9000 9", "9 -9 0, 9009 8991 0")
   window = Rect { left: 20_000, top: -20_050, right: 20_050, bottom: -20_000 }
   expect 0 < layout_of(Survey { slopes: [dike] }, coarse).ticks_that_matter(window).0.size < 100
 }
 
-// At this scale, ticks are at most 2 m apart, and a fan's heads are 0.45 m apart.
-const detailed = Paper { scale: 500, dpi: 150 }
-
-// Expects ticks to start within `reach` meters of every place on the line, and all of them to run
-// out into the ground between the borders, and stay there.
-fn expect_ticks_along(slope: Slope, line: [Point], reach: F64, borders: [List<Point>]) {
-  found = drawn(Survey { slopes: [slope] }, detailed)
-  for one in found {
-    // A tick that grazes a corner may pass over it before its ink begins, within 4 pixels.
-    ahead = one.place_at((one.tick.length / 2.0).min_ignoring_nan(4.0))
-    for place in one.ink() + [ahead] {
-      expect borders.count(border => is_inside(place, border)) == 1
-    }
-  }
-
-  heads = found.map(one => one.start())
-  bare = Edge.new(line)
-    .divided(200)
-    .first_where(place => { heads.all(head => (head - place).length() > reach) })
-
-  expect bare is none
-}
-
 fn expect_ticks_all_around(ring: Slope, reach: F64) {
   expect_ticks_along(ring, ring.crest, reach, [ring.crest, ring.toe])
 }
-
-fn listed(slope: Slope) -> List<Text> { reversals.report(slope, pairing.pair(slope)) }
 
 test "a mound whose top is off center has ticks on every side, and isn't listed" {
   mound = slope_of(
@@ -693,16 +456,6 @@ test "any winding dike has ticks all along it, that reach down its slope and sta
   expect stunted <= 2 and 0.4 < F64(long) / F64(found.size) < 0.55
 }
 
-fn ink_of(slope: Slope) -> List<Place> {
-  drawn(Survey { slopes: [slope] }, detailed).flat_map(one => one.ink())
-}
-
-// Expects the slope to have ticks, and none of them to have ink inside the closed line.
-fn expect_no_ticks_on(slope: Slope, ground: [Point]) {
-  places = ink_of(slope)
-  expect places.size > 0 and places.count(place => is_inside(place, ground)) == 0
-}
-
 test "a crest that goes on around a bend after its toe has ended has no ticks behind it" {
   dike = slope_of("0 0 4, 60 0 4, 60 50 4", "0 -8 0, 40 -8 0")
   expect_no_ticks_on(dike, dike.crest + dike.crest[..1])
@@ -839,12 +592,6 @@ fn expect_bare_top_or_floor(seed: u32, is_pit: Bool) {
   expect_no_ticks_on(ring, if is_pit { ring.toe } else { ring.crest })
 }
 
-// Returns where each tick starts on the ground, and the way it heads on the standard paper.
-fn heads_in(text: Str) -> List<(Place, Place)> {
-  drawn(survey_of(text), standard)
-    .map(one => (one.start(), on_ground(one.tick.direction, standard).normalize_or_zero()))
-}
-
 test "the slope below a ramp with heights has ticks, which run south" {
   below = heads_in("{land_side}, {farm}").filter(((start, _)) => start.y < -0.001)
   expect below.size is 31..=37 and below.all(((_, way)) => way.y < -0.999)
@@ -909,17 +656,17 @@ test "a ramp's side keeps its ticks beyond its side slope, wherever that is and 
   (from, to, y) = (F64(first) / 4.0, F64(first + length) / 4.0, F64(overlap) / 100.0 - 9.0)
   (high, low) = ("{from} {y} 3, {to} {y} 3", "{from} -12 1, {to} -12 1")
   side = if is_toe_higher { "crest, {low}, toe, {high}" } else { "crest, {high}, toe, {low}" }
-  queue = layout_of(survey_of("{land_side}, slope, {side}, {berm}"), coarse).queue
-  alone = layout_of(survey_of("{land_side}, {berm}"), coarse).queue
-  for Entry { tick, .. } in alone {
+  queue = queued(survey_of("{land_side}, slope, {side}, {berm}"), coarse)
+  alone = queued(survey_of("{land_side}, {berm}"), coarse)
+  for (_, tick) in alone {
     (x, is_below) = (on_ground(tick.start, coarse).x, tick.start.y > 1.0)
     is_kept =
-      queue.any(entry => entry.slope == 0 and (entry.tick.start - tick.start).length() < 0.01)
+      queue.any(((slope, other)) => slope == 0 and (other.start - tick.start).length() < 0.01)
     if is_below and from <= x <= to { expect not is_kept }
     if not (is_below and from - 0.1 <= x <= to + 0.1) { expect is_kept }
   }
 
-  expect queue.any(entry => entry.slope == 1)
+  expect queue.any(((slope, _)) => slope == 1)
 }
 
 test "a slope whose higher edge isn't within 10 cm of a ramp's side takes no ticks from that side" {
@@ -927,8 +674,8 @@ test "a slope whose higher edge isn't within 10 cm of a ramp's side takes no tic
     "crest, 20 -9.11 3, 60 -9.11 3, toe, 20 -12 1, 60 -12 1",
     "crest, 20 -9 3, 60 -9 3, toe, 20 -12 5, 60 -12 5",
   )
-  queue = layout_of(survey_of("{land_side}, slope, {side}, {berm}"), standard).queue
-  expect queue.count(entry => entry.slope == 0) == 69 + 180
+  queue = queued(survey_of("{land_side}, slope, {side}, {berm}"), standard)
+  expect queue.count(((slope, _)) => slope == 0) == 69 + 180
 }
 
 test "a mound has ticks below its ramp, and none on its top" {

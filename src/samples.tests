@@ -318,6 +318,13 @@ pub fn turned_strip(degrees: Degrees, from: F64, to: F64, beyond: F64) -> Outlin
   turned(degrees, [vec2(west, from), vec2(east, from), vec2(east, to), vec2(west, to)])
 }
 
+// A meter of ground is a millimeter of paper, and five pixels.
+pub const coarse = Paper { scale: 1000, dpi: 127 }
+pub const pixel_size = 0.2  // in meters, on the coarse paper
+
+// At this scale, ticks are at most 2 m apart, and a fan's heads are 0.45 m apart.
+pub const detailed = Paper { scale: 500, dpi: 150 }
+
 pub const standard = Paper { scale: 500, dpi: 300 }
 
 // From 1:1 to 1:50,000, with pixels from a hundredth of a millimeter to 25 m.
