@@ -1,11 +1,12 @@
 #!/usr/bin/env python3
-# Draws two overlapping A0 sheets of a 100 km dike with the built program, $PROGRAM, and compares
-# them, with and without a grid. Then it draws a survey that has one badly mistyped point, a mound
-# and a groyne as long, and the dike with a ramp that covers its crown, and with a thousand
-# pits in its slope. Last, ramps with heights divide it.
+# Draws A0 sheets of 100 km surveys with the built program, $PROGRAM. Each scene makes its own
+# survey, and most compare two sheets that overlap.
 import math
 import os
 import subprocess
+
+WEST_SHEET = "32450000,5899790,32450594,5900210"
+EAST_SHEET = "32450555.55,5899801.3,32451150,5900221"
 
 
 def beside_axis(x, offset):
@@ -47,6 +48,35 @@ def groyne():
     return lines
 
 
+def mistyped_dike():
+    """A crest point in the overlap loses a digit of its northing, which moves it 5,300 km."""
+    lines = dike()
+    at = lines.index(f"{beside_axis(50_570, 2)} 5")
+    lines[at] = lines[at].replace(" 5", " ", 1)
+    return lines
+
+
+def pits():
+    """There's one in the dike's first slope every 100 m."""
+    lines = []
+    for x in range(40, 99_900, 100):
+        lines.append("slope")
+        for name, inset, height in [("crest", 0, 3), ("toe", 3, 0)]:
+            (start, end), (near, far) = (x + inset, x + 20 - inset), (6 + inset, 14 - inset)
+            corners = [(start, near), (end, near), (end, far), (start, far), (start, near)]
+            lines += [name] + [f"{beside_axis(*corner)} {height}" for corner in corners]
+    return lines
+
+
+def ramps():
+    """One with heights crosses the dike's first slope every 100 m."""
+    lines = []
+    for x in range(20, 99_900, 100):
+        corners = [(0, 2, 5), (10, 2, 5), (50, 18, 0), (40, 18, 0)]
+        lines += ["ramp"] + [f"{beside_axis(x + along, off)} {z}" for along, off, z in corners]
+    return lines
+
+
 def draw(lines, sheet, listed=(), more=()):
     """Returns the plan's left and right columns, and each row as a number."""
     options = ["-", "--scale", "500", "--dpi", "600", "--sheet", sheet, "--out", "plan.pbm"]
@@ -71,7 +101,9 @@ def draw(lines, sheet, listed=(), more=()):
     return left, left + width, rows
 
 
-def expect_match(west, east):
+def draw_matching_sheets(lines, listed=(), more=()):
+    """Expects the two sheets to match where they overlap, and returns the west one."""
+    west, east = (draw(lines, sheet, listed, more) for sheet in (WEST_SHEET, EAST_SHEET))
     (_, west_end, west_rows), (east_start, east_end, east_rows) = west, east
     overlap = (1 << (west_end - east_start)) - 1
     black = 0
@@ -80,6 +112,7 @@ def expect_match(west, east):
         assert shared == east_rows[y] >> (east_end - west_end), f"row {y} differs"
         black += bin(shared).count("1")
     assert black > 100_000, f"the overlap has only {black} black pixels"
+    return west
 
 
 def expect_crosses(plain, marked, spacing):
@@ -100,59 +133,55 @@ def expect_crosses(plain, marked, spacing):
         assert marked_rows[y] == row | crosses, f"row {y} has the wrong crosses"
 
 
-survey = dike()
-west_sheet, east_sheet = "32450000,5899790,32450594,5900210", "32450555.55,5899801.3,32451150,5900221"
-expect_match(draw(survey, west_sheet), draw(survey, east_sheet))
+def test_plain_slopes():
+    for survey in [dike(), mound(), groyne()]:
+        draw_matching_sheets(survey)
 
-# The closest grid. The east sheet's west border is 0.55 m past a grid line, so arms reach into it.
-grid = ["--grid", "5"]
-expect_match(draw(survey, west_sheet, more=grid), draw(survey, east_sheet, more=grid))
-unlabeled = survey[: survey.index("label")]
-expect_crosses(draw(unlabeled, east_sheet), draw(unlabeled, east_sheet, more=grid), 5)
 
-# A crest point in the overlap loses a digit of its northing, which moves it 5,300 km.
-at = survey.index(f"{beside_axis(50_570, 2)} 5")
-survey[at] = survey[at].replace(" 5", " ", 1)
-expect_match(draw(survey, west_sheet), draw(survey, east_sheet))
+def test_closest_grid():
+    """The east sheet's west border is 0.55 m past a grid line, so arms reach into it."""
+    survey, grid = dike(), ["--grid", "5"]
+    draw_matching_sheets(survey, more=grid)
+    unlabeled = survey[: survey.index("label")]
+    expect_crosses(draw(unlabeled, EAST_SHEET), draw(unlabeled, EAST_SHEET, more=grid), 5)
 
-for survey in [mound(), groyne()]:
-    expect_match(draw(survey, west_sheet), draw(survey, east_sheet))
 
-crown = [beside_axis(x, 2) for x in range(0, 100_001, 5)]
-crown += [beside_axis(x, -2) for x in range(100_000, -1, -5)]
-survey = dike() + ["ramp"] + crown
-west = draw(survey, west_sheet)
-expect_match(west, draw(survey, east_sheet))
+def test_mistyped_point():
+    draw_matching_sheets(mistyped_dike())
 
-# The crests' lines hide the ramp's, and the pixels that the ticks give up for it.
-assert west == draw(dike(), west_sheet), "the ramp has changed the ticks"
-assert west == draw(dike() + ["ramp"] + [f"{corner} 5" for corner in crown], west_sheet)
 
-# Pits lie all along the slope, and it makes no difference whether they come before it in the file.
-pits = []
-for x in range(40, 99_900, 100):
-    pits.append("slope")
-    for name, inset, height in [("crest", 0, 3), ("toe", 3, 0)]:
-        (start, end), (near, far) = (x + inset, x + 20 - inset), (6 + inset, 14 - inset)
-        corners = [(start, near), (end, near), (end, far), (start, far), (start, near)]
-        pits += [name] + [f"{beside_axis(*corner)} {height}" for corner in corners]
-west = draw(dike() + pits, west_sheet)
-expect_match(west, draw(dike() + pits, east_sheet))
-assert west == draw(pits + dike(), west_sheet), "the order of the slopes has changed the plan"
+def test_mistyped_point_among_ramps():
+    """Its millions of pairs mustn't take too long."""
+    draw(mistyped_dike() + ramps(), WEST_SHEET)
 
-# A berm road runs all along the dike, with one mistyped height, and a ramp crosses it every 100 m.
-berm = [f"{beside_axis(x, 10)} {30 if x == 70_075 else 3}" for x in range(0, 100_001, 5)]
-berm += [f"{beside_axis(x, 13)} 3" for x in range(100_000, -1, -5)]
-ramps = []
-for x in range(20, 99_900, 100):
-    corners = [(0, 2, 5), (10, 2, 5), (50, 18, 0), (40, 18, 0)]
-    ramps += ["ramp"] + [f"{beside_axis(x + along, offset)} {z}" for along, offset, z in corners]
-place = " ".join(f"{float(number):.2f}" for number in beside_axis(70_075, 10).split())
-listed = [f"ramp berm: up to 25.00 m above slope 1 at {place}"]
-survey = dike() + ["ramp berm"] + berm + ramps
-expect_match(draw(survey, west_sheet, listed), draw(survey, east_sheet, listed))
 
-# With those ramps, the mistyped point's millions of pairs mustn't take too long.
-survey = dike() + ramps
-survey[at] = survey[at].replace(" 5", " ", 1)
-draw(survey, west_sheet)
+def test_ramp_that_covers_the_crown():
+    """The crests' lines hide the ramp's, and the pixels that the ticks give up for it."""
+    crown = [beside_axis(x, 2) for x in range(0, 100_001, 5)]
+    crown += [beside_axis(x, -2) for x in range(100_000, -1, -5)]
+    west = draw_matching_sheets(dike() + ["ramp"] + crown)
+    assert west == draw(dike(), WEST_SHEET), "the ramp has changed the ticks"
+    with_heights = dike() + ["ramp"] + [f"{corner} 5" for corner in crown]
+    assert west == draw(with_heights, WEST_SHEET), "the ramp's heights have changed the ticks"
+
+
+def test_pits_in_either_order():
+    west = draw_matching_sheets(dike() + pits())
+    assert west == draw(pits() + dike(), WEST_SHEET), "the order of the slopes has changed the plan"
+
+
+def test_berm_road_with_a_mistyped_height():
+    berm = [f"{beside_axis(x, 10)} {30 if x == 70_075 else 3}" for x in range(0, 100_001, 5)]
+    berm += [f"{beside_axis(x, 13)} 3" for x in range(100_000, -1, -5)]
+    place = " ".join(f"{float(number):.2f}" for number in beside_axis(70_075, 10).split())
+    listed = [f"ramp berm: up to 25.00 m above slope 1 at {place}"]
+    draw_matching_sheets(dike() + ["ramp berm"] + berm + ramps(), listed)
+
+
+test_plain_slopes()
+test_closest_grid()
+test_mistyped_point()
+test_mistyped_point_among_ramps()
+test_ramp_that_covers_the_crown()
+test_pits_in_either_order()
+test_berm_road_with_a_mistyped_height()
